@@ -1,0 +1,3 @@
+# stacktraces
+
+A library that rewrites a stack trace to fit in a short page. SPEC.md describes it.
