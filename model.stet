@@ -1,0 +1,38 @@
+// A stack trace, in the same form whichever runtime printed it.
+
+pub type Style = java | python | node | go
+
+// Either part may be empty, as the function is for the top level of a Node script.
+pub data Frame { function: Text, location: Text }
+
+// No runtime prints a larger count, and this bound keeps totals far from overflowing.
+pub type Count = Int where 1 <= it < 1 << 32
+
+// One frame, `times` in a row. If `frame` is none, the input counted these frames but doesn't say
+// what they were. Counts are never expanded, so a large one costs no memory.
+pub data Run { frame: Frozen<Frame>?, times: Count = 1 }
+
+pub data Exception {
+  // The type, and the first line of the message.
+  headline: Text,
+  // The message's other lines.
+  details: List<Text> = [],
+  // The whole stack, starting with the innermost call.
+  runs: List<Run> = [],
+}
+
+pub data Trace {
+  style: Style,
+  // The chain of causes, starting with the deepest.
+  chain: List<Exception>,
+  // Stacks outside the chain, such as suppressed exceptions and other goroutines.
+  others: List<Exception> = [],
+} where chain.size > 0
+
+pub fn Run.of(function: Str, location: Str) -> Run {
+  Run { frame: Frozen.of(Frame { function, location }) }
+}
+
+pub fn Run.missing(count: Count) -> Run { Run { frame: none, times: count } }
+
+pub spec fn frames_in(runs: [Run]) -> Int { runs.sum(run => run.times) }

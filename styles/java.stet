@@ -1,0 +1,164 @@
+// Reads what Throwable.printStackTrace, Logback and Log4j print.
+
+import ../model { Count, Run, Trace, frames_in }
+import ./draft { Draft }
+import ./scan
+
+// An exception that a later "Caused by" or "Suppressed" line may belong to.
+data Open {
+  index: Int,
+  indent: Int,
+  // The exception that this one's "... 12 more" refers to.
+  enclosing: Int?,
+}
+
+type Reader {
+  draft: Draft = Draft {},
+  // From the outermost to the one being read.
+  open: List<Open> = [],
+  is_in_message: Bool = false,
+  // The lines since the last frame that aren't part of a message.
+  loose: List<Str> = [],
+}
+
+// Stricter than the reader, so that other runtimes' frames aren't taken for Java's.
+pub fn is_telltale(line: Str) -> Bool {
+  (_, location) = split_frame(line.trim()) else return false
+  location is "Native Method" | "Unknown Source"
+    or (not location.has(' ') and (location.has('.') or location.has(':')))
+}
+
+pub fn parse(lines: [Str]) -> Trace {
+  var reader = Reader {}
+  for line_index, raw in lines {
+    line = raw.trim()
+    if split_frame(line) is some((function, location)) {
+      reader.draft.add_run(reader.enter_stack().index, Run.of(function, location))
+    } else if shared_count(line, line_index) is some(count) {
+      reader.restore(count)
+    } else if line.strip_prefix("Caused by: ") is some(headline) {
+      reader.start_cause(headline, scan.indent_of(raw))
+    } else if line.strip_prefix("Suppressed: ") is some(headline) {
+      reader.start_suppressed(headline, scan.indent_of(raw))
+    } else if not line.is_empty() {
+      reader.add_text(line)
+    }
+  }
+
+  reader.start_first()
+  (take reader.draft).finish(:java, outermost: 0)
+}
+
+// Splits "at app//com.acme.Cart.pay(Cart.java:9) ~[shop.jar:1.0]", and drops the module and jar.
+fn split_frame(line: Str) -> (Str, Str)? {
+  (name, rest) = (try line.strip_prefix("at ")).cut('(')
+  (location, jar) = (try rest).cut_last(')')
+  is_frame =
+    jar is not none and name.has('.') and not name.ends_with(" ") and not name.contains(": ")
+  if is_frame { (without_module(name), location) } else { none }
+}
+
+// A lambda's class has a slash of its own, as in "Cart$$Lambda$7/0x0800c01.run".
+fn without_module(name: Str) -> Str {
+  slash = name.cut_text("$$Lambda").0.find_last('/') else return name
+  name[slash + 1..]
+}
+
+fn shared_count(line: Str, line_index: Int) -> Count? {
+  scan.count_between(line, "... ", " more", line_index)
+    else scan.count_between(line, "... ", " common frames omitted", line_index)
+}
+
+fn without_thread(line: Str) -> Str {
+  rest = line.strip_prefix("Exception in thread \"") else return line
+  rest.cut_text("\" ").1 else line
+}
+
+fn Reader.add_text(edit self, line: Str) {
+  from line
+
+  if @is_in_message {
+    @draft.add_detail(@current().index, line)
+  } else {
+    @loose.push(without_thread(line))
+  }
+}
+
+fn Reader.current(self) -> Open { @open.last() else panic("an exception has been started") }
+
+// Makes the loose lines the message of a new trace's outermost exception.
+fn Reader.start_outermost(edit self) {
+  @open = [Open { index: @draft.start(scan.from_headline(@loose)), indent: 0, enclosing: none }]
+  @loose.clear()
+}
+
+fn Reader.start_first(edit self) {
+  if @open.is_empty() { @start_outermost() }
+}
+
+// Returns the exception that the next frame belongs to. Stray log lines don't end a stack, but
+// one that names an error starts another trace.
+fn Reader.enter_stack(edit self) -> Open {
+  if @open.is_empty() or @loose.any(scan.mentions_error) { @start_outermost() }
+  @loose.clear()
+  @is_in_message = false
+  @current()
+}
+
+// Closes the exceptions that are indented further than this, and returns the one that's left.
+fn Reader.close_beyond(edit self, indent: Int) -> Open {
+  @start_first()
+  while @open.size > 1 and @current().indent > indent { _ = @open.pop() }
+  @loose.clear()
+  @current()
+}
+
+fn Reader.start_cause(edit self, headline: Str, indent: Int) {
+  // This points back to an exception that has already been printed.
+  if headline.starts_with("[CIRCULAR REFERENCE") { return }
+
+  effect = @close_beyond(indent)
+  index = @draft.start([headline])
+  @draft.entries[effect.index].cause = index
+  @open[@open.size - 1] = Open { index, indent: effect.indent, enclosing: effect.index }
+  @is_in_message = true
+}
+
+fn Reader.start_suppressed(edit self, headline: Str, indent: Int) {
+  if headline.starts_with("[CIRCULAR REFERENCE") { return }
+
+  owner = @close_beyond(indent - 1)
+  index = @draft.start([headline])
+
+  // If a logger has stripped the indentation, the next "Caused by" continues the main chain.
+  @open.push(Open { index, indent: max(indent, 1), enclosing: owner.index })
+  @is_in_message = true
+}
+
+fn Reader.restore(edit self, count: Count) {
+  current = @enter_stack()
+  shared = match current.enclosing {
+    some(index) => last_frames(@draft.entries[index].exception.runs, count)
+    none => [Run.missing(count)]
+  }
+
+  @draft.entries[current.index].exception.runs.append(shared)
+}
+
+// The frames that "... 12 more" stands for, which are the last 12 of the enclosing stack. If that
+// has too few, part of it was cut from the input, and there's no telling which frames these were.
+fn last_frames(runs: [Run], count: Count) -> List<Run> {
+  claim frames_in(result) == count
+
+  var start = runs.size, left: Int = count
+  while start > 0 and runs[start - 1].times <= left {
+    invariant 0 <= left and left + frames_in(runs[start..]) == count
+
+    start -= 1
+    left -= runs[start].times
+  }
+
+  if left == 0 { return copy runs[start..] }
+  if start == 0 { return [Run.missing(count)] }
+  [Run { frame: runs[start - 1].frame, times: left }] + runs[start..]
+}

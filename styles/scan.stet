@@ -1,0 +1,57 @@
+// What the readers of all styles need to know about a line of text.
+
+import ../model { Count }
+
+pub type ParseError = no_trace | bad_count(Int)
+
+ParseError is Shown {
+  fn text(self) -> Text {
+    match self {
+      :no_trace => "no stack trace was found"
+      :bad_count(line) => "the count of frames on line {line} is out of range"
+    }
+  }
+}
+
+// The headline for frames whose error was cut from the input.
+pub const unknown_error = "(unknown error)"
+
+const blanks = ascii_set(" \t")
+
+pub fn indent_of(line: Str) -> Int { line.bytes.skip(0, blanks) }
+
+pub fn is_number(text: Str) -> Bool { not text.is_empty() and text.bytes.all(b => b.is_digit()) }
+
+// Reads the number in a line such as "... 12 more". Returns none for a line of another shape.
+pub fn count_between(line: Str, before: Str, after: Str, line_index: Int) -> Count? {
+  digits = try (try line.strip_prefix(before)).strip_suffix(after)
+  if not is_number(digits) { return none }
+
+  number = digits.to_int() else fail ParseError.bad_count(line_index + 1)
+  count = Count.of(number) else fail ParseError.bad_count(line_index + 1)
+  count
+}
+
+pub fn is_name_byte(b: u8) -> Bool { b.is_letter() or b.is_digit() or b == '_' or b >= 0x80 }
+
+// Whether a line starts as "java.io.IOException: …", "TypeError" or "Error [ERR_X]: …" does.
+pub fn starts_with_error(line: Str) -> Bool {
+  name = line.cut(':').0.cut_text(" [").0
+  name.bytes.all(b => is_name_byte(b) or b is '.' | '$')
+    and ["Exception", "Error", "Throwable"].any(word => name.contains(word))
+}
+
+// Like starts_with_error, but it also finds an error that follows a logger's prefix.
+pub fn mentions_error(line: Str) -> Bool {
+  starts_with_error(line)
+    or line.words().any(word => word.ends_with(":") and starts_with_error(word))
+}
+
+// Picks the headline from the lines that come before a stack, and returns it with the lines that
+// follow it. Those before it are taken for other log output.
+pub fn from_headline(lines: [Str]) -> [Str] {
+  start = lines.find_where(starts_with_error)
+    else lines.find_last_where(mentions_error)
+    else max(lines.size - 1, 0)
+  lines[start..]
+}
