@@ -1,0 +1,3 @@
+module stacktraces
+
+go 1.21

@@ -1,0 +1,2 @@
+#include "lib/stacktraces_rt.c"
+#include "lib/stacktraces_try.c"

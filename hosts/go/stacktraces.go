@@ -1,0 +1,184 @@
+// Package stacktraces rewrites a stack trace to fit in a short message.
+// Any number of goroutines may call it at once.
+package stacktraces
+
+// #cgo LDFLAGS: ${SRCDIR}/lib/libstacktraces.a
+// #include <stdlib.h>
+// #include "lib/stacktraces.h"
+import "C"
+
+import (
+	_ "embed"
+	"errors"
+	"fmt"
+	"runtime"
+	"unsafe"
+)
+
+// Go's cache doesn't look at an archive in LDFLAGS. This makes it notice each new build.
+//
+//go:embed lib/libstacktraces.a
+var _ string
+
+// DefaultMaxMemory is the memory that one call may use, unless Options says otherwise.
+const DefaultMaxMemory = 1 << 30
+
+// Options holds what stays the same from one crash to the next.
+type Options struct {
+	// MaxMemory caps the bytes that the library allocates in one call, since restored
+	// frames can take far more room than their input. Zero means DefaultMaxMemory.
+	MaxMemory uint
+}
+
+var (
+	// ErrNoTrace means that the output has no stack trace in a known style.
+	ErrNoTrace = errors.New("no stack trace was found")
+	// ErrOutOfMemory means that the call needed more than Options.MaxMemory.
+	ErrOutOfMemory = errors.New("the trace needs more memory than MaxMemory allows")
+)
+
+// BadCountError means that a line such as "... 12 more" has a count of 0, or of 2^32 or more.
+type BadCountError struct{ Line int }
+
+func (e *BadCountError) Error() string {
+	return fmt.Sprintf("the count of frames on line %d is out of range", e.Line)
+}
+
+// call runs one of the library's functions in a heap of its own. If that returns, read has to
+// copy what it needs from the result, which is freed with the heap.
+func (o Options) call(run func(*C.stacktraces_Heap) C.stacktraces_TryStatus, read func() error) error {
+	// The reason that a call stopped belongs to the thread.
+	runtime.LockOSThread()
+	defer runtime.UnlockOSThread()
+
+	// The library keeps pointers to its heap, so that has to be in C's memory.
+	heap := (*C.stacktraces_Heap)(C.calloc(1, C.sizeof_stacktraces_Heap))
+	if heap == nil {
+		return ErrOutOfMemory
+	}
+	defer C.free(unsafe.Pointer(heap))
+	defer C.stacktraces_free_heap(heap)
+	heap.limit = DefaultMaxMemory
+	if o.MaxMemory != 0 {
+		heap.limit = C.size_t(o.MaxMemory)
+	}
+
+	switch run(heap) {
+	case C.stacktraces_RETURNED:
+		return read()
+	case C.stacktraces_OUT_OF_MEMORY:
+		return ErrOutOfMemory
+	default:
+		return fmt.Errorf("the stacktraces library stopped: %s", C.GoString(C.stacktraces_stopped()))
+	}
+}
+
+// payload reads the union that holds a variant's data.
+func payload[T, Union any](union *Union) *T { return (*T)(unsafe.Pointer(union)) }
+
+func cBytes(data []byte) C.stacktraces_Bytes {
+	return C.stacktraces_Bytes{data: (*C.uint8_t)(unsafe.SliceData(data)), size: C.size_t(len(data))}
+}
+
+func goString(text C.stacktraces_Text) string {
+	return string(unsafe.Slice((*byte)(unsafe.Pointer(text.data)), text.size))
+}
+
+func parseError(e *C.stacktraces_ParseError) error {
+	switch e.kind {
+	case C.stacktraces_ParseError_no_trace:
+		return ErrNoTrace
+	case C.stacktraces_ParseError_bad_count:
+		return &BadCountError{Line: int(*payload[C.int64_t](&e.anon0))}
+	default:
+		return fmt.Errorf("unknown parse error %d", e.kind)
+	}
+}
+
+// Style names the runtime that printed a trace.
+type Style string
+
+const (
+	Java   Style = "java"
+	Python Style = "python"
+	Node   Style = "node"
+	Go     Style = "go"
+)
+
+var styles = map[C.stacktraces_Style]Style{
+	C.stacktraces_Style_java:   Java,
+	C.stacktraces_Style_python: Python,
+	C.stacktraces_Style_node:   Node,
+	C.stacktraces_Style_go:     Go,
+}
+
+// Frame is one call. Either part may be empty.
+type Frame struct{ Function, Location string }
+
+// Run is one frame, Times in a row. Frame is nil if the input counted these frames but doesn't
+// say what they were. Restored runs share a Frame with the runs that they came from.
+type Run struct {
+	Frame *Frame
+	Times int64
+}
+
+// Exception is one error with its whole stack.
+type Exception struct {
+	Headline string   // The type, and the first line of the message.
+	Details  []string // The message's other lines.
+	Runs     []Run    // The innermost call is first.
+}
+
+// Trace is a parsed crash.
+type Trace struct {
+	Style  Style
+	Chain  []Exception // The deepest cause is first. It's never empty.
+	Others []Exception // Suppressed exceptions, other goroutines and the like.
+}
+
+// Parse finds the stack trace in a crash's output, and restores the frames that it abbreviates.
+func Parse(output []byte, options Options) (Trace, error) {
+	var result C.stacktraces_TraceOrParseError
+	var trace Trace
+	err := options.call(func(heap *C.stacktraces_Heap) C.stacktraces_TryStatus {
+		return C.stacktraces_try_parse(heap, cBytes(output), &result)
+	}, func() error {
+		if result.kind != C.stacktraces_TraceOrParseError_ok {
+			return parseError(payload[C.stacktraces_ParseError](&result.anon0))
+		}
+		parsed := payload[C.stacktraces_Trace](&result.anon0)
+		frames := frameCopies{}
+		trace = Trace{styles[parsed.style], frames.exceptions(parsed.chain), frames.exceptions(parsed.others)}
+		return nil
+	})
+	return trace, err
+}
+
+// frameCopies lets frames that are shared in the library be shared in Go too.
+type frameCopies map[C.stacktraces_FrameFrozen]*Frame
+
+func (copies frameCopies) frame(frame C.stacktraces_FrameFrozenOrNone) *Frame {
+	if !frame.is_some {
+		return nil
+	}
+	if copies[frame.value] == nil {
+		parts := frame.value.value
+		copies[frame.value] = &Frame{goString(parts.function), goString(parts.location)}
+	}
+	return copies[frame.value]
+}
+
+func (copies frameCopies) exceptions(list C.stacktraces_ExceptionList) []Exception {
+	var exceptions []Exception
+	for _, each := range unsafe.Slice(list.data, list.size) {
+		exception := Exception{Headline: goString(each.headline)}
+		for _, detail := range unsafe.Slice(each.details.data, each.details.size) {
+			exception.Details = append(exception.Details, goString(detail))
+		}
+		for _, run := range unsafe.Slice(each.runs.data, each.runs.size) {
+			exception.Runs = append(exception.Runs, Run{copies.frame(run.frame), int64(run.times)})
+		}
+		exceptions = append(exceptions, exception)
+	}
+	return exceptions
+}

@@ -1,0 +1,8 @@
+#!/bin/sh
+# Builds the library for Go, and runs the Go tests against it.
+set -e
+
+stet build stacktraces.stet --lib c -o hosts/go/lib
+cd hosts/go
+go vet ./...
+go test -count=1 ./...
