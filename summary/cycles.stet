@@ -1,0 +1,122 @@
+// Folds recursion, so that a cycle of calls is shown once and then counted.
+
+import ../model { Run, frames_in }
+import ./line { Line, Repeat }
+
+// How many earlier calls of the same frame are tried as the start of a cycle. This keeps the
+// search fast. A cycle can be of any length, if one of its frames is in it no more often than this.
+const candidates_tried = 32
+
+// Returns a line for each frame, except that repeats of what came just before share one line.
+pub fn fold(runs: [Run]) -> List<Line> {
+  claim result.sum(line => line.frames()) == frames_in(runs)
+
+  // Folding never hides a frame altogether.
+  claim every run in runs {
+    if run.frame is some(frame) { result.has(:frame(frame)) }
+  }
+
+  var finder = Finder.new(runs), lines = List<Line>(), at = 0
+  while at < runs.size {
+    invariant 0 <= at <= runs.size
+    invariant lines.sum(line => line.frames()) == frames_in(runs[..at])
+    invariant every i in 0..at {
+      if runs[i].frame is some(frame) { lines.has(:frame(frame)) }
+    }
+
+    // The search only proposes a period. The frames themselves decide what's folded.
+    if finder.best_period(at) is some(period) and repeats_at(runs, at, period) is some(end) {
+      lines.push(:repeat(Repeat {
+        frames: count(runs[at..end]),
+        period: count(runs[at - period..at]),
+      }))
+
+      at = end
+    } else {
+      lines.append(lines_of(runs[at]))
+      at += 1
+    }
+  }
+
+  lines
+}
+
+pub fn count(runs: [Run]) -> Int {
+  claim result == frames_in(runs)
+
+  var total = 0
+  for run in runs { total += run.times }
+  total
+}
+
+fn lines_of(run: Run) -> List<Line> {
+  claim result.sum(line => line.frames()) == run.times
+  claim if run.frame is some(frame) { result.has(:frame(frame)) }
+
+  frame = run.frame else return [:missing(run.times)]
+  if run.times == 1 { return [:frame(frame)] }
+  [:frame(frame), :repeat(Repeat { frames: run.times - 1, period: 1 })]
+}
+
+// Returns where the `period` runs before `at` stop repeating, if they repeat in full at least once.
+fn repeats_at(runs: [Run], at: Int, period: Int) -> Int? {
+  require 1 <= period <= at <= runs.size
+  claim if result is some(end) {
+    at + period <= end <= runs.size
+      and every i in at..end { runs[i].frame is not none and runs[i] == runs[i - period] }
+  }
+
+  var end = at
+  while end < runs.size and runs[end].frame is not none and runs[end] == runs[end - period] {
+    invariant every i in at..end { runs[i].frame is not none and runs[i] == runs[i - period] }
+
+    end += 1
+  }
+
+  if end - at < period { none } else { end }
+}
+
+type Finder {
+  // Equal runs have the same id. Missing frames equal nothing, since they might be anything.
+  ids: List<Int>,
+  // For each run, the nearest one before it that has its id.
+  previous: List<Int?>,
+  // For each period, how far the runs were last seen to match those a period earlier. Without
+  // this, two long stretches that are almost alike would take quadratic time.
+  matched_to: List<Int>,
+}
+
+fn Finder.new(runs: [Run]) -> Finder {
+  var latest = Map<(Str, Str, Int), Int>(), ids = List<Int>(), previous = List<Int?>()
+  for at, run in runs {
+    var earlier: Int? = none
+    if run.frame is some(frame) {
+      key = (frame.function[..], frame.location[..], Int(run.times))
+      earlier = latest.get(key)
+      latest[key] = at
+    }
+
+    ids.push(if earlier is some(index) { ids[index] } else { at })
+    previous.push(earlier)
+  }
+
+  Finder { ids, previous, matched_to: List.filled(runs.size, 0) }
+}
+
+// The period that folds the most runs from `at` on. Each call must have a later `at`.
+fn Finder.best_period(edit self, at: Int) -> Int? {
+  var best: Int? = none, most_folded = 0, start = at
+  for _ in 0..candidates_tried {
+    start = @previous[start] else break
+    period = at - start
+
+    var end = max(at, @matched_to[period])
+    while end < @ids.size and @ids[end] == @ids[end - period] { end += 1 }
+    @matched_to[period] = end
+
+    folded = end - at
+    if folded >= period and folded > most_folded { (best, most_folded) = (period, folded) }
+  }
+
+  best
+}
