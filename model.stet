@@ -36,3 +36,10 @@ pub fn Run.of(function: Str, location: Str) -> Run {
 pub fn Run.missing(count: Count) -> Run { Run { frame: none, times: count } }
 
 pub spec fn frames_in(runs: [Run]) -> Int { runs.sum(run => run.times) }
+
+// The full trace: every frame of every exception, including restored, repeated and missing ones.
+pub spec fn Trace.frame_count(self) -> Int { frames_in_all(@chain) + frames_in_all(@others) }
+
+pub spec fn frames_in_all(exceptions: [Exception]) -> Int {
+  exceptions.sum(exception => frames_in(exception.runs))
+}

@@ -9,12 +9,45 @@ pub data Repeat {
   period: Int,
 }
 
-pub type Line = frame(Frozen<Frame>) | repeat(Repeat) | missing(Int)
+pub type Line =
+  // The headlines of the deepest cause, of a later one in the chain, and of any other stack.
+  | deepest(Text)
+  | cause(Text)
+  | other(Text)
+  | detail(Text)
+  | frame(Frozen<Frame>)
+  | repeat(Repeat)
+  // Frames that are also at the bottom of this exception's cause.
+  | shared(Int)
+  | missing(Int)
 
 pub fn Line.frames(self) -> Int {
   match self {
+    :deepest(_) | :cause(_) | :other(_) | :detail(_) => 0
     :frame(_) => 1
     :repeat(repeat) => repeat.frames
-    :missing(count) => count
+    :shared(count) | :missing(count) => count
   }
 }
+
+// Every line but the first brings its own line break, so that sizes simply add up.
+pub fn Line.text(self) -> Text {
+  match self {
+    :deepest(headline) => headline
+    :cause(headline) => "\nLed to: {headline}"
+    :other(headline) => "\nAlso: {headline}"
+    :detail(text) => "\n | {text}"
+    :frame(frame) => "\n at {frame_text(frame.value)}"
+    :repeat(repeat) => "\n ... {counted(repeat.frames, "frame")} repeating the last {repeat.period}"
+    :shared(count) => "\n ... {counted(count, "frame")} shared with its cause"
+    :missing(count) => "\n ... {counted(count, "frame")} not in the input"
+  }
+}
+
+fn frame_text(frame: Frame) -> Text {
+  if frame.function.is_empty() { return frame.location }
+  if frame.location.is_empty() { return frame.function }
+  "{frame.function} ({frame.location})"
+}
+
+fn counted(count: Int, noun: Str) -> Text { "{count} {noun}{if count == 1 { "" } else { "s" }}" }

@@ -1,0 +1,138 @@
+// Lists every line that a summary could show, in order, and says how much each one matters.
+
+import ../model { Exception, Frame, Run, Trace, frames_in, frames_in_all }
+import ./company { Company }
+import ./cycles
+import ./line { Line }
+
+// From the most important to the least.
+pub type Priority = company | detail | framework | background
+
+pub data Item {
+  line: Line,
+  // The line's exception, counting from 0 for the deepest cause.
+  section: Int,
+  priority: Priority,
+}
+
+pub spec fn frames_of(items: [Item]) -> Int { items.sum(item => item.line.frames()) }
+
+pub spec fn lists_in_deepest(items: [Item], frame: Frozen<Frame>) -> Bool {
+  any item in items { item.section == 0 and item.line == :frame(frame) }
+}
+
+// Starts with the deepest cause, since a pager may show only the first few lines.
+pub fn outline(trace: Trace, company: Company) -> List<Item> {
+  claim frames_of(result) == trace.frame_count()
+  claim result.size > 0 and result[0].line == :deepest(trace.chain[0].headline)
+  claim every run in trace.chain[0].runs {
+    if run.frame is some(frame) { lists_in_deepest(result, frame) }
+  }
+
+  var items = List<Item>()
+  for at in 1..trace.chain.size {
+    invariant frames_of(items) == frames_in_all(trace.chain[1..at])
+
+    items.append(cause_section(trace.chain[at], trace.chain[at - 1], at, company))
+  }
+
+  for at, other in trace.others {
+    invariant frames_of(items)
+      == frames_in_all(trace.chain[1..]) + frames_in_all(trace.others[..at])
+
+    items.append(other_section(other, trace.chain.size + at))
+  }
+
+  deepest_section(trace.chain[0], company) + items
+}
+
+fn deepest_section(exception: Exception, company: Company) -> List<Item> {
+  claim frames_of(result) == frames_in(exception.runs)
+  claim result.size > 0 and result[0].line == :deepest(exception.headline)
+  claim every run in exception.runs {
+    if run.frame is some(frame) { lists_in_deepest(result, frame) }
+  }
+
+  [Item { line: :deepest(exception.headline), section: 0, priority: :company }]
+    + details(exception, 0, :detail)
+    + ranked(cycles.fold(exception.runs), 0, company)
+}
+
+// The frames that an exception shares with its cause are listed only under that cause.
+fn cause_section(
+  exception: Exception,
+  cause: Exception,
+  section: Int,
+  company: Company,
+) -> List<Item> {
+  claim frames_of(result) == frames_in(exception.runs)
+
+  own_size = exception.runs.size - shared_size(exception.runs, cause.runs)
+  var stack = ranked(cycles.fold(exception.runs[..own_size]), section, company)
+  if own_size < exception.runs.size {
+    stack.push(Item {
+      line: :shared(cycles.count(exception.runs[own_size..])),
+      section,
+      priority: :background,
+    })
+  }
+
+  // A wrapper that only a framework had a hand in matters no more than that framework's frames.
+  priority: Priority = if stack.any(item => item.priority is :company) {
+    :company
+  } else {
+    :framework
+  }
+
+  [Item { line: :cause(exception.headline), section, priority }]
+    + details(exception, section, :background)
+    + stack
+}
+
+fn other_section(exception: Exception, section: Int) -> List<Item> {
+  claim frames_of(result) == frames_in(exception.runs)
+
+  [Item { line: :other(exception.headline), section, priority: :background }]
+    + details(exception, section, :background)
+    + cycles.fold(exception.runs).map(line => Item { line, section, priority: :background })
+}
+
+fn details(exception: Exception, section: Int, priority: Priority) -> List<Item> {
+  claim frames_of(result) == 0
+
+  exception.details.map(text => Item { line: :detail(text), section, priority })
+}
+
+// How many runs at the bottom of two stacks are known to be the same.
+fn shared_size(runs: [Run], others: [Run]) -> Int {
+  same = runs.common_suffix(others)
+  last_missing = same.find_last_where(run => run.frame is none) else return same.size
+  same.size - last_missing - 1
+}
+
+// A fold counts as the company's if there's a company frame in the turn before it.
+fn ranked(lines: [Line], section: Int, company: Company) -> List<Item> {
+  claim result.map(item => item.line) == lines
+  claim every item in result { item.section == section }
+
+  var items = List<Item>(), frames_since_company: Int? = none
+  for at, line in lines {
+    invariant items.map(item => item.line) == lines[..at]
+
+    is_company = match line {
+      :frame(frame) => company.owns(frame.value)
+      :repeat(repeat) => frames_since_company is some(distance) and distance < repeat.period
+      else => false
+    }
+
+    frames_since_company = if is_company {
+      0
+    } else {
+      frames_since_company.map(n => n + line.frames())
+    }
+
+    items.push(Item { line, section, priority: if is_company { :company } else { :framework } })
+  }
+
+  items
+}
