@@ -30,6 +30,52 @@ pub fn Line.frames(self) -> Int {
   }
 }
 
+// How much of the trace some lines stand for.
+pub data Tally { frames: Int = 0, details: Int = 0, causes: Int = 0, others: Int = 0 }
+
+pub fn Line.tally(self) -> Tally {
+  Tally {
+    frames: @frames(),
+    details: Int(self is :detail(_)),
+    causes: Int(self is :deepest(_) | :cause(_)),
+    others: Int(self is :other(_)),
+  }
+}
+
+pub fn Tally.plus(self, more: Tally) -> Tally {
+  Tally {
+    frames: @frames + more.frames,
+    details: @details + more.details,
+    causes: @causes + more.causes,
+    others: @others + more.others,
+  }
+}
+
+pub fn Tally.minus(self, less: Tally) -> Tally {
+  Tally {
+    frames: @frames - less.frames,
+    details: @details - less.details,
+    causes: @causes - less.causes,
+    others: @others - less.others,
+  }
+}
+
+// The line that takes the place of omitted ones, or nothing if none were omitted.
+pub fn Tally.note(self) -> Text {
+  var note = ""
+  add_count(edit note, @frames, "frame")
+  add_count(edit note, @details, "message line")
+  add_count(edit note, @causes, "cause")
+  add_count(edit note, @others, "other stack")
+  note
+}
+
+fn add_count(edit note: Text, count: Int, noun: Str) {
+  if count == 0 { return }
+  note.add(if note.is_empty() { "\n ... " } else { ", " })
+  note.add(counted(count, noun))
+}
+
 // Every line but the first brings its own line break, so that sizes simply add up.
 pub fn Line.text(self) -> Text {
   match self {

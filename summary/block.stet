@@ -1,0 +1,94 @@
+// A summary is a list of blocks, each of which shows one line and counts the omitted ones after it.
+// A summary grows by splitting its blocks, so nothing can drop out of the counts.
+
+import ./line { Tally }
+import ./outline { Item, Priority, frames_of }
+
+pub type Block {
+  // The first is shown, and the rest are omitted.
+  pub readonly items: [Item],
+  pub readonly omitted: Tally,
+  pub readonly line: Text,
+  pub readonly note: Text,
+}
+  claim @items.size > 0 and is_tally_of(@omitted, @items[1..])
+  claim @line == @items[0].line.text() and @note == @omitted.note()
+
+spec fn is_tally_of(tally: Tally, items: [Item]) -> Bool {
+  tally.frames == frames_of(items)
+    and tally.details == items.count(item => item.line is :detail(_))
+    and tally.causes == items.count(item => item.line is :deepest(_) | :cause(_))
+    and tally.others == items.count(item => item.line is :other(_))
+}
+
+pub spec fn bytes_in(blocks: [Block]) -> Int {
+  blocks.sum(block => block.line.size + block.note.size)
+}
+
+// The frames that the shown lines and the notes account for.
+pub spec fn frames_stated(blocks: [Block]) -> Int {
+  blocks.sum(block => block.items[0].line.frames() + block.omitted.frames)
+}
+
+pub fn Block.new(items: [Item]) -> Block {
+  require items.size > 0
+  claim result.items == items
+
+  var omitted = Tally {}
+  for at in 1..items.size {
+    invariant is_tally_of(omitted, items[1..at])
+
+    omitted = omitted.plus(items[at].line.tally())
+  }
+
+  Block.counted(items, omitted)
+}
+
+fn Block.counted(items: [Item], omitted: Tally) -> Block {
+  proved require items.size > 0 and is_tally_of(omitted, items[1..])
+
+  Block { items, omitted, line: items[0].line.text(), note: omitted.note() }
+}
+
+// Shows each omitted line of this priority that fits in the room that's left, in order.
+pub fn Block.split(self, priority: Priority, edit room: Size) -> List<Block> {
+  claim bytes_in(result) + room == @line.size + @note.size + old room
+  claim frames_stated(result) == frames_of(@items)
+  claim result.size > 0 and result[0].items[0] == @items[0]
+
+  // The last block starts at `start`, and is the one that may be split next.
+  var blocks = List<Block>(), start = 0, omitted = @omitted, note_size = @note.size
+  var passed = Tally {}
+  for at in 1..@items.size {
+    invariant 0 <= start < at and note_size == omitted.note().size
+    invariant is_tally_of(passed, @items[start + 1..at])
+      and is_tally_of(omitted, @items[start + 1..])
+    invariant bytes_in(blocks) + @items[start].line.text().size + note_size + room
+      == @line.size + @note.size + old room
+    invariant frames_stated(blocks) == frames_of(@items[..start])
+    invariant if blocks.is_empty() { start == 0 } else { blocks[0].items[0] == @items[0] }
+
+    item = @items[at]
+    rest = omitted.minus(passed).minus(item.line.tally())
+    if item.priority == priority and can_follow(@items[start], item) {
+      rest_size = rest.note().size
+      growth = passed.note().size + item.line.text().size + rest_size - note_size
+      if growth <= room {
+        blocks.push(Block.counted(@items[start..at], passed))
+        room -= growth
+        (start, omitted, note_size, passed) = (at, rest, rest_size, Tally {})
+        continue
+      }
+    }
+
+    passed = passed.plus(item.line.tally())
+  }
+
+  blocks.push(Block.counted(@items[start..], omitted))
+  blocks
+}
+
+// Without its own headline above it, a frame would seem to belong to another exception.
+fn can_follow(shown: Item, item: Item) -> Bool {
+  item.section == shown.section or item.line is :cause(_) | :other(_)
+}
