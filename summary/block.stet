@@ -51,7 +51,7 @@ fn Block.counted(items: [Item], omitted: Tally) -> Block {
 }
 
 // Shows each omitted line of this priority that fits in the room that's left, in order.
-pub fn Block.split(self, priority: Priority, edit room: Size) -> List<Block> {
+pub fn Block.split(take self, priority: Priority, edit room: Size) -> List<Block> {
   claim bytes_in(result) + room == @line.size + @note.size + old room
   claim frames_stated(result) == frames_of(@items)
   claim result.size > 0 and result[0].items[0] == @items[0]

@@ -1,0 +1,142 @@
+import ../model { Exception, Run }
+
+type Call = ours | also_ours | library | long_library | missing
+type Turns = Int where 1 <= it <= 12
+data Stretch { calls: List<Call>, turns: Turns }
+data Plan { stretches: List<Stretch>, details: Turns, is_wordy: Bool }
+
+table name_of(call: Call) -> Str {
+  :ours         => "my.Cart.pay"
+  :also_ours    => "my.a"
+  :library      => "l.b"
+  :long_library => "org.framework.web.servlet.Dispatcher.dispatch"
+  :missing      => "?"
+}
+
+// The frames' names, one for each frame of the full stack.
+fn Plan.names(self) -> List<Text> {
+  var names = List<Text>()
+  for stretch in @stretches.first_items(3) {
+    for call in stretch.calls.first_items(4).repeat(stretch.turns / 4 + 1) {
+      names.push(name_of(call))
+    }
+  }
+
+  names
+}
+
+fn Plan.exception(self, name: Str) -> Exception {
+  Exception {
+    headline: if @is_wordy { "{name}: {"né ".repeat(20)}" } else { name },
+    details: List<Text>.filled(@details / 5, "more"),
+    runs: @names().map(each => if each == "?" { Run.missing(1) } else { Run.of(each, "") }),
+  }
+}
+
+data Crash { deepest: Plan, causes: List<Plan>, others: List<Plan> }
+
+fn Crash.chain(self) -> List<Plan> { [@deepest] + @causes.first_items(3) }
+
+fn Crash.summary(self, limit: Int) -> Summary fails TooSmall {
+  chain = @chain()
+  built = Trace {
+    style: :java,
+    chain: List.filled_by(chain.size, at => chain[at].exception("E{at}")),
+    others: @others.first_items(2).map(plan => plan.exception("Aside")),
+  }
+
+  summarize(built, Company { prefixes: ["my"], style: :java }, limit)
+}
+
+fn Crash.needed(self) -> Int {
+  _ = @summary(0) catch e { return e.needed }
+  panic("no summary is empty")
+}
+
+// Adds up what a person would read in a summary: lines with this prefix, and counts of this noun.
+fn read_back(text: Str, prefix: Str, noun: Str) -> Int {
+  var total = 0
+  for line in text.lines() {
+    if line.starts_with(prefix) { total += 1 }
+    counts = line.strip_prefix(" ... ") else continue
+    for part in counts.split_text(", ") {
+      (number, words) = part.cut(' ')
+      if (words else "").starts_with(noun) { total += number.to_int() else panic("not a count") }
+    }
+  }
+
+  total
+}
+
+test "the text fits, keeps the minimum and adds up to the full trace" (
+  crash: Crash,
+  extra: u8,
+  scale: Turns,
+) {
+  limit = crash.needed() + Int(extra) * (scale / 4)
+  summary = crash.summary(limit)
+  text = summary.text
+  expect text.size <= limit
+
+  lines = text.lines()
+  expect lines[0] == crash.deepest.exception("E0").headline
+  if crash.deepest.names().first_where(name => name.starts_with("my.")) is some(name) {
+    deepest_part = text.cut_text("\nLed to: ").0.cut_text("\nAlso: ").0
+    expect deepest_part.lines().first_where(line => line.starts_with(" at my.")) == " at {name}"
+  }
+
+  plans = crash.chain() + crash.others.first_items(2)
+  expect read_back(text, " at ", "frame") == plans.sum(plan => plan.names().size)
+  expect read_back(text, " | ", "message line") == plans.sum(plan => plan.details / 5)
+  expect read_back(text, "Led to: ", "cause") == crash.chain().size - 1
+  expect read_back(text, "Also: ", "other stack") == crash.others.first_items(2).size
+  expect summary.shown_frames == lines.count(line => line.starts_with(" at "))
+}
+
+test "each frame is shown in its own place, under its own exception" (crash: Crash, extra: u8) {
+  chain = crash.chain()
+  var names = chain[0].names(), at = 0
+  for line in crash.summary(crash.needed() + Int(extra)).text.cut_text("\nAlso: ").0.lines() {
+    if line.strip_prefix("Led to: E") is some(rest) {
+      (names, at) = (chain[rest[0] - '0'].names(), 0)
+    } else if line.strip_prefix(" at ") is some(name) {
+      expect names[at] == name
+    }
+
+    at += read_back(line, " at ", "frame")
+  }
+}
+
+test "the needed size is enough, and a byte less isn't" (crash: Crash) {
+  needed = crash.needed()
+  expect crash.summary(needed).text.size <= needed
+  expect crash.summary(each(needed - 1, -1, Int.min_value())) fails TooSmall { needed }
+}
+
+fn one_stack(names: Str, limit: Int) -> Text {
+  deepest = Exception { headline: "Deep", runs: names.words().map(name => Run.of(name, "")) }
+  summarize(
+    Trace { style: :java, chain: [deepest] },
+    Company { prefixes: ["my"], style: :java },
+    limit,
+  ).text
+}
+
+test "a trace that's shorter than its own notes is given whole" {
+  expect one_stack("a", 10) == "Deep\n at a"
+  expect one_stack("a", 9) fails TooSmall { needed: 10 }
+}
+
+test "a framework frame never takes the place of the first company frame" {
+  expect one_stack("lib.Pool.get my.VeryLongClassName.pay", 45) fails TooSmall { needed: 46 }
+  expect one_stack("lib.Pool.get my.VeryLongClassName.pay", 46)
+    == "Deep\n ... 1 frame\n at my.VeryLongClassName.pay"
+}
+
+test "the company's other frames come before the framework's" {
+  names = "lib.Pool.get lib.Pool.ask my.Cart.pay lib.Web.call my.Shop.open"
+  expect one_stack(names, 70)
+    == "Deep\n ... 2 frames\n at my.Cart.pay\n at lib.Web.call\n at my.Shop.open"
+  expect one_stack(names, 64)
+    == "Deep\n ... 2 frames\n at my.Cart.pay\n ... 1 frame\n at my.Shop.open"
+}
