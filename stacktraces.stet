@@ -5,6 +5,8 @@ pub module
 import ./model
 import ./styles/java
 import ./styles/scan
+import ./summary/company { Company }
+import ./summary/fit
 
 pub type Count = model.Count
 
@@ -14,6 +16,9 @@ pub type Run = model.Run
 pub type Exception = model.Exception
 pub type Trace = model.Trace
 pub type ParseError = scan.ParseError
+pub type Prefix = company.Prefix
+pub type Summary = fit.Summary
+pub type TooSmall = fit.TooSmall
 
 // Finds the stack trace in a crash's output, and restores the frames that it abbreviates.
 export fn parse(output: [u8]) -> Trace fails ParseError {
@@ -21,4 +26,14 @@ export fn parse(output: [u8]) -> Trace fails ParseError {
   lines = text.lines()
   if not lines.any(java.is_telltale) { fail :no_trace }
   java.parse(lines)
+}
+
+// Rewrites a crash's output in at most `limit` bytes. The company's code is in the packages and
+// folders that `company_prefixes` names, such as "com.acme" or "/srv/shop".
+export fn summarize(output: [u8], company_prefixes: [Prefix], limit: Int) -> Summary
+    fails ParseError | TooSmall {
+  claim if succeeds { result.text.size <= limit }
+
+  parsed = parse(output)
+  fit.summarize(parsed, Company { prefixes: company_prefixes, style: parsed.style }, limit)
 }

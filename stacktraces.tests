@@ -2,3 +2,32 @@ const java_sample: Str = embed "samples/java.txt"
 
 expect parse(java_sample).chain.size == 3
 expect parse(each("", "all is well\n", "meet me at noon (or so)")) fails :no_trace
+
+test "a short page has the deepest cause and the company's frames, restored ones too" {
+  expect summarize(java_sample, ["com.acme"], 300).text == """
+    java.lang.NumberFormatException: For input string: "12.50"
+     ... 3 frames
+     at com.acme.shop.Checkout.price (Checkout.java:8)
+     ... 1 frame
+     at com.acme.shop.Checkout.pay (Checkout.java:12)
+     at com.acme.shop.Checkout.main (Checkout.java:15)
+     ... 11 frames, 1 message line, 2 causes, 2 other stacks
+    """
+}
+
+test "the first company frame may be one that the input abbreviates" {
+  output = """
+    a.OuterException: x
+      at com.acme.Cart.pay(Cart.java:9)
+      at java.lang.Thread.run(Thread.java:833)
+    Caused by: a.Inner
+      at a.Pool.get(Pool.java:1)
+      ... 2 more
+    """
+  expect summarize(output, ["com.acme"], 0) fails TooSmall { needed: 79 }
+  expect summarize(output, ["com.acme"], 79) == Summary {
+    text: "a.Inner\n ... 1 frame\n at com.acme.Cart.pay (Cart.java:9)\n ... 3 frames, 1 cause",
+    shown_frames: 1,
+    omitted_frames: 4,
+  }
+}

@@ -25,12 +25,18 @@ const DefaultMaxMemory = 1 << 30
 
 // Options holds what stays the same from one crash to the next.
 type Options struct {
+	// CompanyPrefixes names the packages and folders of the company's own code, such as
+	// "com.acme" or "/srv/shop".
+	CompanyPrefixes []string
+
 	// MaxMemory caps the bytes that the library allocates in one call, since restored
 	// frames can take far more room than their input. Zero means DefaultMaxMemory.
 	MaxMemory uint
 }
 
 var (
+	// ErrEmptyPrefix means that one of the CompanyPrefixes is "", which would match every frame.
+	ErrEmptyPrefix = errors.New("a company prefix is empty")
 	// ErrNoTrace means that the output has no stack trace in a known style.
 	ErrNoTrace = errors.New("no stack trace was found")
 	// ErrOutOfMemory means that the call needed more than Options.MaxMemory.
@@ -42,6 +48,57 @@ type BadCountError struct{ Line int }
 
 func (e *BadCountError) Error() string {
 	return fmt.Sprintf("the count of frames on line %d is out of range", e.Line)
+}
+
+// TooSmallError means that even the shortest summary is over the limit. Needed is enough.
+type TooSmallError struct{ Needed int }
+
+func (e *TooSmallError) Error() string {
+	return fmt.Sprintf("the shortest summary needs %d bytes", e.Needed)
+}
+
+// Summary is a message for a page. Its two counts add up to the full trace.
+type Summary struct {
+	Text          string
+	ShownFrames   int64
+	OmittedFrames int64
+}
+
+// Summarize rewrites a crash's output in at most limit bytes of UTF-8.
+func Summarize(output []byte, limit int, options Options) (Summary, error) {
+	var pinner runtime.Pinner
+	defer pinner.Unpin()
+	prefixes := make([]C.stacktraces_Text, len(options.CompanyPrefixes))
+	for i, prefix := range options.CompanyPrefixes {
+		if prefix == "" {
+			return Summary{}, ErrEmptyPrefix
+		}
+		data := unsafe.SliceData([]byte(prefix))
+		pinner.Pin(data)
+		prefixes[i] = C.stacktraces_Text{data: (*C.char)(unsafe.Pointer(data)), size: C.size_t(len(prefix))}
+	}
+	company := C.stacktraces_TextSlice{data: unsafe.SliceData(prefixes), size: C.size_t(len(prefixes))}
+
+	var result C.stacktraces_SummaryOrParseErrorOrTooSmall
+	var summary Summary
+	err := options.call(func(heap *C.stacktraces_Heap) C.stacktraces_TryStatus {
+		return C.stacktraces_try_summarize(heap, cBytes(output), company, C.int64_t(limit), &result)
+	}, func() error {
+		if result.kind != C.stacktraces_SummaryOrParseErrorOrTooSmall_ok {
+			return summaryError(payload[C.stacktraces_ParseErrorOrTooSmall](&result.anon0))
+		}
+		made := payload[C.stacktraces_Summary](&result.anon0)
+		summary = Summary{goString(made.text), int64(made.shown_frames), int64(made.omitted_frames)}
+		return nil
+	})
+	return summary, err
+}
+
+func summaryError(e *C.stacktraces_ParseErrorOrTooSmall) error {
+	if e.kind == C.stacktraces_ParseErrorOrTooSmall_TooSmall {
+		return &TooSmallError{Needed: int(payload[C.stacktraces_TooSmall](&e.anon0).needed)}
+	}
+	return parseError(payload[C.stacktraces_ParseError](&e.anon0))
 }
 
 // call runs one of the library's functions in a heap of its own. If that returns, read has to

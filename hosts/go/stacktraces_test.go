@@ -4,6 +4,7 @@ import (
 	"errors"
 	"os"
 	"reflect"
+	"sync"
 	"testing"
 )
 
@@ -43,4 +44,61 @@ func TestParseErrors(t *testing.T) {
 	if !errors.As(err, &bad) || bad.Line != 3 {
 		t.Errorf("a huge count: %v", err)
 	}
+}
+
+var acme = Options{CompanyPrefixes: []string{"/srv/shop", "com.acme", "main"}}
+
+func TestTheNeededSizeIsEnough(t *testing.T) {
+	var small *TooSmallError
+	if _, err := Summarize(sample(t, "java"), 160, acme); !errors.As(err, &small) || small.Needed != 180 {
+		t.Fatalf("160 bytes: %v", err)
+	}
+
+	got, err := Summarize(sample(t, "java"), small.Needed, acme)
+	want := Summary{`java.lang.NumberFormatException: For input string: "12.50"
+ ... 3 frames
+ at com.acme.shop.Checkout.price (Checkout.java:8)
+ ... 14 frames, 1 message line, 2 causes, 2 other stacks`, 1, 17}
+	if err != nil || got != want || len(got.Text) != small.Needed {
+		t.Fatalf("got %+v, %v", got, err)
+	}
+}
+
+func TestSummarizeErrors(t *testing.T) {
+	if _, err := Summarize([]byte("all is well"), 500, acme); err != ErrNoTrace {
+		t.Errorf("no trace: %v", err)
+	}
+	if _, err := Summarize(sample(t, "java"), 500, Options{CompanyPrefixes: []string{""}}); err != ErrEmptyPrefix {
+		t.Errorf("an empty prefix: %v", err)
+	}
+	if _, err := Summarize(sample(t, "java"), 500, Options{CompanyPrefixes: []string{"\xff"}}); err == nil {
+		t.Error("a prefix that isn't UTF-8 was accepted")
+	}
+	if _, err := Summarize(sample(t, "java"), 500, Options{}); err != nil {
+		t.Errorf("no prefixes: %v", err)
+	}
+}
+
+func TestCallsAtOnceDoNotDisturbEachOther(t *testing.T) {
+	output := sample(t, "java")
+	var group sync.WaitGroup
+	for limit := 200; limit < 1000; limit += 50 {
+		want, err := Summarize(output, limit, acme)
+		if err != nil {
+			t.Fatal(err)
+		}
+		group.Add(1)
+		go func(limit int) {
+			defer group.Done()
+			for i := 0; i < 200; i++ {
+				if _, err := Summarize(output, limit, Options{MaxMemory: 500}); err != ErrOutOfMemory {
+					t.Errorf("with little memory: %v", err)
+				}
+				if got, err := Summarize(output, limit, acme); err != nil || got != want {
+					t.Errorf("limit %d: got %+v, %v", limit, got, err)
+				}
+			}
+		}(limit)
+	}
+	group.Wait()
 }

@@ -1,0 +1,51 @@
+// Pagetext reads a crash from standard input, and prints the text of a page for it.
+//
+//	pagetext [-limit BYTES] [COMPANY_PREFIX ...] < crash.txt
+//
+// It exits with 3 if the limit is too small, with 2 for bad flags, and with 1 for any other error.
+package main
+
+import (
+	"errors"
+	"flag"
+	"fmt"
+	"io"
+	"os"
+
+	"stacktraces"
+)
+
+func main() { os.Exit(run(os.Args[1:], os.Stdin, os.Stdout, os.Stderr)) }
+
+func run(args []string, stdin io.Reader, stdout, stderr io.Writer) int {
+	flags := flag.NewFlagSet("pagetext", flag.ContinueOnError)
+	flags.SetOutput(stderr)
+	limit := flags.Int("limit", 480, "the most `bytes` in the page, not counting the last line break")
+	if flags.Parse(args) != nil {
+		return 2
+	}
+
+	err := page(stdin, stdout, *limit, stacktraces.Options{CompanyPrefixes: flags.Args()})
+	if err == nil {
+		return 0
+	}
+	fmt.Fprintln(stderr, "pagetext:", err)
+	var tooSmall *stacktraces.TooSmallError
+	if errors.As(err, &tooSmall) {
+		return 3
+	}
+	return 1
+}
+
+func page(crash io.Reader, out io.Writer, limit int, options stacktraces.Options) error {
+	output, err := io.ReadAll(crash)
+	if err != nil {
+		return err
+	}
+	summary, err := stacktraces.Summarize(output, limit, options)
+	if err != nil {
+		return err
+	}
+	_, err = fmt.Fprintln(out, summary.Text)
+	return err
+}

@@ -1,0 +1,33 @@
+package main
+
+import (
+	"strings"
+	"testing"
+)
+
+const crash = "a.AError: no\n\tat org.lib.Pool.get(Pool.java:1)\n\tat com.acme.Cart.pay(Cart.java:9)\n"
+
+func TestRun(t *testing.T) {
+	for _, c := range []struct {
+		args, stdin    string
+		code           int
+		stdout, stderr string
+	}{
+		{"-limit 61 com.acme", crash, 0, "a.AError: no\n ... 1 frame\n at com.acme.Cart.pay (Cart.java:9)\n", ""},
+		{"-limit 60 com.acme", crash, 3, "", "pagetext: the shortest summary needs 61 bytes\n"},
+		{"com.acme", "all is well", 1, "", "pagetext: no stack trace was found\n"},
+	} {
+		var stdout, stderr strings.Builder
+		code := run(strings.Fields(c.args), strings.NewReader(c.stdin), &stdout, &stderr)
+		if code != c.code || stdout.String() != c.stdout || stderr.String() != c.stderr {
+			t.Errorf("%s: exit %d, stdout %q, stderr %q", c.args, code, stdout.String(), stderr.String())
+		}
+	}
+}
+
+func TestABadFlag(t *testing.T) {
+	var out strings.Builder
+	if code := run([]string{"-limit", "many"}, strings.NewReader(crash), &out, &out); code != 2 {
+		t.Errorf("exit %d", code)
+	}
+}
