@@ -4,6 +4,7 @@ pub module
 
 import ./model
 import ./styles/java
+import ./styles/python
 import ./styles/scan
 import ./summary/company { Company }
 import ./summary/fit
@@ -24,8 +25,21 @@ pub type TooSmall = fit.TooSmall
 export fn parse(output: [u8]) -> Trace fails ParseError {
   text = output.utf8_lossy()
   lines = text.lines()
-  if not lines.any(java.is_telltale) { fail :no_trace }
-  java.parse(lines)
+  match style_of(lines) {
+    some(:python) => python.parse(lines)
+    some(_) => java.parse(lines)
+    none => fail :no_trace
+  }
+}
+
+// The first line that only one runtime would print decides, since a message may quote another's.
+fn style_of(lines: [Str]) -> Style? {
+  for line in lines {
+    if java.is_telltale(line) { return :java }
+    if python.is_telltale(line) { return :python }
+  }
+
+  none
 }
 
 // Rewrites a crash's output in at most `limit` bytes. The company's code is in the packages and

@@ -31,3 +31,16 @@ test "the first company frame may be one that the input abbreviates" {
     omitted_frames: 4,
   }
 }
+
+const python_sample: Str = embed "samples/python.txt"
+
+test "a Python page" {
+  expect summarize(python_sample, ["/srv/shop"], 260).text == """
+    json.decoder.JSONDecodeError: Expecting property name enclosed in double quotes: line 1 column 2 (char 1)
+     ... 3 frames
+     at load (/srv/shop/shop.py:4)
+     at load (/srv/shop/shop.py:3)
+     ... 8 frames repeating the last 1
+     ... 4 frames, 1 message line, 2 causes
+    """
+}

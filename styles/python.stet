@@ -1,0 +1,202 @@
+// Reads Python's tracebacks, which list a cause before its effect and the innermost call last.
+
+import ../model { Count, Run, Trace }
+import ./draft { Draft }
+import ./scan
+
+// What the next line of text would be.
+type Place = between | stack | message
+
+type Reader {
+  draft: Draft = Draft {},
+  place: Place = :between,
+  // The latest exception at each depth. A group's members are one deeper than the group.
+  latest: List<Int> = [],
+  depth: Size = 0,
+  // The column of the outermost group's box. Each member's box is two columns further in.
+  margin: Int = 2,
+  // Whether a sentence has just said that the latest exception caused the next one.
+  is_linked: Bool = false,
+  // The latest "File" line's indent. Source lines have more, and the error's line has less.
+  frame_indent: Int = 0,
+  // The end of the first chain, which is its outermost exception.
+  outermost: Int = 0,
+  // The lines that come before any traceback.
+  loose: List<Str> = [],
+}
+
+pub fn is_telltale(line: Str) -> Bool {
+  is_header(line.trim()) or frame_of(line.trim()) is not none
+}
+
+pub fn parse(lines: [Str]) -> Trace {
+  var reader = Reader {}
+  for line_index, raw in lines {
+    if reader.member_depth(raw) is some(depth) {
+      reader.start_member(depth)
+      continue
+    }
+
+    content = reader.strip_margin(raw) else continue
+    line = content.trim()
+    if is_link(line) {
+      reader.link()
+    } else if reader.place is :stack and reader.ends_stack(line, scan.indent_of(content)) {
+      reader.set_headline(line)
+    } else if is_header(line) {
+      reader.start([], :stack)
+    } else if frame_of(line) is some(run) and reader.place is not :message {
+      reader.add_frame(run, scan.indent_of(content))
+    } else if reader.place is :stack and repeat_count(line, line_index) is some(count) {
+      reader.repeat_last(count, line_index)
+    } else if not line.is_empty() {
+      reader.add_text(line)
+    }
+  }
+
+  reader.start_first()
+  for edit entry in reader.draft.entries { entry.exception.runs.reverse() }
+  (take reader.draft).finish(:python, reader.outermost)
+}
+
+fn is_header(line: Str) -> Bool { line.ends_with("Traceback (most recent call last):") }
+
+fn is_link(line: Str) -> Bool {
+  line is "The above exception was the direct cause of the following exception:"
+    | "During handling of the above exception, another exception occurred:"
+}
+
+// Reads `File "cart.py", line 9, in pay`. The frame of a syntax error has no function.
+fn frame_of(line: Str) -> Run? {
+  (file, rest) = (try line.strip_prefix("File \"")).cut_text("\", line ")
+  (number, function) = (try rest).cut_text(", in ")
+  if scan.is_number(number) { Run.of(function else "", "{file}:{number}") } else { none }
+}
+
+fn repeat_count(line: Str, line_index: Int) -> Count? {
+  scan.count_between(line, "[Previous line repeated ", " more times]", line_index)
+    else scan.count_between(line, "[Previous line repeated ", " more time]", line_index)
+}
+
+// An exception's class can have any name, as in "shop.DoesNotExist: …" or "f.<locals>.Stop".
+fn is_error_line(line: Str) -> Bool {
+  name = line.cut_text(": ").0.trim_suffix(":")
+  not name.is_empty() and name.bytes.all(b => scan.is_name_byte(b) or b is '.' | '<' | '>')
+}
+
+// A group draws its members in boxes. This reads the rule that opens one, which is
+// "+-+---- 1 ----" for the first member and "+---- 2 ----" after that.
+fn Reader.member_depth(self, raw: Str) -> Size? {
+  line = raw.trim()
+  is_first = line.starts_with("+-+---")
+  if not is_first and not (line.starts_with("+---") and line.has(' ')) { return none }
+
+  depth = (scan.indent_of(raw) - @margin) / 2 + Int(is_first)
+  if 1 <= depth <= @latest.size { depth } else { none }
+}
+
+fn Reader.start_member(edit self, depth: Size) {
+  @latest.truncate(depth)
+  (@depth, @place, @is_linked) = (depth, :between, false)
+}
+
+// Removes the side of a group's box, and notes the line's depth. Returns none for a box's bottom.
+fn Reader.strip_margin(edit self, raw: Str) -> Str? {
+  from raw
+
+  line = raw.trim()
+  indent = scan.indent_of(raw)
+  if line.starts_with("+ Exception Group Traceback") { (@margin, @depth) = (indent, 0) }
+  if @depth > 0 and line.starts_with("+---") {
+    @place = :between
+    return none
+  }
+
+  // Outside a group, a source line may start with a bar too.
+  is_boxed = line.starts_with("|") and (indent == @margin or (@depth > 0 and indent > @margin))
+  if is_boxed {
+    @depth = min((indent - @margin) / 2, @depth)
+    return line[1..].trim_prefix(" ")
+  }
+
+  if is_link(line) or is_header(line) { @depth = 0 }
+  raw
+}
+
+fn Reader.current(self) -> Int { @draft.entries.size - 1 }
+
+// The first exception has no traceback if it was never raised, as in `raise A from B("why")`.
+fn Reader.start_first(edit self) {
+  if @latest.is_empty() { @start(copy scan.from_headline(@loose), :message) }
+}
+
+fn Reader.link(edit self) {
+  @start_first()
+  (@place, @is_linked) = (:between, true)
+}
+
+fn Reader.start(edit self, message: [Str], place: Place) {
+  index = @draft.start(message)
+  cause = if @is_linked { @latest.get(@depth) } else { none }
+  @draft.entries[index].cause = cause
+  if cause == @outermost { @outermost = index }
+
+  // A group with no cause of its own is explained by its first member.
+  if @depth > 0 {
+    edit group = @draft.entries[@latest[@depth - 1]]
+    if group.cause is none or group.cause == cause { group.cause = index }
+  }
+
+  @latest.truncate(@depth)
+  @latest.push(index)
+  (@place, @is_linked) = (place, false)
+}
+
+fn Reader.add_frame(edit self, take run: Run, indent: Int) {
+  if @place is :between { @start([], :stack) }
+  @draft.add_run(@current(), run)
+  @frame_indent = indent
+}
+
+// Python prints a frame three times before it counts the rest, and those all become one run.
+fn Reader.repeat_last(edit self, count: Count, line_index: Int) {
+  edit runs = @draft.entries[@current()].exception.runs
+  last = runs.pop() else {
+    runs.push(Run.missing(count))
+    return
+  }
+
+  var times: Int = last.times + count
+  while runs.last() is some(earlier) and earlier.frame == last.frame {
+    times += earlier.times
+    _ = runs.pop()
+  }
+
+  total = Count.of(times) else fail scan.ParseError.bad_count(line_index + 1)
+  runs.push(Run { frame: last.frame, times: total })
+}
+
+fn Reader.add_text(edit self, line: Str) {
+  from line
+
+  match @place {
+    :message => @draft.add_detail(@current(), line)
+    :between if @latest.is_empty() => @loose.push(line)
+    :between => if @is_linked or @depth == @latest.size { @start([line], :message) }
+    :stack => {}  // It's source code, or a stray log line.
+  }
+}
+
+fn Reader.set_headline(edit self, line: Str) {
+  @draft.entries[@current()].exception.headline = line
+  @place = :message
+}
+
+fn Reader.ends_stack(self, line: Str, indent: Int) -> Bool {
+  // A logger may have stripped the indentation, and then only the name can tell.
+  if @frame_indent == 0 {
+    scan.starts_with_error(line)
+  } else {
+    indent < @frame_indent and is_error_line(line)
+  }
+}
