@@ -4,6 +4,7 @@ pub module
 
 import ./model
 import ./styles/java
+import ./styles/node
 import ./styles/python
 import ./styles/scan
 import ./summary/company { Company }
@@ -27,6 +28,7 @@ export fn parse(output: [u8]) -> Trace fails ParseError {
   lines = text.lines()
   match style_of(lines) {
     some(:python) => python.parse(lines)
+    some(:node) => node.parse(lines)
     some(_) => java.parse(lines)
     none => fail :no_trace
   }
@@ -35,6 +37,7 @@ export fn parse(output: [u8]) -> Trace fails ParseError {
 // The first line that only one runtime would print decides, since a message may quote another's.
 fn style_of(lines: [Str]) -> Style? {
   for line in lines {
+    if node.is_telltale(line) { return :node }
     if java.is_telltale(line) { return :java }
     if python.is_telltale(line) { return :python }
   }

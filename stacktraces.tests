@@ -44,3 +44,15 @@ test "a Python page" {
      ... 4 frames, 1 message line, 2 causes
     """
 }
+
+const node_sample: Str = embed "samples/node.txt"
+
+test "a Node page" {
+  expect summarize(node_sample, ["/srv/shop"], 160).text == """
+    TypeError: Invalid URL
+     ... 1 frame
+     at price (/srv/shop/shop.js:1:28)
+     at cart (/srv/shop/shop.js:2:25)
+     ... 26 frames, 1 message line, 2 causes
+    """
+}

@@ -1,0 +1,248 @@
+// Reads what Node prints for an error, in which a cause is a property nested in its effect.
+
+import ../model { Run, Trace, frames_in }
+import ./draft { Draft }
+import ./scan
+
+// How much further than an error's first line Node indents its properties, and its frames.
+const property_indent = 2
+const frame_indent = 4
+
+// An error whose properties may still follow.
+data Open { index: Int, indent: Int }
+
+type Reader {
+  draft: Draft = Draft {},
+  // From the outermost to the one being read.
+  open: List<Open> = [],
+  is_in_message: Bool = false,
+  // The lines since the last frame that aren't part of a message, with their indentation.
+  loose: List<Str> = [],
+}
+
+pub fn is_telltale(line: Str) -> Bool {
+  split_frame(line.trim()) is some((_, location)) and has_position(location)
+}
+
+pub fn parse(lines: [Str]) -> Trace {
+  var reader = Reader {}, is_in_stack = false
+  for line_index, raw in lines {
+    line = raw.trim()
+    var run = scan.count_between(line, "... ", " lines matching cause stack trace ...", line_index)
+      .map(Run.missing)
+    if split_frame(line) is some((function, location)) and (is_in_stack or is_place(location)) {
+      run = Run.of(function, location)
+    }
+
+    is_in_stack = run is not none
+    if run is some(found) {
+      reader.add_run(found, scan.indent_of(raw))
+    } else if cause_value(line) is some(value) {
+      reader.add_cause(value, scan.indent_of(raw))
+    } else if not line.is_empty() and not line.starts_with("Node.js v") {
+      reader.add_text(raw)
+    }
+  }
+
+  reader.start_frameless()
+  restore_all(edit reader.draft)
+  (take reader.draft).finish(:node, outermost: 0)
+}
+
+// Splits "at pay (cart.js:9:1)" or "at cart.js:9:1". The last frame may end with " {" or ",".
+fn split_frame(line: Str) -> (Str, Str)? {
+  call = (try line.strip_prefix("at ")).trim_suffix(` {`).trim_suffix(",").trim_prefix("async ")
+  (function, location) = call.cut_text(" (")
+  if location?.strip_suffix(")") is some(inside) { (function, inside) } else { ("", call) }
+}
+
+// Whether it ends with a line and a column, and not with a time of day.
+fn has_position(location: Str) -> Bool {
+  (rest, column) = location.cut_last(':')
+  (file, line) = rest.cut_last(':')
+  scan.is_number(column else "")
+    and scan.is_number(line else "")
+    and not scan.is_number(file.words().last() else "0")
+}
+
+// This tells a first frame from a line of the message that happens to start with "at".
+fn is_place(location: Str) -> Bool {
+  has_position(location) or location is "<anonymous>" | "native" or location.starts_with("wasm://")
+}
+
+// The plainer labels could be a message's own words, so they count only before an error.
+fn cause_value(line: Str) -> Str? {
+  if line.strip_prefix("[cause]: ") is some(value) { return value }
+
+  value = try (line.strip_prefix("cause: ") else line.strip_prefix("Caused by: "))
+  if is_error(value) { value } else { none }
+}
+
+// Node puts brackets around an error that has no frames.
+pub fn is_frameless_error(line: Str) -> Bool {
+  line.strip_prefix("[") is some(rest)
+    and rest.contains(": ")
+    and scan.starts_with_error(rest)
+    and (line.ends_with("]") or line.ends_with(`] {`))
+}
+
+// Tells "Timeout: late" from a cause that's a string, an object or undefined.
+fn is_error(value: Str) -> Bool {
+  name = value.cut(':').0.cut_text(" [").0
+  is_frameless_error(value)
+    or (name.get(0) is some('A'..='Z') and name.bytes.all(scan.is_name_byte))
+    or scan.starts_with_error(value)
+}
+
+// Drops the label that Node puts on a value that's part of a circle.
+fn without_label(line: Str) -> Str {
+  if line.starts_with("<ref *") { line.cut_text("> ").1 else line } else { line }
+}
+
+fn Reader.current(self) -> Open { @open.last() else panic("an error has been started") }
+
+fn Reader.start(edit self, first_line: Str, indent: Int) -> Int {
+  line = first_line.trim_suffix(",")
+  is_frameless = is_frameless_error(line)
+  index = @draft.start([
+    if is_frameless { line[1..].trim_suffix(` {`).trim_suffix("]") } else { first_line },
+  ])
+  @open.push(Open { index, indent })
+  @is_in_message = not is_frameless
+  index
+}
+
+// Starts an error from the loose lines, of which the first is its headline.
+fn Reader.start_with(edit self, message: [Str], indent: Int) -> Int {
+  from message
+
+  index = @start(message.first() else scan.unknown_error, indent)
+  for line in message[min(1, message.size)..] { @add_text(line) }
+  @loose.clear()
+  index
+}
+
+// Starts the outermost error, if no frame has done so.
+fn Reader.start_frameless(edit self) {
+  if not @open.is_empty() { return }
+
+  lines = @loose.map(raw => without_label(raw.trim()))
+  _ = @start_with(
+    if lines.find_where(is_frameless_error) is some(at) {
+      lines[at..]
+    } else {
+      scan.from_headline(lines)
+    },
+    0,
+  )
+}
+
+// Properties stay loose, and are never shown, because they often hold requests and their secrets.
+fn Reader.add_text(edit self, raw: Str) {
+  from raw
+
+  if not @is_in_message {
+    @loose.push(raw)
+    return
+  }
+
+  @draft.add_detail(@current().index, raw.trim())
+  @is_in_message = not raw.trim().ends_with(`] {`)
+}
+
+// Closes the errors that a line with this indent can't be inside, and returns the one that's left.
+fn Reader.owner_at(edit self, indent: Int) -> Open {
+  // If a logger has stripped the indentation, each cause belongs to the latest error.
+  while indent > 0 and @open.size > 1 and @current().indent >= indent { _ = @open.pop() }
+  @current()
+}
+
+fn Reader.add_cause(edit self, labeled: Str, indent: Int) {
+  @start_frameless()
+  @loose.clear()
+  @is_in_message = false
+  owner = @owner_at(indent)
+  is_direct = indent <= owner.indent + property_indent
+  value = without_label(labeled)
+  if is_error(value) {
+    index = @start(value, indent)
+    if is_direct { @draft.entries[owner.index].cause = index }
+  } else if is_direct {
+    @draft.add_detail(owner.index, "[cause]: {value}")
+  }
+}
+
+fn Reader.add_run(edit self, take run: Run, indent: Int) {
+  error_indent = max(indent - frame_indent, 0)
+  if @open.is_empty() {
+    lines = @loose.map(raw => without_label(raw.trim()))
+    _ = @start_with(scan.from_headline(lines), error_indent)
+  } else if not @loose.is_empty() {
+    @start_aside(error_indent)
+  }
+
+  @is_in_message = false
+  @draft.add_run(@current().index, run)
+}
+
+// Frames that follow loose lines belong to an error in some other property, or to another trace,
+// unless those were just stray log lines.
+fn Reader.start_aside(edit self, indent: Int) {
+  named =
+    @loose.find_last_where(raw => scan.indent_of(raw) == indent and scan.mentions_error(raw.trim()))
+  if named is none and indent == @current().indent {
+    @loose.clear()
+    return
+  }
+
+  lines = @loose.map(raw => raw.trim())
+  at = named else lines.size - 1
+  owner = @owner_at(indent)
+  index = @start_with(lines[at..], indent)
+
+  // An AggregateError with no cause of its own is explained by its first member.
+  is_member =
+    at > 0 and lines[at - 1] == "[errors]: [" and indent == owner.indent + 2 * property_indent
+  edit entry = @draft.entries[owner.index]
+  if is_member and entry.cause is none { entry.cause = index }
+}
+
+// A cause comes after its effect, so going backward restores it before it's needed.
+fn restore_all(edit draft: Draft) {
+  for index in reverse 0..draft.entries.size {
+    cause = draft.entries[index].cause else continue
+    runs = restored(draft.entries[index].exception.runs, draft.entries[cause].exception.runs)
+    draft.entries[index].exception.runs = runs
+  }
+}
+
+// Fills each "... 6 lines matching cause stack trace ..." from the cause's stack, if it can.
+fn restored(runs: [Run], cause: [Run]) -> List<Run> {
+  claim frames_in(result) == frames_in(runs)
+
+  var full = List<Run>()
+  for at, run in runs {
+    invariant frames_in(full) == frames_in(runs[..at])
+
+    if run.frame is none
+        and 0 < at < runs.size - 1
+        and between(cause, runs[at - 1], run.times, runs[at + 1]) is some(shared) {
+      full.extend(shared)
+    } else {
+      full.push(run)
+    }
+  }
+
+  full
+}
+
+// Node prints the first and the last frame of a shared stretch, and it looks for that stretch
+// where the cause first has its first frame.
+fn between(cause: [Run], first: Run, count: Int, last: Run) -> [Run]? {
+  from cause
+  claim if result is some(shared) { frames_in(shared) == count }
+
+  start = (try cause.find(first)) + 1
+  shared = try cause.slice(start, start + count)
+  if cause.get(start + count) == last and shared.all(run => run.times == 1) { shared } else { none }
+}

@@ -1,0 +1,84 @@
+import ./helpers { sketches }
+
+const sample: Str = embed "../samples/node.txt"
+const nested_sample: Str = embed "../samples/node_nested.txt"
+
+fn chain_of(text: Str) -> List<Text> { sketches(parse(text.lines()).chain) }
+
+test "a real error has its causes in order, with their shared frames restored" {
+  loader = "Object.<anonymous> Module._compile Object..js Module.load Function._load wrapModuleLoad"
+  entry = "Function.executeUserEntryPoint [as runMain] "
+  expect chain_of(sample) == [
+    "TypeError: Invalid URL @ new URL price cart pay {loader}",
+    "Error: bad cart / in row 7 @ cart pay {loader} {entry}",
+    "Error: checkout failed @ pay {loader} {entry}",
+  ]
+}
+
+test "indented further or not at all, it reads the same" {
+  expect parse(sample.lines().map(line => line.trim())) == parse(sample.lines())
+  expect parse(sample.replace("\n", "\n    ").lines()) == parse(sample.lines())
+}
+
+test "an AggregateError's first member continues the chain, and other properties don't" {
+  frames = "@ Object.<anonymous> Module._compile"
+  parsed = parse(nested_sample.lines())
+  expect sketches(parsed.chain) == [
+    "Timeout [Error]: first / [cause]: 'str' {frames}",
+    "AggregateError {frames}",
+    "Error: fetch failed {frames}",
+  ]
+  expect sketches(parsed.others)
+    == ["old: Error: stale {frames}", "Error: staler {frames}", "RangeError: second {frames}"]
+}
+
+test "errors without frames, whose properties are left out" {
+  text = "[Error: a] \{\n  token: 'secret',\n  [cause]: [TypeError: b] \{\n    token: 'secret'\n  }\n}\n\nNode.js v22.1.0"
+  expect chain_of(text) == ["TypeError: b @", "Error: a @"]
+}
+
+test "a cause that isn't an error is a line of the message" {
+  value = each("undefined", "'late'", "[Error]", "[Circular *1]", "Response \{")
+  expect chain_of("<ref *1> Error: a\n    at f (a.js:1:1) \{\n  [cause]: {value}\n}")
+    == ["Error: a / [cause]: {value} @ f"]
+}
+
+test "shared frames that the cause doesn't have are counted, and not guessed" {
+  text = """
+    Error: a
+        at f (a.js:1:1)
+        ... 2 lines matching cause stack trace ...
+        at i (a.js:4:1) \{
+      [cause]: Timeout: b
+          at f (a.js:1:1)
+          at g (a.js:2:1)
+          at h (a.js:3:1)
+    """
+  expect chain_of(text) == ["Timeout: b @ f g h", "Error: a @ f ?*2 i"]
+  expect chain_of(text + "\n      at i (a.js:4:1)")[1] == "Error: a @ f g h i"
+}
+
+test "frames of every shape, after a message that starts like one" {
+  text = """
+    Error: a
+      at least one is needed
+      at 12:30:15
+        at Array.map (<anonymous>)
+        at async Promise.all (index 0)
+    served /cart
+        at async file:///srv/(shop)/a.mjs:1:1
+    """
+  expect chain_of(text)
+    == ["Error: a / at least one is needed / at 12:30:15 @ Array.map Promise.all "]
+}
+
+test "a second trace doesn't join the first" {
+  parsed = parse("Error: a\n    at f (a.js:1:1)\nError: b\n    at g (a.js:1:1)".lines())
+  expect sketches(parsed.chain) == ["Error: a @ f"]
+  expect sketches(parsed.others) == ["Error: b @ g"]
+}
+
+test "a plain label is a cause only if an error follows it" {
+  text = "Error: a\ncause: unknown\n    at f (a.js:1:1)\nCaused by: Error: b\n    at g (a.js:1:1)"
+  expect chain_of(text) == ["Error: b @ g", "Error: a / cause: unknown @ f"]
+}
