@@ -3,6 +3,7 @@
 pub module
 
 import ./model
+import ./styles/go
 import ./styles/java
 import ./styles/node
 import ./styles/python
@@ -27,9 +28,10 @@ export fn parse(output: [u8]) -> Trace fails ParseError {
   text = output.utf8_lossy()
   lines = text.lines()
   match style_of(lines) {
+    some(:java) => java.parse(lines)
     some(:python) => python.parse(lines)
     some(:node) => node.parse(lines)
-    some(_) => java.parse(lines)
+    some(:go) => go.parse(lines)
     none => fail :no_trace
   }
 }
@@ -40,6 +42,7 @@ fn style_of(lines: [Str]) -> Style? {
     if node.is_telltale(line) { return :node }
     if java.is_telltale(line) { return :java }
     if python.is_telltale(line) { return :python }
+    if go.is_telltale(line) { return :go }
   }
 
   none

@@ -56,3 +56,19 @@ test "a Node page" {
      ... 26 frames, 1 message line, 2 causes
     """
 }
+
+const go_sample: Str = embed "samples/go.txt"
+
+test "a Go page" {
+  expect summarize(go_sample, ["main"], 300).text == """
+    panic: runtime error: index out of range [3] with length 0 [recovered]
+     at main.(*Cart).price (./m.go:4)
+     at main.pay (./m.go:9)
+     at main.main (./m.go:11)
+    Led to: panic: checkout failed
+     | in row 7
+     at main.pay.func1 (./m.go:8)
+     at panic (runtime/panic.go:860)
+     ... 3 frames shared with its cause
+    """
+}

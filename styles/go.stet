@@ -1,0 +1,115 @@
+// Reads what a Go program prints when it panics. Panics in deferred calls make a chain, in which
+// the first panic is the deepest cause.
+
+import ../model { Exception, Run, Trace }
+import ./scan
+
+// The headline for frames above a panic, when they only recovered from it, as in net/http.
+const deferred_call = "a deferred call"
+
+pub fn is_telltale(line: Str) -> Bool { is_stack_header(line.trim()) }
+
+pub fn starts_crash(line: Str) -> Bool {
+  line.starts_with("panic: ") or line.starts_with("fatal error: ")
+}
+
+pub fn parse(lines: [Str]) -> Trace {
+  first_header = lines.find_where(is_telltale) else lines.size
+  var stacks = read_stacks(lines, first_header)
+
+  // The goroutine that crashed is printed first, apart from the runtime's own stack.
+  crashed = match stacks.find_where(stack => stack.headline.starts_with("goroutine ")) {
+    some(at) => stacks.remove(at)
+    none => Exception { headline: scan.unknown_error }
+  }
+
+  Trace {
+    style: :go,
+    chain: with_stacks(read_panics(lines[..first_header]), crashed),
+    others: stacks,
+  }
+}
+
+// Such as "goroutine 7 [running]:".
+fn is_stack_header(line: Str) -> Bool {
+  line == "runtime stack:"
+    or (line.ends_with("]:")
+      and line.strip_prefix("goroutine ") is some(rest)
+      and scan.is_number(rest.cut(' ').0))
+}
+
+fn read_stacks(lines: [Str], first_header: Int) -> List<Exception> {
+  var stacks = List<Exception>(), previous: Str = ""
+  for line_index in first_header..lines.size {
+    line = lines[line_index].trim()
+    if is_stack_header(line) { stacks.push(Exception { headline: line }) }
+
+    edit stack = stacks.last() else panic("the first line is a header")
+    if scan.count_between(line, "...", " frames elided...", line_index) is some(count) {
+      stack.runs.push(Run.missing(count))
+    } else if line == "...additional frames elided..." {
+      // Go didn't count them before 1.21.
+      stack.details.push(line)
+    } else if location_in(line) is some(location) and function_in(previous) is some(function) {
+      stack.runs.push(Run.of(function, location))
+    }
+
+    previous = line
+  }
+
+  stacks
+}
+
+// Drops the arguments, which differ between the turns of a recursion.
+fn function_in(line: Str) -> Str? {
+  if line.strip_prefix("created by ") is some(rest) { return rest.cut_text(" in goroutine ").0 }
+  if line.ends_with(")") and line.has('(') { line.cut_last('(').0 } else { none }
+}
+
+// Reads "/srv/shop/cart.go:9 +0x55 fp=0xc0 sp=0xb8 pc=0x47", without the addresses.
+fn location_in(line: Str) -> Str? {
+  location = line.cut_text(" fp=").0.cut_text(" pc=").0.cut_text(" +0x").0
+  if location.cut_last(':').1 is some(number) and scan.is_number(number) { location } else { none }
+}
+
+// Returns the panics that are named above the stacks, in the order that they happened.
+fn read_panics(preamble: [Str]) -> List<Exception> {
+  lines = preamble.map(line => line.trim()).filter(line => not line.is_empty())
+  start = lines.find_where(starts_crash)
+    else lines.find_last_where(line => line.contains("panic"))
+    else max(lines.size - 1, 0)
+
+  var panics = List<Exception>()
+  for line in lines[start..] {
+    if edit panics.last() is some(latest) and not line.starts_with("panic: ") {
+      latest.details.push(line)
+    } else {
+      panics.push(Exception { headline: line })
+    }
+
+    // Go prints one line for both the panic and its repeat.
+    if line.ends_with(" [recovered, repanicked]") {
+      panics.push(Exception { headline: "the same panic again" })
+    }
+  }
+
+  if panics.is_empty() { [Exception { headline: scan.unknown_error }] } else { panics }
+}
+
+// Gives each panic the frames below its own call of `panic`. The last has the whole stack.
+fn with_stacks(take panics: List<Exception>, crashed: Exception) -> List<Exception> {
+  // Where each panic's frames start, from the first panic to the last.
+  var starts = List<Int>()
+  for at in reverse 1..crashed.runs.size {
+    if crashed.runs[at].frame?.function is some("panic" | "runtime.gopanic") { starts.push(at + 1) }
+  }
+
+  starts.push(0)
+  while panics.size < starts.size { panics.push(Exception { headline: deferred_call }) }
+  for at, edit each in panics {
+    each.runs = copy crashed.runs[starts[min(at, starts.size - 1)]..]
+    each.details.extend(crashed.details)
+  }
+
+  panics
+}

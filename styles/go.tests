@@ -1,0 +1,70 @@
+import ./helpers { sketches }
+
+const sample: Str = embed "../samples/go.txt"
+
+fn chain_of(text: Str) -> List<Text> { sketches(parse(text.lines()).chain) }
+
+fn stack(functions: Str) -> Text {
+  "goroutine 1 [running]:\n"
+    + functions.words().map(name => "{name}(0x1, \{0x2})\n\ta.go:1 +0x2c\n").join("")
+}
+
+test "in a real crash, the first panic is the deepest, and has the frames below the second" {
+  expect chain_of(sample) == [
+    "panic: runtime error: index out of range [3] with length 0 [recovered] @ main.(*Cart).price main.pay main.main",
+    "panic: checkout failed / in row 7 @ main.pay.func1 panic main.(*Cart).price main.pay main.main",
+  ]
+}
+
+test "a recover handler's frames aren't the cause's" {
+  expect chain_of("starting\n12:00 http: panic serving: boom\n" + stack("recover panic pay"))
+    == ["12:00 http: panic serving: boom @ pay", "a deferred call @ recover panic pay"]
+}
+
+test "a panic that's thrown again still takes its place in the chain" {
+  expect chain_of("panic: a [recovered, repanicked]\n\tpanic: b\n\n" + stack("h panic g panic f"))
+    == [
+      "panic: a [recovered, repanicked] @ f",
+      "the same panic again @ g panic f",
+      "panic: b @ h panic g panic f",
+    ]
+}
+
+test "a stack overflow, with its elided frames and other stacks" {
+  text = """
+    runtime: goroutine stack exceeds 1000000000-byte limit
+    fatal error: stack overflow
+
+    runtime stack:
+    runtime.throw(\{0x4ab278?, 0x200000001?})
+      runtime/panic.go:1229 +0x48 fp=0x7f88 sp=0x7f58 pc=0x4775c8
+
+    goroutine 1 gp=0x30e0 m=0 mp=0x556260 [running]:
+    main.walk[...](0x3ffff74?)
+      ./m.go:5 +0x2c fp=0x30a0 sp=0x3098 pc=0x48940c
+    ...67108628 frames elided...
+    main.main(...)
+      ./m.go:11
+
+    goroutine 2 gp=0x3080 m=nil [force gc (idle)]:
+    runtime.gopark(0x0?)
+      runtime/proc.go:462 +0xce
+    exit status 2
+    """
+  parsed = parse(text.lines())
+  expect sketches(parsed.chain)
+    == ["fatal error: stack overflow @ main.walk[...] ?*67108628 main.main"]
+  expect parsed.chain[0].runs[0] == Run.of("main.walk[...]", "./m.go:5")
+  expect sketches(parsed.others) == [
+    "runtime stack: @ runtime.throw",
+    "goroutine 2 gp=0x3080 m=nil [force gc (idle)]: @ runtime.gopark",
+  ]
+}
+
+expect chain_of("panic: a\n[signal SIGSEGV]\n" + stack("panic f"))
+  == ["panic: a / [signal SIGSEGV] @ panic f"]
+
+expect chain_of("panic: a\n\tpanic: b\n" + stack("f")) == ["panic: a @ f", "panic: b @ f"]
+
+expect chain_of(stack("f") + "...additional frames elided...")
+  == ["(unknown error) / ...additional frames elided... @ f"]
