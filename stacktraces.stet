@@ -3,10 +3,7 @@
 pub module
 
 import ./model
-import ./styles/go
-import ./styles/java
-import ./styles/node
-import ./styles/python
+import ./styles/any_style
 import ./styles/scan
 import ./summary/company { Company }
 import ./summary/fit
@@ -24,29 +21,7 @@ pub type Summary = fit.Summary
 pub type TooSmall = fit.TooSmall
 
 // Finds the stack trace in a crash's output, and restores the frames that it abbreviates.
-export fn parse(output: [u8]) -> Trace fails ParseError {
-  text = output.utf8_lossy()
-  lines = text.lines()
-  match style_of(lines) {
-    some(:java) => java.parse(lines)
-    some(:python) => python.parse(lines)
-    some(:node) => node.parse(lines)
-    some(:go) => go.parse(lines)
-    none => fail :no_trace
-  }
-}
-
-// The first line that only one runtime would print decides, since a message may quote another's.
-fn style_of(lines: [Str]) -> Style? {
-  for line in lines {
-    if node.is_telltale(line) { return :node }
-    if java.is_telltale(line) { return :java }
-    if python.is_telltale(line) { return :python }
-    if go.is_telltale(line) { return :go }
-  }
-
-  none
-}
+export fn parse(output: [u8]) -> Trace fails ParseError { any_style.parse(output) }
 
 // Rewrites a crash's output in at most `limit` bytes. The company's code is in the packages and
 // folders that `company_prefixes` names, such as "com.acme" or "/srv/shop".

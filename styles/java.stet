@@ -28,6 +28,8 @@ pub fn is_telltale(line: Str) -> Bool {
     or (not location.has(' ') and (location.has('.') or location.has(':')))
 }
 
+pub fn starts_crash(line: Str) -> Bool { scan.starts_with_error(without_thread(line.trim())) }
+
 pub fn parse(lines: [Str]) -> Trace {
   var reader = Reader {}
   for line_index, raw in lines {
