@@ -9,7 +9,7 @@ pub data Frame { function: Text, location: Text }
 pub type Count = Int where 1 <= it < 1 << 32
 
 // One frame, `times` in a row. If `frame` is none, the input counted these frames but doesn't say
-// what they were. Counts are never expanded, so a large one costs no memory.
+// what they were.
 pub data Run { frame: Frozen<Frame>?, times: Count = 1 }
 
 pub data Exception {

@@ -1,6 +1,6 @@
 // Reads what Node prints for an error, in which a cause is a property nested in its effect.
 
-import ../model { Run, Trace, frames_in }
+import ../model { Count, Run, Trace, frames_in }
 import ./draft { Draft }
 import ./scan
 
@@ -28,19 +28,18 @@ pub fn parse(lines: [Str]) -> Trace {
   var reader = Reader {}, is_in_stack = false
   for line_index, raw in lines {
     line = raw.trim()
-    var run = scan.count_between(line, "... ", " lines matching cause stack trace ...", line_index)
-      .map(Run.missing)
-    if split_frame(line) is some((function, location)) and (is_in_stack or is_place(location)) {
-      run = Run.of(function, location)
-    }
-
-    is_in_stack = run is not none
-    if run is some(found) {
-      reader.add_run(found, scan.indent_of(raw))
-    } else if cause_value(line) is some(value) {
-      reader.add_cause(value, scan.indent_of(raw))
-    } else if not line.is_empty() and not line.starts_with("Node.js v") {
-      reader.add_text(raw)
+    indent = scan.indent_of(raw)
+    follows_frame = replace(edit is_in_stack, true)
+    if split_frame(line) is some((function, location)) and (follows_frame or is_place(location)) {
+      reader.add_run(Run.of(function, location), indent)
+    } else if shared_count(line, line_index) is some(count) {
+      reader.add_run(Run.missing(count), indent)
+    } else if follows_frame and collapsed(line, line_index) is some((count, period)) {
+      index = reader.current().index
+      expand(edit reader.draft.entries[index].exception.runs, count, period)
+    } else {
+      is_in_stack = false
+      reader.add_line(raw)
     }
   }
 
@@ -68,6 +67,35 @@ fn has_position(location: Str) -> Bool {
 // This tells a first frame from a line of the message that happens to start with "at".
 fn is_place(location: Str) -> Bool {
   has_position(location) or location is "<anonymous>" | "native" or location.starts_with("wasm://")
+}
+
+fn shared_count(line: Str, line_index: Int) -> Count? {
+  scan.count_between(line, "... ", " lines matching cause stack trace ...", line_index)
+}
+
+// Reads the count and the period in "... collapsed 6 duplicate lines matching above 2 lines 3
+// times...". For a single repeat, it ends with "above lines ...".
+fn collapsed(line: Str, line_index: Int) -> (Count, Count)? {
+  (start, rest) = line.cut_text(" duplicate lines matching above ")
+  first_word = (try rest).cut(' ').0
+  count = try scan.count_between(start, "... collapsed ", "", line_index)
+  (count, scan.count_between(first_word, "", "", line_index) else count)
+}
+
+// Adds `count` frames that repeat the last `period`, or counts them if the input lacks those.
+fn expand(edit runs: List<Run>, count: Count, period: Count) {
+  claim frames_in(runs) == frames_in(old runs) + count
+
+  if period > runs.size or runs.last_items(period).any(run => run.frame is none) {
+    runs.push(Run.missing(count))
+    return
+  }
+
+  for added in 0..count {
+    invariant frames_in(runs) == frames_in(old runs) + added
+
+    runs.push(Run { frame: runs[runs.size - period].frame })
+  }
 }
 
 // The plainer labels could be a message's own words, so they count only before an error.
@@ -135,6 +163,17 @@ fn Reader.start_frameless(edit self) {
     },
     0,
   )
+}
+
+fn Reader.add_line(edit self, raw: Str) {
+  from raw
+
+  line = raw.trim()
+  if cause_value(line) is some(value) {
+    @add_cause(value, scan.indent_of(raw))
+  } else if not line.is_empty() and not line.starts_with("Node.js v") {
+    @add_text(raw)
+  }
 }
 
 // Properties stay loose, and are never shown, because they often hold requests and their secrets.

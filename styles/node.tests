@@ -82,3 +82,13 @@ test "a plain label is a cause only if an error follows it" {
   text = "Error: a\ncause: unknown\n    at f (a.js:1:1)\nCaused by: Error: b\n    at g (a.js:1:1)"
   expect chain_of(text) == ["Error: b @ g", "Error: a / cause: unknown @ f"]
 }
+
+test "collapsed recursion is restored" {
+  turn = "Error: a\n    at f (a.js:1:1)\n    at g (a.js:2:1)\n    ... collapsed"
+  expect chain_of("{turn} 4 duplicate lines matching above 2 lines 2 times...")
+    == ["Error: a @ f g f g f g"]
+  expect chain_of("{turn} 3 duplicate lines matching above 1 lines 3 times...")
+    == ["Error: a @ f g g g g"]
+  expect chain_of("{turn} 2 duplicate lines matching above lines ...") == ["Error: a @ f g f g"]
+  expect chain_of("{turn} 3 duplicate lines matching above lines ...") == ["Error: a @ f g ?*3"]
+}
