@@ -1,0 +1,64 @@
+package stacktraces
+
+import (
+	"fmt"
+	"math/rand"
+	"strings"
+	"testing"
+	"time"
+)
+
+func repeated(count int, line func(i int) string) string {
+	var out strings.Builder
+	for i := 0; i < count; i++ {
+		out.WriteString(line(i))
+	}
+	return out.String()
+}
+
+func javaStack(frames int, method func(i int) int) string {
+	return "a.AError: deep\n" + repeated(frames, func(i int) string {
+		return fmt.Sprintf("\tat com.acme.Tree.walk%d(Tree.java:1)\n", method(i))
+	})
+}
+
+func wrappers(count, shared int) string {
+	return strings.Repeat(fmt.Sprintf("Caused by: a.B\n\tat a.B.f(B.java:1)\n\t... %d more\n", shared), count)
+}
+
+func TestLargeTraces(t *testing.T) {
+	const n = 500_000
+	random := rand.New(rand.NewSource(1))
+	distinct := func(i int) int { return i }
+	for _, c := range []struct {
+		name, output string
+		frames       int64
+	}{
+		{"no cycle", javaStack(n, distinct), n},
+		{"one cycle", javaStack(n, func(i int) int { return i % 7 }), n},
+		{"almost two turns", javaStack(n, func(i int) int { return i % (n/2 + 1) }), n},
+		{"three methods at random", javaStack(n, func(int) int { return random.Intn(3) }), n},
+		{"a long chain", javaStack(1024, distinct) + wrappers(2000, 1023), 2001 * 1024},
+		{"a long message", "a.AError: x\n" + strings.Repeat("more\n", n) + "\tat a.A.f(A.java:1)\n", 1},
+		{"a huge count", "  File \"a.py\", line 1, in f\n  [Previous line repeated 4000000000 more times]\nE", 4000000001},
+		{"many goroutines", "panic: x\n" + strings.Repeat("goroutine 1 [select]:\nmain.f()\n\ta.go:1\n\n", n/2), n / 2},
+		{"many Node causes", strings.Repeat("Caused by: Error: x\n    at f (a.js:1:1)\n", n/2), n / 2},
+	} {
+		for _, limit := range []int{480, 1 << 20} {
+			start := time.Now()
+			summary, err := Summarize([]byte(c.output), limit, acme)
+			t.Logf("%s: %d bytes to %d in %v", c.name, len(c.output), len(summary.Text), time.Since(start))
+			if err != nil || len(summary.Text) > limit || framesStated(summary.Text) != c.frames {
+				t.Errorf("%s: %v\n%.480s", c.name, err, summary.Text)
+			}
+		}
+	}
+}
+
+// Restoring these frames would make 400 million of them, from an input of under 2 MB.
+func TestMaxMemoryStopsARunawayRestoration(t *testing.T) {
+	output := javaStack(20_000, func(i int) int { return i }) + wrappers(20_000, 20_000)
+	if _, err := Summarize([]byte(output), 480, Options{MaxMemory: 64 << 20}); err != ErrOutOfMemory {
+		t.Fatal(err)
+	}
+}
