@@ -72,3 +72,27 @@ test "a Go page" {
      ... 3 frames shared with its cause
     """
 }
+
+test "a wrapper's long message doesn't keep the only company frame off the page" {
+  message = "Max retries exceeded.".repeat(10)
+  output = """
+    Traceback (most recent call last):
+      File "/lib/urllib3/connection.py", line 85, in connect
+    ConnectionRefusedError: [Errno 111]
+
+    During handling of the above exception, another exception occurred:
+
+    Traceback (most recent call last):
+      File "/srv/shop/cart.py", line 9, in pay
+      File "/lib/requests/api.py", line 59, in get
+    ConnectionError: {message}
+    """
+  expect summarize(output, ["/srv/shop"], 140).text == """
+    ConnectionRefusedError: [Errno 111]
+     ... 1 frame
+    Led to: ConnectionError
+     ... 1 frame, 1 message line
+     at pay (/srv/shop/cart.py:9)
+    """
+  expect summarize(output, ["/srv/shop"], 999).text.contains("ConnectionError\n | {message}\n")
+}

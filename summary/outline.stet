@@ -84,9 +84,26 @@ fn cause_section(
     :framework
   }
 
-  [Item { line: :cause(exception.headline), section, priority }]
+  headline_items(exception.headline, section, priority)
     + details(exception, section, :background)
     + stack
+}
+
+const long_headline = 100
+
+// A wrapper's long message, which tends to quote its causes, gets a line apart from its type.
+// Otherwise it would keep the wrapper's company frames out of a short summary.
+fn headline_items(headline: Str, section: Int, priority: Priority) -> List<Item> {
+  claim frames_of(result) == 0
+
+  if headline.size > long_headline and headline.cut_text(": ") is (name, some(message)) {
+    return [
+      Item { line: :cause(name), section, priority },
+      Item { line: :detail(message), section, priority: :background },
+    ]
+  }
+
+  [Item { line: :cause(headline), section, priority }]
 }
 
 fn other_section(exception: Exception, section: Int) -> List<Item> {
