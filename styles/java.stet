@@ -38,6 +38,9 @@ pub fn parse(lines: [Str]) -> Trace {
       reader.draft.add_run(reader.enter_stack().index, Run.of(function, location))
     } else if shared_count(line, line_index) is some(count) {
       reader.restore(count)
+    } else if scan.count_between(line, "... suppressed ", " lines", line_index) is some(count) {
+      // Log4j prints this in place of the frames that it's told to filter out.
+      reader.draft.add_run(reader.enter_stack().index, Run.missing(count))
     } else if line.strip_prefix("Caused by: ") is some(headline) {
       reader.start_cause(headline, scan.indent_of(raw))
     } else if line.strip_prefix("Suppressed: ") is some(headline) {

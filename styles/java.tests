@@ -57,6 +57,18 @@ test "frames that the input lacks are counted, and not guessed" {
   expect chain_of(text) == ["a.C @ ?*5", "a.B @ a.B.f ?*12", "a.AError @ a.A.f"]
 }
 
+test "frames that Log4j filters out are counted, so that later counts still line up" {
+  text = """
+    a.AError
+      at a.A.f(A.java:1)
+      ... suppressed 5 lines
+      at a.A.g(A.java:2)
+    Caused by: a.B
+      ... 3 more
+    """
+  expect chain_of(text) == ["a.B @ ?*2 a.A.g", "a.AError @ a.A.f ?*5 a.A.g"]
+}
+
 test "a circular reference isn't a deeper cause" {
   text = "a.AError\n\tat a.A.f(A.java:1)\nCaused by: a.B\n\t... 1 more\nCaused by: [CIRCULAR REFERENCE: a.AError]"
   expect chain_of(text) == ["a.B @ a.A.f", "a.AError @ a.A.f"]
