@@ -113,6 +113,39 @@ test "the needed size is enough, and a byte less isn't" (crash: Crash) {
   expect crash.summary(each(needed - 1, -1, Int.min_value())) fails TooSmall { needed }
 }
 
+// A plain version of the note for these counts of frames, message lines, causes and other stacks.
+fn plain_note(counts: [Int]) -> Text {
+  nouns: List<Text> = ["frame", "message line", "cause", "other stack"]
+  var parts = List<Text>()
+  for at, count in counts {
+    if count > 0 { parts.push(count.with_noun(nouns[at])) }
+  }
+
+  if parts.is_empty() { "" } else { "\n ... {parts.join(", ")}" }
+}
+
+test "the needed size is just the deepest cause, its first company frame and the counts" (
+  crash: Crash,
+) {
+  plans = crash.chain() + crash.others.first_items(2)
+  var frames = plans.sum(plan => plan.names().size), details = plans.sum(plan => plan.details / 5)
+  var shortest = crash.deepest.exception("E0").headline
+  names = crash.deepest.names()
+  if names.find_where(name => name.starts_with("my.")) is some(at) {
+    shortest += plain_note([at, crash.deepest.details / 5]) + "\n at {names[at]}"
+    frames -= at + 1
+    details -= crash.deepest.details / 5
+  }
+
+  shortest += plain_note([
+    frames,
+    details,
+    crash.chain().size - 1,
+    crash.others.first_items(2).size,
+  ])
+  expect crash.needed() == min(shortest.size, crash.summary(Int.max_value()).text.size)
+}
+
 fn one_stack(names: Str, limit: Int) -> Text {
   deepest = Exception { headline: "Deep", runs: names.words().map(name => Run.of(name, "")) }
   summarize(
