@@ -1,3 +1,100 @@
 # stacktraces
 
-A library that rewrites a stack trace to fit in a short page. SPEC.md describes it.
+Rewrites a crash to fit in a page. It reads a Java, Python, Node or Go stack trace, restores the
+frames abbreviated as "... 12 more", builds the chain of causes and folds recursion. Then it writes
+a summary within a byte limit, with the deepest cause first and the company's own frames ahead of
+any framework's. It's a Stet library with a Go package around it. Sending the page is up to you.
+
+## Try it
+You need Stet, Go 1.21 or later, and a C compiler for cgo.
+
+    stet release stacktraces.stet --lib c -o hosts/go/lib
+    cd hosts/go
+    go run ./cmd/pagetext -limit 300 com.acme < ../../samples/java.txt
+
+```text
+java.lang.NumberFormatException: For input string: "12.50"
+ ... 3 frames
+ at com.acme.shop.Checkout.price (Checkout.java:8)
+ ... 1 frame
+ at com.acme.shop.Checkout.pay (Checkout.java:12)
+ at com.acme.shop.Checkout.main (Checkout.java:15)
+ ... 11 frames, 1 message line, 2 causes, 2 other stacks
+```
+
+With `-limit 160`, it says that the shortest summary needs 180 bytes.
+
+## From Go
+Build the library as above. Then add `require stacktraces v0.0.0` to your go.mod, with a `replace`
+line that points to hosts/go.
+
+```go
+options := stacktraces.Options{CompanyPrefixes: []string{"com.acme", "/srv/shop"}}
+summary, err := stacktraces.Summarize(crash, 160, options)
+
+var tooSmall *stacktraces.TooSmallError
+if errors.As(err, &tooSmall) && tooSmall.Needed <= 480 {
+	summary, err = stacktraces.Summarize(crash, tooSmall.Needed, options)
+}
+if err != nil {
+	summary.Text = "crash: " + err.Error() // Still send a page.
+}
+```
+
+`Parse` returns the whole chain, with its frames restored. Goroutines may call both at once. Each
+call may allocate 1 GiB, unless you set `Options.MaxMemory`. A 20 MB trace takes under a second.
+
+A prefix is a package for Java, a folder for Python and Node, and either for Go. It matches whole
+words, so `com.acme` isn't `com.acmeish`. A folder doesn't cover the `node_modules`,
+`site-packages`, `dist-packages` or `vendor` inside it.
+
+## The styles
+Give it one crash. Log lines above the trace are skipped, but a prefix on every line has to be
+removed first. samples/ has real output of each runtime.
+
+| Style | Causes | Abbreviations | Other stacks |
+|-|-|-|-|
+| Java | `Caused by:` | `... 12 more`, `... 12 common frames omitted`, `... suppressed 12 lines` | `Suppressed:` |
+| Python | "direct cause", "During handling", a group's first member | `[Previous line repeated 12 more times]` | A group's other members |
+| Node | `[cause]:`, the first of `[errors]` | `... 12 lines matching cause stack trace`, `... collapsed 12 duplicate lines` | Errors in other properties |
+| Go | A panic during another's deferred calls | `...12 frames elided...` | Other goroutines |
+
+## Reading a summary
+| Line | Meaning |
+|-|-|
+| The first | The deepest cause |
+| `Led to: …` | A later exception in the chain |
+| `Also: …` | A stack outside the chain |
+| ` \| …` | More of a message |
+| ` at …` | One frame. The innermost call is first, in every style |
+| ` ... 11 frames, 2 causes` | What was left out here |
+| ` ... 997 frames repeating the last 2` | Recursion. The 2 are the frames just above, shown or not |
+| ` ... 3 frames shared with its cause` | They're the last 3 of that cause's stack |
+| ` ... 12 frames not in the input` | The input counts them, but doesn't say what they were |
+
+The minimum is the first line, the deepest cause's first company frame and the counts. Then each of
+these lines is added if it still fits, from the deepest cause outward:
+1. Company frames, the recursions that they're in, and the headlines of their exceptions.
+2. The rest of the deepest cause's message.
+3. The chain's other frames and headlines.
+4. Everything else.
+
+## What's proved
+These hold for every parsed trace, in calls that return. A panic or a lack of memory is a Go error.
+- A summary is never longer than the limit.
+- Its counts of shown and omitted frames add up to all the frames of all the trace's exceptions.
+  That the text prints those counts correctly is only tested.
+- It starts with the deepest cause's first line, and has the line of that cause's first company
+  frame. Which frames are the company's, and that line's wording and place, are only tested.
+- If a limit is refused, the size that's reported works, as does any larger limit, and no smaller
+  one does. That it's no more than the minimum above is only tested.
+- The functions that restore Java's and Node's abbreviations give as many frames as they're asked
+  for. Finding those lines and reading their counts is only tested.
+
+## What's only tested
+- Parsing, including which cause is the deepest and which frames are restored. The tests compare it
+  with what real Java, Python, Node and Go programs know of their own stacks, and skip a runtime
+  that isn't installed. Logback's and Log4j's lines are tested only on handwritten samples.
+- That folded frames unfold to the original stack, and the order in which lines are added.
+- That damaged input doesn't cause a panic. Indexes and sums are checked at run time.
+- The Go package, including calls at the same time and very large traces. test/hosts.sh runs these.

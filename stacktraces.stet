@@ -9,7 +9,6 @@ import ./summary/company { Company }
 import ./summary/fit
 
 pub type Count = model.Count
-
 pub type Style = model.Style
 pub type Frame = model.Frame
 pub type Run = model.Run
