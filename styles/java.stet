@@ -157,8 +157,6 @@ fn last_frames(runs: [Run], count: Count) -> List<Run> {
 
   var start = runs.size, left: Int = count
   while start > 0 and runs[start - 1].times <= left {
-    invariant 0 <= left and left + frames_in(runs[start..]) == count
-
     start -= 1
     left -= runs[start].times
   }

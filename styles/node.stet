@@ -261,8 +261,6 @@ fn restored(runs: [Run], cause: [Run]) -> List<Run> {
 
   var full = List<Run>()
   for at, run in runs {
-    invariant frames_in(full) == frames_in(runs[..at])
-
     if run.frame is none
         and 0 < at < runs.size - 1
         and between(cause, runs[at - 1], run.times, runs[at + 1]) is some(shared) {

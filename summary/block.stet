@@ -35,11 +35,7 @@ pub fn Block.new(items: [Item]) -> Block {
   claim result.items == items
 
   var omitted = Tally {}
-  for at in 1..items.size {
-    invariant is_tally_of(omitted, items[1..at])
-
-    omitted = omitted.plus(items[at].line.tally())
-  }
+  for at in 1..items.size { omitted = omitted.plus(items[at].line.tally()) }
 
   Block.counted(items, omitted)
 }

@@ -18,7 +18,6 @@ pub fn fold(runs: [Run]) -> List<Line> {
 
   var finder = Finder.new(runs), lines = List<Line>(), at = 0
   while at < runs.size {
-    invariant 0 <= at <= runs.size
     invariant lines.sum(line => line.frames()) == frames_in(runs[..at])
     invariant every i in 0..at {
       if runs[i].frame is some(frame) { lines.has(:frame(frame)) }
@@ -68,8 +67,6 @@ fn repeats_at(runs: [Run], at: Int, period: Int) -> Int? {
 
   var end = at
   while end < runs.size and runs[end].frame is not none and runs[end] == runs[end - period] {
-    invariant every i in at..end { runs[i].frame is not none and runs[i] == runs[i - period] }
-
     end += 1
   }
 

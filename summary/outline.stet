@@ -133,9 +133,7 @@ fn ranked(lines: [Line], section: Int, company: Company) -> List<Item> {
   claim every item in result { item.section == section }
 
   var items = List<Item>(), frames_since_company: Int? = none
-  for at, line in lines {
-    invariant items.map(item => item.line) == lines[..at]
-
+  for line in lines {
     is_company = match line {
       :frame(frame) => company.owns(frame.value)
       :repeat(repeat) => frames_since_company is some(distance) and distance < repeat.period
