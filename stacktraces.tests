@@ -96,3 +96,76 @@ test "a wrapper's long message doesn't keep the only company frame off the page"
     """
   expect summarize(output, ["/srv/shop"], 999).text.contains("ConnectionError\n | {message}\n")
 }
+
+const shop: List<Prefix> = ["com.acme", "/srv/shop"]
+
+fn page(output: Str) -> Text { summarize(output, shop, 480).text }
+
+test "an error that was only logged doesn't take a Node crash's place" {
+  output = """
+    Error: cache miss for cart 7
+    GET /cart/7 200
+    /srv/shop/cart.js:3
+      return c.item.price
+                    ^
+
+    TypeError: Cannot read properties of undefined (reading 'price')
+        at price (/srv/shop/cart.js:3:17)
+        at Module._compile (node:internal/modules/cjs/loader:1781:14)
+    """
+  expect summarize(output, shop, 120).text == """
+    TypeError: Cannot read properties of undefined (reading 'price')
+     at price (/srv/shop/cart.js:3:17)
+     ... 1 frame
+    """
+  expect summarize(output, shop, 111) fails TooSmall { needed: 112 }
+}
+
+test "an error or a cause that was only logged isn't part of a Java crash" {
+  log = each(
+    "java.net.SocketTimeoutException: Read timed out\nprice service is back",
+    "12:00:00 WARN price lookup failed, will retry\nCaused by: java.net.SocketTimeoutException: Read timed out",
+  )
+  output = """
+    {log}
+    Exception in thread "main" java.lang.NullPointerException: cart is null
+    \tat com.acme.Shop.pay(Shop.java:17)
+    """
+  expect page(output) == """
+    java.lang.NullPointerException: cart is null
+     at com.acme.Shop.pay (Shop.java:17)
+    """
+  expect parse(output).chain.size == 1 and parse(output).others.is_empty()
+}
+
+test "a caret in a message isn't a mark" {
+  output = """
+    QueryError: syntax error near FRM
+    SELECT id FRM carts
+              ^
+
+    check the query
+        at load (/srv/shop/db.js:8:3)
+    """
+  expect page(output) == """
+    QueryError: syntax error near FRM
+     | SELECT id FRM carts
+     | ^
+     | check the query
+     at load (/srv/shop/db.js:8:3)
+    """
+}
+
+test "with no mark, a message may quote another error" {
+  output = """
+    12:00:02 ERROR request failed
+    java.lang.IllegalStateException: bad reply
+    TypeError: x is undefined
+    \tat com.acme.Shop.pay(Shop.java:17)
+    """
+  expect page(output) == """
+    java.lang.IllegalStateException: bad reply
+     | TypeError: x is undefined
+     at com.acme.Shop.pay (Shop.java:17)
+    """
+}
