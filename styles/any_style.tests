@@ -57,3 +57,63 @@ test "no jumble of a sample's lines makes its reader panic" (which: u8, picks: L
     return
   }
 }
+
+// Lines that a reader would act on if they were part of a trace. None is a frame, and no run of
+// them makes a mark.
+const misleading_lines: List<Text> = [
+  "",
+  "GET /cart/7 200",
+  "Error: cache miss",
+  "java.net.SocketTimeoutException: Read timed out",
+  "12:00:00 WARN a.RetryException: again",
+  "Caused by: a.LoggedError: x",
+  "\tSuppressed: a.LoggedError: x",
+  "\t... 3 more",
+  "\t... 0 more",
+  "  [cause]: Error: logged",
+  "[Error: logged] \{",
+  "    ... 2 lines matching cause stack trace ...",
+  "  at least one retry is left",
+  "  at 12:00:01 worker.start(ok)",
+  "Traceback (most recent call last):",
+  "During handling of the above exception, another exception occurred:",
+  "panic: logged",
+  "fatal error: logged",
+  "goroutine 7 [running]:",
+  "connecting (2 of 3)",
+  "WARN it said Exception in thread \"main\" a.AError",
+  "12:00:01\nSELECT id FRM carts\n          ^",
+  "QueryError: near line:1\nSELECT id FRM carts\n          ^",
+]
+
+type LogLine = misleading(u8) | other(Text)
+
+fn log_of(lines: [LogLine]) -> Text {
+  lines
+    .map(line => match line {
+      :misleading(at) => "{misleading_lines[at % misleading_lines.size]}\n"
+      :other(text) => "INFO {text.replace("\n", " ")}.\n"
+    })
+    .join("")
+}
+
+const java_sample: Str = embed "../samples/java.txt"
+const node_sample: Str = embed "../samples/node.txt"
+
+const marked_crashes: List<Text> = [
+  java_sample,
+  node_sample,
+  "Exception in thread \"main\" java.lang.OutOfMemoryError: Java heap space",
+  "Exception in thread \"main\" a.AError: no frames of its own\nCaused by: a.B\n\tat a.B.f(B.java:1)",
+  "node:internal/process/promises:394\n    triggerUncaughtException(err);\n    ^\n\n[Error: ENOENT] \{\n  errno: -2\n}",
+]
+
+test "no one log line above a marked crash changes its trace" {
+  crash = marked_crashes[each(0..marked_crashes.size)]
+  line = misleading_lines[each(0..misleading_lines.size)]
+  expect parse("{line}\n{crash}") == parse(crash)
+}
+
+test "no log above a marked crash changes its trace" (log: List<LogLine>) {
+  for crash in marked_crashes { expect parse(log_of(log) + crash) == parse(crash) }
+}
