@@ -5,16 +5,20 @@ import ./go
 import ./java
 import ./node
 import ./python
-import ./scan { ParseError }
+import ./scan { Mark, ParseError }
 
 pub fn parse(output: [u8]) -> Trace fails ParseError {
   text = printable(output.utf8_lossy())
   lines = text.lines()
-  style = style_by_frames(lines) else style_without_frames(lines) else fail ParseError.no_trace
+  mark = find_mark(lines)
+  style = mark?.style
+    else style_by_frames(lines)
+    else style_without_frames(lines)
+    else fail ParseError.no_trace
   match style {
-    :java => java.parse(lines)
+    :java => java.parse(lines, mark)
     :python => python.parse(lines)
-    :node => node.parse(lines)
+    :node => node.parse(lines, mark)
     :go => go.parse(lines)
   }
 }
@@ -46,6 +50,53 @@ fn color_end(text: Str, at: Int) -> Int? {
 
   end = text.bytes.skip(at + 2, color_parameters)
   if text.get(end) == 'm' { end + 1 } else { none }
+}
+
+// The first mark that counts. It has to come before the input's first frame, of whatever style.
+fn find_mark(lines: [Str]) -> Mark? {
+  from lines
+
+  var end = lines.size
+  for style in Style.all {
+    if first_frame(style, lines[..end]) is some(at) { end = at }
+  }
+
+  // A mark's own first line can look like the second line of a Go frame.
+  marks = Style.all.filter_map(style => first_mark(style, lines, min(end + 1, lines.size)))
+  marks.filter(mark => not is_foreign(mark, lines)).min_by(mark => mark.line_index)
+}
+
+fn first_frame(style: Style, lines: [Str]) -> Int? {
+  match style {
+    :java => lines.find_where(java.is_frame)
+    :python => lines.find_where(python.is_frame)
+    :node => lines.find_where(node.is_frame)
+    :go => go.first_frame(lines)
+  }
+}
+
+fn first_mark(style: Style, lines: [Str], end: Int) -> Mark? {
+  from lines
+
+  for at in 0..end {
+    mark = match style {
+      :java => java.mark_at(lines, at)
+      :node => node.mark_at(lines, at)
+      :python | :go => return none
+    }
+
+    if mark is not none { return mark }
+  }
+
+  none
+}
+
+// Whether there are frames below a mark, and all are other runtimes'. Then the mark was only logged
+// or quoted, and believing it would lose the real crash's frames and causes.
+fn is_foreign(mark: Mark, lines: [Str]) -> Bool {
+  below = lines[mark.line_index + 1..]
+  first_frame(mark.style, below) is none
+    and Style.all.any(style => first_frame(style, below) is not none)
 }
 
 // The first line that only one runtime would print decides, since a message may quote another's.

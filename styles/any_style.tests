@@ -117,3 +117,57 @@ test "no one log line above a marked crash changes its trace" {
 test "no log above a marked crash changes its trace" (log: List<LogLine>) {
   for crash in marked_crashes { expect parse(log_of(log) + crash) == parse(crash) }
 }
+
+test "a log's words below a goroutine's header aren't a frame" {
+  words = each("connecting (2 of 3)\n12:00:01", "connecting (2 of 3)\ndb:5432", "stop()\n12:00:01")
+  expect parse("goroutine 7 [running]:\n{words}\n{java_sample}") == parse(java_sample)
+}
+
+const java_mark = "Exception in thread \"main\" "
+const node_mark = "a.js:1\nthrow e\n^\n\n"
+
+test "of several marks, the first counts" {
+  expect summary_of("{java_mark}a.AError\n{java_mark}a.BError\n\tat a.B.f(B.java:1)")
+    == "java a.AError / a.BError @ a.B.f"
+  expect summary_of("{node_mark}Error: a\n{node_mark}Error: b\n    at f (a.js:1:1)")
+    == "node Error: a / a.js:1 / throw e / ^ / Error: b @ f"
+  expect summary_of("{node_mark}Error: a\n{java_mark}a.BError").starts_with("node Error: a /")
+  expect summary_of("{java_mark}a.AError\n{node_mark}Error: b").starts_with("java a.AError /")
+}
+
+test "a mark below a frame doesn't count" {
+  (first, wanted) = each(
+    ("a.AError\n\tat a.A.f(A.java:1)", "java a.AError @ a.A.f"),
+    ("a.AError\n\tat a.A.f(SourceFile)", "java a.AError @ a.A.f"),
+    ("Traceback (most recent call last):\n  File \"a.py\", line 1, in f\nE: x", "python E: x"),
+    ("panic: a\ngoroutine 1 [running]:\nmain.f()\n\ta.go:1", "go panic: a @ main.f"),
+    ("Error: a\n    at f (a.js:1:1)", "node Error: a @ f"),
+  )
+  expect summary_of("{first}\n{java_mark}a.BError\n\tat a.B.f(B.java:1)").starts_with(wanted)
+}
+
+test "a mark above only another runtime's frames doesn't hide them" {
+  expect summary_of("a.AError: x\n{node_mark}Error: y\n\tat a.A.f(A.java:1)\nCaused by: a.B")
+    == "java a.B @ < a.AError: x / a.js:1 / throw e / ^ / Error: y @ a.A.f"
+  text = samples()[each(0..sample_files.size)]
+  if parse(text).style is not :java { expect parse("{java_mark}a.AError\n{text}") == parse(text) }
+}
+
+test "Node's mark may name any file" {
+  file = each("/srv/my shop/a.js", `C:\my shop\a.js`, "file:///a.mjs", "node:events", "[eval]")
+  source = each("", "  at a.b(c)", "Error: source")
+  expect summary_of("Error: log\n{file}:12\n{source}\n\t ^^^\nError: a\n    at f (a.js:1:1)")
+    == "node Error: a @ f"
+}
+
+test "a mark with no error after it isn't one" {
+  expect summary_of("Error: a\n{node_mark}    at f (a.js:1:1)")
+    == "node Error: a / a.js:1 / throw e / ^ @ f"
+  expect parse(each(node_mark, java_mark)) fails :no_trace
+}
+
+expect summary_of("a.LoggedError\n{java_mark}\na.AError\n\tat a.A.f(A.java:1)")
+  == "java a.AError @ a.A.f"
+
+// A line's number still counts the log's lines.
+expect parse("log\n{java_mark}a.AError\n\t... 0 more") fails :bad_count(3)

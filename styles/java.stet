@@ -2,7 +2,9 @@
 
 import ../model { Count, Run, Trace, frames_in }
 import ./draft { Draft }
-import ./scan
+import ./scan { Mark }
+
+const thread_label = "Exception in thread \""
 
 // An exception that a later "Caused by" or "Suppressed" line may belong to.
 data Open {
@@ -30,9 +32,29 @@ pub fn is_telltale(line: Str) -> Bool {
 
 pub fn starts_crash(line: Str) -> Bool { scan.starts_with_error(without_thread(line.trim())) }
 
-pub fn parse(lines: [Str]) -> Trace {
+// Unlike the reader, it leaves out a log's words, such as "at 9:00 worker.start(ok)".
+pub fn is_frame(line: Str) -> Bool {
+  is_telltale(line) or (split_frame(line.trim()) is some((function, _)) and not function.has(' '))
+}
+
+// The JVM prints `Exception in thread "main" ` before an error that nothing caught.
+pub fn mark_at(lines: [Str], at: Int) -> Mark? {
+  from lines
+
+  line = lines[at].trim()
+  (thread, error) = (try line.strip_prefix(thread_label)).cut_text("\" ")
+  if error is some(text) {
+    return Mark { style: :java, line_index: at, error: text.trim() }
+  }
+
+  if thread.ends_with("\"") { scan.mark_next(:java, lines, at + 1, is_frame) } else { none }
+}
+
+pub fn parse(lines: [Str], mark: Mark? = none) -> Trace {
   var reader = Reader {}
-  for line_index, raw in lines {
+  if mark is some(found) { reader.loose.push(found.error) }
+  for line_index in scan.line_after(mark)..lines.size {
+    raw = lines[line_index]
     line = raw.trim()
     if split_frame(line) is some((function, location)) {
       reader.draft.add_run(reader.enter_stack().index, Run.of(function, location))
@@ -75,7 +97,7 @@ fn shared_count(line: Str, line_index: Int) -> Count? {
 }
 
 fn without_thread(line: Str) -> Str {
-  rest = line.strip_prefix("Exception in thread \"") else return line
+  rest = line.strip_prefix(thread_label) else return line
   rest.cut_text("\" ").1 else line
 }
 

@@ -2,7 +2,7 @@
 
 import ../model { Count, Run, Trace, frames_in }
 import ./draft { Draft }
-import ./scan
+import ./scan { Mark }
 
 // How much further than an error's first line Node indents its properties, and its frames.
 const property_indent = 2
@@ -24,9 +24,30 @@ pub fn is_telltale(line: Str) -> Bool {
   split_frame(line.trim()) is some((_, location)) and has_position(location)
 }
 
-pub fn parse(lines: [Str]) -> Trace {
+pub fn is_frame(line: Str) -> Bool {
+  split_frame(line.trim()) is some((_, location)) and is_place(location)
+}
+
+// Above an error that nothing caught, Node prints a file and a line number, that line of the
+// source, and carets that point into it.
+pub fn mark_at(lines: [Str], at: Int) -> Mark? {
+  from lines
+
+  carets = (try lines.get(at + 2)).trim()
+  if carets.is_empty()
+      or carets.bytes.any(b => b != '^')
+      or not scan.is_file_and_line(lines[at].trim()) {
+    return none
+  }
+
+  scan.mark_next(:node, lines, at + 3, is_frame)
+}
+
+pub fn parse(lines: [Str], mark: Mark? = none) -> Trace {
   var reader = Reader {}, is_in_stack = false
-  for line_index, raw in lines {
+  if mark is some(found) { reader.loose.push(found.error) }
+  for line_index in scan.line_after(mark)..lines.size {
+    raw = lines[line_index]
     line = raw.trim()
     indent = scan.indent_of(raw)
     follows_frame = replace(edit is_in_stack, true)

@@ -25,9 +25,9 @@ type Reader {
   loose: List<Str> = [],
 }
 
-pub fn is_telltale(line: Str) -> Bool {
-  is_header(line.trim()) or frame_of(line.trim()) is not none
-}
+pub fn is_telltale(line: Str) -> Bool { is_header(line.trim()) or is_frame(line) }
+
+pub fn is_frame(line: Str) -> Bool { frame_of(line.trim()) is not none }
 
 pub fn parse(lines: [Str]) -> Trace {
   var reader = Reader {}

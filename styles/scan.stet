@@ -1,6 +1,6 @@
 // What the readers of all styles need to know about a line of text.
 
-import ../model { Count }
+import ../model { Count, Style }
 
 pub type ParseError = no_trace | bad_count(Int)
 
@@ -16,11 +16,40 @@ ParseError is Shown {
 // The headline for frames whose error was cut from the input.
 pub const unknown_error = "(unknown error)"
 
+// The line that a runtime itself marked as its crash's error. Nothing above it is part of the
+// trace.
+pub data Mark { style: Style, line_index: Int, error: Str }
+
+// The index of the first line that's left for a reader, once it has the marked error.
+pub fn line_after(mark: Mark?) -> Int {
+  if mark is some(found) { found.line_index + 1 } else { 0 }
+}
+
+// Marks the first line from `start` on that isn't blank. If that's a frame, the error is missing.
+pub fn mark_next(style: Style, lines: [Str], start: Int, is_frame: fn(Str) -> Bool) -> Mark? {
+  from lines
+
+  line_index = start + (try lines[start..].find_where(line => not line.is_blank()))
+  error = lines[line_index].trim()
+  if is_frame(error) { none } else { Mark { style, line_index, error } }
+}
+
 const blanks = ascii_set(" \t")
 
 pub fn indent_of(line: Str) -> Int { line.bytes.skip(0, blanks) }
 
 pub fn is_number(text: Str) -> Bool { not text.is_empty() and text.bytes.all(b => b.is_digit()) }
+
+// Such as "/srv/my shop/cart.js:3" or "[eval]:1", but not a message or a time that ends that way.
+pub fn is_file_and_line(line: Str) -> Bool {
+  (file, number) = line.cut_last(':')
+  first_word = file.cut(' ').0
+  is_number(number else "")
+    and not is_number(file.split(':').last() else "")
+    and not file.is_empty()
+    and not file.contains(": ")
+    and (first_word == file or first_word.has('/') or first_word.has('\\'))
+}
 
 // Reads the number in a line such as "... 12 more". Returns none for a line of another shape.
 pub fn count_between(line: Str, before: Str, after: Str, line_index: Int) -> Count? {
