@@ -169,3 +169,33 @@ test "with no mark, a message may quote another error" {
      at com.acme.Shop.pay (Shop.java:17)
     """
 }
+
+test "a Java error of any name keeps the first line of its message" {
+  output = """
+    Exception in thread "main" com.acme.Shop$Declined: card refused
+    by the bank
+    \tat com.acme.Shop.price(Shop.java:9)
+    """
+  expect page(output) == """
+    com.acme.Shop$Declined: card refused
+     | by the bank
+     at com.acme.Shop.price (Shop.java:9)
+    """
+}
+
+test "a Node error of any name keeps the first line of its message" {
+  output = """
+    /srv/shop/pay.js:2
+      throw new Declined(why)
+      ^
+
+    Declined: card refused
+    by the bank
+        at pay (/srv/shop/pay.js:2:9)
+    """
+  expect page(output) == """
+    Declined: card refused
+     | by the bank
+     at pay (/srv/shop/pay.js:2:9)
+    """
+}
