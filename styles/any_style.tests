@@ -1,3 +1,4 @@
+import ../model { Exception, Run }
 import ./helpers { sketches }
 
 const sample_files = embed "../samples/"
@@ -171,3 +172,71 @@ expect summary_of("a.LoggedError\n{java_mark}\na.AError\n\tat a.A.f(A.java:1)")
 
 // A line's number still counts the log's lines.
 expect parse("log\n{java_mark}a.AError\n\t... 0 more") fails :bad_count(3)
+
+type Name = declined | lowercase | like_a_label | error
+
+table name_text(name: Name) -> Str {
+  :declined     => "Declined"
+  :lowercase    => "shop.Cart$refusal"
+  :like_a_label => "cause"
+  :error        => "TypeError"
+}
+
+// Lines that a message may have, though they could pass for its start or its end.
+const quoted_lines: List<Text> = [
+  "by the bank",
+  "TypeError: x is undefined",
+  "12:00:00 WARN a.RetryException: again",
+  "[Error: quoted]",
+  "got [Object: null prototype] \{",
+  "at least one retry is left",
+  "Traceback (most recent call last):",
+  "File \"a.py\", line 1, in f",
+  "goroutine 7 [running]:",
+  "panic: quoted",
+  "^",
+]
+
+fn message_of(picks: [u8]) -> List<Text> { picks.map(at => quoted_lines[at % quoted_lines.size]) }
+
+test "a marked error has its own first line, all of its message and its stack" (
+  log: List<LogLine>,
+  name: Name,
+  words: Text,
+  picks: List<u8>,
+) {
+  headline = "{name_text(name)}: Refused: {printable(words).replace("\n", " ")}."
+  details = message_of(picks)
+  error = ([headline] + details).join("\n")
+  for (mark, frame, run) in [
+    (java_mark, "\tat a.A.f(A.java:1)", Run.of("a.A.f", "A.java:1")),
+    (node_mark, "    at f (a.js:1:1)", Run.of("f", "a.js:1:1")),
+  ] {
+    parsed = parse("{log_of(log)}{mark}{error}\n{frame}")
+    expect parsed.chain == [Exception { headline, details, runs: [run] }]
+    expect parsed.others.is_empty()
+  }
+}
+
+test "a marked error with no frames has its own first line and all of its message" (
+  log: List<LogLine>,
+  name: Name,
+  picks: List<u8>,
+) {
+  headline = "{name_text(name)}: Refused"
+
+  // With only another runtime's frame below it, the mark wouldn't count.
+  details = message_of(picks).filter(line => not line.starts_with("File "))
+  for mark in [java_mark, node_mark] {
+    expect parse(log_of(log) + mark + ([headline] + details).join("\n")).chain
+      == [Exception { headline, details }]
+  }
+}
+
+test "a marked Node error of any name loses its brackets and properties, and keeps its cause" {
+  name = name_text(each(Name.all))
+  properties = each("", ` { token: 'secret' }`, " \{\n  token: 'secret'\n}")
+  expect summary_of("{node_mark}[{name}: a]{properties}\n\nNode.js v22.1.0") == "node {name}: a @"
+  expect summary_of("{node_mark}[{name}: a] \{ token: 'secret', [cause]: [TypeError: b] }")
+    == "node TypeError: b @ < {name}: a @"
+}
