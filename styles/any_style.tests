@@ -240,3 +240,17 @@ test "a marked Node error of any name loses its brackets and properties, and kee
   expect summary_of("{node_mark}[{name}: a] \{ token: 'secret', [cause]: [TypeError: b] }")
     == "node TypeError: b @ < {name}: a @"
 }
+
+test "the frames of an error inside a marked one with none aren't the marked one's" {
+  text = "[AggregateError: a] \{\n  [errors]: [\n    Error: b\n        at f (a.js:1:1)\n  ]\n}"
+  expect summary_of(node_mark + text) == "node Error: b @ f < AggregateError: a @"
+}
+
+expect summary_of("{node_mark}<ref *1> Declined: a\nb\n    at f (a.js:1:1)")
+  == "node Declined: a / b @ f"
+
+expect summary_of("{node_mark}[shop] Declined: items [1]\nb\n    at f (a.js:1:1)")
+  == "node [shop] Declined: items [1] / b @ f"
+
+expect summary_of("{node_mark}[Declined: a\nb] \{\n  token: 'secret'\n}")
+  == "node [Declined: a / b] \{ @"

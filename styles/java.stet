@@ -21,6 +21,8 @@ type Reader {
   is_in_message: Bool = false,
   // The lines since the last frame that aren't part of a message.
   loose: List<Str> = [],
+  // Whether the first loose line is the marked error, and so is known to be a headline.
+  is_marked: Bool = false,
 }
 
 // Stricter than the reader, so that other runtimes' frames aren't taken for Java's.
@@ -51,7 +53,7 @@ pub fn mark_at(lines: [Str], at: Int) -> Mark? {
 }
 
 pub fn parse(lines: [Str], mark: Mark? = none) -> Trace {
-  var reader = Reader {}
+  var reader = Reader { is_marked: mark is not none }
   if mark is some(found) { reader.loose.push(found.error) }
   for line_index in scan.line_after(mark)..lines.size {
     raw = lines[line_index]
@@ -115,8 +117,10 @@ fn Reader.current(self) -> Open { @open.last() else panic("an exception has been
 
 // Makes the loose lines the message of a new trace's outermost exception.
 fn Reader.start_outermost(edit self) {
-  @open = [Open { index: @draft.start(scan.from_headline(@loose)), indent: 0, enclosing: none }]
+  index = @draft.start(if @is_marked { @loose[..] } else { scan.from_headline(@loose) })
+  @open = [Open { index, indent: 0, enclosing: none }]
   @loose.clear()
+  @is_marked = false
 }
 
 fn Reader.start_first(edit self) {

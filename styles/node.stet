@@ -18,6 +18,8 @@ type Reader {
   is_in_message: Bool = false,
   // The lines since the last frame that aren't part of a message, with their indentation.
   loose: List<Str> = [],
+  // The marked error, if it isn't in brackets. No line of its message can be what closes them.
+  unbracketed: Int? = none,
 }
 
 pub fn is_telltale(line: Str) -> Bool {
@@ -45,7 +47,10 @@ pub fn mark_at(lines: [Str], at: Int) -> Mark? {
 
 pub fn parse(lines: [Str], mark: Mark? = none) -> Trace {
   var reader = Reader {}, is_in_stack = false
-  if mark is some(found) { reader.loose.push(found.error) }
+  if mark is some(found) {
+    reader.start_marked(without_label(found.error), scan.indent_of(lines[found.line_index]))
+  }
+
   for line_index in scan.line_after(mark)..lines.size {
     raw = lines[line_index]
     line = raw.trim()
@@ -135,6 +140,20 @@ pub fn is_frameless_error(line: Str) -> Bool {
     and (line.ends_with("]") or line.ends_with(`] {`))
 }
 
+// Splits such an error, of any name, from the properties on its line, as in "[Late: x] { id: 7 }".
+fn split_brackets(line: Str) -> (Str, Str)? {
+  rest = try line.strip_prefix("[")
+  (error, properties) = if rest.ends_with(" }") and rest.cut_text(`] { `) is (start, some(end)) {
+    (start, end.trim_suffix(" }"))
+  } else {
+    (try rest.trim_suffix(` {`).strip_suffix("]"), "")
+  }
+
+  name = error.cut(':').0.cut_text(" [").0
+  is_name = not name.is_empty() and name.bytes.all(b => scan.is_name_byte(b) or b is '.' | '$')
+  if is_name { (error, properties) } else { none }
+}
+
 // Tells "Timeout: late" from a cause that's a string, an object or undefined.
 fn is_error(value: Str) -> Bool {
   name = value.cut(':').0.cut_text(" [").0
@@ -159,6 +178,18 @@ fn Reader.start(edit self, first_line: Str, indent: Int) -> Int {
   @open.push(Open { index, indent })
   @is_in_message = not is_frameless
   index
+}
+
+fn Reader.start_marked(edit self, line: Str, indent: Int) {
+  (error, properties) = split_brackets(line) else {
+    index = @start(line, indent)
+    if not line.starts_with("[") { @unbracketed = index }
+    return
+  }
+
+  _ = @start(error, indent)
+  @is_in_message = false
+  if properties.cut_text("[cause]: ").1 is some(value) { @add_cause(value, indent) }
 }
 
 // Starts an error from the loose lines, of which the first is its headline.
@@ -207,7 +238,7 @@ fn Reader.add_text(edit self, raw: Str) {
   }
 
   @draft.add_detail(@current().index, raw.trim())
-  @is_in_message = not raw.trim().ends_with(`] {`)
+  @is_in_message = @unbracketed == @current().index or not raw.trim().ends_with(`] {`)
 }
 
 // Closes the errors that a line with this indent can't be inside, and returns the one that's left.
