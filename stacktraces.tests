@@ -199,3 +199,21 @@ test "a Node error of any name keeps the first line of its message" {
      at pay (/srv/shop/pay.js:2:9)
     """
 }
+
+test "a Go crash on a signal starts with the signal" {
+  output = """
+    SIGSEGV: segmentation violation
+    PC=0x48b472 m=0 sigcode=1 addr=0x0
+    signal arrived during cgo execution
+
+    goroutine 1 gp=0x1c62034d01e0 m=0 mp=0x55b620 [syscall]:
+    main.price(...)
+    \t/srv/shop/main.go:6
+    """
+  expect page(output) == """
+    SIGSEGV: segmentation violation
+     | PC=0x48b472 m=0 sigcode=1 addr=0x0
+     | signal arrived during cgo execution
+     at main.price (/srv/shop/main.go:6)
+    """
+}
