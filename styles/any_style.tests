@@ -82,6 +82,8 @@ const misleading_lines: List<Text> = [
   "fatal error: logged",
   "goroutine 7 [running]:",
   "connecting (2 of 3)",
+  "SIGHUP: reloading",
+  "registers follow\nPC=0x10",
   "WARN it said Exception in thread \"main\" a.AError",
   "12:00:01\nSELECT id FRM carts\n          ^",
   "QueryError: near line:1\nSELECT id FRM carts\n          ^",
@@ -107,6 +109,8 @@ const marked_crashes: List<Text> = [
   "Exception in thread \"main\" java.lang.OutOfMemoryError: Java heap space",
   "Exception in thread \"main\" a.AError: no frames of its own\nCaused by: a.B\n\tat a.B.f(B.java:1)",
   "node:internal/process/promises:394\n    triggerUncaughtException(err);\n    ^\n\n[Error: ENOENT] \{\n  errno: -2\n}",
+  "SIGQUIT: quit\nPC=0x48bf21 m=0 sigcode=0\n\ngoroutine 1 [running]:\nmain.f()\n\ta.go:1",
+  "SIGABRT: abort\nPC=0x48bf21 m=0 sigcode=0",
 ]
 
 test "no one log line above a marked crash changes its trace" {
@@ -254,3 +258,27 @@ expect summary_of("{node_mark}[shop] Declined: items [1]\nb\n    at f (a.js:1:1)
 
 expect summary_of("{node_mark}[Declined: a\nb] \{\n  token: 'secret'\n}")
   == "node [Declined: a / b] \{ @"
+
+// The last three are how Go words a signal that has no name, and an exception on Windows.
+const signals: List<Text> = [
+  "SIGSEGV: segmentation violation",
+  "SIGQUIT: quit",
+  "SIGUSR1: user-defined signal 1",
+  "signal 34",
+  "Signal 70",
+  "Exception 0xc0000005 0x0 0x0 0x7ff6",
+]
+
+test "a Go crash on any signal has that line, all of its message and its stack" (
+  log: List<LogLine>,
+  picks: List<u8>,
+) {
+  details = ["PC=0x48b472 m=0 sigcode=1"]
+    + message_of(picks).filter(line => not line.starts_with("goroutine "))
+  stack = "goroutine 1 [syscall]:\nmain.f()\n\ta.go:1"
+  for headline in signals {
+    parsed = parse("{log_of(log)}{headline}\n{details.join("\n")}\n\n{stack}")
+    expect parsed.chain == [Exception { headline, details, runs: [Run.of("main.f", "a.go:1")] }]
+    expect parsed.others.is_empty()
+  }
+}
