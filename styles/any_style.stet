@@ -19,7 +19,7 @@ pub fn parse(output: [u8]) -> Trace fails ParseError {
     :java => java.parse(lines, mark)
     :python => python.parse(lines)
     :node => node.parse(lines, mark)
-    :go => go.parse(lines)
+    :go => go.parse(lines, mark)
   }
 }
 
@@ -82,7 +82,8 @@ fn first_mark(style: Style, lines: [Str], end: Int) -> Mark? {
     mark = match style {
       :java => java.mark_at(lines, at)
       :node => node.mark_at(lines, at)
-      :python | :go => return none
+      :go => go.mark_at(lines, at)
+      :python => return none
     }
 
     if mark is not none { return mark }

@@ -282,3 +282,8 @@ test "a Go crash on any signal has that line, all of its message and its stack" 
     expect parsed.others.is_empty()
   }
 }
+
+test "a signal below a panic's frames isn't a mark" {
+  text = "panic: a\ngoroutine 1 [running]:\nmain.f()\n\ta.go:1\nSIGABRT: abort\nPC=0x1 m=0"
+  expect summary_of(text) == "go panic: a @ main.f"
+}

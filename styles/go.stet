@@ -1,8 +1,8 @@
-// Reads what a Go program prints when it panics. Panics in deferred calls make a chain, in which
-// the first panic is the deepest cause.
+// Reads what a Go program prints when it panics or dies of a signal. Panics in deferred calls make
+// a chain, in which the first panic is the deepest cause.
 
 import ../model { Exception, Run, Trace }
-import ./scan
+import ./scan { Mark }
 
 // The headline for frames above a panic, when they only recovered from it, as in net/http.
 const deferred_call = "a deferred call"
@@ -25,8 +25,32 @@ pub fn first_frame(lines: [Str]) -> Int? {
   none
 }
 
-pub fn parse(lines: [Str]) -> Trace {
-  first_header = lines.find_where(is_telltale) else lines.size
+// Go names the signal that killed it just above a line that starts with "PC=".
+pub fn mark_at(lines: [Str], at: Int) -> Mark? {
+  from lines
+
+  error = lines[at].trim()
+  is_mark = (try lines.get(at + 1)).trim().starts_with("PC=") and names_signal(error)
+  if is_mark { Mark { style: :go, line_index: at, error } } else { none }
+}
+
+// Such as "SIGABRT: abort", "signal 34" or, on Windows, "Exception 0xc0000005 0x0 0x0 0x7ff6".
+fn names_signal(line: Str) -> Bool {
+  name = line.cut(':').0
+  (name.starts_with("SIG") and name.bytes.all(b => b is 'A'..='Z' | '0'..='9'))
+    or scan.is_number(line.strip_prefix("signal ") else line.strip_prefix("Signal ") else "")
+    or line.starts_with("Exception 0x")
+}
+
+pub fn parse(lines: [Str], mark: Mark? = none) -> Trace {
+  start = scan.line_after(mark)
+  first_header = start + (lines[start..].find_where(is_telltale) else lines.size - start)
+  preamble = lines[start..first_header].map(line => line.trim()).filter(line => not line.is_empty())
+  errors: List<Exception> = match mark {
+    some(signal) => [Exception { headline: signal.error, details: preamble.map(line => copy line) }]
+    none => read_panics(preamble)
+  }
+
   var stacks = read_stacks(lines, first_header)
 
   // The goroutine that crashed is printed first, apart from the runtime's own stack.
@@ -35,11 +59,7 @@ pub fn parse(lines: [Str]) -> Trace {
     none => Exception { headline: scan.unknown_error }
   }
 
-  Trace {
-    style: :go,
-    chain: with_stacks(read_panics(lines[..first_header]), crashed),
-    others: stacks,
-  }
+  Trace { style: :go, chain: with_stacks(errors, crashed), others: stacks }
 }
 
 // Such as "goroutine 7 [running]:".
@@ -85,8 +105,7 @@ fn location_in(line: Str) -> Str? {
 }
 
 // Returns the panics that are named above the stacks, in the order that they happened.
-fn read_panics(preamble: [Str]) -> List<Exception> {
-  lines = preamble.map(line => line.trim()).filter(line => not line.is_empty())
+fn read_panics(lines: [Str]) -> List<Exception> {
   start = lines.find_where(starts_crash)
     else lines.find_last_where(line => line.contains("panic"))
     else max(lines.size - 1, 0)
