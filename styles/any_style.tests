@@ -128,6 +128,10 @@ test "a log's words below a goroutine's header aren't a frame" {
   expect parse("goroutine 7 [running]:\n{words}\n{java_sample}") == parse(java_sample)
 }
 
+test "a mark's first line doesn't make a Go frame of the log line above it" {
+  expect parse("goroutine 7 [running]:\nstop()\n{node_sample}") == parse(node_sample)
+}
+
 const java_mark = "Exception in thread \"main\" "
 const node_mark = "a.js:1\nthrow e\n^\n\n"
 
