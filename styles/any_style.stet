@@ -56,23 +56,31 @@ fn color_end(text: Str, at: Int) -> Int? {
 fn find_mark(lines: [Str]) -> Mark? {
   from lines
 
-  var end = lines.size
-  for style in Style.all {
-    if first_frame(style, lines[..end]) is some(at) { end = at }
-  }
-
   // A mark's own first line can look like the second line of a Go frame.
-  marks = Style.all.filter_map(style => first_mark(style, lines, min(end + 1, lines.size)))
+  end = first_frame(Style.all, lines).map(at => at + 1) else lines.size
+  marks = Style.all.filter_map(style => first_mark(style, lines, end))
   marks.filter(mark => not is_foreign(mark, lines)).min_by(mark => mark.line_index)
 }
 
-fn first_frame(style: Style, lines: [Str]) -> Int? {
-  match style {
-    :java => lines.find_where(java.is_frame)
-    :python => lines.find_where(python.is_frame)
-    :node => lines.find_where(node.is_frame)
-    :go => go.first_frame(lines)
+// The line that ends the first frame of any of these styles.
+fn first_frame(styles: [Style], lines: [Str]) -> Int? {
+  var is_below_go_header = false
+  for at, line in lines {
+    for style in styles {
+      is_frame = match style {
+        :java => java.is_frame(line)
+        :python => python.is_frame(line)
+        :node => node.is_frame(line)
+        :go => is_below_go_header and go.is_frame(lines[at - 1], line)
+      }
+
+      if is_frame { return at }
+    }
+
+    is_below_go_header = is_below_go_header or go.is_telltale(line)
   }
+
+  none
 }
 
 fn first_mark(style: Style, lines: [Str], end: Int) -> Mark? {
@@ -96,8 +104,7 @@ fn first_mark(style: Style, lines: [Str], end: Int) -> Mark? {
 // or quoted, and believing it would lose the real crash's frames and causes.
 fn is_foreign(mark: Mark, lines: [Str]) -> Bool {
   below = lines[mark.line_index + 1..]
-  first_frame(mark.style, below) is none
-    and Style.all.any(style => first_frame(style, below) is not none)
+  first_frame([mark.style], below) is none and first_frame(Style.all, below) is not none
 }
 
 // The first line that only one runtime would print decides, since a message may quote another's.

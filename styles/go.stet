@@ -13,16 +13,12 @@ pub fn starts_crash(line: Str) -> Bool {
   line.starts_with("panic: ") or line.starts_with("fatal error: ")
 }
 
-// A frame takes two lines, somewhere below a goroutine's header. This finds the second of them.
-// Unlike the reader, it leaves out a log's words, such as "connecting (2 of 3)" above "db:5432".
-pub fn first_frame(lines: [Str]) -> Int? {
-  for at in (try lines.find_where(is_telltale)) + 1..lines.size {
-    function = function_in(lines[at - 1].trim()) else continue
-    location = location_in(lines[at].trim()) else continue
-    if not function.has(' ') and scan.is_file_and_line(location) { return at }
-  }
-
-  none
+// A frame takes two lines. Unlike the reader, this leaves out a log's words, such as
+// "connecting (2 of 3)" above "db:5432".
+pub fn is_frame(first: Str, second: Str) -> Bool {
+  function = function_in(first.trim()) else return false
+  location = location_in(second.trim()) else return false
+  not function.has(' ') and scan.is_file_and_line(location)
 }
 
 // Go names the signal that killed it just above a line that starts with "PC=".

@@ -76,8 +76,8 @@ pub fn mentions_error(line: Str) -> Bool {
     or line.words().any(word => word.ends_with(":") and starts_with_error(word))
 }
 
-// Picks the headline from the lines that come before a stack, and returns it with the lines that
-// follow it. Those before it are taken for other log output.
+// With no mark, this guesses the headline among the lines that come before a stack, and returns it
+// with the lines that follow it. Those before it are taken for other log output.
 pub fn from_headline(lines: [Str]) -> [Str] {
   start = lines.find_where(starts_with_error)
     else lines.find_last_where(mentions_error)
