@@ -1,11 +1,11 @@
 # Notes
 
 ## Open questions
-- **Which styles?** SPEC.md names none. We read what the JVM, Python, Node and Go print.
-- **May a long message be cut?** We take "the deepest cause is kept" to mean its whole first line.
-  So a 2 KB first line makes a 160-byte summary fail with the needed size, and isn't shortened.
-- **What if the deepest cause has no company frame?** Then the minimum is its first line and the
-  omission counts. Company frames of the other causes come next, before any framework frame.
+- **Does a mark count above only another runtime's frames?** A Java message may quote Node's three
+  lines, or a Python service may log a JVM's `Exception in thread`. We pass that mark over, since
+  believing it would turn the real frames and causes into message lines, against rules 2 and 3.
+  The price is that a marked error with no frames, whose message quotes another runtime's, is read
+  as if it had no mark.
 
 ## Rules that must always hold
 1. A summary is never longer than the limit.
@@ -14,15 +14,24 @@
 4. If that minimum won't fit, I'm told the size that's needed. That size works, and no smaller one does.
 5. Frames abbreviated as "12 more" come back as the right frames, or are counted as missing.
 6. Only frames that really repeat are folded.
+7. Log lines with no frames, above a crash whose start is marked, never change the parsed trace or
+   the page, unless they hold a mark themselves.
+8. A marked error's own first line is never lost, whatever its type is called and however many
+   lines its message has.
 
 ## Other rules
+- The deepest cause's first line is never cut. If it won't fit, the needed size is returned.
+- If the deepest cause has no company frame, the minimum is its first line and the counts.
 - The full trace counts a shared frame once for each exception that has it, and includes the other stacks.
 - If the whole trace is shorter than the minimum with its counts, the whole trace's size is what's needed.
 - A short framework frame may use up room that was too small for one more company frame.
 - A later cause's first line of over 100 bytes is split after its type, and the rest is a message line.
 - Of several traces in one input, the first is summarized and the rest are other stacks.
 - Frames whose error was cut from the input get the headline "(unknown error)".
-- An error with no frames is still a trace. Another runtime's frames, such as .NET's, are refused.
+- A mark with nothing after it, or with a frame where its error would be, isn't a mark.
+- A `Caused by:` or `[cause]:` line between a marked error and its stack still starts a cause.
+- An error with no frames is still a trace. With no mark, another runtime's frames, such as .NET's, are refused.
+- A thrown Node value that isn't an error, such as a string or an object, is the marked error, as it's printed.
 - A group (ExceptionGroup, AggregateError) continues to its first member only if it has no cause itself.
 - A Node cause that isn't an error is a message line. Node's other properties are dropped, since they may hold secrets.
 - Java's thread, module and jar names are dropped, as are Python's source lines and Go's arguments.

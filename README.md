@@ -49,8 +49,8 @@ words, so `com.acme` isn't `com.acmeish`. A folder doesn't cover the `node_modul
 `site-packages`, `dist-packages` or `vendor` inside it.
 
 ## The styles
-Give it one crash. Log lines above the trace are skipped, but a prefix on every line has to be
-removed first. samples/ has real output of each runtime.
+Give it one crash. There may be log lines above it, but a prefix on every line has to be removed
+first. samples/ has real output of each runtime.
 
 | Style | Causes | Abbreviations | Other stacks |
 |-|-|-|-|
@@ -58,6 +58,31 @@ removed first. samples/ has real output of each runtime.
 | Python | "direct cause", "During handling", a group's first member | `[Previous line repeated 12 more times]` | A group's other members |
 | Node | `[cause]:`, the first of `[errors]` | `... 12 lines matching cause stack trace`, `... collapsed 12 duplicate lines` | Errors in other properties |
 | Go | A panic during another's deferred calls | `...12 frames elided...` | Other goroutines |
+
+## Where the trace starts
+A runtime often marks where its crash begins.
+
+| Style | The marked error |
+|-|-|
+| Java | What follows `Exception in thread "name" ` at the start of a line |
+| Node | The first line that isn't blank after a file with a line number, a source line and a line of carets |
+| Go | The line that names a signal, such as `SIGABRT: abort`, just above one that starts with `PC=` |
+
+A mark counts if it comes before the input's first frame, and of several, the first counts. Nothing
+above it is part of the trace. The error may have any name, and the lines between it and its stack
+are its message. But a mark is passed over if there are frames below it and all are another runtime's.
+
+Without a mark, the input can't always tell a log line from the start of a message, so the error is
+a guess among the lines above the first stack. The lines above the guess are skipped.
+- In Java and Node, it's the first line that starts with a name containing `Error`, `Exception` or
+  `Throwable`. Failing that, it's the last line with such a name before a colon, or else the last line.
+- In Go, it's the first line that starts with `panic: ` or `fatal error: `. Failing that, it's the
+  last line that has `panic` in it, or else the last line.
+- Python needs no guess, since it prints an error below its stack.
+
+So with no mark, a log line such as `Error: cache miss` takes the crash's place, and the real error
+becomes a line of its message. A logged `Caused by:` line is taken for a cause. And an error with
+another name, such as `Declined`, loses the start of a message that has several lines.
 
 ## Reading a summary
 | Line | Meaning |
@@ -95,6 +120,8 @@ These hold for every parsed trace, in calls that return. A panic or a lack of me
 - Parsing, including which cause is the deepest and which frames are restored. The tests compare it
   with what real Java, Python, Node and Go programs know of their own stacks, and skip a runtime
   that isn't installed. Logback's and Log4j's lines are tested only on handwritten samples.
+- That a log above a marked crash changes nothing, and that a marked error keeps its first line and
+  its message. The tests draw logs, names and messages, and crash real Java, Node and Go programs.
 - That folded frames unfold to the original stack, and the order in which lines are added.
 - That damaged input doesn't cause a panic. Indexes and sums are checked at run time.
 - The Go package, including calls at the same time and very large traces. test/hosts.sh runs these.
