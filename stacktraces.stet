@@ -7,6 +7,7 @@ import ./styles/any_style
 import ./styles/scan
 import ./summary/company { Company }
 import ./summary/fit
+import ./summary/line { Line }
 
 pub type Count = model.Count
 pub type Style = model.Style
@@ -27,6 +28,20 @@ export fn parse(output: [u8]) -> Trace fails ParseError { any_style.parse(output
 export fn summarize(output: [u8], company_prefixes: [Prefix], limit: Int) -> Summary
     fails ParseError | TooSmall {
   claim if succeeds { result.text.size <= limit }
+
+  // The other rules are about the trace that `parse` gives a caller for the same output.
+  claim (parse(output) fails) == (fails ParseError(_))
+  claim if parse(output) returns crash and succeeds {
+    result.shown_frames + result.omitted_frames == crash.frame_count()
+  }
+
+  claim if parse(output) returns crash and succeeds {
+    company = Company { prefixes: company_prefixes, style: crash.style }
+    result.text.starts_with(crash.chain[0].headline)
+      and if fit.first_company_frame(crash, company) is some(frame) {
+        result.text.contains(Line.frame(frame).text())
+      }
+  }
 
   parsed = parse(output)
   fit.summarize(parsed, Company { prefixes: company_prefixes, style: parsed.style }, limit)
