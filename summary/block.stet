@@ -25,9 +25,38 @@ pub spec fn bytes_in(blocks: [Block]) -> Int {
   blocks.sum(block => block.line.size + block.note.size)
 }
 
+// Every line that the blocks show or count, in order.
+pub spec fn items_in(blocks: [Block]) -> [Item] { blocks.flat_map(block => block.items) }
+
+// Whether the line at this place among the blocks' items is shown, and not just counted.
+pub spec fn shows(blocks: [Block], place: Int) -> Bool {
+  any at in 0..blocks.size { items_in(blocks[..at]).size == place }
+}
+
 // The frames that the shown lines and the notes account for.
 pub spec fn frames_stated(blocks: [Block]) -> Int {
   blocks.sum(block => block.items[0].line.frames() + block.omitted.frames)
+}
+
+pub proof fn no_frame_drops_out(blocks: [Block]) {
+  claim frames_stated(blocks) == frames_of(items_in(blocks))
+
+  last = blocks.last() else return
+  no_frame_drops_out(blocks[..blocks.size - 1])
+  prove items_in(blocks) == items_in(blocks[..blocks.size - 1]) + last.items
+  prove frames_of(last.items) == last.items[0].line.frames() + last.omitted.frames
+}
+
+pub proof fn block_starts_at(blocks: [Block], at: Int) {
+  require 0 <= at < blocks.size
+
+  spec place = items_in(blocks[..at]).size
+
+  claim place < items_in(blocks).size and items_in(blocks)[place] == blocks[at].items[0]
+  claim items_in(blocks)[..place] == items_in(blocks[..at])
+
+  prove blocks == blocks[..at] + [blocks[at]] + blocks[at + 1..]
+  prove items_in(blocks) == items_in(blocks[..at]) + blocks[at].items + items_in(blocks[at + 1..])
 }
 
 pub fn Block.new(items: [Item]) -> Block {
@@ -49,8 +78,7 @@ fn Block.counted(items: [Item], omitted: Tally) -> Block {
 // Shows each omitted line of this priority that fits in the room that's left, in order.
 pub fn Block.split(take self, priority: Priority, edit room: Size) -> List<Block> {
   claim bytes_in(result) + room == @line.size + @note.size + old room
-  claim frames_stated(result) == frames_of(@items)
-  claim result.size > 0 and result[0].items[0] == @items[0]
+  claim items_in(result) == @items
 
   // The last block starts at `start`, and is the one that may be split next.
   var blocks = List<Block>(), start = 0, omitted = @omitted, note_size = @note.size
@@ -61,8 +89,7 @@ pub fn Block.split(take self, priority: Priority, edit room: Size) -> List<Block
       and is_tally_of(omitted, @items[start + 1..])
     invariant bytes_in(blocks) + @items[start].line.text().size + note_size + room
       == @line.size + @note.size + old room
-    invariant frames_stated(blocks) == frames_of(@items[..start])
-    invariant if blocks.is_empty() { start == 0 } else { blocks[0].items[0] == @items[0] }
+    invariant items_in(blocks) == @items[..start]
 
     item = @items[at]
     rest = omitted.minus(passed).minus(item.line.tally())

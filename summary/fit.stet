@@ -1,7 +1,9 @@
 // Chooses what to show within a byte limit.
 
 import ../model { Frame, Run, Trace }
-import ./block { Block, bytes_in, frames_stated }
+import ./block {
+  Block, block_starts_at, bytes_in, frames_stated, items_in, no_frame_drops_out, shows,
+}
 import ./company { Company }
 import ./line { Line }
 import ./outline { Item, Priority, frames_of, outline }
@@ -46,9 +48,8 @@ pub fn summarize(trace: Trace, company: Company, limit: Int) -> Summary fails To
 
   var room: Size = limit - size_of(blocks)
   for priority in Priority.all {
-    invariant bytes_in(blocks) + room == limit and frames_stated(blocks) == frames_of(items)
-    invariant opens_with(blocks, items[0].line)
-    invariant if required is some(frame) { shows(blocks, :frame(frame)) }
+    invariant bytes_in(blocks) + room == limit and items_in(blocks) == items
+    invariant if required is some(frame) { shows(blocks, place_of(frame, items)) }
 
     blocks = widen(blocks, priority, edit room)
   }
@@ -76,22 +77,19 @@ spec fn is_ours(run: Run, company: Company) -> Bool {
   run.frame is some(frame) and company.owns(frame.value)
 }
 
-spec fn shows(blocks: [Block], line: Line) -> Bool {
-  any block in blocks { block.items[0].line == line }
-}
-
-spec fn opens_with(blocks: [Block], line: Line) -> Bool {
-  blocks.size > 0 and blocks[0].items[0].line == line
+// Where a frame first has a line in an outline.
+spec fn place_of(frame: Frozen<Frame>, items: [Item]) -> Int {
+  items.find_where(item => item.line == :frame(frame)) else items.size
 }
 
 fn everything(items: [Item]) -> List<Block> {
-  claim frames_stated(result) == frames_of(items)
-  claim result.size == items.size and every i in 0..items.size { result[i].items[0] == items[i] }
+  claim items_in(result) == items
+  claim every place in 0..items.size { shows(result, place) }
 
   var blocks = List<Block>()
   for at in 0..items.size {
-    invariant frames_stated(blocks) == frames_of(items[..at])
-    invariant blocks.size == at and every i in 0..at { blocks[i].items[0] == items[i] }
+    invariant items_in(blocks) == items[..at]
+    invariant every place in 0..at { shows(blocks, place) }
 
     blocks.push(Block.new(items[at..at + 1]))
   }
@@ -101,8 +99,8 @@ fn everything(items: [Item]) -> List<Block> {
 
 // Shows only the first line and the required frame.
 fn minimum(items: [Item], required: Frozen<Frame>?) -> List<Block> {
-  claim frames_stated(result) == frames_of(items) and opens_with(result, items[0].line)
-  claim if required is some(frame) { shows(result, :frame(frame)) }
+  claim items_in(result) == items
+  claim if required is some(frame) { shows(result, place_of(frame, items)) }
 
   frame = required else return [Block.new(items)]
   at = items.find_where(item => item.line == :frame(frame)) else panic("every frame is outlined")
@@ -111,23 +109,25 @@ fn minimum(items: [Item], required: Frozen<Frame>?) -> List<Block> {
 
 fn widen(take blocks: List<Block>, priority: Priority, edit room: Size) -> List<Block> {
   claim bytes_in(result) + room == bytes_in(old blocks) + old room
-  claim frames_stated(result) == frames_stated(old blocks)
-  claim if (old blocks).size > 0 { opens_with(result, (old blocks)[0].items[0].line) }
-  claim every block in old blocks { shows(result, block.items[0].line) }
+  claim items_in(result) == items_in(old blocks)
+  claim every place: Int {
+    if shows(old blocks, place) { shows(result, place) }
+  }
 
   var wider = List<Block>()
   for at, block in take blocks {
     invariant bytes_in(wider) + room == bytes_in((old blocks)[..at]) + old room
-    invariant frames_stated(wider) == frames_stated((old blocks)[..at])
-    invariant if at == 0 {
-      wider.is_empty()
-    } else {
-      opens_with(wider, (old blocks)[0].items[0].line)
+    invariant items_in(wider) == items_in((old blocks)[..at])
+    invariant every i in 0..at { shows(wider, items_in((old blocks)[..i]).size) }
+
+    spec before = wider
+    wider.append(block.split(priority, edit room))
+    prove wider.size > before.size and wider[..before.size] == before
+    prove every place: Int {
+      if shows(before, place) { shows(wider, place) }
     }
 
-    invariant every i in 0..at { shows(wider, (old blocks)[i].items[0].line) }
-
-    wider.append(block.split(priority, edit room))
+    prove shows(wider, items_in(before).size)
   }
 
   wider
@@ -141,9 +141,11 @@ fn size_of(blocks: [Block]) -> Int {
 
 fn write(blocks: [Block]) -> Summary {
   claim result.text.size == bytes_in(blocks)
-  claim result.shown_frames + result.omitted_frames == frames_stated(blocks)
-  claim if blocks.size > 0 { result.text.starts_with(blocks[0].line) }
-  claim every block in blocks { result.text.contains(block.line) }
+  claim result.shown_frames + result.omitted_frames == frames_of(items_in(blocks))
+  claim if items_in(blocks).first() is some(item) { result.text.starts_with(item.line.text()) }
+  claim every place, item in items_in(blocks) {
+    if shows(blocks, place) { result.text.contains(item.line.text()) }
+  }
 
   var text = "", shown_frames = 0, omitted_frames = 0
   for at, block in blocks {
@@ -158,6 +160,17 @@ fn write(blocks: [Block]) -> Summary {
     line = block.items[0].line
     if line is :frame(_) { shown_frames += 1 } else { omitted_frames += line.frames() }
     omitted_frames += block.omitted.frames
+  }
+
+  proof no_frame_drops_out(blocks)
+  prove every at in 0..blocks.size {
+    items_in(blocks).get(items_in(blocks[..at]).size) == blocks[at].items[0]
+  } by {
+    block_starts_at(blocks, at)
+  }
+
+  prove if blocks.size > 0 { items_in(blocks)[0] == blocks[0].items[0] } by {
+    block_starts_at(blocks, 0)
   }
 
   Summary { text, shown_frames, omitted_frames }
