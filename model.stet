@@ -2,8 +2,11 @@
 
 pub type Style = java | python | node | go
 
+// A line break inside one of these could forge a frame or a count in a summary.
+pub type OneLine = Text where not it.has('\n')
+
 // Either part may be empty, as the function is for the top level of a Node script.
-pub data Frame { function: Text, location: Text }
+pub data Frame { function: OneLine, location: OneLine }
 
 // No runtime prints a larger count, and this bound keeps totals far from overflowing.
 pub type Count = Int where 1 <= it < 1 << 32
@@ -14,9 +17,9 @@ pub data Run { frame: Frozen<Frame>?, times: Count = 1 }
 
 pub data Exception {
   // The type, and the first line of the message.
-  headline: Text,
+  headline: OneLine,
   // The message's other lines.
-  details: List<Text> = [],
+  details: List<OneLine> = [],
   // The whole stack, starting with the innermost call.
   runs: List<Run> = [],
 }

@@ -9,6 +9,7 @@ import ./summary/company { Company }
 import ./summary/fit
 import ./summary/line { Line }
 
+pub type OneLine = model.OneLine
 pub type Count = model.Count
 pub type Style = model.Style
 pub type Frame = model.Frame

@@ -217,3 +217,16 @@ test "a Go crash on a signal starts with the signal" {
      at main.price (/srv/shop/main.go:6)
     """
 }
+
+const samples = embed "samples/"
+
+test "no bytes in a message or a frame can start a line of the page" (junk: List<u8>, place: u16) {
+  (_, output) = samples[each(0..samples.size)]
+  at = place % output.size
+  damaged = concat([output[..at], junk, each("\r", "\r\n", "\n"), "forged", output[at..]])
+  text = summarize(damaged, shop, Int.max_value()).text catch ParseError(_) { return }
+  expect not text.has('\r')
+  for line in text.lines()[1..] {
+    expect [" at ", " ... ", " | ", "Led to: ", "Also: "].any(start => line.starts_with(start))
+  }
+}

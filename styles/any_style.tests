@@ -1,4 +1,4 @@
-import ../model { Exception, Run }
+import ../model { Exception, OneLine, Run }
 import ./helpers { sketches }
 
 const sample_files = embed "../samples/"
@@ -191,7 +191,7 @@ table name_text(name: Name) -> Str {
 }
 
 // Lines that a message may have, though they could pass for its start or its end.
-const quoted_lines: List<Text> = [
+const quoted_lines: List<OneLine> = [
   "by the bank",
   "TypeError: x is undefined",
   "12:00:00 WARN a.RetryException: again",
@@ -205,7 +205,9 @@ const quoted_lines: List<Text> = [
   "^",
 ]
 
-fn message_of(picks: [u8]) -> List<Text> { picks.map(at => quoted_lines[at % quoted_lines.size]) }
+fn message_of(picks: [u8]) -> List<OneLine> {
+  picks.map(at => quoted_lines[at % quoted_lines.size])
+}
 
 test "a marked error has its own first line, all of its message and its stack" (
   log: List<LogLine>,
@@ -277,7 +279,7 @@ test "a Go crash on any signal has that line, all of its message and its stack" 
   log: List<LogLine>,
   picks: List<u8>,
 ) {
-  details = ["PC=0x48b472 m=0 sigcode=1"]
+  details: List<OneLine> = ["PC=0x48b472 m=0 sigcode=1"]
     + message_of(picks).filter(line => not line.starts_with("goroutine "))
   stack = "goroutine 1 [syscall]:\nmain.f()\n\ta.go:1"
   for headline in signals {

@@ -1,4 +1,4 @@
-import ../model { Exception, Run }
+import ../model { Exception, OneLine, Run }
 
 type Call = ours | also_ours | library | long_library | missing
 type Turns = Int where 1 <= it <= 12
@@ -28,7 +28,7 @@ fn Plan.names(self) -> List<Text> {
 fn Plan.exception(self, name: Str) -> Exception {
   Exception {
     headline: if @is_wordy { "{name}: {"né ".repeat(20)}" } else { name },
-    details: List<Text>.filled(@details / 5, "more"),
+    details: List<OneLine>.filled(@details / 5, "more"),
     runs: @names().map(each => if each == "?" { Run.missing(1) } else { Run.of(each, "") }),
   }
 }

@@ -1,6 +1,6 @@
 // The lines that a summary can have, and how much of the trace each one stands for.
 
-import ../model { Frame }
+import ../model { Frame, OneLine }
 
 pub data Repeat {
   // How many frames are folded. The last turn may be incomplete.
@@ -11,10 +11,10 @@ pub data Repeat {
 
 pub type Line =
   // The headlines of the deepest cause, of a later one in the chain, and of any other stack.
-  | deepest(Text)
-  | cause(Text)
-  | other(Text)
-  | detail(Text)
+  | deepest(OneLine)
+  | cause(OneLine)
+  | other(OneLine)
+  | detail(OneLine)
   | frame(Frozen<Frame>)
   | repeat(Repeat)
   // Frames that are also at the bottom of this exception's cause.

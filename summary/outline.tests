@@ -1,5 +1,7 @@
+import ../model { OneLine }
+
 // Each word is a frame, and ? stands for five missing ones.
-fn exception(headline: Str, frames: Str, details: List<Text> = []) -> Exception {
+fn exception(headline: Str, frames: Str, details: List<OneLine> = []) -> Exception {
   runs = frames.words().map(word => if word == "?" { Run.missing(5) } else { Run.of(word, "") })
   Exception { headline, details, runs }
 }
