@@ -8,6 +8,7 @@ import ./styles/scan
 import ./summary/company { Company }
 import ./summary/fit
 import ./summary/line { Line }
+import ./summary/page
 
 pub type OneLine = model.OneLine
 pub type Count = model.Count
@@ -18,7 +19,7 @@ pub type Exception = model.Exception
 pub type Trace = model.Trace
 pub type ParseError = scan.ParseError
 pub type Prefix = company.Prefix
-pub type Summary = fit.Summary
+pub type Summary = page.Summary
 pub type TooSmall = fit.TooSmall
 
 // Finds the stack trace in a crash's output, and restores the frames that it abbreviates.
@@ -32,9 +33,7 @@ export fn summarize(output: [u8], company_prefixes: [Prefix], limit: Int) -> Sum
 
   // The other rules are about the trace that `parse` gives a caller for the same output.
   claim (parse(output) fails) == (fails ParseError(_))
-  claim if parse(output) returns crash and succeeds {
-    result.shown_frames + result.omitted_frames == crash.frame_count()
-  }
+  claim if parse(output) returns crash and succeeds { result.adds_up_to(crash.frame_count()) }
 
   claim if parse(output) returns crash and succeeds {
     company = Company { prefixes: company_prefixes, style: crash.style }

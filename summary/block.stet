@@ -3,6 +3,7 @@
 
 import ./line { Tally }
 import ./outline { Item, Priority, frames_of }
+import ./reading { note_for }
 
 pub type Block {
   // The first is shown, and the rest are omitted.
@@ -13,6 +14,8 @@ pub type Block {
 }
   claim @items.size > 0 and is_tally_of(@omitted, @items[1..])
   claim @line == @items[0].line.text() and @note == @omitted.note()
+  claim @items[0].line.reads_as(@line)
+  claim @note == note_for(@omitted.frames, @omitted.details, @omitted.causes, @omitted.others)
 
 spec fn is_tally_of(tally: Tally, items: [Item]) -> Bool {
   tally.frames == frames_of(items)
@@ -31,20 +34,6 @@ pub spec fn items_in(blocks: [Block]) -> [Item] { blocks.flat_map(block => block
 // Whether the line at this place among the blocks' items is shown, and not just counted.
 pub spec fn shows(blocks: [Block], place: Int) -> Bool {
   any at in 0..blocks.size { items_in(blocks[..at]).size == place }
-}
-
-// The frames that the shown lines and the notes account for.
-pub spec fn frames_stated(blocks: [Block]) -> Int {
-  blocks.sum(block => block.items[0].line.frames() + block.omitted.frames)
-}
-
-pub proof fn no_frame_drops_out(blocks: [Block]) {
-  claim frames_stated(blocks) == frames_of(items_in(blocks))
-
-  last = blocks.last() else return
-  no_frame_drops_out(blocks[..blocks.size - 1])
-  prove items_in(blocks) == items_in(blocks[..blocks.size - 1]) + last.items
-  prove frames_of(last.items) == last.items[0].line.frames() + last.omitted.frames
 }
 
 pub proof fn block_starts_at(blocks: [Block], at: Int) {

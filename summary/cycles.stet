@@ -10,6 +10,7 @@ const candidates_tried = 32
 // Returns a line for each frame, except that repeats of what came just before share one line.
 pub fn fold(runs: [Run]) -> List<Line> {
   claim result.sum(line => line.frames()) == frames_in(runs)
+  claim every line in result { line is :frame(_) | :repeat(_) | :missing(_) }
 
   // Folding never hides a frame altogether.
   claim every run in runs {
@@ -19,6 +20,7 @@ pub fn fold(runs: [Run]) -> List<Line> {
   var finder = Finder.new(runs), lines = List<Line>(), at = 0
   while at < runs.size {
     invariant lines.sum(line => line.frames()) == frames_in(runs[..at])
+    invariant every line in lines { line is :frame(_) | :repeat(_) | :missing(_) }
     invariant every i in 0..at {
       if runs[i].frame is some(frame) { lines.has(:frame(frame)) }
     }

@@ -1,20 +1,11 @@
 // Chooses what to show within a byte limit.
 
 import ../model { Frame, Run, Trace }
-import ./block {
-  Block, block_starts_at, bytes_in, frames_stated, items_in, no_frame_drops_out, shows,
-}
+import ./block { Block, bytes_in, items_in, shows }
 import ./company { Company }
 import ./line { Line }
-import ./outline { Item, Priority, frames_of, outline }
-
-pub data Summary {
-  text: Text,
-  // The frames that have a line of their own.
-  shown_frames: Int,
-  // The frames that the "..." lines count.
-  omitted_frames: Int,
-}
+import ./outline { Item, Priority, outline }
+import ./page { Summary, write }
 
 // The limit is below the size of the shortest summary.
 pub data TooSmall { needed: Int }
@@ -25,10 +16,7 @@ TooSmall is Shown {
 
 pub fn summarize(trace: Trace, company: Company, limit: Int) -> Summary fails TooSmall {
   claim if succeeds { result.text.size <= limit }
-  claim if succeeds {
-    result.shown_frames + result.omitted_frames == trace.frame_count()
-  }
-
+  claim if succeeds { result.adds_up_to(trace.frame_count()) }
   claim if succeeds { result.text.starts_with(trace.chain[0].headline) }
   claim if succeeds and first_company_frame(trace, company) is some(frame) {
     result.text.contains(Line.frame(frame).text())
@@ -137,41 +125,4 @@ fn size_of(blocks: [Block]) -> Int {
   claim result == bytes_in(blocks)
 
   blocks.sum(block => block.line.size + block.note.size)
-}
-
-fn write(blocks: [Block]) -> Summary {
-  claim result.text.size == bytes_in(blocks)
-  claim result.shown_frames + result.omitted_frames == frames_of(items_in(blocks))
-  claim if items_in(blocks).first() is some(item) { result.text.starts_with(item.line.text()) }
-  claim every place, item in items_in(blocks) {
-    if shows(blocks, place) { result.text.contains(item.line.text()) }
-  }
-
-  var text = "", shown_frames = 0, omitted_frames = 0
-  for at, block in blocks {
-    invariant text.size == bytes_in(blocks[..at])
-    invariant shown_frames + omitted_frames == frames_stated(blocks[..at])
-    invariant if at > 0 { text.starts_with(blocks[0].line) }
-    invariant every i in 0..at { text.contains(blocks[i].line) }
-
-    text.add(block.line)
-    text.add(block.note)
-
-    line = block.items[0].line
-    if line is :frame(_) { shown_frames += 1 } else { omitted_frames += line.frames() }
-    omitted_frames += block.omitted.frames
-  }
-
-  proof no_frame_drops_out(blocks)
-  prove every at in 0..blocks.size {
-    items_in(blocks).get(items_in(blocks[..at]).size) == blocks[at].items[0]
-  } by {
-    block_starts_at(blocks, at)
-  }
-
-  prove if blocks.size > 0 { items_in(blocks)[0] == blocks[0].items[0] } by {
-    block_starts_at(blocks, 0)
-  }
-
-  Summary { text, shown_frames, omitted_frames }
 }

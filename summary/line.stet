@@ -1,6 +1,7 @@
 // The lines that a summary can have, and how much of the trace each one stands for.
 
 import ../model { Frame, OneLine }
+import ./reading { adds_line, note_for }
 
 pub data Repeat {
   // How many frames are folded. The last turn may be incomplete.
@@ -62,6 +63,8 @@ pub fn Tally.minus(self, less: Tally) -> Tally {
 
 // The line that takes the place of omitted ones, or nothing if none were omitted.
 pub fn Tally.note(self) -> Text {
+  claim result == note_for(@frames, @details, @causes, @others)
+
   var note = ""
   add_count(edit note, @frames, "frame")
   add_count(edit note, @details, "message line")
@@ -78,6 +81,8 @@ fn add_count(edit note: Text, count: Int, noun: Str) {
 
 // Every line but the first brings its own line break, so that sizes simply add up.
 pub fn Line.text(self) -> Text {
+  claim @reads_as(result)
+
   match self {
     :deepest(headline) => headline
     :cause(headline) => "\nLed to: {headline}"
@@ -87,6 +92,15 @@ pub fn Line.text(self) -> Text {
     :repeat(repeat) => "\n ... {counted(repeat.frames, "frame")} repeating the last {repeat.period}"
     :shared(count) => "\n ... {counted(count, "frame")} shared with its cause"
     :missing(count) => "\n ... {counted(count, "frame")} not in the input"
+  }
+}
+
+// What a person makes of a line's text.
+pub spec fn Line.reads_as(self, text: [u8]) -> Bool {
+  match self {
+    :deepest(headline) => text == headline and not text.has('\n')
+    :frame(_) => adds_line(text, 1, 0)
+    else => adds_line(text, 0, @frames())
   }
 }
 

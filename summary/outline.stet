@@ -17,6 +17,15 @@ pub data Item {
 
 pub spec fn frames_of(items: [Item]) -> Int { items.sum(item => item.line.frames()) }
 
+// Only the first line has no line break before it, so there mustn't be another like it.
+pub spec fn has_one_start(items: [Item]) -> Bool {
+  items.size > 0 and items[0].line is :deepest(_) and has_no_start(items[1..])
+}
+
+spec fn has_no_start(items: [Item]) -> Bool {
+  every item in items { item.line is not :deepest(_) }
+}
+
 pub spec fn lists_in_deepest(items: [Item], frame: Frozen<Frame>) -> Bool {
   any item in items { item.section == 0 and item.line == :frame(frame) }
 }
@@ -24,14 +33,14 @@ pub spec fn lists_in_deepest(items: [Item], frame: Frozen<Frame>) -> Bool {
 // Starts with the deepest cause, since a pager may show only the first few lines.
 pub fn outline(trace: Trace, company: Company) -> List<Item> {
   claim frames_of(result) == trace.frame_count()
-  claim result.size > 0 and result[0].line == :deepest(trace.chain[0].headline)
+  claim has_one_start(result) and result[0].line == :deepest(trace.chain[0].headline)
   claim every run in trace.chain[0].runs {
     if run.frame is some(frame) { lists_in_deepest(result, frame) }
   }
 
   var items = List<Item>()
   for at in 1..trace.chain.size {
-    invariant frames_of(items) == frames_in_all(trace.chain[1..at])
+    invariant frames_of(items) == frames_in_all(trace.chain[1..at]) and has_no_start(items)
 
     items.append(cause_section(trace.chain[at], trace.chain[at - 1], at, company))
   }
@@ -39,6 +48,7 @@ pub fn outline(trace: Trace, company: Company) -> List<Item> {
   for at, other in trace.others {
     invariant frames_of(items)
       == frames_in_all(trace.chain[1..]) + frames_in_all(trace.others[..at])
+    invariant has_no_start(items)
 
     items.append(other_section(other, trace.chain.size + at))
   }
@@ -48,7 +58,7 @@ pub fn outline(trace: Trace, company: Company) -> List<Item> {
 
 fn deepest_section(exception: Exception, company: Company) -> List<Item> {
   claim frames_of(result) == frames_in(exception.runs)
-  claim result.size > 0 and result[0].line == :deepest(exception.headline)
+  claim has_one_start(result) and result[0].line == :deepest(exception.headline)
   claim every run in exception.runs {
     if run.frame is some(frame) { lists_in_deepest(result, frame) }
   }
@@ -65,7 +75,7 @@ fn cause_section(
   section: Int,
   company: Company,
 ) -> List<Item> {
-  claim frames_of(result) == frames_in(exception.runs)
+  claim frames_of(result) == frames_in(exception.runs) and has_no_start(result)
 
   own_size = exception.runs.size - shared_size(exception.runs, cause.runs)
   var stack = ranked(cycles.fold(exception.runs[..own_size]), section, company)
@@ -94,7 +104,7 @@ const long_headline = 100
 // A wrapper's long message, which tends to quote its causes, gets a line apart from its type.
 // Otherwise it would keep the wrapper's company frames out of a short summary.
 fn headline_items(headline: Str, section: Int, priority: Priority) -> List<Item> {
-  claim frames_of(result) == 0
+  claim frames_of(result) == 0 and has_no_start(result)
 
   if headline.size > long_headline and headline.cut_text(": ") is (name, some(message)) {
     return [
@@ -107,7 +117,7 @@ fn headline_items(headline: Str, section: Int, priority: Priority) -> List<Item>
 }
 
 fn other_section(exception: Exception, section: Int) -> List<Item> {
-  claim frames_of(result) == frames_in(exception.runs)
+  claim frames_of(result) == frames_in(exception.runs) and has_no_start(result)
 
   [Item { line: :other(exception.headline), section, priority: :background }]
     + details(exception, section, :background)
@@ -115,7 +125,7 @@ fn other_section(exception: Exception, section: Int) -> List<Item> {
 }
 
 fn details(exception: Exception, section: Int, priority: Priority) -> List<Item> {
-  claim frames_of(result) == 0
+  claim frames_of(result) == 0 and has_no_start(result)
 
   exception.details.map(text => Item { line: :detail(text), section, priority })
 }

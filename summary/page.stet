@@ -1,0 +1,135 @@
+// Writes blocks out as a page, which is proved to read back as those blocks say.
+
+import ./block { Block, block_starts_at, bytes_in, items_in, shows }
+import ./outline { Item, frames_of, has_one_start }
+import ./reading { body_of, frames_counted, frames_shown, line_reads_back, note_reads_back }
+
+pub data Summary {
+  text: Text,
+  // The frames that have a line of their own.
+  shown_frames: Int,
+  // The frames that the "..." lines count.
+  omitted_frames: Int,
+}
+
+// The text shows and counts these frames, no more and no fewer, and the fields agree with it.
+pub spec fn Summary.adds_up_to(self, frames: Int) -> Bool {
+  frames_shown(body_of(@text)) == @shown_frames
+    and frames_counted(body_of(@text)) == @omitted_frames
+    and @shown_frames + @omitted_frames == frames
+}
+
+pub fn write(blocks: [Block]) -> Summary {
+  spec items = items_in(blocks)
+
+  proved require has_one_start(items)
+  claim result.text.size == bytes_in(blocks)
+  claim result.adds_up_to(frames_of(items))
+  claim result.text.starts_with(items[0].line.text())
+  claim every place, item in items {
+    if shows(blocks, place) { result.text.contains(item.line.text()) }
+  }
+
+  proof only_the_first_starts(blocks)
+  var text = "", shown_frames = 0, omitted_frames = 0
+  for at, block in blocks {
+    invariant text.size == bytes_in(blocks[..at]) and text == text_in(blocks[..at])
+    invariant shown_frames == frames_shown(body_in(blocks[..at]))
+    invariant omitted_frames == frames_counted(body_in(blocks[..at]))
+    invariant if at > 0 { text.starts_with(blocks[0].line) }
+    invariant every i in 0..at { text.contains(blocks[i].line) }
+
+    text.add(block.line)
+    text.add(block.note)
+
+    line = block.items[0].line
+    if line is :frame(_) { shown_frames += 1 } else { omitted_frames += line.frames() }
+    omitted_frames += block.omitted.frames
+    proof block_reads_back(block)
+    prove body_in(blocks[..at + 1]) == body_in(blocks[..at]) + lines_of(block)
+  }
+
+  proof page_reads_back(blocks)
+  proof no_frame_drops_out(blocks)
+  prove every at in 0..blocks.size {
+    items_in(blocks).get(items_in(blocks[..at]).size) == blocks[at].items[0]
+  } by {
+    block_starts_at(blocks, at)
+  }
+
+  proof block_starts_at(blocks, 0)
+  Summary { text, shown_frames, omitted_frames }
+}
+
+spec fn text_in(blocks: [Block]) -> [u8] {
+  blocks.flat_map(block => block.line.bytes + block.note.bytes)
+}
+
+// The lines that a block adds below the page's first, without their line breaks.
+spec fn lines_of(block: Block) -> [[u8]] {
+  (if block.items[0].line is :deepest(_) { [] } else { line_in(block.line) }) + line_in(block.note)
+}
+
+spec fn line_in(text: [u8]) -> [[u8]] {
+  if text.is_empty() { [] } else { [text[1..]] }
+}
+
+spec fn body_in(blocks: [Block]) -> [[u8]] { blocks.flat_map(block => lines_of(block)) }
+
+spec fn starts_once(blocks: [Block]) -> Bool {
+  blocks.size > 0
+    and every at, block in blocks { (block.items[0].line is :deepest(_)) == (at == 0) }
+}
+
+proof fn only_the_first_starts(blocks: [Block]) {
+  require has_one_start(items_in(blocks))
+  claim starts_once(blocks)
+
+  prove every at in 0..blocks.size { (blocks[at].items[0].line is :deepest(_)) == (at == 0) } by {
+    block_starts_at(blocks, at)
+    if at > 0 { block_starts_at(blocks[..at], 0) }
+  }
+}
+
+proof fn block_reads_back(block: Block) {
+  claim frames_shown(lines_of(block)) == Int(block.items[0].line is :frame(_))
+  claim frames_shown(lines_of(block)) + frames_counted(lines_of(block)) == frames_of(block.items)
+  claim frames_of(block.items) == block.items[0].line.frames() + block.omitted.frames
+
+  note_reads_back(
+    block.omitted.frames, block.omitted.details, block.omitted.causes, block.omitted.others,
+  )
+}
+
+proof fn page_reads_back(blocks: [Block]) {
+  require starts_once(blocks)
+  claim text_in(blocks).parts('\n') == [blocks[0].line.bytes] + body_in(blocks)
+
+  earlier = blocks[..blocks.size - 1]
+  last = blocks[blocks.size - 1]
+  prove text_in(blocks) == text_in(earlier) + last.line + last.note
+  prove body_in(blocks) == body_in(earlier) + lines_of(last)
+  if earlier.is_empty() {
+    parts_join(last.line, '\n', [])
+  } else {
+    page_reads_back(earlier)
+    line_reads_back(text_in(earlier), last.line)
+  }
+
+  note_reads_back(
+    last.omitted.frames, last.omitted.details, last.omitted.causes, last.omitted.others,
+  )
+  if not last.note.is_empty() { line_reads_back(text_in(earlier) + last.line, last.note) }
+}
+
+proof fn no_frame_drops_out(blocks: [Block]) {
+  claim frames_shown(body_in(blocks)) + frames_counted(body_in(blocks))
+    == frames_of(items_in(blocks))
+
+  last = blocks.last() else return
+  earlier = blocks[..blocks.size - 1]
+  no_frame_drops_out(earlier)
+  block_reads_back(last)
+  prove items_in(blocks) == items_in(earlier) + last.items
+  prove body_in(blocks) == body_in(earlier) + lines_of(last)
+}
