@@ -40,6 +40,15 @@ pub fn Run.missing(count: Count) -> Run { Run { frame: none, times: count } }
 
 pub spec fn frames_in(runs: [Run]) -> Int { runs.sum(run => run.times) }
 
+pub spec fn has_frame(runs: [Run], frame: Frozen<Frame>) -> Bool {
+  runs.any(run => run.frame == frame)
+}
+
+// How many frames of a stack come before the first that is this one.
+pub spec fn frames_above(frame: Frozen<Frame>, runs: [Run]) -> Int {
+  frames_in(runs[..runs.find_where(run => run.frame == frame) else runs.size])
+}
+
 // The full trace: every frame of every exception, including restored, repeated and missing ones.
 pub spec fn Trace.frame_count(self) -> Int { frames_in_all(@chain) + frames_in_all(@others) }
 

@@ -7,8 +7,8 @@ import ./styles/any_style
 import ./styles/scan
 import ./summary/company { Company }
 import ./summary/fit
-import ./summary/line { Line }
 import ./summary/page
+import ./summary/rules { keeps_minimum }
 
 pub type OneLine = model.OneLine
 pub type Count = model.Count
@@ -37,10 +37,7 @@ export fn summarize(output: [u8], company_prefixes: [Prefix], limit: Int) -> Sum
 
   claim if parse(output) returns crash and succeeds {
     company = Company { prefixes: company_prefixes, style: crash.style }
-    result.text.starts_with(crash.chain[0].headline)
-      and if fit.first_company_frame(crash, company) is some(frame) {
-        result.text.contains(Line.frame(frame).text())
-      }
+    keeps_minimum(result.text, crash, fit.first_company_frame(crash, company))
   }
 
   parsed = parse(output)

@@ -1,6 +1,6 @@
 // Folds recursion, so that a cycle of calls is shown once and then counted.
 
-import ../model { Run, frames_in }
+import ../model { Frame, Run, frames_above, frames_in, has_frame }
 import ./line { Line, Repeat }
 
 // How many earlier calls of the same frame are tried as the start of a cycle. This keeps the
@@ -12,18 +12,14 @@ pub fn fold(runs: [Run]) -> List<Line> {
   claim result.sum(line => line.frames()) == frames_in(runs)
   claim every line in result { line is :frame(_) | :repeat(_) | :missing(_) }
 
-  // Folding never hides a frame altogether.
-  claim every run in runs {
-    if run.frame is some(frame) { result.has(:frame(frame)) }
-  }
+  // A frame is never folded where it first comes up, and keeps its depth in the stack.
+  claim every frame: Frozen<Frame> { keeps_place(frame, runs, result) }
 
   var finder = Finder.new(runs), lines = List<Line>(), at = 0
   while at < runs.size {
     invariant lines.sum(line => line.frames()) == frames_in(runs[..at])
     invariant every line in lines { line is :frame(_) | :repeat(_) | :missing(_) }
-    invariant every i in 0..at {
-      if runs[i].frame is some(frame) { lines.has(:frame(frame)) }
-    }
+    invariant every frame: Frozen<Frame> { keeps_place(frame, runs[..at], lines) }
 
     // The search only proposes a period. The frames themselves decide what's folded.
     if finder.best_period(at) is some(period) and repeats_at(runs, at, period) is some(end) {
@@ -40,6 +36,14 @@ pub fn fold(runs: [Run]) -> List<Line> {
   }
 
   lines
+}
+
+pub spec fn keeps_place(frame: Frozen<Frame>, runs: [Run], lines: [Line]) -> Bool {
+  match lines.find_where(line => line == :frame(frame)) {
+    some(at) =>
+      has_frame(runs, frame) and lines[..at].sum(line => line.frames()) == frames_above(frame, runs)
+    none => not has_frame(runs, frame)
+  }
 }
 
 pub fn count(runs: [Run]) -> Int {

@@ -3,9 +3,9 @@
 import ../model { Frame, Run, Trace }
 import ./block { Block, bytes_in, items_in, shows }
 import ./company { Company }
-import ./line { Line }
-import ./outline { Item, Priority, outline }
+import ./outline { Item, Priority, outline, place_of }
 import ./page { Summary, write }
+import ./rules { keeps_minimum }
 
 // The limit is below the size of the shortest summary.
 pub data TooSmall { needed: Int }
@@ -17,9 +17,8 @@ TooSmall is Shown {
 pub fn summarize(trace: Trace, company: Company, limit: Int) -> Summary fails TooSmall {
   claim if succeeds { result.text.size <= limit }
   claim if succeeds { result.adds_up_to(trace.frame_count()) }
-  claim if succeeds { result.text.starts_with(trace.chain[0].headline) }
-  claim if succeeds and first_company_frame(trace, company) is some(frame) {
-    result.text.contains(Line.frame(frame).text())
+  claim if succeeds {
+    keeps_minimum(result.text, trace, first_company_frame(trace, company))
   }
 
   items = outline(trace, company)
@@ -63,11 +62,6 @@ pub fn first_company_frame(trace: Trace, company: Company) -> Frozen<Frame>? {
 
 spec fn is_ours(run: Run, company: Company) -> Bool {
   run.frame is some(frame) and company.owns(frame.value)
-}
-
-// Where a frame first has a line in an outline.
-spec fn place_of(frame: Frozen<Frame>, items: [Item]) -> Int {
-  items.find_where(item => item.line == :frame(frame)) else items.size
 }
 
 fn everything(items: [Item]) -> List<Block> {

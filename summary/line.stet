@@ -1,7 +1,7 @@
 // The lines that a summary can have, and how much of the trace each one stands for.
 
 import ../model { Frame, OneLine }
-import ./reading { adds_line, note_for }
+import ./reading { adds_line, is_heading, line_for, note_for }
 
 pub data Repeat {
   // How many frames are folded. The last turn may be incomplete.
@@ -99,8 +99,10 @@ pub fn Line.text(self) -> Text {
 pub spec fn Line.reads_as(self, text: [u8]) -> Bool {
   match self {
     :deepest(headline) => text == headline and not text.has('\n')
-    :frame(_) => adds_line(text, 1, 0)
-    else => adds_line(text, 0, @frames())
+    :frame(frame) =>
+      adds_line(text, 1, 0) and text[1..] == line_for(frame.value) and not is_heading(text[1..])
+    else =>
+      adds_line(text, 0, @frames()) and is_heading(text[1..]) == (self is :cause(_) | :other(_))
   }
 }
 

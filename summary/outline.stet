@@ -1,6 +1,6 @@
 // Lists every line that a summary could show, in order, and says how much each one matters.
 
-import ../model { Exception, Frame, Run, Trace, frames_in, frames_in_all }
+import ../model { Exception, Frame, Run, Trace, frames_above, frames_in, frames_in_all, has_frame }
 import ./company { Company }
 import ./cycles
 import ./line { Line }
@@ -26,17 +26,30 @@ spec fn has_no_start(items: [Item]) -> Bool {
   every item in items { item.line is not :deepest(_) }
 }
 
-pub spec fn lists_in_deepest(items: [Item], frame: Frozen<Frame>) -> Bool {
-  any item in items { item.section == 0 and item.line == :frame(frame) }
+// Where a frame first has a line.
+pub spec fn place_of(frame: Frozen<Frame>, items: [Item]) -> Int {
+  items.find_where(item => item.line == :frame(frame)) else items.size
+}
+
+pub spec fn has_no_heading(items: [Item]) -> Bool {
+  every item in items { item.line is not :cause(_) | :other(_) }
+}
+
+// If the deepest cause has this frame, its first line is in that cause's part, at the right depth.
+pub spec fn lists_in_place(items: [Item], frame: Frozen<Frame>, deepest: Exception) -> Bool {
+  place = place_of(frame, items)
+  if has_frame(deepest.runs, frame) {
+    place < items.size
+      and has_no_heading(items[..place])
+      and frames_of(items[..place]) == frames_above(frame, deepest.runs)
+  }
 }
 
 // Starts with the deepest cause, since a pager may show only the first few lines.
 pub fn outline(trace: Trace, company: Company) -> List<Item> {
   claim frames_of(result) == trace.frame_count()
   claim has_one_start(result) and result[0].line == :deepest(trace.chain[0].headline)
-  claim every run in trace.chain[0].runs {
-    if run.frame is some(frame) { lists_in_deepest(result, frame) }
-  }
+  claim every frame: Frozen<Frame> { lists_in_place(result, frame, trace.chain[0]) }
 
   var items = List<Item>()
   for at in 1..trace.chain.size {
@@ -59,9 +72,7 @@ pub fn outline(trace: Trace, company: Company) -> List<Item> {
 fn deepest_section(exception: Exception, company: Company) -> List<Item> {
   claim frames_of(result) == frames_in(exception.runs)
   claim has_one_start(result) and result[0].line == :deepest(exception.headline)
-  claim every run in exception.runs {
-    if run.frame is some(frame) { lists_in_deepest(result, frame) }
-  }
+  claim every frame: Frozen<Frame> { lists_in_place(result, frame, exception) }
 
   [Item { line: :deepest(exception.headline), section: 0, priority: :company }]
     + details(exception, 0, :detail)

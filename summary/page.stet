@@ -1,8 +1,11 @@
 // Writes blocks out as a page, which is proved to read back as those blocks say.
 
 import ./block { Block, block_starts_at, bytes_in, items_in, shows }
-import ./outline { Item, frames_of, has_one_start }
-import ./reading { body_of, frames_counted, frames_shown, line_reads_back, note_reads_back }
+import ./outline { Item, frames_of, has_no_heading, has_one_start }
+import ./reading {
+  body_of, first_line_of, frames_counted, frames_shown, is_heading, line_for, shows_below_first,
+  line_reads_back, note_reads_back,
+}
 
 pub data Summary {
   text: Text,
@@ -25,9 +28,11 @@ pub fn write(blocks: [Block]) -> Summary {
   proved require has_one_start(items)
   claim result.text.size == bytes_in(blocks)
   claim result.adds_up_to(frames_of(items))
-  claim result.text.starts_with(items[0].line.text())
+  claim items[0].line is :deepest(headline) and first_line_of(result.text) == headline
   claim every place, item in items {
-    if shows(blocks, place) { result.text.contains(item.line.text()) }
+    if shows(blocks, place) and item.line is :frame(frame) and has_no_heading(items[..place]) {
+      shows_below_first(body_of(result.text), line_for(frame.value), frames_of(items[..place]))
+    }
   }
 
   proof only_the_first_starts(blocks)
@@ -36,8 +41,6 @@ pub fn write(blocks: [Block]) -> Summary {
     invariant text.size == bytes_in(blocks[..at]) and text == text_in(blocks[..at])
     invariant shown_frames == frames_shown(body_in(blocks[..at]))
     invariant omitted_frames == frames_counted(body_in(blocks[..at]))
-    invariant if at > 0 { text.starts_with(blocks[0].line) }
-    invariant every i in 0..at { text.contains(blocks[i].line) }
 
     text.add(block.line)
     text.add(block.note)
@@ -50,11 +53,13 @@ pub fn write(blocks: [Block]) -> Summary {
   }
 
   proof page_reads_back(blocks)
-  proof no_frame_drops_out(blocks)
-  prove every at in 0..blocks.size {
-    items_in(blocks).get(items_in(blocks[..at]).size) == blocks[at].items[0]
+  proof body_reads_back(blocks)
+  prove every place, item in items {
+    if shows(blocks, place) and item.line is :frame(frame) and has_no_heading(items[..place]) {
+      shows_below_first(body_in(blocks), line_for(frame.value), frames_of(items[..place]))
+    }
   } by {
-    block_starts_at(blocks, at)
+    frame_reads_back(blocks, place)
   }
 
   proof block_starts_at(blocks, 0)
@@ -94,6 +99,7 @@ proof fn only_the_first_starts(blocks: [Block]) {
 proof fn block_reads_back(block: Block) {
   claim frames_shown(lines_of(block)) == Int(block.items[0].line is :frame(_))
   claim frames_shown(lines_of(block)) + frames_counted(lines_of(block)) == frames_of(block.items)
+  claim if has_no_heading(block.items) { not lines_of(block).any(line => is_heading(line)) }
   claim frames_of(block.items) == block.items[0].line.frames() + block.omitted.frames
 
   note_reads_back(
@@ -122,14 +128,36 @@ proof fn page_reads_back(blocks: [Block]) {
   if not last.note.is_empty() { line_reads_back(text_in(earlier) + last.line, last.note) }
 }
 
-proof fn no_frame_drops_out(blocks: [Block]) {
+proof fn body_reads_back(blocks: [Block]) {
   claim frames_shown(body_in(blocks)) + frames_counted(body_in(blocks))
     == frames_of(items_in(blocks))
+  claim if has_no_heading(items_in(blocks)) { not body_in(blocks).any(line => is_heading(line)) }
 
   last = blocks.last() else return
   earlier = blocks[..blocks.size - 1]
-  no_frame_drops_out(earlier)
+  body_reads_back(earlier)
   block_reads_back(last)
   prove items_in(blocks) == items_in(earlier) + last.items
   prove body_in(blocks) == body_in(earlier) + lines_of(last)
+}
+
+proof fn frame_reads_back(blocks: [Block], place: Int) {
+  spec items = items_in(blocks)
+
+  require 0 <= place < items.size and shows(blocks, place) and has_no_heading(items[..place])
+
+  claim if items[place].line is :frame(frame) {
+    shows_below_first(body_in(blocks), line_for(frame.value), frames_of(items[..place]))
+  }
+
+  at = range_list(0, blocks.size).first_where(at => items_in(blocks[..at]).size == place)
+    else return
+  :frame(frame) = items[place].line else return
+  block_starts_at(blocks, at)
+  body_reads_back(blocks[..at])
+  above = body_in(blocks[..at])
+  prove blocks == blocks[..at] + [blocks[at]] + blocks[at + 1..]
+  prove body_in(blocks) == above + lines_of(blocks[at]) + body_in(blocks[at + 1..])
+  prove body_in(blocks)[..above.size] == above
+  prove above.size < body_in(blocks).size and body_in(blocks)[above.size] == line_for(frame.value)
 }

@@ -1,6 +1,10 @@
 // How a person reads a page, for the claims to use. It follows the table in README.md, and shares
 // nothing with the code that writes one.
 
+import ../model { Frame }
+
+pub spec fn first_line_of(page: [u8]) -> [u8] { page.parts('\n')[0] }
+
 // The lines below the first, which is the deepest cause's and could say anything.
 pub spec fn body_of(page: [u8]) -> [[u8]] { page.parts('\n')[1..] }
 
@@ -15,6 +19,28 @@ pub spec fn counted_by(line: [u8]) -> Int {
   rest = line.strip_prefix(" ... ") else return 0
   (number, some(words)) = rest.cut(' ') else return 0
   if words.starts_with("frame") { parsed_int(number) else 0 } else { 0 }
+}
+
+pub spec fn line_for(frame: Frame) -> [u8] {
+  if frame.function.is_empty() or frame.location.is_empty() {
+    " at " + frame.function.bytes + frame.location.bytes
+  } else {
+    " at " + frame.function.bytes + " (" + frame.location.bytes + ")"
+  }
+}
+
+pub spec fn is_heading(line: [u8]) -> Bool {
+  line.starts_with("Led to: ") or line.starts_with("Also: ")
+}
+
+// Whether a body has this very line before any other exception starts, with so many frames shown
+// or counted above it.
+pub spec fn shows_below_first(body: [[u8]], line: [u8], frames: Int) -> Bool {
+  any at in 0..body.size {
+    body[at] == line
+      and not body[..at].any(above => is_heading(above))
+      and frames_shown(body[..at]) + frames_counted(body[..at]) == frames
+  }
 }
 
 // Whether adding this text to a page adds one line, which shows and counts so many frames.
@@ -66,7 +92,11 @@ pub spec fn listed(count: Int, noun: [u8]) -> [u8] {
 
 pub proof fn note_reads_back(frames: Int, details: Int, causes: Int, others: Int) {
   spec note = note_for(frames, details, causes, others)
-  claim if note.is_empty() { frames == 0 } else { adds_line(note, 0, frames) }
+  claim if note.is_empty() {
+    frames == 0
+  } else {
+    adds_line(note, 0, frames) and not is_heading(note[1..])
+  }
 
   d = listed(details, "message line")
   c = listed(causes, "cause")
