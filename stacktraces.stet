@@ -8,7 +8,7 @@ import ./styles/scan
 import ./summary/company { Company }
 import ./summary/fit
 import ./summary/page
-import ./summary/rules { keeps_minimum }
+import ./summary/rules { keeps_minimum, minimum_size }
 
 pub type OneLine = model.OneLine
 pub type Count = model.Count
@@ -38,6 +38,16 @@ export fn summarize(output: [u8], company_prefixes: [Prefix], limit: Int) -> Sum
   claim if parse(output) returns crash and succeeds {
     company = Company { prefixes: company_prefixes, style: crash.style }
     keeps_minimum(result.text, crash, fit.first_company_frame(crash, company))
+  }
+
+  claim if parse(output) returns crash and fails TooSmall { needed } {
+    company = Company { prefixes: company_prefixes, style: crash.style }
+    limit < needed <= minimum_size(crash, fit.first_company_frame(crash, company))
+  }
+
+  claim if parse(output) returns crash {
+    needed = fit.needed_size(crash, Company { prefixes: company_prefixes, style: crash.style })
+    if limit >= needed { succeeds } else { fails TooSmall(refusal) and refusal.needed == needed }
   }
 
   parsed = parse(output)

@@ -2,7 +2,7 @@
 // A summary grows by splitting its blocks, so nothing can drop out of the counts.
 
 import ./line { Tally }
-import ./outline { Item, Priority, frames_of }
+import ./outline { Item, Priority, stands_for }
 import ./reading { note_for }
 
 pub type Block {
@@ -18,10 +18,7 @@ pub type Block {
   claim @note == note_for(@omitted.frames, @omitted.details, @omitted.causes, @omitted.others)
 
 spec fn is_tally_of(tally: Tally, items: [Item]) -> Bool {
-  tally.frames == frames_of(items)
-    and tally.details == items.count(item => item.line is :detail(_))
-    and tally.causes == items.count(item => item.line is :deepest(_) | :cause(_))
-    and tally.others == items.count(item => item.line is :other(_))
+  stands_for(items, tally.frames, tally.details, tally.causes, tally.others)
 }
 
 pub spec fn bytes_in(blocks: [Block]) -> Int {

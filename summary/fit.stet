@@ -1,11 +1,11 @@
 // Chooses what to show within a byte limit.
 
-import ../model { Frame, Run, Trace }
+import ../model { Frame, Run, Trace, frames_above, has_frame }
 import ./block { Block, bytes_in, items_in, shows }
 import ./company { Company }
-import ./outline { Item, Priority, outline, place_of }
+import ./outline { Item, Priority, lists_in_place, outline, place_of, stands_for }
 import ./page { Summary, write }
-import ./rules { keeps_minimum }
+import ./rules { keeps_minimum, message_lines, minimum_size }
 
 // The limit is below the size of the shortest summary.
 pub data TooSmall { needed: Int }
@@ -21,6 +21,9 @@ pub fn summarize(trace: Trace, company: Company, limit: Int) -> Summary fails To
     keeps_minimum(result.text, trace, first_company_frame(trace, company))
   }
 
+  claim fails == (limit < needed_size(trace, company))
+  claim if fails TooSmall { needed } { needed == needed_size(trace, company) }
+
   items = outline(trace, company)
 
   // This comes first because a note can be longer than the lines that it stands for.
@@ -29,6 +32,7 @@ pub fn summarize(trace: Trace, company: Company, limit: Int) -> Summary fails To
 
   required = first_company_frame(trace, company)
   var blocks = minimum(items, required)
+  proof minimum_has_its_size(blocks, items, trace, required)
   if size_of(blocks) > limit {
     fail TooSmall { needed: min(size_of(blocks), size_of(whole)) }
   }
@@ -42,6 +46,14 @@ pub fn summarize(trace: Trace, company: Company, limit: Int) -> Summary fails To
   }
 
   write(blocks)
+}
+
+// The minimum's size, unless the whole trace is shorter than the minimum with its counts.
+pub spec fn needed_size(trace: Trace, company: Company) -> Int {
+  min(
+    minimum_size(trace, first_company_frame(trace, company)),
+    bytes_in(everything(outline(trace, company))),
+  )
 }
 
 // The company frame of the deepest cause that's nearest to where it was thrown.
@@ -83,10 +95,68 @@ fn everything(items: [Item]) -> List<Block> {
 fn minimum(items: [Item], required: Frozen<Frame>?) -> List<Block> {
   claim items_in(result) == items
   claim if required is some(frame) { shows(result, place_of(frame, items)) }
+  claim is_minimum(result, items, required)
 
   frame = required else return [Block.new(items)]
   at = items.find_where(item => item.line == :frame(frame)) else panic("every frame is outlined")
   [Block.new(items[..at]), Block.new(items[at..])]
+}
+
+spec fn is_minimum(blocks: [Block], items: [Item], required: Frozen<Frame>?) -> Bool {
+  frame = required else return blocks.size == 1 and blocks[0].items == items
+  place = place_of(frame, items)
+  blocks.size == 2 and blocks[0].items == items[..place] and blocks[1].items == items[place..]
+}
+
+proof fn minimum_has_its_size(
+  blocks: [Block],
+  items: [Item],
+  trace: Trace,
+  required: Frozen<Frame>?,
+) {
+  spec deepest = trace.chain[0]
+
+  require items.size > 0 and items[0].line == :deepest(deepest.headline)
+  require stands_for(
+    items,
+    trace.frame_count(),
+    message_lines(trace),
+    trace.chain.size,
+    trace.others.size,
+  )
+  require if required is some(frame) {
+    has_frame(deepest.runs, frame) and lists_in_place(items, frame, deepest)
+  }
+
+  require is_minimum(blocks, items, required)
+
+  claim bytes_in(blocks) == minimum_size(trace, required)
+
+  prove blocks[0].line == deepest.headline
+  frame = required else {
+    prove stands_for(
+      items[1..],
+      trace.frame_count(),
+      message_lines(trace),
+      trace.chain.size - 1,
+      trace.others.size,
+    )
+    return
+  }
+
+  place = place_of(frame, items)
+  above = frames_above(frame, deepest.runs)
+  prove stands_for(items[..place][1..], above, deepest.details.size, 0, 0)
+  prove items == items[..place] + [items[place]] + items[place..][1..]
+  prove stands_for(
+    items[place..][1..],
+    trace.frame_count() - above - 1,
+    message_lines(trace) - deepest.details.size,
+    trace.chain.size - 1,
+    trace.others.size,
+  )
+  prove bytes_in(blocks)
+    == blocks[0].line.size + blocks[0].note.size + blocks[1].line.size + blocks[1].note.size
 }
 
 fn widen(take blocks: List<Block>, priority: Priority, edit room: Size) -> List<Block> {

@@ -4,6 +4,7 @@ import ../model { Exception, Frame, Run, Trace, frames_above, frames_in, frames_
 import ./company { Company }
 import ./cycles
 import ./line { Line }
+import ./rules { cause_lines, is_split, message_lines, other_lines }
 
 // From the most important to the least.
 pub type Priority = company | detail | framework | background
@@ -16,6 +17,22 @@ pub data Item {
 }
 
 pub spec fn frames_of(items: [Item]) -> Int { items.sum(item => item.line.frames()) }
+
+pub spec fn details_of(items: [Item]) -> Int { items.count(item => item.line is :detail(_)) }
+
+pub spec fn causes_of(items: [Item]) -> Int {
+  items.count(item => item.line is :deepest(_) | :cause(_))
+}
+
+pub spec fn others_of(items: [Item]) -> Int { items.count(item => item.line is :other(_)) }
+
+// Whether the items stand for so many frames, message lines, causes and other stacks.
+pub spec fn stands_for(items: [Item], frames: Int, details: Int, causes: Int, others: Int) -> Bool {
+  frames_of(items) == frames
+    and details_of(items) == details
+    and causes_of(items) == causes
+    and others_of(items) == others
+}
 
 // Only the first line has no line break before it, so there mustn't be another like it.
 pub spec fn has_one_start(items: [Item]) -> Bool {
@@ -41,26 +58,40 @@ pub spec fn lists_in_place(items: [Item], frame: Frozen<Frame>, deepest: Excepti
   if has_frame(deepest.runs, frame) {
     place < items.size
       and has_no_heading(items[..place])
-      and frames_of(items[..place]) == frames_above(frame, deepest.runs)
+      and stands_for(items[..place], frames_above(frame, deepest.runs), deepest.details.size, 1, 0)
   }
 }
 
 // Starts with the deepest cause, since a pager may show only the first few lines.
 pub fn outline(trace: Trace, company: Company) -> List<Item> {
-  claim frames_of(result) == trace.frame_count()
+  claim stands_for(
+    result,
+    trace.frame_count(),
+    message_lines(trace),
+    trace.chain.size,
+    trace.others.size,
+  )
   claim has_one_start(result) and result[0].line == :deepest(trace.chain[0].headline)
   claim every frame: Frozen<Frame> { lists_in_place(result, frame, trace.chain[0]) }
 
   var items = List<Item>()
   for at in 1..trace.chain.size {
-    invariant frames_of(items) == frames_in_all(trace.chain[1..at]) and has_no_start(items)
+    spec done = trace.chain[1..at]
+
+    invariant stands_for(items, frames_in_all(done), cause_lines(done), at - 1, 0)
+    invariant has_no_start(items)
 
     items.append(cause_section(trace.chain[at], trace.chain[at - 1], at, company))
   }
 
   for at, other in trace.others {
-    invariant frames_of(items)
-      == frames_in_all(trace.chain[1..]) + frames_in_all(trace.others[..at])
+    invariant stands_for(
+      items,
+      frames_in_all(trace.chain[1..]) + frames_in_all(trace.others[..at]),
+      cause_lines(trace.chain[1..]) + other_lines(trace.others[..at]),
+      trace.chain.size - 1,
+      at,
+    )
     invariant has_no_start(items)
 
     items.append(other_section(other, trace.chain.size + at))
@@ -70,13 +101,39 @@ pub fn outline(trace: Trace, company: Company) -> List<Item> {
 }
 
 fn deepest_section(exception: Exception, company: Company) -> List<Item> {
-  claim frames_of(result) == frames_in(exception.runs)
+  claim stands_for(result, frames_in(exception.runs), exception.details.size, 1, 0)
   claim has_one_start(result) and result[0].line == :deepest(exception.headline)
   claim every frame: Frozen<Frame> { lists_in_place(result, frame, exception) }
 
-  [Item { line: :deepest(exception.headline), section: 0, priority: :company }]
+  top = [Item { line: :deepest(exception.headline), section: 0, priority: :company }]
     + details(exception, 0, :detail)
-    + ranked(cycles.fold(exception.runs), 0, company)
+  lines = cycles.fold(exception.runs)
+  stack = ranked(lines, 0, company)
+  prove every frame: Frozen<Frame> { lists_in_place(top + stack, frame, exception) } by {
+    stack_keeps_place(top, stack, lines, frame, exception)
+  }
+
+  top + stack
+}
+
+proof fn stack_keeps_place(
+  top: [Item],
+  stack: [Item],
+  lines: [Line],
+  frame: Frozen<Frame>,
+  deepest: Exception,
+) {
+  require stands_for(top, 0, deepest.details.size, 1, 0)
+  require every item in top { item.line is :deepest(_) | :detail(_) }
+  require stack.map(item => item.line) == lines and cycles.keeps_place(frame, deepest.runs, lines)
+  require every line in lines { line is :frame(_) | :repeat(_) | :missing(_) }
+  claim lists_in_place(top + stack, frame, deepest)
+
+  at = lines.find_where(line => line == :frame(frame)) else return
+  prove place_of(frame, top + stack) == top.size + at
+  prove (top + stack)[..top.size + at] == top + stack[..at]
+  prove stack[..at].map(item => item.line) == lines[..at]
+  prove stands_for(stack[..at], lines[..at].sum(line => line.frames()), 0, 0, 0)
 }
 
 // The frames that an exception shares with its cause are listed only under that cause.
@@ -86,7 +143,8 @@ fn cause_section(
   section: Int,
   company: Company,
 ) -> List<Item> {
-  claim frames_of(result) == frames_in(exception.runs) and has_no_start(result)
+  claim stands_for(result, frames_in(exception.runs), cause_lines([exception]), 1, 0)
+  claim has_no_start(result)
 
   own_size = exception.runs.size - shared_size(exception.runs, cause.runs)
   var stack = ranked(cycles.fold(exception.runs[..own_size]), section, company)
@@ -115,7 +173,7 @@ const long_headline = 100
 // A wrapper's long message, which tends to quote its causes, gets a line apart from its type.
 // Otherwise it would keep the wrapper's company frames out of a short summary.
 fn headline_items(headline: Str, section: Int, priority: Priority) -> List<Item> {
-  claim frames_of(result) == 0 and has_no_start(result)
+  claim stands_for(result, 0, Int(is_split(headline)), 1, 0) and has_no_start(result)
 
   if headline.size > long_headline and headline.cut_text(": ") is (name, some(message)) {
     return [
@@ -128,7 +186,8 @@ fn headline_items(headline: Str, section: Int, priority: Priority) -> List<Item>
 }
 
 fn other_section(exception: Exception, section: Int) -> List<Item> {
-  claim frames_of(result) == frames_in(exception.runs) and has_no_start(result)
+  claim stands_for(result, frames_in(exception.runs), exception.details.size, 0, 1)
+  claim has_no_start(result)
 
   [Item { line: :other(exception.headline), section, priority: :background }]
     + details(exception, section, :background)
@@ -136,7 +195,7 @@ fn other_section(exception: Exception, section: Int) -> List<Item> {
 }
 
 fn details(exception: Exception, section: Int, priority: Priority) -> List<Item> {
-  claim frames_of(result) == 0 and has_no_start(result)
+  claim stands_for(result, 0, exception.details.size, 0, 0) and has_no_start(result)
 
   exception.details.map(text => Item { line: :detail(text), section, priority })
 }

@@ -1,7 +1,7 @@
 // The rules of NOTES.md, in terms of a trace and the text of its page.
 
-import ../model { Frame, Trace, frames_above }
-import ./reading { body_of, first_line_of, line_for, shows_below_first }
+import ../model { Exception, Frame, Trace, frames_above }
+import ./reading { body_of, first_line_of, line_for, note_for, shows_below_first }
 
 // The page's first line is the deepest cause's. `required` has a line of its own in that cause's
 // stack, below as many frames as that stack has above it.
@@ -12,3 +12,32 @@ pub spec fn keeps_minimum(page: [u8], trace: Trace, required: Frozen<Frame>?) ->
       shows_below_first(body_of(page), line_for(frame.value), frames_above(frame, deepest.runs))
     }
 }
+
+// The size of a page that shows only that much, and counts all the rest.
+pub spec fn minimum_size(trace: Trace, required: Frozen<Frame>?) -> Int {
+  deepest = trace.chain[0]
+  (frames, details) = (trace.frame_count(), message_lines(trace))
+  (causes, others) = (trace.chain.size - 1, trace.others.size)
+  frame =
+    required else return deepest.headline.size + note_for(frames, details, causes, others).size
+
+  above = frames_above(frame, deepest.runs)
+  deepest.headline.size
+    + note_for(above, deepest.details.size, 0, 0).size
+    + "\n".size
+    + line_for(frame.value).size
+    + note_for(frames - above - 1, details - deepest.details.size, causes, others).size
+}
+
+pub spec fn message_lines(trace: Trace) -> Int {
+  trace.chain[0].details.size + cause_lines(trace.chain[1..]) + other_lines(trace.others)
+}
+
+pub spec fn cause_lines(causes: [Exception]) -> Int {
+  causes.sum(cause => cause.details.size + Int(is_split(cause.headline)))
+}
+
+pub spec fn other_lines(others: [Exception]) -> Int { others.sum(other => other.details.size) }
+
+// A later cause's long first line is split after its type, and the rest is a message line.
+pub spec fn is_split(headline: [u8]) -> Bool { headline.size > 100 and headline.contains(": ") }
