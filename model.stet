@@ -40,6 +40,32 @@ pub fn Run.missing(count: Count) -> Run { Run { frame: none, times: count } }
 
 pub spec fn frames_in(runs: [Run]) -> Int { runs.sum(run => run.times) }
 
+// A stack written out in full, with an item for each frame.
+pub spec fn stack_of(runs: [Run]) -> [Frozen<Frame>?] {
+  runs.flat_map(run => [run.frame].repeat(run.times))
+}
+
+pub proof fn stack_has_every_frame(runs: [Run]) {
+  about stack_of
+  claim stack_of(runs).size == frames_in(runs)
+
+  last = runs.last() else return
+  stack_has_every_frame(runs[..runs.size - 1])
+  prove stack_of(runs) == stack_of(runs[..runs.size - 1]) + [last.frame].repeat(last.times)
+}
+
+pub proof fn stack_of_part(runs: [Run], start: Int, end: Int) {
+  require 0 <= start <= end <= runs.size
+  claim frames_in(runs[..end]) == frames_in(runs[..start]) + frames_in(runs[start..end])
+  claim frames_in(runs[..end]) <= frames_in(runs)
+  claim stack_of(runs)[frames_in(runs[..start])..frames_in(runs[..end])]
+    == stack_of(runs[start..end])
+
+  prove runs == runs[..start] + runs[start..end] + runs[end..]
+  prove stack_of(runs)
+    == stack_of(runs[..start]) + stack_of(runs[start..end]) + stack_of(runs[end..])
+}
+
 pub spec fn has_frame(runs: [Run], frame: Frozen<Frame>) -> Bool {
   runs.any(run => run.frame == frame)
 }

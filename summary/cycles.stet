@@ -1,6 +1,6 @@
 // Folds recursion, so that a cycle of calls is shown once and then counted.
 
-import ../model { Frame, Run, frames_above, frames_in, has_frame }
+import ../model { Frame, Run, frames_above, frames_in, has_frame, stack_of, stack_of_part }
 import ./line { Line, Repeat }
 
 // How many earlier calls of the same frame are tried as the start of a cycle. This keeps the
@@ -12,6 +12,9 @@ pub fn fold(runs: [Run]) -> List<Line> {
   claim result.sum(line => line.frames()) == frames_in(runs)
   claim every line in result { line is :frame(_) | :repeat(_) | :missing(_) }
 
+  // Only frames that really repeat are folded, and every other line is true as well.
+  claim describes(result, stack_of(runs))
+
   // A frame is never folded where it first comes up, and keeps its depth in the stack.
   claim every frame: Frozen<Frame> { keeps_place(frame, runs, result) }
 
@@ -19,10 +22,12 @@ pub fn fold(runs: [Run]) -> List<Line> {
   while at < runs.size {
     invariant lines.sum(line => line.frames()) == frames_in(runs[..at])
     invariant every line in lines { line is :frame(_) | :repeat(_) | :missing(_) }
+    invariant describes(lines, stack_of(runs))
     invariant every frame: Frozen<Frame> { keeps_place(frame, runs[..at], lines) }
 
     // The search only proposes a period. The frames themselves decide what's folded.
     if finder.best_period(at) is some(period) and repeats_at(runs, at, period) is some(end) {
+      proof turns_repeat(runs, at, period, end)
       lines.push(:repeat(Repeat {
         frames: count(runs[at..end]),
         period: count(runs[at - period..at]),
@@ -30,12 +35,77 @@ pub fn fold(runs: [Run]) -> List<Line> {
 
       at = end
     } else {
+      proof run_repeats(runs, at)
       lines.append(lines_of(runs[at]))
       at += 1
     }
   }
 
   lines
+}
+
+// Whether each line is true of the stack, at the depth that the lines above it add up to.
+spec fn describes(lines: [Line], stack: [Frozen<Frame>?]) -> Bool {
+  last = lines.last() else return true
+  above = lines[..lines.size - 1]
+  describes(above, stack) and is_true_at(above.sum(line => line.frames()), last, stack)
+}
+
+spec fn is_true_at(depth: Int, line: Line, stack: [Frozen<Frame>?]) -> Bool {
+  part = stack.slice(depth, depth + line.frames()) else return false
+  match line {
+    :frame(frame) => part[0] == frame
+    :missing(_) => every frame in part { frame is none }
+    :repeat(repeat) => repeats(stack, depth, repeat.frames, repeat.period)
+    else => false
+  }
+}
+
+// Whether these frames are known, make a whole turn or more, and match those a period earlier.
+spec fn repeats(stack: [Frozen<Frame>?], depth: Int, frames: Int, period: Int) -> Bool {
+  1 <= period <= min(depth, frames)
+    and depth + frames <= stack.size
+    and every i in depth..depth + frames { stack[i] is not none and stack[i] == stack[i - period] }
+}
+
+proof fn turns_repeat(runs: [Run], at: Int, period: Int, end: Int) {
+  require 1 <= period <= at and at + period <= end <= runs.size
+  require every i in at..end { runs[i].frame is not none and runs[i] == runs[i - period] }
+  claim repeats(
+    stack_of(runs),
+    frames_in(runs[..at]),
+    frames_in(runs[at..end]),
+    frames_in(runs[at - period..at]),
+  )
+
+  prove runs[at..end] == runs[at - period..end - period]
+  prove runs[at - period..at] == runs[at..end][..period]
+
+  stack_of_part(runs, at, end)
+  stack_of_part(runs, at - period, end - period)
+  stack_of_part(runs, at - period, at)
+  prove every frame in stack_of(runs[at..end]) { frame is not none }
+  stack = stack_of(runs)
+  (depth, frames, turn) =
+    (frames_in(runs[..at]), frames_in(runs[at..end]), frames_in(runs[at - period..at]))
+  prove 1 <= turn <= min(depth, frames)
+  prove stack[depth..depth + frames] == stack[depth - turn..depth - turn + frames]
+  prove every i in depth..depth + frames {
+    stack[i] == stack_of(runs[at..end])[i - depth]
+      and stack[i - turn] == stack_of(runs[at..end])[i - depth]
+  }
+}
+
+proof fn run_repeats(runs: [Run], at: Int) {
+  spec depth = frames_in(runs[..at])
+
+  require 0 <= at < runs.size
+
+  claim depth + runs[at].times <= stack_of(runs).size
+  claim every i in depth..depth + runs[at].times { stack_of(runs)[i] == runs[at].frame }
+
+  stack_of_part(runs, at, at + 1)
+  prove stack_of(runs[at..at + 1]) == [runs[at].frame].repeat(runs[at].times)
 }
 
 pub spec fn keeps_place(frame: Frozen<Frame>, runs: [Run], lines: [Line]) -> Bool {

@@ -202,6 +202,10 @@ fn details(exception: Exception, section: Int, priority: Priority) -> List<Item>
 
 // How many runs at the bottom of two stacks are known to be the same.
 fn shared_size(runs: [Run], others: [Run]) -> Int {
+  claim 0 <= result <= min(runs.size, others.size)
+  claim runs[runs.size - result..] == others[others.size - result..]
+  claim every run in runs[runs.size - result..] { run.frame is not none }
+
   same = runs.common_suffix(others)
   last_missing = same.find_last_where(run => run.frame is none) else return same.size
   same.size - last_missing - 1
