@@ -1,6 +1,6 @@
 // Reads what Throwable.printStackTrace, Logback and Log4j print.
 
-import ../model { Count, Run, Trace, frames_in }
+import ../model { Count, Run, Trace, frames_in, stack_of, stack_of_part }
 import ./draft { Draft }
 import ./scan { Mark }
 
@@ -179,15 +179,31 @@ fn Reader.restore(edit self, count: Count) {
 // The frames that "... 12 more" stands for, which are the last 12 of the enclosing stack. If that
 // has too few, part of it was cut from the input, and there's no telling which frames these were.
 fn last_frames(runs: [Run], count: Count) -> List<Run> {
+  spec depth = frames_in(runs) - count
+
   claim frames_in(result) == count
+  claim if depth >= 0 {
+    stack_of(result) == stack_of(runs)[depth..]
+  } else {
+    result == [Run.missing(count)]
+  }
 
   var start = runs.size, left: Int = count
   while start > 0 and runs[start - 1].times <= left {
+    invariant 0 <= start <= runs.size and left >= 0 and frames_in(runs[start..]) + left == count
+
     start -= 1
     left -= runs[start].times
   }
 
+  proof stack_of_part(runs, start, runs.size)
   if left == 0 { return copy runs[start..] }
   if start == 0 { return [Run.missing(count)] }
+
+  proof stack_of_part(runs, start - 1, runs.size)
+  spec part = Run { frame: runs[start - 1].frame, times: left }
+  prove stack_of(runs[start - 1..])
+    == [part.frame].repeat(runs[start - 1].times) + stack_of(runs[start..])
+  prove stack_of([part] + runs[start..]) == [part.frame].repeat(left) + stack_of(runs[start..])
   [Run { frame: runs[start - 1].frame, times: left }] + runs[start..]
 }

@@ -1,6 +1,6 @@
 // Reads what Node prints for an error, in which a cause is a property nested in its effect.
 
-import ../model { Count, Run, Trace, frames_in }
+import ../model { Count, Frame, Run, Trace, frames_in, stack_of }
 import ./draft { Draft }
 import ./scan { Mark }
 
@@ -111,6 +111,12 @@ fn collapsed(line: Str, line_index: Int) -> (Count, Count)? {
 // Adds `count` frames that repeat the last `period`, or counts them if the input lacks those.
 fn expand(edit runs: List<Run>, count: Count, period: Count) {
   claim frames_in(runs) == frames_in(old runs) + count
+  claim runs.starts_with(old runs)
+  claim runs == old runs + [Run.missing(count)] or every at in (old runs).size..runs.size {
+    at >= period
+      and runs[at].frame is not none
+      and runs[at] == Run { frame: runs[at - period].frame }
+  }
 
   if period > runs.size or runs.last_items(period).any(run => run.frame is none) {
     runs.push(Run.missing(count))
@@ -119,6 +125,11 @@ fn expand(edit runs: List<Run>, count: Count, period: Count) {
 
   for added in 0..count {
     invariant frames_in(runs) == frames_in(old runs) + added
+    invariant runs.starts_with(old runs) and runs.size == (old runs).size + added
+    invariant every at in (old runs).size - period..runs.size { runs[at].frame is not none }
+    invariant every at in (old runs).size..runs.size {
+      runs[at] == Run { frame: runs[at - period].frame }
+    }
 
     runs.push(Run { frame: runs[runs.size - period].frame })
   }
@@ -311,8 +322,13 @@ fn restore_all(edit draft: Draft) {
 fn restored(runs: [Run], cause: [Run]) -> List<Run> {
   claim frames_in(result) == frames_in(runs)
 
+  // A frame that Node printed stays at its depth, and each one that's filled in is the cause's.
+  claim fills_in(stack_of(runs), stack_of(result), cause)
+
   var full = List<Run>()
   for at, run in runs {
+    invariant fills_in(stack_of(runs[..at]), stack_of(full), cause)
+
     if run.frame is none
         and 0 < at < runs.size - 1
         and between(cause, runs[at - 1], run.times, runs[at + 1]) is some(shared) {
@@ -325,11 +341,20 @@ fn restored(runs: [Run], cause: [Run]) -> List<Run> {
   full
 }
 
+spec fn fills_in(printed: [Frozen<Frame>?], full: [Frozen<Frame>?], cause: [Run]) -> Bool {
+  printed.size == full.size and every at, frame in full {
+    frame == printed[at] or (printed[at] is none and cause.any(run => run.frame == frame))
+  }
+}
+
 // Node prints the first and the last frame of a shared stretch, and it looks for that stretch
 // where the cause first has its first frame.
 fn between(cause: [Run], first: Run, count: Int, last: Run) -> [Run]? {
   from cause
   claim if result is some(shared) { frames_in(shared) == count }
+  claim if result is some(shared) {
+    cause.find(first) is some(at) and cause[at..].starts_with([first] + shared + [last])
+  }
 
   start = (try cause.find(first)) + 1
   shared = try cause.slice(start, start + count)
