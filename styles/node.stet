@@ -2,6 +2,7 @@
 
 import ../model { Count, Frame, Run, Trace, frames_in, stack_of }
 import ./draft { Draft }
+import ./properties
 import ./scan { Mark }
 
 // How much further than an error's first line Node indents its properties, and its frames.
@@ -151,25 +152,24 @@ pub fn is_frameless_error(line: Str) -> Bool {
     and (line.ends_with("]") or line.ends_with(`] {`))
 }
 
-// Splits such an error, of any name, from the properties on its line, as in "[Late: x] { id: 7 }".
-fn split_brackets(line: Str) -> (Str, Str)? {
-  rest = try line.strip_prefix("[")
-  (error, properties) = if rest.ends_with(" }") and rest.cut_text(`] { `) is (start, some(end)) {
-    (start, end.trim_suffix(" }"))
-  } else {
-    (try rest.trim_suffix(` {`).strip_suffix("]"), "")
-  }
-
+// The text of such an error, of any name, as in "[Late: x] {".
+fn in_brackets(line: Str) -> Str? {
+  error = try (try line.strip_prefix("[")).trim_suffix(` {`).strip_suffix("]")
   name = error.cut(':').0.cut_text(" [").0
   is_name = not name.is_empty() and name.bytes.all(b => scan.is_name_byte(b) or b is '.' | '$')
-  if is_name { (error, properties) } else { none }
+  if is_name { error } else { none }
 }
 
 // Tells "Timeout: late" from a cause that's a string, an object or undefined.
 fn is_error(value: Str) -> Bool {
-  name = value.cut(':').0.cut_text(" [").0
-  is_frameless_error(value)
-    or (name.get(0) is some('A'..='Z') and name.bytes.all(scan.is_name_byte))
+  if is_frameless_error(properties.cut_inline(value).0.trim_suffix(",")) { return true }
+
+  // An object can start like an error, as "Socket [Stream] {" does.
+  start = value.cut(':').0
+  if start.has('{') or start.trim_suffix(",") is "NaN" | "Infinity" { return false }
+
+  name = start.cut_text(" [").0
+  (name.get(0) is some('A'..='Z') and name.bytes.all(scan.is_name_byte))
     or scan.starts_with_error(value)
 }
 
@@ -192,7 +192,8 @@ fn Reader.start(edit self, first_line: Str, indent: Int) -> Int {
 }
 
 fn Reader.start_marked(edit self, line: Str, indent: Int) {
-  (error, properties) = split_brackets(line) else {
+  (first_part, inline) = properties.cut_inline(line)
+  error = in_brackets(first_part) else {
     index = @start(line, indent)
     if not line.starts_with("[") { @unbracketed = index }
     return
@@ -200,7 +201,7 @@ fn Reader.start_marked(edit self, line: Str, indent: Int) {
 
   _ = @start(error, indent)
   @is_in_message = false
-  if properties.cut_text("[cause]: ").1 is some(value) { @add_cause(value, indent) }
+  @add_inline_causes(inline, indent)
 }
 
 // Starts an error from the loose lines, of which the first is its headline.
@@ -249,7 +250,17 @@ fn Reader.add_text(edit self, raw: Str) {
   }
 
   @draft.add_detail(@current().index, raw.trim())
-  @is_in_message = @unbracketed == @current().index or not raw.trim().ends_with(`] {`)
+  @is_in_message = not @opens_properties(raw)
+}
+
+// Whether a line of the message is its last. The frames may all be of a shape that isn't known.
+fn Reader.opens_properties(self, raw: Str) -> Bool {
+  line = raw.trim()
+  if line.starts_with("at ") and line.ends_with(`) {`) {
+    return scan.indent_of(raw) == @current().indent + frame_indent
+  }
+
+  line.ends_with(`] {`) and @unbracketed != @current().index
 }
 
 // Closes the errors that a line with this indent can't be inside, and returns the one that's left.
@@ -259,19 +270,39 @@ fn Reader.owner_at(edit self, indent: Int) -> Open {
   @current()
 }
 
-fn Reader.add_cause(edit self, labeled: Str, indent: Int) {
+fn Reader.add_cause(edit self, value: Str, indent: Int) {
   @start_frameless()
+  inline = @start_cause(value, indent)
+  @add_inline_causes(inline, indent)
+}
+
+fn Reader.add_inline_causes(edit self, inline: Str, indent: Int) {
+  for cause in properties.inline_causes(inline) {
+    _ = @start_cause(cause.value, indent + cause.depth * property_indent)
+  }
+}
+
+// Returns the properties that are on the cause's own line.
+fn Reader.start_cause(edit self, labeled: Str, indent: Int) -> Str {
+  from labeled
+
   @loose.clear()
   @is_in_message = false
   owner = @owner_at(indent)
   is_direct = indent <= owner.indent + property_indent
   value = without_label(labeled)
+
+  // An error with frames has its properties below them, so its line is all message.
+  has_frames = is_error(value) and not value.starts_with("[")
+  (first_part, inline) = if has_frames { (value, "") } else { properties.cut_inline(value) }
   if is_error(value) {
-    index = @start(value, indent)
+    index = @start(first_part, indent)
     if is_direct { @draft.entries[owner.index].cause = index }
   } else if is_direct {
-    @draft.add_detail(owner.index, "[cause]: {value}")
+    @draft.add_detail(owner.index, "[cause]: {first_part}")
   }
+
+  inline
 }
 
 fn Reader.add_run(edit self, take run: Run, indent: Int) {

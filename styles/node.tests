@@ -92,3 +92,50 @@ test "collapsed recursion is restored" {
   expect chain_of("{turn} 2 duplicate lines matching above lines ...") == ["Error: a @ f g f g"]
   expect chain_of("{turn} 3 duplicate lines matching above lines ...") == ["Error: a @ f g ?*3"]
 }
+
+const with_frame = "Error: a\n    at f (a.js:1:1) \{\n  "
+
+test "a cause loses the properties on its own line, and keeps its own cause" {
+  label = each("[cause]", "cause")
+  expect chain_of("{with_frame}{label}: [TypeError: b \{ c }] \{ token: 'secret' }{each("", ",")}")
+    == ["TypeError: b \{ c } @", "Error: a @ f"]
+  expect chain_of(
+    with_frame + `[cause]: [Error: b] { id: 1, [cause]: [Error: c] { id: 2, [cause]: 'late' } }`
+  ) == ["Error: c / [cause]: 'late' @", "Error: b @", "Error: a @ f"]
+}
+
+test "a cause that's an object loses its fields, however short they are" {
+  (opening, rest) = each(
+    (`{`, " token: 'secret' }"),
+    ("[", " 'secret' ]"),
+    (`Session {`, " token: 'secret' }"),
+    (`Socket [Stream] {`, " token: 'secret' }"),
+    (`Socket [Stream] {`, "\n    token: 'secret'\n  }"),
+    (`[Error] {`, " token: 'secret' }"),
+    (`[Object: null prototype] {`, " token: 'secret' }"),
+  )
+  expect chain_of("{with_frame}[cause]: {opening}{rest}\n}")
+    == ["Error: a / [cause]: {opening} @ f"]
+}
+
+test "only an error's own inline cause is one, and it ends where its value does" {
+  inline = each(
+    `note: '[cause]: secret', [cause]: 'late'`,
+    `note: 'a\' [cause]: secret', [cause]: 'late'`,
+    `old: [Error: can't] { [cause]: 'x' }, token: 'secret', [cause]: 'late'`,
+    `[cause]: 'late', [errors]: [ [Error] { token: 'secret' } ]`,
+  )
+  expect chain_of("{with_frame}[cause]: [Error: b] \{ {inline} }")
+    == ["Error: b / [cause]: 'late' @", "Error: a @ f"]
+}
+
+test "a field that's called cause doesn't turn the rest into a message" {
+  value = each("NaN", "Infinity", `Socket [Stream] { id: 1 }`)
+  parsed = parse("{with_frame}a: \{\n    cause: {value}\n  },\n  token: 'secret'\n}".lines())
+  expect sketches(parsed.chain + parsed.others) == ["Error: a @ f"]
+}
+
+test "properties aren't a message, even below frames of an unknown shape" {
+  text = "{with_frame}[cause]: Error: b\n      at async Promise.all (index 0) \{\n    token: 'secret'\n  }\n}"
+  expect chain_of(text) == ["Error: b / at async Promise.all (index 0) \{ @", "Error: a @ f"]
+}
