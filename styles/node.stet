@@ -19,6 +19,8 @@ type Reader {
   is_in_message: Bool = false,
   // The lines since the last frame that aren't part of a message, with their indentation.
   loose: List<Str> = [],
+  // Whether the latest frame's line ended as only a stack's last does, with a brace or a comma.
+  is_stack_closed: Bool = false,
   // The marked error, if it isn't in brackets. No line of its message can be what closes them.
   unbracketed: Int? = none,
 }
@@ -59,6 +61,7 @@ pub fn parse(lines: [Str], mark: Mark? = none) -> Trace {
     follows_frame = replace(edit is_in_stack, true)
     if split_frame(line) is some((function, location)) and (follows_frame or is_place(location)) {
       reader.add_run(Run.of(function, location), indent)
+      reader.is_stack_closed = line.ends_with(` {`) or line.ends_with(",")
     } else if shared_count(line, line_index) is some(count) {
       reader.add_run(Run.missing(count), indent)
     } else if follows_frame and collapsed(line, line_index) is some((count, period)) {
@@ -187,6 +190,7 @@ fn Reader.start(edit self, first_line: Str, indent: Int) -> Int {
     if is_frameless { line[1..].trim_suffix(` {`).trim_suffix("]") } else { first_line },
   ])
   @open.push(Open { index, indent })
+  @is_stack_closed = false
   @is_in_message = not is_frameless
   index
 }
@@ -311,7 +315,7 @@ fn Reader.add_run(edit self, take run: Run, indent: Int) {
     lines = @loose.map(raw => without_label(raw.trim()))
     _ = @start_with(scan.from_headline(lines), error_indent)
   } else if not @loose.is_empty() {
-    @start_aside(error_indent)
+    @start_aside(error_indent, is_flat: indent == 0)
   }
 
   @is_in_message = false
@@ -320,16 +324,26 @@ fn Reader.add_run(edit self, take run: Run, indent: Int) {
 
 // Frames that follow loose lines belong to an error in some other property, or to another trace,
 // unless those were just stray log lines.
-fn Reader.start_aside(edit self, indent: Int) {
+fn Reader.start_aside(edit self, indent: Int, is_flat: Bool) {
   named =
     @loose.find_last_where(raw => scan.indent_of(raw) == indent and scan.mentions_error(raw.trim()))
-  if named is none and indent == @current().indent {
+  if named is none and indent == @current().indent and not @is_stack_closed {
     @loose.clear()
     return
   }
 
-  lines = @loose.map(raw => raw.trim())
-  at = named else lines.size - 1
+  is_nested = indent != @open[0].indent
+  at = if is_flat {
+    // With its indentation stripped, it could be inside a property or below a log's lines.
+    max(properties.find_nested_error(@loose, indent, is_flat), named else 0)
+  } else if is_nested {
+    properties.find_nested_error(@loose, indent, is_flat)
+  } else {
+    named else @loose.size - 1
+  }
+
+  var lines = @loose.map(raw => raw.trim())
+  if is_flat or is_nested { lines[at] = properties.without_map_key(lines[at]) }
   owner = @owner_at(indent)
   index = @start_with(lines[at..], indent)
 

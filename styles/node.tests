@@ -139,3 +139,48 @@ test "properties aren't a message, even below frames of an unknown shape" {
   text = "{with_frame}[cause]: Error: b\n      at async Promise.all (index 0) \{\n    token: 'secret'\n  }\n}"
   expect chain_of(text) == ["Error: b / at async Promise.all (index 0) \{ @", "Error: a @ f"]
 }
+
+fn others_of(text: Str) -> List<Text> { sketches(parse(text.lines()).others) }
+
+fn flattened(text: Str) -> Text { text.lines().map(line => line.trim()).join("\n") }
+
+test "an error in a property doesn't bring along the properties above it" {
+  above = each(
+    "isAxiosError: true,\n  token: 'secret'",
+    "note: 'got TypeError: secret'",
+    "ValidationErrors: [\n    'secret'\n  ],\n  lastError: 'secret'",
+    "lastError: [Error: secret\n  TypeError: secret]",
+  )
+  error = each("Error", "Declined: b", "Declined: b\n  c", "TypeError: b,\n  c")
+  text = "{with_frame}{above},\n  old: {error}\n      at g (a.js:2:1)\n}"
+  expect others_of(each(text, flattened(text))) == ["old: {error.replace("\n  ", " / ")} @ g"]
+}
+
+test "an error in a Map doesn't bring along its key" {
+  key = each("'secret'", "'a: secret'", "7", `{ id: 'secret' }`)
+  text = "{with_frame}jobs: Map(1) \{\n    {key} => Error: f => g\n        at g (a.js:2:1)\n  }\n}"
+  expect others_of(text) == ["Error: f => g @ g"]
+}
+
+test "each member of a list has its own frames and its whole message, whatever its name" {
+  text = """
+    AggregateError
+        at f (a.js:1:1) \{
+      [errors]: [
+        ZodError: [
+          1,
+          2
+        ]
+            at g (a.js:2:1),
+        Declined: b
+        c
+            at h (a.js:3:1)
+      ]
+    }
+    """
+  expect chain_of(text) == ["ZodError: [ / 1, / 2 / ] @ g", "AggregateError @ f"]
+  expect others_of(text) == ["Declined: b / c @ h"]
+}
+
+expect others_of("Error: a\nat f (a.js:1:1)\nserved /cart\nError: b\nat g (a.js:2:1)")
+  == ["Error: b @ g"]

@@ -1,6 +1,8 @@
 // Tells an error's properties from its own words, in what Node prints. Properties often hold
 // requests and their secrets, so where the two could be confused, text counts as a property.
 
+import ./scan
+
 const cause_label = "[cause]: "
 
 fn is_quote(byte: u8) -> Bool { byte is '\'' | '"' | '`' }
@@ -63,4 +65,51 @@ fn first_value(text: Str) -> Str {
   if not is_in_brackets(value) { return value.cut_text(" }").0 }
 
   value[..value.find_bytes("] }").map(at => at + 1) else value.size]
+}
+
+// Finds the first line of an error inside another's properties, among the lines above its frames.
+// The lines before it are other properties, each of which Node ends with a comma.
+pub fn find_nested_error(lines: [Str], indent: Int, is_flat: Bool) -> Int {
+  opener = lines[..lines.size - 1].find_last_where(raw => if is_flat {
+    is_at_bracket(raw.trim())
+  } else {
+    scan.indent_of(raw) < indent
+  })
+
+  first = opener.map(at => at + 1) else 0
+  is_in_list = opener is some(at) and lines[at].trim().ends_with("[")
+
+  // A line of the message may end with a comma too, so a line that's surely an error's comes first.
+  var latest = first
+  for at in first..lines.size {
+    is_start =
+      at == first or (scan.indent_of(lines[at]) == indent and lines[at - 1].trim().ends_with(","))
+    if not is_start { continue }
+    if is_surely_error(lines[at].trim(), is_in_list) { return at }
+    latest = at
+  }
+
+  latest
+}
+
+// With no indentation to go by, a list or an object that's already closed mustn't seem open.
+fn is_at_bracket(line: Str) -> Bool { [`{`, "[", "},", "],"].any(end => line.ends_with(end)) }
+
+// Such as "old: Error: stale", but not "lastError: 'stale'". In a list, an error has no key.
+fn is_surely_error(line: Str, is_in_list: Bool) -> Bool {
+  (key, after_key) = line.cut_text(": ")
+  value = if is_in_list { line } else { after_key else "" }
+  (is_in_list or key.bytes.all(scan.is_name_byte))
+    and scan.starts_with_error(value)
+    and not value.cut(':').0.has('{')
+}
+
+// A Map's key is data, unlike a property's name. This drops it from "'id' => Error: late".
+pub fn without_map_key(line: Str) -> Str {
+  (key, some(value)) = line.cut_text(" => ") else return line
+
+  // In "old: Error: f => g", the arrow is the message's own.
+  is_message =
+    key.contains(": ") and not key.cut_text(": ").0.bytes.any(b => b == '{' or is_quote(b))
+  if is_message { line } else { value }
 }
