@@ -4,6 +4,7 @@ import ../model { Style, Trace }
 import ./go
 import ./java
 import ./node
+import ./properties
 import ./python
 import ./scan { Mark, ParseError }
 
@@ -125,6 +126,6 @@ fn style_without_frames(lines: [Str]) -> Style? {
   if lines.any(line => scan.indent_of(line) > 0 and line.trim().starts_with("at ")) { return none }
 
   if lines.any(go.starts_crash) { return :go }
-  if lines.any(line => node.is_frameless_error(line.trim())) { return :node }
-  if lines.any(java.starts_crash) { :java } else { none }
+  if node.find_frameless(lines) is not none { return :node }
+  if properties.outside(lines).any(java.starts_crash) { :java } else { none }
 }

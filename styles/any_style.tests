@@ -293,3 +293,29 @@ test "a signal below a panic's frames isn't a mark" {
   text = "panic: a\ngoroutine 1 [running]:\nmain.f()\n\ta.go:1\nSIGABRT: abort\nPC=0x1 m=0"
   expect summary_of(text) == "go panic: a @ main.f"
 }
+
+test "with no mark, an error in brackets loses its properties, and isn't taken for Java's" {
+  (error, wanted) = each(
+    ("[Error]", "Error"),
+    ("[Declined: a]", "Declined: a"),
+    ("[Error: a\nb]", "[Error: a / b] \{"),
+  )
+  start = "log\n{error} \{\n  lastError: 'secret',\n  "
+  expect summary_of("{start}id: 7\n}") == "node {wanted} @"
+  expect summary_of("{start}old: Error: c\n      at f (a.js:1:1)\n}") == "node {wanted} @"
+  expect summary_of("{start}[cause]: Error: c\n      at f (a.js:1:1)\n}")
+    == "node Error: c @ f < {wanted} @"
+}
+
+expect summary_of(`[Error: a] { token: 'secret', [cause]: [Error] { id: 7 } }`)
+  == "node Error @ < Error: a @"
+
+test "a logged object isn't an error, and nor are its fields" {
+  start = "{each("[Cart]", "[Object: null prototype]")} \{\n  lastError: 'secret',\n  "
+  expect parse("{start}id: 7\n}") fails :no_trace
+  expect summary_of("{start}err: Error: c\n      at f (a.js:1:1)\n}") == "node err: Error: c @ f"
+}
+
+expect summary_of(
+  "[main: 1] up\nError: got [Object: null prototype] \{\n  a: 1\n}\n    at f (a.js:1:1)"
+) == "node Error: got [Object: null prototype] \{ / a: 1 / } @ f"

@@ -147,12 +147,36 @@ fn cause_value(line: Str) -> Str? {
   if is_error(value) { value } else { none }
 }
 
-// Node puts brackets around an error that has no frames.
-pub fn is_frameless_error(line: Str) -> Bool {
-  line.strip_prefix("[") is some(rest)
-    and rest.contains(": ")
-    and scan.starts_with_error(rest)
-    and (line.ends_with("]") or line.ends_with(`] {`))
+// Node puts brackets around an error that has no frames. With no message and no properties, it
+// looks just like one that was nested too deep to print.
+fn is_frameless_error(line: Str) -> Bool {
+  first_part = properties.cut_inline(line).0
+  rest = first_part.strip_prefix("[") else return false
+  if rest.contains(": ") {
+    scan.starts_with_error(rest) and (rest.ends_with("]") or rest.ends_with(`] {`))
+  } else {
+    rest.strip_suffix(`] {`) is some(name) and scan.starts_with_error(name)
+  }
+}
+
+// Finds the first such error among unmarked lines. If it has properties, it may have any name, and
+// a message of several lines.
+pub fn find_frameless(lines: [Str]) -> Int? {
+  last_opener = lines.find_last_where(raw => raw.trim().ends_with(`] {`)) else -1
+  for at, raw in lines {
+    line = without_label(raw.trim())
+    if is_frameless_error(line) or (at <= last_opener and starts_frameless(line)) { return at }
+  }
+
+  none
+}
+
+// Such as "[Declined: late] {" or "[Declined: late", but not "[main: 1] up" or a logged object.
+fn starts_frameless(line: Str) -> Bool {
+  (name, some(message)) = line.cut_text(": ") else return false
+  in_brackets("{name}]") is not none
+    and not message.starts_with("null prototype]")
+    and (line.ends_with(`] {`) or line.count("[") > line.count("]"))
 }
 
 // The text of such an error, of any name, as in "[Late: x] {".
@@ -165,7 +189,7 @@ fn in_brackets(line: Str) -> Str? {
 
 // Tells "Timeout: late" from a cause that's a string, an object or undefined.
 fn is_error(value: Str) -> Bool {
-  if is_frameless_error(properties.cut_inline(value).0.trim_suffix(",")) { return true }
+  if is_frameless_error(value.trim_suffix(",")) { return true }
 
   // An object can start like an error, as "Socket [Stream] {" does.
   start = value.cut(':').0
@@ -187,7 +211,11 @@ fn Reader.start(edit self, first_line: Str, indent: Int) -> Int {
   line = first_line.trim_suffix(",")
   is_frameless = is_frameless_error(line)
   index = @draft.start([
-    if is_frameless { line[1..].trim_suffix(` {`).trim_suffix("]") } else { first_line },
+    if is_frameless {
+      properties.cut_inline(line).0[1..].trim_suffix(` {`).trim_suffix("]")
+    } else {
+      first_line
+    },
   ])
   @open.push(Open { index, indent })
   @is_stack_closed = false
@@ -222,15 +250,24 @@ fn Reader.start_with(edit self, message: [Str], indent: Int) -> Int {
 fn Reader.start_frameless(edit self) {
   if not @open.is_empty() { return }
 
+  if find_frameless(@loose) is some(at) {
+    @start_bracketed(at)
+  } else {
+    @loose = properties.outside(@loose)
+    @start_guessed(0)
+  }
+}
+
+fn Reader.start_guessed(edit self, indent: Int) {
   lines = @loose.map(raw => without_label(raw.trim()))
-  _ = @start_with(
-    if lines.find_where(is_frameless_error) is some(at) {
-      lines[at..]
-    } else {
-      scan.from_headline(lines)
-    },
-    0,
-  )
+  _ = @start_with(scan.from_headline(lines), indent)
+}
+
+// Starts the frameless error at this loose line, and leaves its properties loose.
+fn Reader.start_bracketed(edit self, at: Int) {
+  lines = replace(edit @loose, [])
+  @start_marked(without_label(lines[at].trim()), scan.indent_of(lines[at]))
+  for raw in lines[at + 1..] { @add_text(raw) }
 }
 
 fn Reader.add_line(edit self, raw: Str) {
@@ -311,15 +348,24 @@ fn Reader.start_cause(edit self, labeled: Str, indent: Int) -> Str {
 
 fn Reader.add_run(edit self, take run: Run, indent: Int) {
   error_indent = max(indent - frame_indent, 0)
-  if @open.is_empty() {
-    lines = @loose.map(raw => without_label(raw.trim()))
-    _ = @start_with(scan.from_headline(lines), error_indent)
-  } else if not @loose.is_empty() {
-    @start_aside(error_indent, is_flat: indent == 0)
-  }
+  if @open.is_empty() { @start_first(error_indent, is_flat: indent == 0) }
+  if not @loose.is_empty() { @start_aside(error_indent, is_flat: indent == 0) }
 
   @is_in_message = false
   @draft.add_run(@current().index, run)
+}
+
+// Starts the outermost error at the input's first frame, which may be inside some properties.
+fn Reader.start_first(edit self, indent: Int, is_flat: Bool) {
+  if not properties.are_open(@loose) {
+    @start_guessed(indent)
+  } else if find_frameless(@loose) is some(at) {
+    @start_bracketed(at)
+  } else {
+    @loose.remove_range(0, properties.find_nested_error(@loose, indent, is_flat))
+    @loose[0] = properties.without_map_key(@loose[0].trim())
+    @start_guessed(indent)
+  }
 }
 
 // Frames that follow loose lines belong to an error in some other property, or to another trace,

@@ -111,7 +111,7 @@ test "a cause that's an object loses its fields, however short they are" {
     (`Session {`, " token: 'secret' }"),
     (`Socket [Stream] {`, " token: 'secret' }"),
     (`Socket [Stream] {`, "\n    token: 'secret'\n  }"),
-    (`[Error] {`, " token: 'secret' }"),
+    (`[Declined] {`, " token: 'secret' }"),
     (`[Object: null prototype] {`, " token: 'secret' }"),
   )
   expect chain_of("{with_frame}[cause]: {opening}{rest}\n}")

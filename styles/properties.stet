@@ -113,3 +113,28 @@ pub fn without_map_key(line: Str) -> Str {
     key.contains(": ") and not key.cut_text(": ").0.bytes.any(b => b == '{' or is_quote(b))
   if is_message { line } else { value }
 }
+
+// Whether these lines end inside the properties of something in brackets.
+pub fn are_open(lines: [Str]) -> Bool {
+  opener = lines.find_where(raw => raw.trim().ends_with(`] {`)) else return false
+  rest = lines[opener..].map(raw => raw.trim())
+  rest.count(line => line.ends_with(`{`)) > rest.count(line => line.starts_with("}"))
+}
+
+// The lines that aren't below one like "[Declined] {", which may be an error or a log's label.
+pub fn outside(lines: [Str]) -> List<Str> {
+  from lines
+
+  var kept = List<Str>(), depth = 0
+  for raw in lines {
+    line = raw.trim()
+    if depth == 0 {
+      kept.push(raw)
+      depth = Int(is_in_brackets(line) and line.ends_with(`] {`))
+    } else {
+      depth += Int(line.ends_with(`{`)) - Int(line.starts_with("}"))
+    }
+  }
+
+  kept
+}
