@@ -286,6 +286,9 @@ fn Reader.add_text(edit self, raw: Str) {
   from raw
 
   if not @is_in_message {
+    // What's inside these brackets doesn't belong to an earlier error at their level.
+    is_opener = raw.trim().bytes.last() is some('{' | '[')
+    if is_opener and not @open.is_empty() { _ = @owner_at(scan.indent_of(raw)) }
     @loose.push(raw)
     return
   }

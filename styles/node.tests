@@ -184,3 +184,41 @@ test "each member of a list has its own frames and its whole message, whatever i
 
 expect others_of("Error: a\nat f (a.js:1:1)\nserved /cart\nError: b\nat g (a.js:2:1)")
   == ["Error: b @ g"]
+
+test "the cause of a member with no frames isn't the first member's" {
+  text = """
+    AggregateError
+        at f (a.js:1:1) \{
+      [errors]: [
+        Error: first
+            at g (a.js:2:1),
+        [Error: second] \{
+          [cause]: Error: aside
+              at h (a.js:3:1)
+        }
+      ]
+    }
+    """
+  expect chain_of(text) == ["Error: first @ g", "AggregateError @ f"]
+  expect others_of(text) == ["Error: aside @ h"]
+}
+
+test "a first member of any name continues the chain, though its first line ends with a comma" {
+  text = "{with_frame}[errors]: [\n    Declined: b,\n    c\n        at g (a.js:2:1)\n  ]\n}"
+  expect chain_of(text) == ["Declined: b, / c @ g", "Error: a @ f"]
+}
+
+test "a first member continues the chain, though an error in a property comes before it" {
+  text = """
+    AggregateError
+        at f (a.js:1:1) \{
+      old: Error: aside
+          at g (a.js:2:1),
+      [errors]: [
+        Error: first
+            at h (a.js:3:1)
+      ]
+    }
+    """
+  expect chain_of(text) == ["Error: first @ h", "AggregateError @ f"]
+}

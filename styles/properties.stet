@@ -95,11 +95,15 @@ pub fn find_nested_error(lines: [Str], indent: Int, is_flat: Bool) -> Int {
 // With no indentation to go by, a list or an object that's already closed mustn't seem open.
 fn is_at_bracket(line: Str) -> Bool { [`{`, "[", "},", "],"].any(end => line.ends_with(end)) }
 
-// Such as "old: Error: stale", but not "lastError: 'stale'". In a list, an error has no key.
+// Such as "old: Error: stale", but not "lastError: 'stale'". In a list, nothing has a key, so
+// "Declined: late" is one too.
 fn is_surely_error(line: Str, is_in_list: Bool) -> Bool {
-  (key, after_key) = line.cut_text(": ")
-  value = if is_in_list { line } else { after_key else "" }
-  (is_in_list or key.bytes.all(scan.is_name_byte))
+  (key, some(value)) = line.cut_text(": ") else return false
+  if is_in_list {
+    return key.get(0) is some('A'..='Z') and not key.has('{') and not key.has('(')
+  }
+
+  key.bytes.all(scan.is_name_byte)
     and scan.starts_with_error(value)
     and not value.cut(':').0.has('{')
 }
