@@ -32,7 +32,7 @@ pub data Trace {
   others: List<Exception> = [],
 } where chain.size > 0
 
-pub fn Run.of(function: Str, location: Str) -> Run {
+pub fn Run.of(take function: OneLine, take location: OneLine) -> Run {
   Run { frame: Frozen.of(Frame { function, location }) }
 }
 
