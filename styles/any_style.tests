@@ -319,3 +319,38 @@ test "a logged object isn't an error, and nor are its fields" {
 expect summary_of(
   "[main: 1] up\nError: got [Object: null prototype] \{\n  a: 1\n}\n    at f (a.js:1:1)"
 ) == "node Error: got [Object: null prototype] \{ / a: 1 / } @ f"
+
+// Values as Node prints them, where % stands for a secret.
+const property_values: List<Text> = [
+  "true",
+  "'%'",
+  "'got TypeError: %'",
+  "'[cause]: Error: %'",
+  "'Error: %\\n' +\n    '    at f (%.js:1:1)'",
+  "[ '%' ]",
+  "[\n    '%'\n  ]",
+  `Socket [Stream] { id: '%' }`,
+  "\{\n    cause: Socket [Stream] \{\n      id: '%'\n    }\n  }",
+  `[Error] { id: '%' }`,
+  "[Error: %\n  TypeError: %] \{\n    id: '%'\n  }",
+]
+
+const property_keys: List<Text> = ["token", "lastError", "ValidationErrors", "'x-api-key'"]
+
+test "no properties change a Node error's trace" (picks: List<(u8, u8)>, secret: u32) {
+  extra = picks
+    .map(((key, value)) => {
+      "  {property_keys[key % property_keys.size]}: {property_values[value % property_values.size]},\n"
+    })
+    .join("")
+    .replace("%", "secret{secret}")
+  frame = "\n      at g (a.js:2:1)"
+  for mark in ["", node_mark] {
+    for error in ["Error: a\n    at f (a.js:1:1)", "[Error: a]", "[Declined: a\nb]"] {
+      for last in ["id: 7", "old: Declined{frame}", "[cause]: Error: b{frame}"] {
+        (start, end) = ("{mark}{error} \{\n", "  {last}\n}")
+        expect parse(start + extra + end) == parse(start + end)
+      }
+    }
+  }
+}

@@ -45,6 +45,8 @@ func TestLargeTraces(t *testing.T) {
 		{"a huge count", "  File \"a.py\", line 1, in f\n  [Previous line repeated 4000000000 more times]\nE", 4000000001},
 		{"many goroutines", "panic: x\n" + strings.Repeat("goroutine 1 [select]:\nmain.f()\n\ta.go:1\n\n", n/2), n / 2},
 		{"many Node causes", strings.Repeat("Caused by: Error: x\n    at f (a.js:1:1)\n", n/2), n / 2},
+		{"many Node properties", "Error: x\n    at f (a.js:1:1) {\n" + strings.Repeat("  lastError: 'a',\n", n) + "  old: Error\n      at g (a.js:1:1)\n}", 2},
+		{"many Node causes on one line", "Error: x\n    at f (a.js:1:1) {\n  " + strings.Repeat("[cause]: [Error: x] { ", n/2), 1},
 	} {
 		for _, limit := range []int{480, 1 << 20} {
 			start := time.Now()

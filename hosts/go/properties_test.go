@@ -1,0 +1,56 @@
+package stacktraces
+
+// This test has Node itself print errors, with a secret in every kind of property.
+
+import (
+	"encoding/json"
+	"fmt"
+	"os/exec"
+	"regexp"
+	"strings"
+	"testing"
+)
+
+var indentation = regexp.MustCompile(`(?m)^ +`)
+
+func TestRealNodePropertiesStayOffThePage(t *testing.T) {
+	if _, err := exec.LookPath("node"); err != nil {
+		t.Skip(err)
+	}
+	var cases []struct {
+		Output    string
+		Headlines []string
+	}
+	printed, err := exec.Command("node", "testdata/properties.js").Output()
+	if err != nil || json.Unmarshal(printed, &cases) != nil || len(cases) != 5000 {
+		t.Fatalf("%d cases: %v", len(cases), err)
+	}
+
+	for _, c := range cases {
+		marked := "a.js:1\nthrow e\n^\n\n" + c.Output
+		for _, output := range []string{
+			marked,
+			c.Output,
+			indentation.ReplaceAllString(marked, ""),
+			indentation.ReplaceAllString(c.Output, ""),
+		} {
+			summary, err := Summarize([]byte(output), 1<<20, Options{})
+
+			// With no mark and no frames, something in brackets could be only a log's label.
+			mayRefuse := strings.HasPrefix(output, "[") && !strings.Contains(output, "properties.js")
+			if (err != nil && !(err == ErrNoTrace && mayRefuse)) || strings.Contains(summary.Text, "SECRET") {
+				t.Fatalf("%v\n%s\n\n%s", err, summary.Text, output)
+			}
+		}
+
+		// Dropping too much would hide the secrets too.
+		trace, err := Parse([]byte(marked), Options{})
+		var got []string
+		for i := len(trace.Chain) - 1; i >= 0 && len(got) < len(c.Headlines); i-- {
+			got = append(got, trace.Chain[i].Headline)
+		}
+		if err != nil || fmt.Sprintf("%q", got) != fmt.Sprintf("%q", c.Headlines) {
+			t.Fatalf("%v\n got %q\nwant %q\n%s", err, got, c.Headlines, marked)
+		}
+	}
+}

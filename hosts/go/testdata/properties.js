@@ -1,0 +1,76 @@
+// Prints random errors whose properties hold secrets. See properties_test.go.
+const { inspect } = require("util");
+
+let seed = 1;
+const random = (below) => (seed = (seed * 48271) % 2147483647) % below;
+const pick = (choices) => choices[random(choices.length)];
+const some = (make) => Array.from({ length: random(4) }, make);
+
+class Timeout extends Error {}
+class Declined extends Error {}
+Declined.prototype.name = "Declined";
+class Session { token = "SECRET"; }
+class Socket {
+  token = "SECRET";
+  get [Symbol.toStringTag]() { return "Stream"; }
+}
+
+const messages = ["", "refused", "refused\nby the bank", "refused,\nand late", "[\n  {\n    a,\n    b\n  }\n]"];
+const keys = ["token", "lastError", "isAxiosError", "ValidationErrors", "x-api-key", "Cookie", Symbol("key")];
+
+function object() {
+  return pick([
+    () => ({ token: "SECRET" }),
+    () => new Session(),
+    () => new Socket(),
+    () => Object.assign(new Socket(), { more: "SECRET ".repeat(12) }),
+    () => ["SECRET"],
+    () => Object.assign(Object.create(null), { token: "SECRET" }),
+  ])();
+}
+
+function value(depth) {
+  return pick([
+    () => "SECRET",
+    () => "got TypeError: SECRET",
+    () => "[cause]: Error: SECRET",
+    () => `Error: SECRET\n${"    at SECRET (/srv/SECRET.js:1:1)\n".repeat(3)}`,
+    () => true,
+    () => object(),
+    () => ({ cause: object(), more: pick(["SECRET", "SECRET ".repeat(12)]) }),
+    () => depth && error(depth - 1),
+    () => depth && some(() => value(depth - 1)),
+    () => depth && new Map(some(() => ["SECRET", value(depth - 1)])),
+    () => depth && Object.fromEntries(some(() => [pick(keys), value(depth - 1)])),
+  ])();
+}
+
+function error(depth) {
+  const options = pick([
+    () => ({}),
+    () => ({ cause: pick(["late", undefined, object()]) }),
+    () => depth && { cause: error(depth - 1) },
+    () => depth && { cause: error(depth - 1) },
+  ])();
+  const members = depth && random(5) === 0 && some(() => error(depth - 1));
+  Error.stackTraceLimit = pick([0, 2, 2]);
+  const made = members
+    ? new AggregateError(members, pick(messages), options)
+    : new (pick([Error, TypeError, Timeout, Declined]))(pick(messages), options);
+  return Object.assign(made, Object.fromEntries(some(() => [pick(keys), value(depth)])));
+}
+
+// The chain's first lines from the outermost in, as far as its errors have frames.
+function headlines(error) {
+  if (!(error instanceof Error) || !error.stack.includes("\n    at ")) return [];
+  const next = error.cause instanceof Error ? error.cause : error.errors?.[0];
+  return [inspect(error).split("\n")[0], ...headlines(next)];
+}
+
+const cases = Array.from({ length: 5000 }, (_, i) => {
+  const made = error(i % 4);
+  return i % 3
+    ? { Output: inspect(made, { depth: null }), Headlines: headlines(made) }
+    : { Output: inspect(made), Headlines: headlines(made).slice(0, 1) };
+});
+console.log(JSON.stringify(cases));
