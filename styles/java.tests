@@ -74,6 +74,11 @@ test "a circular reference isn't a deeper cause" {
   expect chain_of(text) == ["a.B @ a.A.f", "a.AError @ a.A.f"]
 }
 
+test "a circular reference isn't a suppressed stack" {
+  text = "a.AError\n\tat a.A.f(A.java:1)\n\tSuppressed: [CIRCULAR REFERENCE: a.AError]"
+  expect parse(text.lines()).others.is_empty() and chain_of(text) == ["a.AError @ a.A.f"]
+}
+
 test "Jackson's position line is part of the message" {
   position = "at [Source: (String)\"x\"; line: 1] (through reference chain: a.Cart[\"id\"])"
   expect chain_of("a.JsonException: bad\n {position}\n\tat a.A.f(A.java:1)")

@@ -156,6 +156,9 @@ fn cause_section(
     })
   }
 
+  // This step keeps the proof quick.
+  prove stands_for(stack, frames_in(exception.runs), 0, 0, 0)
+
   // A wrapper that only a framework had a hand in matters no more than that framework's frames.
   priority: Priority = if stack.any(item => item.priority is :company) {
     :company
