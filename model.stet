@@ -60,10 +60,6 @@ pub proof fn stack_of_part(runs: [Run], start: Int, end: Int) {
   claim frames_in(runs[..end]) <= frames_in(runs)
   claim stack_of(runs)[frames_in(runs[..start])..frames_in(runs[..end])]
     == stack_of(runs[start..end])
-
-  prove runs == runs[..start] + runs[start..end] + runs[end..]
-  prove stack_of(runs)
-    == stack_of(runs[..start]) + stack_of(runs[start..end]) + stack_of(runs[end..])
 }
 
 pub spec fn has_frame(runs: [Run], frame: Frozen<Frame>) -> Bool {

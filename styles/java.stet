@@ -196,7 +196,6 @@ fn last_frames(runs: [Run], count: Count) -> List<Run> {
     left -= runs[start].times
   }
 
-  proof stack_of_part(runs, start, runs.size)
   if left == 0 { return copy runs[start..] }
   if start == 0 { return [Run.missing(count)] }
 
@@ -204,6 +203,5 @@ fn last_frames(runs: [Run], count: Count) -> List<Run> {
   spec part = Run { frame: runs[start - 1].frame, times: left }
   prove stack_of(runs[start - 1..])
     == [part.frame].repeat(runs[start - 1].times) + stack_of(runs[start..])
-  prove stack_of([part] + runs[start..]) == [part.frame].repeat(left) + stack_of(runs[start..])
   [Run { frame: runs[start - 1].frame, times: left }] + runs[start..]
 }

@@ -129,11 +129,6 @@ fn expand(edit runs: List<Run>, count: Count, period: Count) {
 
   for added in 0..count {
     invariant frames_in(runs) == frames_in(old runs) + added
-    invariant runs.starts_with(old runs) and runs.size == (old runs).size + added
-    invariant every at in (old runs).size - period..runs.size { runs[at].frame is not none }
-    invariant every at in (old runs).size..runs.size {
-      runs[at] == Run { frame: runs[at - period].frame }
-    }
 
     runs.push(Run { frame: runs[runs.size - period].frame })
   }

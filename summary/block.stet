@@ -40,9 +40,6 @@ pub proof fn block_starts_at(blocks: [Block], at: Int) {
 
   claim place < items_in(blocks).size and items_in(blocks)[place] == blocks[at].items[0]
   claim items_in(blocks)[..place] == items_in(blocks[..at])
-
-  prove blocks == blocks[..at] + [blocks[at]] + blocks[at + 1..]
-  prove items_in(blocks) == items_in(blocks[..at]) + blocks[at].items + items_in(blocks[at + 1..])
 }
 
 pub fn Block.new(items: [Item]) -> Block {

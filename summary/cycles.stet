@@ -21,7 +21,6 @@ pub fn fold(runs: [Run]) -> List<Line> {
   var finder = Finder.new(runs), lines = List<Line>(), at = 0
   while at < runs.size {
     invariant lines.sum(line => line.frames()) == frames_in(runs[..at])
-    invariant every line in lines { line is :frame(_) | :repeat(_) | :missing(_) }
     invariant describes(lines, stack_of(runs))
     invariant every frame: Frozen<Frame> { keeps_place(frame, runs[..at], lines) }
 
@@ -104,7 +103,6 @@ proof fn run_repeats(runs: [Run], at: Int) {
   claim depth + runs[at].times <= stack_of(runs).size
   claim every i in depth..depth + runs[at].times { stack_of(runs)[i] == runs[at].frame }
 
-  stack_of_part(runs, at, at + 1)
   prove stack_of(runs[at..at + 1]) == [runs[at].frame].repeat(runs[at].times)
 }
 

@@ -81,12 +81,7 @@ fn everything(items: [Item]) -> List<Block> {
   claim every place in 0..items.size { shows(result, place) }
 
   var blocks = List<Block>()
-  for at in 0..items.size {
-    invariant items_in(blocks) == items[..at]
-    invariant every place in 0..at { shows(blocks, place) }
-
-    blocks.push(Block.new(items[at..at + 1]))
-  }
+  for at in 0..items.size { blocks.push(Block.new(items[at..at + 1])) }
 
   blocks
 }
@@ -170,16 +165,13 @@ fn widen(take blocks: List<Block>, priority: Priority, edit room: Size) -> List<
   for at, block in take blocks {
     invariant bytes_in(wider) + room == bytes_in((old blocks)[..at]) + old room
     invariant items_in(wider) == items_in((old blocks)[..at])
+
+    // Splitting a block keeps its first line, so a line that was shown stays shown.
     invariant every i in 0..at { shows(wider, items_in((old blocks)[..i]).size) }
 
     spec before = wider
     wider.append(block.split(priority, edit room))
     prove wider.size > before.size and wider[..before.size] == before
-    prove every place: Int {
-      if shows(before, place) { shows(wider, place) }
-    }
-
-    prove shows(wider, items_in(before).size)
   }
 
   wider

@@ -130,7 +130,6 @@ proof fn stack_keeps_place(
   claim lists_in_place(top + stack, frame, deepest)
 
   at = lines.find_where(line => line == :frame(frame)) else return
-  prove place_of(frame, top + stack) == top.size + at
   prove (top + stack)[..top.size + at] == top + stack[..at]
   prove stack[..at].map(item => item.line) == lines[..at]
   prove stands_for(stack[..at], lines[..at].sum(line => line.frames()), 0, 0, 0)

@@ -92,7 +92,6 @@ proof fn only_the_first_starts(blocks: [Block]) {
 
   prove every at in 0..blocks.size { (blocks[at].items[0].line is :deepest(_)) == (at == 0) } by {
     block_starts_at(blocks, at)
-    if at > 0 { block_starts_at(blocks[..at], 0) }
   }
 }
 
@@ -137,7 +136,6 @@ proof fn body_reads_back(blocks: [Block]) {
   earlier = blocks[..blocks.size - 1]
   body_reads_back(earlier)
   block_reads_back(last)
-  prove items_in(blocks) == items_in(earlier) + last.items
   prove body_in(blocks) == body_in(earlier) + lines_of(last)
 }
 

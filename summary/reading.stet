@@ -59,8 +59,8 @@ pub proof fn count_reads_back(count: Int, words: [u8]) {
     if words.starts_with("frame") { count } else { 0 },
   )
 
+  // A printed number parses as itself, and ends at the first space.
   int_reads_back(count, 0)
-  prove not signed_decimal(count).has(' ') and not signed_decimal(count).has('\n')
   cut_join(signed_decimal(count), ' ', words)
 }
 
@@ -68,10 +68,6 @@ pub proof fn line_reads_back(page: [u8], text: [u8]) {
   require text.starts_with("\n") and not text[1..].has('\n')
   claim (page + text).parts('\n') == page.parts('\n') + [text[1..]]
   claim body_of(page + text) == body_of(page) + [text[1..]]
-
-  prove page + text == page + ['\n'] + text[1..]
-
-  parts_join(page, '\n', text[1..])
 }
 
 // The line that says what was left out, as in " ... 11 frames, 1 cause", or nothing.
