@@ -6,6 +6,9 @@
   believing it would turn the real frames and causes into message lines, against rules 2 and 3.
   The price is that a marked error with no frames, whose message quotes another runtime's, is read
   as if it had no mark.
+- **Should a thrown object's fields be shown?** `throw { token }` has no message or frames, so its
+  fields are all there is to page about. We show them, as rule 8 asks, though they may hold secrets.
+  An object that's a cause loses its fields, since the page still has the error that it caused.
 
 ## Rules that must always hold
 1. A summary is never longer than the limit.
@@ -18,6 +21,7 @@
    the page, unless they hold a mark themselves.
 8. A marked error's own first line is never lost, whatever its type is called and however many
    lines its message has.
+9. A Node error's properties never reach the page, apart from its cause and the errors inside them.
 
 ## Other rules
 - The deepest cause's first line is never cut. If it won't fit, the needed size is returned.
@@ -33,7 +37,9 @@
 - An error with no frames is still a trace. With no mark, another runtime's frames, such as .NET's, are refused.
 - A thrown Node value that isn't an error, such as a string or an object, is the marked error, as it's printed.
 - A group (ExceptionGroup, AggregateError) continues to its first member only if it has no cause itself.
-- A Node cause that isn't an error is a message line. Node's other properties are dropped, since they may hold secrets.
+- A Node cause that isn't an error is a message line. An object or a list ends at its opening bracket.
+- An error inside a Node property is shown with the property's name, but not with a Map's key.
+- With no mark, `[Cart] {` is a log's label and not a Node error, unless its name has `Error`, `Exception` or `Throwable` in it.
 - Java's thread, module and jar names are dropped, as are Python's source lines and Go's arguments.
 - Go's "created by" line counts as a frame. Frames that recovered a panic come under "a deferred call".
 - Go before 1.21 elides frames without a count, so that line is kept as a message line and they aren't counted.

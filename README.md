@@ -104,24 +104,51 @@ these lines is added if it still fits, from the deepest cause outward:
 3. The chain's other frames and headlines.
 4. Everything else.
 
+## Node's properties
+Node prints an error's properties below its stack, and they often hold requests and their secrets.
+They're left off the page. What's kept is a cause, and an error with frames that's inside a property,
+with that property's name. A thrown value that isn't an error is shown as it's printed, and so are
+log lines that end up in a message.
+
 ## What's proved
-These hold for every parsed trace, in calls that return. A panic or a lack of memory is a Go error.
+These hold of the exported `summarize`, for every input, in calls that return. A panic or a lack of
+memory is a Go error. They're about the trace that `parse` gives, so they don't say that it was read
+correctly. summary/reading.stet says how a page is read, and shares no code with what writes it.
 - A summary is never longer than the limit.
-- Its counts of shown and omitted frames add up to all the frames of all the trace's exceptions.
-  That the text prints those counts correctly is only tested.
-- It starts with the deepest cause's first line, and has the line of that cause's first company
-  frame. Which frames are the company's, and that line's wording and place, are only tested.
-- If a limit is refused, the size that's reported works, as does any larger limit, and no smaller
-  one does. That it's no more than the minimum above is only tested.
-- The functions that restore Java's and Node's abbreviations give as many frames as they're asked
-  for. Finding those lines and reading their counts is only tested.
+- Its ` at` lines and the frame counts printed in its ` ...` lines add up to all the frames of all
+  the trace's exceptions. `ShownFrames` and `OmittedFrames` are those two totals.
+- Its first line is exactly the deepest cause's. That cause's first company frame has a whole line,
+  above any `Led to:` or `Also:`, and below as many frames as its stack has above it. Which frames
+  are the company's is only tested.
+- It gives a summary whenever the input parses and the limit is at least the needed size. Otherwise
+  it reports the parse error, or that size, which is the same for every limit. The size is never
+  more than the minimum above takes.
+
+These hold of the functions that do each job. That they're called on the right stacks is only tested.
+- Only frames that really repeat are folded, with the right count and period, and every other frame
+  stays at its depth. Frames that are called shared are known, and are the same in both stacks.
+- Java's `... 12 more` becomes the last 12 frames of the enclosing stack, or 12 missing frames if
+  that has too few.
+- Node's abbreviations become as many frames as they count. Those frames are missing, or else they
+  repeat the ones above (`collapsed`) or come from the cause's stack (`lines matching`). That they're
+  restored whenever they can be is only tested, as is Python's `[Previous line repeated]`.
+
+## What's checked on every call
+- No headline, message line or frame has a line break in it, so none can forge a line of the page.
+  The proofs about the page's text rely on that.
+- Indexes and sums, where they aren't proved.
 
 ## What's only tested
-- Parsing, including which cause is the deepest and which frames are restored. The tests compare it
+- Parsing, including which cause is the deepest, and finding the abbreviations. The tests compare it
   with what real Java, Python, Node and Go programs know of their own stacks, and skip a runtime
   that isn't installed. Logback's and Log4j's lines are tested only on handwritten samples.
 - That a log above a marked crash changes nothing, and that a marked error keeps its first line and
   its message. The tests draw logs, names and messages, and crash real Java, Node and Go programs.
-- That folded frames unfold to the original stack, and the order in which lines are added.
-- That damaged input doesn't cause a panic. Indexes and sums are checked at run time.
+- That Node's properties stay off the page. Node prints 5,000 random errors with secrets in their
+  properties, and each is tried with and without its mark and its indentation. Drawn properties are
+  also checked never to change a trace.
+- That recursion is found, that room beyond the minimum is used and in the order above, and that the
+  other frames are shown under their own exceptions.
+- The totals of message lines, causes and other stacks that a page counts.
+- That damaged input doesn't cause a panic.
 - The Go package, including calls at the same time and very large traces. test/hosts.sh runs these.
