@@ -107,8 +107,8 @@ these lines is added if it still fits, from the deepest cause outward:
 ## Node's properties
 Node prints an error's properties below its stack, and they often hold requests and their secrets.
 They're left off the page. What's kept is a cause, and an error with frames that's inside a property,
-with that property's name. A thrown value that isn't an error is shown as it's printed, and so are
-log lines that end up in a message.
+with that property's name. A thrown value that isn't an error is shown as it's printed, and with
+no mark, so is a log line that's guessed to be part of the error.
 
 ## What's proved
 These hold of the exported `summarize`, for every input, in calls that return. A panic or a lack of
@@ -116,7 +116,7 @@ memory is a Go error. They're about the trace that `parse` gives, so they don't 
 correctly. summary/reading.stet says how a page is read, and shares no code with what writes it.
 - A summary is never longer than the limit.
 - Its ` at` lines and the frame counts printed in its ` ...` lines add up to all the frames of all
-  the trace's exceptions. `ShownFrames` and `OmittedFrames` are those two totals.
+  the trace's exceptions. Its two count fields are those two totals.
 - Its first line is exactly the deepest cause's. That cause's first company frame has a whole line,
   above any `Led to:` or `Also:`, and below as many frames as its stack has above it. Which frames
   are the company's is only tested.

@@ -310,6 +310,11 @@ test "with no mark, an error in brackets loses its properties, and isn't taken f
 expect summary_of(`[Error: a] { token: 'secret', [cause]: [Error] { id: 7 } }`)
   == "node Error @ < Error: a @"
 
+test "the properties of a logged error don't take an unmarked crash's place" {
+  log = "[Error: logged] \{\n  lastError: 'secret'\n}"
+  expect summary_of("{log}\nError: a\n    at f (a.js:1:1)") == "node Error: a @ f"
+}
+
 test "a logged object isn't an error, and nor are its fields" {
   start = "{each("[Cart]", "[Object: null prototype]")} \{\n  lastError: 'secret',\n  "
   expect parse("{start}id: 7\n}") fails :no_trace

@@ -295,7 +295,7 @@ fn Reader.add_text(edit self, raw: Str) {
 // Whether a line of the message is its last. The frames may all be of a shape that isn't known.
 fn Reader.opens_properties(self, raw: Str) -> Bool {
   line = raw.trim()
-  if line.starts_with("at ") and line.ends_with(`) {`) {
+  if line.starts_with("at ") and line.ends_with(` {`) {
     return scan.indent_of(raw) == @current().indent + frame_indent
   }
 
@@ -356,6 +356,7 @@ fn Reader.add_run(edit self, take run: Run, indent: Int) {
 // Starts the outermost error at the input's first frame, which may be inside some properties.
 fn Reader.start_first(edit self, indent: Int, is_flat: Bool) {
   if not properties.are_open(@loose) {
+    @loose = properties.outside(@loose)
     @start_guessed(indent)
   } else if find_frameless(@loose) is some(at) {
     @start_bracketed(at)

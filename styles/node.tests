@@ -136,8 +136,9 @@ test "a field that's called cause doesn't turn the rest into a message" {
 }
 
 test "properties aren't a message, even below frames of an unknown shape" {
-  text = "{with_frame}[cause]: Error: b\n      at async Promise.all (index 0) \{\n    token: 'secret'\n  }\n}"
-  expect chain_of(text) == ["Error: b / at async Promise.all (index 0) \{ @", "Error: a @ f"]
+  frame = each("at async Promise.all (index 0)", "at a.js:1")
+  text = "{with_frame}[cause]: Error: b\n      {frame} \{\n    token: 'secret'\n  }\n}"
+  expect chain_of(text) == ["Error: b / {frame} \{ @", "Error: a @ f"]
 }
 
 fn others_of(text: Str) -> List<Text> { sketches(parse(text.lines()).others) }
