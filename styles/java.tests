@@ -74,6 +74,21 @@ test "a circular reference isn't a deeper cause" {
   expect chain_of(text) == ["a.B @ a.A.f", "a.AError @ a.A.f"]
 }
 
+test "a cause that was already printed under a suppressed exception is still the cause" {
+  text = """
+    a.QueryException: failed
+      at a.A.main(A.java:9)
+      Suppressed: a.CloseException: failed
+        at a.A.close(A.java:8)
+      Caused by: java.io.IOException: reset
+        at a.A.read(A.java:2)
+    Caused by: [CIRCULAR REFERENCE: java.io.IOException: reset]
+    """
+  expect chain_of(text)
+    == ["java.io.IOException: reset @ a.A.read", "a.QueryException: failed @ a.A.main"]
+  expect sketches(parse(text.lines()).others) == ["a.CloseException: failed @ a.A.close"]
+}
+
 test "a circular reference isn't a suppressed stack" {
   text = "a.AError\n\tat a.A.f(A.java:1)\n\tSuppressed: [CIRCULAR REFERENCE: a.AError]"
   expect parse(text.lines()).others.is_empty() and chain_of(text) == ["a.AError @ a.A.f"]
