@@ -32,7 +32,7 @@ pub fn Draft.finish(take self, style: Style, outermost: Int) -> Trace {
   while next is some(index) {
     decreases unused.count(entry => entry is not none)
 
-    entry = unused[index].take() else panic("an exception can't be its own cause")
+    entry = unused[index].take() else break  // Java's causes can make a circle.
     next = entry.cause
     chain.push(entry.exception)
   }

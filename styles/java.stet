@@ -5,6 +5,7 @@ import ./draft { Draft }
 import ./scan { Mark }
 
 const thread_label = "Exception in thread \""
+const reference_label = "[CIRCULAR REFERENCE"
 
 // An exception that a later "Caused by" or "Suppressed" line may belong to.
 data Open {
@@ -23,6 +24,8 @@ type Reader {
   loose: List<Str> = [],
   // Whether the first loose line is the marked error, and so is known to be a headline.
   is_marked: Bool = false,
+  // The latest exception with each headline, among the suppressed ones and their causes.
+  asides: Map<Text, Int> = Map(),
 }
 
 // Stricter than the reader, so that other runtimes' frames aren't taken for Java's.
@@ -145,21 +148,33 @@ fn Reader.close_beyond(edit self, indent: Int) -> Open {
 }
 
 fn Reader.start_cause(edit self, headline: Str, indent: Int) {
-  // This points back to an exception that has already been printed.
-  if headline.starts_with("[CIRCULAR REFERENCE") { return }
-
   effect = @close_beyond(indent)
+  if headline.strip_prefix(reference_label) is some(reference) {
+    @draft.entries[effect.index].cause = @find_aside(reference)
+    @is_in_message = false
+    return
+  }
+
   index = @draft.start([headline])
   @draft.entries[effect.index].cause = index
   @open[@open.size - 1] = Open { index, indent: effect.indent, enclosing: effect.index }
+  if @open.size > 1 { @asides[headline] = index }
   @is_in_message = true
 }
 
+// Java prints an exception once, and after that only names it in a reference. That's really a
+// circle only if it names part of the chain. The bracket closes on the message's last line.
+fn Reader.find_aside(self, reference: Str) -> Int? {
+  headline = reference.trim_prefix(":").trim()
+  @asides.get(headline.trim_suffix("]").trim()) else @asides.get(headline)
+}
+
 fn Reader.start_suppressed(edit self, headline: Str, indent: Int) {
-  if headline.starts_with("[CIRCULAR REFERENCE") { return }
+  if headline.starts_with(reference_label) { return }
 
   owner = @close_beyond(indent - 1)
   index = @draft.start([headline])
+  @asides[headline] = index
 
   // If a logger has stripped the indentation, the next "Caused by" continues the main chain.
   @open.push(Open { index, indent: max(indent, 1), enclosing: owner.index })
