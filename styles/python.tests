@@ -63,6 +63,28 @@ test "a cause that was never raised has no frames" {
   ) == ["OSError: disk @", "shop.Stop @", "KeyboardInterrupt @ f"]
 }
 
+test "a group that was never raised keeps its headline and its members" {
+  group = """
+    Error: logged
+      | ExceptionGroup: attempts (2 sub-exceptions)
+      +-+---------------- 1 ----------------
+        | Traceback (most recent call last):
+        |   File "a.py", line 1, in connect
+        | OSError: refused
+        +---------------- 2 ----------------
+        | TimeoutError
+        +------------------------------------
+    """
+  text = group + link + traceback("f", "OSError: all failed")
+  parsed = parse(each(text, text.replace("\n", "\n    ")).lines())
+  expect sketches(parsed.chain) == [
+    "OSError: refused @ connect",
+    "ExceptionGroup: attempts (2 sub-exceptions) @",
+    "OSError: all failed @ f",
+  ]
+  expect sketches(parsed.others) == ["TimeoutError @"]
+}
+
 test "a second traceback doesn't join the first" {
   parsed = parse(
     "{traceback("f", "A: x")}\n{traceback("g", "B: y")}{link}{traceback("h", "C: z")}".lines()
