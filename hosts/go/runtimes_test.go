@@ -20,7 +20,7 @@ var (
 )
 
 func lineNumbers(exception Exception) []string {
-	var numbers []string
+	numbers := []string{}
 	for _, run := range exception.Runs {
 		number := "missing"
 		if run.Frame != nil {
@@ -59,16 +59,20 @@ func checkSummaries(t *testing.T, output string, trace Trace) {
 
 // Each program prints cases of: a trace, "=truth=", a row of line numbers per cause, and "=end=".
 func TestRealRuntimes(t *testing.T) {
-	for style, command := range map[Style][]string{
-		Java:   {"java", "testdata/Chains.java"},
-		Python: {"python3", "testdata/chains.py"},
-		Node:   {"node", "testdata/chains.js"},
+	for _, c := range []struct {
+		style            Style
+		runtime, program string
+	}{
+		{Java, "java", "Chains.java"},
+		{Python, "python3", "chains.py"},
+		{Python, "python3", "groups.py"},
+		{Node, "node", "chains.js"},
 	} {
-		t.Run(string(style), func(t *testing.T) {
-			if _, err := exec.LookPath(command[0]); err != nil {
+		t.Run(c.program, func(t *testing.T) {
+			if _, err := exec.LookPath(c.runtime); err != nil {
 				t.Skip(err)
 			}
-			printed, err := exec.Command(command[0], command[1]).Output()
+			printed, err := exec.Command(c.runtime, "testdata/"+c.program).Output()
 			cases := strings.Split(strings.TrimSuffix(string(printed), "=end=\n"), "=end=\n")
 			if err != nil || len(cases) != 60 {
 				t.Fatalf("%d cases: %v", len(cases), err)
@@ -77,14 +81,14 @@ func TestRealRuntimes(t *testing.T) {
 			for _, each := range cases {
 				output, truth, _ := strings.Cut(each, "=truth=\n")
 				var got, want [][]string
-				for _, row := range strings.Split(strings.TrimSpace(truth), "\n") {
+				for _, row := range strings.Split(strings.TrimSuffix(truth, "\n"), "\n") {
 					want = append(want, strings.Fields(row))
 				}
 				trace, err := Parse([]byte(output), Options{})
 				for _, cause := range trace.Chain {
 					got = append(got, lineNumbers(cause))
 				}
-				if err != nil || trace.Style != style || !reflect.DeepEqual(got, want) {
+				if err != nil || trace.Style != c.style || !reflect.DeepEqual(got, want) {
 					t.Fatalf("%v\n got %v\nwant %v\n%s", err, got, want, output)
 				}
 				checkSummaries(t, output, trace)
