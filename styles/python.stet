@@ -4,6 +4,8 @@ import ../model { Count, Run, Trace }
 import ./draft { Draft }
 import ./scan
 
+const first_member_rule = "+-+---------------- 1 ----------------"
+
 // What the next line of text would be.
 type Place = between | stack | message
 
@@ -32,6 +34,7 @@ pub fn is_frame(line: Str) -> Bool { frame_of(line.trim()) is not none }
 pub fn parse(lines: [Str]) -> Trace {
   var reader = Reader {}
   for line_index, raw in lines {
+    if raw.trim() == first_member_rule { reader.start_first_group(scan.indent_of(raw)) }
     if reader.member_depth(raw) is some(depth) {
       reader.start_member(depth)
       continue
@@ -112,6 +115,9 @@ fn Reader.strip_margin(edit self, raw: Str) -> Str? {
     return none
   }
 
+  // The margin of a group with no traceback isn't known until its first member.
+  if @latest.is_empty() { return raw }
+
   // Outside a group, a source line may start with a bar too.
   is_boxed = line.starts_with("|") and (indent == @margin or (@depth > 0 and indent > @margin))
   if is_boxed {
@@ -128,6 +134,15 @@ fn Reader.current(self) -> Int { @draft.entries.size - 1 }
 // The first exception has no traceback if it was never raised, as in `raise A from B("why")`.
 fn Reader.start_first(edit self) {
   if @latest.is_empty() { @start(copy scan.from_headline(@loose), :message) }
+}
+
+// If that exception is a group, its message is the boxed lines just above its first member.
+fn Reader.start_first_group(edit self, margin: Int) {
+  if not @latest.is_empty() { return }
+
+  top = @loose.find_last_where(line => not line.starts_with("|")).map(at => at + 1) else 0
+  @start(@loose[top..].map(line => line[1..].trim()).filter(line => not line.is_empty()), :message)
+  @margin = margin
 }
 
 fn Reader.link(edit self) {
