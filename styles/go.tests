@@ -30,6 +30,23 @@ test "a panic that's thrown again still takes its place in the chain" {
     ]
 }
 
+test "a fatal error in a panic's deferred call has its own frames, and not that panic's" {
+  expect chain_of("fatal error: stack overflow\n" + stack("over panic pay"))
+    == ["fatal error: stack overflow @ over panic pay"]
+}
+
+test "the last panic has the whole stack, however often an earlier one was thrown again" {
+  text = "panic: a [recovered, repanicked]\n\tpanic: b\n\n" + stack("i panic h panic g panic f")
+  expect chain_of(text).last() == "panic: b @ i panic h panic g panic f"
+}
+
+test "a panic whose start was elided doesn't get a later one's frames" {
+  text = "panic: a\n\tpanic: b\n\n" + stack("g")
+  expect chain_of(text + "...9 frames elided...\nf()\n\ta.go:1")
+    == ["panic: a @ ?*9 f", "panic: b @ g ?*9 f"]
+  expect parse((text + "...additional frames elided...").lines()).chain[0].runs.is_empty()
+}
+
 test "a stack overflow, with its elided frames and other stacks" {
   text = """
     runtime: goroutine stack exceeds 1000000000-byte limit
