@@ -85,3 +85,45 @@ expect chain_of("panic: a\n\tpanic: b\n" + stack("f")) == ["panic: a @ f", "pani
 
 expect chain_of(stack("f") + "...additional frames elided...")
   == ["(unknown error) / ...additional frames elided... @ f"]
+
+type Small = Int where 0 <= it <= 4
+type Ending = panic | fatal | signal
+
+// Each error happens in a deferred call of the one before it, some calls deep. Go names only the
+// last if that isn't a panic, and prints only the two ends of a long stack.
+test "each named error's stack starts where it happened, or else with missing frames" (
+  depths: List<Small>,
+  ending: Ending,
+) {
+  var frames: List<Text> = ["main"], names = List<Text>(), sizes = List<Int>()
+  for at, depth in [0] + depths.first_items(4) {
+    frames = List<Text>.filled(depth + 1, "f{at}") + (if at > 0 { ["panic"] } else { [] }) + frames
+    names.push("panic: {at}")
+    sizes.push(frames.size)
+  }
+
+  if ending is not :panic {
+    names = [if ending is :fatal { "fatal error: x" } else { "SIGABRT: abort" }]
+    sizes = [frames.size]
+  }
+
+  (kept, elided) = (5, frames.size - 10)
+  printed = if elided > 0 {
+    bottom = stack(frames.last_items(kept).join(" ")).cut('\n').1 else ""
+    "{stack(frames[..kept].join(" "))}...{elided} frames elided...\n{bottom}"
+  } else {
+    stack(frames.join(" "))
+  }
+
+  text = names.join("\n\t") + (if ending is :signal { "\nPC=0x1\n" } else { "\n" }) + printed
+  lines = text.lines()
+  chain = parse(lines, mark_at(lines, 0)).chain
+  expect chain.map(error => error.headline) == names
+  for at, error in chain {
+    // The frame that says where an earlier panic starts is the one just above it.
+    is_hidden = elided > 0 and kept <= sizes[at] <= frames.size - kept
+    expect error.runs[0].frame?.function
+      == if is_hidden { none } else { frames[frames.size - sizes[at]] }
+    expect error.runs.sum(run => run.times) == if is_hidden { elided + kept } else { sizes[at] }
+  }
+}
