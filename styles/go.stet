@@ -7,6 +7,9 @@ import ./scan { Mark }
 // The headline for frames above a panic, when they only recovered from it, as in net/http.
 const deferred_call = "a deferred call"
 
+// Go printed this before 1.21, in place of the bottom of a long stack.
+const uncounted_frames = "...additional frames elided..."
+
 pub fn is_telltale(line: Str) -> Bool { is_stack_header(line.trim()) }
 
 pub fn starts_crash(line: Str) -> Bool {
@@ -55,7 +58,10 @@ pub fn parse(lines: [Str], mark: Mark? = none) -> Trace {
     none => Exception { headline: scan.unknown_error }
   }
 
-  Trace { style: :go, chain: with_stacks(errors, crashed), others: stacks }
+  // A signal or a fatal error is the last thing to happen, even if it interrupts a panic.
+  is_fatal = mark is not none or errors[0].headline.starts_with("fatal error: ")
+  starts: List<Int> = if is_fatal { [0] } else { panic_starts(crashed, errors.size) }
+  Trace { style: :go, chain: with_stacks(errors, crashed, starts), others: stacks }
 }
 
 // Such as "goroutine 7 [running]:".
@@ -75,8 +81,7 @@ fn read_stacks(lines: [Str], first_header: Int) -> List<Exception> {
     edit stack = stacks.last() else panic("the first line is a header")
     if scan.count_between(line, "...", " frames elided...", line_index) is some(count) {
       stack.runs.push(Run.missing(count))
-    } else if line == "...additional frames elided..." {
-      // Go didn't count them before 1.21.
+    } else if line == uncounted_frames {
       stack.details.push(line)
     } else if location_in(line) is some(location) and function_in(previous) is some(function) {
       stack.runs.push(Run.of(function, location))
@@ -123,16 +128,28 @@ fn read_panics(lines: [Str]) -> List<Exception> {
   if panics.is_empty() { [Exception { headline: scan.unknown_error }] } else { panics }
 }
 
-// Gives each panic the frames below its own call of `panic`. The last has the whole stack.
-fn with_stacks(take panics: List<Exception>, crashed: Exception) -> List<Exception> {
-  // Where each panic's frames start, from the first panic to the last.
-  var starts = List<Int>()
-  for at in reverse 1..crashed.runs.size {
+// Where each panic's frames start, from the first panic to the last. The last has the whole stack,
+// and any other has the frames below its own call of `panic`.
+fn panic_starts(crashed: Exception, named: Int) -> List<Int> {
+  var starts: List<Int> = [0]
+  for at in 1..crashed.runs.size {
     if crashed.runs[at].frame?.function is some("panic" | "runtime.gopanic") { starts.push(at + 1) }
   }
 
-  starts.push(0)
-  while panics.size < starts.size { panics.push(Exception { headline: deferred_call }) }
+  // A panic with no such call started among the elided frames.
+  elided = crashed.runs.find_where(run => run.frame is none)
+    else if crashed.details.has(uncounted_frames) { crashed.runs.size } else { none }
+  if elided is some(at) and starts.size < named { starts.grow_to(named, at) }
+
+  starts.sorted().reversed()
+}
+
+fn with_stacks(take panics: List<Exception>, crashed: Exception, starts: [Int]) -> List<Exception> {
+  // Go doesn't name a panic that repeats the one before it, so of several, the last stays last.
+  while panics.size < starts.size {
+    panics.insert(max(panics.size - 1, 1), Exception { headline: deferred_call })
+  }
+
   for at, edit each in panics {
     each.runs = copy crashed.runs[starts[min(at, starts.size - 1)]..]
     each.details.extend(crashed.details)
