@@ -31,6 +31,12 @@ test "a Python or Node frame goes by its file" {
   expect not owns(style, "app", "app.handle", "/lib/express.js:1:1")
 }
 
+test "an ES module's URL is in the folder that it spells, and a plain path has no escapes" {
+  expect owns(:node, "/srv/my café", "f", "file:///srv/my%20caf%C3%A9/a.mjs:1:1")
+  expect owns(:node, "/srv/shop", "f", "file:///srv/shop/a.mjs?off=10%:1:1")
+  expect not owns(:node, "/srv/my shop", "f", "/srv/my%20shop/a.js:1:1")
+}
+
 test "dependencies inside the company's folder aren't its own, unless a prefix names them" {
   expect not owns(:node, "/srv/shop", "f", "/srv/shop/node_modules/express/a.js:1:1")
   expect not owns(:python, "/srv/shop", "f", "/srv/shop/.venv/lib/site-packages/flask/a.py:1")
