@@ -21,7 +21,12 @@ pub fn Company.owns(self, frame: Frame) -> Bool {
 }
 
 fn is_in_folder(location: Str, folder: Prefix) -> Bool {
-  rest = after(location.trim_prefix("file://"), folder) else return false
+  url = location.strip_prefix("file://") else return is_path_in(location, folder)
+  is_path_in(url, folder) or (url.percent_decode() is some(path) and is_path_in(path, folder))
+}
+
+fn is_path_in(path: Str, folder: Prefix) -> Bool {
+  rest = after(path, folder) else return false
   not rest.split_in(separators).any(part => dependency_folders.has(part))
 }
 
