@@ -27,6 +27,10 @@ test "a control character can't forge a line" {
     == "a.AError: x  ... 9 frames  [2J"
 }
 
+test "nor can one of Unicode's line breaks" {
+  expect parse("a.AError: x\u{2028} at forged").chain[0].headline == "a.AError: x  at forged"
+}
+
 test "errors without frames" {
   expect summary_of("Exception in thread \"main\" java.lang.OutOfMemoryError: Java heap space")
     == "java java.lang.OutOfMemoryError: Java heap space @"
