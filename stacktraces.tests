@@ -230,3 +230,13 @@ test "no bytes in a message or a frame can start a line of the page" (junk: List
     expect [" at ", " ... ", " | ", "Led to: ", "Also: "].any(start => line.starts_with(start))
   }
 }
+
+// These are all the characters that Unicode's rules (UAX 14) always break a line at, apart from LF.
+test "a page has no line breaks but its own, wherever the input has one" (place: u16) {
+  (_, output) = samples[each(0..samples.size)]
+  at = place % output.size
+  line_break = each("\u{b}", "\u{c}", "\r", "\u{85}", "\u{2028}", "\u{2029}")
+  damaged = concat([output[..at], line_break, output[at..]])
+  text = summarize(damaged, shop, Int.max_value()).text catch ParseError(_) { return }
+  expect not text.contains(line_break)
+}
