@@ -27,8 +27,8 @@ pub fn parse(output: [u8]) -> Trace fails ParseError {
 const escape = '\u{1b}'
 const color_parameters = ascii_set("0123456789;")
 
-// Drops a terminal's color codes, and makes a space of any other control character, so that only
-// the summary's own line breaks can start one of its lines.
+// Drops a terminal's color codes, and makes a space of any other ASCII control and of Unicode's
+// line breaks, so that only the summary's own line breaks can start one of its lines.
 fn printable(text: Str) -> Text {
   var out = List<u8>(), at = 0
   while at < text.size {
@@ -37,13 +37,17 @@ fn printable(text: Str) -> Text {
     byte = text[at]
     if color_end(text, at) is some(end) {
       at = end
+    } else if byte >= 0x80
+        and text.bytes.decode_char(at) is some(('\u{85}' | '\u{2028}' | '\u{2029}', size)) {
+      out.push(' ')
+      at += size
     } else {
       out.push(if (byte < ' ' and byte is not '\n' | '\t') or byte == 0x7f { ' ' } else { byte })
       at += 1
     }
   }
 
-  out.into_text() else panic("only ASCII was changed")
+  out.into_text() else panic("only whole characters were changed")
 }
 
 fn color_end(text: Str, at: Int) -> Int? {
