@@ -173,6 +173,13 @@ test "Node's mark may name any file" {
     == "node Error: a @ f"
 }
 
+test "far along a line, Node's mark has no room for its carets" {
+  error = "Error: a\n    at f (a.js:1:1500)"
+  expect summary_of("Error: log\na.js:1\nbundle\n{" ".repeat(1020)}\n\n{error}")
+    == "node Error: a @ f"
+  expect summary_of("Error: outer\na.js:1\nquoted\n \n\n{error}").starts_with("node Error: outer /")
+}
+
 test "a mark with no error after it isn't one" {
   expect summary_of("Error: a\n{node_mark}    at f (a.js:1:1)")
     == "node Error: a / a.js:1 / throw e / ^ @ f"
