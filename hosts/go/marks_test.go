@@ -33,3 +33,19 @@ func TestRealCrashesStartWithTheirError(t *testing.T) {
 		})
 	}
 }
+
+func TestNodeIsMarkedWhereverInALineItCrashes(t *testing.T) {
+	if _, err := exec.LookPath("node"); err != nil {
+		t.Skip(err)
+	}
+	for _, column := range []int{0, 1019, 1020, 50_000} {
+		for _, blank := range []string{" ", "\t"} {
+			script := "console.error('Error: cache miss')\n" + strings.Repeat(blank, column) + "throw new TypeError('no')"
+			output, _ := exec.Command("node", "-e", script).CombinedOutput()
+			trace, err := Parse(output, Options{})
+			if err != nil || trace.Chain[0].Headline != "TypeError: no" {
+				t.Fatalf("column %d: %v\n%.200v", column, err, trace)
+			}
+		}
+	}
+}
