@@ -9,6 +9,9 @@ import ./scan { Mark }
 const property_indent = 2
 const frame_indent = 4
 
+// Node cuts its underline off at this size, so in minified code it may end before its carets.
+const max_underline = 1020
+
 // An error whose properties may still follow.
 data Open { index: Int, indent: Int }
 
@@ -38,8 +41,9 @@ pub fn is_frame(line: Str) -> Bool {
 pub fn mark_at(lines: [Str], at: Int) -> Mark? {
   from lines
 
-  carets = (try lines.get(at + 2)).trim()
-  if carets.is_empty()
+  underline = try lines.get(at + 2)
+  carets = underline.trim()
+  if (carets.is_empty() and underline.size < max_underline)
       or carets.bytes.any(b => b != '^')
       or not scan.is_file_and_line(lines[at].trim()) {
     return none
