@@ -104,6 +104,34 @@ test "a cause loses the properties on its own line, and keeps its own cause" {
   ) == ["Error: c / [cause]: 'late' @", "Error: b @", "Error: a @ f"]
 }
 
+test "a cause with frames may have any name" {
+  (error, wanted) = each(
+    ("error: no such table", "error: no such table"),
+    ("Not Found: b,\n  c", "Not Found: b, / c"),
+    ("declined", "declined"),
+  )
+  expect chain_of("{with_frame}{each("[cause]", "cause")}: {error}\n      at g (a.js:2:1)\n}")
+    == ["{wanted} @ g", "Error: a @ f"]
+}
+
+test "a cause with no frames may have any name, and a message of several lines" {
+  (error, wanted) = each(
+    ("[Declined: b]", "Declined: b"),
+    ("[Error: b\n  c]", "Error: b / c"),
+    ("[Declined: b\n  c] \{\n    token: 'secret'\n  }", "Declined: b / c"),
+  )
+  expect chain_of("{with_frame}{each("[cause]", "cause")}: {error},\n  token: 'secret'\n}")
+    == ["{wanted} @", "Error: a @ f"]
+}
+
+test "a first member with no frames continues the chain" {
+  members = each(
+    "[\n    [Error: b] \{\n      token: 'secret'\n    },\n    [Error: c]\n  ]",
+    "[ [Error: b], 'secret' ]",
+  )
+  expect chain_of("{with_frame}[errors]: {members}\n}") == ["Error: b @", "Error: a @ f"]
+}
+
 test "a cause that's an object loses its fields, however short they are" {
   (opening, rest) = each(
     (`{`, " token: 'secret' }"),
