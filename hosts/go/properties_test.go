@@ -20,6 +20,7 @@ func TestRealNodePropertiesStayOffThePage(t *testing.T) {
 	var cases []struct {
 		Output    string
 		Headlines []string
+		IsWhole   bool // Otherwise Node left out what's nested deeply.
 	}
 	printed, err := exec.Command("node", "testdata/properties.js").Output()
 	if err != nil || json.Unmarshal(printed, &cases) != nil || len(cases) != 5000 {
@@ -46,8 +47,11 @@ func TestRealNodePropertiesStayOffThePage(t *testing.T) {
 		// Dropping too much would hide the secrets too.
 		trace, err := Parse([]byte(marked), Options{})
 		var got []string
-		for i := len(trace.Chain) - 1; i >= 0 && len(got) < len(c.Headlines); i-- {
+		for i := len(trace.Chain) - 1; i >= 0; i-- {
 			got = append(got, trace.Chain[i].Headline)
+		}
+		if err == nil && !c.IsWhole {
+			got, c.Headlines = got[:1], c.Headlines[:1]
 		}
 		if err != nil || fmt.Sprintf("%q", got) != fmt.Sprintf("%q", c.Headlines) {
 			t.Fatalf("%v\n got %q\nwant %q\n%s", err, got, c.Headlines, marked)

@@ -9,6 +9,10 @@ const some = (make) => Array.from({ length: random(4) }, make);
 class Timeout extends Error {}
 class Declined extends Error {}
 Declined.prototype.name = "Declined";
+class DatabaseError extends Error {}
+DatabaseError.prototype.name = "error";
+class Missing extends Error {}
+Missing.prototype.name = "Not Found";
 class Session { token = "SECRET"; }
 class Socket {
   token = "SECRET";
@@ -17,6 +21,9 @@ class Socket {
 
 const messages = ["", "refused", "refused\nby the bank", "refused,\nand late", "[\n  {\n    a,\n    b\n  }\n]"];
 const keys = ["token", "lastError", "isAxiosError", "ValidationErrors", "x-api-key", "Cookie", Symbol("key")];
+
+// Values that aren't errors, though they print a little like them.
+const lookalikes = [function late() {}, async function late() {}, class Late {}, new String("late"), new Date(0), Symbol("a: b"), /a: b/];
 
 function object() {
   return pick([
@@ -48,7 +55,7 @@ function value(depth) {
 function error(depth) {
   const options = pick([
     () => ({}),
-    () => ({ cause: pick(["late", undefined, object()]) }),
+    () => ({ cause: pick(["late", undefined, object(), ...lookalikes]) }),
     () => depth && { cause: error(depth - 1) },
     () => depth && { cause: error(depth - 1) },
   ])();
@@ -56,21 +63,26 @@ function error(depth) {
   Error.stackTraceLimit = pick([0, 2, 2]);
   const made = members
     ? new AggregateError(members, pick(messages), options)
-    : new (pick([Error, TypeError, Timeout, Declined]))(pick(messages), options);
+    : new (pick([Error, TypeError, Timeout, Declined, DatabaseError, Missing]))(pick(messages), options);
   return Object.assign(made, Object.fromEntries(some(() => [pick(keys), value(depth)])));
 }
 
-// The chain's first lines from the outermost in, as far as its errors have frames.
+// With no frames, message or properties, an error looks just like one that's too deep to print.
+const isBare = (error) => /^\[[^:]*\]$/.test(inspect(error));
+
+// The chain's first lines, from the outermost in.
 function headlines(error) {
-  if (!(error instanceof Error) || !error.stack.includes("\n    at ")) return [];
-  const next = error.cause instanceof Error ? error.cause : error.errors?.[0];
-  return [inspect(error).split("\n")[0], ...headlines(next)];
+  const name = error instanceof Timeout ? "Timeout [Error]" : error.name;
+  const next = [error.cause, error.errors?.[0]].find((each) => each instanceof Error && !isBare(each));
+  return [error.message ? `${name}: ${error.message.split("\n")[0]}` : name, ...(next ? headlines(next) : [])];
 }
 
 const cases = Array.from({ length: 5000 }, (_, i) => {
   const made = error(i % 4);
-  return i % 3
-    ? { Output: inspect(made, { depth: null }), Headlines: headlines(made) }
-    : { Output: inspect(made), Headlines: headlines(made).slice(0, 1) };
+  const [Output, Headlines] = [inspect(made, i % 3 ? { depth: null } : {}), headlines(made)];
+
+  // The outermost error keeps its bracket, if that doesn't close on the same line.
+  if (Output.startsWith("[") && made.message.includes("\n")) Headlines[0] = "[" + Headlines[0];
+  return { Output, Headlines, IsWhole: i % 3 > 0 };
 });
 console.log(JSON.stringify(cases));
