@@ -22,10 +22,15 @@ type Reader {
   is_in_message: Bool = false,
   // The lines since the last frame that aren't part of a message, with their indentation.
   loose: List<Str> = [],
-  // Whether the latest frame's line ended as only a stack's last does, with a brace or a comma.
+  // Whether the latest error can have no more frames. A stack's last may end with a brace or a
+  // comma.
   is_stack_closed: Bool = false,
   // The marked error, if it isn't in brackets. No line of its message can be what closes them.
   unbracketed: Int? = none,
+  // Whether the message being read is a cause's, in brackets.
+  is_in_brackets: Bool = false,
+  // Whether the latest line opened a list of members, of which the first would continue the chain.
+  awaits_member: Bool = false,
 }
 
 pub fn is_telltale(line: Str) -> Bool {
@@ -73,7 +78,7 @@ pub fn parse(lines: [Str], mark: Mark? = none) -> Trace {
       expand(edit reader.draft.entries[index].exception.runs, count, period)
     } else {
       is_in_stack = false
-      reader.add_line(raw)
+      reader.add_line(raw, is_above_frame: is_frame(lines.get(line_index + 1) else ""))
     }
   }
 
@@ -138,14 +143,6 @@ fn expand(edit runs: List<Run>, count: Count, period: Count) {
   }
 }
 
-// The plainer labels could be a message's own words, so they count only before an error.
-fn cause_value(line: Str) -> Str? {
-  if line.strip_prefix("[cause]: ") is some(value) { return value }
-
-  value = try (line.strip_prefix("cause: ") else line.strip_prefix("Caused by: "))
-  if is_error(value) { value } else { none }
-}
-
 // Node puts brackets around an error that has no frames. With no message and no properties, it
 // looks just like one that was nested too deep to print.
 fn is_frameless_error(line: Str) -> Bool {
@@ -181,12 +178,19 @@ fn starts_frameless(line: Str) -> Bool {
 // The text of such an error, of any name, as in "[Late: x] {".
 fn in_brackets(line: Str) -> Str? {
   error = try (try line.strip_prefix("[")).trim_suffix(` {`).strip_suffix("]")
-  name = error.cut(':').0.cut_text(" [").0
-  is_name = not name.is_empty() and name.bytes.all(b => scan.is_name_byte(b) or b is '.' | '$')
-  if is_name { error } else { none }
+  if is_name(error.cut(':').0) { error } else { none }
 }
 
-// Tells "Timeout: late" from a cause that's a string, an object or undefined.
+// Such as "error", "Not Found" or "Timeout [Error]".
+fn is_name(text: Str) -> Bool {
+  (name, tag) = text.cut_text(" [")
+  name.get(0) is some(first)
+    and first != ' '
+    and name.bytes.all(b => scan.is_name_byte(b) or b is '.' | '$' | ' ' | '-')
+    and (tag else "]").ends_with("]")
+}
+
+// Tells "Timeout: late" from a message's own words.
 fn is_error(value: Str) -> Bool {
   if is_frameless_error(value.trim_suffix(",")) { return true }
 
@@ -197,6 +201,39 @@ fn is_error(value: Str) -> Bool {
   name = start.cut_text(" [").0
   (name.get(0) is some('A'..='Z') and name.bytes.all(scan.is_name_byte))
     or scan.starts_with_error(value)
+}
+
+// What a cause or a member is.
+type Kind = with_frames | frameless | not_an_error
+
+// An error can have any name here, since Node prints no other value as a name and a message.
+fn kind_of(value: Str, is_above_frame: Bool) -> Kind {
+  first_part = properties.cut_inline(value).0
+  rest = first_part.strip_prefix("[") else {
+    (name, message) = value.cut_text(": ")
+    has_frames = is_error(value) or is_above_frame or (is_name(name) and message is not none)
+    return if has_frames { :with_frames } else { :not_an_error }
+  }
+
+  is_frameless = match rest.cut_text(": ") {
+    (name, some(message)) =>
+      is_name(name) and not is_built_in(name) and not message.starts_with("null prototype]")
+    (_, none) => rest.strip_suffix(`] {`) is some(name) and is_name(name) and not is_built_in(name)
+  }
+
+  if is_frameless { :frameless } else { :not_an_error }
+}
+
+// The other things that Node puts in brackets, as in "[Function: pay]".
+fn is_built_in(name: Str) -> Bool {
+  name is "String" | "Number" | "BigInt" | "Boolean" | "Symbol" | "Getter"
+    or name.ends_with("Function")
+    or name.starts_with("class ")
+}
+
+// The rest of the last line of an error in brackets.
+fn before_bracket(line: Str) -> Str? {
+  line.strip_suffix(`] {`) else line.strip_suffix("],") else line.strip_suffix("]")
 }
 
 // Drops the label that Node puts on a value that's part of a circle.
@@ -219,6 +256,7 @@ fn Reader.start(edit self, first_line: Str, indent: Int) -> Int {
   @open.push(Open { index, indent })
   @is_stack_closed = false
   @is_in_message = not is_frameless
+  @is_in_brackets = false
   index
 }
 
@@ -269,15 +307,56 @@ fn Reader.start_bracketed(edit self, at: Int) {
   for raw in lines[at + 1..] { @add_text(raw) }
 }
 
-fn Reader.add_line(edit self, raw: Str) {
+fn Reader.add_line(edit self, raw: Str, is_above_frame: Bool) {
   from raw
 
-  line = raw.trim()
-  if cause_value(line) is some(value) {
-    @add_cause(value, scan.indent_of(raw))
+  (line, indent) = (raw.trim(), scan.indent_of(raw))
+  is_member = replace(edit @awaits_member, false)
+  if is_member and kind_of(without_label(line), is_above_frame) is not :not_an_error {
+    @add_cause(line, indent, is_above_frame, is_member)
+  } else if @cause_value(line, is_above_frame) is some(value) {
+    @add_cause(value, indent, is_above_frame)
+  } else if line.starts_with(properties.members_label) and not @is_in_message {
+    @add_members(raw)
   } else if not line.is_empty() and not line.starts_with("Node.js v") {
     @add_text(raw)
   }
+}
+
+// Above a stack, the plainer labels could be a message's own words, so they need a plainer error.
+fn Reader.cause_value(self, line: Str, is_above_frame: Bool) -> Str? {
+  from line
+
+  if line.strip_prefix("[cause]: ") is some(value) { return value }
+
+  value = try (line.strip_prefix("cause: ") else line.strip_prefix("Caused by: "))
+  is_cause = if @is_in_message or @open.is_empty() {
+    is_error(value)
+  } else {
+    kind_of(without_label(value), is_above_frame) is not :not_an_error
+  }
+
+  if is_cause { value } else { none }
+}
+
+fn Reader.add_members(edit self, raw: Str) {
+  from raw
+
+  @start_frameless()
+  @is_in_message = false
+  (line, indent) = (raw.trim(), scan.indent_of(raw))
+  if line == properties.members_label {
+    @awaits_member = @follows_member(indent)
+    @add_text(raw)
+  } else {
+    @add_inline_causes(line, indent - property_indent)
+  }
+}
+
+// An AggregateError with no cause of its own is explained by its first member.
+fn Reader.follows_member(edit self, label_indent: Int) -> Bool {
+  owner = @owner_at(label_indent)
+  label_indent <= owner.indent + property_indent and @draft.entries[owner.index].cause is none
 }
 
 // Properties stay loose, and are never shown, because they often hold requests and their secrets.
@@ -289,6 +368,13 @@ fn Reader.add_text(edit self, raw: Str) {
     is_opener = raw.trim().bytes.last() is some('{' | '[')
     if is_opener and not @open.is_empty() { _ = @owner_at(scan.indent_of(raw)) }
     @loose.push(raw)
+    return
+  }
+
+  // Another error's properties may follow, so the first bracket that could end this one does.
+  if @is_in_brackets and before_bracket(raw.trim()) is some(last) {
+    if not last.is_blank() { @draft.add_detail(@current().index, last) }
+    @is_in_message = false
     return
   }
 
@@ -313,39 +399,77 @@ fn Reader.owner_at(edit self, indent: Int) -> Open {
   @current()
 }
 
-fn Reader.add_cause(edit self, value: Str, indent: Int) {
+fn Reader.add_cause(
+  edit self,
+  value: Str,
+  indent: Int,
+  is_above_frame: Bool,
+  is_member: Bool = false,
+) {
   @start_frameless()
-  inline = @start_cause(value, indent)
+  inline = @start_cause(value, indent, is_above_frame, is_member)
   @add_inline_causes(inline, indent)
 }
 
 fn Reader.add_inline_causes(edit self, inline: Str, indent: Int) {
   for cause in properties.inline_causes(inline) {
-    _ = @start_cause(cause.value, indent + cause.depth * property_indent)
+    _ = @owner_at(indent + cause.ended_depth * property_indent)
+    label_indent = indent + cause.depth * property_indent
+    if not cause.is_member {
+      _ = @start_cause(cause.value, label_indent)
+    } else if @follows_member(label_indent)
+        and kind_of(without_label(cause.value), false) is :frameless {
+      _ = @start_cause(cause.value, label_indent + property_indent, is_member: true)
+    }
+
+    @is_in_message = false
   }
 }
 
 // Returns the properties that are on the cause's own line.
-fn Reader.start_cause(edit self, labeled: Str, indent: Int) -> Str {
+fn Reader.start_cause(
+  edit self,
+  labeled: Str,
+  indent: Int,
+  is_above_frame: Bool = false,
+  is_member: Bool = false,
+) -> Str {
   from labeled
 
   @loose.clear()
   @is_in_message = false
   owner = @owner_at(indent)
-  is_direct = indent <= owner.indent + property_indent
+  is_direct = is_member or indent <= owner.indent + property_indent
   value = without_label(labeled)
+  kind = kind_of(value, is_above_frame)
 
   // An error with frames has its properties below them, so its line is all message.
-  has_frames = is_error(value) and not value.starts_with("[")
-  (first_part, inline) = if has_frames { (value, "") } else { properties.cut_inline(value) }
-  if is_error(value) {
-    index = @start(first_part, indent)
-    if is_direct { @draft.entries[owner.index].cause = index }
-  } else if is_direct {
-    @draft.add_detail(owner.index, "[cause]: {first_part}")
+  (first_part, inline) = if kind is :with_frames {
+    (value, "")
+  } else {
+    properties.cut_inline(value)
   }
 
+  if kind is :not_an_error {
+    if is_direct { @draft.add_detail(owner.index, "[cause]: {first_part}") }
+    return inline
+  }
+
+  index = if kind is :frameless {
+    @start_in_brackets(first_part, indent)
+  } else {
+    @start(value, indent)
+  }
+
+  if is_direct { @draft.entries[owner.index].cause = index }
   inline
+}
+
+fn Reader.start_in_brackets(edit self, line: Str, indent: Int) -> Int {
+  whole = before_bracket(line[1..])
+  index = @start(whole else line[1..], indent)
+  (@is_in_message, @is_in_brackets, @is_stack_closed) = (whole is none, whole is none, true)
+  index
 }
 
 fn Reader.add_run(edit self, take run: Run, indent: Int) {
@@ -393,14 +517,8 @@ fn Reader.start_aside(edit self, indent: Int, is_flat: Bool) {
 
   var lines = @loose.map(raw => raw.trim())
   if is_flat or is_nested { lines[at] = properties.without_map_key(lines[at]) }
-  owner = @owner_at(indent)
-  index = @start_with(lines[at..], indent)
-
-  // An AggregateError with no cause of its own is explained by its first member.
-  is_member =
-    at > 0 and lines[at - 1] == "[errors]: [" and indent == owner.indent + 2 * property_indent
-  edit entry = @draft.entries[owner.index]
-  if is_member and entry.cause is none { entry.cause = index }
+  _ = @owner_at(indent)
+  _ = @start_with(lines[at..], indent)
 }
 
 // A cause comes after its effect, so going backward restores it before it's needed.

@@ -117,6 +117,7 @@ test "a cause with frames may have any name" {
 test "a cause with no frames may have any name, and a message of several lines" {
   (error, wanted) = each(
     ("[Declined: b]", "Declined: b"),
+    (`[Declined] { token: 'secret' }`, "Declined"),
     ("[Error: b\n  c]", "Error: b / c"),
     ("[Declined: b\n  c] \{\n    token: 'secret'\n  }", "Declined: b / c"),
   )
@@ -139,7 +140,7 @@ test "a cause that's an object loses its fields, however short they are" {
     (`Session {`, " token: 'secret' }"),
     (`Socket [Stream] {`, " token: 'secret' }"),
     (`Socket [Stream] {`, "\n    token: 'secret'\n  }"),
-    (`[Declined] {`, " token: 'secret' }"),
+    (`[class Declined] {`, " token: 'secret' }"),
     (`[Object: null prototype] {`, " token: 'secret' }"),
   )
   expect chain_of("{with_frame}[cause]: {opening}{rest}\n}")
@@ -151,10 +152,16 @@ test "only an error's own inline cause is one, and it ends where its value does"
     `note: '[cause]: secret', [cause]: 'late'`,
     `note: 'a\' [cause]: secret', [cause]: 'late'`,
     `old: [Error: can't] { [cause]: 'x' }, token: 'secret', [cause]: 'late'`,
-    `[cause]: 'late', [errors]: [ [Error] { token: 'secret' } ]`,
+    `[cause]: 'late', [errors]: [ 'secret', [Error] { token: 'secret', [cause]: 'x' } ]`,
   )
   expect chain_of("{with_frame}[cause]: [Error: b] \{ {inline} }")
     == ["Error: b / [cause]: 'late' @", "Error: a @ f"]
+}
+
+test "of inline members, only the first continues the chain, with only its own cause" {
+  members = `[errors]: [ [Error] { token: 'secret' }, [Error: d] { [cause]: 'x' } ]`
+  expect chain_of("{with_frame}[cause]: [Error: b] \{ [cause]: 'late', {members} }")
+    == ["Error @", "Error: b / [cause]: 'late' @", "Error: a @ f"]
 }
 
 test "a field that's called cause doesn't turn the rest into a message" {

@@ -4,6 +4,7 @@
 import ./scan
 
 const cause_label = "[cause]: "
+pub const members_label = "[errors]: ["
 
 fn is_quote(byte: u8) -> Bool { byte is '\'' | '"' | '`' }
 
@@ -25,23 +26,36 @@ fn inline_start(value: Str) -> Int? {
 
 fn is_in_brackets(value: Str) -> Bool { value.starts_with("[") and not value.starts_with("[ ") }
 
-// A `[cause]` among inline properties. Its depth is 1 if it's their owner's own.
-pub data InlineCause { value: Str, depth: Int }
+// A `[cause]` among inline properties, or the first of their `[errors]`.
+pub data InlineCause {
+  value: Str,
+  is_member: Bool,
+  // Its label's depth, which is 1 if it's their owner's own.
+  depth: Int,
+  // The values at this depth and below have ended since the label before.
+  ended_depth: Int,
+}
+
+data Label { start: Int, depth: Int, ended_depth: Int }
 
 pub fn inline_causes(properties: Str) -> List<InlineCause> {
   from properties
 
-  labels = find_cause_labels(properties)
+  labels = find_labels(properties)
   List.filled_by(labels.size, index => {
-    (start, depth) = labels[index]
-    end = labels.get(index + 1)?.0 else properties.size
-    InlineCause { value: first_value(properties[start + cause_label.size..end]), depth }
+    Label { start, depth, ended_depth } = labels[index]
+    text = properties[start..labels.get(index + 1)?.start else properties.size]
+    is_member = text.starts_with(members_label)
+    value =
+      first_value(text.trim_prefix(if is_member { members_label } else { cause_label }).trim())
+    InlineCause { value, is_member, depth, ended_depth }
   })
 }
 
-// The position and the depth of each label that isn't inside a string.
-fn find_cause_labels(properties: Str) -> List<(Int, Int)> {
-  var labels = List<(Int, Int)>(), depth = 1, quote: u8? = none, is_escaped = false
+// The labels that aren't inside a string.
+fn find_labels(properties: Str) -> List<Label> {
+  var labels = List<Label>(), depth = 1, quote: u8? = none, is_escaped = false
+  var ended_depth = properties.size
   for at, byte in properties.bytes {
     if quote is not none {
       if quote == byte and not is_escaped { quote = none }
@@ -49,10 +63,16 @@ fn find_cause_labels(properties: Str) -> List<(Int, Int)> {
     } else if is_quote(byte) and properties.get(at - 1) == ' ' {
       quote = byte
     } else if byte is '{' | '[' {
-      if properties[at..].starts_with(cause_label) { labels.push((at, depth)) }
+      if properties[at..].starts_with(cause_label) or properties[at..].starts_with(members_label) {
+        labels.push(Label { start: at, depth, ended_depth: min(ended_depth, depth) })
+        ended_depth = properties.size
+      }
+
       depth += 1
     } else if byte is '}' | ']' {
       depth -= 1
+    } else if byte == ',' {
+      ended_depth = min(ended_depth, depth)
     }
   }
 
@@ -61,10 +81,11 @@ fn find_cause_labels(properties: Str) -> List<(Int, Int)> {
 
 // Node prints a cause last, apart from an AggregateError's members, and then closes the braces.
 fn first_value(text: Str) -> Str {
-  value = text.cut_text(", [errors]: ").0
+  value = text.trim_suffix(",")
   if not is_in_brackets(value) { return value.cut_text(" }").0 }
 
-  value[..value.find_bytes("] }").map(at => at + 1) else value.size]
+  end = ["] }", "] ]", "], "].filter_map(closer => value.find_bytes(closer)).min()
+  value[..end.map(at => at + 1) else value.size]
 }
 
 // Finds the first line of an error inside another's properties, among the lines above its frames.
