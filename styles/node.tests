@@ -258,3 +258,9 @@ test "a first member continues the chain, though an error in a property comes be
     """
   expect chain_of(text) == ["Error: first @ h", "AggregateError @ f"]
 }
+
+test "with no indentation, a cause is still its owner's, and not that of an error in a property" {
+  properties = each(",", " \{\n    [cause]: 'late'\n  },")
+  text = "{with_frame}old: Error: aside\n      at g (a.js:2:1){properties}\n  [cause]: Error: b\n      at h (a.js:3:1)\n}"
+  expect chain_of(flattened(text)) == ["Error: b @ h", "Error: a @ f"]
+}
