@@ -45,16 +45,18 @@ func TestRealNodePropertiesStayOffThePage(t *testing.T) {
 		}
 
 		// Dropping too much would hide the secrets too.
-		trace, err := Parse([]byte(marked), Options{})
-		var got []string
-		for i := len(trace.Chain) - 1; i >= 0; i-- {
-			got = append(got, trace.Chain[i].Headline)
-		}
-		if err == nil && !c.IsWhole {
-			got, c.Headlines = got[:1], c.Headlines[:1]
-		}
-		if err != nil || fmt.Sprintf("%q", got) != fmt.Sprintf("%q", c.Headlines) {
-			t.Fatalf("%v\n got %q\nwant %q\n%s", err, got, c.Headlines, marked)
+		for _, output := range []string{marked, indentation.ReplaceAllString(marked, "")} {
+			trace, err := Parse([]byte(output), Options{})
+			var got []string
+			for i := len(trace.Chain) - 1; i >= 0; i-- {
+				got = append(got, trace.Chain[i].Headline)
+			}
+			if err == nil && !c.IsWhole {
+				got, c.Headlines = got[:1], c.Headlines[:1]
+			}
+			if err != nil || fmt.Sprintf("%q", got) != fmt.Sprintf("%q", c.Headlines) {
+				t.Fatalf("%v\n got %q\nwant %q\n%s", err, got, c.Headlines, output)
+			}
 		}
 	}
 }
