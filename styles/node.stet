@@ -31,6 +31,8 @@ type Reader {
   is_in_brackets: Bool = false,
   // Whether the latest line opened a list of members, of which the first would continue the chain.
   awaits_member: Bool = false,
+  // How far Node would indent the next property, going by the brackets that are open.
+  next_indent: Int = 0,
 }
 
 pub fn is_telltale(line: Str) -> Bool {
@@ -71,6 +73,7 @@ pub fn parse(lines: [Str], mark: Mark? = none) -> Trace {
     if split_frame(line) is some((function, location)) and (follows_frame or is_place(location)) {
       reader.add_run(Run.of(function, location), indent)
       reader.is_stack_closed = line.ends_with(` {`) or line.ends_with(",")
+      reader.move_below(line, reader.current().indent)
     } else if shared_count(line, line_index) is some(count) {
       reader.add_run(Run.missing(count), indent)
     } else if follows_frame and collapsed(line, line_index) is some((count, period)) {
@@ -243,6 +246,19 @@ fn without_label(line: Str) -> Str {
 
 fn Reader.current(self) -> Open { @open.last() else panic("an error has been started") }
 
+// A line's indent, or the one that Node gave it if a logger has stripped that.
+fn Reader.indent_of(self, raw: Str) -> Int {
+  indent = scan.indent_of(raw)
+  if indent == 0 and @open.first()?.indent == 0 { @next_indent } else { indent }
+}
+
+// Moves on from a line that ends the value with this indent, or opens its brackets.
+fn Reader.move_below(edit self, line: Str, indent: Int) {
+  @next_indent = indent + if is_opener(line) { property_indent } else { 0 }
+}
+
+fn is_opener(line: Str) -> Bool { line.bytes.last() is some('{' | '[') }
+
 fn Reader.start(edit self, first_line: Str, indent: Int) -> Int {
   line = first_line.trim_suffix(",")
   is_frameless = is_frameless_error(line)
@@ -261,6 +277,7 @@ fn Reader.start(edit self, first_line: Str, indent: Int) -> Int {
 }
 
 fn Reader.start_marked(edit self, line: Str, indent: Int) {
+  @move_below(line, indent)
   (first_part, inline) = properties.cut_inline(line)
   error = in_brackets(first_part) else {
     index = @start(line, indent)
@@ -310,12 +327,12 @@ fn Reader.start_bracketed(edit self, at: Int) {
 fn Reader.add_line(edit self, raw: Str, is_above_frame: Bool) {
   from raw
 
-  (line, indent) = (raw.trim(), scan.indent_of(raw))
+  line = raw.trim()
   is_member = replace(edit @awaits_member, false)
   if is_member and kind_of(without_label(line), is_above_frame) is not :not_an_error {
-    @add_cause(line, indent, is_above_frame, is_member)
+    @add_cause(line, raw, is_above_frame, is_member)
   } else if @cause_value(line, is_above_frame) is some(value) {
-    @add_cause(value, indent, is_above_frame)
+    @add_cause(value, raw, is_above_frame)
   } else if line.starts_with(properties.members_label) and not @is_in_message {
     @add_members(raw)
   } else if not line.is_empty() and not line.starts_with("Node.js v") {
@@ -344,7 +361,7 @@ fn Reader.add_members(edit self, raw: Str) {
 
   @start_frameless()
   @is_in_message = false
-  (line, indent) = (raw.trim(), scan.indent_of(raw))
+  (line, indent) = (raw.trim(), @indent_of(raw))
   if line == properties.members_label {
     @awaits_member = @follows_member(indent)
     @add_text(raw)
@@ -363,23 +380,27 @@ fn Reader.follows_member(edit self, label_indent: Int) -> Bool {
 fn Reader.add_text(edit self, raw: Str) {
   from raw
 
+  line = raw.trim()
   if not @is_in_message {
+    if line.get(0) is some('}' | ']') { @next_indent = max(@next_indent - property_indent, 0) }
+
     // What's inside these brackets doesn't belong to an earlier error at their level.
-    is_opener = raw.trim().bytes.last() is some('{' | '[')
-    if is_opener and not @open.is_empty() { _ = @owner_at(scan.indent_of(raw)) }
+    if is_opener(line) and not @open.is_empty() { _ = @owner_at(@indent_of(raw)) }
+    @move_below(line, @next_indent)
     @loose.push(raw)
     return
   }
 
   // Another error's properties may follow, so the first bracket that could end this one does.
-  if @is_in_brackets and before_bracket(raw.trim()) is some(last) {
+  if @is_in_brackets and before_bracket(line) is some(last) {
     if not last.is_blank() { @draft.add_detail(@current().index, last) }
     @is_in_message = false
-    return
+  } else {
+    @draft.add_detail(@current().index, line)
+    @is_in_message = not @opens_properties(raw)
   }
 
-  @draft.add_detail(@current().index, raw.trim())
-  @is_in_message = not @opens_properties(raw)
+  if not @is_in_message { @move_below(line, @current().indent) }
 }
 
 // Whether a line of the message is its last. The frames may all be of a shape that isn't known.
@@ -394,7 +415,7 @@ fn Reader.opens_properties(self, raw: Str) -> Bool {
 
 // Closes the errors that a line with this indent can't be inside, and returns the one that's left.
 fn Reader.owner_at(edit self, indent: Int) -> Open {
-  // If a logger has stripped the indentation, each cause belongs to the latest error.
+  // A cause that isn't a property, as in "Caused by: ", belongs to the latest error.
   while indent > 0 and @open.size > 1 and @current().indent >= indent { _ = @open.pop() }
   @current()
 }
@@ -402,11 +423,13 @@ fn Reader.owner_at(edit self, indent: Int) -> Open {
 fn Reader.add_cause(
   edit self,
   value: Str,
-  indent: Int,
+  raw: Str,
   is_above_frame: Bool,
   is_member: Bool = false,
 ) {
   @start_frameless()
+  indent = @indent_of(raw)
+  @move_below(value, indent)
   inline = @start_cause(value, indent, is_above_frame, is_member)
   @add_inline_causes(inline, indent)
 }
@@ -500,7 +523,8 @@ fn Reader.start_first(edit self, indent: Int, is_flat: Bool) {
 fn Reader.start_aside(edit self, indent: Int, is_flat: Bool) {
   named =
     @loose.find_last_where(raw => scan.indent_of(raw) == indent and scan.mentions_error(raw.trim()))
-  if named is none and indent == @current().indent and not @is_stack_closed {
+  error_indent = if is_flat { @next_indent } else { indent }
+  if named is none and error_indent == @current().indent and not @is_stack_closed {
     @loose.clear()
     return
   }
@@ -517,8 +541,8 @@ fn Reader.start_aside(edit self, indent: Int, is_flat: Bool) {
 
   var lines = @loose.map(raw => raw.trim())
   if is_flat or is_nested { lines[at] = properties.without_map_key(lines[at]) }
-  _ = @owner_at(indent)
-  _ = @start_with(lines[at..], indent)
+  _ = @owner_at(error_indent)
+  _ = @start_with(lines[at..], error_indent)
 }
 
 // A cause comes after its effect, so going backward restores it before it's needed.
