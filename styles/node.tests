@@ -78,6 +78,14 @@ test "a second trace doesn't join the first" {
   expect sketches(parsed.others) == ["Error: b @ g"]
 }
 
+test "nor does a marked one of any name, or the cause of one with no frames" {
+  second = each(
+    "a.js:2\nthrow e\n^\n\nDeclined: b\n    at g (a.js:2:1)",
+    "[Error: b] \{\n  [cause]: Error: c\n      at g (a.js:2:1)\n}",
+  )
+  expect chain_of("Error: a\n    at f (a.js:1:1)\n{second}") == ["Error: a @ f"]
+}
+
 test "a plain label is a cause only if an error follows it" {
   text = "Error: a\ncause: unknown\n    at f (a.js:1:1)\nCaused by: Error: b\n    at g (a.js:1:1)"
   expect chain_of(text) == ["Error: b @ g", "Error: a / cause: unknown @ f"]
