@@ -254,6 +254,34 @@ test "a marked error with no frames has its own first line and all of its messag
   }
 }
 
+test "a later marked crash leaves the first's chain alone, and is among the other stacks" (
+  name: Name,
+  picks: List<u8>,
+  has_frames: Bool,
+  has_cause: Bool,
+) {
+  error = (
+    ["{name_text(name)}: Refused"] + message_of(picks).filter(line => not line.starts_with("File "))
+  ).join("\n")
+  java_later = java_mark
+    + error
+    + (if has_frames { "\n\tat a.B.f(B.java:1)" } else { "" })
+    + (if has_cause { "\nCaused by: a.C\n\tat a.C.f(C.java:1)" } else { "" })
+  node_later = node_mark
+    + (if has_frames { "{error}\n    at g (b.js:1:1)" } else { "[{name_text(name)}: Refused]" })
+    + (if has_cause { " \{\n  [cause]: Error: c\n      at h (c.js:1:1)\n}" } else { "" })
+  for (first, later) in [
+    (java_sample, java_later[..]),
+    ("a.AError\n\tat a.A.f(A.java:1)\nCaused by: java.lang.NullPointerException", java_later[..]),
+    (node_sample, node_later[..]),
+    ("Error: a\n    at f (a.js:1:1)", node_later[..]),
+  ] {
+    both = parse("{first}\n{later}")
+    expect both.chain == parse(first).chain
+    expect both.others == parse(first).others + parse(later).chain.reversed()
+  }
+}
+
 test "a marked Node error of any name loses its brackets and properties, and keeps its cause" {
   name = name_text(each(Name.all))
   properties = each("", ` { token: 'secret' }`, " \{\n  token: 'secret'\n}")
