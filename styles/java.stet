@@ -22,7 +22,7 @@ type Reader {
   is_in_message: Bool = false,
   // The lines since the last frame that aren't part of a message.
   loose: List<Str> = [],
-  // Whether the first loose line is the marked error, and so is known to be a headline.
+  // Whether the first loose line is a marked error, and so is known to be a headline.
   is_marked: Bool = false,
   // The latest exception with each headline, among the suppressed ones and their causes.
   asides: Map<Text, Int> = Map(),
@@ -49,6 +49,7 @@ pub fn mark_at(lines: [Str], at: Int) -> Mark? {
   line = lines[at].trim()
   (thread, error) = (try line.strip_prefix(thread_label)).cut_text("\" ")
   if error is some(text) {
+    if is_frame(text) { return none }
     return Mark { style: :java, line_index: at, error: text.trim() }
   }
 
@@ -72,6 +73,8 @@ pub fn parse(lines: [Str], mark: Mark? = none) -> Trace {
       reader.start_cause(headline, scan.indent_of(raw))
     } else if line.strip_prefix("Suppressed: ") is some(headline) {
       reader.start_suppressed(headline, scan.indent_of(raw))
+    } else if reader.is_below_stack() and mark_at(lines, line_index) is some(later) {
+      reader.start_later(later, line_index)
     } else if not line.is_empty() {
       reader.add_text(line)
     }
@@ -126,6 +129,18 @@ fn Reader.start_outermost(edit self) {
   @is_marked = false
 }
 
+fn Reader.is_below_stack(self) -> Bool { not @open.is_empty() and not @is_in_message }
+
+// Ends the trace, since another thread's crash starts here. Its error may be on the next line.
+fn Reader.start_later(edit self, mark: Mark, line_index: Int) {
+  from mark
+
+  @open.clear()
+  @loose.clear()
+  @is_marked = true
+  if mark.line_index == line_index { @loose.push(mark.error) }
+}
+
 fn Reader.start_first(edit self) {
   if @open.is_empty() { @start_outermost() }
 }
@@ -159,7 +174,12 @@ fn Reader.start_cause(edit self, headline: Str, indent: Int) {
   @draft.entries[effect.index].cause = index
   @open[@open.size - 1] = Open { index, indent: effect.indent, enclosing: effect.index }
   if @open.size > 1 { @asides[headline] = index }
-  @is_in_message = true
+  @is_in_message = has_message(headline)
+}
+
+// Below a class's name alone, a line can't be more of a message.
+fn has_message(headline: Str) -> Bool {
+  not headline.bytes.all(b => scan.is_name_byte(b) or b is '.' | '$')
 }
 
 // Java prints an exception once, and after that only names it in a reference. That's really a
@@ -178,7 +198,7 @@ fn Reader.start_suppressed(edit self, headline: Str, indent: Int) {
 
   // If a logger has stripped the indentation, the next "Caused by" continues the main chain.
   @open.push(Open { index, indent: max(indent, 1), enclosing: owner.index })
-  @is_in_message = true
+  @is_in_message = has_message(headline)
 }
 
 fn Reader.restore(edit self, count: Count) {

@@ -113,6 +113,12 @@ test "nor does another thread's crash, whatever its name, even below a cause wit
   expect chain_of("a.AError\n\tat a.A.f(A.java:1){cause}\n{second}")[0] == deepest
 }
 
+test "a thread's label that lands on a frame doesn't end the trace" {
+  text =
+    "a.AError\n\tat a.A.f(A.java:1)\nException in thread \"b\" \tat a.A.g(A.java:2)\nCaused by: a.B"
+  expect chain_of(text)[0] == "a.B @"
+}
+
 expect chain_of("\tat a.A.f(A.java:1)") == ["(unknown error) @ a.A.f"]
 
 expect chain_of(

@@ -60,12 +60,11 @@ pub fn mark_at(lines: [Str], at: Int) -> Mark? {
 }
 
 pub fn parse(lines: [Str], mark: Mark? = none) -> Trace {
-  var reader = Reader {}, is_in_stack = false
-  if mark is some(found) {
-    reader.start_marked(without_label(found.error), scan.indent_of(lines[found.line_index]))
-  }
-
+  var reader = Reader {}, is_in_stack = false, latest_mark = mark
+  if mark is some(found) { reader.start_trace(lines[found.line_index]) }
   for line_index in scan.line_after(mark)..lines.size {
+    if line_index < scan.line_after(latest_mark) { continue }
+
     raw = lines[line_index]
     line = raw.trim()
     indent = scan.indent_of(raw)
@@ -79,6 +78,9 @@ pub fn parse(lines: [Str], mark: Mark? = none) -> Trace {
     } else if follows_frame and collapsed(line, line_index) is some((count, period)) {
       index = reader.current().index
       expand(edit reader.draft.entries[index].exception.runs, count, period)
+    } else if reader.is_below_trace(raw) and mark_at(lines, line_index) is some(later) {
+      (latest_mark, is_in_stack) = (later, false)
+      reader.start_trace(lines[later.line_index])
     } else {
       is_in_stack = false
       reader.add_line(raw, is_above_frame: is_frame(lines.get(line_index + 1) else ""))
@@ -276,7 +278,16 @@ fn Reader.start(edit self, first_line: Str, indent: Int) -> Int {
   index
 }
 
-fn Reader.start_marked(edit self, line: Str, indent: Int) {
+// Whether a line is outside the errors that have been read, and their properties.
+fn Reader.is_below_trace(self, raw: Str) -> Bool {
+  @open.first() is some(outermost) and not @is_in_message and @indent_of(raw) <= outermost.indent
+}
+
+// Starts a trace at a line that's known to be its outermost error's first.
+fn Reader.start_trace(edit self, raw: Str) {
+  (line, indent) = (without_label(raw.trim()), scan.indent_of(raw))
+  @open.clear()
+  @loose.clear()
   @move_below(line, indent)
   (first_part, inline) = properties.cut_inline(line)
   error = in_brackets(first_part) else {
@@ -320,7 +331,7 @@ fn Reader.start_guessed(edit self, indent: Int) {
 // Starts the frameless error at this loose line, and leaves its properties loose.
 fn Reader.start_bracketed(edit self, at: Int) {
   lines = replace(edit @loose, [])
-  @start_marked(without_label(lines[at].trim()), scan.indent_of(lines[at]))
+  @start_trace(lines[at])
   for raw in lines[at + 1..] { @add_text(raw) }
 }
 
@@ -335,6 +346,8 @@ fn Reader.add_line(edit self, raw: Str, is_above_frame: Bool) {
     @add_cause(value, raw, is_above_frame)
   } else if line.starts_with(properties.members_label) and not @is_in_message {
     @add_members(raw)
+  } else if line.ends_with(`] {`) and @is_below_trace(raw) and find_frameless([raw]) is not none {
+    @start_trace(raw)
   } else if not line.is_empty() and not line.starts_with("Node.js v") {
     @add_text(raw)
   }
