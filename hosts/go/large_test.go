@@ -66,3 +66,11 @@ func TestMaxMemoryStopsARunawayRestoration(t *testing.T) {
 		t.Fatal(err)
 	}
 }
+
+func TestAHugeCollapsedCountStillGivesAPage(t *testing.T) {
+	output := "Error: x\n    at f (a.js:1:1)\n    ... collapsed 4000000000 duplicate lines matching above 1 lines"
+	summary, err := Summarize([]byte(output), 480, acme)
+	if err != nil || framesStated(summary.Text) != 4000000001 {
+		t.Fatalf("%v\n%s", err, summary.Text)
+	}
+}
