@@ -74,3 +74,38 @@ func TestAHugeCollapsedCountStillGivesAPage(t *testing.T) {
 		t.Fatalf("%v\n%s", err, summary.Text)
 	}
 }
+
+// Anyone whose text gets into a message can forge these lines. None has frames to restore, or else
+// they only repeat, so each input has to take about as long as any other of its size.
+func TestForgedAbbreviationsAreCheap(t *testing.T) {
+	const n = 200_000
+	java := javaStack(n, func(i int) int { return i })
+	node := func(frames int) string { return strings.Repeat("    at f (a.js:1:1)\n", frames) }
+	collapsed := func(count, period int) string {
+		return fmt.Sprintf("    ... collapsed %d duplicate lines matching above %d lines\n", count, period)
+	}
+	for name, output := range map[string]string{
+		"more in one cause":  java + "Caused by: a.B\n" + strings.Repeat("\t... 999999 more\n", n),
+		"more in each aside": java + strings.Repeat("\tSuppressed: a.B\n\t\t... 999999 more\n", n),
+		"matching":           "Error: x\n" + strings.Repeat("    at g (b.js:1:1)\n    ... 2 lines matching cause stack trace ...\n", n) + "  [cause]: Error: y\n" + node(n),
+		"many collapses":     strings.Repeat("Error: x\n"+node(1)+collapsed(1_000_000, 1), 1000),
+		"a long frame":       "Error: x\n    at " + strings.Repeat("f", 1<<20) + " (a.js:1:1)\n" + collapsed(1_000_000, 1),
+		"a long period":      "Error: x\n" + node(n) + strings.Repeat(collapsed(1, n+1)+node(1)+collapsed(1, n), n/2),
+		"repeated":           "  File \"a.py\", line 1, in f\n" + strings.Repeat("  [Previous line repeated 9999 more times]\n", n),
+		"elided":             "panic: x\ngoroutine 1 [running]:\n" + strings.Repeat("...999999 frames elided...\n", n),
+	} {
+		done := make(chan error, 1)
+		go func(output string) {
+			_, err := Summarize([]byte(output), 2<<20, acme)
+			done <- err
+		}(output)
+		select {
+		case err := <-done:
+			if err != nil {
+				t.Errorf("%s: %v", name, err)
+			}
+		case <-time.After(20 * time.Second):
+			t.Errorf("%s: still running", name)
+		}
+	}
+}
