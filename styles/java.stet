@@ -26,6 +26,8 @@ type Reader {
   is_marked: Bool = false,
   // The latest exception with each headline, among the suppressed ones and their causes.
   asides: Map<Text, Int> = Map(),
+  // How many frames each enclosing stack has, so that a count that's too large costs no search.
+  frame_counts: Map<Int, Int> = Map(),
 }
 
 // Stricter than the reader, so that other runtimes' frames aren't taken for Java's.
@@ -204,11 +206,17 @@ fn Reader.start_suppressed(edit self, headline: Str, indent: Int) {
 fn Reader.restore(edit self, count: Count) {
   current = @enter_stack()
   shared = match current.enclosing {
-    some(index) => last_frames(@draft.entries[index].exception.runs, count)
-    none => [Run.missing(count)]
+    some(index) if count <= @frame_count(index) =>
+      last_frames(@draft.entries[index].exception.runs, count)
+    else => [Run.missing(count)]
   }
 
   @draft.entries[current.index].exception.runs.append(shared)
+}
+
+fn Reader.frame_count(edit self, index: Int) -> Int {
+  runs = @draft.entries[index].exception.runs
+  @frame_counts.get_or_insert_by(index, () => runs.sum(run => run.times))
 }
 
 // The frames that "... 12 more" stands for, which are the last 12 of the enclosing stack. If that

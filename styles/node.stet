@@ -12,6 +12,10 @@ const frame_indent = 4
 // Node cuts its underline off at this size, so in minified code it may end before its carets.
 const max_underline = 1020
 
+// How many collapsed frames are written out for one input. Node's stack overflows at about 11,000,
+// so more than this were forged, and are only counted.
+const max_collapsed = 1_000_000
+
 // An error whose properties may still follow.
 data Open { index: Int, indent: Int }
 
@@ -33,6 +37,7 @@ type Reader {
   awaits_member: Bool = false,
   // How far Node would indent the next property, going by the brackets that are open.
   next_indent: Int = 0,
+  collapsed_room: Int = max_collapsed,
 }
 
 pub fn is_telltale(line: Str) -> Bool {
@@ -76,8 +81,7 @@ pub fn parse(lines: [Str], mark: Mark? = none) -> Trace {
     } else if shared_count(line, line_index) is some(count) {
       reader.add_run(Run.missing(count), indent)
     } else if follows_frame and collapsed(line, line_index) is some((count, period)) {
-      index = reader.current().index
-      expand(edit reader.draft.entries[index].exception.runs, count, period)
+      reader.add_collapsed(count, period)
     } else if reader.is_below_trace(raw) and mark_at(lines, line_index) is some(later) {
       (latest_mark, is_in_stack) = (later, false)
       reader.start_trace(lines[later.line_index])
@@ -517,6 +521,17 @@ fn Reader.add_run(edit self, take run: Run, indent: Int) {
   @draft.add_run(@current().index, run)
 }
 
+fn Reader.add_collapsed(edit self, count: Count, period: Count) {
+  index = @current().index
+  cost = max(count, period)
+  if cost > @collapsed_room {
+    @draft.add_run(index, Run.missing(count))
+  } else {
+    @collapsed_room -= cost
+    expand(edit @draft.entries[index].exception.runs, count, period)
+  }
+}
+
 // Starts the outermost error at the input's first frame, which may be inside some properties.
 fn Reader.start_first(edit self, indent: Int, is_flat: Bool) {
   if not properties.are_open(@loose) {
@@ -567,18 +582,20 @@ fn restore_all(edit draft: Draft) {
   }
 }
 
-// Fills each "... 6 lines matching cause stack trace ..." from the cause's stack, if it can.
+// Fills "... 6 lines matching cause stack trace ..." from the cause's stack, if it can. Node prints
+// at most one in a stack, so any later one isn't worth another search.
 fn restored(runs: [Run], cause: [Run]) -> List<Run> {
   claim frames_in(result) == frames_in(runs)
 
   // A frame that Node printed stays at its depth, and each one that's filled in is the cause's.
   claim fills_in(stack_of(runs), stack_of(result), cause)
 
+  gap = runs.find_where(run => run.frame is none)
   var full = List<Run>()
   for at, run in runs {
     invariant fills_in(stack_of(runs[..at]), stack_of(full), cause)
 
-    if run.frame is none
+    if gap == at
         and 0 < at < runs.size - 1
         and between(cause, runs[at - 1], run.times, runs[at + 1]) is some(shared) {
       full.extend(shared)
