@@ -173,3 +173,35 @@ test "the company's other frames come before the framework's" {
   expect one_stack(names, 64)
     == "Deep\n ... 2 frames\n at my.Cart.pay\n ... 1 frame\n at my.Shop.open"
 }
+
+// Each kind of line is longer than the kind before it, so it never fits where that one didn't.
+test "room beyond the minimum goes to the company, the message, the framework and then the rest" {
+  lines: List<OneLine> = [
+    "my.{"a".repeat(100)}",
+    "b".repeat(200),
+    "lib.{"c".repeat(300)}",
+    "d".repeat(400),
+  ]
+  [ours, message, framework, aside] = lines else panic("there are four")
+  built = Trace {
+    style: :java,
+    chain: [
+      Exception {
+        headline: "Deep",
+        details: [message],
+        runs: [Run.of(framework, ""), Run.of("my.first", "")],
+      },
+      Exception { headline: "Outer", details: [aside], runs: [Run.of(ours, "")] },
+    ],
+  }
+
+  var counts = List<Int>()
+  for limit in 100..1200 {
+    text = summarize(built, Company { prefixes: ["my"], style: :java }, limit).text
+    shown = lines.filter(line => text.contains(line))
+    expect lines.starts_with(shown)
+    counts.push_unique(shown.size)
+  }
+
+  expect counts == [0, 1, 2, 3, 4]
+}
