@@ -33,6 +33,7 @@ export fn summarize(output: [u8], company_prefixes: [Prefix], limit: Int) -> Sum
 
   // The other rules are about the trace that `parse` gives a caller for the same output.
   claim (parse(output) fails) == (fails ParseError(_))
+  claim if parse(output) fails ParseError(cause) { fails ParseError(error) and error == cause }
   claim if parse(output) returns crash and succeeds { result.adds_up_to(crash.frame_count()) }
 
   claim if parse(output) returns crash and succeeds {
