@@ -4,6 +4,7 @@ import ../model { Style, Trace }
 import ./go
 import ./java
 import ./node
+import ./node_values
 import ./properties
 import ./python
 import ./scan { Mark, ParseError }
@@ -130,6 +131,6 @@ fn style_without_frames(lines: [Str]) -> Style? {
   if lines.any(line => scan.indent_of(line) > 0 and line.trim().starts_with("at ")) { return none }
 
   if lines.any(go.starts_crash) { return :go }
-  if node.find_frameless(lines) is not none { return :node }
+  if node_values.find_frameless(lines) is not none { return :node }
   if properties.outside(lines).any(java.starts_crash) { :java } else { none }
 }

@@ -2,6 +2,9 @@
 
 import ../model { Count, Frame, Run, Trace, frames_in, stack_of }
 import ./draft { Draft }
+import ./node_values {
+  before_bracket, find_frameless, in_brackets, is_error, is_frameless_error, kind_of, without_label,
+}
 import ./properties
 import ./scan { Mark }
 
@@ -150,104 +153,6 @@ fn expand(edit runs: List<Run>, count: Count, period: Count) {
 
     runs.push(Run { frame: runs[runs.size - period].frame })
   }
-}
-
-// Node puts brackets around an error that has no frames. With no message and no properties, it
-// looks just like one that was nested too deep to print.
-fn is_frameless_error(line: Str) -> Bool {
-  first_part = properties.cut_inline(line).0
-  rest = first_part.strip_prefix("[") else return false
-  if rest.contains(": ") {
-    scan.starts_with_error(rest) and (rest.ends_with("]") or rest.ends_with(`] {`))
-  } else {
-    rest.strip_suffix(`] {`) is some(name) and scan.starts_with_error(name)
-  }
-}
-
-// Finds the first such error among unmarked lines. If it has properties, it may have any name, and
-// a message of several lines.
-pub fn find_frameless(lines: [Str]) -> Int? {
-  last_opener = lines.find_last_where(raw => raw.trim().ends_with(`] {`)) else -1
-  for at, raw in lines {
-    line = without_label(raw.trim())
-    if is_frameless_error(line) or (at <= last_opener and starts_frameless(line)) { return at }
-  }
-
-  none
-}
-
-// Such as "[Declined: late] {" or "[Declined: late", but not "[main: 1] up" or a logged object.
-fn starts_frameless(line: Str) -> Bool {
-  (name, some(message)) = line.cut_text(": ") else return false
-  in_brackets("{name}]") is not none
-    and not message.starts_with("null prototype]")
-    and (line.ends_with(`] {`) or line.count("[") > line.count("]"))
-}
-
-// The text of such an error, of any name, as in "[Late: x] {".
-fn in_brackets(line: Str) -> Str? {
-  error = try (try line.strip_prefix("[")).trim_suffix(` {`).strip_suffix("]")
-  if is_name(error.cut(':').0) { error } else { none }
-}
-
-// Such as "error", "Not Found" or "Timeout [Error]".
-fn is_name(text: Str) -> Bool {
-  (name, tag) = text.cut_text(" [")
-  name.get(0) is some(first)
-    and first != ' '
-    and name.bytes.all(b => scan.is_name_byte(b) or b is '.' | '$' | ' ' | '-')
-    and (tag else "]").ends_with("]")
-}
-
-// Tells "Timeout: late" from a message's own words.
-fn is_error(value: Str) -> Bool {
-  if is_frameless_error(value.trim_suffix(",")) { return true }
-
-  // An object can start like an error, as "Socket [Stream] {" does.
-  start = value.cut(':').0
-  if start.has('{') or start.trim_suffix(",") is "NaN" | "Infinity" { return false }
-
-  name = start.cut_text(" [").0
-  (name.get(0) is some('A'..='Z') and name.bytes.all(scan.is_name_byte))
-    or scan.starts_with_error(value)
-}
-
-// What a cause or a member is.
-type Kind = with_frames | frameless | not_an_error
-
-// An error can have any name here, since Node prints no other value as a name and a message.
-fn kind_of(value: Str, is_above_frame: Bool) -> Kind {
-  first_part = properties.cut_inline(value).0
-  rest = first_part.strip_prefix("[") else {
-    (name, message) = value.cut_text(": ")
-    has_frames = is_error(value) or is_above_frame or (is_name(name) and message is not none)
-    return if has_frames { :with_frames } else { :not_an_error }
-  }
-
-  is_frameless = match rest.cut_text(": ") {
-    (name, some(message)) =>
-      is_name(name) and not is_built_in(name) and not message.starts_with("null prototype]")
-    (_, none) => rest.strip_suffix(`] {`) is some(name) and is_name(name) and not is_built_in(name)
-  }
-
-  if is_frameless { :frameless } else { :not_an_error }
-}
-
-// The other things that Node puts in brackets, as in "[Function: pay]".
-fn is_built_in(name: Str) -> Bool {
-  name is "String" | "Number" | "BigInt" | "Boolean" | "Symbol" | "Getter"
-    or name.ends_with("Function")
-    or name.starts_with("class ")
-}
-
-// The rest of the last line of an error in brackets.
-fn before_bracket(line: Str) -> Str? {
-  line.strip_suffix(`] {`) else line.strip_suffix("],") else line.strip_suffix("]")
-}
-
-// Drops the label that Node puts on a value that's part of a circle.
-fn without_label(line: Str) -> Str {
-  if line.starts_with("<ref *") { line.cut_text("> ").1 else line } else { line }
 }
 
 fn Reader.current(self) -> Open { @open.last() else panic("an error has been started") }
