@@ -9,6 +9,15 @@
 - **Should a thrown object's fields be shown?** `throw { token }` has no message or frames, so its
   fields are all there is to page about. We show them, as rule 8 asks, though they may hold secrets.
   An object that's a cause loses its fields, since the page still has the error that it caused.
+- **Whose trace is it, when a message quotes another?** A Go panic or an unmarked error may quote a
+  child process's stack above its own. We read the quoted one, which is often the deeper cause, but
+  then the quoting error's own frames are message lines, and aren't counted. If both are from the
+  same runtime, their stacks can run together. Preferring the last stack would misread a log instead.
+- **Should the frames below Node's `Emitted 'error' event at:` be the error's?** They're added to the
+  bottom of its stack, so the code that emitted it can be its first company frame, though it didn't
+  call the frames above. As another stack they'd be truer, but would rank last.
+- **Should a bad count cost the whole page?** `... 0 more` is an error, even if it's only a user's
+  words in a message. Reading it as a message line would always give a page, but hide damaged input.
 
 ## Rules that must always hold
 1. A summary is never longer than the limit.
@@ -38,10 +47,22 @@
 - A thrown Node value that isn't an error, such as a string or an object, is the marked error, as it's printed.
 - A group (ExceptionGroup, AggregateError) continues to its first member only if it has no cause itself.
 - A Node cause that isn't an error is a message line. An object or a list ends at its opening bracket.
+  So is a bare `[Error]`, since Node prints the same for an error that's nested too deep.
+- The message of a Node cause with no frames ends at its first line that ends with a bracket.
+- Past a million in one input, Node's collapsed frames are counted as missing.
+- A Java cause that's a `CIRCULAR REFERENCE` is the latest suppressed exception, or cause of one,
+  with that first line. If there's none, the chain ends.
+- Below a Java cause that has a message and no frames, a mark is more of that message.
+- With its indentation stripped, a suppressed Java exception's cause joins the chain, and a Python
+  group's members don't.
 - An error inside a Node property is shown with the property's name, but not with a Map's key.
 - With no mark, `[Cart] {` is a log's label and not a Node error, unless its name has `Error`, `Exception` or `Throwable` in it.
 - Java's thread, module and jar names are dropped, as are Python's source lines and Go's arguments.
 - Go's "created by" line counts as a frame. Frames that recovered a panic come under "a deferred call".
+- A Go signal or fatal error has the whole stack, even if it interrupted a panic. If Go names that
+  panic first, the panic is the deepest cause, and the fatal error is a line of its message.
+- A Go panic that started among elided frames is given all of those, as missing.
 - Go before 1.21 elides frames without a count, so that line is kept as a message line and they aren't counted.
 - A count of frames that's 0, or 2^32 or more, is an error. So is an empty company prefix.
-- Bad UTF-8 becomes U+FFFD, color codes are dropped, and other ASCII controls apart from tabs become spaces.
+- Bad UTF-8 becomes U+FFFD, color codes are dropped, and Unicode's line breaks and other ASCII
+  controls apart from tabs become spaces.

@@ -46,7 +46,7 @@ call may allocate 1 GiB, unless you set `Options.MaxMemory`. A 20 MB trace takes
 
 A prefix is a package for Java, a folder for Python and Node, and either for Go. It matches whole
 words, so `com.acme` isn't `com.acmeish`. A folder doesn't cover the `node_modules`,
-`site-packages`, `dist-packages` or `vendor` inside it.
+`site-packages`, `dist-packages` or `vendor` inside it. A `file://` URL counts as the path it spells.
 
 ## The styles
 Give it one crash. There may be log lines above it, but a prefix on every line has to be removed
@@ -65,12 +65,13 @@ A runtime often marks where its crash begins.
 | Style | The marked error |
 |-|-|
 | Java | What follows `Exception in thread "name" ` at the start of a line |
-| Node | The first line that isn't blank after a file with a line number, a source line and a line of carets |
+| Node | The first line that isn't blank after a file with a line number, a source line and a line of carets. Far along a line, Node prints only the blanks before those |
 | Go | The line that names a signal, such as `SIGABRT: abort`, just above one that starts with `PC=` |
 
 A mark counts if it comes before the input's first frame, and of several, the first counts. Nothing
 above it is part of the trace. The error may have any name, and the lines between it and its stack
 are its message. But a mark is passed over if there are frames below it and all are another runtime's.
+In Java and Node, a mark below a trace starts another, whose exceptions are other stacks.
 
 Without a mark, the input can't always tell a log line from the start of a message, so the error is
 a guess among the lines above the first stack. The lines above the guess are skipped.
@@ -78,7 +79,8 @@ a guess among the lines above the first stack. The lines above the guess are ski
   `Throwable`. Failing that, it's the last line with such a name before a colon, or else the last line.
 - In Go, it's the first line that starts with `panic: ` or `fatal error: `. Failing that, it's the
   last line that has `panic` in it, or else the last line.
-- Python needs no guess, since it prints an error below its stack.
+- Python prints an error below its stack, so it needs a guess only for a deepest cause that was
+  never raised and isn't a group. That's guessed as in Java.
 
 So with no mark, a log line such as `Error: cache miss` takes the crash's place, and the real error
 becomes a line of its message. A logged `Caused by:` line is taken for a cause. And an error with
@@ -106,9 +108,10 @@ these lines is added if it still fits, from the deepest cause outward:
 
 ## Node's properties
 Node prints an error's properties below its stack, and they often hold requests and their secrets.
-They're left off the page. What's kept is a cause, and an error with frames that's inside a property,
-with that property's name. A thrown value that isn't an error is shown as it's printed, and with
-no mark, so is a log line that's guessed to be part of the error.
+They're left off the page. What's kept is a cause, the first of `[errors]` if there's no cause, and
+an error with frames that's inside a property, with that property's name. A thrown value that isn't
+an error is shown as it's printed, and with no mark, so is a log line that's guessed to be part of
+the error.
 
 ## What's proved
 These hold of the exported `summarize`, for every input, in calls that return. A panic or a lack of
@@ -134,21 +137,24 @@ These hold of the functions that do each job. That they're called on the right s
   restored whenever they can be is only tested, as is Python's `[Previous line repeated]`.
 
 ## What's checked on every call
-- No headline, message line or frame has a line break in it, so none can forge a line of the page.
-  The proofs about the page's text rely on that.
+- No headline, message line or frame has a line feed in it, so none can forge a line of the page.
+  The proofs about the page's text rely on that. That Unicode's other line breaks become spaces is
+  only tested.
 - Indexes and sums, where they aren't proved.
 
 ## What's only tested
 - Parsing, including which cause is the deepest, and finding the abbreviations. The tests compare it
   with what real Java, Python, Node and Go programs know of their own stacks, and skip a runtime
-  that isn't installed. Logback's and Log4j's lines are tested only on handwritten samples.
+  that isn't installed. Logback's and Log4j's lines are tested only on handwritten samples, and
+  Go's nested panics on one real sample and on drawn ones.
 - That a log above a marked crash changes nothing, and that a marked error keeps its first line and
   its message. The tests draw logs, names and messages, and crash real Java, Node and Go programs.
+  They also draw a second marked crash, which has to leave the first's chain alone.
 - That Node's properties stay off the page. Node prints 5,000 random errors with secrets in their
-  properties, and each is tried with and without its mark and its indentation. Drawn properties are
-  also checked never to change a trace.
+  properties, and each is tried with and without its mark and its indentation. With the mark, its
+  chain has to be right too. Drawn properties are also checked never to change a trace.
 - That recursion is found, that room beyond the minimum is used and in the order above, and that the
   other frames are shown under their own exceptions.
 - The totals of message lines, causes and other stacks that a page counts.
-- That damaged input doesn't cause a panic.
+- That damaged input doesn't cause a panic, and that forged counts of frames don't make a call slow.
 - The Go package, including calls at the same time and very large traces. test/hosts.sh runs these.
