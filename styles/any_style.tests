@@ -333,6 +333,47 @@ test "a signal below a panic's frames isn't a mark" {
   expect summary_of(text) == "go panic: a @ main.f"
 }
 
+// What a panic's message may quote. A drawn quote is some of these, each from any of its lines on.
+fn quotable() -> List<Text> {
+  samples() + marked_crashes + misleading_lines + [
+    "fatal error: x\n\nruntime stack:\nf()\n\ta.go:1\n...7 frames elided...\n...additional frames elided...",
+    "panic: a [recovered, repanicked]\nexit status 2",
+    "panic: \nbelow an empty line",
+  ]
+}
+
+const goroutines =
+  "goroutine 1 [running]:\nmain.f()\n\ta.go:1\n\ngoroutine 2 [select]:\nmain.g()\n\ta.go:2"
+
+test "whatever a Go panic quotes is its message, and it has the Go program's stacks" (
+  log: List<LogLine>,
+  picks: List<(u8, u8)>,
+  starts_empty: Bool,
+) {
+  texts = quotable()
+  var quote = if starts_empty { "\n" } else { "" }
+  for (which, start) in picks {
+    lines = "{texts[which % texts.size]}\n".lines()
+    quote.add(lines[start % lines.size..].join("\n") + "\n")
+  }
+
+  message = "panic: {quote}the end"
+  var chain = List<Exception>()
+  for line in message.lines().filter(line => not line.is_blank()) {
+    if line.trim_start().starts_with("panic: ") {
+      chain.push(Exception { headline: line.trim(), runs: [Run.of("main.f", "a.go:1")] })
+    } else {
+      chain[chain.size - 1].details.push(line.trim())
+    }
+  }
+
+  // With no mark, a logged line that starts as a crash does would be taken for it.
+  above = log_of(log).replace("panic: logged", "").replace("fatal error: logged", "")
+  others = [Exception { headline: "goroutine 2 [select]:", runs: [Run.of("main.g", "a.go:2")] }]
+  expect parse("{above}{message.replace("\n", "\n\t")}\n\n{goroutines}")
+    == Trace { style: :go, chain, others }
+}
+
 test "with no mark, an error in brackets loses its properties, and isn't taken for Java's" {
   (error, wanted) = each(
     ("[Error]", "Error"),
