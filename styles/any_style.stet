@@ -12,9 +12,18 @@ import ./scan { Mark, ParseError }
 pub fn parse(output: [u8]) -> Trace fails ParseError {
   text = printable(output.utf8_lossy())
   lines = text.lines()
-  mark = find_mark(lines)
+
+  // A panic below the input's first frame, or below a mark, may itself be part of a message.
+  var in_panic = go.panic_lines(lines)
+  frame = first_frame(Style.all, lines, in_panic)
+  if frame is some(at) { in_panic.truncate(at) }
+  mark = find_mark(lines, frame, in_panic)
+  if mark is none and go.find_message_end(lines, in_panic) is some(end) {
+    return go.parse(lines, message_end: end)
+  }
+
   style = mark?.style
-    else style_by_frames(lines)
+    else style_by_frames(lines, in_panic)
     else style_without_frames(lines)
     else fail ParseError.no_trace
   match style {
@@ -59,19 +68,21 @@ fn color_end(text: Str, at: Int) -> Int? {
 }
 
 // The first mark that counts. It has to come before the input's first frame, of whatever style.
-fn find_mark(lines: [Str]) -> Mark? {
+fn find_mark(lines: [Str], frame: Int?, in_panic: [Bool]) -> Mark? {
   from lines
 
   // A mark's own first line can look like the second line of a Go frame.
-  end = first_frame(Style.all, lines).map(at => at + 1) else lines.size
-  marks = Style.all.filter_map(style => first_mark(style, lines, end))
+  end = frame.map(at => at + 1) else lines.size
+  marks = Style.all.filter_map(style => first_mark(style, lines, end, in_panic))
   marks.filter(mark => not is_foreign(mark, lines)).min_by(mark => mark.line_index)
 }
 
 // The line that ends the first frame of any of these styles.
-fn first_frame(styles: [Style], lines: [Str]) -> Int? {
+fn first_frame(styles: [Style], lines: [Str], in_panic: [Bool] = []) -> Int? {
   var is_below_go_header = false
   for at, line in lines {
+    if in_panic.get(at) == true { continue }
+
     for style in styles {
       is_frame = match style {
         :java => java.is_frame(line)
@@ -89,10 +100,12 @@ fn first_frame(styles: [Style], lines: [Str]) -> Int? {
   none
 }
 
-fn first_mark(style: Style, lines: [Str], end: Int) -> Mark? {
+fn first_mark(style: Style, lines: [Str], end: Int, in_panic: [Bool]) -> Mark? {
   from lines
 
   for at in 0..end {
+    if in_panic.get(at) == true { continue }
+
     mark = match style {
       :java => java.mark_at(lines, at)
       :node => node.mark_at(lines, at)
@@ -114,8 +127,9 @@ fn is_foreign(mark: Mark, lines: [Str]) -> Bool {
 }
 
 // The first line that only one runtime would print decides, since a message may quote another's.
-fn style_by_frames(lines: [Str]) -> Style? {
-  for line in lines {
+fn style_by_frames(lines: [Str], in_panic: [Bool]) -> Style? {
+  for at, line in lines {
+    if in_panic.get(at) == true { continue }
     if node.is_telltale(line) { return :node }
     if java.is_telltale(line) { return :java }
     if python.is_telltale(line) { return :python }

@@ -367,11 +367,76 @@ test "whatever a Go panic quotes is its message, and it has the Go program's sta
     }
   }
 
-  // With no mark, a logged line that starts as a crash does would be taken for it.
-  above = log_of(log).replace("panic: logged", "").replace("fatal error: logged", "")
+  // With no mark, a logged line that starts as a crash does would be taken for it. So would a
+  // stack's header, above a panic that has only one line.
+  above = if quote.is_empty() {
+    ""
+  } else {
+    log_of(log).replace("panic: logged", "").replace("fatal error: logged", "")
+  }
+
   others = [Exception { headline: "goroutine 2 [select]:", runs: [Run.of("main.g", "a.go:2")] }]
   expect parse("{above}{message.replace("\n", "\n\t")}\n\n{goroutines}")
     == Trace { style: :go, chain, others }
+}
+
+test "a panic's own line is Go's, even with no message below it" {
+  headline = "panic: Traceback (most recent call last):"
+  expect summary_of("{headline}\n\n{goroutines}") == "go {headline} @ main.f"
+}
+
+const java_quote = "panic: a\n\t\tat a.A.f(A.java:1)"
+
+test "a logged panic doesn't keep a later one from quoting" {
+  expect summary_of("panic: logged\nup\n{java_quote}\n\n{goroutines}")
+    == "go panic: logged / up @ main.f < panic: a / at a.A.f(A.java:1) @ main.f"
+}
+
+test "a mark that's passed over doesn't either" {
+  expect summary_of("{node_mark}Error: logged\n{java_quote}\n\n{goroutines}")
+    == "go panic: a / at a.A.f(A.java:1) @ main.f"
+}
+
+test "a panic with an indented message has the page, whatever comes before its goroutine" {
+  expect summary_of("{java_quote}\nCaused by: a.B\n\tat a.B.g(B.java:1)\n\n{goroutines}")
+    == "go panic: a / at a.A.f(A.java:1) / Caused by: a.B / at a.B.g(B.java:1) @ main.f"
+}
+
+test "a repeat is still read at the end of a message that has several lines" {
+  expect summary_of("panic: a\n\tb [recovered, repanicked]\n\n{goroutines}")
+    == "go panic: a / b [recovered, repanicked] @ main.f < the same panic again @ main.f"
+}
+
+test "a panic below a frame or a mark, or with no goroutine of its own, has no hold on its lines" {
+  (text, wanted) = each(
+    ("a.E\n\tat a.A.g(A.java:2)\n{java_quote}\n{goroutines}", "java a.E @ a.A.g a.A.f"),
+    ("{java_mark}a.E\n{java_quote}\n{goroutines}", "java a.E / panic: a @ a.A.f"),
+    ("panic: logged\n{java_mark}a.E\n{java_quote}\n{goroutines}", "java a.E / panic: a @ a.A.f"),
+    ("{node_mark}panic: a\n    at f (a.js:1:1)\n{goroutines}", "node panic: a @ f"),
+    (" {java_quote}\n{goroutines}", "java panic: a @ a.A.f"),
+    ("{java_quote}\n {goroutines.replace("\n", "\n ")}", "java panic: a @ a.A.f"),
+    ("goroutine 7 [running]:\n{java_quote}", "go (unknown error) @"),
+    ("{java_quote}\ngoroutine leak found", "java panic: a @ a.A.f"),
+  )
+  expect summary_of(text) == wanted
+}
+
+test "a panic that quotes frames, above a marked crash, is only a log" {
+  crash = marked_crashes[each(0..marked_crashes.size)]
+  expect parse("{java_quote}\ngoroutine 7 [running]:\n{crash}") == parse(crash)
+}
+
+test "with its indentation stripped, a panic's quote is taken for the trace" {
+  (quote, wanted) = each(
+    (
+      "File \"a.py\", line 1, in q\nKeyError",
+      "python KeyError / goroutine 1 [running]: / main.f() / a.go:1 @ q",
+    ),
+    ("at a.A.q(A.java:1)", "java panic: a @ a.A.q"),
+    ("at q (a.js:1:1)", "node panic: a @ q"),
+    ("goroutine 1 [running]:\nq()\nq.go:1", "go panic: a @ q"),
+  )
+  expect summary_of("panic: a\n{quote}\n\ngoroutine 1 [running]:\nmain.f()\na.go:1") == wanted
 }
 
 test "with no mark, an error in brackets loses its properties, and isn't taken for Java's" {

@@ -41,13 +41,37 @@ fn names_signal(line: Str) -> Bool {
     or line.starts_with("Exception 0x")
 }
 
-pub fn parse(lines: [Str], mark: Mark? = none) -> Trace {
-  start = scan.line_after(mark)
+// Go indents each further line of a panic's message, so nothing that it quotes is a frame, a mark
+// or a goroutine. Of each line above Go's last goroutine, this says whether it starts a panic or
+// is in such a message.
+pub fn panic_lines(lines: [Str]) -> List<Bool> {
+  end = lines.find_last_where(line => line.starts_with("goroutine ") and is_telltale(line)) else 0
+  var in_panic = List<Bool>()
+  for line in lines[..end] {
+    goes_on = in_panic.last() == true and (line.is_empty() or scan.indent_of(line) > 0)
+    in_panic.push(goes_on or line.starts_with("panic: "))
+  }
+
+  in_panic
+}
+
+// Where the last of those messages ends. With no indented line there's no telling whose the next
+// lines are, since a logger may have stripped them.
+pub fn find_message_end(lines: [Str], in_panic: [Bool]) -> Int? {
+  for at, is_inside in reverse in_panic {
+    if is_inside and scan.indent_of(lines[at]) > 0 and not lines[at].is_blank() { return at + 1 }
+  }
+
+  none
+}
+
+pub fn parse(lines: [Str], mark: Mark? = none, message_end: Int = 0) -> Trace {
+  start = max(scan.line_after(mark), message_end)
   first_header = start + (lines[start..].find_where(is_telltale) else lines.size - start)
   preamble = lines[start..first_header].map(line => line.trim()).filter(line => not line.is_empty())
   errors: List<Exception> = match mark {
     some(signal) => [Exception { headline: signal.error, details: preamble.map(line => copy line) }]
-    none => read_panics(preamble)
+    none => read_panics(lines[..message_end].filter(line => not line.is_blank()), preamble)
   }
 
   var stacks = read_stacks(lines, first_header)
@@ -105,22 +129,28 @@ fn location_in(line: Str) -> Str? {
   if location.cut_last(':').1 is some(number) and scan.is_number(number) { location } else { none }
 }
 
-// Returns the panics that are named above the stacks, in the order that they happened.
-fn read_panics(lines: [Str]) -> List<Exception> {
+// Returns the panics that are named above the stacks, in the order that they happened. `top` has
+// the lines down to the end of an indented message, if there is one, and `rest` has the others.
+fn read_panics(top: [Str], rest: [Str]) -> List<Exception> {
+  // If a message starts with a line break, its panic's line ends with the label's own space.
+  lines = top.map(line => line.trim_start()) + rest
   start = lines.find_where(starts_crash)
     else lines.find_last_where(line => line.contains("panic"))
     else max(lines.size - 1, 0)
 
   var panics = List<Exception>()
-  for line in lines[start..] {
-    if edit panics.last() is some(latest) and not line.starts_with("panic: ") {
+  for at in start..lines.size {
+    line = lines[at].trim()
+    if edit panics.last() is some(latest) and not lines[at].starts_with("panic: ") {
       latest.details.push(line)
     } else {
       panics.push(Exception { headline: line })
     }
 
-    // Go prints one line for both the panic and its repeat.
-    if line.ends_with(" [recovered, repanicked]") {
+    // Go prints a panic and its repeat as one, and says so at the very end of the message.
+    goes_on =
+      scan.indent_of(top.get(at + 1) else "") > 0 and not lines[at + 1].starts_with("panic: ")
+    if line.ends_with(" [recovered, repanicked]") and not goes_on {
       panics.push(Exception { headline: "the same panic again" })
     }
   }

@@ -42,6 +42,8 @@ func TestLargeTraces(t *testing.T) {
 		{"a long message", "a.AError: x\n" + strings.Repeat("more\n", n) + "\tat a.A.f(A.java:1)\n", 1},
 		{"a long log", strings.Repeat("Error: logged\n", n) + "a.js:1\nf()\n^\n\nNo\n    at f (a.js:1:1)\n", 1},
 		{"many marks", strings.Repeat("Exception in thread \"t\" a.No\na.js:1\nf()\n^\nSIGQUIT: quit\nPC=0x1\n", n/6) + "goroutine 1 [select]:\nmain.f()\n\ta.go:1\n", 1},
+		{"a long quote", "panic: x\n" + strings.Repeat("\t\tat a.A.f(A.java:1)\n", n) + "goroutine 1 [select]:\nmain.f()\n\ta.go:1\n", 1},
+		{"many quotes and marks", strings.Repeat("Exception in thread \"t\" a.No\npanic: x\n\t    at f (a.js:1:1)\n", n/4) + "goroutine 1 [select]:\nmain.f()\n\ta.go:1\n", n / 4},
 		{"a huge count", "  File \"a.py\", line 1, in f\n  [Previous line repeated 4000000000 more times]\nE", 4000000001},
 		{"many goroutines", "panic: x\n" + strings.Repeat("goroutine 1 [select]:\nmain.f()\n\ta.go:1\n\n", n/2), n / 2},
 		{"many Node causes", strings.Repeat("Caused by: Error: x\n    at f (a.js:1:1)\n", n/2), n / 2},
