@@ -319,6 +319,31 @@ test "a quoted panic's repeat isn't a repeat of the one that quotes it" {
   expect page(output) == "{headline}\n | exit status 2\n at main.f (a.go:1)"
 }
 
+test "a Node error's properties stay off the page when a Go panic quotes it" {
+  output = """
+    panic: render failed: Error: no cart
+    \t    at view (/srv/shop/view.js:1:6) \{
+    \t  token: 'secret',
+    \t  [cause]: Error: refused
+    \t      at get (/srv/shop/api.js:2:3)
+    \t}
+    \texit status 1
+
+    goroutine 1 [running]:
+    main.render()
+    \t/srv/shop/main.go:9 +0x1d
+    """
+  expect page(output) == """
+    panic: render failed: Error: no cart
+     | at view (/srv/shop/view.js:1:6) \{
+     | [cause]: Error: refused
+     | at get (/srv/shop/api.js:2:3)
+     | }
+     | exit status 1
+     at main.render (/srv/shop/main.go:9)
+    """
+}
+
 const samples = embed "samples/"
 
 test "no bytes in a message or a frame can start a line of the page" (junk: List<u8>, place: u16) {

@@ -44,6 +44,18 @@ func TestRealNodePropertiesStayOffThePage(t *testing.T) {
 			}
 		}
 
+		// A Go panic may quote it, and its own words and frames have to outlast that.
+		for _, quote := range []string{"\n" + marked, "\n" + c.Output, indentation.ReplaceAllString("\n"+marked, "")} {
+			output := "panic: child failed: " + strings.ReplaceAll(quote+"\nthe end", "\n", "\n\t") +
+				"\n\ngoroutine 1 [running]:\nmain.f()\n\ta.go:1"
+			summary, err := Summarize([]byte(output), 1<<20, Options{})
+			if err != nil || strings.Contains(summary.Text, "SECRET") ||
+				strings.Count(summary.Text, "properties.js") != strings.Count(quote, "properties.js") ||
+				!strings.HasSuffix(summary.Text, "\n | the end\n at main.f (a.go:1)") {
+				t.Fatalf("%v\n%s\n\n%s", err, summary.Text, output)
+			}
+		}
+
 		// Dropping too much would hide the secrets too.
 		for _, output := range []string{marked, indentation.ReplaceAllString(marked, "")} {
 			trace, err := Parse([]byte(output), Options{})
