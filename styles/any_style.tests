@@ -357,7 +357,8 @@ test "whatever a Go panic quotes is its message, and it has the Go program's sta
     quote.add(lines[start % lines.size..].join("\n") + "\n")
   }
 
-  message = "panic: {quote}the end"
+  // Without braces, none of it is a Node error's properties.
+  message = "panic: {quote.replace(`{`, "(")}the end"
   var chain = List<Exception>()
   for line in message.lines().filter(line => not line.is_blank()) {
     if line.trim_start().starts_with("panic: ") {
@@ -378,6 +379,36 @@ test "whatever a Go panic quotes is its message, and it has the Go program's sta
   others = [Exception { headline: "goroutine 2 [select]:", runs: [Run.of("main.g", "a.go:2")] }]
   expect parse("{above}{message.replace("\n", "\n\t")}\n\n{goroutines}")
     == Trace { style: :go, chain, others }
+
+  braced = parse("{above}panic: {quote.replace("\n", "\n\t")}the end\n\n{goroutines}")
+  expect braced.style is :go and braced.others == others
+  expect braced.chain[0].headline.replace(`{`, "(") == chain[0].headline
+  expect braced.chain.all(each_panic => each_panic.runs == chain[0].runs)
+}
+
+fn quoted(text: Str) -> Text {
+  summary_of("panic: {text.replace("\n", "\n\t")}\n\n{goroutines}")
+}
+
+test "a quote loses nothing that isn't a Node error's property" {
+  text = each(
+    "bad config \{\n  port: 0\n}",
+    "late\nat noon \{\n  port: 0\n}",
+    "Error: a\n    at f (a.js:1:1) \{\n  [cause]: Error: b\n  c\n      at g (a.js:2:1)\n}",
+    "Error: a\n    at f (a.js:1:1) \{\n  [errors]: [\n    [Error: b],\n    Error: c\n        at g (a.js:2:1)\n  ]\n}",
+  )
+  expect quoted(text) == "go panic: {text.lines().map(line => line.trim()).join(" / ")} @ main.f"
+}
+
+expect quoted("child: [Error: a] \{\n  token: 'secret',\n  panic: 'secret'\n}")
+  == "go panic: child: [Error: a] \{ / } @ main.f"
+
+expect quoted("child:\n[Error: a] \{ token: 'secret' }")
+  == "go panic: child: / [Error: a] \{ @ main.f"
+
+test "properties that were cut short don't hide a later panic" {
+  expect quoted("Error: a\n    at f (a.js:1:1) \{\n  token: 'sec\npanic: b")
+    == "go panic: Error: a / at f (a.js:1:1) \{ @ main.f < panic: b @ main.f"
 }
 
 test "a panic's own line is Go's, even with no message below it" {

@@ -2,6 +2,7 @@
 // a chain, in which the first panic is the deepest cause.
 
 import ../model { Exception, Run, Trace }
+import ./node_quotes
 import ./scan { Mark }
 
 // The headline for frames above a panic, when they only recovered from it, as in net/http.
@@ -71,7 +72,10 @@ pub fn parse(lines: [Str], mark: Mark? = none, message_end: Int = 0) -> Trace {
   preamble = lines[start..first_header].map(line => line.trim()).filter(line => not line.is_empty())
   errors: List<Exception> = match mark {
     some(signal) => [Exception { headline: signal.error, details: preamble.map(line => copy line) }]
-    none => read_panics(lines[..message_end].filter(line => not line.is_blank()), preamble)
+    none => {
+      top = lines[..message_end].filter(line => not line.is_blank())
+      read_panics(node_quotes.without_properties(top), preamble)
+    }
   }
 
   var stacks = read_stacks(lines, first_header)

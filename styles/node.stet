@@ -10,7 +10,7 @@ import ./scan { Mark }
 
 // How much further than an error's first line Node indents its properties, and its frames.
 const property_indent = 2
-const frame_indent = 4
+pub const frame_indent = 4
 
 // Node cuts its underline off at this size, so in minified code it may end before its carets.
 const max_underline = 1020

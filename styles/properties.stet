@@ -3,7 +3,7 @@
 
 import ./scan
 
-const cause_label = "[cause]: "
+pub const cause_label = "[cause]: "
 pub const members_label = "[errors]: ["
 
 fn is_quote(byte: u8) -> Bool { byte is '\'' | '"' | '`' }

@@ -44,6 +44,7 @@ func TestLargeTraces(t *testing.T) {
 		{"many marks", strings.Repeat("Exception in thread \"t\" a.No\na.js:1\nf()\n^\nSIGQUIT: quit\nPC=0x1\n", n/6) + "goroutine 1 [select]:\nmain.f()\n\ta.go:1\n", 1},
 		{"a long quote", "panic: x\n" + strings.Repeat("\t\tat a.A.f(A.java:1)\n", n) + "goroutine 1 [select]:\nmain.f()\n\ta.go:1\n", 1},
 		{"many quotes and marks", strings.Repeat("Exception in thread \"t\" a.No\npanic: x\n\t    at f (a.js:1:1)\n", n/4) + "goroutine 1 [select]:\nmain.f()\n\ta.go:1\n", n / 4},
+		{"many quoted properties", "panic: x\n" + strings.Repeat("\t    at f (a.js:1:1) {\n\t  id: 7,\n\t  old: Error\n", n/3) + "goroutine 1 [select]:\nmain.f()\n\ta.go:1\n", 1},
 		{"a huge count", "  File \"a.py\", line 1, in f\n  [Previous line repeated 4000000000 more times]\nE", 4000000001},
 		{"many goroutines", "panic: x\n" + strings.Repeat("goroutine 1 [select]:\nmain.f()\n\ta.go:1\n\n", n/2), n / 2},
 		{"many Node causes", strings.Repeat("Caused by: Error: x\n    at f (a.js:1:1)\n", n/2), n / 2},

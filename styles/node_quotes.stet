@@ -1,0 +1,105 @@
+// Takes the properties out of the Node errors that a Go panic's message quotes. They hold the same
+// secrets there as in Node's own crash.
+
+import ./node
+import ./node_values { find_frameless, in_brackets, is_frameless_error, without_label }
+import ./properties
+import ./scan
+
+// Go adds a tab to each line, so a quote's outermost error has at least this indent.
+const margin = 1
+
+// The message's lines, less the properties. The causes and errors among those are kept.
+pub fn without_properties(lines: [Str]) -> List<Str> {
+  from lines
+
+  first_frameless = find_frameless(lines.map(error_part)) else lines.size
+  var kept = List<Str>(), at = 0, is_in_stack = false
+  while at < lines.size {
+    decreases lines.size - at
+
+    raw = lines[at]
+    is_in_stack = is_stack_line(raw, is_in_stack)
+    part = error_part(raw)
+    is_frameless =
+      part.ends_with(`] {`) and (at >= first_frameless or in_brackets(part) is not none)
+    line = if is_frameless and scan.indent_of(raw) > 0 { before_inline(raw) } else { raw }
+    kept.push(line)
+    at += 1
+    if (is_in_stack or is_frameless) and raw.trim().ends_with(` {`) {
+      indent = scan.indent_of(raw) - (if is_in_stack { node.frame_indent } else { 0 })
+      size = properties_size(lines[at..], max(indent, margin))
+      kept.extend(errors_among(lines[at..at + size]))
+      (at, is_in_stack) = (at + size, false)
+    }
+  }
+
+  kept
+}
+
+fn is_stack_line(raw: Str, follows_frame: Bool) -> Bool {
+  line = raw.trim()
+  node.is_frame(line) or (follows_frame and (line.starts_with("at ") or line.starts_with("... ")))
+}
+
+// A line as far as its inline properties. On a panic's own line, an error follows Go's words.
+fn error_part(raw: Str) -> Str {
+  start = if raw.starts_with("panic: ") { raw.find_bytes(" [") else 0 } else { 0 }
+  properties.cut_inline(without_label(raw[start..].trim())).0
+}
+
+fn before_inline(raw: Str) -> Str {
+  value = without_label(raw.trim().trim_prefix(properties.cause_label))
+  raw.trim_end().trim_suffix(properties.cut_inline(value).1)
+}
+
+// How many of these lines are the properties of an error with this indent. Braces count too, since
+// Node's own indentation may have been stripped. A quote that was cut short ends at the next panic.
+fn properties_size(lines: [Str], indent: Int) -> Int {
+  var depth = 1
+  for at, raw in lines {
+    if scan.indent_of(raw) > indent { continue }
+    if scan.indent_of(raw) < margin or raw.trim_start().starts_with("panic: ") { return at }
+
+    line = raw.trim()
+    depth += Int(line.ends_with(`{`)) - Int(line.starts_with("}"))
+    if depth == 0 { return at + 1 }
+  }
+
+  lines.size
+}
+
+fn errors_among(lines: [Str]) -> List<Str> {
+  from lines
+
+  var kept = List<Str>(), start = 0, is_in_stack = false
+  for at, raw in lines {
+    is_in_stack = is_stack_line(raw, is_in_stack)
+    if not is_in_stack { continue }
+
+    if start < at {
+      indent = max(scan.indent_of(raw) - node.frame_indent, margin)
+      error =
+        start + properties.find_nested_error(lines[start..at], indent, is_flat: indent == margin)
+      kept.extend(lines[start..error].filter_map(without_data))
+      kept.push(properties.without_map_key(lines[error].trim()))
+      start = error + 1
+    }
+
+    kept.extend(lines[start..at + 1])
+    start = at + 1
+  }
+
+  kept + lines[start..].filter_map(without_data)
+}
+
+// What's left of a line that isn't part of an error with frames.
+fn without_data(raw: Str) -> Str? {
+  from raw
+
+  line = raw.trim().trim_suffix(",")
+  is_kept =
+    line is "}" | "]" or line.starts_with(properties.cause_label) or is_frameless_error(line)
+  if line.starts_with(properties.members_label) { return properties.members_label }
+  if is_kept { before_inline(raw) } else { none }
+}
