@@ -344,6 +344,32 @@ test "a Node error's properties stay off the page when a Go panic quotes it" {
     """
 }
 
+test "a count that's out of range is a line of the message that it's in" {
+  output = """
+    Exception in thread "main" java.lang.IllegalArgumentException: unknown items: tea, jam
+    ... 0 more
+    \tat com.acme.Shop.load(Shop.java:13)
+    """
+  expect page(output) == """
+    java.lang.IllegalArgumentException: unknown items: tea, jam
+     | ... 0 more
+     at com.acme.Shop.load (Shop.java:13)
+    """
+}
+
+test "below a trace, such a count is a log line" {
+  output = """
+    java.lang.IllegalStateException: no price
+    \tat com.acme.Shop.price(Shop.java:9)
+    12:00:01 INFO rows still to import:
+    ... 5000000000 more
+    """
+  expect page(output) == """
+    java.lang.IllegalStateException: no price
+     at com.acme.Shop.price (Shop.java:9)
+    """
+}
+
 const samples = embed "samples/"
 
 test "no bytes in a message or a frame can start a line of the page" (junk: List<u8>, place: u16) {
