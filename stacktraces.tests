@@ -392,3 +392,56 @@ test "a page has no line breaks but its own, wherever the input has one" (place:
   text = summarize(damaged, shop, Int.max_value()).text catch ParseError(_) { return }
   expect not text.contains(line_break)
 }
+
+// Every style's abbreviations, with # for a number.
+const abbreviations: List<Text> = [
+  "... # more",
+  "... # common frames omitted",
+  "... suppressed # lines",
+  "[Previous line repeated # more times]",
+  "[Previous line repeated # more time]",
+  "... # lines matching cause stack trace ...",
+  "... collapsed # duplicate lines matching above lines ...",
+  "... collapsed # duplicate lines matching above 1 lines 2 times...",
+  "... collapsed 2 duplicate lines matching above # lines 2 times...",
+  "...# frames elided...",
+]
+
+const bad_counts: List<Text> = ["0", "00", "4294967296", "99999999999999999999"]
+
+// Adds a line above another, with the same indent.
+fn with_line(output: Str, place: Int, added: Str) -> Text {
+  lines = output.lines()
+  at = place % lines.size
+  indent = lines[at].trim_suffix(lines[at].trim_start())
+  (lines[..at] + ["{indent}{added}"] + lines[at..]).join("\n")
+}
+
+test "a line whose count is out of range is read as other text in its place would be" (
+  place: u8,
+  pick: u8,
+) {
+  sample = samples[each(0..samples.size)].1.utf8_lossy()
+  number = bad_counts[pick % bad_counts.size]
+  for abbreviation in abbreviations {
+    line = abbreviation.replace("#", number)
+    words = line.replace(" ", "~")
+    wanted = summarize(with_line(sample, place, words), shop, Int.max_value())
+    expect summarize(with_line(sample, place, line), shop, Int.max_value())
+      == Summary { ..wanted, text: wanted.text.replace(words, line) }
+  }
+}
+
+test "no numbers get a crash refused, wherever they are and whatever they add up to" (
+  counts: List<(u8, u8)>,
+) {
+  numbers: List<Text> = bad_counts + ["1", "2147483648", "4294967295"]
+  var output = samples[each(0..samples.size)].1.utf8_lossy()
+  for (place, pick) in counts.first_items(8) {
+    for abbreviation in abbreviations {
+      output = with_line(output, place, abbreviation.replace("#", numbers[pick % numbers.size]))
+    }
+  }
+
+  expect summarize(output, shop, 480) succeeds
+}
