@@ -425,10 +425,12 @@ test "a line whose count is out of range is read as other text in its place woul
   number = bad_counts[pick % bad_counts.size]
   for abbreviation in abbreviations {
     line = abbreviation.replace("#", number)
-    words = line.replace(" ", "~")
-    wanted = summarize(with_line(sample, place, words), shop, Int.max_value())
+
+    // In capitals it has the same shape, but isn't an abbreviation.
+    wanted = summarize(with_line(sample, place, line.upper_ascii()), shop, Int.max_value())
+    words = line.trim_prefix("[").trim_suffix("]")
     expect summarize(with_line(sample, place, line), shop, Int.max_value())
-      == Summary { ..wanted, text: wanted.text.replace(words, line) }
+      == Summary { ..wanted, text: wanted.text.replace(words.upper_ascii(), words) }
   }
 }
 

@@ -189,8 +189,7 @@ test "a mark with no error after it isn't one" {
 expect summary_of("a.LoggedError\n{java_mark}\na.AError\n\tat a.A.f(A.java:1)")
   == "java a.AError @ a.A.f"
 
-// A line's number still counts the log's lines.
-expect parse("log\n{java_mark}a.AError\n\t... 0 more") fails :bad_count(3)
+expect summary_of("log\n{java_mark}a.AError\n\t... 0 more") == "java a.AError / ... 0 more @"
 
 type Name = declined | lowercase | like_a_label | error
 

@@ -78,7 +78,7 @@ pub fn parse(lines: [Str], mark: Mark? = none, message_end: Int = 0) -> Trace {
     }
   }
 
-  var stacks = read_stacks(lines, first_header)
+  var stacks = read_stacks(lines[first_header..])
 
   // The goroutine that crashed is printed first, apart from the runtime's own stack.
   crashed = match stacks.find_where(stack => stack.headline.starts_with("goroutine ")) {
@@ -100,14 +100,14 @@ fn is_stack_header(line: Str) -> Bool {
       and scan.is_number(rest.cut(' ').0))
 }
 
-fn read_stacks(lines: [Str], first_header: Int) -> List<Exception> {
+fn read_stacks(lines: [Str]) -> List<Exception> {
   var stacks = List<Exception>(), previous: Str = ""
-  for line_index in first_header..lines.size {
-    line = lines[line_index].trim()
+  for raw in lines {
+    line = raw.trim()
     if is_stack_header(line) { stacks.push(Exception { headline: line }) }
 
     edit stack = stacks.last() else panic("the first line is a header")
-    if scan.count_between(line, "...", " frames elided...", line_index) is some(count) {
+    if scan.count_between(line, "...", " frames elided...") is some(count) {
       stack.runs.push(Run.missing(count))
     } else if line == uncounted_frames {
       stack.details.push(line)

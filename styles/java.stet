@@ -66,9 +66,9 @@ pub fn parse(lines: [Str], mark: Mark? = none) -> Trace {
     line = raw.trim()
     if split_frame(line) is some((function, location)) {
       reader.draft.add_run(reader.enter_stack().index, Run.of(function, location))
-    } else if shared_count(line, line_index) is some(count) {
+    } else if shared_count(line) is some(count) {
       reader.restore(count)
-    } else if scan.count_between(line, "... suppressed ", " lines", line_index) is some(count) {
+    } else if scan.count_between(line, "... suppressed ", " lines") is some(count) {
       // Log4j prints this in place of the frames that it's told to filter out.
       reader.draft.add_run(reader.enter_stack().index, Run.missing(count))
     } else if line.strip_prefix("Caused by: ") is some(headline) {
@@ -101,9 +101,9 @@ fn without_module(name: Str) -> Str {
   name[slash + 1..]
 }
 
-fn shared_count(line: Str, line_index: Int) -> Count? {
-  scan.count_between(line, "... ", " more", line_index)
-    else scan.count_between(line, "... ", " common frames omitted", line_index)
+fn shared_count(line: Str) -> Count? {
+  scan.count_between(line, "... ", " more")
+    else scan.count_between(line, "... ", " common frames omitted")
 }
 
 fn without_thread(line: Str) -> Str {

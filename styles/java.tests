@@ -121,9 +121,12 @@ test "a thread's label that lands on a frame doesn't end the trace" {
 
 expect chain_of("\tat a.A.f(A.java:1)") == ["(unknown error) @ a.A.f"]
 
-expect chain_of(
-  "a.AError\n\t... {each("0", "4294967296", "99999999999999999999")} more"
-) fails :bad_count(2)
+test "a count that's out of range is ordinary text" {
+  line = "... {each("0", "4294967296", "99999999999999999999")} more"
+  expect chain_of("a.AError\n\t{line}") == ["a.AError / {line} @"]
+}
+
+expect chain_of("a.AError\n\t... 4294967295 more") == ["a.AError @ ?*4294967295"]
 
 type Small = Int where 1 <= it <= 4
 

@@ -81,9 +81,9 @@ pub fn parse(lines: [Str], mark: Mark? = none) -> Trace {
       reader.add_run(Run.of(function, location), indent)
       reader.is_stack_closed = line.ends_with(` {`) or line.ends_with(",")
       reader.move_below(line, reader.current().indent)
-    } else if shared_count(line, line_index) is some(count) {
+    } else if shared_count(line) is some(count) {
       reader.add_run(Run.missing(count), indent)
-    } else if follows_frame and collapsed(line, line_index) is some((count, period)) {
+    } else if follows_frame and collapsed(line) is some((count, period)) {
       reader.add_collapsed(count, period)
     } else if reader.is_below_trace(raw) and mark_at(lines, line_index) is some(later) {
       (latest_mark, is_in_stack) = (later, false)
@@ -120,17 +120,18 @@ fn is_place(location: Str) -> Bool {
   has_position(location) or location is "<anonymous>" | "native" or location.starts_with("wasm://")
 }
 
-fn shared_count(line: Str, line_index: Int) -> Count? {
-  scan.count_between(line, "... ", " lines matching cause stack trace ...", line_index)
+fn shared_count(line: Str) -> Count? {
+  scan.count_between(line, "... ", " lines matching cause stack trace ...")
 }
 
 // Reads the count and the period in "... collapsed 6 duplicate lines matching above 2 lines 3
 // times...". For a single repeat, it ends with "above lines ...".
-fn collapsed(line: Str, line_index: Int) -> (Count, Count)? {
+fn collapsed(line: Str) -> (Count, Count)? {
   (start, rest) = line.cut_text(" duplicate lines matching above ")
   first_word = (try rest).cut(' ').0
-  count = try scan.count_between(start, "... collapsed ", "", line_index)
-  (count, scan.count_between(first_word, "", "", line_index) else count)
+  count = try scan.count_between(start, "... collapsed ", "")
+  if not scan.is_number(first_word) { return (count, count) }
+  (count, try scan.count_between(first_word, "", ""))
 }
 
 // Adds `count` frames that repeat the last `period`, or counts them if the input lacks those.

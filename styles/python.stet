@@ -21,6 +21,9 @@ type Reader {
   is_linked: Bool = false,
   // The latest "File" line's indent. Source lines have more, and the error's line has less.
   frame_indent: Int = 0,
+  // How many times in a row the stack has its latest frame. It's kept as the lines are read, so
+  // that a count that would make it too large costs no search.
+  streak: Int = 0,
   // The end of the first chain, which is its outermost exception.
   outermost: Int = 0,
   // The lines that come before any traceback.
@@ -33,7 +36,7 @@ pub fn is_frame(line: Str) -> Bool { frame_of(line.trim()) is not none }
 
 pub fn parse(lines: [Str]) -> Trace {
   var reader = Reader {}
-  for line_index, raw in lines {
+  for raw in lines {
     if raw.trim() == first_member_rule { reader.start_first_group(scan.indent_of(raw)) }
     if reader.member_depth(raw) is some(depth) {
       reader.start_member(depth)
@@ -50,8 +53,10 @@ pub fn parse(lines: [Str]) -> Trace {
       reader.start([], :stack)
     } else if frame_of(line) is some(run) and reader.place is not :message {
       reader.add_frame(run, scan.indent_of(content))
-    } else if reader.place is :stack and repeat_count(line, line_index) is some(count) {
-      reader.repeat_last(count, line_index)
+    } else if reader.place is :stack
+        and repeat_count(line) is some(count)
+        and Count.of(reader.streak + count) is some(total) {
+      reader.repeat_last(total)
     } else if not line.is_empty() {
       reader.add_text(line)
     }
@@ -76,9 +81,9 @@ fn frame_of(line: Str) -> Run? {
   if scan.is_number(number) { Run.of(function else "", "{file}:{number}") } else { none }
 }
 
-fn repeat_count(line: Str, line_index: Int) -> Count? {
-  scan.count_between(line, "[Previous line repeated ", " more times]", line_index)
-    else scan.count_between(line, "[Previous line repeated ", " more time]", line_index)
+fn repeat_count(line: Str) -> Count? {
+  scan.count_between(line, "[Previous line repeated ", " more times]")
+    else scan.count_between(line, "[Previous line repeated ", " more time]")
 }
 
 // An exception's class can have any name, as in "shop.DoesNotExist: …" or "f.<locals>.Stop".
@@ -164,31 +169,24 @@ fn Reader.start(edit self, message: [Str], place: Place) {
 
   @latest.truncate(@depth)
   @latest.push(index)
-  (@place, @is_linked) = (place, false)
+  (@place, @is_linked, @streak) = (place, false, 0)
 }
 
 fn Reader.add_frame(edit self, take run: Run, indent: Int) {
   if @place is :between { @start([], :stack) }
+  is_same = @draft.entries[@current()].exception.runs.last()?.frame == run.frame
+  @streak = if is_same { @streak + 1 } else { 1 }
   @draft.add_run(@current(), run)
   @frame_indent = indent
 }
 
 // Python prints a frame three times before it counts the rest, and those all become one run.
-fn Reader.repeat_last(edit self, count: Count, line_index: Int) {
+fn Reader.repeat_last(edit self, total: Count) {
   edit runs = @draft.entries[@current()].exception.runs
-  last = runs.pop() else {
-    runs.push(Run.missing(count))
-    return
-  }
-
-  var times: Int = last.times + count
-  while runs.last() is some(earlier) and earlier.frame == last.frame {
-    times += earlier.times
-    _ = runs.pop()
-  }
-
-  total = Count.of(times) else fail scan.ParseError.bad_count(line_index + 1)
-  runs.push(Run { frame: last.frame, times: total })
+  frame = runs.pop()?.frame
+  while runs.last() is some(earlier) and earlier.frame == frame { _ = runs.pop() }
+  runs.push(Run { frame, times: total })
+  @streak = total
 }
 
 fn Reader.add_text(edit self, line: Str) {

@@ -106,6 +106,23 @@ test "a syntax error's place is a frame" {
 expect chain_of(traceback("f", "")) == ["(unknown error) @ f"]
 expect chain_of(traceback("f", "  [Previous line repeated 1 more time]\nE")) == ["E @ f*2"]
 
-expect chain_of(
-  traceback("f", "  [Previous line repeated 4294967295 more times]")
-) fails :bad_count(4)
+test "a count that would make a run too long is ordinary text, and leaves the frames as they were" {
+  frame = "  File \"a.py\", line 1, in f\n"
+  (counts, wanted) = each(
+    ("4294967293", "f*4294967295"),
+    ("4294967294", "f f"),
+    ("4294967294 3", "f*5"),
+    ("3 4294967291 1", "f*6"),
+  )
+  repeats = counts.words().map(count => "  [Previous line repeated {count} more times]\n").join("")
+  expect chain_of(traceback("f", "{frame}{repeats}E")) == ["E @ {wanted}"]
+}
+
+test "a count repeats only the latest frame of its own stack" {
+  count = "  [Previous line repeated 2 more times]\n"
+  expect chain_of(traceback("f", "{count}  File \"a.py\", line 2, in g\n{count}E"))
+    == ["E @ g*3 f*3"]
+  expect chain_of(
+    traceback("f", "{count}E") + link + "Traceback (most recent call last):\n{count}{count}KeyError"
+  ) == ["E @ f*3", "KeyError @ ?*4"]
+}

@@ -2,13 +2,12 @@
 
 import ../model { Count, Style }
 
-pub type ParseError = no_trace | bad_count(Int)
+pub type ParseError = no_trace
 
 ParseError is Shown {
   fn text(self) -> Text {
     match self {
       :no_trace => "no stack trace was found"
-      :bad_count(line) => "the count of frames on line {line} is out of range"
     }
   }
 }
@@ -51,14 +50,11 @@ pub fn is_file_and_line(line: Str) -> Bool {
     and (first_word == file or first_word.has('/') or first_word.has('\\'))
 }
 
-// Reads the number in a line such as "... 12 more". Returns none for a line of another shape.
-pub fn count_between(line: Str, before: Str, after: Str, line_index: Int) -> Count? {
+// Reads the number in a line such as "... 12 more". Returns none for a line of another shape, or
+// with a number that no runtime would print, since that's only someone's words.
+pub fn count_between(line: Str, before: Str, after: Str) -> Count? {
   digits = try (try line.strip_prefix(before)).strip_suffix(after)
-  if not is_number(digits) { return none }
-
-  number = digits.to_int() else fail ParseError.bad_count(line_index + 1)
-  count = Count.of(number) else fail ParseError.bad_count(line_index + 1)
-  count
+  if is_number(digits) { Count.of(try digits.to_int()) } else { none }
 }
 
 pub fn is_name_byte(b: u8) -> Bool { b.is_letter() or b.is_digit() or b == '_' or b >= 0x80 }

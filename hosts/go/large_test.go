@@ -95,6 +95,7 @@ func TestForgedAbbreviationsAreCheap(t *testing.T) {
 		"a long frame":       "Error: x\n    at " + strings.Repeat("f", 1<<20) + " (a.js:1:1)\n" + collapsed(1_000_000, 1),
 		"a long period":      "Error: x\n" + node(n) + strings.Repeat(collapsed(1, n+1)+node(1)+collapsed(1, n), n/2),
 		"repeated":           "  File \"a.py\", line 1, in f\n" + strings.Repeat("  [Previous line repeated 9999 more times]\n", n),
+		"repeated too often": strings.Repeat("  File \"a.py\", line 1, in f\n", n) + strings.Repeat("  [Previous line repeated 4294767296 more times]\n", n),
 		"elided":             "panic: x\ngoroutine 1 [running]:\n" + strings.Repeat("...999999 frames elided...\n", n),
 	} {
 		done := make(chan error, 1)

@@ -43,13 +43,6 @@ var (
 	ErrOutOfMemory = errors.New("the trace needs more memory than MaxMemory allows")
 )
 
-// BadCountError means that a line such as "... 12 more" has a count of 0, or of 2^32 or more.
-type BadCountError struct{ Line int }
-
-func (e *BadCountError) Error() string {
-	return fmt.Sprintf("the count of frames on line %d is out of range", e.Line)
-}
-
 // TooSmallError means that even the shortest summary is over the limit. Needed is enough.
 type TooSmallError struct{ Needed int }
 
@@ -142,13 +135,11 @@ func goString(text C.stacktraces_Text) string {
 }
 
 func parseError(e *C.stacktraces_ParseError) error {
-	switch e.kind {
+	switch *e {
 	case C.stacktraces_ParseError_no_trace:
 		return ErrNoTrace
-	case C.stacktraces_ParseError_bad_count:
-		return &BadCountError{Line: int(*payload[C.int64_t](&e.anon0))}
 	default:
-		return fmt.Errorf("unknown parse error %d", e.kind)
+		return fmt.Errorf("unknown parse error %d", *e)
 	}
 }
 

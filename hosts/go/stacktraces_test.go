@@ -39,9 +39,8 @@ func TestParseErrors(t *testing.T) {
 		t.Errorf("100 bytes of memory: %v", err)
 	}
 
-	var bad *BadCountError
-	_, err := Parse([]byte("a.AError\n\tat a.A.f(A.java:1)\n\t... 4294967296 more"), Options{})
-	if !errors.As(err, &bad) || bad.Line != 3 {
+	trace, err := Parse([]byte("a.AError\n\tat a.A.f(A.java:1)\n\t... 4294967296 more"), Options{})
+	if err != nil || len(trace.Chain[0].Runs) != 1 {
 		t.Errorf("a huge count: %v", err)
 	}
 }
