@@ -370,6 +370,33 @@ test "below a trace, such a count is a log line" {
     """
 }
 
+test "a marked Java error's message doesn't invent frames" {
+  output = """
+    Exception in thread "main" java.lang.IllegalArgumentException: unknown items: tea, jam
+    ... 3 more
+    \tat com.acme.Shop.load(Shop.java:13)
+    """
+  text = """
+    java.lang.IllegalArgumentException: unknown items: tea, jam
+     | ... 3 more
+     at com.acme.Shop.load (Shop.java:13)
+    """
+  expect summarize(output, shop, 480) == Summary { text, shown_frames: 1, omitted_frames: 0 }
+}
+
+test "a cause's count is still a count" {
+  output = """
+    Exception in thread "main" java.lang.RuntimeException: import failed
+    Caused by: java.io.IOException: disk full
+    ... 3 more
+    """
+  expect page(output) == """
+    java.io.IOException: disk full
+     ... 3 frames not in the input
+    Led to: java.lang.RuntimeException: import failed
+    """
+}
+
 const samples = embed "samples/"
 
 test "no bytes in a message or a frame can start a line of the page" (junk: List<u8>, place: u16) {
