@@ -212,6 +212,11 @@ const quoted_lines: List<OneLine> = [
   "File \"a.py\", line 1, in f",
   "goroutine 7 [running]:",
   "panic: quoted",
+  "... 3 more",
+  "... 1 common frames omitted",
+  "... 0 more",
+  "[Previous line repeated 2 more times]",
+  "...2 frames elided...",
   "^",
 ]
 
