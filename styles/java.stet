@@ -24,6 +24,8 @@ type Reader {
   loose: List<Str> = [],
   // Whether the first loose line is a marked error, and so is known to be a headline.
   is_marked: Bool = false,
+  // Whether this is still a marked error's message. That error is outermost, so it shares no stack.
+  is_in_marked_message: Bool = false,
   // The latest exception with each headline, among the suppressed ones and their causes.
   asides: Map<Text, Int> = Map(),
   // How many frames each enclosing stack has, so that a count that's too large costs no search.
@@ -59,14 +61,14 @@ pub fn mark_at(lines: [Str], at: Int) -> Mark? {
 }
 
 pub fn parse(lines: [Str], mark: Mark? = none) -> Trace {
-  var reader = Reader { is_marked: mark is not none }
+  var reader = Reader { is_marked: mark is not none, is_in_marked_message: mark is not none }
   if mark is some(found) { reader.loose.push(found.error) }
   for line_index in scan.line_after(mark)..lines.size {
     raw = lines[line_index]
     line = raw.trim()
     if split_frame(line) is some((function, location)) {
       reader.draft.add_run(reader.enter_stack().index, Run.of(function, location))
-    } else if shared_count(line) is some(count) {
+    } else if not reader.is_in_marked_message and shared_count(line) is some(count) {
       reader.restore(count)
     } else if scan.count_between(line, "... suppressed ", " lines") is some(count) {
       // Log4j prints this in place of the frames that it's told to filter out.
@@ -128,7 +130,7 @@ fn Reader.start_outermost(edit self) {
   index = @draft.start(if @is_marked { @loose[..] } else { scan.from_headline(@loose) })
   @open = [Open { index, indent: 0, enclosing: none }]
   @loose.clear()
-  @is_marked = false
+  (@is_marked, @is_in_marked_message) = (false, false)
 }
 
 fn Reader.is_below_stack(self) -> Bool { not @open.is_empty() and not @is_in_message }
@@ -139,7 +141,7 @@ fn Reader.start_later(edit self, mark: Mark, line_index: Int) {
 
   @open.clear()
   @loose.clear()
-  @is_marked = true
+  (@is_marked, @is_in_marked_message) = (true, true)
   if mark.line_index == line_index { @loose.push(mark.error) }
 }
 
@@ -192,6 +194,7 @@ fn Reader.find_aside(self, reference: Str) -> Int? {
 }
 
 fn Reader.start_suppressed(edit self, headline: Str, indent: Int) {
+  @is_in_marked_message = false
   if headline.starts_with(reference_label) { return }
 
   owner = @close_beyond(indent - 1)
