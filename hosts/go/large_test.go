@@ -78,6 +78,17 @@ func TestAHugeCollapsedCountStillGivesAPage(t *testing.T) {
 	}
 }
 
+// Each cause has twice the frames of the one before, so 1,400 bytes count two billion.
+func TestCountsThatDoubleStillGiveAPage(t *testing.T) {
+	output := "a.AError\n\tat a.A.f(A.java:1)\n" + repeated(30, func(i int) string {
+		return fmt.Sprintf("Caused by: a.B\n... %d more\n... %d more\n", 1<<i, 1<<i)
+	})
+	summary, err := Summarize([]byte(output), 480, acme)
+	if err != nil || framesStated(summary.Text) != 1<<31-1 {
+		t.Fatalf("%v\n%s", err, summary.Text)
+	}
+}
+
 // Anyone whose text gets into a message can forge these lines. None has frames to restore, or else
 // they only repeat, so each input has to take about as long as any other of its size.
 func TestForgedAbbreviationsAreCheap(t *testing.T) {
