@@ -89,6 +89,35 @@ func TestCountsThatDoubleStillGiveAPage(t *testing.T) {
 	}
 }
 
+// These counts could all be restored, to far more frames than the default memory holds.
+func TestNoCountsUseUpTheMemory(t *testing.T) {
+	const n = 20_000
+	java := javaStack(1000, func(i int) int { return i })
+	frame := func(i int) string { return fmt.Sprintf("    at f%d (a.js:1:1)\n", i) }
+	matching := func(count, last int) string {
+		return fmt.Sprintf("Caused by: Error: x\n%s    ... %d lines matching cause stack trace ...\n%s", frame(0), count, frame(last))
+	}
+	for _, c := range []struct {
+		name, output string
+		frames       int64
+	}{
+		{"many asides", java + strings.Repeat("\tSuppressed: a.B\n\t\t... 1000 more\n", n), 1000 * (n + 1)},
+		{"many causes", javaStack(n, func(i int) int { return i }) + wrappers(n, n), n + n*(n+1)},
+		{"many in one cause", java + "Caused by: a.B\n" + repeated(n, func(i int) string {
+			return fmt.Sprintf("\t... 1000 more\n\tat a.B.f%d(B.java:1)\n", i)
+		}), 1000 + 1001*n},
+		{"many Node causes", repeated(n, func(i int) string { return matching(n/2+i, n/2+i+1) }) +
+			"Caused by: Error: x\n" + repeated(2*n, frame), n*(n/2+2) + n*(n-1)/2 + 2*n},
+		{"collapsed and then matched", strings.Repeat(matching(999_998, 0), 100) + "Caused by: Error: x\n" + frame(0) +
+			"    ... collapsed 999999 duplicate lines matching above 1 lines", 101_000_000},
+	} {
+		summary, err := Summarize([]byte(c.output), 480, acme)
+		if err != nil || framesStated(summary.Text) != c.frames {
+			t.Errorf("%s: %v\n%s", c.name, err, summary.Text)
+		}
+	}
+}
+
 // Anyone whose text gets into a message can forge these lines. None has frames to restore, or else
 // they only repeat, so each input has to take about as long as any other of its size.
 func TestForgedAbbreviationsAreCheap(t *testing.T) {
