@@ -30,6 +30,7 @@ type Reader {
   asides: Map<Text, Int> = Map(),
   // How many frames each enclosing stack has, so that a count that's too large costs no search.
   frame_counts: Map<Int, Int> = Map(),
+  restored_room: Int = scan.max_restored,
 }
 
 // Stricter than the reader, so that other runtimes' frames aren't taken for Java's.
@@ -209,12 +210,18 @@ fn Reader.start_suppressed(edit self, headline: Str, indent: Int) {
 fn Reader.restore(edit self, count: Count) {
   current = @enter_stack()
   shared = match current.enclosing {
-    some(index) if count <= @frame_count(index) =>
+    some(index) if count <= @frame_count(index) and @has_room(count, index) =>
       last_frames(@draft.entries[index].exception.runs, count)
     else => [Run.missing(count)]
   }
 
+  @restored_room -= shared.size
   @draft.entries[current.index].exception.runs.append(shared)
+}
+
+// A run of missing frames takes only one frame's room.
+fn Reader.has_room(self, count: Count, enclosing: Int) -> Bool {
+  min(count, @draft.entries[enclosing].exception.runs.size) <= @restored_room
 }
 
 fn Reader.frame_count(edit self, index: Int) -> Int {

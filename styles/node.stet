@@ -481,9 +481,14 @@ fn Reader.start_aside(edit self, indent: Int, is_flat: Bool) {
 
 // A cause comes after its effect, so going backward restores it before it's needed.
 fn restore_all(edit draft: Draft) {
+  var room = scan.max_restored
   for index in reverse 0..draft.entries.size {
     cause = draft.entries[index].cause else continue
-    runs = restored(draft.entries[index].exception.runs, draft.entries[cause].exception.runs)
+    printed = draft.entries[index].exception.runs
+    if printed.first_where(run => run.frame is none) is some(gap) and gap.times > room { continue }
+
+    runs = restored(printed, draft.entries[cause].exception.runs)
+    room -= runs.size - printed.size
     draft.entries[index].exception.runs = runs
   }
 }

@@ -15,6 +15,10 @@ ParseError is Shown {
 // The headline for frames whose error was cut from the input.
 pub const unknown_error = "(unknown error)"
 
+// How many frames are copied from other stacks for one input. The rest are only counted, since a
+// few forged counts could otherwise use up Go's default of 1 GiB, as 4 million frames do.
+pub const max_restored = 3_000_000
+
 // The line that a runtime itself marked as its crash's error. Nothing above it is part of the
 // trace.
 pub data Mark { style: Style, line_index: Int, error: Str }
