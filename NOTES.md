@@ -1,23 +1,7 @@
 # Notes
 
 ## Open questions
-- **Does a mark count above only another runtime's frames?** A Java message may quote Node's three
-  lines, or a Python service may log a JVM's `Exception in thread`. We pass that mark over, since
-  believing it would turn the real frames and causes into message lines, against rules 2 and 3.
-  The price is that a marked error with no frames, whose message quotes another runtime's, is read
-  as if it had no mark.
-- **Should a thrown object's fields be shown?** `throw { token }` has no message or frames, so its
-  fields are all there is to page about. We show them, as rule 8 asks, though they may hold secrets.
-  An object that's a cause loses its fields, since the page still has the error that it caused.
-- **Whose trace is it, when a message quotes another?** A Go panic or an unmarked error may quote a
-  child process's stack above its own. We read the quoted one, which is often the deeper cause, but
-  then the quoting error's own frames are message lines, and aren't counted. If both are from the
-  same runtime, their stacks can run together. Preferring the last stack would misread a log instead.
-- **Should the frames below Node's `Emitted 'error' event at:` be the error's?** They're added to the
-  bottom of its stack, so the code that emitted it can be its first company frame, though it didn't
-  call the frames above. As another stack they'd be truer, but would rank last.
-- **Should a bad count cost the whole page?** `... 0 more` is an error, even if it's only a user's
-  words in a message. Reading it as a message line would always give a page, but hide damaged input.
+None.
 
 ## Rules that must always hold
 1. A summary is never longer than the limit.
@@ -31,6 +15,9 @@
 8. A marked error's own first line is never lost, whatever its type is called and however many
    lines its message has.
 9. A Node error's properties never reach the page, apart from its cause and the errors inside them.
+10. Whatever a Go panic's indented message quotes, the page starts with the panic, all of the Go
+    program's frames are shown or counted, and no quoted frame is.
+11. A number in the input never gets a crash refused.
 
 ## Other rules
 - The deepest cause's first line is never cut. If it won't fit, the needed size is returned.
@@ -42,14 +29,18 @@
 - Of several traces in one input, the first is summarized and the rest are other stacks.
 - Frames whose error was cut from the input get the headline "(unknown error)".
 - A mark with nothing after it, or with a frame where its error would be, isn't a mark.
+- A mark that's passed over leaves its error to be read as if it had no mark.
 - A `Caused by:` or `[cause]:` line between a marked error and its stack still starts a cause.
 - An error with no frames is still a trace. With no mark, another runtime's frames, such as .NET's, are refused.
 - A thrown Node value that isn't an error, such as a string or an object, is the marked error, as it's printed.
+  So a thrown object's fields are shown.
+- The frames below Node's `Emitted 'error' event at:` are at the bottom of the error's stack.
 - A group (ExceptionGroup, AggregateError) continues to its first member only if it has no cause itself.
 - A Node cause that isn't an error is a message line. An object or a list ends at its opening bracket.
   So is a bare `[Error]`, since Node prints the same for an error that's nested too deep.
 - The message of a Node cause with no frames ends at its first line that ends with a bracket.
-- Past a million in one input, Node's collapsed frames are counted as missing.
+- Past a million in one input, Node's collapsed frames are counted as missing. Past three million,
+  so are the frames that Java and Node share between stacks.
 - A Java cause that's a `CIRCULAR REFERENCE` is the latest suppressed exception, or cause of one,
   with that first line. If there's none, the chain ends.
 - Below a Java cause that has a message and no frames, a mark is more of that message.
@@ -62,7 +53,14 @@
 - A Go signal or fatal error has the whole stack, even if it interrupted a panic. If Go names that
   panic first, the panic is the deepest cause, and the fatal error is a line of its message.
 - A Go panic that started among elided frames is given all of those, as missing.
+- A `panic: ` line in a quote is a later panic. If the stack has no call of `panic` for it, both
+  have the whole stack.
+- In an indented message, `[recovered, repanicked]` is a repeat only at the end of the last line.
+- In a Go panic's indented message, what's below a line such as `[Cart] {` counts as Node's
+  properties, down to the closing brace. Properties on the `panic: ` line itself are shown.
 - Go before 1.21 elides frames without a count, so that line is kept as a message line and they aren't counted.
-- A count of frames that's 0, or 2^32 or more, is an error. So is an empty company prefix.
+- A Python count that would repeat one frame 2^32 times or more in all is ordinary text.
+- Log4j's `... suppressed 12 lines` is a count even directly below a marked error.
+- An empty company prefix is an error.
 - Bad UTF-8 becomes U+FFFD, color codes are dropped, and Unicode's line breaks and other ASCII
   controls apart from tabs become spaces.

@@ -59,6 +59,11 @@ first. samples/ has real output of each runtime.
 | Node | `[cause]:`, the first of `[errors]` | `... 12 lines matching cause stack trace`, `... collapsed 12 duplicate lines` | Errors in other properties |
 | Go | A panic during another's deferred calls | `...12 frames elided...` | Other goroutines |
 
+A line whose count is 0, or 2^32 or more, is ordinary text. So is `... 12 more` or `... 12 common
+frames omitted` between Java's marked error and its first frame, `Caused by:` or `Suppressed:`,
+since the outermost error has no stack to share. Elsewhere it's a count, even if it's only a
+message's words.
+
 ## Where the trace starts
 A runtime often marks where its crash begins.
 
@@ -85,6 +90,24 @@ a guess among the lines above the first stack. The lines above the guess are ski
 So with no mark, a log line such as `Error: cache miss` takes the crash's place, and the real error
 becomes a line of its message. A logged `Caused by:` line is taken for a cause. And an error with
 another name, such as `Declined`, loses the start of a message that has several lines.
+
+## A message that quotes a trace
+Go indents each further line of a panic's message. So the blank or indented lines directly below an
+unindented `panic: ` line are its message, even if they look like frames, marks or goroutines, and
+that line itself is Go's. An indented `panic: ` line is a later panic. This holds if the unindented
+one comes before the input's first frame, no mark that counts is above it, and an unindented line
+such as `goroutine 1 [running]:` follows further down.
+
+Elsewhere the input can't always settle whose trace it is, as with an unmarked Java error that quotes
+Python, or a panic whose indentation was stripped. Then the quoted trace is the one that's read. If
+it's Python's, its error starts the page. What becomes of the quoting error's own frames depends on
+the quote:
+
+| The quote | The quoting error's frames |
+|-|-|
+| Python's | They're message lines, and aren't counted as frames |
+| Go's | A Go panic's are another stack, under `Also:`. Any other runtime's are neither shown nor counted |
+| Java's or Node's | A Go panic's are neither shown nor counted, and nor are Node's below Java's. Others can run on into the quoted stack |
 
 ## Reading a summary
 | Line | Meaning |
@@ -113,6 +136,9 @@ an error with frames that's inside a property, with that property's name. A thro
 an error is shown as it's printed, and with no mark, so is a log line that's guessed to be part of
 the error.
 
+They're also left out where a Go panic's indented message quotes a Node error. Any other message is
+shown as it's written, with whatever it quotes.
+
 ## What's proved
 These hold of the exported `summarize`, for every input, in calls that return. A panic or a lack of
 memory is a Go error. They're about the trace that `parse` gives, so they don't say that it was read
@@ -127,7 +153,8 @@ correctly. summary/reading.stet says how a page is read, and shares no code with
   it reports the parse error, or that size, which is the same for every limit. The size is never
   more than the minimum above takes.
 
-These hold of the functions that do each job. That they're called on the right stacks is only tested.
+These hold of the functions that do each job. That they're called on the right stacks, until
+three million frames have been restored, is only tested.
 - Only frames that really repeat are folded, with the right count and period, and every other frame
   stays at its depth. Frames that are called shared are known, and are the same in both stacks.
 - Java's `... 12 more` becomes the last 12 frames of the enclosing stack, or 12 missing frames if
@@ -150,9 +177,15 @@ These hold of the functions that do each job. That they're called on the right s
 - That a log above a marked crash changes nothing, and that a marked error keeps its first line and
   its message. The tests draw logs, names and messages, and crash real Java, Node and Go programs.
   They also draw a second marked crash, which has to leave the first's chain alone.
+- That a Go panic keeps its first line and its stacks, whatever its indented message quotes. The
+  tests draw quotes, and have a real Go program panic with each sample.
 - That Node's properties stay off the page. Node prints 5,000 random errors with secrets in their
-  properties, and each is tried with and without its mark and its indentation. With the mark, its
-  chain has to be right too. Drawn properties are also checked never to change a trace.
+  properties, and each is tried with and without its mark and its indentation, and quoted in a Go
+  panic. With the mark, its chain has to be right too. Drawn properties are also checked never to
+  change a trace.
+- That no number gets a crash refused, with the default memory, and that a line whose count is out
+  of range is read as other text would be. The tests draw every style's counts at any line of
+  each sample.
 - That recursion is found, that room beyond the minimum is used and in the order above, and that the
   other frames are shown under their own exceptions.
 - The totals of message lines, causes and other stacks that a page counts.
