@@ -18,6 +18,12 @@ None.
 10. Whatever a Go panic's indented message quotes, the page starts with the panic, all of the Go
     program's frames are shown or counted, and no quoted frame is.
 11. A number in the input never gets a crash refused.
+12. From a log, the page or the needed size is exactly what the chosen crash's bare text gives,
+    however its lines were split into records.
+13. No record's prefix, and nothing from another source, ever reaches the page.
+14. Another source's lines that hold no start and no frame never change the answer, wherever they fall.
+
+In a log, rules 1 to 11 are about the crash that's chosen.
 
 ## Other rules
 - The deepest cause's first line is never cut. If it won't fit, the needed size is returned.
@@ -64,3 +70,14 @@ None.
 - An empty company prefix is an error.
 - Bad UTF-8 becomes U+FFFD, color codes are dropped, and Unicode's line breaks and other ASCII
   controls apart from tabs become spaces.
+- A `cri` time is RFC 3339's, with any fraction or offset. Only its shape is checked, as is a journal's.
+- A journal's name may have spaces if it has a process id. A prefix's width is in bytes, and
+  includes the last space even if the record left it out.
+- Of a `docker` field that's given twice, the last counts. Half a surrogate pair with no other half
+  becomes U+FFFD.
+- A carriage return at the end of a record is part of its text. Alone, it needs no space before it.
+- A line begins at its first record, even if that one's text is empty. A Go frame begins at its
+  function's line.
+- A mark that would be passed over is still a start. Nothing in a panic's indented message is one.
+- A Python header is chained if the last line above it that isn't blank is one of Python's two
+  sentences. An error's own line isn't a header, even if it ends with a header's words.
