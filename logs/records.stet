@@ -1,8 +1,9 @@
 // Sorts the lines of a collected log by who wrote them.
 
+import ./docker
 import ./sources { Source, Sources }
 
-pub type Form = cri | journal | compose
+pub type Form = cri | docker | journal | compose
 
 data Record { source: [u8], text: [u8], is_partial: Bool = false }
 
@@ -12,16 +13,24 @@ const journal_time = "aaa 00 00:00:00 "
 
 // A line that isn't a record is skipped, so a log with no record has no source.
 pub fn sort_by_source(log: [u8], form: Form) -> Sources {
-  var sources = Sources(), latest: Record? = none, origin = 0
-  for line in (log.strip_prefix(byte_order_mark) else log).split('\n') {
-    origin += 1
-    found = match form {
-      :cri => cri_record(line)
-      :journal => journal_record(line) else journal_continuation(line, latest)
-      :compose => compose_record(line)
-    }
+  text = log.strip_prefix(byte_order_mark) else log
+  match form {
+    :cri => sort_records(text, (line, _) => cri_record(line))
+    :docker => docker.sort_by_stream(text)
+    :journal => sort_records(
+      text,
+      (line, latest) => journal_record(line) else journal_continuation(line, latest),
+    )
+    :compose => sort_records(text, (line, _) => compose_record(line))
+  }
+}
 
-    record = found else continue
+// `record_in` is given each line, and the latest record above it.
+fn sort_records(log: [u8], record_in: fn([u8], Record?) -> Record?) -> Sources {
+  var sources = Sources(), latest: Record? = none, origin = 0
+  for line in log.split('\n') {
+    origin += 1
+    record = record_in(line, latest) else continue
     edit source = sources.get_or_insert(record.source, Source {})
     source.add(record.text, origin)
     if not record.is_partial { source.add("\n", origin) }
