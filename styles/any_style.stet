@@ -39,7 +39,7 @@ const color_parameters = ascii_set("0123456789;")
 
 // Drops a terminal's color codes, and makes a space of any other ASCII control and of Unicode's
 // line breaks, so that only the summary's own line breaks can start one of its lines.
-fn printable(text: Str) -> Text {
+pub fn printable(text: Str) -> Text {
   var out = List<u8>(), at = 0
   while at < text.size {
     decreases text.size - at
@@ -82,41 +82,42 @@ fn first_frame(styles: [Style], lines: [Str], in_panic: [Bool] = []) -> Int? {
   var is_below_go_header = false
   for at, line in lines {
     if in_panic.get(at) == true { continue }
-
-    for style in styles {
-      is_frame = match style {
-        :java => java.is_frame(line)
-        :python => python.is_frame(line)
-        :node => node.is_frame(line)
-        :go => is_below_go_header and go.is_frame(lines[at - 1], line)
-      }
-
-      if is_frame { return at }
-    }
-
+    if styles.any(style => ends_frame(style, lines, at, is_below_go_header)) { return at }
     is_below_go_header = is_below_go_header or go.is_telltale(line)
   }
 
   none
 }
 
+pub fn ends_frame(style: Style, lines: [Str], at: Int, is_below_go_header: Bool) -> Bool {
+  match style {
+    :java => java.is_frame(lines[at])
+    :python => python.is_frame(lines[at])
+    :node => node.is_frame(lines[at])
+    :go => is_below_go_header and go.is_frame(lines[at - 1], lines[at])
+  }
+}
+
 fn first_mark(style: Style, lines: [Str], end: Int, in_panic: [Bool]) -> Mark? {
   from lines
 
   for at in 0..end {
-    if in_panic.get(at) == true { continue }
-
-    mark = match style {
-      :java => java.mark_at(lines, at)
-      :node => node.mark_at(lines, at)
-      :go => go.mark_at(lines, at)
-      :python => return none
-    }
-
-    if mark is not none { return mark }
+    if in_panic.get(at) != true and mark_at(style, lines, at) is some(mark) { return mark }
   }
 
   none
+}
+
+// The mark of this style that begins at this line.
+pub fn mark_at(style: Style, lines: [Str], at: Int) -> Mark? {
+  from lines
+
+  match style {
+    :java => java.mark_at(lines, at)
+    :node => node.mark_at(lines, at)
+    :go => go.mark_at(lines, at)
+    :python => none
+  }
 }
 
 // Whether there are frames below a mark, and all are other runtimes'. Then the mark was only logged

@@ -34,6 +34,26 @@ pub fn is_telltale(line: Str) -> Bool { is_header(line.trim()) or is_frame(line)
 
 pub fn is_frame(line: Str) -> Bool { frame_of(line.trim()) is not none }
 
+// A group prints its own frames, and its members', behind the side of a box.
+pub fn is_boxed_frame(line: Str) -> Bool { is_frame(line.trim().strip_prefix("|") else "") }
+
+// Of each line, whether it's the header of an outermost traceback or group that isn't chained to
+// the exception above. An error's own line isn't one, even if its message starts with a header.
+pub fn chain_starts(lines: [Str]) -> List<Bool> {
+  var starts = List<Bool>(), is_linked = false, frame_indent: Int? = none
+  for raw in lines {
+    (line, indent) = (raw.trim(), scan.indent_of(raw))
+    is_error = frame_indent is some(above) and ends_stack(line, indent, above)
+    starts.push(is_header(line) and not (is_linked or is_error or line.starts_with("|")))
+
+    if not line.is_empty() { is_linked = is_link(line) }
+    if is_error or is_linked { frame_indent = none }
+    if is_frame(line) { frame_indent = indent }
+  }
+
+  starts
+}
+
 pub fn parse(lines: [Str]) -> Trace {
   var reader = Reader {}
   for raw in lines {
@@ -47,7 +67,8 @@ pub fn parse(lines: [Str]) -> Trace {
     line = content.trim()
     if is_link(line) {
       reader.link()
-    } else if reader.place is :stack and reader.ends_stack(line, scan.indent_of(content)) {
+    } else if reader.place is :stack
+        and ends_stack(line, scan.indent_of(content), reader.frame_indent) {
       reader.set_headline(line)
     } else if is_header(line) {
       reader.start([], :stack)
@@ -205,11 +226,11 @@ fn Reader.set_headline(edit self, line: Str) {
   @place = :message
 }
 
-fn Reader.ends_stack(self, line: Str, indent: Int) -> Bool {
+fn ends_stack(line: Str, indent: Int, frame_indent: Int) -> Bool {
   // A logger may have stripped the indentation, and then only the name can tell.
-  if @frame_indent == 0 {
+  if frame_indent == 0 {
     scan.starts_with_error(line)
   } else {
-    indent < @frame_indent and is_error_line(line)
+    indent < frame_indent and is_error_line(line)
   }
 }

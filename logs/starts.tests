@@ -1,0 +1,94 @@
+const sample_files = embed "../samples/"
+
+const java_mark = "Exception in thread \"main\" a.AError"
+const java_frame = "\tat a.A.f(A.java:1)"
+const node_mark = "a.js:1\nthrow e\n^\n\nError: a"
+const node_frame = "    at f (a.js:1:1)"
+const header = "Traceback (most recent call last):"
+const python_stack = "  File \"a.py\", line 1, in f\n    stop\nKeyError"
+const link = "During handling of the above exception, another exception occurred:"
+const goroutine = "goroutine 1 [running]:\nmain.f()\n\ta.go:1"
+
+// Each way to start a crash, with a stack that could follow it.
+const crashes: List<(Text, Text)> = [
+  (java_mark, java_frame),
+  ("Exception in thread \"main\"\na.AError", java_frame),
+  (node_mark, node_frame),
+  ("SIGQUIT: quit\nPC=0x1 m=0", goroutine),
+  ("panic: a", goroutine),
+  ("fatal error: a", goroutine),
+  (header, python_stack),
+  ("12:00:01 ERROR {header}", python_stack),
+  ("  + Exception Group {header}", "  |   File \"a.py\", line 1, in f\n  | ExceptionGroup: a"),
+]
+
+fn starts_in(text: Str) -> List<Int> { find(text.lines()).starts }
+
+test "each real crash has one start, whichever crash is above it" {
+  first = sample_files[each(0..sample_files.size)].1.utf8_lossy()
+  second = sample_files[each(0..sample_files.size)].1.utf8_lossy()
+  expect starts_in(first + second) == [0, first.lines().size]
+}
+
+test "a start counts below another only if a frame is between them" {
+  (first, first_stack) = crashes[each(0..crashes.size)]
+  (second, second_stack) = crashes[each(0..crashes.size)]
+  above = "log\n{first}\n{first_stack}\n"
+  expect starts_in("{above}{second}\n{second_stack}") == [1, above.lines().size]
+  expect starts_in("log\n{first}\nlog\n{second}\n{second_stack}\n{goroutine}") == [1]
+}
+
+test "Go's words start a crash only unindented, and above an unindented goroutine" {
+  words = each("panic: a", "fatal error: a")
+  expect starts_in("{words}\nlog\n{goroutine}") == [0]
+  expect starts_in(
+    each(
+      " {words}\n{goroutine}",
+      "{words}\n {goroutine}",
+      "{goroutine}\n{words}",
+      "{words}\ngoroutine leak found",
+    )
+  ).is_empty()
+}
+
+test "nothing that a panic quotes is a start, or the frame that lets another count" {
+  quote = sample_files[each(0..sample_files.size)].1.utf8_lossy().repeat(2).replace("\n", "\n\t")
+  expect starts_in("panic: child:\n\t{quote}\nfatal error: b\n\n{goroutine}") == [0]
+}
+
+test "a panic in a marked error's message doesn't hide that error's frames" {
+  expect starts_in("{java_mark}\npanic: a\n{java_frame}\npanic: b\n{goroutine}") == [0, 3]
+}
+
+test "the source line in Node's mark isn't a frame" {
+  expect starts_in("a.js:1\n  at a.b(c)\n^\n\nError: {header}\n{node_frame}") == [0]
+}
+
+test "a mark above only another runtime's frames is still a start" {
+  expect starts_in("{java_mark}\n{header}\n{python_stack}") == [0]
+}
+
+test "a header is chained only directly below Python's sentence" {
+  above = "{header}\n{python_stack}\n\n{link}\n\n"
+  expect starts_in("{above}{each("", "  + Exception Group ")}{header}") == [0]
+  expect starts_in("{above}OSError: never raised\n{header}") == [0, 8]
+  expect starts_in("OSError: never raised\n\n{link}\n\n{header}\n{python_stack}").is_empty()
+}
+
+test "a Python error's own line isn't a header, but a line of its message can be" {
+  expect starts_in("{header}\n{python_stack}: {header}\n{python_stack}") == [0]
+  expect starts_in("{header}\n{python_stack}: a\n{header}\n{python_stack}") == [0, 4]
+  expect starts_in("{header}\n{python_stack}: a\nERROR: {header}\n{python_stack}") == [0, 4]
+}
+
+test "with no start, the first frame is found" {
+  (text, wanted) = each(
+    ("a.AError\nmore\n{java_frame}\n{java_frame}", some(2)),
+    ("Error: a\n{node_frame}", 1),
+    ("log\n{python_stack}", 1),
+    ("log\n{goroutine}", 2),
+    ("main.f()\n\ta.go:1", none),
+    ("Error: a\n  at least one retry is left", none),
+  )
+  expect find(text.lines()) == Findings { first_frame: wanted }
+}
