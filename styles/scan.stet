@@ -2,12 +2,13 @@
 
 import ../model { Count, Style }
 
-pub type ParseError = no_trace
+pub type ParseError = no_trace | no_record
 
 ParseError is Shown {
   fn text(self) -> Text {
     match self {
       :no_trace => "no stack trace was found"
+      :no_record => "the input has no record of that log form"
     }
   }
 }
