@@ -30,6 +30,9 @@ pub data Trace {
   chain: List<Exception>,
   // Stacks outside the chain, such as suppressed exceptions and other goroutines.
   others: List<Exception> = [],
+  // From a collected log, who wrote this crash, and how many starts counted in all the sources.
+  source: Text = "",
+  starts: Int = 0,
 } where chain.size > 0
 
 pub fn Run.of(take function: OneLine, take location: OneLine) -> Run {

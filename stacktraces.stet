@@ -2,6 +2,8 @@
 
 pub module
 
+import ./logs/latest
+import ./logs/records
 import ./model
 import ./styles/any_style
 import ./styles/scan
@@ -17,40 +19,58 @@ pub type Frame = model.Frame
 pub type Run = model.Run
 pub type Exception = model.Exception
 pub type Trace = model.Trace
+pub type Form = records.Form
 pub type ParseError = scan.ParseError
 pub type Prefix = company.Prefix
 pub type Summary = page.Summary
 pub type TooSmall = fit.TooSmall
 
 // Finds the stack trace in a crash's output, and restores the frames that it abbreviates.
-export fn parse(output: [u8]) -> Trace fails ParseError { any_style.parse(output) }
+// With a form, the output is a collected log, and the trace is its latest crash's.
+export fn parse(output: [u8], form: Form? = none) -> Trace fails ParseError {
+  log_form = form else return any_style.parse(output)
+  crash = latest.find(output, log_form)
+  Trace { ..any_style.parse(crash.text), source: crash.source, starts: crash.starts }
+}
 
 // Rewrites a crash's output in at most `limit` bytes. The company's code is in the packages and
 // folders that `company_prefixes` names, such as "com.acme" or "/srv/shop".
-export fn summarize(output: [u8], company_prefixes: [Prefix], limit: Int) -> Summary
-    fails ParseError | TooSmall {
+export fn summarize(
+  output: [u8],
+  company_prefixes: [Prefix],
+  limit: Int,
+  form: Form? = none,
+) -> Summary fails ParseError | TooSmall {
   claim if succeeds { result.text.size <= limit }
 
   // The other rules are about the trace that `parse` gives a caller for the same output.
-  claim (parse(output) fails) == (fails ParseError(_))
-  claim if parse(output) fails ParseError(cause) { fails ParseError(error) and error == cause }
-  claim if parse(output) returns crash and succeeds { result.adds_up_to(crash.frame_count()) }
+  claim (parse(output, form) fails) == (fails ParseError(_))
+  claim if parse(output, form) fails ParseError(cause) {
+    fails ParseError(error) and error == cause
+  }
 
-  claim if parse(output) returns crash and succeeds {
+  claim if parse(output, form) returns crash and succeeds { result.adds_up_to(crash.frame_count()) }
+  claim if parse(output, form) returns crash and succeeds {
+    result.source == crash.source and result.starts == crash.starts
+  }
+
+  claim if parse(output, form) returns crash and succeeds {
     company = Company { prefixes: company_prefixes, style: crash.style }
     keeps_minimum(result.text, crash, fit.first_company_frame(crash, company))
   }
 
-  claim if parse(output) returns crash and fails TooSmall { needed } {
+  claim if parse(output, form) returns crash and fails TooSmall { needed } {
     company = Company { prefixes: company_prefixes, style: crash.style }
     limit < needed <= minimum_size(crash, fit.first_company_frame(crash, company))
   }
 
-  claim if parse(output) returns crash {
+  claim if parse(output, form) returns crash {
     needed = fit.needed_size(crash, Company { prefixes: company_prefixes, style: crash.style })
     if limit >= needed { succeeds } else { fails TooSmall(refusal) and refusal.needed == needed }
   }
 
-  parsed = parse(output)
-  fit.summarize(parsed, Company { prefixes: company_prefixes, style: parsed.style }, limit)
+  parsed = parse(output, form)
+  summary =
+    fit.summarize(parsed, Company { prefixes: company_prefixes, style: parsed.style }, limit)
+  Summary { ..summary, source: parsed.source, starts: parsed.starts }
 }

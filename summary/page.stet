@@ -13,6 +13,9 @@ pub data Summary {
   shown_frames: Int,
   // The frames that the "..." lines count.
   omitted_frames: Int,
+  // These are the trace's, and aren't on the page.
+  source: Text = "",
+  starts: Int = 0,
 }
 
 // The text shows and counts these frames, no more and no fewer, and the fields agree with it.

@@ -32,6 +32,36 @@ type Options struct {
 	// MaxMemory caps the bytes that the library allocates in one call, since restored
 	// frames can take far more room than their input. Zero means DefaultMaxMemory.
 	MaxMemory uint
+
+	// Log says that the output is a collected log of this form, whose latest crash is wanted.
+	// If it's empty, the output is one crash with no prefixes.
+	Log LogForm
+}
+
+// LogForm names how a collector writes each record of a log.
+type LogForm string
+
+const (
+	CRI     LogForm = "cri"
+	Docker  LogForm = "docker"
+	Journal LogForm = "journal"
+	Compose LogForm = "compose"
+)
+
+var forms = map[LogForm]C.stacktraces_FormOrNone{
+	"":      {},
+	CRI:     {is_some: true, value: C.stacktraces_Form_cri},
+	Docker:  {is_some: true, value: C.stacktraces_Form_docker},
+	Journal: {is_some: true, value: C.stacktraces_Form_journal},
+	Compose: {is_some: true, value: C.stacktraces_Form_compose},
+}
+
+// Check returns ErrUnknownForm, unless the form is empty or one of the four.
+func (form LogForm) Check() error {
+	if _, known := forms[form]; !known {
+		return ErrUnknownForm
+	}
+	return nil
 }
 
 var (
@@ -39,6 +69,10 @@ var (
 	ErrEmptyPrefix = errors.New("a company prefix is empty")
 	// ErrNoTrace means that the output has no stack trace in a known style.
 	ErrNoTrace = errors.New("no stack trace was found")
+	// ErrUnknownForm means that Options.Log isn't one of the forms.
+	ErrUnknownForm = errors.New("the log form isn't cri, docker, journal or compose")
+	// ErrNoRecord means that no line of the output is a record of the form that Options.Log names.
+	ErrNoRecord = errors.New("the input has no record of that log form")
 	// ErrOutOfMemory means that the call needed more than Options.MaxMemory.
 	ErrOutOfMemory = errors.New("the trace needs more memory than MaxMemory allows")
 )
@@ -50,15 +84,21 @@ func (e *TooSmallError) Error() string {
 	return fmt.Sprintf("the shortest summary needs %d bytes", e.Needed)
 }
 
-// Summary is a message for a page. Its two counts add up to the full trace.
+// Summary is a message for a page. Its two counts of frames add up to the full trace.
 type Summary struct {
 	Text          string
 	ShownFrames   int64
 	OmittedFrames int64
+	Source        string // As in Trace. It isn't in Text.
+	Starts        int64  // As in Trace. It isn't in Text.
 }
 
 // Summarize rewrites a crash's output in at most limit bytes of UTF-8.
 func Summarize(output []byte, limit int, options Options) (Summary, error) {
+	if err := options.Log.Check(); err != nil {
+		return Summary{}, err
+	}
+
 	var pinner runtime.Pinner
 	defer pinner.Unpin()
 	prefixes := make([]C.stacktraces_Text, len(options.CompanyPrefixes))
@@ -75,13 +115,16 @@ func Summarize(output []byte, limit int, options Options) (Summary, error) {
 	var result C.stacktraces_SummaryOrParseErrorOrTooSmall
 	var summary Summary
 	err := options.call(func(heap *C.stacktraces_Heap) C.stacktraces_TryStatus {
-		return C.stacktraces_try_summarize(heap, cBytes(output), company, C.int64_t(limit), &result)
+		return C.stacktraces_try_summarize(heap, cBytes(output), company, C.int64_t(limit), forms[options.Log], &result)
 	}, func() error {
 		if result.kind != C.stacktraces_SummaryOrParseErrorOrTooSmall_ok {
 			return summaryError(payload[C.stacktraces_ParseErrorOrTooSmall](&result.anon0))
 		}
 		made := payload[C.stacktraces_Summary](&result.anon0)
-		summary = Summary{goString(made.text), int64(made.shown_frames), int64(made.omitted_frames)}
+		summary = Summary{
+			goString(made.text), int64(made.shown_frames), int64(made.omitted_frames),
+			goString(made.source), int64(made.starts),
+		}
 		return nil
 	})
 	return summary, err
@@ -138,6 +181,8 @@ func parseError(e *C.stacktraces_ParseError) error {
 	switch *e {
 	case C.stacktraces_ParseError_no_trace:
 		return ErrNoTrace
+	case C.stacktraces_ParseError_no_record:
+		return ErrNoRecord
 	default:
 		return fmt.Errorf("unknown parse error %d", *e)
 	}
@@ -182,21 +227,30 @@ type Trace struct {
 	Style  Style
 	Chain  []Exception // The deepest cause is first. It's never empty.
 	Others []Exception // Suppressed exceptions, other goroutines and the like.
+	Source string      // Who wrote the crash, if it's from a log.
+	Starts int64       // How many starts of a crash counted in that whole log.
 }
 
 // Parse finds the stack trace in a crash's output, and restores the frames that it abbreviates.
 func Parse(output []byte, options Options) (Trace, error) {
+	if err := options.Log.Check(); err != nil {
+		return Trace{}, err
+	}
+
 	var result C.stacktraces_TraceOrParseError
 	var trace Trace
 	err := options.call(func(heap *C.stacktraces_Heap) C.stacktraces_TryStatus {
-		return C.stacktraces_try_parse(heap, cBytes(output), &result)
+		return C.stacktraces_try_parse(heap, cBytes(output), forms[options.Log], &result)
 	}, func() error {
 		if result.kind != C.stacktraces_TraceOrParseError_ok {
 			return parseError(payload[C.stacktraces_ParseError](&result.anon0))
 		}
 		parsed := payload[C.stacktraces_Trace](&result.anon0)
 		frames := frameCopies{}
-		trace = Trace{styles[parsed.style], frames.exceptions(parsed.chain), frames.exceptions(parsed.others)}
+		trace = Trace{
+			styles[parsed.style], frames.exceptions(parsed.chain), frames.exceptions(parsed.others),
+			goString(parsed.source), int64(parsed.starts),
+		}
 		return nil
 	})
 	return trace, err

@@ -57,7 +57,7 @@ func TestTheNeededSizeIsEnough(t *testing.T) {
 	want := Summary{`java.lang.NumberFormatException: For input string: "12.50"
  ... 3 frames
  at com.acme.shop.Checkout.price (Checkout.java:8)
- ... 14 frames, 1 message line, 2 causes, 2 other stacks`, 1, 17}
+ ... 14 frames, 1 message line, 2 causes, 2 other stacks`, 1, 17, "", 0}
 	if err != nil || got != want || len(got.Text) != small.Needed {
 		t.Fatalf("got %+v, %v", got, err)
 	}
