@@ -1,6 +1,6 @@
 // Pagetext reads a crash from standard input, and prints the text of a page for it.
 //
-//	pagetext [-limit BYTES] [COMPANY_PREFIX ...] < crash.txt
+//	pagetext [-limit BYTES] [-log FORM] [COMPANY_PREFIX ...] < crash.txt
 //
 // It exits with 3 if the limit is too small, with 2 for bad flags, and with 1 for any other error.
 package main
@@ -21,11 +21,16 @@ func run(args []string, stdin io.Reader, stdout, stderr io.Writer) int {
 	flags := flag.NewFlagSet("pagetext", flag.ContinueOnError)
 	flags.SetOutput(stderr)
 	limit := flags.Int("limit", 480, "the most `bytes` in the page, not counting the last line break")
+	var form stacktraces.LogForm
+	flags.Func("log", "page the latest crash in a log of this `form`: cri, docker, journal or compose", func(name string) error {
+		form = stacktraces.LogForm(name)
+		return form.Check()
+	})
 	if flags.Parse(args) != nil {
 		return 2
 	}
 
-	err := page(stdin, stdout, *limit, stacktraces.Options{CompanyPrefixes: flags.Args()})
+	err := page(stdin, stdout, *limit, stacktraces.Options{CompanyPrefixes: flags.Args(), Log: form})
 	if err == nil {
 		return 0
 	}
