@@ -6,6 +6,7 @@ import (
 	"reflect"
 	"strings"
 	"testing"
+	"time"
 )
 
 // collectors write one whole line as a record. The source is "stderr" or "stdout".
@@ -66,6 +67,48 @@ func TestLogErrors(t *testing.T) {
 		_, summarizeErr := Summarize([]byte(c.output), 480, Options{Log: c.form})
 		if parseErr != c.want || summarizeErr != c.want {
 			t.Errorf("%s: %v and %v, not %v", c.form, parseErr, summarizeErr, c.want)
+		}
+	}
+}
+
+// Each log has about 20 MB. Work that grew faster than its size would take minutes.
+func TestLargeLogs(t *testing.T) {
+	const mark, frame = `Exception in thread "main" a.AError`, "\tat a.A.f(A.java:1)"
+	cri, docker, journal, compose := collectors[CRI], collectors[Docker], collectors[Journal], collectors[Compose]
+	crash := func(record func(source, line string) string, source string) string {
+		return record(source, mark) + record(source, frame)
+	}
+	for _, c := range []struct {
+		name   string
+		form   LogForm
+		log    string
+		source string
+		starts int64
+		frames int64
+	}{
+		{"a quiet log", CRI, strings.Repeat(cri("stdout", "GET /cart 200"), 370_000) + crash(cri, "stderr"), "stderr", 1, 1},
+		{"many sources", Compose, repeated(270_000, func(i int) string { return crash(compose, fmt.Sprint(i)) }), "269999", 270_000, 1},
+		{"many sources with no start", Journal, repeated(370_000, func(i int) string { return journal(fmt.Sprintf("a[%d]", i), frame) }), "web1 a[369999]", 0, 1},
+		{"many starts", Docker, strings.Repeat(crash(docker, "stderr"), 110_000), "stderr", 110_000, 1},
+		{"many starts that don't count", Compose, strings.Repeat(compose("a", mark), 480_000) + compose("a", frame), "a", 1, 1},
+		{"many panics with no goroutine", Compose, strings.Repeat(compose("a", "panic: x"), 1_400_000) + crash(compose, "a"), "a", 1, 1},
+		{"many pieces", CRI, cri("stderr", mark) + strings.Repeat("2027-01-09T03:14:07Z stderr P x\n", 620_000) + cri("stderr", "") + cri("stderr", frame), "stderr", 1, 1},
+		{"many halves", Docker, docker("a", mark) + strings.Repeat(`{"log":"\ud83d","stream":"a"}`+"\n", 660_000) + docker("a", "") + docker("a", frame), "a", 1, 1},
+		{"many lines in a record", Docker, docker("a", strings.Repeat("up\n", 5_000_000)) + crash(docker, "a"), "a", 1, 1},
+		{"many cut records", Docker, strings.Repeat(`{"log":"x","stream":"a`+"\n", 870_000) + crash(docker, "a"), "a", 1, 1},
+		{"one long crash", Compose, compose("a", mark) + repeated(500_000, func(i int) string {
+			return compose("a", fmt.Sprintf("\tat a.Tree.walk%d(Tree.java:1)", i))
+		}), "a", 1, 500_000},
+	} {
+		start := time.Now()
+		summary, err := Summarize([]byte(c.log), 480, Options{Log: c.form})
+		took := time.Since(start)
+		t.Logf("%s: %d bytes in %v", c.name, len(c.log), took)
+		if err != nil || summary.Source != c.source || summary.Starts != c.starts || framesStated(summary.Text) != c.frames {
+			t.Errorf("%s: %v\n%+v", c.name, err, summary)
+		}
+		if took > 20*time.Second {
+			t.Errorf("%s: took %v", c.name, took)
 		}
 	}
 }
