@@ -1,7 +1,12 @@
 # Notes
 
 ## Open questions
-None.
+1. Should a start that's quoted inside a Node error count, if that error's properties follow it?
+   By the rules for logs it does, but the properties would then be paged as another runtime's message,
+   against rule 9. So for now it doesn't.
+2. In the journal, an indented line belongs to the last record. So another source's record between
+   a record and its indented lines takes them, against rule 14. journalctl never prints that, and
+   the input can't show it, so it's left.
 
 ## Rules that must always hold
 1. A summary is never longer than the limit.
@@ -81,3 +86,6 @@ In a log, rules 1 to 11 are about the crash that's chosen.
 - A mark that would be passed over is still a start. Nothing in a panic's indented message is one.
 - A Python header is chained if the last line above it that isn't blank is one of Python's two
   sentences. An error's own line isn't a header, even if it ends with a header's words.
+- A start doesn't count in a marked Node error's message if that error has properties, unless it's
+  Node's own mark. Nor does one inside an error's indented properties, if it or a later line of
+  them ends with a comma or an opening brace.

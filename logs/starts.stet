@@ -5,6 +5,7 @@ import ../styles/any_style
 import ../styles/go
 import ../styles/python
 import ../styles/scan { Mark }
+import ./node_errors
 
 // Each Int is the index of the line where something begins.
 pub data Findings {
@@ -18,6 +19,7 @@ pub fn find(lines: [Str]) -> Findings {
   // This ends at the last goroutine, so a line that it covers has one further down.
   in_panic = go.panic_lines(lines)
   chain_starts = python.chain_starts(lines)
+  above_properties = node_errors.above_properties(lines, in_panic)
 
   var found = Findings {}, mark: Mark? = none, awaits_frame = false, is_below_go_header = false
   for at, line in lines {
@@ -27,7 +29,7 @@ pub fn find(lines: [Str]) -> Findings {
     // What a panic's indented message quotes is neither a start nor a frame.
     is_in_panic = in_panic.get(at) == true
     is_go_start = at < in_panic.size and go.starts_crash(line)
-    if not awaits_frame and (is_go_start or not is_in_panic) {
+    if not awaits_frame and (is_go_start or not is_in_panic) and above_properties.get(at) != true {
       here = mark_at(lines, at)
       if here is not none or is_go_start or chain_starts[at] {
         found.starts.push(at)

@@ -92,3 +92,38 @@ test "with no start, the first frame is found" {
   )
   expect find(text.lines()) == Findings { first_frame: wanted }
 }
+
+test "a start that a Node error quotes doesn't count if its properties may follow" {
+  (start, stack) = crashes[each(0..crashes.size)]
+  quote = "child failed\n{header}\n{python_stack}\n{start}\n{stack}"
+  nested = quote.replace("\n", "\n  ")
+  top = each("{node_mark}\n{node_frame}", "a.js:1\nthrow e\n^\n\n[Error: a]")
+  for text in [
+    "{top} \{\n  [cause]: Error: {nested}\n  {node_frame} \{\n    token: 'secret'\n  }\n}",
+    "{top} \{\n  old: Error: {nested}\n  {node_frame},\n  token: 'secret'\n}",
+    "{top} \{\n  old: [Error: {nested}],\n  token: 'secret'\n}",
+  ] {
+    expect starts_in(text) == [0]
+  }
+
+  // From a mark of Node's own, the properties are read as properties.
+  if start != node_mark {
+    expect starts_in("{node_mark}\n{quote}\n{node_frame} \{\n  token: 'secret'\n}") == [0]
+  }
+}
+
+test "any other start in or below a Node error counts" {
+  (above, below) = each(
+    ("{node_frame} \{\n  id: 7,\n  [cause]: Error: b", "  {node_frame}\n}"),
+    ("{node_frame} \{\n  id: 7\n}", "  a,\n  b"),
+    (node_frame, "Error: b\n{node_frame} \{\n  id: 7\n}"),
+    ("{java_frame}\nNode.js v22.1.0", "Error: b\n{node_frame} \{\n  id: 7\n}"),
+    (java_frame, node_frame),
+  )
+  first = "{node_mark}\n{above}\n"
+  expect starts_in("{first}  {java_mark}\n  {java_frame}\n{below}") == [0, first.lines().size]
+}
+
+test "so does a crash below properties that were cut short" {
+  expect starts_in("Error: a\n{node_frame} \{\n  id: 7,\n{java_mark}\n  a,\n{java_frame}") == [3]
+}

@@ -37,7 +37,7 @@ pub fn without_properties(lines: [Str]) -> List<Str> {
   kept
 }
 
-fn is_stack_line(raw: Str, follows_frame: Bool) -> Bool {
+pub fn is_stack_line(raw: Str, follows_frame: Bool) -> Bool {
   line = raw.trim()
   node.is_frame(line) or (follows_frame and (line.starts_with("at ") or line.starts_with("... ")))
 }

@@ -96,6 +96,7 @@ func TestLargeLogs(t *testing.T) {
 		{"many halves", Docker, docker("a", mark) + strings.Repeat(`{"log":"\ud83d","stream":"a"}`+"\n", 660_000) + docker("a", "") + docker("a", frame), "a", 1, 1},
 		{"many lines in a record", Docker, docker("a", strings.Repeat("up\n", 5_000_000)) + crash(docker, "a"), "a", 1, 1},
 		{"many cut records", Docker, strings.Repeat(`{"log":"x","stream":"a`+"\n", 870_000) + crash(docker, "a"), "a", 1, 1},
+		{"many quoted starts", Compose, compose("a", "Error: x") + compose("a", "    at f (a.js:1:1) {") + strings.Repeat(compose("a", "  "+mark+","), 450_000), "a", 0, 1},
 		{"one long crash", Compose, compose("a", mark) + repeated(500_000, func(i int) string {
 			return compose("a", fmt.Sprintf("\tat a.Tree.walk%d(Tree.java:1)", i))
 		}), "a", 1, 500_000},

@@ -44,6 +44,13 @@ func TestRealNodePropertiesStayOffThePage(t *testing.T) {
 			}
 		}
 
+		// In a log, it has the same page, and its properties don't hide the crash that follows.
+		bare, _ := Summarize([]byte(marked), 1<<20, Options{})
+		logged, err := Summarize(collected(Compose, marked+"\n"+marked), 1<<20, Options{Log: Compose})
+		if strings.Contains(marked, "properties.js") && (err != nil || logged.Text != bare.Text || logged.Starts != 2) {
+			t.Fatalf("%v\n%+v\n\n%s", err, logged, marked)
+		}
+
 		// A Go panic may quote it, and its own words and frames have to outlast that.
 		for _, quote := range []string{"\n" + marked, "\n" + c.Output, indentation.ReplaceAllString("\n"+marked, "")} {
 			output := "panic: child failed: " + strings.ReplaceAll(quote+"\nthe end", "\n", "\n\t") +
@@ -68,6 +75,24 @@ func TestRealNodePropertiesStayOffThePage(t *testing.T) {
 			}
 			if err != nil || fmt.Sprintf("%q", got) != fmt.Sprintf("%q", c.Headlines) {
 				t.Fatalf("%v\n got %q\nwant %q\n%s", err, got, c.Headlines, output)
+			}
+		}
+	}
+}
+
+func TestAStartThatARealNodeErrorQuotesDoesNotPageItsProperties(t *testing.T) {
+	if _, err := exec.LookPath("node"); err != nil {
+		t.Skip(err)
+	}
+	for _, place := range []string{"message", "cause", "property"} {
+		for _, name := range []string{"go", "java", "node", "python", "python_group"} {
+			command := exec.Command("node", "testdata/quoting.js", place)
+			command.Stdin = strings.NewReader(strings.Repeat(string(sample(t, name)), 2))
+			output, _ := command.CombinedOutput()
+			trace, err := Parse(collected(Compose, string(output)), Options{Log: Compose})
+			summary, _ := Summarize(collected(Compose, string(output)), 1<<20, Options{Log: Compose})
+			if err != nil || trace.Style != Node || strings.Contains(summary.Text, "'SECRET'") {
+				t.Errorf("%s in a %s: %v\n%s", name, place, err, summary.Text)
 			}
 		}
 	}
