@@ -49,8 +49,9 @@ words, so `com.acme` isn't `com.acmeish`. A folder doesn't cover the `node_modul
 `site-packages`, `dist-packages` or `vendor` inside it. A `file://` URL counts as the path it spells.
 
 ## The styles
-Give it one crash. There may be log lines above it, but a prefix on every line has to be removed
-first. samples/ has real output of each runtime.
+Give it one crash, or [a collected log](#collected-logs) and its form. There may be log lines above
+a crash, but any other prefix on every line has to be removed first. samples/ has real output of
+each runtime.
 
 | Style | Causes | Abbreviations | Other stacks |
 |-|-|-|-|
@@ -109,6 +110,66 @@ the quote:
 | Go's | A Go panic's are another stack, under `Also:`. Any other runtime's are neither shown nor counted |
 | Java's or Node's | A Go panic's are neither shown nor counted, and nor are Node's below Java's. Others can run on into the quoted stack |
 
+## Collected logs
+Name a log's form with `Options.Log`, or with `-log`, to get its latest crash. In hosts/go:
+
+```sh
+go run ./cmd/pagetext -log compose /srv/shop <<'END'
+shop-1  | Error: cache miss
+shop-1  |     at lookup (/srv/shop/cache.js:4:9)
+shop-1  | Traceback (most recent call last):
+db-1    | LOG:  checkpoint complete
+shop-1  |   File "/srv/shop/db.py", line 8, in connect
+shop-1  | TimeoutError: no database
+shop-1  | shutting down
+END
+```
+
+```text
+TimeoutError: no database
+ | shutting down
+ at connect (/srv/shop/db.py:8)
+```
+
+| Form | A record | Its source |
+|-|-|-|
+| `cri` | `2027-01-09T03:14:07Z stderr F text` | `stderr` or `stdout` |
+| `docker` | A JSON object on one line, with the strings `log` and `stream` | The stream |
+| `journal` | `Jan 09 03:14:07 web1 shop[812]: text`, where `[812]` is optional | `web1 shop[812]` |
+| `compose` | `shop-1  \| text` | `shop-1` |
+
+With `P` for `F`, or a `log` that doesn't end in a line feed, a line goes on in its source's next
+record. In the journal, a line that's indented by at least the width of the last record's prefix is
+that source's next line. Any other line is skipped. An input with no record gets `ErrNoRecord`, and
+an unknown form gets `ErrUnknownForm`. A 20 MB log takes about a second at most.
+
+Each source's lines are read apart. These start a crash, even below earlier frames:
+- A runtime's mark. Node's begins at its file line.
+- An unindented `panic: ` or `fatal error: ` line, with an unindented `goroutine` line further down.
+- The header of an outermost Python traceback or group, unless it's chained to the exception above.
+
+A source's next start counts only once a frame has followed its last one. What a Go panic's indented
+message quotes is neither a start nor a frame. The page is for the start whose line begins latest in
+the input, whatever the times say. That crash runs to its source's end, and is read as if it were
+the whole input. With no start, the source whose first frame comes latest is read whole, and with no
+frame either, there's no trace.
+
+A `Summary` and a `Trace` have the crash's `Source`, and how many `Starts` counted in the whole log,
+so that a crash loop shows. Neither is on the page. With no form, they're empty and 0.
+
+### What a log can't settle
+- Log lines below a Python error read as its message, as `shutting down` does above. That includes
+  a Node error that's logged there, with its properties.
+- A start that's quoted below frames, as in a Java cause's message, takes the page from the error
+  that quotes it. So does one that an unmarked error quotes.
+- An unmarked error doesn't start a crash, so an older crash keeps the page. Nor does a Python chain
+  whose deepest cause was never raised, since all its headers are chained.
+- A crash with no frames keeps its source's next start from counting.
+
+A start isn't counted where it's plainly inside a Node error whose properties follow, since they'd
+be paged as its message. That's in a marked error's message, down to the end of the first Node stack
+there, or inside braces that still have Node's indentation.
+
 ## Reading a summary
 | Line | Meaning |
 |-|-|
@@ -140,9 +201,10 @@ They're also left out where a Go panic's indented message quotes a Node error. A
 shown as it's written, with whatever it quotes.
 
 ## What's proved
-These hold of the exported `summarize`, for every input, in calls that return. A panic or a lack of
-memory is a Go error. They're about the trace that `parse` gives, so they don't say that it was read
-correctly. summary/reading.stet says how a page is read, and shares no code with what writes it.
+These hold of the exported `summarize`, for every input and form, in calls that return. A panic or a
+lack of memory is a Go error. They're about the trace that `parse` gives, so they don't say that it
+was read correctly. summary/reading.stet says how a page is read, and shares no code with what
+writes it.
 - A summary is never longer than the limit.
 - Its ` at` lines and the frame counts printed in its ` ...` lines add up to all the frames of all
   the trace's exceptions. Its two count fields are those two totals.
@@ -152,6 +214,7 @@ correctly. summary/reading.stet says how a page is read, and shares no code with
 - It gives a summary whenever the input parses and the limit is at least the needed size. Otherwise
   it reports the parse error, or that size, which is the same for every limit. The size is never
   more than the minimum above takes.
+- Its source and its count of starts are the trace's.
 
 These hold of the functions that do each job. That they're called on the right stacks, until
 three million frames have been restored, is only tested.
@@ -183,6 +246,10 @@ three million frames have been restored, is only tested.
   properties, and each is tried with and without its mark and its indentation, and quoted in a Go
   panic. With the mark, its chain has to be right too. Drawn properties are also checked never to
   change a trace.
+- Reading a log, and choosing its crash. Two sources' lines are drawn, split at any byte and
+  interleaved in each form, and the choice is compared with a model of the rules. Each sample has to
+  give its bare text's trace and page, below an older crash and among another source's lines. Real
+  Node programs quote each runtime's start, and their properties have to stay off the page.
 - That no number gets a crash refused, with the default memory, and that a line whose count is out
   of range is read as other text would be. The tests draw every style's counts at any line of
   each sample.
@@ -190,4 +257,5 @@ three million frames have been restored, is only tested.
   other frames are shown under their own exceptions.
 - The totals of message lines, causes and other stacks that a page counts.
 - That damaged input doesn't cause a panic, and that forged counts of frames don't make a call slow.
-- The Go package, including calls at the same time and very large traces. test/hosts.sh runs these.
+- The Go package, including calls at the same time and very large traces and logs. test/hosts.sh
+  runs these.

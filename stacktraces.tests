@@ -659,3 +659,20 @@ test "a crash in a log has its bare text's answer, below an older one and among 
     expect summarize(log, shop, Int(limit) * 2, form) == Summary { ..bare, source, starts: 2 }
   }
 }
+
+test "README.md's limits of a log" {
+  python = "Traceback (most recent call last):\n  File \"a.py\", line 1, in f\nKeyError"
+  mark = "Exception in thread \"main\" a.AError"
+  java = "{mark}\n\tat a.A.f(A.java:1)"
+  link = "The above exception was the direct cause of the following exception:"
+  (written, wanted, starts) = each(
+    ("{python}\nshutting down", "KeyError\n | shutting down\n", 1),
+    ("{java}\nCaused by: a.B: child failed\n{python}", "KeyError\n", 2),
+    ("a.BError: child failed\n{java}", "a.AError\n", 1),
+    ("{java}\na.BError\n\tat a.B.f(B.java:1)", "a.AError\n", 1),
+    ("{java}\nOSError\n\n{link}\n\n{python}", "a.AError\n", 1),
+    ("{mark}\n{java.replace("AError", "BError")}", "a.AError\n", 1),
+  )
+  summary = summarize("a | {written.replace("\n", "\na | ")}", shop, 480, :compose)
+  expect summary.text.starts_with(wanted) and summary.starts == starts
+}
