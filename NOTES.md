@@ -1,12 +1,10 @@
 # Notes
 
 ## Open questions
-1. Should a start that's quoted inside a Node error count, if that error's properties follow it?
-   By the rules for logs it does, but the properties would then be paged as another runtime's message,
-   against rule 9. So for now it doesn't.
-2. In the journal, an indented line belongs to the last record. So another source's record between
-   a record and its indented lines takes them, against rule 14. journalctl never prints that, and
-   the input can't show it, so it's left.
+1. Should a hidden prefix hide the deepest cause's first company frame? Hiding covers the company's
+   frames, but rule 3 and SPEC.md keep that one on every page. So for now it's shown, in that one
+   place. The other choice is to require the first company frame that isn't hidden, which would
+   skip a tracing wrapper at the top of the stack, but would change rule 3.
 
 ## Rules that must always hold
 1. A summary is never longer than the limit.
@@ -26,15 +24,22 @@
 12. From a log, the page or the needed size is exactly what the chosen crash's bare text gives,
     however its lines were split into records.
 13. No record's prefix, and nothing from another source, ever reaches the page.
-14. Another source's lines that hold no start and no frame never change the answer, wherever they fall.
+14. Another source's lines that hold no start and no frame never change the answer, wherever they fall,
+    unless that's between a journal's record and its indented lines, which belong to the last record.
+15. A frame that a hidden prefix matches gets no ` at` line, apart from the one that rule 3 requires.
+    No other kind of line is ever hidden.
+16. If no hidden prefix matches a frame, the page or the needed size is what it is with none.
+17. The parsed trace, its source and its number of starts are the same whatever is hidden.
 
-In a log, rules 1 to 11 are about the crash that's chosen.
+In a log, rules 1 to 11, 15 and 16 are about the crash that's chosen.
 
 ## Other rules
 - The deepest cause's first line is never cut. If it won't fit, the needed size is returned.
 - If the deepest cause has no company frame, the minimum is its first line and the counts.
 - The full trace counts a shared frame once for each exception that has it, and includes the other stacks.
 - If the whole trace is shorter than the minimum with its counts, the whole trace's size is what's needed.
+  That's with its hidden frames counted, so hiding a very short frame can raise the needed size.
+- A hidden company frame still gives its recursion and its exception's headline the company's rank.
 - A short framework frame may use up room that was too small for one more company frame.
 - A later cause's first line of over 100 bytes is split after its type, and the rest is a message line.
 - Of several traces in one input, the first is summarized and the rest are other stacks.
@@ -72,7 +77,7 @@ In a log, rules 1 to 11 are about the crash that's chosen.
 - Go before 1.21 elides frames without a count, so that line is kept as a message line and they aren't counted.
 - A Python count that would repeat one frame 2^32 times or more in all is ordinary text.
 - Log4j's `... suppressed 12 lines` is a count even directly below a marked error.
-- An empty company prefix is an error.
+- An empty company prefix or hidden prefix is an error when summarizing. Parsing ignores both kinds.
 - Bad UTF-8 becomes U+FFFD, color codes are dropped, and Unicode's line breaks and other ASCII
   controls apart from tabs become spaces.
 - A `cri` time is RFC 3339's, with any fraction or offset. Only its shape is checked, as is a journal's.
