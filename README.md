@@ -165,6 +165,9 @@ so that a crash loop shows. Neither is on the page. With no form, they're empty 
 - An unmarked error doesn't start a crash, so an older crash keeps the page. Nor does a Python chain
   whose deepest cause was never raised, since all its headers are chained.
 - A crash with no frames keeps its source's next start from counting.
+- In the journal, an indented line belongs to the last record, even if that's another source's. So
+  a record that falls between a crash's record and its indented lines takes them from the crash.
+  journalctl doesn't print them in that order.
 
 A start isn't counted where it's plainly inside a Node error whose properties follow, since they'd
 be paged as its message. That's in a marked error's message, down to the end of the first Node stack

@@ -676,3 +676,13 @@ test "README.md's limits of a log" {
   summary = summarize("a | {written.replace("\n", "\na | ")}", shop, 480, :compose)
   expect summary.text.starts_with(wanted) and summary.starts == starts
 }
+
+test "another source's record takes the journal's indented lines below it" {
+  log = """
+    Jan 09 03:14:07 web1 shop[812]: Exception in thread "main" a.AError
+                                      at a.A.f(A.java:1)
+    Jan 09 03:14:07 web1 cron[440]: job done
+                                      at a.A.main(A.java:2)
+    """
+  expect summarize(log, shop, 480, :journal).text == "a.AError\n at a.A.f (A.java:1)"
+}
