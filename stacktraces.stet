@@ -34,12 +34,14 @@ export fn parse(output: [u8], form: Form? = none) -> Trace fails ParseError {
 }
 
 // Rewrites a crash's output in at most `limit` bytes. The company's code is in the packages and
-// folders that `company_prefixes` names, such as "com.acme" or "/srv/shop".
+// folders that `company_prefixes` names, such as "com.acme" or "/srv/shop". Frames in those that
+// `hidden_prefixes` names are only counted, apart from the deepest cause's first company frame.
 export fn summarize(
   output: [u8],
   company_prefixes: [Prefix],
   limit: Int,
   form: Form? = none,
+  hidden_prefixes: [Prefix] = [],
 ) -> Summary fails ParseError | TooSmall {
   claim if succeeds { result.text.size <= limit }
 
@@ -55,22 +57,23 @@ export fn summarize(
   }
 
   claim if parse(output, form) returns crash and succeeds {
-    company = Company { prefixes: company_prefixes, style: crash.style }
+    company = Company { prefixes: company_prefixes, style: crash.style, hidden_prefixes }
     keeps_minimum(result.text, crash, fit.first_company_frame(crash, company))
   }
 
   claim if parse(output, form) returns crash and fails TooSmall { needed } {
-    company = Company { prefixes: company_prefixes, style: crash.style }
+    company = Company { prefixes: company_prefixes, style: crash.style, hidden_prefixes }
     limit < needed <= minimum_size(crash, fit.first_company_frame(crash, company))
   }
 
   claim if parse(output, form) returns crash {
-    needed = fit.needed_size(crash, Company { prefixes: company_prefixes, style: crash.style })
+    company = Company { prefixes: company_prefixes, style: crash.style, hidden_prefixes }
+    needed = fit.needed_size(crash, company)
     if limit >= needed { succeeds } else { fails TooSmall(refusal) and refusal.needed == needed }
   }
 
   parsed = parse(output, form)
-  summary =
-    fit.summarize(parsed, Company { prefixes: company_prefixes, style: parsed.style }, limit)
+  company = Company { prefixes: company_prefixes, style: parsed.style, hidden_prefixes }
+  summary = fit.summarize(parsed, company, limit)
   Summary { ..summary, source: parsed.source, starts: parsed.starts }
 }

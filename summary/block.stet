@@ -58,7 +58,8 @@ fn Block.counted(items: [Item], omitted: Tally) -> Block {
   Block { items, omitted, line: items[0].line.text(), note: omitted.note() }
 }
 
-// Shows each omitted line of this priority that fits in the room that's left, in order.
+// Shows each omitted line of this priority that fits in the room that's left, in order,
+// unless it's hidden.
 pub fn Block.split(take self, priority: Priority, edit room: Size) -> List<Block> {
   claim bytes_in(result) + room == @line.size + @note.size + old room
   claim items_in(result) == @items
@@ -76,7 +77,7 @@ pub fn Block.split(take self, priority: Priority, edit room: Size) -> List<Block
 
     item = @items[at]
     rest = omitted.minus(passed).minus(item.line.tally())
-    if item.priority == priority and can_follow(@items[start], item) {
+    if item.priority == priority and not item.is_hidden and can_follow(@items[start], item) {
       rest_size = rest.note().size
       growth = passed.note().size + item.line.text().size + rest_size - note_size
       if growth <= room {

@@ -1,19 +1,23 @@
-// Tells the company's own frames from those of frameworks.
+// Tells the company's own frames from those of frameworks, and says which frames it hides.
 
 import ../model { Frame, Style }
 
 // An empty prefix would match every frame, and usually means that a setting is missing.
 pub type Prefix = Text where it.size > 0
 
-pub data Company { prefixes: [Prefix], style: Style }
+pub data Company { prefixes: [Prefix], style: Style, hidden_prefixes: [Prefix] = [] }
 
 // Folders of other people's code, which often lie inside the company's own.
 const dependency_folders: List<Text> = ["node_modules", "site-packages", "dist-packages", "vendor"]
 
 const separators = ascii_set("/\\")
 
-pub fn Company.owns(self, frame: Frame) -> Bool {
-  @prefixes.any(prefix => match @style {
+pub fn Company.owns(self, frame: Frame) -> Bool { matches(frame, @prefixes, @style) }
+
+pub fn Company.hides(self, frame: Frame) -> Bool { matches(frame, @hidden_prefixes, @style) }
+
+fn matches(frame: Frame, prefixes: [Prefix], style: Style) -> Bool {
+  prefixes.any(prefix => match style {
     :java => after(frame.function, prefix) is not none
     :python | :node => is_in_folder(frame.location, prefix)
     :go => after(frame.function, prefix) is not none or is_in_folder(frame.location, prefix)

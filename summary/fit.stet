@@ -25,12 +25,12 @@ pub fn summarize(trace: Trace, company: Company, limit: Int) -> Summary fails To
   claim if fails TooSmall { needed } { needed == needed_size(trace, company) }
 
   items = outline(trace, company)
+  required = first_company_frame(trace, company)
 
   // This comes first because a note can be longer than the lines that it stands for.
-  whole = everything(items)
+  whole = everything(items, required)
   if size_of(whole) <= limit { return write(whole) }
 
-  required = first_company_frame(trace, company)
   var blocks = minimum(items, required)
   proof minimum_has_its_size(blocks, items, trace, required)
   if size_of(blocks) > limit {
@@ -50,13 +50,12 @@ pub fn summarize(trace: Trace, company: Company, limit: Int) -> Summary fails To
 
 // The minimum's size, unless the whole trace is shorter than the minimum with its counts.
 pub spec fn needed_size(trace: Trace, company: Company) -> Int {
-  min(
-    minimum_size(trace, first_company_frame(trace, company)),
-    bytes_in(everything(outline(trace, company))),
-  )
+  required = first_company_frame(trace, company)
+  min(minimum_size(trace, required), bytes_in(everything(outline(trace, company), required)))
 }
 
-// The company frame of the deepest cause that's nearest to where it was thrown.
+// The company frame of the deepest cause that's nearest to where it was thrown. Every page
+// shows it there, even if it's hidden.
 pub fn first_company_frame(trace: Trace, company: Company) -> Frozen<Frame>? {
   spec stack = trace.chain[0].runs
 
@@ -76,13 +75,24 @@ spec fn is_ours(run: Run, company: Company) -> Bool {
   run.frame is some(frame) and company.owns(frame.value)
 }
 
-fn everything(items: [Item]) -> List<Block> {
+// Shows the required frame, and every line that isn't hidden.
+fn everything(items: [Item], required: Frozen<Frame>?) -> List<Block> {
   claim items_in(result) == items
-  claim every place in 0..items.size { shows(result, place) }
+  claim every place, item in items {
+    if not item.is_hidden { shows(result, place) }
+  }
 
-  var blocks = List<Block>()
-  for at in 0..items.size { blocks.push(Block.new(items[at..at + 1])) }
+  claim if required is some(frame) { shows(result, place_of(frame, items)) }
 
+  kept = required.map(frame => find_frame(frame, items))
+  var blocks = List<Block>(), start = 0
+  for at in 1..items.size {
+    if items[at].is_hidden and at != kept { continue }
+    blocks.push(Block.new(items[start..at]))
+    start = at
+  }
+
+  blocks.push(Block.new(items[start..]))
   blocks
 }
 
@@ -93,8 +103,12 @@ fn minimum(items: [Item], required: Frozen<Frame>?) -> List<Block> {
   claim is_minimum(result, items, required)
 
   frame = required else return [Block.new(items)]
-  at = items.find_where(item => item.line == :frame(frame)) else panic("every frame is outlined")
+  at = find_frame(frame, items)
   [Block.new(items[..at]), Block.new(items[at..])]
+}
+
+fn find_frame(frame: Frozen<Frame>, items: [Item]) -> Int {
+  items.find_where(item => item.line == :frame(frame)) else panic("every frame is outlined")
 }
 
 spec fn is_minimum(blocks: [Block], items: [Item], required: Frozen<Frame>?) -> Bool {

@@ -14,6 +14,8 @@ pub data Item {
   // The line's exception, counting from 0 for the deepest cause.
   section: Int,
   priority: Priority,
+  // A frame that a hidden prefix matches. It keeps its priority, which other lines go by.
+  is_hidden: Bool = false,
 }
 
 pub spec fn frames_of(items: [Item]) -> Int { items.sum(item => item.line.frames()) }
@@ -94,7 +96,7 @@ pub fn outline(trace: Trace, company: Company) -> List<Item> {
     )
     invariant has_no_start(items)
 
-    items.append(other_section(other, trace.chain.size + at))
+    items.append(other_section(other, trace.chain.size + at, company))
   }
 
   deepest_section(trace.chain[0], company) + items
@@ -187,13 +189,13 @@ fn headline_items(headline: Str, section: Int, priority: Priority) -> List<Item>
   [Item { line: :cause(headline), section, priority }]
 }
 
-fn other_section(exception: Exception, section: Int) -> List<Item> {
+fn other_section(exception: Exception, section: Int, company: Company) -> List<Item> {
   claim stands_for(result, frames_in(exception.runs), exception.details.size, 0, 1)
   claim has_no_start(result)
 
   [Item { line: :other(exception.headline), section, priority: :background }]
     + details(exception, section, :background)
-    + cycles.fold(exception.runs).map(line => Item { line, section, priority: :background })
+    + cycles.fold(exception.runs).map(line => stack_item(line, section, :background, company))
 }
 
 fn details(exception: Exception, section: Int, priority: Priority) -> List<Item> {
@@ -232,8 +234,12 @@ fn ranked(lines: [Line], section: Int, company: Company) -> List<Item> {
       frames_since_company.map(n => n + line.frames())
     }
 
-    items.push(Item { line, section, priority: if is_company { :company } else { :framework } })
+    items.push(stack_item(line, section, if is_company { :company } else { :framework }, company))
   }
 
   items
+}
+
+fn stack_item(line: Line, section: Int, priority: Priority, company: Company) -> Item {
+  Item { line, section, priority, is_hidden: line is :frame(frame) and company.hides(frame.value) }
 }

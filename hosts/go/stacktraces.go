@@ -115,7 +115,7 @@ func Summarize(output []byte, limit int, options Options) (Summary, error) {
 	var result C.stacktraces_SummaryOrParseErrorOrTooSmall
 	var summary Summary
 	err := options.call(func(heap *C.stacktraces_Heap) C.stacktraces_TryStatus {
-		return C.stacktraces_try_summarize(heap, cBytes(output), company, C.int64_t(limit), forms[options.Log], &result)
+		return C.stacktraces_try_summarize(heap, cBytes(output), company, C.int64_t(limit), forms[options.Log], C.stacktraces_TextSlice{}, &result)
 	}, func() error {
 		if result.kind != C.stacktraces_SummaryOrParseErrorOrTooSmall_ok {
 			return summaryError(payload[C.stacktraces_ParseErrorOrTooSmall](&result.anon0))
