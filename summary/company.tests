@@ -1,5 +1,10 @@
+// Each case also checks that the prefix would hide the frame exactly if it would own it.
 fn owns(style: Style, prefix: Prefix, function: Str, location: Str) -> Bool {
-  Company { prefixes: ["other.corp", prefix], style }.owns(Frame { function, location })
+  frame = Frame { function, location }
+  is_owned = Company { prefixes: ["other.corp", prefix], style }.owns(frame)
+  expect Company { prefixes: [], style, hidden_prefixes: ["other.corp", prefix] }.hides(frame)
+    == is_owned
+  is_owned
 }
 
 test "a Java frame goes by its package" {

@@ -1,4 +1,5 @@
 import ../model { Exception, OneLine, Run }
+import ./company { Prefix }
 
 type Call = ours | also_ours | library | long_library | missing
 type Turns = Int where 1 <= it <= 12
@@ -37,19 +38,21 @@ data Crash { deepest: Plan, causes: List<Plan>, others: List<Plan> }
 
 fn Crash.chain(self) -> List<Plan> { [@deepest] + @causes.first_items(3) }
 
-fn Crash.summary(self, limit: Int) -> Summary fails TooSmall {
+fn Crash.built(self) -> Trace {
   chain = @chain()
-  built = Trace {
+  Trace {
     style: :java,
     chain: List.filled_by(chain.size, at => chain[at].exception("E{at}")),
     others: @others.first_items(2).map(plan => plan.exception("Aside")),
   }
-
-  summarize(built, Company { prefixes: ["my"], style: :java }, limit)
 }
 
-fn Crash.needed(self) -> Int {
-  _ = @summary(0) catch e { return e.needed }
+fn Crash.summary(self, limit: Int, hidden_prefixes: [Prefix] = []) -> Summary fails TooSmall {
+  summarize(@built(), Company { prefixes: ["my"], style: :java, hidden_prefixes }, limit)
+}
+
+fn Crash.needed(self, hidden_prefixes: [Prefix] = []) -> Int {
+  _ = @summary(0, hidden_prefixes) catch e { return e.needed }
   panic("no summary is empty")
 }
 
@@ -204,4 +207,93 @@ test "room beyond the minimum goes to the company, the message, the framework an
   }
 
   expect counts == [0, 1, 2, 3, 4]
+}
+
+// The page that shows just these lines, with one note for each stretch of the others.
+fn plain_page(items: [Item], is_shown: [Bool]) -> Text {
+  var page = "", counts = [0; 4]
+  for at, item in items {
+    if is_shown[at] {
+      page += plain_note(counts) + item.line.text()
+      counts = [0; 4]
+    } else {
+      match item.line {
+        :detail(_) => counts[1] += 1
+        :cause(_) => counts[2] += 1
+        :other(_) => counts[3] += 1
+        else => counts[0] += item.line.frames()
+      }
+    }
+  }
+
+  page + plain_note(counts)
+}
+
+// A slow model of the page, which takes its lines and their order from a trace with nothing hidden.
+fn Crash.plain_summary(self, limit: Int, hidden_names: [Prefix]) -> Text fails TooSmall {
+  items = outline(@built(), Company { prefixes: ["my"], style: :java })
+  texts = items.map(item => item.line.text())
+  required = List
+    .filled_by(items.size, at => items[at].section == 0 and texts[at].starts_with("\n at my."))
+    .find(true)
+  var is_shown = List.filled_by(items.size, at => at == 0 or at == required)
+  may_show = List.filled_by(
+    items.size,
+    at => is_shown[at] or not hidden_names.any(name => texts[at] == "\n at {name}"),
+  )
+
+  (whole, least) = (plain_page(items, may_show), plain_page(items, is_shown))
+  if whole.size <= limit { return whole }
+  if least.size > limit { fail TooSmall { needed: min(least.size, whole.size) } }
+
+  for priority in Priority.all {
+    for at, item in items {
+      headline = items.find_where(first => first.section == item.section) else panic("it's one")
+      if is_shown[at] or not may_show[at] or item.priority != priority { continue }
+      is_shown[at] = at == headline or is_shown[headline]
+      if plain_page(items, is_shown).size > limit { is_shown[at] = false }
+    }
+  }
+
+  plain_page(items, is_shown)
+}
+
+test "hidden frames are counted, and their room goes to the other lines in the same order" (
+  crash: Crash,
+  calls: List<Call>,
+  extra: u8,
+) {
+  hidden: List<Prefix> = calls.first_items(3).map(call => "{name_of(call)}")
+  needed = crash.needed(hidden)
+  expect crash.plain_summary(needed - 1, hidden) fails TooSmall { needed }
+  expect crash.summary(needed - 1, hidden) fails TooSmall { needed }
+  for limit in [needed, needed + extra, needed + Int(extra) * 4, Int.max_value()] {
+    expect crash.summary(limit, hidden).text == crash.plain_summary(limit, hidden)
+  }
+}
+
+test "hidden prefixes that match no frame change neither the page nor the needed size" (
+  crash: Crash,
+  extra: u8,
+) {
+  hidden: List<Prefix> = ["my.Car", "org.frame", "b", "E0", "Aside", "more"]
+  needed = crash.needed()
+  expect crash.needed(hidden) == needed
+  expect crash.summary(needed + extra, hidden) == crash.summary(needed + extra)
+}
+
+test "a hidden frame is counted even if its line would be shorter than the count" {
+  crash = Crash {
+    deepest: Plan {
+      stretches: [Stretch { calls: [:library], turns: 1 }],
+      details: 1,
+      is_wordy: false,
+    },
+    causes: [],
+    others: [],
+  }
+
+  expect crash.summary(10).text == "E0\n at l.b"
+  expect crash.summary(10, ["l"]) fails TooSmall { needed: 15 }
+  expect crash.summary(15, ["l"]).text == "E0\n ... 1 frame"
 }
