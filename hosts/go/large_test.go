@@ -62,6 +62,23 @@ func TestLargeTraces(t *testing.T) {
 	}
 }
 
+// Only the first frame is shown, which is the company's, and the recursions keep their own lines.
+func TestLargeTracesWithEveryFrameHidden(t *testing.T) {
+	const n = 500_000
+	options := Options{CompanyPrefixes: []string{"com.acme"}, HiddenPrefixes: []string{"com.acme.Tree"}}
+	for name, output := range map[string]string{
+		"no cycle":        javaStack(n, func(i int) int { return i }),
+		"many recursions": javaStack(n, func(i int) int { return i / 2 }),
+	} {
+		for _, limit := range []int{480, 1 << 20, 1 << 30} {
+			summary, err := Summarize([]byte(output), limit, options)
+			if err != nil || len(summary.Text) > limit || summary.ShownFrames != 1 || framesStated(summary.Text) != n {
+				t.Errorf("%s: %v\n%.480s", name, err, summary.Text)
+			}
+		}
+	}
+}
+
 // Restoring these frames would make 400 million of them, from an input of under 2 MB.
 func TestMaxMemoryStopsARunawayRestoration(t *testing.T) {
 	output := javaStack(20_000, func(i int) int { return i }) + wrappers(20_000, 20_000)

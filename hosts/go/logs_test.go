@@ -51,6 +51,29 @@ func TestEachFormGivesTheBareAnswerAndItsSource(t *testing.T) {
 	}
 }
 
+func TestHidingChangesALogsPageAsItDoesTheBareOneAndNothingElse(t *testing.T) {
+	crash, hidden := sample(t, "node"), []string{"org.spring", "node:internal"}
+	bare, err := Summarize(crash, 9999, Options{HiddenPrefixes: hidden})
+	if err != nil || strings.Contains(bare.Text, "node:internal") || !strings.Contains(bare.Text, " at price ") {
+		t.Fatalf("%v\n%s", err, bare.Text)
+	}
+
+	for form := range collectors {
+		log := collected(form, strings.Repeat(string(crash), 2))
+		wantTrace, _ := Parse(log, Options{Log: form})
+		options := Options{Log: form, HiddenPrefixes: hidden}
+		if got, err := Parse(log, options); err != nil || !reflect.DeepEqual(got, wantTrace) {
+			t.Errorf("%s: got %+v, %v", form, got, err)
+		}
+
+		want := bare
+		want.Source, want.Starts = wantTrace.Source, 2
+		if got, err := Summarize(log, 9999, options); err != nil || got != want {
+			t.Errorf("%s: got %+v, %v", form, got, err)
+		}
+	}
+}
+
 func TestLogErrors(t *testing.T) {
 	for _, c := range []struct {
 		form   LogForm

@@ -12,6 +12,7 @@ import (
 	"errors"
 	"fmt"
 	"runtime"
+	"slices"
 	"unsafe"
 )
 
@@ -36,6 +37,10 @@ type Options struct {
 	// Log says that the output is a collected log of this form, whose latest crash is wanted.
 	// If it's empty, the output is one crash with no prefixes.
 	Log LogForm
+
+	// HiddenPrefixes names packages and folders, as CompanyPrefixes does, whose frames a summary
+	// only counts. The deepest cause's first company frame is shown even so. Parse ignores these.
+	HiddenPrefixes []string
 }
 
 // LogForm names how a collector writes each record of a log.
@@ -67,6 +72,8 @@ func (form LogForm) Check() error {
 var (
 	// ErrEmptyPrefix means that one of the CompanyPrefixes is "", which would match every frame.
 	ErrEmptyPrefix = errors.New("a company prefix is empty")
+	// ErrEmptyHiddenPrefix means the same of one of the HiddenPrefixes.
+	ErrEmptyHiddenPrefix = errors.New("a hidden prefix is empty")
 	// ErrNoTrace means that the output has no stack trace in a known style.
 	ErrNoTrace = errors.New("no stack trace was found")
 	// ErrUnknownForm means that Options.Log isn't one of the forms.
@@ -98,24 +105,21 @@ func Summarize(output []byte, limit int, options Options) (Summary, error) {
 	if err := options.Log.Check(); err != nil {
 		return Summary{}, err
 	}
+	if slices.Contains(options.CompanyPrefixes, "") {
+		return Summary{}, ErrEmptyPrefix
+	}
+	if slices.Contains(options.HiddenPrefixes, "") {
+		return Summary{}, ErrEmptyHiddenPrefix
+	}
 
 	var pinner runtime.Pinner
 	defer pinner.Unpin()
-	prefixes := make([]C.stacktraces_Text, len(options.CompanyPrefixes))
-	for i, prefix := range options.CompanyPrefixes {
-		if prefix == "" {
-			return Summary{}, ErrEmptyPrefix
-		}
-		data := unsafe.SliceData([]byte(prefix))
-		pinner.Pin(data)
-		prefixes[i] = C.stacktraces_Text{data: (*C.char)(unsafe.Pointer(data)), size: C.size_t(len(prefix))}
-	}
-	company := C.stacktraces_TextSlice{data: unsafe.SliceData(prefixes), size: C.size_t(len(prefixes))}
+	company, hidden := cTexts(options.CompanyPrefixes, &pinner), cTexts(options.HiddenPrefixes, &pinner)
 
 	var result C.stacktraces_SummaryOrParseErrorOrTooSmall
 	var summary Summary
 	err := options.call(func(heap *C.stacktraces_Heap) C.stacktraces_TryStatus {
-		return C.stacktraces_try_summarize(heap, cBytes(output), company, C.int64_t(limit), forms[options.Log], C.stacktraces_TextSlice{}, &result)
+		return C.stacktraces_try_summarize(heap, cBytes(output), company, C.int64_t(limit), forms[options.Log], hidden, &result)
 	}, func() error {
 		if result.kind != C.stacktraces_SummaryOrParseErrorOrTooSmall_ok {
 			return summaryError(payload[C.stacktraces_ParseErrorOrTooSmall](&result.anon0))
@@ -171,6 +175,17 @@ func payload[T, Union any](union *Union) *T { return (*T)(unsafe.Pointer(union))
 
 func cBytes(data []byte) C.stacktraces_Bytes {
 	return C.stacktraces_Bytes{data: (*C.uint8_t)(unsafe.SliceData(data)), size: C.size_t(len(data))}
+}
+
+// cTexts copies strings that aren't empty. C may read the copies for as long as they're pinned.
+func cTexts(texts []string, pinner *runtime.Pinner) C.stacktraces_TextSlice {
+	copies := make([]C.stacktraces_Text, len(texts))
+	for i, text := range texts {
+		data := unsafe.SliceData([]byte(text))
+		pinner.Pin(data)
+		copies[i] = C.stacktraces_Text{data: (*C.char)(unsafe.Pointer(data)), size: C.size_t(len(text))}
+	}
+	return C.stacktraces_TextSlice{data: unsafe.SliceData(copies), size: C.size_t(len(copies))}
 }
 
 func goString(text C.stacktraces_Text) string {

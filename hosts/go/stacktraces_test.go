@@ -73,6 +73,9 @@ func TestSummarizeErrors(t *testing.T) {
 	if _, err := Summarize(sample(t, "java"), 500, Options{CompanyPrefixes: []string{"\xff"}}); err == nil {
 		t.Error("a prefix that isn't UTF-8 was accepted")
 	}
+	if _, err := Summarize(sample(t, "java"), 500, Options{HiddenPrefixes: []string{"java", ""}}); err != ErrEmptyHiddenPrefix {
+		t.Errorf("an empty hidden prefix: %v", err)
+	}
 	if _, err := Summarize(sample(t, "java"), 500, Options{}); err != nil {
 		t.Errorf("no prefixes: %v", err)
 	}
