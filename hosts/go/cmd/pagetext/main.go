@@ -1,6 +1,6 @@
 // Pagetext reads a crash from standard input, and prints the text of a page for it.
 //
-//	pagetext [-limit BYTES] [-log FORM] [COMPANY_PREFIX ...] < crash.txt
+//	pagetext [-limit BYTES] [-log FORM] [-hide PREFIX]... [COMPANY_PREFIX ...] < crash.txt
 //
 // It exits with 3 if the limit is too small, with 2 for bad flags, and with 1 for any other error.
 package main
@@ -26,11 +26,16 @@ func run(args []string, stdin io.Reader, stdout, stderr io.Writer) int {
 		form = stacktraces.LogForm(name)
 		return form.Check()
 	})
+	var hidden []string
+	flags.Func("hide", "only count the frames that this `prefix` matches (may be repeated)", func(prefix string) error {
+		hidden = append(hidden, prefix)
+		return nil
+	})
 	if flags.Parse(args) != nil {
 		return 2
 	}
 
-	err := page(stdin, stdout, *limit, stacktraces.Options{CompanyPrefixes: flags.Args(), Log: form})
+	err := page(stdin, stdout, *limit, stacktraces.Options{CompanyPrefixes: flags.Args(), Log: form, HiddenPrefixes: hidden})
 	if err == nil {
 		return 0
 	}

@@ -21,6 +21,10 @@ func TestRun(t *testing.T) {
 		{"-log compose com.acme", log, 0, "a.AError: no\n at com.acme.Cart.pay (Cart.java:9)\n", ""},
 		{"-log cri com.acme", log, 1, "", "pagetext: the input has no record of that log form\n"},
 		{"-log compose", "shop-1  | Error: cache miss", 1, "", "pagetext: no stack trace was found\n"},
+		{"-hide org.lib com.acme", crash, 0, "a.AError: no\n ... 1 frame\n at com.acme.Cart.pay (Cart.java:9)\n", ""},
+		{"-hide org.lib -hide com.acme", crash, 0, "a.AError: no\n ... 2 frames\n", ""},
+		{"-log compose -hide com.acme", log, 0, "a.AError: no\n ... 1 frame\n", ""},
+		{"-hide= com.acme", crash, 1, "", "pagetext: a hidden prefix is empty\n"},
 	} {
 		var stdout, stderr strings.Builder
 		code := run(strings.Fields(c.args), strings.NewReader(c.stdin), &stdout, &stderr)
