@@ -77,6 +77,7 @@ spec fn is_ours(run: Run, company: Company) -> Bool {
 
 // Shows the required frame, and every line that isn't hidden.
 fn everything(items: [Item], required: Frozen<Frame>?) -> List<Block> {
+  require items.size > 0
   claim items_in(result) == items
   claim every place, item in items {
     if not item.is_hidden { shows(result, place) }
@@ -87,6 +88,11 @@ fn everything(items: [Item], required: Frozen<Frame>?) -> List<Block> {
   kept = required.map(frame => find_frame(frame, items))
   var blocks = List<Block>(), start = 0
   for at in 1..items.size {
+    invariant 0 <= start < at and items_in(blocks) == items[..start]
+    invariant every place in 0..at {
+      if not items[place].is_hidden or place == kept { place == start or shows(blocks, place) }
+    }
+
     if items[at].is_hidden and at != kept { continue }
     blocks.push(Block.new(items[start..at]))
     start = at
