@@ -10,7 +10,7 @@ import ./styles/scan
 import ./summary/company { Company }
 import ./summary/fit
 import ./summary/page
-import ./summary/rules { keeps_minimum, minimum_size }
+import ./summary/rules { keeps_hidden, keeps_minimum, minimum_size }
 
 pub type OneLine = model.OneLine
 pub type Count = model.Count
@@ -59,6 +59,11 @@ export fn summarize(
   claim if parse(output, form) returns crash and succeeds {
     company = Company { prefixes: company_prefixes, style: crash.style, hidden_prefixes }
     keeps_minimum(result.text, crash, fit.first_company_frame(crash, company))
+  }
+
+  claim if parse(output, form) returns crash and succeeds {
+    company = Company { prefixes: company_prefixes, style: crash.style, hidden_prefixes }
+    keeps_hidden(result.text, crash, company, fit.first_company_frame(crash, company))
   }
 
   claim if parse(output, form) returns crash and fails TooSmall { needed } {

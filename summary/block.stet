@@ -33,6 +33,9 @@ pub spec fn shows(blocks: [Block], place: Int) -> Bool {
   any at in 0..blocks.size { items_in(blocks[..at]).size == place }
 }
 
+// How many hidden frames the blocks show all the same.
+pub spec fn hidden_shown(blocks: [Block]) -> Int { blocks.count(block => block.items[0].is_hidden) }
+
 pub proof fn block_starts_at(blocks: [Block], at: Int) {
   require 0 <= at < blocks.size
 
@@ -63,6 +66,7 @@ fn Block.counted(items: [Item], omitted: Tally) -> Block {
 pub fn Block.split(take self, priority: Priority, edit room: Size) -> List<Block> {
   claim bytes_in(result) + room == @line.size + @note.size + old room
   claim items_in(result) == @items
+  claim hidden_shown(result) == Int(@items[0].is_hidden)
 
   // The last block starts at `start`, and is the one that may be split next.
   var blocks = List<Block>(), start = 0, omitted = @omitted, note_size = @note.size
@@ -74,6 +78,7 @@ pub fn Block.split(take self, priority: Priority, edit room: Size) -> List<Block
     invariant bytes_in(blocks) + @items[start].line.text().size + note_size + room
       == @line.size + @note.size + old room
     invariant items_in(blocks) == @items[..start]
+    invariant hidden_shown(blocks) + Int(@items[start].is_hidden) == Int(@items[0].is_hidden)
 
     item = @items[at]
     rest = omitted.minus(passed).minus(item.line.tally())

@@ -17,6 +17,9 @@ pub fn fold(runs: [Run]) -> List<Line> {
 
   // A frame is never folded where it first comes up, and keeps its depth in the stack.
   claim every frame: Frozen<Frame> { keeps_place(frame, runs, result) }
+  claim every line in result {
+    if line is :frame(frame) { has_frame(runs, frame) }
+  }
 
   var finder = Finder.new(runs), lines = List<Line>(), at = 0
   while at < runs.size {

@@ -1,11 +1,13 @@
 // Chooses what to show within a byte limit.
 
 import ../model { Frame, Run, Trace, frames_above, has_frame }
-import ./block { Block, bytes_in, items_in, shows }
+import ./block { Block, bytes_in, hidden_shown, items_in, shows }
 import ./company { Company }
-import ./outline { Item, Priority, lists_in_place, outline, place_of, stands_for }
-import ./page { Summary, write }
-import ./rules { keeps_minimum, message_lines, minimum_size }
+import ./outline {
+  Item, Priority, lists_from_trace, lists_in_place, marks_hidden, outline, place_of, stands_for,
+}
+import ./page { Summary, frame_lines_in, write }
+import ./rules { keeps_hidden, keeps_minimum, may_show, message_lines, minimum_size }
 
 // The limit is below the size of the shortest summary.
 pub data TooSmall { needed: Int }
@@ -21,6 +23,10 @@ pub fn summarize(trace: Trace, company: Company, limit: Int) -> Summary fails To
     keeps_minimum(result.text, trace, first_company_frame(trace, company))
   }
 
+  claim if succeeds {
+    keeps_hidden(result.text, trace, company, first_company_frame(trace, company))
+  }
+
   claim fails == (limit < needed_size(trace, company))
   claim if fails TooSmall { needed } { needed == needed_size(trace, company) }
 
@@ -29,6 +35,7 @@ pub fn summarize(trace: Trace, company: Company, limit: Int) -> Summary fails To
 
   // This comes first because a note can be longer than the lines that it stands for.
   whole = everything(items, required)
+  proof other_frames_may_show(whole, trace, company)
   if size_of(whole) <= limit { return write(whole) }
 
   var blocks = minimum(items, required)
@@ -41,10 +48,12 @@ pub fn summarize(trace: Trace, company: Company, limit: Int) -> Summary fails To
   for priority in Priority.all {
     invariant bytes_in(blocks) + room == limit and items_in(blocks) == items
     invariant if required is some(frame) { shows(blocks, place_of(frame, items)) }
+    invariant hidden_shown(blocks) <= hidden_allowed(items, required)
 
     blocks = widen(blocks, priority, edit room)
   }
 
+  proof other_frames_may_show(blocks, trace, company)
   write(blocks)
 }
 
@@ -84,6 +93,7 @@ fn everything(items: [Item], required: Frozen<Frame>?) -> List<Block> {
   }
 
   claim if required is some(frame) { shows(result, place_of(frame, items)) }
+  claim hidden_shown(result) <= hidden_allowed(items, required)
 
   kept = required.map(frame => find_frame(frame, items))
   var blocks = List<Block>(), start = 0
@@ -92,6 +102,10 @@ fn everything(items: [Item], required: Frozen<Frame>?) -> List<Block> {
     invariant every place in 0..at {
       if not items[place].is_hidden or place == kept { place == start or shows(blocks, place) }
     }
+
+    invariant hidden_shown(blocks) + Int(items[start].is_hidden)
+      <= Int(items[0].is_hidden)
+        + Int(kept is some(place) and place < at and items[place].is_hidden)
 
     if items[at].is_hidden and at != kept { continue }
     blocks.push(Block.new(items[start..at]))
@@ -106,6 +120,7 @@ fn everything(items: [Item], required: Frozen<Frame>?) -> List<Block> {
 fn minimum(items: [Item], required: Frozen<Frame>?) -> List<Block> {
   claim items_in(result) == items
   claim if required is some(frame) { shows(result, place_of(frame, items)) }
+  claim hidden_shown(result) <= hidden_allowed(items, required)
   claim is_minimum(result, items, required)
 
   frame = required else return [Block.new(items)]
@@ -115,6 +130,25 @@ fn minimum(items: [Item], required: Frozen<Frame>?) -> List<Block> {
 
 fn find_frame(frame: Frozen<Frame>, items: [Item]) -> Int {
   items.find_where(item => item.line == :frame(frame)) else panic("every frame is outlined")
+}
+
+// The first line and the required frame are shown whether or not they're hidden.
+spec fn hidden_allowed(items: [Item], required: Frozen<Frame>?) -> Int {
+  Int(items.first() is some(first) and first.is_hidden) + Int(
+    required is some(frame) and items.get(place_of(frame, items)) is some(item) and item.is_hidden
+  )
+}
+
+proof fn other_frames_may_show(blocks: [Block], trace: Trace, company: Company) {
+  require marks_hidden(items_in(blocks), company) and lists_from_trace(items_in(blocks), trace)
+  claim frame_lines_in(blocks).count(line => not may_show(line, trace, company))
+    <= hidden_shown(blocks)
+
+  last = blocks.last() else return
+  earlier = blocks[..blocks.size - 1]
+  prove items_in(blocks) == items_in(earlier) + last.items
+  prove items_in(blocks)[items_in(earlier).size] == last.items[0]
+  other_frames_may_show(earlier, trace, company)
 }
 
 spec fn is_minimum(blocks: [Block], items: [Item], required: Frozen<Frame>?) -> Bool {
@@ -177,6 +211,7 @@ proof fn minimum_has_its_size(
 fn widen(take blocks: List<Block>, priority: Priority, edit room: Size) -> List<Block> {
   claim bytes_in(result) + room == bytes_in(old blocks) + old room
   claim items_in(result) == items_in(old blocks)
+  claim hidden_shown(result) == hidden_shown(old blocks)
   claim every place: Int {
     if shows(old blocks, place) { shows(result, place) }
   }
@@ -185,6 +220,7 @@ fn widen(take blocks: List<Block>, priority: Priority, edit room: Size) -> List<
   for at, block in take blocks {
     invariant bytes_in(wider) + room == bytes_in((old blocks)[..at]) + old room
     invariant items_in(wider) == items_in((old blocks)[..at])
+    invariant hidden_shown(wider) == hidden_shown((old blocks)[..at])
 
     // Splitting a block keeps its first line, so a line that was shown stays shown.
     invariant every i in 0..at { shows(wider, items_in((old blocks)[..i]).size) }

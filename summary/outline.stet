@@ -4,7 +4,7 @@ import ../model { Exception, Frame, Run, Trace, frames_above, frames_in, frames_
 import ./company { Company }
 import ./cycles
 import ./line { Line }
-import ./rules { cause_lines, is_split, message_lines, other_lines }
+import ./rules { cause_lines, is_in_trace, is_split, message_lines, other_lines }
 
 // From the most important to the least.
 pub type Priority = company | detail | framework | background
@@ -64,6 +64,25 @@ pub spec fn lists_in_place(items: [Item], frame: Frozen<Frame>, deepest: Excepti
   }
 }
 
+// Whether just the frames that the company hides are marked as hidden.
+pub spec fn marks_hidden(items: [Item], company: Company) -> Bool {
+  every item in items {
+    item.is_hidden == (item.line is :frame(frame) and company.hides(frame.value))
+  }
+}
+
+pub spec fn lists_from_trace(items: [Item], trace: Trace) -> Bool {
+  every item in items {
+    if item.line is :frame(frame) { is_in_trace(frame, trace) }
+  }
+}
+
+spec fn lists_from_stack(items: [Item], runs: [Run]) -> Bool {
+  every item in items {
+    if item.line is :frame(frame) { has_frame(runs, frame) }
+  }
+}
+
 // Starts with the deepest cause, since a pager may show only the first few lines.
 pub fn outline(trace: Trace, company: Company) -> List<Item> {
   claim stands_for(
@@ -75,6 +94,7 @@ pub fn outline(trace: Trace, company: Company) -> List<Item> {
   )
   claim has_one_start(result) and result[0].line == :deepest(trace.chain[0].headline)
   claim every frame: Frozen<Frame> { lists_in_place(result, frame, trace.chain[0]) }
+  claim marks_hidden(result, company) and lists_from_trace(result, trace)
 
   var items = List<Item>()
   for at in 1..trace.chain.size {
@@ -82,6 +102,7 @@ pub fn outline(trace: Trace, company: Company) -> List<Item> {
 
     invariant stands_for(items, frames_in_all(done), cause_lines(done), at - 1, 0)
     invariant has_no_start(items)
+    invariant marks_hidden(items, company) and lists_from_trace(items, trace)
 
     items.append(cause_section(trace.chain[at], trace.chain[at - 1], at, company))
   }
@@ -95,6 +116,7 @@ pub fn outline(trace: Trace, company: Company) -> List<Item> {
       at,
     )
     invariant has_no_start(items)
+    invariant marks_hidden(items, company) and lists_from_trace(items, trace)
 
     items.append(other_section(other, trace.chain.size + at, company))
   }
@@ -106,6 +128,7 @@ fn deepest_section(exception: Exception, company: Company) -> List<Item> {
   claim stands_for(result, frames_in(exception.runs), exception.details.size, 1, 0)
   claim has_one_start(result) and result[0].line == :deepest(exception.headline)
   claim every frame: Frozen<Frame> { lists_in_place(result, frame, exception) }
+  claim marks_hidden(result, company) and lists_from_stack(result, exception.runs)
 
   top = [Item { line: :deepest(exception.headline), section: 0, priority: :company }]
     + details(exception, 0, :detail)
@@ -146,6 +169,7 @@ fn cause_section(
 ) -> List<Item> {
   claim stands_for(result, frames_in(exception.runs), cause_lines([exception]), 1, 0)
   claim has_no_start(result)
+  claim marks_hidden(result, company) and lists_from_stack(result, exception.runs)
 
   own_size = exception.runs.size - shared_size(exception.runs, cause.runs)
   var stack = ranked(cycles.fold(exception.runs[..own_size]), section, company)
@@ -192,6 +216,7 @@ fn headline_items(headline: Str, section: Int, priority: Priority) -> List<Item>
 fn other_section(exception: Exception, section: Int, company: Company) -> List<Item> {
   claim stands_for(result, frames_in(exception.runs), exception.details.size, 0, 1)
   claim has_no_start(result)
+  claim marks_hidden(result, company) and lists_from_stack(result, exception.runs)
 
   [Item { line: :other(exception.headline), section, priority: :background }]
     + details(exception, section, :background)
@@ -219,6 +244,7 @@ fn shared_size(runs: [Run], others: [Run]) -> Int {
 fn ranked(lines: [Line], section: Int, company: Company) -> List<Item> {
   claim result.map(item => item.line) == lines
   claim every item in result { item.section == section }
+  claim marks_hidden(result, company)
 
   var items = List<Item>(), frames_since_company: Int? = none
   for line in lines {

@@ -3,8 +3,8 @@
 import ./block { Block, block_starts_at, bytes_in, items_in, shows }
 import ./outline { Item, frames_of, has_no_heading, has_one_start }
 import ./reading {
-  body_of, first_line_of, frames_counted, frames_shown, is_heading, line_for, shows_below_first,
-  line_reads_back, note_reads_back,
+  body_of, first_line_of, frame_lines, frames_counted, frames_shown, is_heading, line_for,
+  shows_below_first, line_reads_back, note_reads_back,
 }
 
 pub data Summary {
@@ -31,6 +31,7 @@ pub fn write(blocks: [Block]) -> Summary {
   proved require has_one_start(items)
   claim result.text.size == bytes_in(blocks)
   claim result.adds_up_to(frames_of(items))
+  claim frame_lines(body_of(result.text)) == frame_lines_in(blocks)
   claim items[0].line is :deepest(headline) and first_line_of(result.text) == headline
   claim every place, item in items {
     if shows(blocks, place) and item.line is :frame(frame) and has_no_heading(items[..place]) {
@@ -57,6 +58,7 @@ pub fn write(blocks: [Block]) -> Summary {
 
   proof page_reads_back(blocks)
   proof body_reads_back(blocks)
+  proof frame_lines_read_back(blocks)
   prove every place, item in items {
     if shows(blocks, place) and item.line is :frame(frame) and has_no_heading(items[..place]) {
       shows_below_first(body_in(blocks), line_for(frame.value), frames_of(items[..place]))
@@ -67,6 +69,15 @@ pub fn write(blocks: [Block]) -> Summary {
 
   proof block_starts_at(blocks, 0)
   Summary { text, shown_frames, omitted_frames }
+}
+
+// A line for each block that starts with a frame.
+pub spec fn frame_lines_in(blocks: [Block]) -> [[u8]] {
+  blocks.flat_map(block => frame_line_of(block))
+}
+
+spec fn frame_line_of(block: Block) -> [[u8]] {
+  if block.items[0].line is :frame(frame) { [line_for(frame.value)] } else { [] }
 }
 
 spec fn text_in(blocks: [Block]) -> [u8] {
@@ -139,6 +150,19 @@ proof fn body_reads_back(blocks: [Block]) {
   earlier = blocks[..blocks.size - 1]
   body_reads_back(earlier)
   block_reads_back(last)
+  prove body_in(blocks) == body_in(earlier) + lines_of(last)
+}
+
+proof fn frame_lines_read_back(blocks: [Block]) {
+  claim frame_lines(body_in(blocks)) == frame_lines_in(blocks)
+
+  last = blocks.last() else return
+  earlier = blocks[..blocks.size - 1]
+  frame_lines_read_back(earlier)
+  note_reads_back(
+    last.omitted.frames, last.omitted.details, last.omitted.causes, last.omitted.others,
+  )
+  prove frame_lines(lines_of(last)) == frame_line_of(last)
   prove body_in(blocks) == body_in(earlier) + lines_of(last)
 }
 

@@ -14,6 +14,8 @@ pub spec fn frames_counted(lines: [[u8]]) -> Int { lines.sum(line => counted_by(
 
 pub spec fn shown_by(line: [u8]) -> Int { Int(line.starts_with(" at ")) }
 
+pub spec fn frame_lines(lines: [[u8]]) -> [[u8]] { lines.filter(line => line.starts_with(" at ")) }
+
 // The 12 in a line that starts with " ... 12 frame".
 pub spec fn counted_by(line: [u8]) -> Int {
   rest = line.strip_prefix(" ... ") else return 0

@@ -1,7 +1,8 @@
 // The rules of NOTES.md, in terms of a trace and the text of its page.
 
-import ../model { Exception, Frame, Trace, frames_above }
-import ./reading { body_of, first_line_of, line_for, note_for, shows_below_first }
+import ../model { Exception, Frame, Trace, frames_above, has_frame }
+import ./company { Company }
+import ./reading { body_of, first_line_of, frame_lines, line_for, note_for, shows_below_first }
 
 // The page's first line is the deepest cause's. `required` has a line of its own in that cause's
 // stack, below as many frames as that stack has above it.
@@ -11,6 +12,29 @@ pub spec fn keeps_minimum(page: [u8], trace: Trace, required: Frozen<Frame>?) ->
     and if required is some(frame) {
       shows_below_first(body_of(page), line_for(frame.value), frames_above(frame, deepest.runs))
     }
+}
+
+// Each " at" line is for one of the trace's frames that isn't hidden. If `required` is hidden, one
+// line may be an exception, and `keeps_minimum` says which.
+pub spec fn keeps_hidden(
+  page: [u8],
+  trace: Trace,
+  company: Company,
+  required: Frozen<Frame>?,
+) -> Bool {
+  frame_lines(body_of(page)).count(line => not may_show(line, trace, company))
+    <= Int(required is some(frame) and company.hides(frame.value))
+}
+
+pub spec fn may_show(line: [u8], trace: Trace, company: Company) -> Bool {
+  any frame: Frozen<Frame> {
+    is_in_trace(frame, trace) and not company.hides(frame.value) and line == line_for(frame.value)
+  }
+}
+
+pub spec fn is_in_trace(frame: Frozen<Frame>, trace: Trace) -> Bool {
+  trace.chain.any(exception => has_frame(exception.runs, frame))
+    or trace.others.any(exception => has_frame(exception.runs, frame))
 }
 
 // The size of a page that shows only that much, and counts all the rest.
