@@ -105,8 +105,6 @@ proof fn run_repeats(runs: [Run], at: Int) {
 
   claim depth + runs[at].times <= stack_of(runs).size
   claim every i in depth..depth + runs[at].times { stack_of(runs)[i] == runs[at].frame }
-
-  prove stack_of(runs[at..at + 1]) == [runs[at].frame].repeat(runs[at].times)
 }
 
 pub spec fn keeps_place(frame: Frozen<Frame>, runs: [Run], lines: [Line]) -> Bool {

@@ -46,8 +46,11 @@ pub fn summarize(trace: Trace, company: Company, limit: Int) -> Summary fails To
 
   var room: Size = limit - size_of(blocks)
   for priority in Priority.all {
+    // Widening only spends the room that's left, and loses no line.
     invariant bytes_in(blocks) + room == limit and items_in(blocks) == items
     invariant if required is some(frame) { shows(blocks, place_of(frame, items)) }
+
+    // It never shows a hidden frame, so only the minimum can have one.
     invariant hidden_shown(blocks) <= hidden_allowed(items, required)
 
     blocks = widen(blocks, priority, edit room)
