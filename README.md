@@ -48,6 +48,34 @@ A prefix is a package for Java, a folder for Python and Node, and either for Go.
 words, so `com.acme` isn't `com.acmeish`. A folder doesn't cover the `node_modules`,
 `site-packages`, `dist-packages` or `vendor` inside it. A `file://` URL counts as the path it spells.
 
+## Hiding frames
+To keep plumbing off the page, name it with `Options.HiddenPrefixes`, or with a `-hide` for each
+prefix. Flags go before the company prefixes. In hosts/go:
+
+```sh
+go run ./cmd/pagetext -hide node:internal -hide /srv/shop/tracing /srv/shop <<'END'
+TypeError: no cart
+    at total (/srv/shop/cart.js:2:6)
+    at wrap (/srv/shop/tracing/span.js:30:9)
+    at Module._compile (node:internal/modules/cjs/loader:1781:14)
+END
+```
+
+```text
+TypeError: no cart
+ at total (/srv/shop/cart.js:2:6)
+ ... 2 frames
+```
+
+A hidden prefix matches a frame as a company prefix would, and an empty one gets
+`ErrEmptyHiddenPrefix`. A frame that it matches is counted with whatever else is left out there, in
+every stack and at any limit, and its room goes to the other lines. That includes the company's
+frames, with one exception: **the deepest cause's first company frame is always shown.** So a
+tracing wrapper of yours still gets that one line if none of your other frames is above it.
+
+Headlines, message lines, and the lines for recursion and for shared or missing frames are never
+hidden. It's the same for a collected log, and `Parse` always gives every frame.
+
 ## The styles
 Give it one crash, or [a collected log](#collected-logs) and its form. There may be log lines above
 a crash, but any other prefix on every line has to be removed first. samples/ has real output of
@@ -187,7 +215,7 @@ there, or inside braces that still have Node's indentation.
 | ` ... 12 frames not in the input` | The input counts them, but doesn't say what they were |
 
 The minimum is the first line, the deepest cause's first company frame and the counts. Then each of
-these lines is added if it still fits, from the deepest cause outward:
+these lines is added if it still fits and isn't a hidden frame, from the deepest cause outward:
 1. Company frames, the recursions that they're in, and the headlines of their exceptions.
 2. The rest of the deepest cause's message.
 3. The chain's other frames and headlines.
@@ -204,16 +232,18 @@ They're also left out where a Go panic's indented message quotes a Node error. A
 shown as it's written, with whatever it quotes.
 
 ## What's proved
-These hold of the exported `summarize`, for every input and form, in calls that return. A panic or a
-lack of memory is a Go error. They're about the trace that `parse` gives, so they don't say that it
-was read correctly. summary/reading.stet says how a page is read, and shares no code with what
-writes it.
+These hold of the exported `summarize`, for every input, form and prefix, in calls that return. A
+panic or a lack of memory is a Go error. They're about the trace that `parse` gives, so they don't
+say that it was read correctly. summary/reading.stet says how a page is read, and shares no code
+with what writes it.
 - A summary is never longer than the limit.
 - Its ` at` lines and the frame counts printed in its ` ...` lines add up to all the frames of all
   the trace's exceptions. Its two count fields are those two totals.
 - Its first line is exactly the deepest cause's. That cause's first company frame has a whole line,
   above any `Led to:` or `Also:`, and below as many frames as its stack has above it. Which frames
   are the company's is only tested.
+- Each ` at` line is for one of the trace's frames that isn't hidden, apart from at most one line if
+  that first company frame is hidden. Which frames a hidden prefix matches is only tested.
 - It gives a summary whenever the input parses and the limit is at least the needed size. Otherwise
   it reports the parse error, or that size, which is the same for every limit. The size is never
   more than the minimum above takes.
@@ -258,6 +288,8 @@ three million frames have been restored, is only tested.
   each sample.
 - That recursion is found, that room beyond the minimum is used and in the order above, and that the
   other frames are shown under their own exceptions.
+- That a hidden frame's room goes to the other lines, that nothing else is hidden, and that hidden
+  prefixes that match no frame change nothing. Drawn traces are compared with a slow model.
 - The totals of message lines, causes and other stacks that a page counts.
 - That damaged input doesn't cause a panic, and that forged counts of frames don't make a call slow.
 - The Go package, including calls at the same time and very large traces and logs. test/hosts.sh
