@@ -232,32 +232,38 @@ They're also left out where a Go panic's indented message quotes a Node error. A
 shown as it's written, with whatever it quotes.
 
 ## What's proved
-These hold of the exported `summarize`, for every input, form and prefix, in calls that return. A
-panic or a lack of memory is a Go error. They're about the trace that `parse` gives, so they don't
-say that it was read correctly. summary/reading.stet says how a page is read, and shares no code
-with what writes it.
+The proofs start from the trace that `parse` gives. That a crash is found at all, and that its frames
+and its deepest cause are read correctly, is only tested. So is which frames a company prefix or a
+hidden prefix matches. REVIEWS.md has inputs where those go wrong.
+
+These hold of the exported `summarize`, for every input, form and prefix, unless the call panics or
+runs out of memory, which Go gets as an error. summary/reading.stet says how a page is read, and
+shares no code with what writes it.
 - A summary is never longer than the limit.
-- Its ` at` lines and the frame counts printed in its ` ...` lines add up to all the frames of all
-  the trace's exceptions. Its two count fields are those two totals.
+- Its ` at` lines and the frame counts in its ` ...` lines add up to all the frames of the trace.
+  Its counts of shown and omitted frames are those two totals.
 - Its first line is exactly the deepest cause's. That cause's first company frame has a whole line,
-  above any `Led to:` or `Also:`, and below as many frames as its stack has above it. Which frames
-  are the company's is only tested.
-- Each ` at` line is for one of the trace's frames that isn't hidden, apart from at most one line if
-  that first company frame is hidden. Which frames a hidden prefix matches is only tested.
-- It gives a summary whenever the input parses and the limit is at least the needed size. Otherwise
-  it reports the parse error, or that size, which is the same for every limit. The size is never
-  more than the minimum above takes.
+  above any `Led to:` or `Also:`, and at its true depth in the stack.
+- Each ` at` line is for one of the trace's frames, and none is for a hidden frame. The one exception
+  is a single line for that first company frame.
+- If the input parses, there's a needed size that doesn't depend on the limit. Any limit from there
+  up gets a summary, and any lower one gets that size. It's never more than it takes to show the first
+  line, that company frame and the counts. If the input doesn't parse, the parse error is returned.
 - Its source and its count of starts are the trace's.
 
-These hold of the functions that do each job. That they're called on the right stacks, until
-three million frames have been restored, is only tested.
-- Only frames that really repeat are folded, with the right count and period, and every other frame
-  stays at its depth. Frames that are called shared are known, and are the same in both stacks.
+These are proved of the functions that fold and restore frames. It's only tested that they're given
+the right stacks, and that the page says what they found, such as the 2 in `repeating the last 2`.
+- Only frames that really repeat are folded, with the right count and the right length of cycle, and
+  every other frame stays at its depth.
+- Frames that are called shared are the same in both stacks, and none of them is a missing frame.
 - Java's `... 12 more` becomes the last 12 frames of the enclosing stack, or 12 missing frames if
   that has too few.
-- Node's abbreviations become as many frames as they count. Those frames are missing, or else they
-  repeat the ones above (`collapsed`) or come from the cause's stack (`lines matching`). That they're
-  restored whenever they can be is only tested, as is Python's `[Previous line repeated]`.
+- Node's abbreviations become as many frames as they count. Each is missing, or repeats the frames
+  above (`collapsed`), or comes from the cause's stack (`lines matching`).
+
+That Node's frames are restored whenever they can be, and in the cause's order, is only tested, as is
+Python's `[Previous line repeated]`. Past three million restored frames in one input, or a million
+that Node collapsed, the rest are counted as missing.
 
 ## What's checked on every call
 - No headline, message line or frame has a line feed in it, so none can forge a line of the page.
