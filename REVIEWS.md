@@ -175,3 +175,178 @@ and each could hurt.
 - **An unmarked Java error that quotes Python is lost.** Its first line is neither shown nor counted.
 - **In the journal, another source's record can take a crash's indented lines.** The page was just
   `(unknown error)`.
+
+## 2027-01-09, a second review, at 05af4ea
+The code is the same as above, so those bugs stand, and these are numbered after them. The prefixes
+and the limit are the same too, and the inputs are cut down from real output.
+
+I had Java 17, Python 3.11 and Node 22 print 25,000 random errors, and compared each chain and its
+frames with what the runtime knew. They had groups, suppressed and circular causes, recursion and
+abbreviations. The only differences were two guesses that README.md and NOTES.md give: a Python
+cause that was never raised, and a Java circle among equal first lines. I also tried inputs cut at
+each line from either end, the same crash twice, labels before logged errors, threads that die
+together, Go's traceback settings, and logs with CRLF, colors or the journal's changes to blanks.
+
+The Go package gave the right page or an error at extreme limits and values of `MaxMemory`. 400,000
+calls from 200 goroutines, some failing on purpose, got no wrong page and stayed under 15 MB.
+100,000 goroutines in a dump took 1.2 seconds, and a 200 MB log took 2.2. A 400 MB log got
+`ErrOutOfMemory`. 500 hidden prefixes took a 16 MB trace of `file://` frames from 0.4 to 6.6 seconds.
+
+### Bugs, worst first
+**11. A Node error's properties reach the page in two more ways.** Rule 9 says that they never do.
+
+(a) The error has no frames, like any that `fs.readFile` gives its callback, and it's logged after a
+label. This is `console.error("Error:", e)`, as bare text:
+
+```text
+Error: [Error: ENOENT: no such file or directory, open '/nope'] {
+  request: { authorization: 'Bearer SECRET' }
+}
+```
+
+The page should be the first line alone. It has every property, as in
+` | request: { authorization: 'Bearer SECRET' }`. If the error has a cause with frames, a label such
+as `load failed:` does it too, bare or as `compose`. Then the property above the cause takes the
+error's place, as `Led to: request: { authorization: 'Bearer SECRET' },`, and `ENOENT` is lost.
+
+(b) The input starts among the properties, as the tail of a log or a rotated file can. Bare or as
+`compose`:
+
+```text
+  token: 'SECRET',
+  [cause]: Error: bank slow
+      at db (/srv/shop/pay.js:1:46)
+}
+
+Node.js v22.23.2
+```
+
+The page should end with `Led to: (unknown error)`, as it does if the cut is among the frames above,
+or one line lower. It ends with `Led to: token: 'SECRET',`.
+
+**12. From a log, a Go segfault is paged as `SIGQUIT: quit`.** With `GOTRACEBACK=crash`, which is how
+Go is asked for a core dump, a crash in C code goes on to print each other thread. As `compose`:
+
+```text
+SIGSEGV: segmentation violation
+PC=0x47e520 m=0 sigcode=1 addr=0x0
+
+goroutine 1 [syscall]:
+main.pay(...)
+	/srv/shop/main.go:5
+
+-----
+
+SIGQUIT: quit
+PC=0x47b801 m=6 sigcode=0
+
+goroutine 0 [idle]:
+runtime.futex()
+	/go/src/runtime/sys_linux_amd64.s:569 +0x21
+```
+
+This is one crash, so the page should start with `SIGSEGV` and show `main.pay`, as the bare text's
+does. It gave this, which reads as if someone had stopped the service:
+
+```text
+SIGQUIT: quit
+ | PC=0x47b801 m=6 sigcode=0
+ at runtime.futex (/go/src/runtime/sys_linux_amd64.s:569)
+```
+
+The real crash also gave 6 for `Starts`, like a crash loop. That follows README.md's rule that every
+mark starts a crash, but "What a log can't settle" doesn't have it.
+
+**13. Java threads that die together can get no page.** The JVM prints a thread's label and its trace
+separately, so the labels pile up on one line:
+
+```text
+Exception in thread "pool-1-thread-1" Exception in thread "pool-1-thread-2" java.lang.IllegalStateException: no database
+	at com.acme.Shop.price(Shop.java:4)
+```
+
+The page should start with `java.lang.IllegalStateException: no database`, since NOTES.md says that
+thread names are dropped. It starts with `Exception in thread "pool-1-thread-2" java.lang.…`, and each
+further thread adds 38 bytes or so to a line that's never cut. I had a pool of 32 threads wait on one
+latch and then throw. As bare text, 9 of 20 runs got no page, but only an error such as
+`the shortest summary needs 505 bytes`, and the other 11 started with labels. It happens as `compose`
+too, less often.
+
+**14. A Python task group loses the error from a process pool.** A task in an `asyncio.TaskGroup`
+awaits `run_in_executor` on a `ProcessPoolExecutor`, and the worker raises. Python 3.11 prints:
+
+```text
+  + Exception Group Traceback (most recent call last):
+  |   File "/srv/shop/job.py", line 6, in main
+  | ExceptionGroup: unhandled errors in a TaskGroup (1 sub-exception)
+  +-+---------------- 1 ----------------
+    | concurrent.futures.process._RemoteTraceback:
+"""
+Traceback (most recent call last):
+  File "/srv/shop/job.py", line 2, in price
+ValueError: bad row
+"""
+    |
+    | The above exception was the direct cause of the following exception:
+    |
+    | Traceback (most recent call last):
+    |   File "/srv/shop/job.py", line 3, in job
+    | ValueError: bad row
+    +------------------------------------
+```
+
+The page should start with `ValueError: bad row` and show `price`, as it does for a pool's error
+outside a group. It starts with `concurrent.futures.process._RemoteTraceback:` and ` | """`. The
+`ValueError` is under `Also:`, the frame in `job` is neither shown nor counted, and the page ends with
+`Also: (unknown error)`. With the real output's other frames, no frame of the `ValueError` was shown.
+As `compose`, the page starts rightly, but loses the group as well as `job`. This is like bug 9, but
+the quote is Python's own. The first line is also wrong for `traceback.print_exc()`, which boxes the
+whole quote.
+
+**15. In bare text, a later Go panic's message is dropped.** A handler recovers and logs
+`debug.Stack()`, and later the program dies:
+
+```text
+2027/01/09 11:31:38 recovered: old
+goroutine 1 [running]:
+main.handle()
+	/srv/shop/main.go:4 +0x3e
+panic: no stock
+
+goroutine 1 [running]:
+main.pay(...)
+	/srv/shop/main.go:5
+```
+
+NOTES.md says that a later trace is another stack, so `panic: no stock` should be under `Also:`, as
+a later error is in the other three styles. The page has `Also: goroutine 1 [running]:` and
+`main.pay`. The panic that ended the program is neither shown nor counted, with room to spare.
+
+**16. A bracket in a Node message drops the rest of it.** In both of these, the lost lines should be
+shown or counted, and the page does neither, with room to spare.
+- With `Error.stackTraceLimit = 0`, an uncaught `new Error("bad rows [4, 7]\nthe import was rolled back")`
+  gives just `Error: bad rows [4, 7`. So a marked error's first line loses its last byte too (rule 8).
+- A cause that has frames, `new Error('bad reply\nbody [json] {\n  "error": "no funds"\n}')`, has its
+  message end at `body [json] {`.
+
+### For the owner to decide
+README.md or NOTES.md allows each of these, or doesn't say. I saw each, and the last two on
+handwritten input.
+- **A Node syntax error's page doesn't say where it is.** Only the mark has its file and line, such as
+  `/srv/shop/a.js:2`, and the mark is dropped. With `node:internal` hidden, the whole page was
+  `SyntaxError: Unexpected number` and ` ... 8 frames`. A bad `import` is the same.
+- **Python's cleanup can take a log's page.** A program dies of `TimeoutError: no database`, and on its
+  way out prints `Exception ignored in: <function Pool.__del__ …>` with a traceback. That's the latest
+  start, so the page has only its `AttributeError`.
+- **Two common crashes aren't read.** Node's `FATAL ERROR: Reached heap limit` and faulthandler's
+  `Fatal Python error: Segmentation fault` get `ErrNoTrace`. In a log, Node's leaves the page to an
+  older crash, with no warning.
+- **asyncio's debug mode gives `(unknown error)`.** In bare text, the `Object created at` frames above
+  a task's traceback take the crash's place, and the real error is under `Also:`.
+- **What's logged after a Node error is paged.** `console.error("failed", e, { token: "SECRET" })` puts
+  the object on the last frame's line, and it's shown as part of that frame.
+- **A folder prefix can match too much or too little.** A dot ends a word, so `/srv/shop` owns
+  `/srv/shop.old`, and hiding `/srv/shop/node_modules/lodash` hides the package `lodash.merge`. Hiding
+  `/srv/shop/node_modules` misses pnpm's packages, which are all in a second `node_modules` inside it.
+- **With its indentation stripped, Python loses an error such as `Cart.DoesNotExist`.** Its name has no
+  `Error`, `Exception` or `Throwable`, so the page starts with `(unknown error)`.
