@@ -1,15 +1,12 @@
 # Notes
 
 ## Open questions
-1. Should a hidden prefix hide the deepest cause's first company frame? Hiding covers the company's
-   frames, but rule 3 and SPEC.md keep that one on every page. So for now it's shown, in that one
-   place. The other choice is to require the first company frame that isn't hidden, which would
-   skip a tracing wrapper at the top of the stack, but would change rule 3.
+None.
 
 ## Rules that must always hold
 1. A summary is never longer than the limit.
 2. The frames shown and the counts stated add up to the full trace.
-3. Every summary starts with the deepest cause and shows its first company frame.
+3. Every summary starts with the deepest cause and shows its first company frame, even a hidden one.
 4. If that minimum won't fit, I'm told the size that's needed. That size works, and no smaller one does.
 5. Frames abbreviated as "12 more" come back as the right frames, or are counted as missing.
 6. Only frames that really repeat are folded.
