@@ -844,3 +844,37 @@ test "with every frame hidden, each other kind of line is still shown" {
      ... 7 frames not in the input
     """
 }
+
+fn as_compose(output: Str) -> Text { output.lines().map(line => "shop-1  | {line}\n").join("") }
+
+test "the other threads of a Go crash don't take its page in a log" {
+  output = """
+    SIGSEGV: segmentation violation
+    PC=0x47e520 m=0 sigcode=1 addr=0x0
+
+    goroutine 1 [syscall]:
+    main.pay(...)
+    \t/srv/shop/main.go:5
+
+    -----
+
+    SIGQUIT: quit
+    PC=0x47b801 m=6 sigcode=0
+
+    goroutine 0 [idle]:
+    runtime.futex()
+    \t/go/src/runtime/sys_linux_amd64.s:569 +0x21
+    """
+  summary = summarize(as_compose(output), shop, 480, :compose)
+  expect summary.text == """
+    SIGSEGV: segmentation violation
+     | PC=0x47e520 m=0 sigcode=1 addr=0x0
+     at main.pay (/srv/shop/main.go:5)
+    Also: goroutine 0 [idle]:
+     at runtime.futex (/go/src/runtime/sys_linux_amd64.s:569)
+    """
+  expect summary.text == page(output) and summary.starts == 1
+
+  stopped = summarize(as_compose(output.replace("-----\n", "")), shop, 480, :compose)
+  expect stopped.text.starts_with("SIGQUIT: quit\n") and stopped.starts == 2
+}
