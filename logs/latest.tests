@@ -1,7 +1,7 @@
 import ./collector { Piece, collected, interleaved, pieces_of, source_name }
 
 // What a line is, by the rules. The model goes by this, and never looks at the text.
-type Role = start | go_start | goroutine | frame | plain
+type Role = start | go_start | quit | dashes | goroutine | frame | blank | plain
 
 data Line { text: Text, role: Role }
 
@@ -10,7 +10,10 @@ const blocks: List<(Text, Role)> = [
   ("Exception in thread \"main\" a.AError: café", :start),
   ("\u{1b}[31mException in thread \"main\" a.AError\u{1b}[0m\r", :start),
   ("a.js:1\nthrow e\n^\n\nError: 😀", :start),
-  ("SIGQUIT: quit\nPC=0x1 m=0", :start),
+  ("SIGABRT: abort\nPC=0x1 m=0", :start),
+  ("SIGQUIT: quit\nPC=0x1 m=0", :quit),
+  ("-----", :dashes),
+  ("------", :plain),
   ("Traceback (most recent call last):", :start),
   ("  + Exception Group Traceback (most recent call last):", :start),
   ("panic: a\n\tmore\nup", :go_start),
@@ -26,7 +29,7 @@ const blocks: List<(Text, Role)> = [
     :plain,
   ),
   ("Error: cache miss\u{2028}panic: a", :plain),
-  ("", :plain),
+  ("", :blank),
 ]
 
 fn lines_of(picks: [u8]) -> List<Line> {
@@ -44,7 +47,9 @@ fn lines_of(picks: [u8]) -> List<Line> {
 fn counted_starts(lines: [Line]) -> List<Int> {
   var counted = List<Int>()
   for at, line in lines {
+    is_below_dashes = lines[..at].last_where(above => above.role is not :blank)?.role == :dashes
     is_start = line.role is :start
+      or (line.role is :quit and not is_below_dashes)
       or (line.role is :go_start and lines[at..].any(below => below.role is :goroutine))
     may_count =
       counted.last().map(last => lines[last..at].any(above => above.role is :frame)) else true
@@ -85,7 +90,7 @@ test "the crash is the one that the rules choose, however the lines are split an
 ) {
   sources = [first, second].map(
     picks => lines_of(
-      picks.filter(pick => has_starts or blocks[pick % blocks.size].1 is not :start)
+      picks.filter(pick => has_starts or blocks[pick % blocks.size].1 is not :start | :quit)
     )
   )
   for form in Form.all {

@@ -38,6 +38,23 @@ test "a start counts below another only if a frame is between them" {
   expect starts_in("log\n{first}\nlog\n{second}\n{second_stack}\n{goroutine}") == [1]
 }
 
+test "a crash has one start, however many of Go's other threads follow it" (gaps: List<u8>) {
+  (start, stack) = crashes[each(0..crashes.size)]
+  var crash = "{start}\n{stack}\n"
+  for gap in gaps {
+    crash.add("\n-----\n{" \n".repeat(gap % 3)}SIGQUIT: quit\nPC=0x1 m=6\n\n{goroutine}\n")
+  }
+
+  expect starts_in(crash + crash) == [0, crash.lines().size]
+}
+
+test "any other start below dashes counts" {
+  (start, stack) = crashes[each(0..crashes.size)]
+  dashes = if start.starts_with("SIGQUIT") { each("----", "------", "-----\nlog") } else { "-----" }
+  above = "panic: a\n{goroutine}\n{dashes}\n\n"
+  expect starts_in("{above}{start}\n{stack}") == [0, above.lines().size]
+}
+
 test "Go's words start a crash only unindented, and above an unindented goroutine" {
   words = each("panic: a", "fatal error: a")
   expect starts_in("{words}\nlog\n{goroutine}") == [0]

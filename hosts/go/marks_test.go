@@ -49,3 +49,14 @@ func TestNodeIsMarkedWhereverInALineItCrashes(t *testing.T) {
 		}
 	}
 }
+
+func TestARealSegfaultThatPrintsEveryThreadIsOneCrash(t *testing.T) {
+	command := exec.Command("go", "run", "testdata/segfault.go")
+	command.Env = append(command.Environ(), "GOTRACEBACK=crash")
+	output, _ := command.CombinedOutput()
+	bare, _ := Summarize(output, 480, Options{})
+	logged, err := Summarize(collected(Compose, string(output)), 480, Options{Log: Compose})
+	if err != nil || logged.Starts != 1 || logged.Text != bare.Text || !strings.HasPrefix(bare.Text, "SIGSEGV: ") {
+		t.Fatalf("%v\n%+v\n\n%s", err, logged, output)
+	}
+}
