@@ -172,7 +172,8 @@ that source's next line. Any other line is skipped. An input with no record gets
 an unknown form gets `ErrUnknownForm`. A 20 MB log takes about a second at most.
 
 Each source's lines are read apart. These start a crash, even below earlier frames:
-- A runtime's mark. Node's begins at its file line.
+- A runtime's mark. Node's begins at its file line. But `SIGQUIT: quit` isn't a start if the last
+  line above it that isn't blank is `-----`, which is how `GOTRACEBACK=crash` prints other threads.
 - An unindented `panic: ` or `fatal error: ` line, with an unindented `goroutine` line further down.
 - The header of an outermost Python traceback or group, unless it's chained to the exception above.
 

@@ -56,6 +56,8 @@ pub fn find(lines: [Str]) -> Findings {
 fn mark_at(lines: [Str], at: Int) -> Mark? {
   from lines
 
+  if go.is_other_thread(lines, at) { return none }
+
   for style in Style.all {
     if any_style.mark_at(style, lines, at) is some(mark) { return mark }
   }

@@ -34,6 +34,13 @@ pub fn mark_at(lines: [Str], at: Int) -> Mark? {
   if is_mark { Mark { style: :go, line_index: at, error } } else { none }
 }
 
+// With GOTRACEBACK=crash, Go goes on to signal each other thread, which prints its stack below a
+// line of dashes. That has a mark, but it's more of the same crash.
+pub fn is_other_thread(lines: [Str], at: Int) -> Bool {
+  lines[at].trim() == "SIGQUIT: quit"
+    and lines[..at].last_where(line => not line.is_blank())?.trim() == "-----"
+}
+
 // Such as "SIGABRT: abort", "signal 34" or, on Windows, "Exception 0xc0000005 0x0 0x0 0x7ff6".
 fn names_signal(line: Str) -> Bool {
   name = line.cut(':').0
