@@ -878,3 +878,28 @@ test "the other threads of a Go crash don't take its page in a log" {
   stopped = summarize(as_compose(output.replace("-----\n", "")), shop, 480, :compose)
   expect stopped.text.starts_with("SIGQUIT: quit\n") and stopped.starts == 2
 }
+
+// Expects this page from the bare text and from a log. Returns the log's count of starts.
+fn expect_page(output: Str, wanted: Str) -> Int {
+  logged = summarize(as_compose(output), shop, 480, :compose)
+  expect page(output) == wanted
+  expect logged.text == wanted
+  logged.starts
+}
+
+test "Java threads that die together have a page with no labels" {
+  labels = List.filled_by(each(2, 32), at => "Exception in thread \"pool-1-thread-{at + 1}\" ")
+  output = """
+    {labels.join("")}java.lang.IllegalStateException: no database
+    \tat com.acme.Shop.price(Shop.java:4)
+    java.lang.IllegalStateException: no database
+    \tat com.acme.Shop.stock(Shop.java:6)
+    """
+  wanted = """
+    java.lang.IllegalStateException: no database
+     at com.acme.Shop.price (Shop.java:4)
+    Also: java.lang.IllegalStateException: no database
+     at com.acme.Shop.stock (Shop.java:6)
+    """
+  expect expect_page(output, wanted) == 1
+}
