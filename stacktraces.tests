@@ -903,3 +903,26 @@ test "Java threads that die together have a page with no labels" {
     """
   expect expect_page(output, wanted) == 1
 }
+
+test "wherever threads' labels land, many are read as one is, and none is paged" (
+  places: List<(u8, u8, Bool)>,
+) {
+  quoted = "a.Declined: saw Exception in thread \"t\" a.B"
+  crash = each(java_sample.cut_text("\" ").1 else "", "{quoted}\n\tat a.A.f(A.java:1)", quoted)
+  var one = "{crash}\n{crash}".lines().map(line => copy line)
+  var many = copy one
+  for (place, count, is_alone) in [(u8(0), u8(1), false)] + places {
+    at = place % one.size
+    end = if is_alone { "\n" } else { "" }
+    labels = List.filled_by(Int(count) + 1, thread => "Exception in thread \"pool {thread}\" ")
+    one[at] = "{labels[0]}{end}{one[at]}"
+    many[at] = "{labels.join("")}{end}{many[at]}"
+  }
+
+  (output, wanted) = (many.join("\n"), one.join("\n"))
+  expect parse(output) == parse(wanted)
+  expect parse(as_compose(output), :compose) == parse(as_compose(wanted), :compose)
+
+  text = summarize(output, shop, Int.max_value()).text
+  expect not text.contains("\"pool ") and text.contains(quoted) == crash.contains(quoted)
+}
