@@ -27,8 +27,9 @@ None.
     No other kind of line is ever hidden.
 16. If no hidden prefix matches a frame, the page or the needed size is what it is with none.
 17. The parsed trace, its source and its number of starts are the same whatever is hidden.
+18. Many thread labels before an error give the same page, or needed size, as one.
 
-In a log, rules 1 to 11, 15 and 16 are about the crash that's chosen.
+In a log, rules 1 to 11, 15, 16 and 18 are about the crash that's chosen.
 
 ## Other rules
 - The deepest cause's first line is never cut. If it won't fit, the needed size is returned.
@@ -61,6 +62,7 @@ In a log, rules 1 to 11, 15 and 16 are about the crash that's chosen.
   group's members don't.
 - An error inside a Node property is shown with the property's name, but not with a Map's key.
 - With no mark, `[Cart] {` is a log's label and not a Node error, unless its name has `Error`, `Exception` or `Throwable` in it.
+- Threads' labels are dropped from the start of any line of a Java trace, even a frame or a message's.
 - Java's thread, module and jar names are dropped, as are Python's source lines and Go's arguments.
 - Go's "created by" line counts as a frame. Frames that recovered a panic come under "a deferred call".
 - A Go signal or fatal error has the whole stack, even if it interrupted a panic. If Go names that

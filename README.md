@@ -98,7 +98,7 @@ A runtime often marks where its crash begins.
 
 | Style | The marked error |
 |-|-|
-| Java | What follows `Exception in thread "name" ` at the start of a line |
+| Java | What follows `Exception in thread "name" ` at the start of a line. Threads that die together put many such labels there, which are all dropped, and are one mark |
 | Node | The first line that isn't blank after a file with a line number, a source line and a line of carets. Far along a line, Node prints only the blanks before those |
 | Go | The line that names a signal, such as `SIGABRT: abort`, just above one that starts with `PC=` |
 

@@ -40,7 +40,7 @@ pub fn is_telltale(line: Str) -> Bool {
     or (not location.has(' ') and (location.has('.') or location.has(':')))
 }
 
-pub fn starts_crash(line: Str) -> Bool { scan.starts_with_error(without_thread(line.trim())) }
+pub fn starts_crash(line: Str) -> Bool { scan.starts_with_error(without_labels(line.trim())) }
 
 // Unlike the reader, it leaves out a log's words, such as "at 9:00 worker.start(ok)".
 pub fn is_frame(line: Str) -> Bool {
@@ -52,13 +52,12 @@ pub fn mark_at(lines: [Str], at: Int) -> Mark? {
   from lines
 
   line = lines[at].trim()
-  (thread, error) = (try line.strip_prefix(thread_label)).cut_text("\" ")
-  if error is some(text) {
-    if is_frame(text) { return none }
-    return Mark { style: :java, line_index: at, error: text.trim() }
-  }
+  error = without_labels(try after_label(line))
+  if is_frame(error) { return none }
+  if not error.is_empty() { return Mark { style: :java, line_index: at, error } }
 
-  if thread.ends_with("\"") { scan.mark_next(:java, lines, at + 1, is_frame) } else { none }
+  // If the next line has labels too, the mark is there.
+  scan.mark_next(:java, lines, at + 1, next => is_frame(next) or after_label(next) is not none)
 }
 
 pub fn parse(lines: [Str], mark: Mark? = none) -> Trace {
@@ -66,7 +65,7 @@ pub fn parse(lines: [Str], mark: Mark? = none) -> Trace {
   if mark is some(found) { reader.loose.push(found.error) }
   for line_index in scan.line_after(mark)..lines.size {
     raw = lines[line_index]
-    line = raw.trim()
+    line = without_labels(raw.trim())
     if split_frame(line) is some((function, location)) {
       reader.draft.add_run(reader.enter_stack().index, Run.of(function, location))
     } else if not reader.is_in_marked_message and shared_count(line) is some(count) {
@@ -109,19 +108,23 @@ fn shared_count(line: Str) -> Count? {
     else scan.count_between(line, "... ", " common frames omitted")
 }
 
-fn without_thread(line: Str) -> Str {
-  rest = line.strip_prefix(thread_label) else return line
-  rest.cut_text("\" ").1 else line
+// What follows the thread's label that a line starts with.
+fn after_label(line: Str) -> Str? {
+  (thread, rest) = (try line.strip_prefix(thread_label)).cut_text("\" ")
+  if rest is none and thread.ends_with("\"") { "" } else { rest?.trim_start() }
+}
+
+// The JVM prints a label apart from its trace, so those of threads that die together pile up.
+fn without_labels(line: Str) -> Str {
+  var rest = line
+  while after_label(rest) is some(after) { rest = after }
+  rest
 }
 
 fn Reader.add_text(edit self, line: Str) {
   from line
 
-  if @is_in_message {
-    @draft.add_detail(@current().index, line)
-  } else {
-    @loose.push(without_thread(line))
-  }
+  if @is_in_message { @draft.add_detail(@current().index, line) } else { @loose.push(line) }
 }
 
 fn Reader.current(self) -> Open { @open.last() else panic("an exception has been started") }

@@ -116,7 +116,7 @@ test "nor does another thread's crash, whatever its name, even below a cause wit
 test "a thread's label that lands on a frame doesn't end the trace" {
   text =
     "a.AError\n\tat a.A.f(A.java:1)\nException in thread \"b\" \tat a.A.g(A.java:2)\nCaused by: a.B"
-  expect chain_of(text)[0] == "a.B @"
+  expect chain_of(text) == ["a.B @", "a.AError @ a.A.f a.A.g"]
 }
 
 expect chain_of("\tat a.A.f(A.java:1)") == ["(unknown error) @ a.A.f"]

@@ -42,6 +42,7 @@ func TestLargeTraces(t *testing.T) {
 		{"a long message", "a.AError: x\n" + strings.Repeat("more\n", n) + "\tat a.A.f(A.java:1)\n", 1},
 		{"a long log", strings.Repeat("Error: logged\n", n) + "a.js:1\nf()\n^\n\nNo\n    at f (a.js:1:1)\n", 1},
 		{"many marks", strings.Repeat("Exception in thread \"t\" a.No\na.js:1\nf()\n^\nSIGQUIT: quit\nPC=0x1\n", n/6) + "goroutine 1 [select]:\nmain.f()\n\ta.go:1\n", 1},
+		{"many labels", strings.Repeat(`Exception in thread "t" `, n) + strings.Repeat("\nException in thread \"t\"", n) + "\na.No\n\tat a.A.f(A.java:1)\n", 1},
 		{"a long quote", "panic: x\n" + strings.Repeat("\t\tat a.A.f(A.java:1)\n", n) + "goroutine 1 [select]:\nmain.f()\n\ta.go:1\n", 1},
 		{"many quotes and marks", strings.Repeat("Exception in thread \"t\" a.No\npanic: x\n\t    at f (a.js:1:1)\n", n/4) + "goroutine 1 [select]:\nmain.f()\n\ta.go:1\n", n / 4},
 		{"many quoted properties", "panic: x\n" + strings.Repeat("\t    at f (a.js:1:1) {\n\t  id: 7,\n\t  old: Error\n", n/3) + "goroutine 1 [select]:\nmain.f()\n\ta.go:1\n", 1},
