@@ -120,6 +120,21 @@ So with no mark, a log line such as `Error: cache miss` takes the crash's place,
 becomes a line of its message. A logged `Caused by:` line is taken for a cause. And an error with
 another name, such as `Declined`, loses the start of a message that has several lines.
 
+## An error below a crash
+A restarted service logs more errors below its crash. They and their causes are other stacks. Between
+two frames, a line that names an `Error`, `Exception` or `Throwable` begins one. So do these, whatever
+the error is called:
+- In Java, a line below a stack that starts with a class's name and package, followed by a colon or
+  nothing, and has a frame directly below it. Other log lines between two frames are passed over.
+
+Those rules can't settle everything:
+- A Java error of another name runs on into the crash if it has no package, follows a logger's prefix
+  or has a message of several lines. So does the cause of any later error that has no frames.
+- Between two of a crash's frames, a log line such as `db.internal: connected` begins another error,
+  which takes the remaining frames and causes. So does the last line of a later error's message, if
+  it has that shape.
+- Below a Java cause that has a message and no frames, a later error is more of that message.
+
 ## A message that quotes a trace
 Go indents each further line of a panic's message. So the blank or indented lines directly below an
 unindented `panic: ` line are its message, even if they look like frames, marks or goroutines, and

@@ -42,6 +42,18 @@ pub fn is_telltale(line: Str) -> Bool {
 
 pub fn starts_crash(line: Str) -> Bool { scan.starts_with_error(without_labels(line.trim())) }
 
+// Such as "com.acme.Declined: card 7" or "com.acme.Declined". A class may have any name.
+pub fn starts_with_class(line: Str) -> Bool {
+  name = line.cut(':').0
+  name.has('.') and name.split('.').all(is_identifier)
+}
+
+fn is_identifier(word: Str) -> Bool {
+  word.get(0) is some(first)
+    and not first.is_digit()
+    and word.bytes.all(b => scan.is_name_byte(b) or b == '$')
+}
+
 // Unlike the reader, it leaves out a log's words, such as "at 9:00 worker.start(ok)".
 pub fn is_frame(line: Str) -> Bool {
   is_telltale(line) or (split_frame(line.trim()) is some((function, _)) and not function.has(' '))
@@ -67,6 +79,7 @@ pub fn parse(lines: [Str], mark: Mark? = none) -> Trace {
     raw = lines[line_index]
     line = without_labels(raw.trim())
     if split_frame(line) is some((function, location)) {
+      if line_index > 0 { reader.start_logged(lines[line_index - 1].trim()) }
       reader.draft.add_run(reader.enter_stack().index, Run.of(function, location))
     } else if not reader.is_in_marked_message and shared_count(line) is some(count) {
       reader.restore(count)
@@ -147,6 +160,16 @@ fn Reader.start_later(edit self, mark: Mark, line_index: Int) {
   @loose.clear()
   (@is_marked, @is_in_marked_message) = (true, true)
   if mark.line_index == line_index { @loose.push(mark.error) }
+}
+
+// Starts another trace, if the line directly above a frame names a class below a stack.
+fn Reader.start_logged(edit self, above: Str) {
+  from above
+
+  if @loose.is_empty() or not @is_below_stack() or not starts_with_class(above) { return }
+
+  @loose = [above]
+  @start_outermost()
 }
 
 fn Reader.start_first(edit self) {
