@@ -28,8 +28,10 @@ None.
 16. If no hidden prefix matches a frame, the page or the needed size is what it is with none.
 17. The parsed trace, its source and its number of starts are the same whatever is hidden.
 18. Many thread labels before an error give the same page, or needed size, as one.
+19. An error that's logged below a finished crash, in either of README.md's two ways, never changes
+    that crash's chain or its frames, whatever it's called.
 
-In a log, rules 1 to 11, 15, 16 and 18 are about the crash that's chosen.
+In a log, rules 1 to 11, 15, 16, 18 and 19 are about the crash that's chosen.
 
 ## Other rules
 - The deepest cause's first line is never cut. If it won't fit, the needed size is returned.

@@ -126,6 +126,13 @@ two frames, a line that names an `Error`, `Exception` or `Throwable` begins one.
 the error is called:
 - In Java, a line below a stack that starts with a class's name and package, followed by a colon or
   nothing, and has a frame directly below it. Other log lines between two frames are passed over.
+- In Node, below a crash's closing `Node.js v22.23.2`, any line of text with a frame directly below
+  it. No later cause joins that crash's chain. If the line doesn't start like an error, and one above
+  it names one, they're read as one message.
+
+A closing line is taken for a child's, quoted in a message, if it's indented or the next line that
+isn't blank is a frame. So is one in a message or below a quoted line of carets, if another closing
+line follows before any mark. A child's doesn't finish the crash.
 
 Those rules can't settle everything:
 - A Java error of another name runs on into the crash if it has no package, follows a logger's prefix
@@ -134,6 +141,10 @@ Those rules can't settle everything:
   which takes the remaining frames and causes. So does the last line of a later error's message, if
   it has that shape.
 - Below a Java cause that has a message and no frames, a later error is more of that message.
+- With no closing line, a later Node error of another name can run on into the one above. With one,
+  it may lose the start of a message that has several lines.
+- If a message goes on below a child's closing line, and the quoting error has no mark or no closing
+  line of its own, the child is read as a finished crash. The quoting error's frames are another stack.
 
 ## A message that quotes a trace
 Go indents each further line of a panic's message. So the blank or indented lines directly below an

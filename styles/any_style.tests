@@ -406,7 +406,10 @@ test "nothing below a finished Node crash changes it" (log: List<LogLine>, picks
   lines = (later_errors + later_endings + [node_frame, "[cause]: 'late'", "[errors]: ["]).join("\n")
     .lines()
   below = picks.map(pick => "{lines[pick % lines.size]}\n").join("")
-  both = parse("{crash}shop started\n{log_of(log)}{below}{node_frame}")
+
+  // Above the first frame, only a mark keeps another runtime's header from deciding the style.
+  first = if crash.starts_with("[") { "Declined{node_frame}" } else { "shop started" }
+  both = parse("{crash}{first}\n{log_of(log)}{below}{node_frame}")
   expect both.chain == parse(crash).chain and both.others.starts_with(parse(crash).others)
 }
 

@@ -41,6 +41,10 @@ type Reader {
   // How far Node would indent the next property, going by the brackets that are open.
   next_indent: Int = 0,
   collapsed_room: Int = max_collapsed,
+  // How many errors are above the latest closing line of a crash. Nothing can be added to those.
+  finished: Int = 0,
+  // Whether a message since then has had a line of carets, as a child's crash does.
+  quotes_mark: Bool = false,
 }
 
 pub fn is_telltale(line: Str) -> Bool {
@@ -88,8 +92,12 @@ pub fn parse(lines: [Str], mark: Mark? = none) -> Trace {
     } else if reader.is_below_trace(raw) and mark_at(lines, line_index) is some(later) {
       (latest_mark, is_in_stack) = (later, false)
       reader.start_trace(lines[later.line_index])
+    } else if is_closing(line) and not reader.is_quoted(raw, lines[line_index + 1..]) {
+      is_in_stack = false
+      reader.finish_crash(indent)
     } else {
       is_in_stack = false
+      reader.quotes_mark = reader.quotes_mark or line.starts_with("^")
       reader.add_line(raw, is_above_frame: is_frame(lines.get(line_index + 1) else ""))
     }
   }
@@ -97,6 +105,23 @@ pub fn parse(lines: [Str], mark: Mark? = none) -> Trace {
   reader.start_frameless()
   restore_all(edit reader.draft)
   (take reader.draft).finish(:node, outermost: 0)
+}
+
+// The last line of a crash, such as "Node.js v22.23.2".
+fn is_closing(line: Str) -> Bool {
+  line.strip_prefix("Node.js v") is some(version)
+    and not version.has(' ')
+    and scan.is_number(version.cut('.').0)
+}
+
+// Whether these lines have a closing line before any mark, so that it's no later crash's.
+fn closes_again(lines: [Str]) -> Bool {
+  for at, raw in lines {
+    if is_closing(raw.trim()) { return true }
+    if mark_at(lines, at) is not none { return false }
+  }
+
+  false
 }
 
 // Splits "at pay (cart.js:9:1)" or "at cart.js:9:1". The last frame may end with " {" or ",".
@@ -191,6 +216,27 @@ fn Reader.start(edit self, first_line: Str, indent: Int) -> Int {
 // Whether a line is outside the errors that have been read, and their properties.
 fn Reader.is_below_trace(self, raw: Str) -> Bool {
   @open.first() is some(outermost) and not @is_in_message and @indent_of(raw) <= outermost.indent
+}
+
+// Whether a closing line is a child's, in the message of an error that goes on below it.
+fn Reader.is_quoted(self, raw: Str, below: [Str]) -> Bool {
+  (@open.first() is some(outermost) and scan.indent_of(raw) > outermost.indent)
+    or is_frame(below.first_where(line => not line.is_blank()) else "")
+    or ((@quotes_mark or @is_in_message) and closes_again(below))
+}
+
+fn Reader.finish_crash(edit self, indent: Int) {
+  if @open.is_empty()
+      and find_frameless(@loose) is none
+      and not @loose.any(raw => scan.starts_with_error(raw.trim())) {
+    return  // The crash itself was cut from the input.
+  }
+
+  @start_frameless()
+  @open = [Open { index: @open[0].index, indent }]
+  @loose.clear()
+  (@is_in_message, @awaits_member, @quotes_mark) = (false, false, false)
+  (@finished, @next_indent) = (@draft.entries.size, indent)
 }
 
 // Starts a trace at a line that's known to be its outermost error's first.
@@ -385,7 +431,7 @@ fn Reader.start_cause(
   @loose.clear()
   @is_in_message = false
   owner = @owner_at(indent)
-  is_direct = is_member or indent <= owner.indent + property_indent
+  is_direct = owner.index >= @finished and (is_member or indent <= owner.indent + property_indent)
   value = without_label(labeled)
   kind = kind_of(value, is_above_frame)
 
@@ -422,6 +468,7 @@ fn Reader.add_run(edit self, take run: Run, indent: Int) {
   error_indent = max(indent - frame_indent, 0)
   if @open.is_empty() { @start_first(error_indent, is_flat: indent == 0) }
   if not @loose.is_empty() { @start_aside(error_indent, is_flat: indent == 0) }
+  if @current().index < @finished { _ = @start(scan.unknown_error, error_indent) }
 
   @is_in_message = false
   @draft.add_run(@current().index, run)
@@ -455,28 +502,38 @@ fn Reader.start_first(edit self, indent: Int, is_flat: Bool) {
 // Frames that follow loose lines belong to an error in some other property, or to another trace,
 // unless those were just stray log lines.
 fn Reader.start_aside(edit self, indent: Int, is_flat: Bool) {
-  named =
-    @loose.find_last_where(raw => scan.indent_of(raw) == indent and scan.mentions_error(raw.trim()))
   error_indent = if is_flat { @next_indent } else { indent }
-  if named is none and error_indent == @current().indent and not @is_stack_closed {
+  is_below_crash = @finished > 0 and error_indent == @open[0].indent
+  if error_indent == @current().indent
+      and not (@is_stack_closed or is_below_crash)
+      and @find_named(indent) is none {
     @loose.clear()
     return
   }
 
+  @loose.remove_range(0, min(properties.closed_size(@loose), @loose.size - 1))
+  (named, last) = (@find_named(indent), @loose.size - 1)
   is_nested = indent != @open[0].indent
-  at = if is_flat {
+  at = if is_below_crash {
+    if kind_of(@loose[last].trim(), false) is :with_frames { last } else { named else last }
+  } else if is_flat {
     // With its indentation stripped, it could be inside a property or below a log's lines.
     max(properties.find_nested_error(@loose, indent, is_flat), named else 0)
   } else if is_nested {
     properties.find_nested_error(@loose, indent, is_flat)
   } else {
-    named else @loose.size - 1
+    named else last
   }
 
   var lines = @loose.map(raw => raw.trim())
   if is_flat or is_nested { lines[at] = properties.without_map_key(lines[at]) }
   _ = @owner_at(error_indent)
   _ = @start_with(lines[at..], error_indent)
+}
+
+// The last loose line with this indent that names an error.
+fn Reader.find_named(self, indent: Int) -> Int? {
+  @loose.find_last_where(raw => scan.indent_of(raw) == indent and scan.mentions_error(raw.trim()))
 }
 
 // A cause comes after its effect, so going backward restores it before it's needed.

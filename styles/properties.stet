@@ -146,6 +146,21 @@ pub fn are_open(lines: [Str]) -> Bool {
   rest.count(line => line.ends_with(`{`)) > rest.count(line => line.starts_with("}"))
 }
 
+// How many of these lines are inside braces that opened above them, and that close among them.
+pub fn closed_size(lines: [Str]) -> Int {
+  var size = 0, depth = 0
+  for at, raw in lines {
+    line = raw.trim()
+    if line.starts_with("}") {
+      if depth == 0 { size = at + 1 } else { depth -= 1 }
+    }
+
+    depth += Int(line.ends_with(`{`))
+  }
+
+  size
+}
+
 // The lines that aren't below one like "[Declined] {", which may be an error or a log's label.
 pub fn outside(lines: [Str]) -> List<Str> {
   from lines

@@ -49,6 +49,7 @@ func TestLargeTraces(t *testing.T) {
 		{"a huge count", "  File \"a.py\", line 1, in f\n  [Previous line repeated 4000000000 more times]\nE", 4000000001},
 		{"many goroutines", "panic: x\n" + strings.Repeat("goroutine 1 [select]:\nmain.f()\n\ta.go:1\n\n", n/2), n / 2},
 		{"many Node causes", strings.Repeat("Caused by: Error: x\n    at f (a.js:1:1)\n", n/2), n / 2},
+		{"many closing lines", "a.js:1\nf()\n^\n\nError: x\n" + strings.Repeat("^\nNode.js v22.1.0\n", n/4) + strings.Repeat("no\n    at f (a.js:1:1)\nNode.js v22.1.0\n", n/4), n / 4},
 		{"many Node properties", "Error: x\n    at f (a.js:1:1) {\n" + strings.Repeat("  lastError: 'a',\n", n) + "  old: Error\n      at g (a.js:1:1)\n}", 2},
 		{"many Node causes on one line", "Error: x\n    at f (a.js:1:1) {\n  " + strings.Repeat("[cause]: [Error: x] { ", n/2), 1},
 	} {
