@@ -977,3 +977,37 @@ test "so is a Node error that's logged below a crash's closing line" {
     """
   expect expect_page(output, wanted) == 1
 }
+
+test "a Node error's properties stay off the page when its message quotes Python" {
+  output = """
+    Error: Command failed: python3 bad.py
+    Traceback (most recent call last):
+      File "/srv/shop/bad.py", line 1, in f
+    ValueError: bad row
+
+        at run (/srv/shop/job.js:4:9) \{
+      request: \{ authorization: 'Bearer SECRET' }
+    }
+    """
+  _ = expect_page(output, """
+    ValueError: bad row
+     | at run (/srv/shop/job.js:4:9)
+     at f (/srv/shop/bad.py:1)
+    """)
+}
+
+test "a Python error's own braces are shown" {
+  output = """
+    Traceback (most recent call last):
+      File "/srv/shop/bad.py", line 1, in f
+    ValueError: bad reply \{
+      "error": "no funds"
+    }
+    """
+  _ = expect_page(output, """
+    ValueError: bad reply \{
+     | "error": "no funds"
+     | }
+     at f (/srv/shop/bad.py:1)
+    """)
+}
