@@ -663,12 +663,7 @@ const property_values: List<Text> = [
 const property_keys: List<Text> = ["token", "lastError", "ValidationErrors", "'x-api-key'"]
 
 test "no properties change a Node error's trace" (picks: List<(u8, u8)>, secret: u32) {
-  extra = picks
-    .map(((key, value)) => {
-      "  {property_keys[key % property_keys.size]}: {property_values[value % property_values.size]},\n"
-    })
-    .join("")
-    .replace("%", "secret{secret}")
+  extra = drawn_properties(picks).replace("secret", "secret{secret}")
   frame = "\n      at g (a.js:2:1)"
   for mark in ["", node_mark] {
     for error in ["Error: a\n    at f (a.js:1:1)", "[Error: a]", "[Declined: a\nb]"] {
@@ -678,4 +673,64 @@ test "no properties change a Node error's trace" (picks: List<(u8, u8)>, secret:
       }
     }
   }
+}
+
+fn drawn_properties(picks: [(u8, u8)]) -> Text {
+  picks
+    .map(((key, value)) => {
+      "  {property_keys[key % property_keys.size]}: {property_values[value % property_values.size]},\n"
+    })
+    .join("")
+    .replace("%", "secret")
+}
+
+fn braces_with(picks: [(u8, u8)]) -> Text { " \{\n{drawn_properties(picks)}  token: 'secret'\n}" }
+
+const python_crash =
+  "Traceback (most recent call last):\n  File \"a.py\", line 1, in f\nValueError: b"
+
+// Each reader can be given a Node error, where # is. It's in a message, or quotes the trace.
+const around_node: List<Text> = [
+  "Error: Command failed\n{python_crash}\n#",
+  "{python_crash}\nshop started\n#\nshop stopped",
+  "{java_mark}a.AError: child failed\n#\n\tat a.A.f(A.java:1)",
+  "a.AError\n\tat a.A.f(A.java:1)\nCaused by: a.B: child failed\n#\n\t... 1 more",
+  "SIGABRT: abort\nPC=0x1 m=0\n#\n\n{goroutines}",
+]
+
+test "whichever reader has a Node error, its trace is what it is without the properties" (
+  picks: List<(u8, u8)>,
+) {
+  for around in around_node {
+    for error in ["Error: a{node_frame}", node_frame, "[Error: a]", "[Declined: a\nb]", "]"] {
+      (text, wanted) = (around.replace("#", error + braces_with(picks)), around.replace("#", error))
+      expect parse(text) == parse(wanted)
+      expect parse(flattened(text)) == parse(flattened(wanted))
+    }
+  }
+}
+
+test "a cause among those properties is still a message's lines" {
+  cause = "  [cause]: Error: c\n      at g (a.js:2:1)"
+  expect summary_of("{python_crash}{node_frame} \{\n  token: 'secret',\n{cause}\n}")
+    == "python ValueError: b / at f (a.js:1:1) / [cause]: Error: c / at g (a.js:2:1) @ f"
+}
+
+test "no property is taken for the error that a quoted traceback lacks" {
+  text = "{python_crash.cut_last('\n').0}{node_frame} \{\n  lastError: 'secret'\n}"
+  expect summary_of(flattened(text)) == "python (unknown error) @ f"
+}
+
+test "the braces in another runtime's own message are shown" {
+  around = around_node[each(0..around_node.size)]
+  message = each(
+    "bad reply \{\n  error: 'no funds',\n  id: 7\n}",
+    "bad rows [4, 7] \{\n  id: 7\n}",
+    "bad config [prod] \{\n  port: 0\n}",
+    "bad reply [status: 402] \{\n  \"error\": \"no funds\"\n}",
+    "\{'rows': [4,\n  7],\n 'id': 7}",
+    "unexpected\n}\n^",
+  )
+  wanted = message.lines().map(line => line.trim()).join(" / ")
+  expect summary_of(around.replace("#", message)).contains(wanted)
 }

@@ -13,21 +13,40 @@ import (
 
 var indentation = regexp.MustCompile(`(?m)^ +`)
 
-func TestRealNodePropertiesStayOffThePage(t *testing.T) {
+type printedError struct {
+	Output    string
+	Headlines []string
+	IsWhole   bool // Otherwise Node left out what's nested deeply.
+}
+
+// printedErrors passes its arguments to properties.js, where each adds a kind of error.
+func printedErrors(t *testing.T, kinds ...string) []printedError {
 	if _, err := exec.LookPath("node"); err != nil {
 		t.Skip(err)
 	}
-	var cases []struct {
-		Output    string
-		Headlines []string
-		IsWhole   bool // Otherwise Node left out what's nested deeply.
-	}
-	printed, err := exec.Command("node", "testdata/properties.js").Output()
+	var cases []printedError
+	printed, err := exec.Command("node", append([]string{"testdata/properties.js"}, kinds...)...).Output()
 	if err != nil || json.Unmarshal(printed, &cases) != nil || len(cases) != 5000 {
 		t.Fatalf("%d cases: %v", len(cases), err)
 	}
+	return cases
+}
 
-	for _, c := range cases {
+// checkNoSecret tries an output bare and in a log, with and without its indentation.
+func checkNoSecret(t *testing.T, output string) {
+	t.Helper()
+	for _, text := range []string{output, indentation.ReplaceAllString(output, "")} {
+		for form, input := range map[LogForm][]byte{"": []byte(text), Compose: collected(Compose, text)} {
+			summary, err := Summarize(input, 1<<20, Options{Log: form})
+			if (err != nil && err != ErrNoTrace) || strings.Contains(summary.Text, "SECRET") {
+				t.Fatalf("%q: %v\n%s\n\n%s", form, err, summary.Text, text)
+			}
+		}
+	}
+}
+
+func TestRealNodePropertiesStayOffThePage(t *testing.T) {
+	for _, c := range printedErrors(t) {
 		marked := "a.js:1\nthrow e\n^\n\n" + c.Output
 		for _, output := range []string{
 			marked,
@@ -77,6 +96,13 @@ func TestRealNodePropertiesStayOffThePage(t *testing.T) {
 				t.Fatalf("%v\n got %q\nwant %q\n%s", err, got, c.Headlines, output)
 			}
 		}
+	}
+}
+
+func TestRealNodeErrorsThatQuotePythonKeepTheirPropertiesOff(t *testing.T) {
+	for _, c := range printedErrors(t, "quoting") {
+		checkNoSecret(t, c.Output)
+		checkNoSecret(t, "a.js:1\nthrow e\n^\n\n"+c.Output)
 	}
 }
 

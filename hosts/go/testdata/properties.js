@@ -20,6 +20,10 @@ class Socket {
 }
 
 const messages = ["", "refused", "refused\nby the bank", "refused,\nand late", "[\n  {\n    a,\n    b\n  }\n]"];
+if (process.argv.includes("quoting")) {
+  const traceback = 'failed\nTraceback (most recent call last):\n  File "a.py", line 1, in f\n    f(a,\nValueError: bad row';
+  messages.push(traceback, traceback + "\n");
+}
 const keys = ["token", "lastError", "isAxiosError", "ValidationErrors", "x-api-key", "Cookie", Symbol("key")];
 
 // Values that aren't errors, though they print a little like them.
