@@ -214,7 +214,7 @@ so that a crash loop shows. Neither is on the page. With no form, they're empty 
 
 ### What a log can't settle
 - Log lines below a Python error read as its message, as `shutting down` does above. That includes
-  a Node error that's logged there, with its properties.
+  a Node error that's logged there, less its properties.
 - A start that's quoted below frames, as in a Java cause's message, takes the page from the error
   that quotes it. So does one that an unmarked error quotes.
 - An unmarked error doesn't start a crash, so an older crash keeps the page. Nor does a Python chain
@@ -255,8 +255,19 @@ an error with frames that's inside a property, with that property's name. A thro
 an error is shown as it's printed, and with no mark, so is a log line that's guessed to be part of
 the error.
 
-They're also left out where a Go panic's indented message quotes a Node error. Any other message is
-shown as it's written, with whatever it quotes.
+The input can't always tell properties from a message. There, text that looks like them is left off,
+and isn't counted. A line looks like a property if it starts with `name: `, `'`, `[` or `{`, so JSON's
+`"name": ` doesn't.
+
+**In a message,** whichever runtime's it is, properties begin below a Node frame that ends with ` {` or
+a comma. They also begin where a line that looks like one follows:
+- a ` {` or a comma further below a Node frame,
+- the `] {` of an error in brackets, such as `[Error: late] {` or `[Declined] {`, or
+- a bracket that opened above the message, and a comma.
+
+They run to their closing brace, or else to the message's end. That covers a Node error that quotes
+Python, one that's logged below a Python error, and one that another error quotes. Other braces are
+shown. The limit is that a message's own `[status: 402] {` above `code: 7` loses those lines too.
 
 ## What's proved
 The proofs start from the trace that `parse` gives. That a crash is found at all, and that its frames

@@ -4,6 +4,7 @@ import ../model { Style, Trace }
 import ./go
 import ./java
 import ./node
+import ./node_quotes
 import ./node_values
 import ./properties
 import ./python
@@ -26,12 +27,16 @@ pub fn parse(output: [u8]) -> Trace fails ParseError {
     else style_by_frames(lines, in_panic)
     else style_without_frames(lines)
     else fail ParseError.no_trace
-  match style {
+  var parsed = match style {
     :java => java.parse(lines, mark)
     :python => python.parse(lines)
     :node => node.parse(lines, mark)
     :go => go.parse(lines, mark)
   }
+
+  for edit exception in parsed.chain { node_quotes.drop_properties(edit exception) }
+  for edit exception in parsed.others { node_quotes.drop_properties(edit exception) }
+  parsed
 }
 
 const escape = '\u{1b}'

@@ -1,15 +1,90 @@
-// Takes the properties out of the Node errors that a Go panic's message quotes. They hold the same
-// secrets there as in Node's own crash.
+// Takes the properties out of the Node errors that were read as lines of a message. They hold the
+// same secrets there as in Node's own crash.
 
+import ../model { Exception }
 import ./node
-import ./node_values { find_frameless, in_brackets, is_frameless_error, without_label }
+import ./node_values {
+  find_bracketed, find_frameless, in_brackets, is_frameless_error, without_label,
+}
 import ./properties
 import ./scan
 
 // Go adds a tab to each line, so a quote's outermost error has at least this indent.
-const margin = 1
+const go_margin = 1
 
-// The message's lines, less the properties. The causes and errors among those are kept.
+// What a message's lines have shown so far, since the last properties.
+type Watch {
+  is_in_stack: Bool = false,
+  is_below_frame: Bool = false,
+  // Below 0, a bracket has closed that opened above the message.
+  depth: Int = 0,
+}
+
+// Moves past a line, and says whether Node's properties begin or go on below it.
+fn Watch.opens(edit self, line: Str, next: Str) -> Bool {
+  @is_in_stack = is_stack_line(line, @is_in_stack)
+  @is_below_frame = @is_below_frame or @is_in_stack
+  for byte in line.bytes { @depth += Int(byte is '[' | '{') - Int(byte is ']' | '}') }
+  if not properties.leads_to_property(line) { return false }
+  if @is_in_stack { return true }
+
+  ends_error = if line.ends_with(`] {`) {
+    find_bracketed(line) is not none or line.count("]") > line.count("[")
+  } else {
+    @depth < 0 and (line.ends_with("],") or line.ends_with("},"))
+  }
+
+  (ends_error or @is_below_frame) and properties.starts_property(next)
+}
+
+// Leaves the properties and their braces out of a message, which has no indentation to go by. The
+// causes and errors among them are kept.
+pub fn drop_properties(edit exception: Exception) {
+  if not properties.leads_to_property(exception.headline)
+      and not exception.details.any(line => properties.leads_to_property(line)) {
+    return
+  }
+
+  lines = [exception.headline[..]] + exception.details.map(line => line[..])
+  var kept = List<Str>(), at = 0, watch = Watch {}
+  while at < lines.size {
+    decreases lines.size - at
+
+    line = lines[at]
+    at += 1
+    size = if watch.opens(line, lines.get(at) else "") { flat_size(lines[at..]) } else { 0 }
+    if size == 0 {
+      kept.push(line)
+      continue
+    }
+
+    errors =
+      errors_among(lines[at..at + size], 0).filter(inner => inner is not "}" | "]" | "}," | "],")
+    kept.push(if errors.size < size { properties.without_lead(line) } else { line })
+    kept.extend(errors)
+    (at, watch) = (at + size, Watch {})
+  }
+
+  exception = Exception {
+    headline: kept[0],
+    details: kept[1..].map(line => copy line),
+    runs: exception.runs,
+  }
+}
+
+// How many of these lines are properties. Their error may be inside another's, which then go on.
+fn flat_size(lines: [Str]) -> Int {
+  var depth = 1
+  for at, line in lines {
+    depth += Int(line.ends_with(`{`)) - Int(line.starts_with("}"))
+    goes_on = line.ends_with(",") or lines.get(at + 1)?.get(0) is some('}' | ']')
+    if depth <= 0 and line.starts_with("}") and not goes_on { return at + 1 }
+  }
+
+  lines.size
+}
+
+// A Go panic's indented message, less the properties. The causes and errors among those are kept.
 pub fn without_properties(lines: [Str]) -> List<Str> {
   from lines
 
@@ -28,8 +103,8 @@ pub fn without_properties(lines: [Str]) -> List<Str> {
     at += 1
     if (is_in_stack or is_frameless) and raw.trim().ends_with(` {`) {
       indent = scan.indent_of(raw) - (if is_in_stack { node.frame_indent } else { 0 })
-      size = properties_size(lines[at..], max(indent, margin))
-      kept.extend(errors_among(lines[at..at + size]))
+      size = properties_size(lines[at..], max(indent, go_margin))
+      kept.extend(errors_among(lines[at..at + size], go_margin))
       (at, is_in_stack) = (at + size, false)
     }
   }
@@ -59,7 +134,7 @@ fn properties_size(lines: [Str], indent: Int) -> Int {
   var depth = 1
   for at, raw in lines {
     if scan.indent_of(raw) > indent { continue }
-    if scan.indent_of(raw) < margin or raw.trim_start().starts_with("panic: ") { return at }
+    if scan.indent_of(raw) < go_margin or raw.trim_start().starts_with("panic: ") { return at }
 
     line = raw.trim()
     depth += Int(line.ends_with(`{`)) - Int(line.starts_with("}"))
@@ -69,7 +144,7 @@ fn properties_size(lines: [Str], indent: Int) -> Int {
   lines.size
 }
 
-fn errors_among(lines: [Str]) -> List<Str> {
+fn errors_among(lines: [Str], margin: Int) -> List<Str> {
   from lines
 
   var kept = List<Str>(), start = 0, is_in_stack = false

@@ -35,6 +35,39 @@ fn starts_frameless(line: Str) -> Bool {
     and (line.ends_with(`] {`) or line.count("[") > line.count("]"))
 }
 
+// Where such an error starts in a line that may have a label before it. It has to have properties,
+// or else go on below the line.
+pub fn find_bracketed(line: Str) -> Int? {
+  var start: Int? = none, depth = 0
+  for at, byte in line.bytes {
+    if byte == '[' {
+      if depth <= 0 and starts_with_name(line[at + 1..]) { (start, depth) = (at, 0) }
+      depth += Int(start is not none)
+    } else if byte == ']' {
+      if start is not none and line[at..].starts_with(`] {`) { return start }
+      depth -= 1
+    }
+  }
+
+  if depth > 0 { start } else { none }
+}
+
+// Such as "late: x", "Error [ERR_X]: x" or "Late] {". With no message, a name needs a capital,
+// since other messages have words such as "[prod] {".
+fn starts_with_name(text: Str) -> Bool {
+  size = text.bytes.find_where(b => not is_word_byte(b)) else text.size
+  (name, rest) = (text[..size], text[size..])
+  is_capital = name.get(0) is some('A'..='Z') or name == "error"
+  is_name(name)
+    and if rest.starts_with(": ") or rest == ":" {
+      not rest.starts_with(": null prototype]")
+    } else {
+      is_capital and (rest.starts_with(`] {`) or (name.ends_with(" ") and rest.starts_with("[")))
+    }
+}
+
+fn is_word_byte(b: u8) -> Bool { scan.is_name_byte(b) or b is '.' | '$' | ' ' | '-' }
+
 // The text of such an error, of any name, as in "[Late: x] {".
 pub fn in_brackets(line: Str) -> Str? {
   error = try (try line.strip_prefix("[")).trim_suffix(` {`).strip_suffix("]")
@@ -46,7 +79,7 @@ fn is_name(text: Str) -> Bool {
   (name, tag) = text.cut_text(" [")
   name.get(0) is some(first)
     and first != ' '
-    and name.bytes.all(b => scan.is_name_byte(b) or b is '.' | '$' | ' ' | '-')
+    and name.bytes.all(is_word_byte)
     and (tag else "]").ends_with("]")
 }
 

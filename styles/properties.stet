@@ -8,6 +8,19 @@ pub const members_label = "[errors]: ["
 
 fn is_quote(byte: u8) -> Bool { byte is '\'' | '"' | '`' }
 
+// Whether a line ends as the one above each property does.
+pub fn leads_to_property(line: Str) -> Bool { line.ends_with(` {`) or line.ends_with(",") }
+
+pub fn without_lead(line: Str) -> Str { line.strip_suffix(` {`) else line.trim_suffix(",") }
+
+// Such as "id: 7", "'x-key': 7", "[cause]: 7" or a list's next item, but not JSON's `"id": 7`.
+pub fn starts_property(text: Str) -> Bool {
+  key_size = text.bytes.find_where(b => not scan.is_name_byte(b)) else text.size
+  text.get(0) is some('\'' | '[' | '{')
+    or text.starts_with("Symbol(")
+    or (key_size > 0 and text[key_size..].starts_with(": "))
+}
+
 // Node puts short properties on their owner's line. This cuts a value after the bracket that opens
 // them, where the line would end if they were long, as in "[Error: late] {" and "id: 7 }".
 pub fn cut_inline(value: Str) -> (Str, Str) {

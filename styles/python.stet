@@ -2,6 +2,8 @@
 
 import ../model { Count, Run, Trace }
 import ./draft { Draft }
+import ./node
+import ./properties
 import ./scan
 
 const first_member_rule = "+-+---------------- 1 ----------------"
@@ -217,7 +219,8 @@ fn Reader.add_text(edit self, line: Str) {
     :message => @draft.add_detail(@current(), line)
     :between if @latest.is_empty() => @loose.push(line)
     :between => if @is_linked or @depth == @latest.size { @start([line], :message) }
-    :stack => {}  // It's source code, or a stray log line.
+    // It's source code or a stray log line, unless a Node error quoted this stack with no error.
+    :stack => if properties.leads_to_property(line) and node.is_frame(line) { @place = :between }
   }
 }
 
