@@ -1011,3 +1011,22 @@ test "a Python error's own braces are shown" {
      at f (/srv/shop/bad.py:1)
     """)
 }
+
+test "a Node error's properties stay off the page when its stack ends in a cause with no frames" {
+  output = """
+    /srv/shop/config.js:3
+      throw e;
+      ^
+
+    ConfigError: no config
+        at load (/srv/shop/config.js:3:31)
+    Caused by: Error: ENOENT: no such file or directory, open '/nope' \{
+      request: \{ authorization: 'Bearer SECRET' }
+    }
+    """
+  _ = expect_page(output, """
+    Error: ENOENT: no such file or directory, open '/nope'
+    Led to: ConfigError: no config
+     at load (/srv/shop/config.js:3:31)
+    """)
+}
