@@ -734,3 +734,51 @@ test "the braces in another runtime's own message are shown" {
   wanted = message.lines().map(line => line.trim()).join(" / ")
   expect summary_of(around.replace("#", message)).contains(wanted)
 }
+
+const added_causes: List<Text> = [
+  "Error: b",
+  "Error",
+  "error: b",
+  "Declined: b,\nc",
+  "timeout",
+  "Error: b\nCaused by: Error: c",
+]
+
+test "whatever cause with no frames ends a stack, the trace is what it is without the properties" (
+  picks: List<(u8, u8)>,
+) {
+  cause = added_causes[each(0..added_causes.size)]
+  for top in ["Error: a", "{node_mark}Error: a", "Error: a\n{python_crash}"] {
+    for end in ["", "{node_closing}Declined{node_frame}"] {
+      error = "{top}{node_frame}\nCaused by: {cause}"
+      text = error + braces_with(picks) + end
+      expect parse(text) == parse(error + end)
+      expect parse(flattened(text)) == parse(flattened(error + end))
+    }
+  }
+}
+
+test "nor does such a cause take what follows its wrapper" {
+  wrapper = "Error: a{node_frame}\nCaused by: Error: b"
+  frame = "\n      at g (a.js:2:1)"
+  (text, wanted) = each(
+    ("{wrapper} \{\n  token: 'secret',\n  old: Error: c{frame}\n}", "Error: b @"),
+    ("{wrapper} \{\n  token: 'secret'\n}\nError: later{node_frame}", "Error: b @"),
+    (
+      "{wrapper} \{\n  token: 'secret',\n  [cause]: Error: c{frame}\n}",
+      "Error: c @ g < Error: b @",
+    ),
+  )
+  expect summary_of(each(text, flattened(text))) == "node {wanted} < Error: a @ f"
+  expect parse(text).others.all(other => other.details.is_empty())
+}
+
+test "a cause with frames keeps the braces in its message" {
+  (message, wanted) = each(
+    ("\{\n  code: 7\n}", "\{ / code: 7 / }"),
+    ("\{\n  \"code\": 7\n}\nretry", "\{ / \"code\": 7 / } / retry"),
+    ("late,\nreason: none", "late, / reason: none"),
+  )
+  expect summary_of("Error: a{node_frame}\nCaused by: Error: b {message}{node_frame}")
+    == "node Error: b {wanted} @ f < Error: a @ f"
+}

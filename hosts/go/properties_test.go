@@ -99,10 +99,12 @@ func TestRealNodePropertiesStayOffThePage(t *testing.T) {
 	}
 }
 
-func TestRealNodeErrorsThatQuotePythonKeepTheirPropertiesOff(t *testing.T) {
-	for _, c := range printedErrors(t, "quoting") {
-		checkNoSecret(t, c.Output)
-		checkNoSecret(t, "a.js:1\nthrow e\n^\n\n"+c.Output)
+func TestRealNodeErrorsThatQuoteOrWrapKeepTheirPropertiesOff(t *testing.T) {
+	for _, kinds := range [][]string{{"quoting"}, {"wrapping"}, {"quoting", "wrapping"}} {
+		for _, c := range printedErrors(t, kinds...) {
+			checkNoSecret(t, c.Output)
+			checkNoSecret(t, "a.js:1\nthrow e\n^\n\n"+c.Output)
+		}
 	}
 }
 

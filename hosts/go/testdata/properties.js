@@ -68,6 +68,10 @@ function error(depth) {
   const made = members
     ? new AggregateError(members, pick(messages), options)
     : new (pick([Error, TypeError, Timeout, Declined, DatabaseError, Missing]))(pick(messages), options);
+  if (process.argv.includes("wrapping") && random(2)) {
+    Error.stackTraceLimit = pick([0, 0, 2]);
+    made.stack += `\nCaused by: ${new (pick([Error, Declined, DatabaseError]))(pick(messages)).stack}`;
+  }
   return Object.assign(made, Object.fromEntries(some(() => [pick(keys), value(depth)])));
 }
 
