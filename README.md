@@ -226,7 +226,8 @@ so that a crash loop shows. Neither is on the page. With no form, they're empty 
 
 A start isn't counted where it's plainly inside a Node error whose properties follow, since they'd
 be paged as its message. That's in a marked error's message, down to the end of the first Node stack
-there, or inside braces that still have Node's indentation.
+there, in a `Caused by:` with no frames that ends a stack, or inside braces that still have Node's
+indentation.
 
 ## Reading a summary
 | Line | Meaning |
@@ -256,8 +257,13 @@ an error is shown as it's printed, and with no mark, so is a log line that's gue
 the error.
 
 The input can't always tell properties from a message. There, text that looks like them is left off,
-and isn't counted. A line looks like a property if it starts with `name: `, `'`, `[` or `{`, so JSON's
-`"name": ` doesn't.
+and isn't counted. A line looks like a property if it starts with `name: `, `'`, `[` or `{`, or as
+`Map(1)` or `Cart {` does. JSON's `"name": ` doesn't.
+
+**A `Caused by:` that was added to a stack** ends at its first line that ends with ` {` above such a
+line. Inside other properties, or with no indentation, a comma does the same. But braces that close
+directly above a frame are its message. So a cause that has frames loses the rest of its message if
+that prints an object on several lines, and then goes on.
 
 **In a message,** whichever runtime's it is, properties begin below a Node frame that ends with ` {` or
 a comma. They also begin where a line that looks like one follows:

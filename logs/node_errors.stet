@@ -12,6 +12,9 @@ pub fn above_properties(lines: [Str], in_panic: [Bool]) -> List<Bool> {
 
   // Where the error being read began, and its indent once its braces have opened.
   var top: Int? = none, braces: Int? = none
+
+  // The last line of a cause with no frames that was added to a stack, if properties follow it.
+  var added_end: Int? = none
   for at, raw in lines {
     (line, indent) = (raw.trim(), scan.indent_of(raw))
     if line.is_empty() or in_panic.get(at) == true { continue }
@@ -21,12 +24,19 @@ pub fn above_properties(lines: [Str], in_panic: [Bool]) -> List<Bool> {
 
     if braces is none {
       follows_frame = replace(edit is_in_stack, is_stack_line(raw, is_in_stack))
-      if line.ends_with(if is_in_stack { ` {` } else { `] {` }) {
+      if follows_frame and line.starts_with(node.added_label) {
+        added_end = node.find_added_end(lines, at)
+        top = added_end.map(_ => at)
+      }
+
+      if added_end == at {
+        braces = scan.indent_of(lines[top else at])
+      } else if line.ends_with(if is_in_stack { ` {` } else { `] {` }) {
         braces = if is_in_stack { max(indent - node.frame_indent, 0) } else { indent }
         (top, is_in_stack) = (top else at, false)
       } else if node.mark_at(lines, at) is not none {
         top = at
-      } else if (follows_frame and not is_in_stack) or line.starts_with("Node.js v") {
+      } else if (follows_frame and not is_in_stack and top != at) or line.starts_with("Node.js v") {
         top = none
       }
     }

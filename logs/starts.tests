@@ -129,6 +129,12 @@ test "a start that a Node error quotes doesn't count if its properties may follo
   }
 }
 
+test "nor does one in a cause with no frames, above its wrapper's properties" {
+  error = "{node_mark}\n{node_frame}\nCaused by: Error: child failed\n{header}\n{python_stack}"
+  expect starts_in("{error} \{\n  token: 'secret'\n}") == [0]
+  expect starts_in(error) == [0, 7]
+}
+
 test "any other start in or below a Node error counts" {
   (above, below) = each(
     ("{node_frame} \{\n  id: 7,\n  [cause]: Error: b", "  {node_frame}\n}"),

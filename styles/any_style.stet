@@ -35,7 +35,13 @@ pub fn parse(output: [u8]) -> Trace fails ParseError {
   }
 
   for edit exception in parsed.chain { node_quotes.drop_properties(edit exception) }
-  for edit exception in parsed.others { node_quotes.drop_properties(edit exception) }
+
+  // A second traceback may be quoted by a cause that was added below a Node error's frames.
+  has_node_frame = style is :python and not parsed.others.is_empty() and lines.any(node.is_frame)
+  for edit exception in parsed.others {
+    node_quotes.drop_properties(edit exception, has_node_frame)
+  }
+
   parsed
 }
 

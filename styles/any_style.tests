@@ -739,6 +739,7 @@ const added_causes: List<Text> = [
   "Error: b",
   "Error",
   "error: b",
+  "Error: b\n",
   "Declined: b,\nc",
   "timeout",
   "Error: b\nCaused by: Error: c",
@@ -777,6 +778,7 @@ test "a cause with frames keeps the braces in its message" {
   (message, wanted) = each(
     ("\{\n  code: 7\n}", "\{ / code: 7 / }"),
     ("\{\n  \"code\": 7\n}\nretry", "\{ / \"code\": 7 / } / retry"),
+    ("\n\{\n  code: 7\n}\n", "/ \{ / code: 7 / }"),
     ("late,\nreason: none", "late, / reason: none"),
   )
   expect summary_of("Error: a{node_frame}\nCaused by: Error: b {message}{node_frame}")

@@ -12,6 +12,9 @@ import ./scan { Mark }
 const property_indent = 2
 pub const frame_indent = 4
 
+// A wrapper may add this and its cause's stack to its own.
+pub const added_label = "Caused by: "
+
 // Node cuts its underline off at this size, so in minified code it may end before its carets.
 const max_underline = 1020
 
@@ -72,7 +75,7 @@ pub fn mark_at(lines: [Str], at: Int) -> Mark? {
 }
 
 pub fn parse(lines: [Str], mark: Mark? = none) -> Trace {
-  var reader = Reader {}, is_in_stack = false, latest_mark = mark
+  var reader = Reader {}, is_in_stack = false, latest_mark = mark, added_end: Int? = none
   if mark is some(found) { reader.start_trace(lines[found.line_index]) }
   for line_index in scan.line_after(mark)..lines.size {
     if line_index < scan.line_after(latest_mark) { continue }
@@ -81,6 +84,7 @@ pub fn parse(lines: [Str], mark: Mark? = none) -> Trace {
     line = raw.trim()
     indent = scan.indent_of(raw)
     follows_frame = replace(edit is_in_stack, true)
+    if line.starts_with(added_label) { added_end = find_added_end(lines, line_index) }
     if split_frame(line) is some((function, location)) and (follows_frame or is_place(location)) {
       reader.add_run(Run.of(function, location), indent)
       reader.is_stack_closed = line.ends_with(` {`) or line.ends_with(",")
@@ -95,6 +99,9 @@ pub fn parse(lines: [Str], mark: Mark? = none) -> Trace {
     } else if is_closing(line) and not reader.is_quoted(raw, lines[line_index + 1..]) {
       is_in_stack = false
       reader.finish_crash(indent)
+    } else if added_end == line_index {
+      is_in_stack = false
+      reader.end_added_cause(raw)
     } else {
       is_in_stack = false
       reader.quotes_mark = reader.quotes_mark or line.starts_with("^")
@@ -122,6 +129,36 @@ fn closes_again(lines: [Str]) -> Bool {
   }
 
   false
+}
+
+// If the cause that's added at this line has no frames, Node prints properties straight after its
+// message. This finds that message's last line.
+pub fn find_added_end(lines: [Str], start: Int) -> Int? {
+  var end = start + 1
+  while lines.get(end)?.trim() is some(line)
+      and not (is_frame(line) or is_closing(line) or line.starts_with(added_label)) {
+    end += 1
+  }
+
+  // Braces that close directly above a frame are the message's own.
+  text = lines[start..end].map(raw => raw.trim())
+  if is_frame(lines.get(end) else "")
+      and properties.are_closed(text.filter(line => not line.is_empty())) {
+    return none
+  }
+
+  // Only a wrapper that's itself inside properties can be followed by a comma.
+  is_outermost =
+    scan.indent_of(lines[start]) == 0 and scan.indent_of(lines.get(start - 1) else "") > 0
+  for at, line in text {
+    if properties.leads_to_property(line)
+        and not (is_outermost and line.ends_with(","))
+        and properties.starts_property(text.get(at + 1) else "") {
+      return start + at
+    }
+  }
+
+  none
 }
 
 // Splits "at pay (cart.js:9:1)" or "at cart.js:9:1". The last frame may end with " {" or ",".
@@ -309,13 +346,28 @@ fn Reader.add_line(edit self, raw: Str, is_above_frame: Bool) {
   }
 }
 
+// Reads the last line of an added cause, which leads to properties.
+fn Reader.end_added_cause(edit self, raw: Str) {
+  from raw
+
+  last = properties.without_lead(raw.trim_end())
+  if @open.is_empty() and @cause_value(last.trim(), false) is none {
+    @add_text(raw)  // Its wrapper has no frames, and will be known by that brace.
+    return
+  }
+
+  @add_line(last, is_above_frame: false)
+  @is_in_message = false
+  @move_below(raw.trim_end(), @current().indent)
+}
+
 // Above a stack, the plainer labels could be a message's own words, so they need a plainer error.
 fn Reader.cause_value(self, line: Str, is_above_frame: Bool) -> Str? {
   from line
 
   if line.strip_prefix("[cause]: ") is some(value) { return value }
 
-  value = try (line.strip_prefix("cause: ") else line.strip_prefix("Caused by: "))
+  value = try (line.strip_prefix("cause: ") else line.strip_prefix(added_label))
   is_cause = if @is_in_message or @open.is_empty() {
     is_error(value)
   } else {

@@ -4,7 +4,7 @@
 import ../model { Exception }
 import ./node
 import ./node_values {
-  find_bracketed, find_frameless, in_brackets, is_frameless_error, without_label,
+  ends_frameless, find_frameless, in_brackets, is_frameless_error, without_label,
 }
 import ./properties
 import ./scan
@@ -28,25 +28,20 @@ fn Watch.opens(edit self, line: Str, next: Str) -> Bool {
   if not properties.leads_to_property(line) { return false }
   if @is_in_stack { return true }
 
-  ends_error = if line.ends_with(`] {`) {
-    find_bracketed(line) is not none or line.count("]") > line.count("[")
-  } else {
-    @depth < 0 and (line.ends_with("],") or line.ends_with("},"))
-  }
-
-  (ends_error or @is_below_frame) and properties.starts_property(next)
+  ends_value = @depth < 0 and (line.ends_with("],") or line.ends_with("},"))
+  (@is_below_frame or ends_value or ends_frameless(line)) and properties.starts_property(next)
 }
 
 // Leaves the properties and their braces out of a message, which has no indentation to go by. The
 // causes and errors among them are kept.
-pub fn drop_properties(edit exception: Exception) {
+pub fn drop_properties(edit exception: Exception, is_below_frame: Bool = false) {
   if not properties.leads_to_property(exception.headline)
       and not exception.details.any(line => properties.leads_to_property(line)) {
     return
   }
 
   lines = [exception.headline[..]] + exception.details.map(line => line[..])
-  var kept = List<Str>(), at = 0, watch = Watch {}
+  var kept = List<Str>(), at = 0, watch = Watch { is_below_frame }
   while at < lines.size {
     decreases lines.size - at
 
@@ -67,7 +62,7 @@ pub fn drop_properties(edit exception: Exception) {
 
   exception = Exception {
     headline: kept[0],
-    details: kept[1..].map(line => copy line),
+    details: kept[1..].filter(line => not line.is_empty()).map(line => copy line),
     runs: exception.runs,
   }
 }

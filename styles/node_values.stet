@@ -35,6 +35,11 @@ fn starts_frameless(line: Str) -> Bool {
     and (line.ends_with(`] {`) or line.count("[") > line.count("]"))
 }
 
+// Whether a line ends such an error, and opens its properties. It may have begun further up.
+pub fn ends_frameless(line: Str) -> Bool {
+  line.ends_with(`] {`) and (find_bracketed(line) is not none or line.count("]") > line.count("["))
+}
+
 // Where such an error starts in a line that may have a label before it. It has to have properties,
 // or else go on below the line.
 pub fn find_bracketed(line: Str) -> Int? {

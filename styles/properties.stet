@@ -1,6 +1,7 @@
 // Tells an error's properties from its own words, in what Node prints. Properties often hold
 // requests and their secrets, so where the two could be confused, text counts as a property.
 
+import ./node_values
 import ./scan
 
 pub const cause_label = "[cause]: "
@@ -8,17 +9,22 @@ pub const members_label = "[errors]: ["
 
 fn is_quote(byte: u8) -> Bool { byte is '\'' | '"' | '`' }
 
-// Whether a line ends as the one above each property does.
-pub fn leads_to_property(line: Str) -> Bool { line.ends_with(` {`) or line.ends_with(",") }
+// Whether a line ends as the one above each property does. The brace is alone below a message that
+// ends with a line break.
+pub fn leads_to_property(line: Str) -> Bool {
+  line.ends_with(` {`) or line == `{` or line.ends_with(",")
+}
 
-pub fn without_lead(line: Str) -> Str { line.strip_suffix(` {`) else line.trim_suffix(",") }
+pub fn without_lead(line: Str) -> Str { line.trim_suffix(",").trim_suffix(`{`).trim_end() }
 
-// Such as "id: 7", "'x-key': 7", "[cause]: 7" or a list's next item, but not JSON's `"id": 7`.
+// Such as "id: 7", "'x-key': 7", "[cause]: 7" or a list's "Map(1) {", but not JSON's `"id": 7`.
 pub fn starts_property(text: Str) -> Bool {
-  key_size = text.bytes.find_where(b => not scan.is_name_byte(b)) else text.size
-  text.get(0) is some('\'' | '[' | '{')
-    or text.starts_with("Symbol(")
-    or (key_size > 0 and text[key_size..].starts_with(": "))
+  rest = text[text.bytes.find_where(b => not scan.is_name_byte(b)) else text.size..]
+  match text.get(0) {
+    some('\'' | '[' | '{') => true
+    some('A'..='Z') => [": ", "(", ` {`, " ["].any(next => rest.starts_with(next))
+    else => rest.size < text.size and rest.starts_with(": ")
+  }
 }
 
 // Node puts short properties on their owner's line. This cuts a value after the bracket that opens
@@ -159,6 +165,12 @@ pub fn are_open(lines: [Str]) -> Bool {
   rest.count(line => line.ends_with(`{`)) > rest.count(line => line.starts_with("}"))
 }
 
+// Whether the last of these lines closes all the braces that they open.
+pub fn are_closed(lines: [Str]) -> Bool {
+  lines.last()?.starts_with("}") == true
+    and lines.count(line => line.ends_with(`{`)) == lines.count(line => line.starts_with("}"))
+}
+
 // How many of these lines are inside braces that opened above them, and that close among them.
 pub fn closed_size(lines: [Str]) -> Int {
   var size = 0, depth = 0
@@ -179,11 +191,13 @@ pub fn outside(lines: [Str]) -> List<Str> {
   from lines
 
   var kept = List<Str>(), depth = 0
-  for raw in lines {
+  for at, raw in lines {
     line = raw.trim()
     if depth == 0 {
       kept.push(raw)
-      depth = Int(is_in_brackets(line) and line.ends_with(`] {`))
+      is_error =
+        node_values.ends_frameless(line) and starts_property(lines.get(at + 1)?.trim() else "")
+      depth = Int(is_error or (is_in_brackets(line) and line.ends_with(`] {`)))
     } else {
       depth += Int(line.ends_with(`{`)) - Int(line.starts_with("}"))
     }
