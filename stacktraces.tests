@@ -1030,3 +1030,20 @@ test "a Node error's properties stay off the page when its stack ends in a cause
      at load (/srv/shop/config.js:3:31)
     """)
 }
+
+const no_file = "Error: ENOENT: no such file or directory, open '/nope'"
+
+test "a Node error that's logged after a label keeps its properties off the page" {
+  start = "[{no_file}] \{\n  errno: -2,\n  request: \{ authorization: 'Bearer SECRET' }"
+  cause = "  [cause]: Error: bank slow\n      at db (/srv/shop/pay.js:1:46)"
+  _ = expect_page(
+    "load failed: {start},\n{cause}\n}",
+    """
+      Error: bank slow
+       at db (/srv/shop/pay.js:1:46)
+      Led to: {no_file}
+      """,
+  )
+
+  expect page("Error: {start}\n}") == no_file
+}
