@@ -784,3 +784,57 @@ test "a cause with frames keeps the braces in its message" {
   expect summary_of("Error: a{node_frame}\nCaused by: Error: b {message}{node_frame}")
     == "node Error: b {wanted} @ f < Error: a @ f"
 }
+
+const labels: List<Text> = [
+  "Error: ",
+  "load failed: ",
+  "12:00:01 [main: 1] ",
+  `{"level":50} `,
+  "err=",
+  "[shop] ",
+]
+
+test "no label changes the trace of a Node error in brackets that has properties" (
+  picks: List<(u8, u8)>,
+) {
+  label = labels[each(0..labels.size)]
+  frame = "\n      at g (a.js:2:1)"
+  for error in ["[Error: a]", "[Error [ERR_X]: a]", "[declined: a [1]]", "[Declined: a\nb]"] {
+    for last in ["id: 7", "old: Declined{frame}", "[cause]: Error: b{frame}"] {
+      text = "{error} \{\n{drawn_properties(picks)}  {last}\n}"
+      expect parse(label + text) == parse(text)
+    }
+  }
+
+  expect summary_of(label + `[Error: a] { token: 'secret', [cause]: [Error: b] }`)
+    == "node Error: b @ < Error: a @"
+}
+
+test "whatever its label, and whatever is around it, no property of such an error is read" (
+  picks: List<(u8, u8)>,
+) {
+  other_labels: List<Text> = ["", "panic: ", "fatal error: ", "a.AError: ", java_mark]
+  label = (labels + other_labels)[each(0..labels.size + other_labels.size)]
+  arounds = around_node + [
+    "#",
+    "#\nDeclined{node_frame}",
+    "#\na.Declined\n\tat a.A.f(A.java:1)",
+    "Error: a{node_frame}{node_closing}#\nit broke{node_frame}",
+    "{node_mark}Error: a\n#{node_frame}",
+  ]
+  for error in ["[Error: a]", "[Declined]", "[error: a\nb]"] {
+    for braces in [braces_with(picks), ` { lastError: 'secret' }`] {
+      if error.has('\n') and not braces.has('\n') { continue }  // Node doesn't print that.
+
+      logged = label + error + braces
+      expect not quoted(logged).contains("secret") and not quoted("a\n{logged}").contains("secret")
+      for around in arounds {
+        parsed = parse(around.replace("#", logged)) catch _ { continue }
+        expect not sketches(parsed.chain + parsed.others).join("").contains("secret")
+      }
+    }
+  }
+}
+
+expect summary_of(`a.AError: bad order [id: 7] {` + "\n  \"total\": 3\n}")
+  == "java a.AError: bad order [id: 7] \{ / \"total\": 3 / } @"

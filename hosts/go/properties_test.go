@@ -108,6 +108,15 @@ func TestRealNodeErrorsThatQuoteOrWrapKeepTheirPropertiesOff(t *testing.T) {
 	}
 }
 
+func TestNoLabelPagesARealNodeErrorsProperties(t *testing.T) {
+	labels := []string{"Error: ", "load failed: ", "[main: 1] ", "err=", "panic: ", "a.AError: ", "Caused by: "}
+	for i, c := range printedErrors(t) {
+		for _, later := range []string{"", "\nDeclined\n    at f (a.js:1:1)", "\na.No\n\tat a.A.f(A.java:1)"} {
+			checkNoSecret(t, labels[i%len(labels)]+c.Output+later)
+		}
+	}
+}
+
 func TestAStartThatARealNodeErrorQuotesDoesNotPageItsProperties(t *testing.T) {
 	if _, err := exec.LookPath("node"); err != nil {
 		t.Skip(err)
