@@ -13,7 +13,7 @@ None.
 7. Log lines with no frames, above a crash whose start is marked, never change the parsed trace or
    the page, unless they hold a mark themselves.
 8. A marked error's own first line is never lost, whatever its type is called and however many
-   lines its message has.
+   lines its message has. If it quotes a Node error's properties, rule 9 ends it before them.
 9. A Node error's properties never reach the page, apart from its cause and the errors inside them.
 10. Whatever a Go panic's indented message quotes, the page starts with the panic, all of the Go
     program's frames are shown or counted, and no quoted frame is.
@@ -74,7 +74,7 @@ In a log, rules 1 to 11, 15, 16, 18 and 19 are about the crash that's chosen.
   have the whole stack.
 - In an indented message, `[recovered, repanicked]` is a repeat only at the end of the last line.
 - In a Go panic's indented message, what's below a line such as `[Cart] {` counts as Node's
-  properties, down to the closing brace. Properties on the `panic: ` line itself are shown.
+  properties, down to the closing brace.
 - Go before 1.21 elides frames without a count, so that line is kept as a message line and they aren't counted.
 - A Python count that would repeat one frame 2^32 times or more in all is ordinary text.
 - Log4j's `... suppressed 12 lines` is a count even directly below a marked error.

@@ -108,7 +108,8 @@ are its message. But a mark is passed over if there are frames below it and all 
 In Java and Node, a mark below a trace starts another, whose exceptions are other stacks.
 
 Without a mark, the input can't always tell a log line from the start of a message, so the error is
-a guess among the lines above the first stack. The lines above the guess are skipped.
+a guess among the lines above the first stack. The lines above the guess are skipped, and what looks
+like [Node's properties](#nodes-properties) is never the guess.
 - In Java and Node, it's the first line that starts with a name containing `Error`, `Exception` or
   `Throwable`. Failing that, it's the last line with such a name before a colon, or else the last line.
 - In Go, it's the first line that starts with `panic: ` or `fatal error: `. Failing that, it's the
@@ -260,6 +261,11 @@ The input can't always tell properties from a message. There, text that looks li
 and isn't counted. A line looks like a property if it starts with `name: `, `'`, `[` or `{`, or as
 `Map(1)` or `Cart {` does. JSON's `"name": ` doesn't.
 
+**After a label,** as `console.error("failed:", e)` prints it, an error in brackets is still read as
+Node's if a property follows its `] {`, on that line or the next. The label is dropped, unless the
+line is another error's own. With no message, the error's name has to start with a capital or be
+`error`, since `[prod] {` is more likely a message's words. Otherwise its properties can be shown.
+
 **A `Caused by:` that was added to a stack** ends at its first line that ends with ` {` above such a
 line. Inside other properties, or with no indentation, a comma does the same. But braces that close
 directly above a frame are its message. So a cause that has frames loses the rest of its message if
@@ -273,7 +279,8 @@ a comma. They also begin where a line that looks like one follows:
 
 They run to their closing brace, or else to the message's end. That covers a Node error that quotes
 Python, one that's logged below a Python error, and one that another error quotes. Other braces are
-shown. The limit is that a message's own `[status: 402] {` above `code: 7` loses those lines too.
+shown. The limit is that a message's own `[status: 402] {` above `code: 7` loses those lines too,
+and a line with `[id: 7] { total: 3 }` in it ends at the `]`, even if it's an error's first.
 
 ## What's proved
 The proofs start from the trace that `parse` gives. That a crash is found at all, and that its frames

@@ -34,12 +34,11 @@ pub fn parse(output: [u8]) -> Trace fails ParseError {
     :go => go.parse(lines, mark)
   }
 
-  for edit exception in parsed.chain { node_quotes.drop_properties(edit exception) }
-
-  // A second traceback may be quoted by a cause that was added below a Node error's frames.
-  has_node_frame = style is :python and not parsed.others.is_empty() and lines.any(node.is_frame)
+  // Another reader may take a cause that's added to a Node stack for an exception of its own.
+  is_below_frame = style is not :node and node.has_added_cause(lines)
+  for edit exception in parsed.chain { node_quotes.drop_properties(edit exception, is_below_frame) }
   for edit exception in parsed.others {
-    node_quotes.drop_properties(edit exception, has_node_frame)
+    node_quotes.drop_properties(edit exception, is_below_frame)
   }
 
   parsed
@@ -157,6 +156,12 @@ fn style_without_frames(lines: [Str]) -> Style? {
   if lines.any(line => scan.indent_of(line) > 0 and line.trim().starts_with("at ")) { return none }
 
   if lines.any(go.starts_crash) { return :go }
-  if node_values.find_frameless(lines) is not none { return :node }
+
+  // A Java error isn't a label, whatever its message has in brackets.
+  if node_values.find_frameless(lines) is some(at)
+      and not (java.starts_crash(lines[at]) and java.starts_with_class(lines[at].trim())) {
+    return :node
+  }
+
   if properties.outside(lines).any(java.starts_crash) { :java } else { none }
 }

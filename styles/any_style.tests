@@ -759,6 +759,14 @@ test "whatever cause with no frames ends a stack, the trace is what it is withou
   }
 }
 
+test "that holds where another runtime's message quotes the stack" (picks: List<(u8, u8)>) {
+  error = "Error: a{node_frame}\nCaused by: {each("Error: b", "Error: b\n{python_crash}")}"
+  for around in around_node {
+    expect parse(around.replace("#", error + braces_with(picks)))
+      == parse(around.replace("#", error))
+  }
+}
+
 test "nor does such a cause take what follows its wrapper" {
   wrapper = "Error: a{node_frame}\nCaused by: Error: b"
   frame = "\n      at g (a.js:2:1)"
@@ -835,6 +843,9 @@ test "whatever its label, and whatever is around it, no property of such an erro
     }
   }
 }
+
+expect summary_of(`a.AError: bad order [id: 7] { total: 3 }`)
+  == "java a.AError: bad order [id: 7] @"
 
 expect summary_of(`a.AError: bad order [id: 7] {` + "\n  \"total\": 3\n}")
   == "java a.AError: bad order [id: 7] \{ / \"total\": 3 / } @"

@@ -3,7 +3,8 @@
 import ../model { Count, Frame, Run, Trace, frames_in, stack_of }
 import ./draft { Draft }
 import ./node_values {
-  before_bracket, find_frameless, in_brackets, is_error, is_frameless_error, kind_of, without_label,
+  before_bracket, find_frameless, from_bracket, in_brackets, is_error, is_frameless_error,
+  is_unlabeled_frameless, kind_of, without_label,
 }
 import ./properties
 import ./scan { Mark }
@@ -126,6 +127,14 @@ fn closes_again(lines: [Str]) -> Bool {
   for at, raw in lines {
     if is_closing(raw.trim()) { return true }
     if mark_at(lines, at) is not none { return false }
+  }
+
+  false
+}
+
+pub fn has_added_cause(lines: [Str]) -> Bool {
+  for at in 1..lines.size {
+    if lines[at].trim_start().starts_with(added_label) and is_frame(lines[at - 1]) { return true }
   }
 
   false
@@ -278,7 +287,10 @@ fn Reader.finish_crash(edit self, indent: Int) {
 
 // Starts a trace at a line that's known to be its outermost error's first.
 fn Reader.start_trace(edit self, raw: Str) {
-  (line, indent) = (without_label(raw.trim()), scan.indent_of(raw))
+  @start_outermost(without_label(raw.trim()), scan.indent_of(raw))
+}
+
+fn Reader.start_outermost(edit self, line: Str, indent: Int) {
   @open.clear()
   @loose.clear()
   @move_below(line, indent)
@@ -324,7 +336,7 @@ fn Reader.start_guessed(edit self, indent: Int) {
 // Starts the frameless error at this loose line, and leaves its properties loose.
 fn Reader.start_bracketed(edit self, at: Int) {
   lines = replace(edit @loose, [])
-  @start_trace(lines[at])
+  @start_outermost(from_bracket(lines[at]), scan.indent_of(lines[at]))
   for raw in lines[at + 1..] { @add_text(raw) }
 }
 
@@ -339,7 +351,7 @@ fn Reader.add_line(edit self, raw: Str, is_above_frame: Bool) {
     @add_cause(value, raw, is_above_frame)
   } else if line.starts_with(properties.members_label) and not @is_in_message {
     @add_members(raw)
-  } else if line.ends_with(`] {`) and @is_below_trace(raw) and find_frameless([raw]) is not none {
+  } else if line.ends_with(`] {`) and @is_below_trace(raw) and is_unlabeled_frameless(raw) {
     @start_trace(raw)
   } else if not line.is_empty() and not line.starts_with("Node.js v") {
     @add_text(raw)
@@ -585,7 +597,8 @@ fn Reader.start_aside(edit self, indent: Int, is_flat: Bool) {
 
 // The last loose line with this indent that names an error.
 fn Reader.find_named(self, indent: Int) -> Int? {
-  @loose.find_last_where(raw => scan.indent_of(raw) == indent and scan.mentions_error(raw.trim()))
+  properties.blanked(@loose)
+    .find_last_where(raw => scan.indent_of(raw) == indent and scan.mentions_error(raw.trim()))
 }
 
 // A cause comes after its effect, so going backward restores it before it's needed.

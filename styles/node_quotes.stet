@@ -4,7 +4,7 @@
 import ../model { Exception }
 import ./node
 import ./node_values {
-  ends_frameless, find_frameless, in_brackets, is_frameless_error, without_label,
+  ends_frameless, find_frameless, in_brackets, is_frameless_error, without_inline, without_label,
 }
 import ./properties
 import ./scan
@@ -34,9 +34,8 @@ fn Watch.opens(edit self, line: Str, next: Str) -> Bool {
 
 // Leaves the properties and their braces out of a message, which has no indentation to go by. The
 // causes and errors among them are kept.
-pub fn drop_properties(edit exception: Exception, is_below_frame: Bool = false) {
-  if not properties.leads_to_property(exception.headline)
-      and not exception.details.any(line => properties.leads_to_property(line)) {
+pub fn drop_properties(edit exception: Exception, is_below_frame: Bool) {
+  if not may_open(exception.headline) and not exception.details.any(line => may_open(line)) {
     return
   }
 
@@ -61,11 +60,13 @@ pub fn drop_properties(edit exception: Exception, is_below_frame: Bool = false) 
   }
 
   exception = Exception {
-    headline: kept[0],
-    details: kept[1..].filter(line => not line.is_empty()).map(line => copy line),
+    headline: without_inline(kept[0]),
+    details: kept[1..].filter(line => not line.is_empty()).map(line => copy without_inline(line)),
     runs: exception.runs,
   }
 }
+
+fn may_open(line: Str) -> Bool { properties.leads_to_property(line) or line.contains(`] { `) }
 
 // How many of these lines are properties. Their error may be inside another's, which then go on.
 fn flat_size(lines: [Str]) -> Int {
@@ -84,23 +85,23 @@ pub fn without_properties(lines: [Str]) -> List<Str> {
   from lines
 
   first_frameless = find_frameless(lines.map(error_part)) else lines.size
-  var kept = List<Str>(), at = 0, is_in_stack = false
+  var kept = List<Str>(), at = 0, watch = Watch {}
   while at < lines.size {
     decreases lines.size - at
 
     raw = lines[at]
-    is_in_stack = is_stack_line(raw, is_in_stack)
+    is_opener = watch.opens(raw.trim(), lines.get(at + 1)?.trim() else "")
     part = error_part(raw)
     is_frameless =
       part.ends_with(`] {`) and (at >= first_frameless or in_brackets(part) is not none)
     line = if is_frameless and scan.indent_of(raw) > 0 { before_inline(raw) } else { raw }
-    kept.push(line)
+    kept.push(without_inline(line))
     at += 1
-    if (is_in_stack or is_frameless) and raw.trim().ends_with(` {`) {
-      indent = scan.indent_of(raw) - (if is_in_stack { node.frame_indent } else { 0 })
+    if (is_opener or is_frameless) and raw.trim().ends_with(`{`) {
+      indent = scan.indent_of(raw) - (if watch.is_in_stack { node.frame_indent } else { 0 })
       size = properties_size(lines[at..], max(indent, go_margin))
       kept.extend(errors_among(lines[at..at + size], go_margin))
-      (at, is_in_stack) = (at + size, false)
+      (at, watch) = (at + size, Watch {})
     }
   }
 

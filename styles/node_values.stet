@@ -16,15 +16,47 @@ pub fn is_frameless_error(line: Str) -> Bool {
 }
 
 // Finds the first such error among unmarked lines. If it has properties, it may have any name, and
-// a message of several lines.
+// a message of several lines, and a log's label may come before it.
 pub fn find_frameless(lines: [Str]) -> Int? {
   last_opener = lines.find_last_where(raw => raw.trim().ends_with(`] {`)) else -1
   for at, raw in lines {
-    line = without_label(raw.trim())
+    line = if is_logged(lines, at) { from_bracket(raw) } else { without_label(raw.trim()) }
     if is_frameless_error(line) or (at <= last_opener and starts_frameless(line)) { return at }
   }
 
   none
+}
+
+pub fn is_unlabeled_frameless(raw: Str) -> Bool {
+  line = without_label(raw.trim())
+  is_frameless_error(line) or starts_frameless(line)
+}
+
+// Whether a line may be an error with properties, after a label that isn't a property's name.
+fn is_logged(lines: [Str], at: Int) -> Bool {
+  line = lines[at].trim()
+  if not line.has('[') or properties.is_below_lead(lines, at) { return false }
+
+  if line.ends_with(`] {`) {
+    lines.get(at + 1).map(next => properties.starts_property(next.trim())) else true
+  } else {
+    without_inline(line) != line or line.count("[") > line.count("]")
+  }
+}
+
+pub fn from_bracket(raw: Str) -> Str { raw[find_bracketed(raw) else 0..].trim() }
+
+// A line as far as the properties that such an error has on it, if any.
+pub fn without_inline(line: Str) -> Str {
+  if not line.contains(`] { `) { return line }
+
+  var end = find_bracketed(line) else return line
+  while line[end..].find_bytes(`] { `) is some(at) {
+    end += at + 1
+    if properties.starts_property(line[end + 3..]) { return line[..end] }
+  }
+
+  line
 }
 
 // Such as "[Declined: late] {" or "[Declined: late", but not "[main: 1] up" or a logged object.

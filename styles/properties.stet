@@ -27,6 +27,27 @@ pub fn starts_property(text: Str) -> Bool {
   }
 }
 
+// Whether the line above this one ends as if a property, an item or more of a string came next.
+pub fn is_below_lead(lines: [Str], at: Int) -> Bool {
+  lines.get(at - 1)?.trim().bytes.last() is some('{' | '[' | ',' | '+')
+}
+
+// The lines, with blanks from each that looks like a property down to the next closing brace.
+pub fn blanked(lines: [Str]) -> List<Str> {
+  from lines
+
+  end = lines.find_last_where(raw => raw.trim().starts_with("}")) else 0
+  var kept = copy lines, is_inside = false
+  for at in 0..end {
+    line = lines[at].trim()
+    is_inside = (is_inside and not line.starts_with("}"))
+      or (is_below_lead(lines, at) and starts_property(line))
+    if is_inside { kept[at] = "" }
+  }
+
+  kept
+}
+
 // Node puts short properties on their owner's line. This cuts a value after the bracket that opens
 // them, where the line would end if they were long, as in "[Error: late] {" and "id: 7 }".
 pub fn cut_inline(value: Str) -> (Str, Str) {
@@ -133,7 +154,9 @@ pub fn find_nested_error(lines: [Str], indent: Int, is_flat: Bool) -> Int {
 }
 
 // With no indentation to go by, a list or an object that's already closed mustn't seem open.
-fn is_at_bracket(line: Str) -> Bool { [`{`, "[", "},", "],"].any(end => line.ends_with(end)) }
+fn is_at_bracket(line: Str) -> Bool {
+  line == "}" or [`{`, "[", "},", "],"].any(end => line.ends_with(end))
+}
 
 // Such as "old: Error: stale", but not "lastError: 'stale'". In a list, nothing has a key, so
 // "Declined: late" is one too.

@@ -1,6 +1,7 @@
 // What the readers of all styles need to know about a line of text.
 
 import ../model { Count, Style }
+import ./properties
 
 pub type ParseError = no_trace | no_record
 
@@ -80,8 +81,9 @@ pub fn mentions_error(line: Str) -> Bool {
 // With no mark, this guesses the headline among the lines that come before a stack, and returns it
 // with the lines that follow it. Those before it are taken for other log output.
 pub fn from_headline(lines: [Str]) -> [Str] {
-  start = lines.find_where(starts_with_error)
-    else lines.find_last_where(mentions_error)
+  candidates = properties.blanked(lines)
+  start = candidates.find_where(starts_with_error)
+    else candidates.find_last_where(mentions_error)
     else max(lines.size - 1, 0)
   lines[start..]
 }
