@@ -849,3 +849,44 @@ expect summary_of(`a.AError: bad order [id: 7] { total: 3 }`)
 
 expect summary_of(`a.AError: bad order [id: 7] {` + "\n  \"total\": 3\n}")
   == "java a.AError: bad order [id: 7] \{ / \"total\": 3 / } @"
+
+test "wherever among the properties the input starts, the trace is what it is below them" (
+  picks: List<(u8, u8)>,
+  place: u16,
+) {
+  frame = "\n      at g (a.js:2:1)"
+  all = "{drawn_properties(picks)}  lastError: 'secret',\n"
+  top = all[place % (all.size - 2)..]
+  for below in [
+    "  [cause]: Error: b{frame}\n}",
+    "  [cause]: [Error: b] \{\n    id: 7\n  }\n}",
+    "  [errors]: [\n    Error: b\n        at g (a.js:2:1)\n  ]\n}",
+    "  old: Declined{frame},\n  lastError: 'secret',\n  new: Declined{frame}\n}",
+    "  id: 7\n}\nDeclined{node_frame}",
+    "  id: 7\n}\na.Declined\n\tat a.A.f(A.java:1)",
+  ] {
+    expect parse(top + below) == parse(below)
+    expect parse(flattened(top + below)) == parse(flattened(below))
+    expect not sketches(parse(below).others).join("").contains("secret")
+  }
+
+  expect parse("{top}  id: 7\n}{node_closing}") fails :no_trace
+}
+
+test "that holds if the input ends among them too" {
+  last = each("[cause]", "cause", "old")
+  below = "  {last}: Error: b\n      at g (a.js:2:1)"
+  expect parse("  lastError: 'secret',\n{below}") == parse(below)
+}
+
+test "a brace that closes nothing doesn't cost an error its first line" {
+  (headline, rest) = each(
+    ("SyntaxError: unexpected", "\n}\n^{node_frame}"),
+    ("SyntaxError: unexpected }", node_frame),
+    ("SyntaxError: near 'a'", "\n}{node_frame}"),
+    ("ZodError: [", "\n  \{\n    a: 1,\n  },\n  'b',\n]{node_frame}"),
+    ("a.AError: near 'a'", "\n}\n^\n\tat a.A.f(A.java:1)"),
+    ("panic: near 'a'", "\n}\n\n{goroutines}"),
+  )
+  expect parse(headline + rest).chain[0].headline == headline
+}

@@ -117,6 +117,14 @@ func TestNoLabelPagesARealNodeErrorsProperties(t *testing.T) {
 	}
 }
 
+func TestNoTailOfARealNodeErrorPagesItsProperties(t *testing.T) {
+	for _, c := range printedErrors(t)[:1000] {
+		for _, tail, found := strings.Cut(c.Output, "\n"); found; _, tail, found = strings.Cut(tail, "\n") {
+			checkNoSecret(t, tail)
+		}
+	}
+}
+
 func TestAStartThatARealNodeErrorQuotesDoesNotPageItsProperties(t *testing.T) {
 	if _, err := exec.LookPath("node"); err != nil {
 		t.Skip(err)
