@@ -264,7 +264,15 @@ and isn't counted. A line looks like a property if it starts with `name: `, `'`,
 **After a label,** as `console.error("failed:", e)` prints it, an error in brackets is still read as
 Node's if a property follows its `] {`, on that line or the next. The label is dropped, unless the
 line is another error's own. With no message, the error's name has to start with a capital or be
-`error`, since `[prod] {` is more likely a message's words. Otherwise its properties can be shown.
+`error`, since `[prod] {` is more likely a message's words. Otherwise its properties can be shown, as a message.
+
+**An input with no mark starts among properties** if its first line is an indented one that more follow,
+or if it has a `}` that closes nothing, or a `[cause]:` below a comma and outside any braces. That has
+to come before the first unindented line below the first, unless no line is indented. The lines above
+the first cause or error there are skipped, and the error that they belonged to is `(unknown error)`.
+A `}` doesn't count directly above a frame, or below a Java or Go error's first line, or in the plain
+message of another error that starts the input. So any other message with such a brace can lose its
+start. And if the cut is inside a string, what's left of it is shown if it reads as an error.
 
 **A `Caused by:` that was added to a stack** ends at its first line that ends with ` {` above such a
 line. Inside other properties, or with no indentation, a comma does the same. But braces that close

@@ -9,6 +9,7 @@ import ./node_values
 import ./properties
 import ./python
 import ./scan { Mark, ParseError }
+import ./tails
 
 pub fn parse(output: [u8]) -> Trace fails ParseError {
   text = printable(output.utf8_lossy())
@@ -27,11 +28,12 @@ pub fn parse(output: [u8]) -> Trace fails ParseError {
     else style_by_frames(lines, in_panic)
     else style_without_frames(lines)
     else fail ParseError.no_trace
+  body = if mark is none { tails.readable(lines, style is :node) } else { copy lines }
   var parsed = match style {
-    :java => java.parse(lines, mark)
-    :python => python.parse(lines)
-    :node => node.parse(lines, mark)
-    :go => go.parse(lines, mark)
+    :java => java.parse(body, mark)
+    :python => python.parse(body)
+    :node => node.parse(body, mark)
+    :go => go.parse(body, mark)
   }
 
   // Another reader may take a cause that's added to a Node stack for an exception of its own.
@@ -155,13 +157,14 @@ fn style_without_frames(lines: [Str]) -> Style? {
   // These are some other runtime's frames, and a summary would wrongly say that there are none.
   if lines.any(line => scan.indent_of(line) > 0 and line.trim().starts_with("at ")) { return none }
 
-  if lines.any(go.starts_crash) { return :go }
+  (as_node, as_other) = (tails.readable(lines, true), tails.readable(lines, false))
+  if as_other.any(go.starts_crash) { return :go }
 
   // A Java error isn't a label, whatever its message has in brackets.
-  if node_values.find_frameless(lines) is some(at)
-      and not (java.starts_crash(lines[at]) and java.starts_with_class(lines[at].trim())) {
+  if node_values.find_frameless(as_node) is some(at)
+      and not (java.starts_crash(as_node[at]) and java.starts_with_class(as_node[at].trim())) {
     return :node
   }
 
-  if properties.outside(lines).any(java.starts_crash) { :java } else { none }
+  if properties.blanked(properties.outside(as_other)).any(java.starts_crash) { :java } else { none }
 }

@@ -870,13 +870,23 @@ test "wherever among the properties the input starts, the trace is what it is be
     expect not sketches(parse(below).others).join("").contains("secret")
   }
 
-  expect parse("{top}  id: 7\n}{node_closing}") fails :no_trace
+  // Cut at an error's bracket, it starts with an error that may be read.
+  if not top.trim_start().starts_with("[Error") {
+    expect parse("{top}  id: 7\n}{node_closing}") fails :no_trace
+  }
 }
 
 test "that holds if the input ends among them too" {
   last = each("[cause]", "cause", "old")
   below = "  {last}: Error: b\n      at g (a.js:2:1)"
   expect parse("  lastError: 'secret',\n{below}") == parse(below)
+}
+
+test "or if it starts just above them, at a line that isn't known for an error's" {
+  top = each("Caused by: late\nagain", "failed: [declined]", "art.js:3:1)", "cart.js:3:1")
+  text = "{top} \{\n  lastError: 'secret',\n  [cause]: Error: b\n      at g (a.js:2:1)\n}"
+  expect summary_of(text).starts_with("node Error: b @ g < ")
+    and not summary_of(text).contains("secret")
 }
 
 test "a brace that closes nothing doesn't cost an error its first line" {

@@ -323,7 +323,12 @@ fn Reader.start_frameless(edit self) {
   if find_frameless(@loose) is some(at) {
     @start_bracketed(at)
   } else {
+    // A cause that's inside braces is among properties, whatever opened them.
     @loose = properties.outside(@loose)
+    if properties.open_braces(@loose) > 0 {
+      @loose = properties.blanked(@loose + ["}"]).filter(raw => raw is not "" | "}")
+    }
+
     @start_guessed(0)
   }
 }
@@ -585,12 +590,15 @@ fn Reader.start_aside(edit self, indent: Int, is_flat: Bool) {
     max(properties.find_nested_error(@loose, indent, is_flat), named else 0)
   } else if is_nested {
     properties.find_nested_error(@loose, indent, is_flat)
+  } else if indent > 0 {
+    // The first error may itself be a property, if the top of the input was cut off.
+    max(properties.find_nested_error(@loose, indent, is_flat), named else last)
   } else {
     named else last
   }
 
   var lines = @loose.map(raw => raw.trim())
-  if is_flat or is_nested { lines[at] = properties.without_map_key(lines[at]) }
+  if is_flat or is_nested or indent > 0 { lines[at] = properties.without_map_key(lines[at]) }
   _ = @owner_at(error_indent)
   _ = @start_with(lines[at..], error_indent)
 }

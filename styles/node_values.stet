@@ -50,7 +50,7 @@ pub fn from_bracket(raw: Str) -> Str { raw[find_bracketed(raw) else 0..].trim() 
 pub fn without_inline(line: Str) -> Str {
   if not line.contains(`] { `) { return line }
 
-  var end = find_bracketed(line) else return line
+  var end = if closes_earlier(line) { 0 } else { find_bracketed(line) else return line }
   while line[end..].find_bytes(`] { `) is some(at) {
     end += at + 1
     if properties.starts_property(line[end + 3..]) { return line[..end] }
@@ -69,8 +69,10 @@ fn starts_frameless(line: Str) -> Bool {
 
 // Whether a line ends such an error, and opens its properties. It may have begun further up.
 pub fn ends_frameless(line: Str) -> Bool {
-  line.ends_with(`] {`) and (find_bracketed(line) is not none or line.count("]") > line.count("["))
+  line.ends_with(`] {`) and (find_bracketed(line) is not none or closes_earlier(line))
 }
+
+fn closes_earlier(line: Str) -> Bool { line.count("]") > line.count("[") }
 
 // Where such an error starts in a line that may have a label before it. It has to have properties,
 // or else go on below the line.

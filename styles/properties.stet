@@ -184,14 +184,17 @@ pub fn without_map_key(line: Str) -> Str {
 // Whether these lines end inside the properties of something in brackets.
 pub fn are_open(lines: [Str]) -> Bool {
   opener = lines.find_where(raw => raw.trim().ends_with(`] {`)) else return false
-  rest = lines[opener..].map(raw => raw.trim())
-  rest.count(line => line.ends_with(`{`)) > rest.count(line => line.starts_with("}"))
+  open_braces(lines[opener..]) > 0
+}
+
+// How many more braces these lines open than they close.
+pub fn open_braces(lines: [Str]) -> Int {
+  lines.count(raw => raw.trim().ends_with(`{`)) - lines.count(raw => raw.trim().starts_with("}"))
 }
 
 // Whether the last of these lines closes all the braces that they open.
 pub fn are_closed(lines: [Str]) -> Bool {
-  lines.last()?.starts_with("}") == true
-    and lines.count(line => line.ends_with(`{`)) == lines.count(line => line.starts_with("}"))
+  lines.last()?.starts_with("}") == true and open_braces(lines) == 0
 }
 
 // How many of these lines are inside braces that opened above them, and that close among them.

@@ -52,6 +52,7 @@ func TestLargeTraces(t *testing.T) {
 		{"many closing lines", "a.js:1\nf()\n^\n\nError: x\n" + strings.Repeat("^\nNode.js v22.1.0\n", n/4) + strings.Repeat("no\n    at f (a.js:1:1)\nNode.js v22.1.0\n", n/4), n / 4},
 		{"many Node properties", "Error: x\n    at f (a.js:1:1) {\n" + strings.Repeat("  lastError: 'a',\n", n) + "  old: Error\n      at g (a.js:1:1)\n}", 2},
 		{"a long label", strings.Repeat("[a: b] { 7 [[ ", n) + "[Error: x] {\n  id: 7,\n  [cause]: Error\n      at f (a.js:1:1)\n}", 1},
+		{"a long tail", strings.Repeat("  lastError: 'a',\n", n) + "  old: Error\n      at g (a.js:1:1)\n}", 1},
 		{"many added causes", "Error: x\n    at f (a.js:1:1)\n" + strings.Repeat("Caused by: Error: x {\n  id: 7,\n", n/2), 1},
 		{"many properties in a message", "  File \"a.py\", line 1, in f\nE\n" + strings.Repeat("    at f (a.js:1:1) {\n  id: 7\n}\n", n/3), 1},
 		{"many Node causes on one line", "Error: x\n    at f (a.js:1:1) {\n  " + strings.Repeat("[cause]: [Error: x] { ", n/2), 1},

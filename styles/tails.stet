@@ -1,0 +1,90 @@
+// An input may start among a Node error's properties, as a log's tail can. With nothing to say
+// whose they are, a reader would guess that one of them is the error.
+
+import ./go
+import ./java
+import ./node
+import ./node_values { is_frameless_error }
+import ./properties
+import ./python
+import ./scan
+
+// The lines from the first that may be read, which is below those properties or else starts an
+// error among them. Only Node's reader knows a cause, and that properties may go on below one.
+pub fn readable(lines: [Str], is_node: Bool) -> List<Str> {
+  from lines
+
+  inside = lines[..inside_size(lines)]
+  kept = inside.find_where(raw => is_telltale(raw) or (is_node and is_cause(raw)))
+    else inside.find_where(raw => is_node and is_frameless_error(raw.trim()))
+    else inside.size
+  if kept == 0 or not is_telltale(inside.get(kept) else "") { return copy lines[kept..] }
+
+  indent = max(scan.indent_of(lines[kept]) - node.frame_indent, 0)
+
+  // A first line that has lost its indent would seem to open the list that the error is in.
+  top = Int(kept > 1 and scan.indent_of(lines[0]) < indent)
+  start = top + properties.find_nested_error(lines[top..kept], indent, is_flat: indent == 0)
+  [properties.without_map_key(lines[start])] + lines[start + 1..]
+}
+
+fn is_telltale(raw: Str) -> Bool {
+  node.is_frame(raw) or java.is_telltale(raw) or python.is_telltale(raw) or go.is_telltale(raw)
+}
+
+// Unindented and with a quote left over, it's the end of a string that has a cause's words.
+fn is_cause(raw: Str) -> Bool {
+  [properties.cause_label, properties.members_label].any(label => raw.trim().starts_with(label))
+    and (scan.indent_of(raw) > 0 or raw.count("'") % 2 == 0)
+}
+
+// How many lines at the top of the input are known to be among properties.
+fn inside_size(lines: [Str]) -> Int {
+  first = lines.first() else return 0
+  is_flat = lines.all(raw => scan.indent_of(raw) == 0)
+  starts_inside = scan.indent_of(first) > 0
+    and properties.starts_property(first.trim())
+    and first.trim()[0] is not 'A'..='Z'
+    and properties.is_below_lead(lines, 1)
+
+  var size = 0, depth = 0, is_in_message = is_headline(first)
+  for at, raw in lines {
+    line = raw.trim()
+    if line.is_empty() { continue }
+
+    // Node indents all that's inside the braces, though the first line may have lost its start.
+    is_closer = line.starts_with("}") or (at == 0 and line.count("}") > line.count(`{`))
+    if scan.indent_of(raw) == 0
+        and (is_other_runtimes(line) or (at > 0 and not is_flat and not is_closer)) {
+      break
+    }
+
+    is_property = properties.is_below_lead(lines, at) and properties.starts_property(line)
+    is_in_message = is_in_message and not is_property
+
+    // A brace that's directly above a frame is in that frame's message.
+    is_unopened = is_closer and not is_in_message and not is_telltale(lines.get(at + 1) else "")
+    if starts_inside or (depth == 0 and (is_unopened or (is_property and is_cause(raw)))) {
+      size = at + 1
+    }
+
+    // Unless the first line names an error, its brace may be that of a last frame that was cut.
+    is_opener =
+      line.ends_with(`{`) and (at > 0 or line.ends_with(`] {`) or scan.mentions_error(line))
+    depth = max(depth - Int(is_closer), 0) + Int(is_opener)
+  }
+
+  size
+}
+
+// Such as "TypeError: late", but not "lastError: 7" or what's left of one, as in "Error: 'late'".
+fn is_headline(raw: Str) -> Bool {
+  raw.get(0) is some('A'..='Z')
+    and scan.starts_with_error(raw.trim())
+    and raw.trim().bytes.last() is not some(',' | '+' | '\'' | '[' | ']' | '{' | '}')
+}
+
+// What's left of a Node frame, such as "cart.js:3:1", starts like a Java class.
+fn is_other_runtimes(line: Str) -> Bool {
+  go.starts_crash(line) or (java.starts_with_class(line) and not line.cut_text(": ").0.has(':'))
+}
