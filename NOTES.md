@@ -1,7 +1,10 @@
 # Notes
 
 ## Open questions
-None.
+1. Should a marked error's own first line be cut where it quotes a Node error with properties on
+   that same line, as in `a.ChildException: [Error: late] { token: 'x' }`? Rule 8 keeps that line and
+   rule 9 would cut it, and the input can't tell those braces from the error's own. For now rule 8
+   wins, on that one line.
 
 ## Rules that must always hold
 1. A summary is never longer than the limit.
@@ -13,8 +16,9 @@ None.
 7. Log lines with no frames, above a crash whose start is marked, never change the parsed trace or
    the page, unless they hold a mark themselves.
 8. A marked error's own first line is never lost, whatever its type is called and however many
-   lines its message has. If it quotes a Node error's properties, rule 9 ends it before them.
+   lines its message has.
 9. A Node error's properties never reach the page, apart from its cause and the errors inside them.
+   README.md gives the limits, where the input can't tell them from a message.
 10. Whatever a Go panic's indented message quotes, the page starts with the panic, all of the Go
     program's frames are shown or counted, and no quoted frame is.
 11. A number in the input never gets a crash refused.

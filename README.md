@@ -288,7 +288,8 @@ a comma. They also begin where a line that looks like one follows:
 They run to their closing brace, or else to the message's end. That covers a Node error that quotes
 Python, one that's logged below a Python error, and one that another error quotes. Other braces are
 shown. The limit is that a message's own `[status: 402] {` above `code: 7` loses those lines too,
-and a line with `[id: 7] { total: 3 }` in it ends at the `]`, even if it's an error's first.
+and a line with `[id: 7] { total: 3 }` in it ends at the `]`. But a marked error's own first line is
+always whole, so properties that it quotes on that line are shown.
 
 ## What's proved
 The proofs start from the trace that `parse` gives. That a crash is found at all, and that its frames

@@ -255,6 +255,11 @@ test "a marked error has its own first line, all of its message and its stack" (
   }
 }
 
+test "it has that line whole, even if it could be quoting Node's properties" {
+  headline = "a.B: {each(`] { a: 1`, `bad order [id: 7] { total: 3 }`)}"
+  expect summary_of("{java_mark}{headline}\n\tat a.A.f(A.java:1)") == "java {headline} @ a.A.f"
+}
+
 test "a marked error with no frames has its own first line and all of its message" (
   log: List<LogLine>,
   name: Name,
@@ -821,7 +826,7 @@ test "no label changes the trace of a Node error in brackets that has properties
 test "whatever its label, and whatever is around it, no property of such an error is read" (
   picks: List<(u8, u8)>,
 ) {
-  other_labels: List<Text> = ["", "panic: ", "fatal error: ", "a.AError: ", java_mark]
+  other_labels: List<Text> = ["", "panic: ", "fatal error: ", "a.AError: ", "{java_mark}a.B\n"]
   label = (labels + other_labels)[each(0..labels.size + other_labels.size)]
   arounds = around_node + [
     "#",
