@@ -159,10 +159,13 @@ fn style_by_frames(lines: [Str], in_panic: [Bool]) -> Style? {
 
 // An error can have no frames at all, as an OutOfMemoryError often does.
 fn style_without_frames(lines: [Str]) -> Style? {
-  // These are some other runtime's frames, and a summary would wrongly say that there are none.
-  if lines.any(line => scan.indent_of(line) > 0 and line.trim().starts_with("at ")) { return none }
-
   (as_node, as_other) = (tails.readable(lines, true), tails.readable(lines, false))
+
+  // These are some other runtime's frames, and a summary would wrongly say that there are none.
+  if as_other.any(line => scan.indent_of(line) > 0 and line.trim().starts_with("at ")) {
+    return none
+  }
+
   if as_other.any(go.starts_crash) { return :go }
 
   // A Java error isn't a label, whatever its message has in brackets.

@@ -859,9 +859,17 @@ test "wherever among the properties the input starts, the trace is what it is be
   picks: List<(u8, u8)>,
   place: u16,
 ) {
-  frame = "\n      at g (a.js:2:1)"
   all = "{drawn_properties(picks)}  lastError: 'secret',\n"
-  top = all[place % (all.size - 2)..]
+  expect_skipped(all[place % (all.size - 2)..])
+}
+
+test "that holds at each byte of each kind of property" {
+  all = drawn_properties([(u8(each(0..property_keys.size)), u8(each(0..property_values.size)))])
+  for at in 0..all.size { expect_skipped("{all[at..]}  lastError: 'secret',\n") }
+}
+
+fn expect_skipped(top: Str) {
+  frame = "\n      at g (a.js:2:1)"
   for below in [
     "  [cause]: Error: b{frame}\n}",
     "  [cause]: [Error: b] \{\n    id: 7\n  }\n}",
@@ -880,6 +888,9 @@ test "wherever among the properties the input starts, the trace is what it is be
     expect parse("{top}  id: 7\n}{node_closing}") fails :no_trace
   }
 }
+
+expect summary_of("se: Error: secret',\nlastError: 'secret',\nold: Declined\nat g (a.js:2:1)\n}")
+  == "node old: Declined @ g"
 
 test "that holds if the input ends among them too" {
   last = each("[cause]", "cause", "old")

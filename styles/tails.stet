@@ -22,8 +22,8 @@ pub fn readable(lines: [Str], is_node: Bool) -> List<Str> {
 
   indent = max(scan.indent_of(lines[kept]) - node.frame_indent, 0)
 
-  // A first line that has lost its indent would seem to open the list that the error is in.
-  top = Int(kept > 1 and scan.indent_of(lines[0]) < indent)
+  // What's left of the first line could seem to be the error, or to open a list that it's in.
+  top = Int(kept > 1 and (scan.indent_of(lines[0]) < indent or lines[0].trim().ends_with("',")))
   start = top + properties.find_nested_error(lines[top..kept], indent, is_flat: indent == 0)
   [properties.without_map_key(lines[start])] + lines[start + 1..]
 }
