@@ -905,6 +905,12 @@ test "or if it starts just above them, at a line that isn't known for an error's
     and not summary_of(text).contains("secret")
 }
 
+test "an error that's indented all the way isn't taken for properties" {
+  error = each("[Declined: a,\nb]", "[Error: a]", "failed: [Error: a]", "Error: a,\nb{node_frame}")
+  text = "{error} \{\n  id: 7\n}"
+  expect parse("  {text.replace("\n", "\n  ")}") == parse(text)
+}
+
 test "a brace that closes nothing doesn't cost an error its first line" {
   (headline, rest) = each(
     ("SyntaxError: unexpected", "\n}\n^{node_frame}"),

@@ -44,7 +44,8 @@ fn inside_size(lines: [Str]) -> Int {
   is_flat = lines.all(raw => scan.indent_of(raw) == 0)
   starts_inside = scan.indent_of(first) > 0
     and properties.starts_property(first.trim())
-    and first.trim()[0] is not 'A'..='Z'
+    and first.trim()[0] is not 'A'..='Z' | '['
+    and not first.trim().ends_with(`] {`)
     and properties.is_below_lead(lines, 1)
 
   var size = 0, depth = 0, is_in_message = is_headline(first)
