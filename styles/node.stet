@@ -266,7 +266,7 @@ fn Reader.is_below_trace(self, raw: Str) -> Bool {
 
 // Whether a closing line is a child's, in the message of an error that goes on below it.
 fn Reader.is_quoted(self, raw: Str, below: [Str]) -> Bool {
-  (@open.first() is some(outermost) and scan.indent_of(raw) > outermost.indent)
+  scan.indent_of(raw) > (@open.first()?.indent else 0)
     or is_frame(below.first_where(line => not line.is_blank()) else "")
     or ((@quotes_mark or @is_in_message) and closes_again(below))
 }
@@ -275,7 +275,8 @@ fn Reader.finish_crash(edit self, indent: Int) {
   if @open.is_empty()
       and find_frameless(@loose) is none
       and not @loose.any(raw => scan.starts_with_error(raw.trim())) {
-    return  // The crash itself was cut from the input.
+    @loose.clear()  // The crash itself was cut from the input.
+    return
   }
 
   @start_frameless()

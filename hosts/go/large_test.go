@@ -50,6 +50,7 @@ func TestLargeTraces(t *testing.T) {
 		{"many goroutines", "panic: x\n" + strings.Repeat("goroutine 1 [select]:\nmain.f()\n\ta.go:1\n\n", n/2), n / 2},
 		{"many Node causes", strings.Repeat("Caused by: Error: x\n    at f (a.js:1:1)\n", n/2), n / 2},
 		{"many closing lines", "a.js:1\nf()\n^\n\nError: x\n" + strings.Repeat("^\nNode.js v22.1.0\n", n/4) + strings.Repeat("no\n    at f (a.js:1:1)\nNode.js v22.1.0\n", n/4), n / 4},
+		{"many closing lines with no crash", strings.Repeat("Node.js v22.1.0\nup\n", n/2) + "Error\n    at f (a.js:1:1)\n", 1},
 		{"many Node properties", "Error: x\n    at f (a.js:1:1) {\n" + strings.Repeat("  lastError: 'a',\n", n) + "  old: Error\n      at g (a.js:1:1)\n}", 2},
 		{"a long label", strings.Repeat("[a: b] { 7 [[ ", n) + "[Error: x] {\n  id: 7,\n  [cause]: Error\n      at f (a.js:1:1)\n}", 1},
 		{"a long tail", strings.Repeat("  lastError: 'a',\n", n) + "  old: Error\n      at g (a.js:1:1)\n}", 1},
