@@ -918,6 +918,7 @@ test "a brace that closes nothing doesn't cost an error its first line" {
     ("SyntaxError: near 'a'", "\n}{node_frame}"),
     ("ZodError: [", "\n  \{\n    a: 1,\n  },\n  'b',\n]{node_frame}"),
     ("a.AError: near 'a'", "\n}\n^\n\tat a.A.f(A.java:1)"),
+    ("recovered a panic: bad reply \{", "\n  \"id\": 7\n}\n\n{goroutines}"),
     ("panic: near 'a'", "\n}\n\n{goroutines}"),
   )
   expect parse(headline + rest).chain[0].headline == headline

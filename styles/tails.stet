@@ -69,13 +69,18 @@ fn inside_size(lines: [Str]) -> Int {
       size = at + 1
     }
 
-    // Unless the first line names an error, its brace may be that of a last frame that was cut.
-    is_opener =
-      line.ends_with(`{`) and (at > 0 or line.ends_with(`] {`) or scan.mentions_error(line))
+    is_opener = line.ends_with(`{`) and not (at == 0 and may_end_stack(lines))
     depth = max(depth - Int(is_closer), 0) + Int(is_opener)
   }
 
   size
+}
+
+// Whether the first line could be what's left of a last frame, with its brace above a property.
+fn may_end_stack(lines: [Str]) -> Bool {
+  first = lines[0].trim()
+  not (first.ends_with(`] {`) or scan.mentions_error(first))
+    and properties.starts_property(lines.get(1)?.trim() else "")
 }
 
 // Such as "TypeError: late", but not "lastError: 7" or what's left of one, as in "Error: 'late'".
