@@ -77,6 +77,8 @@ In a log, rules 1 to 11, 15, 16, 18 and 19 are about the crash that's chosen.
 - A `panic: ` line in a quote is a later panic. If the stack has no call of `panic` for it, both
   have the whole stack.
 - In an indented message, `[recovered, repanicked]` is a repeat only at the end of the last line.
+- Where a message quotes a Node error's properties, their braces are dropped too, except in a Go
+  panic's indented message. A cause among them is kept as lines of that message.
 - In a Go panic's indented message, what's below a line such as `[Cart] {` counts as Node's
   properties, down to the closing brace.
 - Go before 1.21 elides frames without a count, so that line is kept as a message line and they aren't counted.
@@ -97,5 +99,5 @@ In a log, rules 1 to 11, 15, 16, 18 and 19 are about the crash that's chosen.
 - A Python header is chained if the last line above it that isn't blank is one of Python's two
   sentences. An error's own line isn't a header, even if it ends with a header's words.
 - A start doesn't count in a marked Node error's message if that error has properties, unless it's
-  Node's own mark. Nor does one inside an error's indented properties, if it or a later line of
-  them ends with a comma or an opening brace.
+  Node's own mark, or in a `Caused by:` with no frames that properties follow. Nor does one inside an
+  error's indented properties, if it or a later line of them ends with a comma or an opening brace.

@@ -122,9 +122,9 @@ becomes a line of its message. A logged `Caused by:` line is taken for a cause. 
 another name, such as `Declined`, loses the start of a message that has several lines.
 
 ## An error below a crash
-A restarted service logs more errors below its crash. They and their causes are other stacks. Between
-two frames, a line that names an `Error`, `Exception` or `Throwable` begins one. So do these, whatever
-the error is called:
+A restarted service logs more errors below its crash. They and their causes are other stacks. In Java
+and Node, between two frames, a line that names an `Error`, `Exception` or `Throwable` begins one.
+So do these, whatever the error is called:
 - In Java, a line below a stack that starts with a class's name and package, followed by a colon or
   nothing, and has a frame directly below it. Other log lines between two frames are passed over.
 - In Node, below a crash's closing `Node.js v22.23.2`, any line of text with a frame directly below
@@ -141,7 +141,8 @@ Those rules can't settle everything:
 - Between two of a crash's frames, a log line such as `db.internal: connected` begins another error,
   which takes the remaining frames and causes. So does the last line of a later error's message, if
   it has that shape.
-- Below a Java cause that has a message and no frames, a later error is more of that message.
+- Below a marked Java error with no frames, or a cause with a message and no frames, a later error
+  is more of that message.
 - With no closing line, a later Node error of another name can run on into the one above. With one,
   it may lose the start of a message that has several lines.
 - If a message goes on below a child's closing line, and the quoting error has no mark or no closing
@@ -263,21 +264,22 @@ and isn't counted. A line looks like a property if it starts with `name: `, `'`,
 
 **After a label,** as `console.error("failed:", e)` prints it, an error in brackets is still read as
 Node's if a property follows its `] {`, on that line or the next. The label is dropped, unless the
-line is another error's own. With no message, the error's name has to start with a capital or be
-`error`, since `[prod] {` is more likely a message's words. Otherwise its properties can be shown, as a message.
+line is read as a message. With no message, the error's name has to start with a capital or be
+`error`, since `[prod] {` is more likely a message's own words. Otherwise its properties can be shown.
 
-**An input with no mark starts among properties** if its first line is an indented one that more follow,
-or if it has a `}` that closes nothing, or a `[cause]:` below a comma and outside any braces. That has
-to come before the first unindented line below the first, unless no line is indented. The lines above
-the first cause or error there are skipped, and the error that they belonged to is `(unknown error)`.
-A `}` doesn't count directly above a frame, or below a Java or Go error's first line, or in the plain
-message of another error that starts the input. So any other message with such a brace can lose its
-start. And if the cut is inside a string, what's left of it is shown if it reads as an error.
+**An input with no mark starts among properties** if its top has a `}` that closes nothing or a
+`[cause]:` below a comma, or starts with an indented property that isn't the last. Its top is the first
+line and the indented lines and braces that follow, or all of it if no line is indented. The lines
+above the first cause or error there are skipped, and a cause leads to `(unknown error)`. A `}` doesn't
+count directly above a frame, or in the plain message of an error that starts the input, but any other
+message with such a brace can lose its start. A log line among the properties hides the cut. And if
+the cut is inside a string, what's left of it is shown if it reads as an error.
 
-**A `Caused by:` that was added to a stack** ends at its first line that ends with ` {` above such a
-line. Inside other properties, or with no indentation, a comma does the same. But braces that close
+**A `Caused by:` that was added to a stack** ends at its first line that ends with ` {` above a
+property. Inside other properties, or with no indentation, a comma does the same. But braces that close
 directly above a frame are its message. So a cause that has frames loses the rest of its message if
-that prints an object on several lines, and then goes on.
+that prints an object on several lines, and then goes on. If the frames above such a cause were cut
+off, it can be read as Java's, with the properties as its message.
 
 **In a message,** whichever runtime's it is, properties begin below a Node frame that ends with ` {` or
 a comma. They also begin where a line that looks like one follows:
@@ -344,11 +346,15 @@ that Node collapsed, the rest are counted as missing.
 - That Node's properties stay off the page. Node prints 5,000 random errors with secrets in their
   properties, and each is tried with and without its mark and its indentation, and quoted in a Go
   panic. With the mark, its chain has to be right too. Drawn properties are also checked never to
-  change a trace.
+  change a trace. Node's errors are also tried after labels, cut at each line, quoting Python and
+  with causes added to their stacks, both bare and in a log.
+- That an error logged below a finished Java or Node crash leaves its chain alone, and that many
+  thread labels are read as one. The tests draw the errors, their names and where the labels land.
 - Reading a log, and choosing its crash. Two sources' lines are drawn, split at any byte and
   interleaved in each form, and the choice is compared with a model of the rules. Each sample has to
   give its bare text's trace and page, below an older crash and among another source's lines. Real
-  Node programs quote each runtime's start, and their properties have to stay off the page.
+  Node programs quote each runtime's start, and their properties have to stay off the page. A real Go
+  segfault that prints every thread has to be one start.
 - That no number gets a crash refused, with the default memory, and that a line whose count is out
   of range is read as other text would be. The tests draw every style's counts at any line of
   each sample.

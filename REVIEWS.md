@@ -1,4 +1,5 @@
 # Reviews
+Bugs 1, 2, 11, 12 and 13 have since been fixed.
 
 ## 2027-01-09, at 56b1890
 I gave pagetext real crashes from Java 17, Node 22, Python 3.11 and 3.13, and Go 1.26: wrapped

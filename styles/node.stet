@@ -132,6 +132,7 @@ fn closes_again(lines: [Str]) -> Bool {
   false
 }
 
+// Whether any Node stack among these lines has a cause added to it.
 pub fn has_added_cause(lines: [Str]) -> Bool {
   for at in 1..lines.size {
     if lines[at].trim_start().starts_with(added_label) and is_frame(lines[at - 1]) { return true }

@@ -27,6 +27,7 @@ pub fn find_frameless(lines: [Str]) -> Int? {
   none
 }
 
+// Whether such an error begins at the start of this line.
 pub fn is_unlabeled_frameless(raw: Str) -> Bool {
   line = without_label(raw.trim())
   is_frameless_error(line) or starts_frameless(line)
@@ -44,6 +45,7 @@ fn is_logged(lines: [Str], at: Int) -> Bool {
   }
 }
 
+// Drops the label, if the line has such an error.
 pub fn from_bracket(raw: Str) -> Str { raw[find_bracketed(raw) else 0..].trim() }
 
 // A line as far as the properties that such an error has on it, if any.
