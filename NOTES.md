@@ -1,11 +1,5 @@
 # Notes
 
-## Open questions
-1. Should a marked error's own first line be cut where it quotes a Node error with properties on
-   that same line, as in `a.ChildException: [Error: late] { token: 'x' }`? Rule 8 keeps that line and
-   rule 9 would cut it, and the input can't tell those braces from the error's own. For now rule 8
-   wins, on that one line.
-
 ## Rules that must always hold
 1. A summary is never longer than the limit.
 2. The frames shown and the counts stated add up to the full trace.
@@ -18,6 +12,7 @@
 8. A marked error's own first line is never lost, whatever its type is called and however many
    lines its message has.
 9. A Node error's properties never reach the page, apart from its cause and the errors inside them.
+   The exception is a marked error's own first line, which is kept whole even if it quotes them.
    README.md gives the limits, where the input can't tell them from a message.
 10. Whatever a Go panic's indented message quotes, the page starts with the panic, all of the Go
     program's frames are shown or counted, and no quoted frame is.
