@@ -1063,3 +1063,101 @@ test "an input that starts among a Node error's properties doesn't page them" {
     Led to: (unknown error)
     """)
 }
+
+test "a marked error's first line keeps the properties that it quotes, and its cause's doesn't" {
+  output = """
+    Exception in thread "main" com.acme.ChildException: [Error: late] \{ code: 7 }
+    \tat com.acme.Shop.run(Shop.java:4)
+    Caused by: com.acme.PipeException: [Error: late] \{ code: 7 }
+    \t... 1 more
+    """
+  expect page(output) == """
+    com.acme.PipeException: [Error: late]
+     at com.acme.Shop.run (Shop.java:4)
+    Led to: com.acme.ChildException: [Error: late] \{ code: 7 }
+     ... 1 frame shared with its cause
+    """
+}
+
+test "the frames below an emitted Node error are at the bottom of its stack" {
+  output = """
+    Error: connect ECONNREFUSED
+        at dial (/srv/shop/db.js:3:9)
+    Emitted 'error' event on Socket instance at:
+        at emitErrorNT (node:internal/streams/destroy:170:8) \{
+      token: 'SECRET'
+    }
+    """
+  expect page(output) == """
+    Error: connect ECONNREFUSED
+     at dial (/srv/shop/db.js:3:9)
+     at emitErrorNT (node:internal/streams/destroy:170:8)
+    """
+}
+
+test "a thrown Node object is shown as it's printed" {
+  output = """
+    /srv/shop/pay.js:1
+    throw \{ status: 401 }
+    ^
+    \{ status: 401 }
+
+    Node.js v22.23.2
+    """
+  expect page(output) == `{ status: 401 }`
+}
+
+test "a Node stack may begin with a WebAssembly frame" {
+  output = """
+    RuntimeError: unreachable
+        at wasm://wasm/0a1b:wasm-function[1]:0x2a
+        at price (/srv/shop/tax.js:5:3)
+    """
+  expect page(output) == """
+    RuntimeError: unreachable
+     at wasm://wasm/0a1b:wasm-function[1]:0x2a
+     at price (/srv/shop/tax.js:5:3)
+    """
+}
+
+test "a labeled Node error with no frames is a trace in bare text, but not in a log" {
+  output = """
+    load failed: [Error: no file] \{
+      token: 'SECRET'
+    }
+    """
+  expect page(output) == "Error: no file"
+  expect summarize(as_compose(output), shop, 480, :compose) fails ParseError(:no_trace)
+}
+
+test "a later cause's first line is split only if it's over 100 bytes" {
+  (letters, separator) = each((77, ": "), (78, "\n | "))
+  message = "x".repeat(letters)
+  output = """
+    com.acme.JobException: {message}
+    \tat com.acme.Job.run(Job.java:4)
+    Caused by: java.io.IOException: disk full
+    \t... 1 more
+    """
+  expect page(output) == """
+    java.io.IOException: disk full
+     at com.acme.Job.run (Job.java:4)
+    Led to: com.acme.JobException{separator}{message}
+     ... 1 frame shared with its cause
+    """
+}
+
+test "a hidden company frame still gives its exception's headline the company's rank" {
+  output = """
+    com.acme.JobException: job failed
+    \tat com.acme.trace.Span.wrap(Span.java:30)
+    Caused by: java.io.IOException: disk full
+    \tat java.io.FileOutputStream.write(FileOutputStream.java:349)
+    """
+  expect hiding(output, ["com.acme.trace"], 130).text == """
+    java.io.IOException: disk full
+     ... 1 frame
+    Led to: com.acme.JobException: job failed
+     ... 1 frame
+    """
+}
