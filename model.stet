@@ -35,6 +35,17 @@ pub data Trace {
   starts: Int = 0,
 } where chain.size > 0
 
+pub type ParseError = no_trace | no_record
+
+ParseError is Shown {
+  fn text(self) -> Text {
+    match self {
+      :no_trace => "no stack trace was found"
+      :no_record => "the input has no record of that log form"
+    }
+  }
+}
+
 pub fn Run.of(take function: OneLine, take location: OneLine) -> Run {
   Run { frame: Frozen.of(Frame { function, location }) }
 }

@@ -6,7 +6,6 @@ import ./logs/latest
 import ./logs/records
 import ./model
 import ./styles/any_style
-import ./styles/scan
 import ./summary/company { Company }
 import ./summary/fit
 import ./summary/page
@@ -20,7 +19,7 @@ pub type Run = model.Run
 pub type Exception = model.Exception
 pub type Trace = model.Trace
 pub type Form = records.Form
-pub type ParseError = scan.ParseError
+pub type ParseError = model.ParseError
 pub type Prefix = company.Prefix
 pub type Summary = page.Summary
 pub type TooSmall = fit.TooSmall

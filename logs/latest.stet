@@ -1,7 +1,7 @@
 // Chooses the crash in a collected log that the page is for.
 
+import ../model { ParseError }
 import ../styles/any_style
-import ../styles/scan { ParseError }
 import ./records { Form }
 import ./starts
 

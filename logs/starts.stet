@@ -3,8 +3,8 @@
 import ../model { Style }
 import ../styles/any_style
 import ../styles/go
+import ../styles/headlines { Mark }
 import ../styles/python
-import ../styles/scan { Mark }
 import ./node_errors
 
 // Each Int is the index of the line where something begins.
@@ -24,7 +24,7 @@ pub fn find(lines: [Str]) -> Findings {
   var found = Findings {}, mark: Mark? = none, awaits_frame = false, is_below_go_header = false
   for at, line in lines {
     // Node's mark has a line of source code, which could look like anything.
-    if at < scan.line_after(mark) { continue }
+    if at < headlines.line_after(mark) { continue }
 
     // What a panic's indented message quotes is neither a start nor a frame.
     is_in_panic = in_panic.get(at) == true

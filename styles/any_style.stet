@@ -1,14 +1,15 @@
 // Cleans a crash's output, tells which runtime printed it, and hands it to that style's reader.
 
-import ../model { Style, Trace }
+import ../model { ParseError, Style, Trace }
 import ./go
+import ./headlines { Mark }
 import ./java
 import ./node
 import ./node_quotes
 import ./node_values
 import ./properties
 import ./python
-import ./scan { Mark, ParseError }
+import ./scan
 import ./tails
 
 pub fn parse(output: [u8]) -> Trace fails ParseError {

@@ -1,7 +1,11 @@
 // The exceptions that a reader has found so far, and which one caused which.
 
 import ../model { Exception, Run, Style, Trace }
-import ./scan
+import ./headlines
+
+// How many frames are copied from other stacks for one input. The rest are only counted, since a
+// few forged counts could otherwise use up Go's default of 1 GiB, as 4 million frames do.
+pub const max_restored = 3_000_000
 
 pub data Entry { exception: Exception, cause: Int? = none }
 
@@ -9,7 +13,7 @@ pub data Draft { entries: List<Entry> = [] }
 
 // Adds an exception whose message has these lines, and returns its index.
 pub fn Draft.start(edit self, message: [Str]) -> Int {
-  var exception = Exception { headline: message.first() else scan.unknown_error }
+  var exception = Exception { headline: message.first() else headlines.unknown_error }
   for line in message[min(1, message.size)..] { exception.details.push(line) }
   @entries.push(Entry { exception })
   @entries.size - 1

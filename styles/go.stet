@@ -2,8 +2,9 @@
 // a chain, in which the first panic is the deepest cause.
 
 import ../model { Exception, Run, Trace }
+import ./headlines { Mark }
 import ./node_quotes
-import ./scan { Mark }
+import ./scan
 
 // The headline for frames above a panic, when they only recovered from it, as in net/http.
 const deferred_call = "a deferred call"
@@ -74,7 +75,7 @@ pub fn find_message_end(lines: [Str], in_panic: [Bool]) -> Int? {
 }
 
 pub fn parse(lines: [Str], mark: Mark? = none, message_end: Int = 0) -> Trace {
-  start = max(scan.line_after(mark), message_end)
+  start = max(headlines.line_after(mark), message_end)
   first_header = start + (lines[start..].find_where(is_telltale) else lines.size - start)
   preamble = lines[start..first_header].map(line => line.trim()).filter(line => not line.is_empty())
   errors: List<Exception> = match mark {
@@ -90,7 +91,7 @@ pub fn parse(lines: [Str], mark: Mark? = none, message_end: Int = 0) -> Trace {
   // The goroutine that crashed is printed first, apart from the runtime's own stack.
   crashed = match stacks.find_where(stack => stack.headline.starts_with("goroutine ")) {
     some(at) => stacks.remove(at)
-    none => Exception { headline: scan.unknown_error }
+    none => Exception { headline: headlines.unknown_error }
   }
 
   // A signal or a fatal error is the last thing to happen, even if it interrupts a panic.
@@ -166,7 +167,7 @@ fn read_panics(top: [Str], rest: [Str]) -> List<Exception> {
     }
   }
 
-  if panics.is_empty() { [Exception { headline: scan.unknown_error }] } else { panics }
+  if panics.is_empty() { [Exception { headline: headlines.unknown_error }] } else { panics }
 }
 
 // Where each panic's frames start, from the first panic to the last. The last has the whole stack,

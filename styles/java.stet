@@ -1,8 +1,9 @@
 // Reads what Throwable.printStackTrace, Logback and Log4j print.
 
 import ../model { Count, Run, Trace, frames_in, stack_of, stack_of_part }
-import ./draft { Draft }
-import ./scan { Mark }
+import ./draft { Draft, max_restored }
+import ./headlines { Mark }
+import ./scan
 
 const thread_label = "Exception in thread \""
 const reference_label = "[CIRCULAR REFERENCE"
@@ -30,7 +31,7 @@ type Reader {
   asides: Map<Text, Int> = Map(),
   // How many frames each enclosing stack has, so that a count that's too large costs no search.
   frame_counts: Map<Int, Int> = Map(),
-  restored_room: Int = scan.max_restored,
+  restored_room: Int = max_restored,
 }
 
 // Stricter than the reader, so that other runtimes' frames aren't taken for Java's.
@@ -69,13 +70,13 @@ pub fn mark_at(lines: [Str], at: Int) -> Mark? {
   if not error.is_empty() { return Mark { style: :java, line_index: at, error } }
 
   // If the next line has labels too, the mark is there.
-  scan.mark_next(:java, lines, at + 1, next => is_frame(next) or after_label(next) is not none)
+  headlines.mark_next(:java, lines, at + 1, next => is_frame(next) or after_label(next) is not none)
 }
 
 pub fn parse(lines: [Str], mark: Mark? = none) -> Trace {
   var reader = Reader { is_marked: mark is not none, is_in_marked_message: mark is not none }
   if mark is some(found) { reader.loose.push(found.error) }
-  for line_index in scan.line_after(mark)..lines.size {
+  for line_index in headlines.line_after(mark)..lines.size {
     raw = lines[line_index]
     line = without_labels(raw.trim())
     if split_frame(line) is some((function, location)) {
@@ -144,7 +145,7 @@ fn Reader.current(self) -> Open { @open.last() else panic("an exception has been
 
 // Makes the loose lines the message of a new trace's outermost exception.
 fn Reader.start_outermost(edit self) {
-  index = @draft.start(if @is_marked { @loose[..] } else { scan.from_headline(@loose) })
+  index = @draft.start(if @is_marked { @loose[..] } else { headlines.from_headline(@loose) })
   @open = [Open { index, indent: 0, enclosing: none }]
   @loose.clear()
   (@is_marked, @is_in_marked_message) = (false, false)

@@ -1,13 +1,14 @@
 // Reads what Node prints for an error, in which a cause is a property nested in its effect.
 
 import ../model { Count, Frame, Run, Trace, frames_in, stack_of }
-import ./draft { Draft }
+import ./draft { Draft, max_restored }
+import ./headlines { Mark }
 import ./node_values {
   before_bracket, find_frameless, from_bracket, in_brackets, is_error, is_frameless_error,
   is_unlabeled_frameless, kind_of, without_label,
 }
 import ./properties
-import ./scan { Mark }
+import ./scan
 
 // How much further than an error's first line Node indents its properties, and its frames.
 const property_indent = 2
@@ -72,14 +73,14 @@ pub fn mark_at(lines: [Str], at: Int) -> Mark? {
     return none
   }
 
-  scan.mark_next(:node, lines, at + 3, is_frame)
+  headlines.mark_next(:node, lines, at + 3, is_frame)
 }
 
 pub fn parse(lines: [Str], mark: Mark? = none) -> Trace {
   var reader = Reader {}, is_in_stack = false, latest_mark = mark, added_end: Int? = none
   if mark is some(found) { reader.start_trace(lines[found.line_index]) }
-  for line_index in scan.line_after(mark)..lines.size {
-    if line_index < scan.line_after(latest_mark) { continue }
+  for line_index in headlines.line_after(mark)..lines.size {
+    if line_index < headlines.line_after(latest_mark) { continue }
 
     raw = lines[line_index]
     line = raw.trim()
@@ -312,7 +313,7 @@ fn Reader.start_outermost(edit self, line: Str, indent: Int) {
 fn Reader.start_with(edit self, message: [Str], indent: Int) -> Int {
   from message
 
-  index = @start(message.first() else scan.unknown_error, indent)
+  index = @start(message.first() else headlines.unknown_error, indent)
   for line in message[min(1, message.size)..] { @add_text(line) }
   @loose.clear()
   index
@@ -337,7 +338,7 @@ fn Reader.start_frameless(edit self) {
 
 fn Reader.start_guessed(edit self, indent: Int) {
   lines = @loose.map(raw => without_label(raw.trim()))
-  _ = @start_with(scan.from_headline(lines), indent)
+  _ = @start_with(headlines.from_headline(lines), indent)
 }
 
 // Starts the frameless error at this loose line, and leaves its properties loose.
@@ -539,7 +540,7 @@ fn Reader.add_run(edit self, take run: Run, indent: Int) {
   error_indent = max(indent - frame_indent, 0)
   if @open.is_empty() { @start_first(error_indent, is_flat: indent == 0) }
   if not @loose.is_empty() { @start_aside(error_indent, is_flat: indent == 0) }
-  if @current().index < @finished { _ = @start(scan.unknown_error, error_indent) }
+  if @current().index < @finished { _ = @start(headlines.unknown_error, error_indent) }
 
   @is_in_message = false
   @draft.add_run(@current().index, run)
@@ -613,7 +614,7 @@ fn Reader.find_named(self, indent: Int) -> Int? {
 
 // A cause comes after its effect, so going backward restores it before it's needed.
 fn restore_all(edit draft: Draft) {
-  var room = scan.max_restored
+  var room = max_restored
   for index in reverse 0..draft.entries.size {
     cause = draft.entries[index].cause else continue
     printed = draft.entries[index].exception.runs

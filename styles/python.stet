@@ -2,6 +2,7 @@
 
 import ../model { Count, Run, Trace }
 import ./draft { Draft }
+import ./headlines
 import ./node
 import ./properties
 import ./scan
@@ -161,7 +162,7 @@ fn Reader.current(self) -> Int { @draft.entries.size - 1 }
 
 // The first exception has no traceback if it was never raised, as in `raise A from B("why")`.
 fn Reader.start_first(edit self) {
-  if @latest.is_empty() { @start(copy scan.from_headline(@loose), :message) }
+  if @latest.is_empty() { @start(copy headlines.from_headline(@loose), :message) }
 }
 
 // If that exception is a group, its message is the boxed lines just above its first member.

@@ -1,43 +1,6 @@
 // What the readers of all styles need to know about a line of text.
 
-import ../model { Count, Style }
-import ./properties
-
-pub type ParseError = no_trace | no_record
-
-ParseError is Shown {
-  fn text(self) -> Text {
-    match self {
-      :no_trace => "no stack trace was found"
-      :no_record => "the input has no record of that log form"
-    }
-  }
-}
-
-// The headline for frames whose error was cut from the input.
-pub const unknown_error = "(unknown error)"
-
-// How many frames are copied from other stacks for one input. The rest are only counted, since a
-// few forged counts could otherwise use up Go's default of 1 GiB, as 4 million frames do.
-pub const max_restored = 3_000_000
-
-// The line that a runtime itself marked as its crash's error. Nothing above it is part of the
-// trace.
-pub data Mark { style: Style, line_index: Int, error: Str }
-
-// The index of the first line that's left for a reader, once it has the marked error.
-pub fn line_after(mark: Mark?) -> Int {
-  if mark is some(found) { found.line_index + 1 } else { 0 }
-}
-
-// Marks the first line from `start` on that isn't blank. If that's a frame, the error is missing.
-pub fn mark_next(style: Style, lines: [Str], start: Int, is_frame: fn(Str) -> Bool) -> Mark? {
-  from lines
-
-  line_index = start + (try lines[start..].find_where(line => not line.is_blank()))
-  error = lines[line_index].trim()
-  if is_frame(error) { none } else { Mark { style, line_index, error } }
-}
+import ../model { Count }
 
 const blanks = ascii_set(" \t")
 
@@ -76,14 +39,4 @@ pub fn starts_with_error(line: Str) -> Bool {
 pub fn mentions_error(line: Str) -> Bool {
   starts_with_error(line)
     or line.words().any(word => word.ends_with(":") and starts_with_error(word))
-}
-
-// With no mark, this guesses the headline among the lines that come before a stack, and returns it
-// with the lines that follow it. Those before it are taken for other log output.
-pub fn from_headline(lines: [Str]) -> [Str] {
-  candidates = properties.blanked(lines)
-  start = candidates.find_where(starts_with_error)
-    else candidates.find_last_where(mentions_error)
-    else max(lines.size - 1, 0)
-  lines[start..]
 }
