@@ -2,7 +2,7 @@
 // taken for another runtime's message, and their secrets would be paged.
 
 import ../styles/node
-import ../styles/node_quotes { is_stack_line }
+import ../styles/node/quotes { is_stack_line }
 import ../styles/scan
 
 // Of each line, whether it's inside a Node error that may have properties further down. The list

@@ -5,12 +5,12 @@ import ./go
 import ./headlines { Mark }
 import ./java
 import ./node
-import ./node_quotes
-import ./node_values
-import ./properties
+import ./node/properties
+import ./node/quotes
+import ./node/tails
+import ./node/values
 import ./python
 import ./scan
-import ./tails
 
 pub fn parse(output: [u8]) -> Trace fails ParseError {
   text = printable(output.utf8_lossy())
@@ -47,8 +47,8 @@ pub fn parse(output: [u8]) -> Trace fails ParseError {
 fn drop_properties(edit parsed: Trace, is_below_frame: Bool, is_marked: Bool) {
   outermost = parsed.chain.size - 1
   headline = copy parsed.chain[outermost].headline
-  for edit each in parsed.chain { node_quotes.drop_properties(edit each, is_below_frame) }
-  for edit each in parsed.others { node_quotes.drop_properties(edit each, is_below_frame) }
+  for edit each in parsed.chain { quotes.drop_properties(edit each, is_below_frame) }
+  for edit each in parsed.others { quotes.drop_properties(edit each, is_below_frame) }
   if is_marked { parsed.chain[outermost].headline = headline }
 }
 
@@ -170,7 +170,7 @@ fn style_without_frames(lines: [Str]) -> Style? {
   if as_other.any(go.starts_crash) { return :go }
 
   // A Java error isn't a label, whatever its message has in brackets.
-  if node_values.find_frameless(as_node) is some(at)
+  if values.find_frameless(as_node) is some(at)
       and not (java.starts_crash(as_node[at]) and java.starts_with_class(as_node[at].trim())) {
     return :node
   }

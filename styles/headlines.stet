@@ -1,7 +1,7 @@
 // Finds the line where a crash's error begins, which is either marked by its runtime or guessed.
 
 import ../model { Style }
-import ./properties
+import ./node/properties
 import ./scan { mentions_error, starts_with_error }
 
 // The headline for frames whose error was cut from the input.

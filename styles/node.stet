@@ -3,11 +3,11 @@
 import ../model { Count, Frame, Run, Trace, frames_in, stack_of }
 import ./draft { Draft, max_restored }
 import ./headlines { Mark }
-import ./node_values {
+import ./node/properties
+import ./node/values {
   before_bracket, find_frameless, from_bracket, in_brackets, is_error, is_frameless_error,
   is_unlabeled_frameless, kind_of, without_label,
 }
-import ./properties
 import ./scan
 
 // How much further than an error's first line Node indents its properties, and its frames.

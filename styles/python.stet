@@ -4,7 +4,7 @@ import ../model { Count, Run, Trace }
 import ./draft { Draft }
 import ./headlines
 import ./node
-import ./properties
+import ./node/properties
 import ./scan
 
 const first_member_rule = "+-+---------------- 1 ----------------"

@@ -1,13 +1,13 @@
 // An input may start among a Node error's properties, as a log's tail can. With nothing to say
 // whose they are, a reader would guess that one of them is the error.
 
-import ./go
-import ./java
-import ./node
-import ./node_values { is_frameless_error }
+import ../go
+import ../java
+import ../node
+import ../python
+import ../scan
 import ./properties
-import ./python
-import ./scan
+import ./values { is_frameless_error }
 
 // The lines from the first that may be read, which is below those properties or else starts an
 // error among them. Only Node's reader knows a cause, and that properties may go on below one.

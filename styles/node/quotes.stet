@@ -1,13 +1,13 @@
 // Takes the properties out of the Node errors that were read as lines of a message. They hold the
 // same secrets there as in Node's own crash.
 
-import ../model { Exception }
-import ./node
-import ./node_values {
+import ../../model { Exception }
+import ../node
+import ../scan
+import ./properties
+import ./values {
   ends_frameless, find_frameless, in_brackets, is_frameless_error, without_inline, without_label,
 }
-import ./properties
-import ./scan
 
 // Go adds a tab to each line, so a quote's outermost error has at least this indent.
 const go_margin = 1

@@ -1,7 +1,7 @@
 // Tells an error from the other values that Node prints, by how its first line looks.
 
+import ../scan
 import ./properties
-import ./scan
 
 // Node puts brackets around an error that has no frames. With no message and no properties, it
 // looks just like one that was nested too deep to print.

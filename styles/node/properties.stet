@@ -1,8 +1,8 @@
 // Tells an error's properties from its own words, in what Node prints. Properties often hold
 // requests and their secrets, so where the two could be confused, text counts as a property.
 
-import ./node_values
-import ./scan
+import ../scan
+import ./values
 
 pub const cause_label = "[cause]: "
 pub const members_label = "[errors]: ["
@@ -221,8 +221,7 @@ pub fn outside(lines: [Str]) -> List<Str> {
     line = raw.trim()
     if depth == 0 {
       kept.push(raw)
-      is_error =
-        node_values.ends_frameless(line) and starts_property(lines.get(at + 1)?.trim() else "")
+      is_error = values.ends_frameless(line) and starts_property(lines.get(at + 1)?.trim() else "")
       depth = Int(is_error or (is_in_brackets(line) and line.ends_with(`] {`)))
     } else {
       depth += Int(line.ends_with(`{`)) - Int(line.starts_with("}"))
