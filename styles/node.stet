@@ -1,9 +1,10 @@
 // Reads what Node prints for an error, in which a cause is a property nested in its effect.
 
-import ../model { Count, Frame, Run, Trace, frames_in, stack_of }
-import ./draft { Draft, max_restored }
+import ../model { Count, Run, Trace }
+import ./draft { Draft }
 import ./headlines { Mark }
 import ./node/properties
+import ./node/restore
 import ./node/values {
   before_bracket, find_frameless, from_bracket, in_brackets, is_error, is_frameless_error,
   is_unlabeled_frameless, kind_of, without_label,
@@ -19,10 +20,6 @@ pub const added_label = "Caused by: "
 
 // Node cuts its underline off at this size, so in minified code it may end before its carets.
 const max_underline = 1020
-
-// How many collapsed frames are written out for one input. Node's stack overflows at about 11,000,
-// so more than this were forged, and are only counted.
-const max_collapsed = 1_000_000
 
 // An error whose properties may still follow.
 data Open { index: Int, indent: Int }
@@ -45,7 +42,7 @@ type Reader {
   awaits_member: Bool = false,
   // How far Node would indent the next property, going by the brackets that are open.
   next_indent: Int = 0,
-  collapsed_room: Int = max_collapsed,
+  collapsed_room: Int = restore.max_collapsed,
   // How many errors are above the latest closing line of a crash. Nothing can be added to those.
   finished: Int = 0,
   // Whether a message since then has had a line of carets, as a child's crash does.
@@ -94,7 +91,8 @@ pub fn parse(lines: [Str], mark: Mark? = none) -> Trace {
     } else if shared_count(line) is some(count) {
       reader.add_run(Run.missing(count), indent)
     } else if follows_frame and collapsed(line) is some((count, period)) {
-      reader.add_collapsed(count, period)
+      edit runs = reader.draft.entries[reader.current().index].exception.runs
+      restore.add_collapsed(edit runs, count, period, edit reader.collapsed_room)
     } else if reader.is_below_trace(raw) and mark_at(lines, line_index) is some(later) {
       (latest_mark, is_in_stack) = (later, false)
       reader.start_trace(lines[later.line_index])
@@ -112,7 +110,7 @@ pub fn parse(lines: [Str], mark: Mark? = none) -> Trace {
   }
 
   reader.start_frameless()
-  restore_all(edit reader.draft)
+  restore.fill_shared(edit reader.draft)
   (take reader.draft).finish(:node, outermost: 0)
 }
 
@@ -205,28 +203,6 @@ fn collapsed(line: Str) -> (Count, Count)? {
   count = try scan.count_between(start, "... collapsed ", "")
   if not scan.is_number(first_word) { return (count, count) }
   (count, try scan.count_between(first_word, "", ""))
-}
-
-// Adds `count` frames that repeat the last `period`, or counts them if the input lacks those.
-fn expand(edit runs: List<Run>, count: Count, period: Count) {
-  claim frames_in(runs) == frames_in(old runs) + count
-  claim runs.starts_with(old runs)
-  claim runs == old runs + [Run.missing(count)] or every at in (old runs).size..runs.size {
-    at >= period
-      and runs[at].frame is not none
-      and runs[at] == Run { frame: runs[at - period].frame }
-  }
-
-  if period > runs.size or runs.last_items(period).any(run => run.frame is none) {
-    runs.push(Run.missing(count))
-    return
-  }
-
-  for added in 0..count {
-    invariant frames_in(runs) == frames_in(old runs) + added
-
-    runs.push(Run { frame: runs[runs.size - period].frame })
-  }
 }
 
 fn Reader.current(self) -> Open { @open.last() else panic("an error has been started") }
@@ -546,17 +522,6 @@ fn Reader.add_run(edit self, take run: Run, indent: Int) {
   @draft.add_run(@current().index, run)
 }
 
-fn Reader.add_collapsed(edit self, count: Count, period: Count) {
-  index = @current().index
-  cost = max(count, period)
-  if cost > @collapsed_room {
-    @draft.add_run(index, Run.missing(count))
-  } else {
-    @collapsed_room -= cost
-    expand(edit @draft.entries[index].exception.runs, count, period)
-  }
-}
-
 // Starts the outermost error at the input's first frame, which may be inside some properties.
 fn Reader.start_first(edit self, indent: Int, is_flat: Bool) {
   if not properties.are_open(@loose) {
@@ -610,63 +575,4 @@ fn Reader.start_aside(edit self, indent: Int, is_flat: Bool) {
 fn Reader.find_named(self, indent: Int) -> Int? {
   properties.blanked(@loose)
     .find_last_where(raw => scan.indent_of(raw) == indent and scan.mentions_error(raw.trim()))
-}
-
-// A cause comes after its effect, so going backward restores it before it's needed.
-fn restore_all(edit draft: Draft) {
-  var room = max_restored
-  for index in reverse 0..draft.entries.size {
-    cause = draft.entries[index].cause else continue
-    printed = draft.entries[index].exception.runs
-    if printed.first_where(run => run.frame is none) is some(gap) and gap.times > room { continue }
-
-    runs = restored(printed, draft.entries[cause].exception.runs)
-    room -= runs.size - printed.size
-    draft.entries[index].exception.runs = runs
-  }
-}
-
-// Fills "... 6 lines matching cause stack trace ..." from the cause's stack, if it can. Node prints
-// at most one in a stack, so any later one isn't worth another search.
-fn restored(runs: [Run], cause: [Run]) -> List<Run> {
-  claim frames_in(result) == frames_in(runs)
-
-  // A frame that Node printed stays at its depth, and each one that's filled in is the cause's.
-  claim fills_in(stack_of(runs), stack_of(result), cause)
-
-  gap = runs.find_where(run => run.frame is none)
-  var full = List<Run>()
-  for at, run in runs {
-    invariant fills_in(stack_of(runs[..at]), stack_of(full), cause)
-
-    if gap == at
-        and 0 < at < runs.size - 1
-        and between(cause, runs[at - 1], run.times, runs[at + 1]) is some(shared) {
-      full.extend(shared)
-    } else {
-      full.push(run)
-    }
-  }
-
-  full
-}
-
-spec fn fills_in(printed: [Frozen<Frame>?], full: [Frozen<Frame>?], cause: [Run]) -> Bool {
-  printed.size == full.size and every at, frame in full {
-    frame == printed[at] or (printed[at] is none and cause.any(run => run.frame == frame))
-  }
-}
-
-// Node prints the first and the last frame of a shared stretch, and it looks for that stretch
-// where the cause first has its first frame.
-fn between(cause: [Run], first: Run, count: Int, last: Run) -> [Run]? {
-  from cause
-  claim if result is some(shared) { frames_in(shared) == count }
-  claim if result is some(shared) {
-    cause.find(first) is some(at) and cause[at..].starts_with([first] + shared + [last])
-  }
-
-  start = (try cause.find(first)) + 1
-  shared = try cause.slice(start, start + count)
-  if cause.get(start + count) == last and shared.all(run => run.times == 1) { shared } else { none }
 }
