@@ -2,7 +2,6 @@
 // taken for another runtime's message, and their secrets would be paged.
 
 import ../styles/node
-import ../styles/node/quotes { is_stack_line }
 import ../styles/scan
 
 // Of each line, whether it's inside a Node error that may have properties further down. The list
@@ -23,7 +22,7 @@ pub fn above_properties(lines: [Str], in_panic: [Bool]) -> List<Bool> {
     if braces is some(outer) and indent <= outer { (top, braces) = (none, none) }
 
     if braces is none {
-      follows_frame = replace(edit is_in_stack, is_stack_line(raw, is_in_stack))
+      follows_frame = replace(edit is_in_stack, node.is_stack_line(raw, is_in_stack))
       if follows_frame and line.starts_with(node.added_label) {
         added_end = node.find_added_end(lines, at)
         top = added_end.map(_ => at)

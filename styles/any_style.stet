@@ -7,6 +7,7 @@ import ./java
 import ./node
 import ./node/properties
 import ./node/quotes
+import ./node/reader as node_reader
 import ./node/tails
 import ./node/values
 import ./python
@@ -33,7 +34,7 @@ pub fn parse(output: [u8]) -> Trace fails ParseError {
   var parsed = match style {
     :java => java.parse(body, mark)
     :python => python.parse(body)
-    :node => node.parse(body, mark)
+    :node => node_reader.parse(body, mark)
     :go => go.parse(body, mark)
   }
 

@@ -1,18 +1,13 @@
-// Reads what Node prints for an error, in which a cause is a property nested in its effect.
+// Recognizes the lines that Node prints around an error's own words: its frames, their
+// abbreviations, its mark and its closing line. node/reader.stet makes a trace of them.
 
-import ../model { Count, Run, Trace }
-import ./draft { Draft }
+import ../model { Count }
 import ./headlines { Mark }
 import ./node/properties
-import ./node/restore
-import ./node/values {
-  before_bracket, find_frameless, from_bracket, in_brackets, is_error, is_frameless_error,
-  is_unlabeled_frameless, kind_of, without_label,
-}
 import ./scan
 
 // How much further than an error's first line Node indents its properties, and its frames.
-const property_indent = 2
+pub const property_indent = 2
 pub const frame_indent = 4
 
 // A wrapper may add this and its cause's stack to its own.
@@ -21,40 +16,18 @@ pub const added_label = "Caused by: "
 // Node cuts its underline off at this size, so in minified code it may end before its carets.
 const max_underline = 1020
 
-// An error whose properties may still follow.
-data Open { index: Int, indent: Int }
-
-type Reader {
-  draft: Draft = Draft {},
-  // From the outermost to the one being read.
-  open: List<Open> = [],
-  is_in_message: Bool = false,
-  // The lines since the last frame that aren't part of a message, with their indentation.
-  loose: List<Str> = [],
-  // Whether the latest error can have no more frames. A stack's last may end with a brace or a
-  // comma.
-  is_stack_closed: Bool = false,
-  // The marked error, if it isn't in brackets. No line of its message can be what closes them.
-  unbracketed: Int? = none,
-  // Whether the message being read is a cause's, in brackets.
-  is_in_brackets: Bool = false,
-  // Whether the latest line opened a list of members, of which the first would continue the chain.
-  awaits_member: Bool = false,
-  // How far Node would indent the next property, going by the brackets that are open.
-  next_indent: Int = 0,
-  collapsed_room: Int = restore.max_collapsed,
-  // How many errors are above the latest closing line of a crash. Nothing can be added to those.
-  finished: Int = 0,
-  // Whether a message since then has had a line of carets, as a child's crash does.
-  quotes_mark: Bool = false,
-}
-
 pub fn is_telltale(line: Str) -> Bool {
   split_frame(line.trim()) is some((_, location)) and has_position(location)
 }
 
 pub fn is_frame(line: Str) -> Bool {
   split_frame(line.trim()) is some((_, location)) and is_place(location)
+}
+
+// Below a frame, a stack goes on with frames of any shape and with abbreviations.
+pub fn is_stack_line(raw: Str, follows_frame: Bool) -> Bool {
+  line = raw.trim()
+  is_frame(line) or (follows_frame and (line.starts_with("at ") or line.starts_with("... ")))
 }
 
 // Above an error that nothing caught, Node prints a file and a line number, that line of the
@@ -73,56 +46,15 @@ pub fn mark_at(lines: [Str], at: Int) -> Mark? {
   headlines.mark_next(:node, lines, at + 3, is_frame)
 }
 
-pub fn parse(lines: [Str], mark: Mark? = none) -> Trace {
-  var reader = Reader {}, is_in_stack = false, latest_mark = mark, added_end: Int? = none
-  if mark is some(found) { reader.start_trace(lines[found.line_index]) }
-  for line_index in headlines.line_after(mark)..lines.size {
-    if line_index < headlines.line_after(latest_mark) { continue }
-
-    raw = lines[line_index]
-    line = raw.trim()
-    indent = scan.indent_of(raw)
-    follows_frame = replace(edit is_in_stack, true)
-    if line.starts_with(added_label) { added_end = find_added_end(lines, line_index) }
-    if split_frame(line) is some((function, location)) and (follows_frame or is_place(location)) {
-      reader.add_run(Run.of(function, location), indent)
-      reader.is_stack_closed = line.ends_with(` {`) or line.ends_with(",")
-      reader.move_below(line, reader.current().indent)
-    } else if shared_count(line) is some(count) {
-      reader.add_run(Run.missing(count), indent)
-    } else if follows_frame and collapsed(line) is some((count, period)) {
-      edit runs = reader.draft.entries[reader.current().index].exception.runs
-      restore.add_collapsed(edit runs, count, period, edit reader.collapsed_room)
-    } else if reader.is_below_trace(raw) and mark_at(lines, line_index) is some(later) {
-      (latest_mark, is_in_stack) = (later, false)
-      reader.start_trace(lines[later.line_index])
-    } else if is_closing(line) and not reader.is_quoted(raw, lines[line_index + 1..]) {
-      is_in_stack = false
-      reader.finish_crash(indent)
-    } else if added_end == line_index {
-      is_in_stack = false
-      reader.end_added_cause(raw)
-    } else {
-      is_in_stack = false
-      reader.quotes_mark = reader.quotes_mark or line.starts_with("^")
-      reader.add_line(raw, is_above_frame: is_frame(lines.get(line_index + 1) else ""))
-    }
-  }
-
-  reader.start_frameless()
-  restore.fill_shared(edit reader.draft)
-  (take reader.draft).finish(:node, outermost: 0)
-}
-
 // The last line of a crash, such as "Node.js v22.23.2".
-fn is_closing(line: Str) -> Bool {
+pub fn is_closing(line: Str) -> Bool {
   line.strip_prefix("Node.js v") is some(version)
     and not version.has(' ')
     and scan.is_number(version.cut('.').0)
 }
 
 // Whether these lines have a closing line before any mark, so that it's no later crash's.
-fn closes_again(lines: [Str]) -> Bool {
+pub fn closes_again(lines: [Str]) -> Bool {
   for at, raw in lines {
     if is_closing(raw.trim()) { return true }
     if mark_at(lines, at) is not none { return false }
@@ -171,7 +103,7 @@ pub fn find_added_end(lines: [Str], start: Int) -> Int? {
 }
 
 // Splits "at pay (cart.js:9:1)" or "at cart.js:9:1". The last frame may end with " {" or ",".
-fn split_frame(line: Str) -> (Str, Str)? {
+pub fn split_frame(line: Str) -> (Str, Str)? {
   call = (try line.strip_prefix("at ")).trim_suffix(` {`).trim_suffix(",").trim_prefix("async ")
   (function, location) = call.cut_text(" (")
   if location?.strip_suffix(")") is some(inside) { (function, inside) } else { ("", call) }
@@ -187,392 +119,20 @@ fn has_position(location: Str) -> Bool {
 }
 
 // This tells a first frame from a line of the message that happens to start with "at".
-fn is_place(location: Str) -> Bool {
+pub fn is_place(location: Str) -> Bool {
   has_position(location) or location is "<anonymous>" | "native" or location.starts_with("wasm://")
 }
 
-fn shared_count(line: Str) -> Count? {
+pub fn shared_count(line: Str) -> Count? {
   scan.count_between(line, "... ", " lines matching cause stack trace ...")
 }
 
 // Reads the count and the period in "... collapsed 6 duplicate lines matching above 2 lines 3
 // times...". For a single repeat, it ends with "above lines ...".
-fn collapsed(line: Str) -> (Count, Count)? {
+pub fn collapsed(line: Str) -> (Count, Count)? {
   (start, rest) = line.cut_text(" duplicate lines matching above ")
   first_word = (try rest).cut(' ').0
   count = try scan.count_between(start, "... collapsed ", "")
   if not scan.is_number(first_word) { return (count, count) }
   (count, try scan.count_between(first_word, "", ""))
-}
-
-fn Reader.current(self) -> Open { @open.last() else panic("an error has been started") }
-
-// A line's indent, or the one that Node gave it if a logger has stripped that.
-fn Reader.indent_of(self, raw: Str) -> Int {
-  indent = scan.indent_of(raw)
-  if indent == 0 and @open.first()?.indent == 0 { @next_indent } else { indent }
-}
-
-// Moves on from a line that ends the value with this indent, or opens its brackets.
-fn Reader.move_below(edit self, line: Str, indent: Int) {
-  @next_indent = indent + if is_opener(line) { property_indent } else { 0 }
-}
-
-fn is_opener(line: Str) -> Bool { line.bytes.last() is some('{' | '[') }
-
-fn Reader.start(edit self, first_line: Str, indent: Int) -> Int {
-  line = first_line.trim_suffix(",")
-  is_frameless = is_frameless_error(line)
-  index = @draft.start([
-    if is_frameless {
-      properties.cut_inline(line).0[1..].trim_suffix(` {`).trim_suffix("]")
-    } else {
-      first_line
-    },
-  ])
-  @open.push(Open { index, indent })
-  @is_stack_closed = false
-  @is_in_message = not is_frameless
-  @is_in_brackets = false
-  index
-}
-
-// Whether a line is outside the errors that have been read, and their properties.
-fn Reader.is_below_trace(self, raw: Str) -> Bool {
-  @open.first() is some(outermost) and not @is_in_message and @indent_of(raw) <= outermost.indent
-}
-
-// Whether a closing line is a child's, in the message of an error that goes on below it.
-fn Reader.is_quoted(self, raw: Str, below: [Str]) -> Bool {
-  scan.indent_of(raw) > (@open.first()?.indent else 0)
-    or is_frame(below.first_where(line => not line.is_blank()) else "")
-    or ((@quotes_mark or @is_in_message) and closes_again(below))
-}
-
-fn Reader.finish_crash(edit self, indent: Int) {
-  if @open.is_empty()
-      and find_frameless(@loose) is none
-      and not @loose.any(raw => scan.starts_with_error(raw.trim())) {
-    @loose.clear()  // The crash itself was cut from the input.
-    return
-  }
-
-  @start_frameless()
-  @open = [Open { index: @open[0].index, indent }]
-  @loose.clear()
-  (@is_in_message, @awaits_member, @quotes_mark) = (false, false, false)
-  (@finished, @next_indent) = (@draft.entries.size, indent)
-}
-
-// Starts a trace at a line that's known to be its outermost error's first.
-fn Reader.start_trace(edit self, raw: Str) {
-  @start_outermost(without_label(raw.trim()), scan.indent_of(raw))
-}
-
-fn Reader.start_outermost(edit self, line: Str, indent: Int) {
-  @open.clear()
-  @loose.clear()
-  @move_below(line, indent)
-  (first_part, inline) = properties.cut_inline(line)
-  error = in_brackets(first_part) else {
-    index = @start(line, indent)
-    if not line.starts_with("[") { @unbracketed = index }
-    return
-  }
-
-  _ = @start(error, indent)
-  @is_in_message = false
-  @add_inline_causes(inline, indent)
-}
-
-// Starts an error from the loose lines, of which the first is its headline.
-fn Reader.start_with(edit self, message: [Str], indent: Int) -> Int {
-  from message
-
-  index = @start(message.first() else headlines.unknown_error, indent)
-  for line in message[min(1, message.size)..] { @add_text(line) }
-  @loose.clear()
-  index
-}
-
-// Starts the outermost error, if no frame has done so.
-fn Reader.start_frameless(edit self) {
-  if not @open.is_empty() { return }
-
-  if find_frameless(@loose) is some(at) {
-    @start_bracketed(at)
-  } else {
-    // A cause that's inside braces is among properties, whatever opened them.
-    @loose = properties.outside(@loose)
-    if properties.open_braces(@loose) > 0 {
-      @loose = properties.blanked(@loose + ["}"]).filter(raw => raw is not "" | "}")
-    }
-
-    @start_guessed(0)
-  }
-}
-
-fn Reader.start_guessed(edit self, indent: Int) {
-  lines = @loose.map(raw => without_label(raw.trim()))
-  _ = @start_with(headlines.from_headline(lines), indent)
-}
-
-// Starts the frameless error at this loose line, and leaves its properties loose.
-fn Reader.start_bracketed(edit self, at: Int) {
-  lines = replace(edit @loose, [])
-  @start_outermost(from_bracket(lines[at]), scan.indent_of(lines[at]))
-  for raw in lines[at + 1..] { @add_text(raw) }
-}
-
-fn Reader.add_line(edit self, raw: Str, is_above_frame: Bool) {
-  from raw
-
-  line = raw.trim()
-  is_member = replace(edit @awaits_member, false)
-  if is_member and kind_of(without_label(line), is_above_frame) is not :not_an_error {
-    @add_cause(line, raw, is_above_frame, is_member)
-  } else if @cause_value(line, is_above_frame) is some(value) {
-    @add_cause(value, raw, is_above_frame)
-  } else if line.starts_with(properties.members_label) and not @is_in_message {
-    @add_members(raw)
-  } else if line.ends_with(`] {`) and @is_below_trace(raw) and is_unlabeled_frameless(raw) {
-    @start_trace(raw)
-  } else if not line.is_empty() and not line.starts_with("Node.js v") {
-    @add_text(raw)
-  }
-}
-
-// Reads the last line of an added cause, which leads to properties.
-fn Reader.end_added_cause(edit self, raw: Str) {
-  from raw
-
-  last = properties.without_lead(raw.trim_end())
-  if @open.is_empty() and @cause_value(last.trim(), false) is none {
-    @add_text(raw)  // Its wrapper has no frames, and will be known by that brace.
-    return
-  }
-
-  @add_line(last, is_above_frame: false)
-  @is_in_message = false
-  @move_below(raw.trim_end(), @current().indent)
-}
-
-// Above a stack, the plainer labels could be a message's own words, so they need a plainer error.
-fn Reader.cause_value(self, line: Str, is_above_frame: Bool) -> Str? {
-  from line
-
-  if line.strip_prefix("[cause]: ") is some(value) { return value }
-
-  value = try (line.strip_prefix("cause: ") else line.strip_prefix(added_label))
-  is_cause = if @is_in_message or @open.is_empty() {
-    is_error(value)
-  } else {
-    kind_of(without_label(value), is_above_frame) is not :not_an_error
-  }
-
-  if is_cause { value } else { none }
-}
-
-fn Reader.add_members(edit self, raw: Str) {
-  from raw
-
-  @start_frameless()
-  @is_in_message = false
-  (line, indent) = (raw.trim(), @indent_of(raw))
-  if line == properties.members_label {
-    @awaits_member = @follows_member(indent)
-    @add_text(raw)
-  } else {
-    @add_inline_causes(line, indent - property_indent)
-  }
-}
-
-// An AggregateError with no cause of its own is explained by its first member.
-fn Reader.follows_member(edit self, label_indent: Int) -> Bool {
-  owner = @owner_at(label_indent)
-  label_indent <= owner.indent + property_indent and @draft.entries[owner.index].cause is none
-}
-
-// Properties stay loose, and are never shown, because they often hold requests and their secrets.
-fn Reader.add_text(edit self, raw: Str) {
-  from raw
-
-  line = raw.trim()
-  if not @is_in_message {
-    if line.get(0) is some('}' | ']') { @next_indent = max(@next_indent - property_indent, 0) }
-
-    // What's inside these brackets doesn't belong to an earlier error at their level.
-    if is_opener(line) and not @open.is_empty() { _ = @owner_at(@indent_of(raw)) }
-    @move_below(line, @next_indent)
-    @loose.push(raw)
-    return
-  }
-
-  // Another error's properties may follow, so the first bracket that could end this one does.
-  if @is_in_brackets and before_bracket(line) is some(last) {
-    if not last.is_blank() { @draft.add_detail(@current().index, last) }
-    @is_in_message = false
-  } else {
-    @draft.add_detail(@current().index, line)
-    @is_in_message = not @opens_properties(raw)
-  }
-
-  if not @is_in_message { @move_below(line, @current().indent) }
-}
-
-// Whether a line of the message is its last. The frames may all be of a shape that isn't known.
-fn Reader.opens_properties(self, raw: Str) -> Bool {
-  line = raw.trim()
-  if line.starts_with("at ") and line.ends_with(` {`) {
-    return scan.indent_of(raw) == @current().indent + frame_indent
-  }
-
-  line.ends_with(`] {`) and @unbracketed != @current().index
-}
-
-// Closes the errors that a line with this indent can't be inside, and returns the one that's left.
-fn Reader.owner_at(edit self, indent: Int) -> Open {
-  // A cause that isn't a property, as in "Caused by: ", belongs to the latest error.
-  while indent > 0 and @open.size > 1 and @current().indent >= indent { _ = @open.pop() }
-  @current()
-}
-
-fn Reader.add_cause(
-  edit self,
-  value: Str,
-  raw: Str,
-  is_above_frame: Bool,
-  is_member: Bool = false,
-) {
-  @start_frameless()
-  indent = @indent_of(raw)
-  @move_below(value, indent)
-  inline = @start_cause(value, indent, is_above_frame, is_member)
-  @add_inline_causes(inline, indent)
-}
-
-fn Reader.add_inline_causes(edit self, inline: Str, indent: Int) {
-  for cause in properties.inline_causes(inline) {
-    _ = @owner_at(indent + cause.ended_depth * property_indent)
-    label_indent = indent + cause.depth * property_indent
-    if not cause.is_member {
-      _ = @start_cause(cause.value, label_indent)
-    } else if @follows_member(label_indent)
-        and kind_of(without_label(cause.value), false) is :frameless {
-      _ = @start_cause(cause.value, label_indent + property_indent, is_member: true)
-    }
-
-    @is_in_message = false
-  }
-}
-
-// Returns the properties that are on the cause's own line.
-fn Reader.start_cause(
-  edit self,
-  labeled: Str,
-  indent: Int,
-  is_above_frame: Bool = false,
-  is_member: Bool = false,
-) -> Str {
-  from labeled
-
-  @loose.clear()
-  @is_in_message = false
-  owner = @owner_at(indent)
-  is_direct = owner.index >= @finished and (is_member or indent <= owner.indent + property_indent)
-  value = without_label(labeled)
-  kind = kind_of(value, is_above_frame)
-
-  // An error with frames has its properties below them, so its line is all message.
-  (first_part, inline) = if kind is :with_frames {
-    (value, "")
-  } else {
-    properties.cut_inline(value)
-  }
-
-  if kind is :not_an_error {
-    if is_direct { @draft.add_detail(owner.index, "[cause]: {first_part}") }
-    return inline
-  }
-
-  index = if kind is :frameless {
-    @start_in_brackets(first_part, indent)
-  } else {
-    @start(value, indent)
-  }
-
-  if is_direct { @draft.entries[owner.index].cause = index }
-  inline
-}
-
-fn Reader.start_in_brackets(edit self, line: Str, indent: Int) -> Int {
-  whole = before_bracket(line[1..])
-  index = @start(whole else line[1..], indent)
-  (@is_in_message, @is_in_brackets, @is_stack_closed) = (whole is none, whole is none, true)
-  index
-}
-
-fn Reader.add_run(edit self, take run: Run, indent: Int) {
-  error_indent = max(indent - frame_indent, 0)
-  if @open.is_empty() { @start_first(error_indent, is_flat: indent == 0) }
-  if not @loose.is_empty() { @start_aside(error_indent, is_flat: indent == 0) }
-  if @current().index < @finished { _ = @start(headlines.unknown_error, error_indent) }
-
-  @is_in_message = false
-  @draft.add_run(@current().index, run)
-}
-
-// Starts the outermost error at the input's first frame, which may be inside some properties.
-fn Reader.start_first(edit self, indent: Int, is_flat: Bool) {
-  if not properties.are_open(@loose) {
-    @loose = properties.outside(@loose)
-    @start_guessed(indent)
-  } else if find_frameless(@loose) is some(at) {
-    @start_bracketed(at)
-  } else {
-    @loose.remove_range(0, properties.find_nested_error(@loose, indent, is_flat))
-    @loose[0] = properties.without_map_key(@loose[0].trim())
-    @start_guessed(indent)
-  }
-}
-
-// Frames that follow loose lines belong to an error in some other property, or to another trace,
-// unless those were just stray log lines.
-fn Reader.start_aside(edit self, indent: Int, is_flat: Bool) {
-  error_indent = if is_flat { @next_indent } else { indent }
-  is_below_crash = @finished > 0 and error_indent == @open[0].indent
-  if error_indent == @current().indent
-      and not (@is_stack_closed or is_below_crash)
-      and @find_named(indent) is none {
-    @loose.clear()
-    return
-  }
-
-  @loose.remove_range(0, min(properties.closed_size(@loose), @loose.size - 1))
-  (named, last) = (@find_named(indent), @loose.size - 1)
-  is_nested = indent != @open[0].indent
-  at = if is_below_crash {
-    if kind_of(@loose[last].trim(), false) is :with_frames { last } else { named else last }
-  } else if is_flat {
-    // With its indentation stripped, it could be inside a property or below a log's lines.
-    max(properties.find_nested_error(@loose, indent, is_flat), named else 0)
-  } else if is_nested {
-    properties.find_nested_error(@loose, indent, is_flat)
-  } else if indent > 0 {
-    // The first error may itself be a property, if the top of the input was cut off.
-    max(properties.find_nested_error(@loose, indent, is_flat), named else last)
-  } else {
-    named else last
-  }
-
-  var lines = @loose.map(raw => raw.trim())
-  if is_flat or is_nested or indent > 0 { lines[at] = properties.without_map_key(lines[at]) }
-  _ = @owner_at(error_indent)
-  _ = @start_with(lines[at..], error_indent)
-}
-
-// The last loose line with this indent that names an error.
-fn Reader.find_named(self, indent: Int) -> Int? {
-  properties.blanked(@loose)
-    .find_last_where(raw => scan.indent_of(raw) == indent and scan.mentions_error(raw.trim()))
 }

@@ -22,7 +22,7 @@ type Watch {
 
 // Moves past a line, and says whether Node's properties begin or go on below it.
 fn Watch.opens(edit self, line: Str, next: Str) -> Bool {
-  @is_in_stack = is_stack_line(line, @is_in_stack)
+  @is_in_stack = node.is_stack_line(line, @is_in_stack)
   @is_below_frame = @is_below_frame or @is_in_stack
   for byte in line.bytes { @depth += Int(byte is '[' | '{') - Int(byte is ']' | '}') }
   if not properties.leads_to_property(line) { return false }
@@ -108,11 +108,6 @@ pub fn without_properties(lines: [Str]) -> List<Str> {
   kept
 }
 
-pub fn is_stack_line(raw: Str, follows_frame: Bool) -> Bool {
-  line = raw.trim()
-  node.is_frame(line) or (follows_frame and (line.starts_with("at ") or line.starts_with("... ")))
-}
-
 // A line as far as its inline properties. On a panic's own line, an error follows Go's words.
 fn error_part(raw: Str) -> Str {
   start = if raw.starts_with("panic: ") { raw.find_bytes(" [") else 0 } else { 0 }
@@ -145,7 +140,7 @@ fn errors_among(lines: [Str], margin: Int) -> List<Str> {
 
   var kept = List<Str>(), start = 0, is_in_stack = false
   for at, raw in lines {
-    is_in_stack = is_stack_line(raw, is_in_stack)
+    is_in_stack = node.is_stack_line(raw, is_in_stack)
     if not is_in_stack { continue }
 
     if start < at {

@@ -1,7 +1,7 @@
-import ./helpers { sketches }
+import ../helpers { sketches }
 
-const sample: Str = embed "../samples/node.txt"
-const nested_sample: Str = embed "../samples/node_nested.txt"
+const sample: Str = embed "../../samples/node.txt"
+const nested_sample: Str = embed "../../samples/node_nested.txt"
 
 fn chain_of(text: Str) -> List<Text> { sketches(parse(text.lines()).chain) }
 
