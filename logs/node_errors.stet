@@ -35,7 +35,8 @@ pub fn above_properties(lines: [Str], in_panic: [Bool]) -> List<Bool> {
         (top, is_in_stack) = (top else at, false)
       } else if node.mark_at(lines, at) is not none {
         top = at
-      } else if (follows_frame and not is_in_stack and top != at) or line.starts_with("Node.js v") {
+      } else if (follows_frame and not is_in_stack and top != at)
+          or node.starts_like_closing(line) {
         top = none
       }
     }

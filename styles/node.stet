@@ -13,6 +13,8 @@ pub const frame_indent = 4
 // A wrapper may add this and its cause's stack to its own.
 pub const added_label = "Caused by: "
 
+const closing_start = "Node.js v"
+
 // Node cuts its underline off at this size, so in minified code it may end before its carets.
 const max_underline = 1020
 
@@ -46,12 +48,17 @@ pub fn mark_at(lines: [Str], at: Int) -> Mark? {
   headlines.mark_next(:node, lines, at + 3, is_frame)
 }
 
-// The last line of a crash, such as "Node.js v22.23.2".
+// The last line of a crash, such as "Node.js v22.23.2". This is strict because such a line finishes
+// the crash, and a message's words mustn't cut an error off from its frames and causes.
 pub fn is_closing(line: Str) -> Bool {
-  line.strip_prefix("Node.js v") is some(version)
+  line.strip_prefix(closing_start) is some(version)
     and not version.has(' ')
     and scan.is_number(version.cut('.').0)
 }
+
+// This looser test is for where no crash is finished, and the line is only left out of a message or
+// ends one. It also takes a message's "Node.js v24 is required", a known wrong answer in README.md.
+pub fn starts_like_closing(line: Str) -> Bool { line.starts_with(closing_start) }
 
 // Whether these lines have a closing line before any mark, so that it's no later crash's.
 pub fn closes_again(lines: [Str]) -> Bool {

@@ -214,7 +214,7 @@ fn Reader.add_line(edit self, raw: Str, is_above_frame: Bool) {
     @add_members(raw)
   } else if line.ends_with(`] {`) and @is_below_trace(raw) and is_unlabeled_frameless(raw) {
     @start_trace(raw)
-  } else if not line.is_empty() and not line.starts_with("Node.js v") {
+  } else if not line.is_empty() and not node.starts_like_closing(line) {
     @add_text(raw)
   }
 }
