@@ -23,7 +23,7 @@ pub fn above_properties(lines: [Str], in_panic: [Bool]) -> List<Bool> {
 
     if braces is none {
       follows_frame = replace(edit is_in_stack, node.is_stack_line(raw, is_in_stack))
-      if follows_frame and line.starts_with(node.added_label) {
+      if follows_frame and line.starts_with(node.caused_by) {
         added_end = node.find_added_end(lines, at)
         top = added_end.map(_ => at)
       }

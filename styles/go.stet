@@ -144,7 +144,7 @@ fn location_in(line: Str) -> Str? {
 // Returns the panics that are named above the stacks, in the order that they happened. `top` has
 // the lines down to the end of an indented message, if there is one, and `rest` has the others.
 fn read_panics(top: [Str], rest: [Str]) -> List<Exception> {
-  // If a message starts with a line break, its panic's line ends with the label's own space.
+  // If a message starts with a line break, its panic's line ends with the space in "panic: ".
   lines = top.map(line => line.trim_start()) + rest
   start = lines.find_where(starts_crash)
     else lines.find_last_where(line => line.contains("panic"))

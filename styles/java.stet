@@ -6,7 +6,7 @@ import ./headlines { Mark }
 import ./scan
 
 const thread_label = "Exception in thread \""
-const reference_label = "[CIRCULAR REFERENCE"
+const reference_start = "[CIRCULAR REFERENCE"
 
 // An exception that a later "Caused by" or "Suppressed" line may belong to.
 data Open {
@@ -196,7 +196,7 @@ fn Reader.close_beyond(edit self, indent: Int) -> Open {
 
 fn Reader.start_cause(edit self, headline: Str, indent: Int) {
   effect = @close_beyond(indent)
-  if headline.strip_prefix(reference_label) is some(reference) {
+  if headline.strip_prefix(reference_start) is some(reference) {
     @draft.entries[effect.index].cause = @find_aside(reference)
     @is_in_message = false
     return
@@ -223,7 +223,7 @@ fn Reader.find_aside(self, reference: Str) -> Int? {
 
 fn Reader.start_suppressed(edit self, headline: Str, indent: Int) {
   @is_in_marked_message = false
-  if headline.starts_with(reference_label) { return }
+  if headline.starts_with(reference_start) { return }
 
   owner = @close_beyond(indent - 1)
   index = @draft.start([headline])

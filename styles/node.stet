@@ -11,7 +11,7 @@ pub const property_indent = 2
 pub const frame_indent = 4
 
 // A wrapper may add this and its cause's stack to its own.
-pub const added_label = "Caused by: "
+pub const caused_by = "Caused by: "
 
 const closing_start = "Node.js v"
 
@@ -73,7 +73,7 @@ pub fn closes_again(lines: [Str]) -> Bool {
 // Whether any Node stack among these lines has a cause added to it.
 pub fn has_added_cause(lines: [Str]) -> Bool {
   for at in 1..lines.size {
-    if lines[at].trim_start().starts_with(added_label) and is_frame(lines[at - 1]) { return true }
+    if lines[at].trim_start().starts_with(caused_by) and is_frame(lines[at - 1]) { return true }
   }
 
   false
@@ -84,7 +84,7 @@ pub fn has_added_cause(lines: [Str]) -> Bool {
 pub fn find_added_end(lines: [Str], start: Int) -> Int? {
   var end = start + 1
   while lines.get(end)?.trim() is some(line)
-      and not (is_frame(line) or is_closing(line) or line.starts_with(added_label)) {
+      and not (is_frame(line) or is_closing(line) or line.starts_with(caused_by)) {
     end += 1
   }
 

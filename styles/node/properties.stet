@@ -4,8 +4,9 @@
 import ../scan
 import ./values
 
-pub const cause_label = "[cause]: "
-pub const members_label = "[errors]: ["
+// The keys of the two properties that continue a chain.
+pub const cause_key = "[cause]: "
+pub const members_key = "[errors]: ["
 
 fn is_quote(byte: u8) -> Bool { byte is '\'' | '"' | '`' }
 
@@ -70,31 +71,30 @@ fn is_in_brackets(value: Str) -> Bool { value.starts_with("[") and not value.sta
 pub data InlineCause {
   value: Str,
   is_member: Bool,
-  // Its label's depth, which is 1 if it's their owner's own.
+  // Its key's depth, which is 1 if it's their owner's own.
   depth: Int,
-  // The values at this depth and below have ended since the label before.
+  // The values at this depth and below have ended since the key before.
   ended_depth: Int,
 }
 
-data Label { start: Int, depth: Int, ended_depth: Int }
+data KeyPlace { start: Int, depth: Int, ended_depth: Int }
 
 pub fn inline_causes(properties: Str) -> List<InlineCause> {
   from properties
 
-  labels = find_labels(properties)
-  List.filled_by(labels.size, index => {
-    Label { start, depth, ended_depth } = labels[index]
-    text = properties[start..labels.get(index + 1)?.start else properties.size]
-    is_member = text.starts_with(members_label)
-    value =
-      first_value(text.trim_prefix(if is_member { members_label } else { cause_label }).trim())
+  keys = find_keys(properties)
+  List.filled_by(keys.size, index => {
+    KeyPlace { start, depth, ended_depth } = keys[index]
+    text = properties[start..keys.get(index + 1)?.start else properties.size]
+    is_member = text.starts_with(members_key)
+    value = first_value(text.trim_prefix(if is_member { members_key } else { cause_key }).trim())
     InlineCause { value, is_member, depth, ended_depth }
   })
 }
 
-// The labels that aren't inside a string.
-fn find_labels(properties: Str) -> List<Label> {
-  var labels = List<Label>(), depth = 1, quote: u8? = none, is_escaped = false
+// The keys that aren't inside a string.
+fn find_keys(properties: Str) -> List<KeyPlace> {
+  var keys = List<KeyPlace>(), depth = 1, quote: u8? = none, is_escaped = false
   var ended_depth = properties.size
   for at, byte in properties.bytes {
     if quote is not none {
@@ -103,8 +103,8 @@ fn find_labels(properties: Str) -> List<Label> {
     } else if is_quote(byte) and properties.get(at - 1) == ' ' {
       quote = byte
     } else if byte is '{' | '[' {
-      if properties[at..].starts_with(cause_label) or properties[at..].starts_with(members_label) {
-        labels.push(Label { start: at, depth, ended_depth: min(ended_depth, depth) })
+      if properties[at..].starts_with(cause_key) or properties[at..].starts_with(members_key) {
+        keys.push(KeyPlace { start: at, depth, ended_depth: min(ended_depth, depth) })
         ended_depth = properties.size
       }
 
@@ -116,7 +116,7 @@ fn find_labels(properties: Str) -> List<Label> {
     }
   }
 
-  labels
+  keys
 }
 
 // Node prints a cause last, apart from an AggregateError's members, and then closes the braces.

@@ -6,7 +6,7 @@ import ../node
 import ../scan
 import ./properties
 import ./values {
-  ends_frameless, find_frameless, in_brackets, is_frameless_error, without_inline, without_label,
+  ends_frameless, find_frameless, in_brackets, is_frameless_error, without_inline, without_ref,
 }
 
 // Go adds a tab to each line, so a quote's outermost error has at least this indent.
@@ -111,11 +111,11 @@ pub fn without_properties(lines: [Str]) -> List<Str> {
 // A line as far as its inline properties. On a panic's own line, an error follows Go's words.
 fn error_part(raw: Str) -> Str {
   start = if raw.starts_with("panic: ") { raw.find_bytes(" [") else 0 } else { 0 }
-  properties.cut_inline(without_label(raw[start..].trim())).0
+  properties.cut_inline(without_ref(raw[start..].trim())).0
 }
 
 fn before_inline(raw: Str) -> Str {
-  value = without_label(raw.trim().trim_prefix(properties.cause_label))
+  value = without_ref(raw.trim().trim_prefix(properties.cause_key))
   raw.trim_end().trim_suffix(properties.cut_inline(value).1)
 }
 
@@ -164,8 +164,7 @@ fn without_data(raw: Str) -> Str? {
   from raw
 
   line = raw.trim().trim_suffix(",")
-  is_kept =
-    line is "}" | "]" or line.starts_with(properties.cause_label) or is_frameless_error(line)
-  if line.starts_with(properties.members_label) { return properties.members_label }
+  is_kept = line is "}" | "]" or line.starts_with(properties.cause_key) or is_frameless_error(line)
+  if line.starts_with(properties.members_key) { return properties.members_key }
   if is_kept { before_inline(raw) } else { none }
 }

@@ -3,13 +3,13 @@
 import ../../model { Run, Trace }
 import ../draft { Draft }
 import ../headlines { Mark }
-import ../node { added_label, frame_indent, property_indent }
+import ../node { caused_by, frame_indent, property_indent }
 import ../scan
 import ./properties
 import ./restore
 import ./values {
   before_bracket, find_frameless, from_bracket, in_brackets, is_error, is_frameless_error,
-  is_unlabeled_frameless, kind_of, without_label,
+  is_unlabeled_frameless, kind_of, without_ref,
 }
 
 // An error whose properties may still follow.
@@ -50,7 +50,7 @@ pub fn parse(lines: [Str], mark: Mark? = none) -> Trace {
     line = raw.trim()
     indent = scan.indent_of(raw)
     follows_frame = replace(edit is_in_stack, true)
-    if line.starts_with(added_label) { added_end = node.find_added_end(lines, line_index) }
+    if line.starts_with(caused_by) { added_end = node.find_added_end(lines, line_index) }
     if node.split_frame(line) is some((function, location))
         and (follows_frame or node.is_place(location)) {
       reader.add_run(Run.of(function, location), indent)
@@ -143,7 +143,7 @@ fn Reader.finish_crash(edit self, indent: Int) {
 
 // Starts a trace at a line that's known to be its outermost error's first.
 fn Reader.start_trace(edit self, raw: Str) {
-  @start_outermost(without_label(raw.trim()), scan.indent_of(raw))
+  @start_outermost(without_ref(raw.trim()), scan.indent_of(raw))
 }
 
 fn Reader.start_outermost(edit self, line: Str, indent: Int) {
@@ -190,7 +190,7 @@ fn Reader.start_frameless(edit self) {
 }
 
 fn Reader.start_guessed(edit self, indent: Int) {
-  lines = @loose.map(raw => without_label(raw.trim()))
+  lines = @loose.map(raw => without_ref(raw.trim()))
   _ = @start_with(headlines.from_headline(lines), indent)
 }
 
@@ -206,11 +206,11 @@ fn Reader.add_line(edit self, raw: Str, is_above_frame: Bool) {
 
   line = raw.trim()
   is_member = replace(edit @awaits_member, false)
-  if is_member and kind_of(without_label(line), is_above_frame) is not :not_an_error {
+  if is_member and kind_of(without_ref(line), is_above_frame) is not :not_an_error {
     @add_cause(line, raw, is_above_frame, is_member)
   } else if @cause_value(line, is_above_frame) is some(value) {
     @add_cause(value, raw, is_above_frame)
-  } else if line.starts_with(properties.members_label) and not @is_in_message {
+  } else if line.starts_with(properties.members_key) and not @is_in_message {
     @add_members(raw)
   } else if line.ends_with(`] {`) and @is_below_trace(raw) and is_unlabeled_frameless(raw) {
     @start_trace(raw)
@@ -234,17 +234,17 @@ fn Reader.end_added_cause(edit self, raw: Str) {
   @move_below(raw.trim_end(), @current().indent)
 }
 
-// Above a stack, the plainer labels could be a message's own words, so they need a plainer error.
+// Above a stack, the plainer keys could be a message's own words, so they need a plainer error.
 fn Reader.cause_value(self, line: Str, is_above_frame: Bool) -> Str? {
   from line
 
-  if line.strip_prefix("[cause]: ") is some(value) { return value }
+  if line.strip_prefix(properties.cause_key) is some(value) { return value }
 
-  value = try (line.strip_prefix("cause: ") else line.strip_prefix(added_label))
+  value = try (line.strip_prefix("cause: ") else line.strip_prefix(caused_by))
   is_cause = if @is_in_message or @open.is_empty() {
     is_error(value)
   } else {
-    kind_of(without_label(value), is_above_frame) is not :not_an_error
+    kind_of(without_ref(value), is_above_frame) is not :not_an_error
   }
 
   if is_cause { value } else { none }
@@ -256,7 +256,7 @@ fn Reader.add_members(edit self, raw: Str) {
   @start_frameless()
   @is_in_message = false
   (line, indent) = (raw.trim(), @indent_of(raw))
-  if line == properties.members_label {
+  if line == properties.members_key {
     @awaits_member = @follows_member(indent)
     @add_text(raw)
   } else {
@@ -265,9 +265,9 @@ fn Reader.add_members(edit self, raw: Str) {
 }
 
 // An AggregateError with no cause of its own is explained by its first member.
-fn Reader.follows_member(edit self, label_indent: Int) -> Bool {
-  owner = @owner_at(label_indent)
-  label_indent <= owner.indent + property_indent and @draft.entries[owner.index].cause is none
+fn Reader.follows_member(edit self, key_indent: Int) -> Bool {
+  owner = @owner_at(key_indent)
+  key_indent <= owner.indent + property_indent and @draft.entries[owner.index].cause is none
 }
 
 // Properties stay loose, and are never shown, because they often hold requests and their secrets.
@@ -331,12 +331,12 @@ fn Reader.add_cause(
 fn Reader.add_inline_causes(edit self, inline: Str, indent: Int) {
   for cause in properties.inline_causes(inline) {
     _ = @owner_at(indent + cause.ended_depth * property_indent)
-    label_indent = indent + cause.depth * property_indent
+    key_indent = indent + cause.depth * property_indent
     if not cause.is_member {
-      _ = @start_cause(cause.value, label_indent)
-    } else if @follows_member(label_indent)
-        and kind_of(without_label(cause.value), false) is :frameless {
-      _ = @start_cause(cause.value, label_indent + property_indent, is_member: true)
+      _ = @start_cause(cause.value, key_indent)
+    } else if @follows_member(key_indent)
+        and kind_of(without_ref(cause.value), false) is :frameless {
+      _ = @start_cause(cause.value, key_indent + property_indent, is_member: true)
     }
 
     @is_in_message = false
@@ -346,18 +346,18 @@ fn Reader.add_inline_causes(edit self, inline: Str, indent: Int) {
 // Returns the properties that are on the cause's own line.
 fn Reader.start_cause(
   edit self,
-  labeled: Str,
+  printed: Str,
   indent: Int,
   is_above_frame: Bool = false,
   is_member: Bool = false,
 ) -> Str {
-  from labeled
+  from printed
 
   @loose.clear()
   @is_in_message = false
   owner = @owner_at(indent)
   is_direct = owner.index >= @finished and (is_member or indent <= owner.indent + property_indent)
-  value = without_label(labeled)
+  value = without_ref(printed)
   kind = kind_of(value, is_above_frame)
 
   // An error with frames has its properties below them, so its line is all message.
@@ -368,7 +368,10 @@ fn Reader.start_cause(
   }
 
   if kind is :not_an_error {
-    if is_direct { @draft.add_detail(owner.index, "[cause]: {first_part}") }
+    if is_direct {
+      @draft.add_detail(owner.index, properties.cause_key + first_part)
+    }
+
     return inline
   }
 

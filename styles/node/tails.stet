@@ -34,7 +34,7 @@ fn is_telltale(raw: Str) -> Bool {
 
 // Unindented and with a quote left over, it's the end of a string that has a cause's words.
 fn is_cause(raw: Str) -> Bool {
-  [properties.cause_label, properties.members_label].any(label => raw.trim().starts_with(label))
+  [properties.cause_key, properties.members_key].any(key => raw.trim().starts_with(key))
     and (scan.indent_of(raw) > 0 or raw.count("'") % 2 == 0)
 }
 

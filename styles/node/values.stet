@@ -20,7 +20,7 @@ pub fn is_frameless_error(line: Str) -> Bool {
 pub fn find_frameless(lines: [Str]) -> Int? {
   last_opener = lines.find_last_where(raw => raw.trim().ends_with(`] {`)) else -1
   for at, raw in lines {
-    line = if is_logged(lines, at) { from_bracket(raw) } else { without_label(raw.trim()) }
+    line = if is_logged(lines, at) { from_bracket(raw) } else { without_ref(raw.trim()) }
     if is_frameless_error(line) or (at <= last_opener and starts_frameless(line)) { return at }
   }
 
@@ -29,7 +29,7 @@ pub fn find_frameless(lines: [Str]) -> Int? {
 
 // Whether such an error begins at the start of this line.
 pub fn is_unlabeled_frameless(raw: Str) -> Bool {
-  line = without_label(raw.trim())
+  line = without_ref(raw.trim())
   is_frameless_error(line) or starts_frameless(line)
 }
 
@@ -170,7 +170,7 @@ pub fn before_bracket(line: Str) -> Str? {
   line.strip_suffix(`] {`) else line.strip_suffix("],") else line.strip_suffix("]")
 }
 
-// Drops the label that Node puts on a value that's part of a circle.
-pub fn without_label(line: Str) -> Str {
+// Drops the "<ref *1> " that Node puts before a value that's part of a circle.
+pub fn without_ref(line: Str) -> Str {
   if line.starts_with("<ref *") { line.cut_text("> ").1 else line } else { line }
 }
