@@ -26,6 +26,8 @@ pub fn count_between(line: Str, before: Str, after: Str) -> Count? {
   if is_number(digits) { Count.of(try digits.to_int()) } else { none }
 }
 
+pub fn is_quote(byte: u8) -> Bool { byte is '\'' | '"' | '`' }
+
 pub fn is_name_byte(b: u8) -> Bool { b.is_letter() or b.is_digit() or b == '_' or b >= 0x80 }
 
 // Whether a line starts as "java.io.IOException: …", "TypeError" or "Error [ERR_X]: …" does.

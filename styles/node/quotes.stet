@@ -4,6 +4,8 @@
 import ../../model { Exception }
 import ../node
 import ../scan
+import ./inline_properties
+import ./nested
 import ./properties
 import ./values {
   ends_frameless, find_frameless, in_brackets, is_frameless_error, without_inline, without_ref,
@@ -111,12 +113,12 @@ pub fn without_properties(lines: [Str]) -> List<Str> {
 // A line as far as its inline properties. On a panic's own line, an error follows Go's words.
 fn error_part(raw: Str) -> Str {
   start = if raw.starts_with("panic: ") { raw.find_bytes(" [") else 0 } else { 0 }
-  properties.cut_inline(without_ref(raw[start..].trim())).0
+  inline_properties.cut(without_ref(raw[start..].trim())).0
 }
 
 fn before_inline(raw: Str) -> Str {
   value = without_ref(raw.trim().trim_prefix(properties.cause_key))
-  raw.trim_end().trim_suffix(properties.cut_inline(value).1)
+  raw.trim_end().trim_suffix(inline_properties.cut(value).1)
 }
 
 // How many of these lines are the properties of an error with this indent. Braces count too, since
@@ -145,10 +147,9 @@ fn errors_among(lines: [Str], margin: Int) -> List<Str> {
 
     if start < at {
       indent = max(scan.indent_of(raw) - node.frame_indent, margin)
-      error =
-        start + properties.find_nested_error(lines[start..at], indent, is_flat: indent == margin)
+      error = start + nested.find_error(lines[start..at], indent, is_flat: indent == margin)
       kept.extend(lines[start..error].filter_map(without_data))
-      kept.push(properties.without_map_key(lines[error].trim()))
+      kept.push(nested.without_map_key(lines[error].trim()))
       start = error + 1
     }
 

@@ -5,6 +5,8 @@ import ../draft { Draft }
 import ../headlines { Mark }
 import ../node { caused_by, frame_indent, property_indent }
 import ../scan
+import ./inline_properties
+import ./nested
 import ./properties
 import ./restore
 import ./values {
@@ -102,7 +104,7 @@ fn Reader.start(edit self, first_line: Str, indent: Int) -> Int {
   is_frameless = is_frameless_error(line)
   index = @draft.start([
     if is_frameless {
-      properties.cut_inline(line).0[1..].trim_suffix(` {`).trim_suffix("]")
+      inline_properties.cut(line).0[1..].trim_suffix(` {`).trim_suffix("]")
     } else {
       first_line
     },
@@ -150,7 +152,7 @@ fn Reader.start_outermost(edit self, line: Str, indent: Int) {
   @open.clear()
   @loose.clear()
   @move_below(line, indent)
-  (first_part, inline) = properties.cut_inline(line)
+  (first_part, inline) = inline_properties.cut(line)
   error = in_brackets(first_part) else {
     index = @start(line, indent)
     if not line.starts_with("[") { @unbracketed = index }
@@ -329,7 +331,7 @@ fn Reader.add_cause(
 }
 
 fn Reader.add_inline_causes(edit self, inline: Str, indent: Int) {
-  for cause in properties.inline_causes(inline) {
+  for cause in inline_properties.causes(inline) {
     _ = @owner_at(indent + cause.ended_depth * property_indent)
     key_indent = indent + cause.depth * property_indent
     if not cause.is_member {
@@ -364,7 +366,7 @@ fn Reader.start_cause(
   (first_part, inline) = if kind is :with_frames {
     (value, "")
   } else {
-    properties.cut_inline(value)
+    inline_properties.cut(value)
   }
 
   if kind is :not_an_error {
@@ -410,8 +412,8 @@ fn Reader.start_first(edit self, indent: Int, is_flat: Bool) {
   } else if find_frameless(@loose) is some(at) {
     @start_bracketed(at)
   } else {
-    @loose.remove_range(0, properties.find_nested_error(@loose, indent, is_flat))
-    @loose[0] = properties.without_map_key(@loose[0].trim())
+    @loose.remove_range(0, nested.find_error(@loose, indent, is_flat))
+    @loose[0] = nested.without_map_key(@loose[0].trim())
     @start_guessed(indent)
   }
 }
@@ -435,18 +437,18 @@ fn Reader.start_aside(edit self, indent: Int, is_flat: Bool) {
     if kind_of(@loose[last].trim(), false) is :with_frames { last } else { named else last }
   } else if is_flat {
     // With its indentation stripped, it could be inside a property or below a log's lines.
-    max(properties.find_nested_error(@loose, indent, is_flat), named else 0)
+    max(nested.find_error(@loose, indent, is_flat), named else 0)
   } else if is_nested {
-    properties.find_nested_error(@loose, indent, is_flat)
+    nested.find_error(@loose, indent, is_flat)
   } else if indent > 0 {
     // The first error may itself be a property, if the top of the input was cut off.
-    max(properties.find_nested_error(@loose, indent, is_flat), named else last)
+    max(nested.find_error(@loose, indent, is_flat), named else last)
   } else {
     named else last
   }
 
   var lines = @loose.map(raw => raw.trim())
-  if is_flat or is_nested or indent > 0 { lines[at] = properties.without_map_key(lines[at]) }
+  if is_flat or is_nested or indent > 0 { lines[at] = nested.without_map_key(lines[at]) }
   _ = @owner_at(error_indent)
   _ = @start_with(lines[at..], error_indent)
 }

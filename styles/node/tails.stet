@@ -6,6 +6,7 @@ import ../java
 import ../node
 import ../python
 import ../scan
+import ./nested
 import ./properties
 import ./values { is_frameless_error }
 
@@ -24,8 +25,8 @@ pub fn readable(lines: [Str], is_node: Bool) -> List<Str> {
 
   // What's left of the first line could seem to be the error, or to open a list that it's in.
   top = Int(kept > 1 and (scan.indent_of(lines[0]) < indent or lines[0].trim().ends_with("',")))
-  start = top + properties.find_nested_error(lines[top..kept], indent, is_flat: indent == 0)
-  [properties.without_map_key(lines[start])] + lines[start + 1..]
+  start = top + nested.find_error(lines[top..kept], indent, is_flat: indent == 0)
+  [nested.without_map_key(lines[start])] + lines[start + 1..]
 }
 
 fn is_telltale(raw: Str) -> Bool {

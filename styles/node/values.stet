@@ -1,12 +1,13 @@
 // Tells an error from the other values that Node prints, by how its first line looks.
 
 import ../scan
+import ./inline_properties
 import ./properties
 
 // Node puts brackets around an error that has no frames. With no message and no properties, it
 // looks just like one that was nested too deep to print.
 pub fn is_frameless_error(line: Str) -> Bool {
-  first_part = properties.cut_inline(line).0
+  first_part = inline_properties.cut(line).0
   rest = first_part.strip_prefix("[") else return false
   if rest.contains(": ") {
     scan.starts_with_error(rest) and (rest.ends_with("]") or rest.ends_with(`] {`))
@@ -142,7 +143,7 @@ pub type Kind = with_frames | frameless | not_an_error
 
 // An error can have any name here, since Node prints no other value as a name and a message.
 pub fn kind_of(value: Str, is_above_frame: Bool) -> Kind {
-  first_part = properties.cut_inline(value).0
+  first_part = inline_properties.cut(value).0
   rest = first_part.strip_prefix("[") else {
     (name, message) = value.cut_text(": ")
     has_frames = is_error(value) or is_above_frame or (is_name(name) and message is not none)
