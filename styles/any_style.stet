@@ -5,11 +5,11 @@ import ./go
 import ./headlines { Mark }
 import ./java
 import ./node
+import ./node/frameless
 import ./node/properties
 import ./node/quotes
 import ./node/reader as node_reader
 import ./node/tails
-import ./node/values
 import ./python
 import ./scan
 
@@ -171,10 +171,14 @@ fn style_without_frames(lines: [Str]) -> Style? {
   if as_other.any(go.starts_crash) { return :go }
 
   // A Java error isn't a label, whatever its message has in brackets.
-  if values.find_frameless(as_node) is some(at)
+  if frameless.find_first(as_node) is some(at)
       and not (java.starts_crash(as_node[at]) and java.starts_with_class(as_node[at].trim())) {
     return :node
   }
 
-  if properties.blanked(properties.outside(as_other)).any(java.starts_crash) { :java } else { none }
+  if properties.blanked(frameless.outside_properties(as_other)).any(java.starts_crash) {
+    :java
+  } else {
+    none
+  }
 }

@@ -143,3 +143,19 @@ pub fn collapsed(line: Str) -> (Count, Count)? {
   if not scan.is_number(first_word) { return (count, count) }
   (count, try scan.count_between(first_word, "", ""))
 }
+
+// Drops the "<ref *1> " that Node puts before a value that's part of a circle.
+pub fn without_ref(line: Str) -> Str {
+  if line.starts_with("<ref *") { line.cut_text("> ").1 else line } else { line }
+}
+
+// An error may have any name, such as "error", "Not Found" or "Timeout [Error]".
+pub fn is_error_name(text: Str) -> Bool {
+  (name, tag) = text.cut_text(" [")
+  name.get(0) is some(first)
+    and first != ' '
+    and name.bytes.all(is_error_name_byte)
+    and (tag else "]").ends_with("]")
+}
+
+pub fn is_error_name_byte(b: u8) -> Bool { scan.is_name_byte(b) or b is '.' | '$' | ' ' | '-' }

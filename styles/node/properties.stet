@@ -2,8 +2,6 @@
 // requests and their secrets, so where the two could be confused, text counts as a property.
 
 import ../scan
-import ./inline_properties
-import ./values
 
 // The keys of the two properties that continue a chain.
 pub const cause_key = "[cause]: "
@@ -77,23 +75,4 @@ pub fn closed_size(lines: [Str]) -> Int {
   }
 
   size
-}
-
-// The lines that aren't below one like "[Declined] {", which may be an error or a log's label.
-pub fn outside(lines: [Str]) -> List<Str> {
-  from lines
-
-  var kept = List<Str>(), depth = 0
-  for at, raw in lines {
-    line = raw.trim()
-    if depth == 0 {
-      kept.push(raw)
-      is_error = values.ends_frameless(line) and starts_property(lines.get(at + 1)?.trim() else "")
-      depth = Int(is_error or (inline_properties.starts_with_tag(line) and line.ends_with(`] {`)))
-    } else {
-      depth += Int(line.ends_with(`{`)) - Int(line.starts_with("}"))
-    }
-  }
-
-  kept
 }

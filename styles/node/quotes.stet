@@ -2,14 +2,12 @@
 // same secrets there as in Node's own crash.
 
 import ../../model { Exception }
-import ../node
+import ../node { without_ref }
 import ../scan
+import ./frameless
 import ./inline_properties
 import ./nested
 import ./properties
-import ./values {
-  ends_frameless, find_frameless, in_brackets, is_frameless_error, without_inline, without_ref,
-}
 
 // Go adds a tab to each line, so a quote's outermost error has at least this indent.
 const go_margin = 1
@@ -31,7 +29,8 @@ fn Watch.opens(edit self, line: Str, next: Str) -> Bool {
   if @is_in_stack { return true }
 
   ends_value = @depth < 0 and (line.ends_with("],") or line.ends_with("},"))
-  (@is_below_frame or ends_value or ends_frameless(line)) and properties.starts_property(next)
+  (@is_below_frame or ends_value or frameless.opens_properties(line))
+    and properties.starts_property(next)
 }
 
 // Leaves the properties and their braces out of a message, which has no indentation to go by. The
@@ -62,8 +61,10 @@ pub fn drop_properties(edit exception: Exception, is_below_frame: Bool) {
   }
 
   exception = Exception {
-    headline: without_inline(kept[0]),
-    details: kept[1..].filter(line => not line.is_empty()).map(line => copy without_inline(line)),
+    headline: frameless.without_inline(kept[0]),
+    details: kept[1..]
+      .filter(line => not line.is_empty())
+      .map(line => copy frameless.without_inline(line)),
     runs: exception.runs,
   }
 }
@@ -86,7 +87,7 @@ fn flat_size(lines: [Str]) -> Int {
 pub fn without_properties(lines: [Str]) -> List<Str> {
   from lines
 
-  first_frameless = find_frameless(lines.map(error_part)) else lines.size
+  first_frameless = frameless.find_first(lines.map(error_part)) else lines.size
   var kept = List<Str>(), at = 0, watch = Watch {}
   while at < lines.size {
     decreases lines.size - at
@@ -95,9 +96,9 @@ pub fn without_properties(lines: [Str]) -> List<Str> {
     is_opener = watch.opens(raw.trim(), lines.get(at + 1)?.trim() else "")
     part = error_part(raw)
     is_frameless =
-      part.ends_with(`] {`) and (at >= first_frameless or in_brackets(part) is not none)
+      part.ends_with(`] {`) and (at >= first_frameless or frameless.text_of(part) is not none)
     line = if is_frameless and scan.indent_of(raw) > 0 { before_inline(raw) } else { raw }
-    kept.push(without_inline(line))
+    kept.push(frameless.without_inline(line))
     at += 1
     if (is_opener or is_frameless) and raw.trim().ends_with(`{`) {
       indent = scan.indent_of(raw) - (if watch.is_in_stack { node.frame_indent } else { 0 })
@@ -165,7 +166,8 @@ fn without_data(raw: Str) -> Str? {
   from raw
 
   line = raw.trim().trim_suffix(",")
-  is_kept = line is "}" | "]" or line.starts_with(properties.cause_key) or is_frameless_error(line)
+  is_kept =
+    line is "}" | "]" or line.starts_with(properties.cause_key) or frameless.is_certain(line)
   if line.starts_with(properties.members_key) { return properties.members_key }
   if is_kept { before_inline(raw) } else { none }
 }

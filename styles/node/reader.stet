@@ -3,16 +3,14 @@
 import ../../model { Run, Trace }
 import ../draft { Draft }
 import ../headlines { Mark }
-import ../node { caused_by, frame_indent, property_indent }
+import ../node { caused_by, frame_indent, property_indent, without_ref }
 import ../scan
+import ./frameless
 import ./inline_properties
 import ./nested
 import ./properties
 import ./restore
-import ./values {
-  before_bracket, find_frameless, from_bracket, in_brackets, is_error, is_frameless_error,
-  is_unlabeled_frameless, kind_of, without_ref,
-}
+import ./values { is_error, kind_of }
 
 // An error whose properties may still follow.
 data Open { index: Int, indent: Int }
@@ -101,7 +99,7 @@ fn is_opener(line: Str) -> Bool { line.bytes.last() is some('{' | '[') }
 
 fn Reader.start(edit self, first_line: Str, indent: Int) -> Int {
   line = first_line.trim_suffix(",")
-  is_frameless = is_frameless_error(line)
+  is_frameless = frameless.is_certain(line)
   index = @draft.start([
     if is_frameless {
       inline_properties.cut(line).0[1..].trim_suffix(` {`).trim_suffix("]")
@@ -130,7 +128,7 @@ fn Reader.is_quoted(self, raw: Str, below: [Str]) -> Bool {
 
 fn Reader.finish_crash(edit self, indent: Int) {
   if @open.is_empty()
-      and find_frameless(@loose) is none
+      and frameless.find_first(@loose) is none
       and not @loose.any(raw => scan.starts_with_error(raw.trim())) {
     @loose.clear()  // The crash itself was cut from the input.
     return
@@ -153,7 +151,7 @@ fn Reader.start_outermost(edit self, line: Str, indent: Int) {
   @loose.clear()
   @move_below(line, indent)
   (first_part, inline) = inline_properties.cut(line)
-  error = in_brackets(first_part) else {
+  error = frameless.text_of(first_part) else {
     index = @start(line, indent)
     if not line.starts_with("[") { @unbracketed = index }
     return
@@ -178,11 +176,11 @@ fn Reader.start_with(edit self, message: [Str], indent: Int) -> Int {
 fn Reader.start_frameless(edit self) {
   if not @open.is_empty() { return }
 
-  if find_frameless(@loose) is some(at) {
+  if frameless.find_first(@loose) is some(at) {
     @start_bracketed(at)
   } else {
     // A cause that's inside braces is among properties, whatever opened them.
-    @loose = properties.outside(@loose)
+    @loose = frameless.outside_properties(@loose)
     if properties.open_braces(@loose) > 0 {
       @loose = properties.blanked(@loose + ["}"]).filter(raw => raw is not "" | "}")
     }
@@ -199,7 +197,7 @@ fn Reader.start_guessed(edit self, indent: Int) {
 // Starts the frameless error at this loose line, and leaves its properties loose.
 fn Reader.start_bracketed(edit self, at: Int) {
   lines = replace(edit @loose, [])
-  @start_outermost(from_bracket(lines[at]), scan.indent_of(lines[at]))
+  @start_outermost(frameless.without_label(lines[at]), scan.indent_of(lines[at]))
   for raw in lines[at + 1..] { @add_text(raw) }
 }
 
@@ -214,7 +212,9 @@ fn Reader.add_line(edit self, raw: Str, is_above_frame: Bool) {
     @add_cause(value, raw, is_above_frame)
   } else if line.starts_with(properties.members_key) and not @is_in_message {
     @add_members(raw)
-  } else if line.ends_with(`] {`) and @is_below_trace(raw) and is_unlabeled_frameless(raw) {
+  } else if line.ends_with(`] {`)
+      and @is_below_trace(raw)
+      and frameless.is_possible(without_ref(line)) {
     @start_trace(raw)
   } else if not line.is_empty() and not node.starts_like_closing(line) {
     @add_text(raw)
@@ -288,7 +288,7 @@ fn Reader.add_text(edit self, raw: Str) {
   }
 
   // Another error's properties may follow, so the first bracket that could end this one does.
-  if @is_in_brackets and before_bracket(line) is some(last) {
+  if @is_in_brackets and frameless.before_bracket(line) is some(last) {
     if not last.is_blank() { @draft.add_detail(@current().index, last) }
     @is_in_message = false
   } else {
@@ -388,7 +388,7 @@ fn Reader.start_cause(
 }
 
 fn Reader.start_in_brackets(edit self, line: Str, indent: Int) -> Int {
-  whole = before_bracket(line[1..])
+  whole = frameless.before_bracket(line[1..])
   index = @start(whole else line[1..], indent)
   (@is_in_message, @is_in_brackets, @is_stack_closed) = (whole is none, whole is none, true)
   index
@@ -407,9 +407,9 @@ fn Reader.add_run(edit self, take run: Run, indent: Int) {
 // Starts the outermost error at the input's first frame, which may be inside some properties.
 fn Reader.start_first(edit self, indent: Int, is_flat: Bool) {
   if not properties.are_open(@loose) {
-    @loose = properties.outside(@loose)
+    @loose = frameless.outside_properties(@loose)
     @start_guessed(indent)
-  } else if find_frameless(@loose) is some(at) {
+  } else if frameless.find_first(@loose) is some(at) {
     @start_bracketed(at)
   } else {
     @loose.remove_range(0, nested.find_error(@loose, indent, is_flat))

@@ -6,9 +6,9 @@ import ../java
 import ../node
 import ../python
 import ../scan
+import ./frameless
 import ./nested
 import ./properties
-import ./values { is_frameless_error }
 
 // The lines from the first that may be read, which is below those properties or else starts an
 // error among them. Only Node's reader knows a cause, and that properties may go on below one.
@@ -17,7 +17,7 @@ pub fn readable(lines: [Str], is_node: Bool) -> List<Str> {
 
   inside = lines[..inside_size(lines)]
   kept = inside.find_where(raw => is_telltale(raw) or (is_node and is_cause(raw)))
-    else inside.find_where(raw => is_node and is_frameless_error(raw.trim()))
+    else inside.find_where(raw => is_node and frameless.is_certain(raw.trim()))
     else inside.size
   if kept == 0 or not is_telltale(inside.get(kept) else "") { return copy lines[kept..] }
 
