@@ -128,17 +128,15 @@ pub fn without_inline(line: Str) -> Str {
 pub fn outside_properties(lines: [Str]) -> List<Str> {
   from lines
 
-  var kept = List<Str>(), depth = 0
-  for at, raw in lines {
-    line = raw.trim()
-    if depth == 0 {
-      kept.push(raw)
-      is_error =
-        opens_properties(line) and properties.starts_property(lines.get(at + 1)?.trim() else "")
-      depth = Int(is_error or (inline_properties.starts_with_tag(line) and line.ends_with(`] {`)))
-    } else {
-      depth += Int(line.ends_with(`{`)) - Int(line.starts_with("}"))
-    }
+  var kept = List<Str>(), at = 0
+  while at < lines.size {
+    decreases lines.size - at
+
+    (line, below) = (lines[at].trim(), lines[at + 1..])
+    is_error = opens_properties(line) and properties.starts_property(below.first()?.trim() else "")
+    is_tag = inline_properties.starts_with_tag(line) and line.ends_with(`] {`)
+    kept.push(lines[at])
+    at += 1 + if is_error or is_tag { properties.size(below) } else { 0 }
   }
 
   kept

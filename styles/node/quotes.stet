@@ -7,10 +7,7 @@ import ../scan
 import ./frameless
 import ./inline_properties
 import ./nested
-import ./properties
-
-// Go adds a tab to each line, so a quote's outermost error has at least this indent.
-const go_margin = 1
+import ./properties { panic_margin }
 
 // What a message's lines have shown so far, since the last properties.
 type Watch {
@@ -47,7 +44,12 @@ pub fn drop_properties(edit exception: Exception, is_below_frame: Bool) {
 
     line = lines[at]
     at += 1
-    size = if watch.opens(line, lines.get(at) else "") { flat_size(lines[at..]) } else { 0 }
+    size = if watch.opens(line, lines.get(at) else "") {
+      properties.size_in_message(lines[at..])
+    } else {
+      0
+    }
+
     if size == 0 {
       kept.push(line)
       continue
@@ -71,18 +73,6 @@ pub fn drop_properties(edit exception: Exception, is_below_frame: Bool) {
 
 fn may_open(line: Str) -> Bool { properties.leads_to_property(line) or line.contains(`] { `) }
 
-// How many of these lines are properties. Their error may be inside another's, which then go on.
-fn flat_size(lines: [Str]) -> Int {
-  var depth = 1
-  for at, line in lines {
-    depth += Int(line.ends_with(`{`)) - Int(line.starts_with("}"))
-    goes_on = line.ends_with(",") or lines.get(at + 1)?.get(0) is some('}' | ']')
-    if depth <= 0 and line.starts_with("}") and not goes_on { return at + 1 }
-  }
-
-  lines.size
-}
-
 // A Go panic's indented message, less the properties. The causes and errors among those are kept.
 pub fn without_properties(lines: [Str]) -> List<Str> {
   from lines
@@ -100,10 +90,10 @@ pub fn without_properties(lines: [Str]) -> List<Str> {
     line = if is_frameless and scan.indent_of(raw) > 0 { before_inline(raw) } else { raw }
     kept.push(frameless.without_inline(line))
     at += 1
-    if (is_opener or is_frameless) and raw.trim().ends_with(`{`) {
+    if (is_opener or is_frameless) and properties.opens_brace(raw.trim()) {
       indent = scan.indent_of(raw) - (if watch.is_in_stack { node.frame_indent } else { 0 })
-      size = properties_size(lines[at..], max(indent, go_margin))
-      kept.extend(errors_among(lines[at..at + size], go_margin))
+      size = properties.size_in_panic(lines[at..], max(indent, panic_margin))
+      kept.extend(errors_among(lines[at..at + size], panic_margin))
       (at, watch) = (at + size, Watch {})
     }
   }
@@ -120,22 +110,6 @@ fn error_part(raw: Str) -> Str {
 fn before_inline(raw: Str) -> Str {
   value = without_ref(raw.trim().trim_prefix(properties.cause_key))
   raw.trim_end().trim_suffix(inline_properties.cut(value).1)
-}
-
-// How many of these lines are the properties of an error with this indent. Braces count too, since
-// Node's own indentation may have been stripped. A quote that was cut short ends at the next panic.
-fn properties_size(lines: [Str], indent: Int) -> Int {
-  var depth = 1
-  for at, raw in lines {
-    if scan.indent_of(raw) > indent { continue }
-    if scan.indent_of(raw) < go_margin or raw.trim_start().starts_with("panic: ") { return at }
-
-    line = raw.trim()
-    depth += Int(line.ends_with(`{`)) - Int(line.starts_with("}"))
-    if depth == 0 { return at + 1 }
-  }
-
-  lines.size
 }
 
 fn errors_among(lines: [Str], margin: Int) -> List<Str> {

@@ -181,7 +181,7 @@ fn Reader.start_frameless(edit self) {
   } else {
     // A cause that's inside braces is among properties, whatever opened them.
     @loose = frameless.outside_properties(@loose)
-    if properties.open_braces(@loose) > 0 {
+    if properties.depth_below(@loose) > 0 {
       @loose = properties.blanked(@loose + ["}"]).filter(raw => raw is not "" | "}")
     }
 
@@ -430,7 +430,7 @@ fn Reader.start_aside(edit self, indent: Int, is_flat: Bool) {
     return
   }
 
-  @loose.remove_range(0, min(properties.closed_size(@loose), @loose.size - 1))
+  @loose.remove_range(0, min(properties.size_at_any_depth(@loose), @loose.size - 1))
   (named, last) = (@find_named(indent), @loose.size - 1)
   is_nested = indent != @open[0].indent
   at = if is_below_crash {

@@ -39,7 +39,9 @@ fn is_cause(raw: Str) -> Bool {
     and (scan.indent_of(raw) > 0 or raw.count("'") % 2 == 0)
 }
 
-// How many lines at the top of the input are known to be among properties.
+// How many lines at the top of the input are known to be among properties. It asks for more than
+// `properties.size_at_any_depth` does, since no error was seen above, and a message may have
+// braces.
 fn inside_size(lines: [Str]) -> Int {
   first = lines.first() else return 0
   is_flat = lines.all(raw => scan.indent_of(raw) == 0)
@@ -49,13 +51,13 @@ fn inside_size(lines: [Str]) -> Int {
     and not first.trim().ends_with(`] {`)
     and properties.is_below_lead(lines, 1)
 
-  var size = 0, depth = 0, is_in_message = is_headline(first)
+  var size = 0, braces = properties.Braces {}, is_in_message = is_headline(first)
   for at, raw in lines {
     line = raw.trim()
     if line.is_empty() { continue }
 
     // Node indents all that's inside the braces, though the first line may have lost its start.
-    is_closer = line.starts_with("}") or (at == 0 and line.count("}") > line.count(`{`))
+    is_closer = properties.closes_brace(line) or (at == 0 and line.count("}") > line.count(`{`))
     if scan.indent_of(raw) == 0
         and (is_other_runtimes(line) or (at > 0 and not is_flat and not is_closer)) {
       break
@@ -66,12 +68,12 @@ fn inside_size(lines: [Str]) -> Int {
 
     // A brace that's directly above a frame is in that frame's message.
     is_unopened = is_closer and not is_in_message and not is_telltale(lines.get(at + 1) else "")
-    if starts_inside or (depth == 0 and (is_unopened or (is_property and is_cause(raw)))) {
+    if starts_inside or (braces.open == 0 and (is_unopened or (is_property and is_cause(raw)))) {
       size = at + 1
     }
 
-    is_opener = line.ends_with(`{`) and not (at == 0 and may_end_stack(lines))
-    depth = max(depth - Int(is_closer), 0) + Int(is_opener)
+    is_opener = properties.opens_brace(line) and not (at == 0 and may_end_stack(lines))
+    braces.count(closes: is_closer, opens: is_opener)
   }
 
   size
