@@ -2,6 +2,7 @@
 // taken for another runtime's message, and their secrets would be paged.
 
 import ../styles/node
+import ../styles/node/properties
 import ../styles/scan
 
 // Of each line, whether it's inside a Node error that may have properties further down. The list
@@ -30,7 +31,7 @@ pub fn above_properties(lines: [Str], in_panic: [Bool]) -> List<Bool> {
 
       if added_end == at {
         braces = scan.indent_of(lines[top else at])
-      } else if line.ends_with(if is_in_stack { ` {` } else { `] {` }) {
+      } else if line.ends_with(if is_in_stack { ` {` } else { properties.bracket_lead }) {
         braces = if is_in_stack { max(indent - node.frame_indent, 0) } else { indent }
         (top, is_in_stack) = (top else at, false)
       } else if node.mark_at(lines, at) is not none {

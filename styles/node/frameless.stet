@@ -7,7 +7,7 @@
 import ../node { is_error_name, is_error_name_byte, without_ref }
 import ../scan
 import ./inline_properties
-import ./properties
+import ./properties { bracket_lead, has_bracket_lead, inline_lead }
 
 // Such as "[TypeError: late]" or "[Error] {". With no message and no properties, an error looks
 // just like one that was nested too deep to print, so "[Error]" doesn't count.
@@ -15,9 +15,9 @@ pub fn is_certain(line: Str) -> Bool {
   first_part = inline_properties.cut(line).0
   rest = first_part.strip_prefix("[") else return false
   if rest.contains(": ") {
-    scan.starts_with_error(rest) and (rest.ends_with("]") or rest.ends_with(`] {`))
+    scan.starts_with_error(rest) and (rest.ends_with("]") or has_bracket_lead(rest))
   } else {
-    rest.strip_suffix(`] {`) is some(name) and scan.starts_with_error(name)
+    rest.strip_suffix(bracket_lead) is some(name) and scan.starts_with_error(name)
   }
 }
 
@@ -29,7 +29,7 @@ pub fn is_possible(line: Str) -> Bool {
   (name, some(message)) = line.cut_text(": ") else return false
   text_of("{name}]") is not none
     and not message.starts_with("null prototype]")
-    and (line.ends_with(`] {`) or goes_on_below(line))
+    and (has_bracket_lead(line) or goes_on_below(line))
 }
 
 // What's between the brackets, as "Late: x" is in "[Late: x] {".
@@ -40,7 +40,7 @@ pub fn text_of(line: Str) -> Str? {
 
 // Finds the line where the first such error begins, among lines that have no mark.
 pub fn find_first(lines: [Str]) -> Int? {
-  last_opener = lines.find_last_where(raw => raw.trim().ends_with(`] {`)) else -1
+  last_opener = lines.find_last_where(raw => has_bracket_lead(raw.trim())) else -1
   for at, raw in lines {
     line = if may_have_label(lines, at) { without_label(raw) } else { without_ref(raw.trim()) }
     is_error = if at <= last_opener { is_possible(line) } else { is_certain(line) }
@@ -56,7 +56,7 @@ fn may_have_label(lines: [Str], at: Int) -> Bool {
   line = lines[at].trim()
   if not line.has('[') or properties.is_below_lead(lines, at) { return false }
 
-  if line.ends_with(`] {`) {
+  if has_bracket_lead(line) {
     lines.get(at + 1).map(next => properties.starts_property(next.trim())) else true
   } else {
     without_inline(line) != line or goes_on_below(line)
@@ -74,7 +74,7 @@ fn label_size(line: Str) -> Int? {
       if depth <= 0 and starts_with_name(line[at + 1..]) { (start, depth) = (at, 0) }
       depth += Int(start is not none)
     } else if byte == ']' {
-      if start is not none and line[at..].starts_with(`] {`) { return start }
+      if start is not none and line[at..].starts_with(bracket_lead) { return start }
       depth -= 1
     }
   }
@@ -92,7 +92,8 @@ fn starts_with_name(text: Str) -> Bool {
     and if rest.starts_with(": ") or rest == ":" {
       not rest.starts_with(": null prototype]")
     } else {
-      is_capital and (rest.starts_with(`] {`) or (name.ends_with(" ") and rest.starts_with("[")))
+      is_capital
+        and (rest.starts_with(bracket_lead) or (name.ends_with(" ") and rest.starts_with("[")))
     }
 }
 
@@ -102,22 +103,23 @@ fn began_above(line: Str) -> Bool { line.count("]") > line.count("[") }
 
 // What such an error's last line has before the closing bracket.
 pub fn before_bracket(line: Str) -> Str? {
-  line.strip_suffix(`] {`) else line.strip_suffix("],") else line.strip_suffix("]")
+  line.strip_suffix(bracket_lead) else line.strip_suffix("],") else line.strip_suffix("]")
 }
 
 // Whether a line ends such an error, and opens its properties.
 pub fn opens_properties(line: Str) -> Bool {
-  line.ends_with(`] {`) and (label_size(line) is not none or began_above(line))
+  has_bracket_lead(line) and (label_size(line) is not none or began_above(line))
 }
 
 // A line as far as the properties that such an error has on it, if any.
 pub fn without_inline(line: Str) -> Str {
-  if not line.contains(`] { `) { return line }
+  if not line.contains(inline_lead) { return line }
 
   var end = if began_above(line) { 0 } else { label_size(line) else return line }
-  while line[end..].find_bytes(`] { `) is some(at) {
+  while line[end..].find_bytes(inline_lead) is some(at) {
+    after_lead = line[end + at + inline_lead.size..]
     end += at + 1
-    if properties.starts_property(line[end + 3..]) { return line[..end] }
+    if properties.starts_property(after_lead) { return line[..end] }
   }
 
   line
@@ -134,7 +136,7 @@ pub fn outside_properties(lines: [Str]) -> List<Str> {
 
     (line, below) = (lines[at].trim(), lines[at + 1..])
     is_error = opens_properties(line) and properties.starts_property(below.first()?.trim() else "")
-    is_tag = inline_properties.starts_with_tag(line) and line.ends_with(`] {`)
+    is_tag = inline_properties.starts_with_tag(line) and has_bracket_lead(line)
     kept.push(lines[at])
     at += 1 + if is_error or is_tag { properties.size(below) } else { 0 }
   }

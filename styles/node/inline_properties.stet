@@ -1,7 +1,7 @@
 // Node puts short properties on their owner's line, as in "[Error: late] { id: 7 }".
 
 import ../scan
-import ./properties { cause_key, members_key }
+import ./properties { bracket_lead, cause_key, inline_lead, members_key }
 
 // Cuts a value after the bracket that opens its properties, where the line would end if they were
 // long, as in "[Error: late] {" and "id: 7 }".
@@ -14,7 +14,9 @@ fn find_start(value: Str) -> Int? {
   if scan.is_quote(try value.get(0)) { return none }
 
   // The message of an error in brackets may have braces of its own.
-  if starts_with_tag(value) { return (try value.find_bytes(`] { `)) + 3 }
+  if starts_with_tag(value) {
+    return (try value.find_bytes(inline_lead)) + bracket_lead.size
+  }
 
   [`{ `, "[ "].filter_map(opener => value.find_bytes(opener)).min().map(at => at + 1)
 }

@@ -7,14 +7,21 @@ import ../scan
 pub const cause_key = "[cause]: "
 pub const members_key = "[errors]: ["
 
+// An error with no frames is in brackets, so its properties open after the closing one. They're on
+// the lines below, or on the same line if they're short.
+pub const bracket_lead = `] {`
+pub const inline_lead = "{bracket_lead} "
+
 // Go adds a tab to each line, so a quote's outermost error has at least this indent.
 pub const panic_margin = 1
 
-// Whether a line ends as the one above each property does. The brace is alone below a message that
-// ends with a line break.
+// Whether a line ends with a lead, as the one above each property does. The brace is alone below a
+// message that ends with a line break.
 pub fn leads_to_property(line: Str) -> Bool {
   line.ends_with(` {`) or line == `{` or line.ends_with(",")
 }
+
+pub fn has_bracket_lead(line: Str) -> Bool { line.ends_with(bracket_lead) }
 
 pub fn without_lead(line: Str) -> Str { line.trim_suffix(",").trim_suffix(`{`).trim_end() }
 
@@ -82,7 +89,7 @@ pub fn depth_below(lines: [Str]) -> Int {
 
 // Whether these lines end inside the properties of something in brackets.
 pub fn are_open(lines: [Str]) -> Bool {
-  opener = lines.find_where(raw => raw.trim().ends_with(`] {`)) else return false
+  opener = lines.find_where(raw => has_bracket_lead(raw.trim())) else return false
   depth_below(lines[opener..]) > 0
 }
 

@@ -7,7 +7,7 @@ import ../scan
 import ./frameless
 import ./inline_properties
 import ./nested
-import ./properties { panic_margin }
+import ./properties { has_bracket_lead, inline_lead, panic_margin }
 
 // What a message's lines have shown so far, since the last properties.
 type Watch {
@@ -71,7 +71,9 @@ pub fn drop_properties(edit exception: Exception, is_below_frame: Bool) {
   }
 }
 
-fn may_open(line: Str) -> Bool { properties.leads_to_property(line) or line.contains(`] { `) }
+fn may_open(line: Str) -> Bool {
+  properties.leads_to_property(line) or line.contains(inline_lead)
+}
 
 // A Go panic's indented message, less the properties. The causes and errors among those are kept.
 pub fn without_properties(lines: [Str]) -> List<Str> {
@@ -86,7 +88,7 @@ pub fn without_properties(lines: [Str]) -> List<Str> {
     is_opener = watch.opens(raw.trim(), lines.get(at + 1)?.trim() else "")
     part = error_part(raw)
     is_frameless =
-      part.ends_with(`] {`) and (at >= first_frameless or frameless.text_of(part) is not none)
+      has_bracket_lead(part) and (at >= first_frameless or frameless.text_of(part) is not none)
     line = if is_frameless and scan.indent_of(raw) > 0 { before_inline(raw) } else { raw }
     kept.push(frameless.without_inline(line))
     at += 1

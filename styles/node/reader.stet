@@ -8,7 +8,7 @@ import ../scan
 import ./frameless
 import ./inline_properties
 import ./nested
-import ./properties
+import ./properties { has_bracket_lead }
 import ./restore
 import ./values { is_error, kind_of }
 
@@ -212,7 +212,7 @@ fn Reader.add_line(edit self, raw: Str, is_above_frame: Bool) {
     @add_cause(value, raw, is_above_frame)
   } else if line.starts_with(properties.members_key) and not @is_in_message {
     @add_members(raw)
-  } else if line.ends_with(`] {`)
+  } else if has_bracket_lead(line)
       and @is_below_trace(raw)
       and frameless.is_possible(without_ref(line)) {
     @start_trace(raw)
@@ -306,7 +306,7 @@ fn Reader.opens_properties(self, raw: Str) -> Bool {
     return scan.indent_of(raw) == @current().indent + frame_indent
   }
 
-  line.ends_with(`] {`) and @unbracketed != @current().index
+  has_bracket_lead(line) and @unbracketed != @current().index
 }
 
 // Closes the errors that a line with this indent can't be inside, and returns the one that's left.

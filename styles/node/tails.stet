@@ -8,7 +8,7 @@ import ../python
 import ../scan
 import ./frameless
 import ./nested
-import ./properties
+import ./properties { has_bracket_lead }
 
 // The lines from the first that may be read, which is below those properties or else starts an
 // error among them. Only Node's reader knows a cause, and that properties may go on below one.
@@ -48,7 +48,7 @@ fn inside_size(lines: [Str]) -> Int {
   starts_inside = scan.indent_of(first) > 0
     and properties.starts_property(first.trim())
     and first.trim()[0] is not 'A'..='Z' | '['
-    and not first.trim().ends_with(`] {`)
+    and not has_bracket_lead(first.trim())
     and properties.is_below_lead(lines, 1)
 
   var size = 0, braces = properties.Braces {}, is_in_message = is_headline(first)
@@ -82,7 +82,7 @@ fn inside_size(lines: [Str]) -> Int {
 // Whether the first line could be what's left of a last frame, with its brace above a property.
 fn may_end_stack(lines: [Str]) -> Bool {
   first = lines[0].trim()
-  not (first.ends_with(`] {`) or scan.mentions_error(first))
+  not (has_bracket_lead(first) or scan.mentions_error(first))
     and properties.starts_property(lines.get(1)?.trim() else "")
 }
 

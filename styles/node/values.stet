@@ -4,6 +4,7 @@ import ../node
 import ../scan
 import ./frameless
 import ./inline_properties
+import ./properties { bracket_lead }
 
 // Tells "Timeout: late" from a message's own words.
 pub fn is_error(value: Str) -> Bool {
@@ -35,8 +36,9 @@ pub fn kind_of(value: Str, is_above_frame: Bool) -> Kind {
     (name, some(message)) => node.is_error_name(name)
       and not is_built_in(name)
       and not message.starts_with("null prototype]")
-    (_, none) =>
-      rest.strip_suffix(`] {`) is some(name) and node.is_error_name(name) and not is_built_in(name)
+    (_, none) => rest.strip_suffix(bracket_lead) is some(name)
+      and node.is_error_name(name)
+      and not is_built_in(name)
   }
 
   if is_frameless { :frameless } else { :not_an_error }
