@@ -38,19 +38,8 @@ pub fn parse(output: [u8]) -> Trace fails ParseError {
     :go => go.parse(body, mark)
   }
 
-  // Another reader may take a cause that's added to a Node stack for an exception of its own.
-  is_below_frame = style is not :node and node.has_added_cause(lines)
-  drop_properties(edit parsed, is_below_frame, is_marked: mark is not none)
+  quotes.drop_from_trace(edit parsed, lines, mark)
   parsed
-}
-
-// A marked error's own first line is kept whole, whatever it quotes.
-fn drop_properties(edit parsed: Trace, is_below_frame: Bool, is_marked: Bool) {
-  outermost = parsed.chain.size - 1
-  headline = copy parsed.chain[outermost].headline
-  for edit each in parsed.chain { quotes.drop_properties(edit each, is_below_frame) }
-  for edit each in parsed.others { quotes.drop_properties(edit each, is_below_frame) }
-  if is_marked { parsed.chain[outermost].headline = headline }
 }
 
 const escape = '\u{1b}'

@@ -82,7 +82,7 @@ pub fn parse(lines: [Str], mark: Mark? = none, message_end: Int = 0) -> Trace {
     some(signal) => [Exception { headline: signal.error, details: preamble.map(line => copy line) }]
     none => {
       top = lines[..message_end].filter(line => not line.is_blank())
-      read_panics(quotes.without_properties(top), preamble)
+      read_panics(quotes.drop_from_panic(top), preamble)
     }
   }
 

@@ -1,5 +1,14 @@
 // Tells an error's properties from its own words, in what Node prints. Properties often hold
 // requests and their secrets, so where the two could be confused, text counts as a property.
+//
+// Read this file first. It says how properties begin, and counts their braces to find their end.
+// The others that deal with them go by where they are:
+// - reader.stet: below the error that's being read, and nested.stet for an error among them
+// - frameless.stet: after an error in brackets
+// - inline_properties.stet: on their owner's own line
+// - quotes.stet: in a message, whichever runtime's it is
+// - tails.stet: at the top of an input that has lost their owner
+// - logs/node_errors.stet: below a start that a Node error quotes in a collected log
 
 import ../scan
 

@@ -1,10 +1,15 @@
 // Takes the properties out of the Node errors that were read as lines of a message. They hold the
-// same secrets there as in Node's own crash.
+// same secrets there as in Node's own crash. The causes and errors among them are kept.
+//
+// `drop_from_trace` does that once any reader is done, when messages have lost their indentation.
+// A Go panic's message can't wait until then, since a property called `panic` would be read as a
+// later panic. So Go's reader first calls `drop_from_panic`, which still has the indentation.
 
-import ../../model { Exception }
+import ../../model { Exception, Trace }
+import ../headlines { Mark }
 import ../node { without_ref }
 import ../scan
-import ./frameless
+import ./frameless { without_inline }
 import ./inline_properties
 import ./nested
 import ./properties { has_bracket_lead, inline_lead, panic_margin }
@@ -13,7 +18,8 @@ import ./properties { has_bracket_lead, inline_lead, panic_margin }
 type Watch {
   is_in_stack: Bool = false,
   is_below_frame: Bool = false,
-  // Below 0, a bracket has closed that opened above the message.
+  // This counts every bracket and brace, wherever it is in a line. Below 0, one has closed that
+  // opened above the message.
   depth: Int = 0,
 }
 
@@ -30,26 +36,45 @@ fn Watch.opens(edit self, line: Str, next: Str) -> Bool {
     and properties.starts_property(next)
 }
 
-// Leaves the properties and their braces out of a message, which has no indentation to go by. The
-// causes and errors among them are kept.
-pub fn drop_properties(edit exception: Exception, is_below_frame: Bool) {
+// Leaves the properties and their braces out of every message. `lines` is the input that was read.
+pub fn drop_from_trace(edit parsed: Trace, lines: [Str], mark: Mark?) {
+  // Another reader may take a cause that's added to a Node stack for an exception of its own.
+  watch = Watch { is_below_frame: parsed.style is not :node and node.has_added_cause(lines) }
+
+  // A marked error's own first line is kept whole, whatever it quotes.
+  marked = mark.map(_ => parsed.chain.size - 1)
+  for at, edit each in parsed.chain {
+    drop_from_message(edit each, watch, keeps_headline: marked == at)
+  }
+
+  for edit each in parsed.others { drop_from_message(edit each, watch, keeps_headline: false) }
+}
+
+fn drop_from_message(edit exception: Exception, watch: Watch, keeps_headline: Bool) {
   if not may_open(exception.headline) and not exception.details.any(line => may_open(line)) {
     return
   }
 
-  lines = [exception.headline[..]] + exception.details.map(line => line[..])
-  var kept = List<Str>(), at = 0, watch = Watch { is_below_frame }
+  kept = kept_lines([exception.headline[..]] + exception.details.map(line => line[..]), watch)
+  exception = Exception {
+    headline: if keeps_headline { exception.headline[..] } else { without_inline(kept[0]) },
+    details: kept[1..].filter(line => not line.is_empty()).map(line => copy without_inline(line)),
+    runs: exception.runs,
+  }
+}
+
+// A message's lines, apart from the properties that have lines of their own.
+fn kept_lines(lines: [Str], start: Watch) -> List<Str> {
+  from lines
+
+  var kept = List<Str>(), at = 0, watch = start
   while at < lines.size {
     decreases lines.size - at
 
     line = lines[at]
     at += 1
-    size = if watch.opens(line, lines.get(at) else "") {
-      properties.size_in_message(lines[at..])
-    } else {
-      0
-    }
-
+    is_opener = watch.opens(line, lines.get(at) else "")
+    size = if is_opener { properties.size_in_message(lines[at..]) } else { 0 }
     if size == 0 {
       kept.push(line)
       continue
@@ -62,21 +87,15 @@ pub fn drop_properties(edit exception: Exception, is_below_frame: Bool) {
     (at, watch) = (at + size, Watch {})
   }
 
-  exception = Exception {
-    headline: frameless.without_inline(kept[0]),
-    details: kept[1..]
-      .filter(line => not line.is_empty())
-      .map(line => copy frameless.without_inline(line)),
-    runs: exception.runs,
-  }
+  kept
 }
 
 fn may_open(line: Str) -> Bool {
   properties.leads_to_property(line) or line.contains(inline_lead)
 }
 
-// A Go panic's indented message, less the properties. The causes and errors among those are kept.
-pub fn without_properties(lines: [Str]) -> List<Str> {
+// Returns a Go panic's indented message, less the properties. Their braces are kept.
+pub fn drop_from_panic(lines: [Str]) -> List<Str> {
   from lines
 
   first_frameless = frameless.find_first(lines.map(error_part)) else lines.size
@@ -90,7 +109,7 @@ pub fn without_properties(lines: [Str]) -> List<Str> {
     is_frameless =
       has_bracket_lead(part) and (at >= first_frameless or frameless.text_of(part) is not none)
     line = if is_frameless and scan.indent_of(raw) > 0 { before_inline(raw) } else { raw }
-    kept.push(frameless.without_inline(line))
+    kept.push(without_inline(line))
     at += 1
     if (is_opener or is_frameless) and properties.opens_brace(raw.trim()) {
       indent = scan.indent_of(raw) - (if watch.is_in_stack { node.frame_indent } else { 0 })
@@ -114,6 +133,7 @@ fn before_inline(raw: Str) -> Str {
   raw.trim_end().trim_suffix(inline_properties.cut(value).1)
 }
 
+// The causes and errors among some properties, with the lines that close brackets.
 fn errors_among(lines: [Str], margin: Int) -> List<Str> {
   from lines
 
