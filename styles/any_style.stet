@@ -13,32 +13,43 @@ import ./node/tails
 import ./python
 import ./scan
 
+// How a crash begins, which decides who reads it and from where.
+type Opening = marked(Mark) | indented_panic(message_end: Int) | unmarked(Style)
+
 pub fn parse(output: [u8]) -> Trace fails ParseError {
   text = printable(output.utf8_lossy())
   lines = text.lines()
+  match find_opening(lines) else fail ParseError.no_trace {
+    :marked(mark) => parse_as(mark.style, lines, mark, input: lines)
+    :indented_panic(message_end) => go.parse(lines, message_end: message_end)
+    :unmarked(:node) => parse_as(:node, tails.for_node(lines), none, input: lines)
+    :unmarked(style) => parse_as(style, tails.for_others(lines), none, input: lines)
+  }
+}
+
+fn find_opening(lines: [Str]) -> Opening? {
+  from lines
 
   // A panic below the input's first frame, or below a mark, may itself be part of a message.
   var in_panic = go.panic_lines(lines)
   frame = first_frame(Style.all, lines, in_panic)
   if frame is some(at) { in_panic.truncate(at) }
-  mark = find_mark(lines, frame, in_panic)
-  if mark is none and go.find_message_end(lines, in_panic) is some(end) {
-    return go.parse(lines, message_end: end)
-  }
 
-  style = mark?.style
-    else style_by_frames(lines, in_panic)
-    else style_without_frames(lines)
-    else fail ParseError.no_trace
-  body = if mark is none { tails.readable(lines, style is :node) } else { copy lines }
+  if find_mark(lines, frame, in_panic) is some(mark) { return :marked(mark) }
+  if go.find_message_end(lines, in_panic) is some(end) { return :indented_panic(end) }
+  :unmarked(try (style_by_telltale(lines, in_panic) else style_without_frames(lines)))
+}
+
+// Reads `lines`, which are the input less any properties that it starts among.
+fn parse_as(style: Style, lines: [Str], mark: Mark?, input: [Str]) -> Trace {
   var parsed = match style {
-    :java => java.parse(body, mark)
-    :python => python.parse(body)
-    :node => node_reader.parse(body, mark)
-    :go => go.parse(body, mark)
+    :java => java.parse(lines, mark)
+    :python => python.parse(lines)
+    :node => node_reader.parse(lines, mark)
+    :go => go.parse(lines, mark)
   }
 
-  quotes.drop_from_trace(edit parsed, lines, mark)
+  quotes.drop_from_trace(edit parsed, input, mark)
   parsed
 }
 
@@ -91,7 +102,7 @@ fn first_frame(styles: [Style], lines: [Str], in_panic: [Bool] = []) -> Int? {
   for at, line in lines {
     if in_panic.get(at) == true { continue }
     if styles.any(style => ends_frame(style, lines, at, is_below_go_header)) { return at }
-    is_below_go_header = is_below_go_header or go.is_telltale(line)
+    is_below_go_header = is_below_go_header or go.is_stack_header(line)
   }
 
   none
@@ -135,8 +146,10 @@ fn is_foreign(mark: Mark, lines: [Str]) -> Bool {
   first_frame([mark.style], below) is none and first_frame(Style.all, below) is not none
 }
 
-// The first line that only one runtime would print decides, since a message may quote another's.
-fn style_by_frames(lines: [Str], in_panic: [Bool]) -> Style? {
+// A telltale is a line that only one runtime would print. That's another question than whether it's
+// a frame: some of Java's and Node's frames could be another runtime's, while Python's and Go's
+// headers are telltales. The first one decides, since a message may quote another runtime's trace.
+fn style_by_telltale(lines: [Str], in_panic: [Bool]) -> Style? {
   for at, line in lines {
     if in_panic.get(at) == true { continue }
     if node.is_telltale(line) { return :node }
@@ -150,7 +163,7 @@ fn style_by_frames(lines: [Str], in_panic: [Bool]) -> Style? {
 
 // An error can have no frames at all, as an OutOfMemoryError often does.
 fn style_without_frames(lines: [Str]) -> Style? {
-  (as_node, as_other) = (tails.readable(lines, true), tails.readable(lines, false))
+  (as_node, as_other) = (tails.for_node(lines), tails.for_others(lines))
 
   // These are some other runtime's frames, and a summary would wrongly say that there are none.
   if as_other.any(line => scan.indent_of(line) > 0 and line.trim().starts_with("at ")) {

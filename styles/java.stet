@@ -34,7 +34,7 @@ type Reader {
   restored_room: Int = max_restored,
 }
 
-// Stricter than the reader, so that other runtimes' frames aren't taken for Java's.
+// A frame whose location looks like Java's, so that other runtimes' frames don't tell this style.
 pub fn is_telltale(line: Str) -> Bool {
   (_, location) = split_frame(line.trim()) else return false
   location is "Native Method" | "Unknown Source"

@@ -18,6 +18,7 @@ const closing_start = "Node.js v"
 // Node cuts its underline off at this size, so in minified code it may end before its carets.
 const max_underline = 1020
 
+// A frame with a line and a column, which other runtimes' frames don't have.
 pub fn is_telltale(line: Str) -> Bool {
   split_frame(line.trim()) is some((_, location)) and has_position(location)
 }

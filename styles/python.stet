@@ -33,6 +33,7 @@ type Reader {
   loose: List<Str> = [],
 }
 
+// No other runtime prints Python's frames, or the header above them, so either tells its style.
 pub fn is_telltale(line: Str) -> Bool { is_header(line.trim()) or is_frame(line) }
 
 pub fn is_frame(line: Str) -> Bool { frame_of(line.trim()) is not none }

@@ -10,26 +10,41 @@ import ./frameless
 import ./nested
 import ./properties { has_bracket_lead }
 
-// The lines from the first that may be read, which is below those properties or else starts an
-// error among them. Only Node's reader knows a cause, and that properties may go on below one.
-pub fn readable(lines: [Str], is_node: Bool) -> List<Str> {
+// The lines from the first that Node's reader may have. It knows a cause and an error in brackets,
+// and that properties may go on below those, so it can start at one.
+pub fn for_node(lines: [Str]) -> List<Str> {
   from lines
 
   inside = lines[..inside_size(lines)]
-  kept = inside.find_where(raw => is_telltale(raw) or (is_node and is_cause(raw)))
-    else inside.find_where(raw => is_node and frameless.is_certain(raw.trim()))
-    else inside.size
-  if kept == 0 or not is_telltale(inside.get(kept) else "") { return copy lines[kept..] }
+  first = inside.find_where(raw => is_in_stack(raw) or is_cause(raw))
+    else inside.find_where(raw => frameless.is_certain(raw.trim()))
+  from_error(lines, first else return copy lines[inside.size..])
+}
 
-  indent = max(scan.indent_of(lines[kept]) - node.frame_indent, 0)
+// Another runtime's reader starts below the properties, unless there's a stack among them.
+pub fn for_others(lines: [Str]) -> List<Str> {
+  from lines
+
+  inside = lines[..inside_size(lines)]
+  from_error(lines, inside.find_where(is_in_stack) else return copy lines[inside.size..])
+}
+
+// The lines from this one on, or if it begins a stack, from the first line of that stack's error.
+fn from_error(lines: [Str], at: Int) -> List<Str> {
+  from lines
+
+  if at == 0 or not is_in_stack(lines[at]) { return copy lines[at..] }
+
+  indent = max(scan.indent_of(lines[at]) - node.frame_indent, 0)
 
   // What's left of the first line could seem to be the error, or to open a list that it's in.
-  top = Int(kept > 1 and (scan.indent_of(lines[0]) < indent or lines[0].trim().ends_with("',")))
-  start = top + nested.find_error(lines[top..kept], indent, is_flat: indent == 0)
+  top = Int(at > 1 and (scan.indent_of(lines[0]) < indent or lines[0].trim().ends_with("',")))
+  start = top + nested.find_error(lines[top..at], indent, is_flat: indent == 0)
   [nested.without_map_key(lines[start])] + lines[start + 1..]
 }
 
-fn is_telltale(raw: Str) -> Bool {
+// Whether it's a Node frame, or a line that only another runtime's stack would have.
+fn is_in_stack(raw: Str) -> Bool {
   node.is_frame(raw) or java.is_telltale(raw) or python.is_telltale(raw) or go.is_telltale(raw)
 }
 
@@ -67,7 +82,7 @@ fn inside_size(lines: [Str]) -> Int {
     is_in_message = is_in_message and not is_property
 
     // A brace that's directly above a frame is in that frame's message.
-    is_unopened = is_closer and not is_in_message and not is_telltale(lines.get(at + 1) else "")
+    is_unopened = is_closer and not is_in_message and not is_in_stack(lines.get(at + 1) else "")
     if starts_inside or (braces.open == 0 and (is_unopened or (is_property and is_cause(raw)))) {
       size = at + 1
     }
