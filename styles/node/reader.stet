@@ -6,8 +6,8 @@ import ../headlines { Mark }
 import ../node { caused_by, frame_indent, property_indent, without_ref }
 import ../scan
 import ./frameless
+import ./guesses
 import ./inline_properties
-import ./nested
 import ./properties { has_bracket_lead }
 import ./restore
 import ./values { is_error, kind_of }
@@ -77,7 +77,7 @@ pub fn parse(lines: [Str], mark: Mark? = none) -> Trace {
     }
   }
 
-  reader.start_frameless()
+  reader.ensure_first()
   restore.fill_shared(edit reader.draft)
   (take reader.draft).finish(:node, outermost: 0)
 }
@@ -127,14 +127,12 @@ fn Reader.is_quoted(self, raw: Str, below: [Str]) -> Bool {
 }
 
 fn Reader.finish_crash(edit self, indent: Int) {
-  if @open.is_empty()
-      and frameless.find_first(@loose) is none
-      and not @loose.any(raw => scan.starts_with_error(raw.trim())) {
+  if @open.is_empty() and not guesses.has_error(@loose) {
     @loose.clear()  // The crash itself was cut from the input.
     return
   }
 
-  @start_frameless()
+  @ensure_first()
   @open = [Open { index: @open[0].index, indent }]
   @loose.clear()
   (@is_in_message, @awaits_member, @quotes_mark) = (false, false, false)
@@ -162,43 +160,32 @@ fn Reader.start_outermost(edit self, line: Str, indent: Int) {
   @add_inline_causes(inline, indent)
 }
 
-// Starts an error from the loose lines, of which the first is its headline.
-fn Reader.start_with(edit self, message: [Str], indent: Int) -> Int {
+// Starts an error whose message was guessed among the loose lines.
+fn Reader.open_guessed(edit self, message: [Str], indent: Int) {
   from message
 
-  index = @start(message.first() else headlines.unknown_error, indent)
+  _ = @start(message.first() else headlines.unknown_error, indent)
   for line in message[min(1, message.size)..] { @add_text(line) }
   @loose.clear()
-  index
 }
 
-// Starts the outermost error, if no frame has done so.
-fn Reader.start_frameless(edit self) {
-  if not @open.is_empty() { return }
+// Opens the input's first error, if no mark or frame has done so.
+fn Reader.ensure_first(edit self) {
+  if @open.is_empty() { @open_first(guesses.first_without_frames(@loose), 0) }
+}
 
-  if frameless.find_first(@loose) is some(at) {
-    @start_bracketed(at)
-  } else {
-    // A cause that's inside braces is among properties, whatever opened them.
-    @loose = frameless.outside_properties(@loose)
-    if properties.depth_below(@loose) > 0 {
-      @loose = properties.blanked(@loose + ["}"]).filter(raw => raw is not "" | "}")
+fn Reader.open_first(edit self, guess: guesses.First, indent: Int) {
+  from guess
+
+  match guess {
+    :among(lines) => @open_guessed(headlines.from_headline(lines), indent)
+    :in_brackets(at) => {
+      // Its properties become loose lines again.
+      lines = replace(edit @loose, [])
+      @start_outermost(frameless.without_label(lines[at]), scan.indent_of(lines[at]))
+      for raw in lines[at + 1..] { @add_text(raw) }
     }
-
-    @start_guessed(0)
   }
-}
-
-fn Reader.start_guessed(edit self, indent: Int) {
-  lines = @loose.map(raw => without_ref(raw.trim()))
-  _ = @start_with(headlines.from_headline(lines), indent)
-}
-
-// Starts the frameless error at this loose line, and leaves its properties loose.
-fn Reader.start_bracketed(edit self, at: Int) {
-  lines = replace(edit @loose, [])
-  @start_outermost(frameless.without_label(lines[at]), scan.indent_of(lines[at]))
-  for raw in lines[at + 1..] { @add_text(raw) }
 }
 
 fn Reader.add_line(edit self, raw: Str, is_above_frame: Bool) {
@@ -255,7 +242,7 @@ fn Reader.cause_value(self, line: Str, is_above_frame: Bool) -> Str? {
 fn Reader.add_members(edit self, raw: Str) {
   from raw
 
-  @start_frameless()
+  @ensure_first()
   @is_in_message = false
   (line, indent) = (raw.trim(), @indent_of(raw))
   if line == properties.members_key {
@@ -323,7 +310,7 @@ fn Reader.add_cause(
   is_above_frame: Bool,
   is_member: Bool = false,
 ) {
-  @start_frameless()
+  @ensure_first()
   indent = @indent_of(raw)
   @move_below(value, indent)
   inline = @start_cause(value, indent, is_above_frame, is_member)
@@ -396,65 +383,38 @@ fn Reader.start_in_brackets(edit self, line: Str, indent: Int) -> Int {
 
 fn Reader.add_run(edit self, take run: Run, indent: Int) {
   error_indent = max(indent - frame_indent, 0)
-  if @open.is_empty() { @start_first(error_indent, is_flat: indent == 0) }
-  if not @loose.is_empty() { @start_aside(error_indent, is_flat: indent == 0) }
+  is_flat = indent == 0
+  if @open.is_empty() {
+    @open_first(guesses.first_above_frame(@loose, error_indent, is_flat), error_indent)
+  }
+
+  if not @loose.is_empty() { @open_later(error_indent, is_flat) }
   if @current().index < @finished { _ = @start(headlines.unknown_error, error_indent) }
 
   @is_in_message = false
   @draft.add_run(@current().index, run)
 }
 
-// Starts the outermost error at the input's first frame, which may be inside some properties.
-fn Reader.start_first(edit self, indent: Int, is_flat: Bool) {
-  if not properties.are_open(@loose) {
-    @loose = frameless.outside_properties(@loose)
-    @start_guessed(indent)
-  } else if frameless.find_first(@loose) is some(at) {
-    @start_bracketed(at)
-  } else {
-    @loose.remove_range(0, nested.find_error(@loose, indent, is_flat))
-    @loose[0] = nested.without_map_key(@loose[0].trim())
-    @start_guessed(indent)
-  }
-}
-
 // Frames that follow loose lines belong to an error in some other property, or to another trace,
 // unless those were just stray log lines.
-fn Reader.start_aside(edit self, indent: Int, is_flat: Bool) {
+fn Reader.open_later(edit self, indent: Int, is_flat: Bool) {
   error_indent = if is_flat { @next_indent } else { indent }
-  is_below_crash = @finished > 0 and error_indent == @open[0].indent
-  if error_indent == @current().indent
-      and not (@is_stack_closed or is_below_crash)
-      and @find_named(indent) is none {
+  place = @place_of(error_indent, is_flat)
+  may_go_on =
+    error_indent == @current().indent and not @is_stack_closed and place is not :below_crash
+  if may_go_on and guesses.find_named(@loose, indent) is none {
     @loose.clear()
     return
   }
 
-  @loose.remove_range(0, min(properties.size_at_any_depth(@loose), @loose.size - 1))
-  (named, last) = (@find_named(indent), @loose.size - 1)
-  is_nested = indent != @open[0].indent
-  at = if is_below_crash {
-    if kind_of(@loose[last].trim(), false) is :with_frames { last } else { named else last }
-  } else if is_flat {
-    // With its indentation stripped, it could be inside a property or below a log's lines.
-    max(nested.find_error(@loose, indent, is_flat), named else 0)
-  } else if is_nested {
-    nested.find_error(@loose, indent, is_flat)
-  } else if indent > 0 {
-    // The first error may itself be a property, if the top of the input was cut off.
-    max(nested.find_error(@loose, indent, is_flat), named else last)
-  } else {
-    named else last
-  }
-
-  var lines = @loose.map(raw => raw.trim())
-  if is_flat or is_nested or indent > 0 { lines[at] = nested.without_map_key(lines[at]) }
   _ = @owner_at(error_indent)
-  _ = @start_with(lines[at..], error_indent)
+  @open_guessed(guesses.later_error(@loose, place, indent, is_flat), error_indent)
 }
 
-// The last loose line with this indent that names an error.
-fn Reader.find_named(self, indent: Int) -> Int? {
-  properties.blanked(@loose)
-    .find_last_where(raw => scan.indent_of(raw) == indent and scan.mentions_error(raw.trim()))
+fn Reader.place_of(self, indent: Int, is_flat: Bool) -> guesses.Place {
+  is_level = indent == @open[0].indent
+  if is_level and @finished > 0 { return :below_crash }
+  if is_flat { return :flat }
+  if not is_level { return :in_property }
+  if indent > 0 { :indented } else { :in_log }
 }
