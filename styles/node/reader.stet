@@ -15,20 +15,26 @@ import ./values { is_error, kind_of }
 // An error whose properties may still follow.
 data Open { index: Int, indent: Int }
 
+// What's known of the error whose message is being read, which decides what can end that message.
+type Message =
+  // It's a cause in brackets. Another error's properties may follow, so any bracket could end it.
+  | in_brackets
+  // It's a marked error that isn't in brackets, so no line of the message closes any.
+  | not_in_brackets
+  // It may have begun with a bracket, so one that opens properties ends it.
+  | unsure
+
 type Reader {
   draft: Draft = Draft {},
   // From the outermost to the one being read.
   open: List<Open> = [],
-  is_in_message: Bool = false,
+  // This is none once the latest error's message has ended.
+  message: Message? = none,
   // The lines since the last frame that aren't part of a message, with their indentation.
   loose: List<Str> = [],
   // Whether the latest error can have no more frames. A stack's last may end with a brace or a
   // comma.
   is_stack_closed: Bool = false,
-  // The marked error, if it isn't in brackets. No line of its message can be what closes them.
-  unbracketed: Int? = none,
-  // Whether the message being read is a cause's, in brackets.
-  is_in_brackets: Bool = false,
   // Whether the latest line opened a list of members, of which the first would continue the chain.
   awaits_member: Bool = false,
   // How far Node would indent the next property, going by the brackets that are open.
@@ -109,21 +115,20 @@ fn Reader.start(edit self, first_line: Str, indent: Int) -> Int {
   ])
   @open.push(Open { index, indent })
   @is_stack_closed = false
-  @is_in_message = not is_frameless
-  @is_in_brackets = false
+  @message = if is_frameless { none } else { :unsure }
   index
 }
 
 // Whether a line is outside the errors that have been read, and their properties.
 fn Reader.is_below_trace(self, raw: Str) -> Bool {
-  @open.first() is some(outermost) and not @is_in_message and @indent_of(raw) <= outermost.indent
+  @open.first() is some(outermost) and @message is none and @indent_of(raw) <= outermost.indent
 }
 
 // Whether a closing line is a child's, in the message of an error that goes on below it.
 fn Reader.is_quoted(self, raw: Str, below: [Str]) -> Bool {
   scan.indent_of(raw) > (@open.first()?.indent else 0)
     or node.is_frame(below.first_where(line => not line.is_blank()) else "")
-    or ((@quotes_mark or @is_in_message) and node.closes_again(below))
+    or ((@quotes_mark or @message is not none) and node.closes_again(below))
 }
 
 fn Reader.finish_crash(edit self, indent: Int) {
@@ -135,7 +140,7 @@ fn Reader.finish_crash(edit self, indent: Int) {
   @ensure_first()
   @open = [Open { index: @open[0].index, indent }]
   @loose.clear()
-  (@is_in_message, @awaits_member, @quotes_mark) = (false, false, false)
+  (@message, @awaits_member, @quotes_mark) = (none, false, false)
   (@finished, @next_indent) = (@draft.entries.size, indent)
 }
 
@@ -150,13 +155,13 @@ fn Reader.start_outermost(edit self, line: Str, indent: Int) {
   @move_below(line, indent)
   (first_part, inline) = inline_properties.cut(line)
   error = frameless.text_of(first_part) else {
-    index = @start(line, indent)
-    if not line.starts_with("[") { @unbracketed = index }
+    _ = @start(line, indent)
+    if not line.starts_with("[") { @message = :not_in_brackets }
     return
   }
 
   _ = @start(error, indent)
-  @is_in_message = false
+  @message = none
   @add_inline_causes(inline, indent)
 }
 
@@ -197,7 +202,7 @@ fn Reader.add_line(edit self, raw: Str, is_above_frame: Bool) {
     @add_cause(line, raw, is_above_frame, is_member)
   } else if @cause_value(line, is_above_frame) is some(value) {
     @add_cause(value, raw, is_above_frame)
-  } else if line.starts_with(properties.members_key) and not @is_in_message {
+  } else if line.starts_with(properties.members_key) and @message is none {
     @add_members(raw)
   } else if has_bracket_lead(line)
       and @is_below_trace(raw)
@@ -219,7 +224,7 @@ fn Reader.end_added_cause(edit self, raw: Str) {
   }
 
   @add_line(last, is_above_frame: false)
-  @is_in_message = false
+  @message = none
   @move_below(raw.trim_end(), @current().indent)
 }
 
@@ -230,7 +235,7 @@ fn Reader.cause_value(self, line: Str, is_above_frame: Bool) -> Str? {
   if line.strip_prefix(properties.cause_key) is some(value) { return value }
 
   value = try (line.strip_prefix("cause: ") else line.strip_prefix(caused_by))
-  is_cause = if @is_in_message or @open.is_empty() {
+  is_cause = if @message is not none or @open.is_empty() {
     is_error(value)
   } else {
     kind_of(without_ref(value), is_above_frame) is not :not_an_error
@@ -243,7 +248,7 @@ fn Reader.add_members(edit self, raw: Str) {
   from raw
 
   @ensure_first()
-  @is_in_message = false
+  @message = none
   (line, indent) = (raw.trim(), @indent_of(raw))
   if line == properties.members_key {
     @awaits_member = @follows_member(indent)
@@ -264,7 +269,7 @@ fn Reader.add_text(edit self, raw: Str) {
   from raw
 
   line = raw.trim()
-  if not @is_in_message {
+  if @message is none {
     if line.get(0) is some('}' | ']') { @next_indent = max(@next_indent - property_indent, 0) }
 
     // What's inside these brackets doesn't belong to an earlier error at their level.
@@ -274,16 +279,15 @@ fn Reader.add_text(edit self, raw: Str) {
     return
   }
 
-  // Another error's properties may follow, so the first bracket that could end this one does.
-  if @is_in_brackets and frameless.before_bracket(line) is some(last) {
+  if @message is some(:in_brackets) and frameless.before_bracket(line) is some(last) {
     if not last.is_blank() { @draft.add_detail(@current().index, last) }
-    @is_in_message = false
   } else {
     @draft.add_detail(@current().index, line)
-    @is_in_message = not @opens_properties(raw)
+    if not @opens_properties(raw) { return }
   }
 
-  if not @is_in_message { @move_below(line, @current().indent) }
+  @message = none
+  @move_below(line, @current().indent)
 }
 
 // Whether a line of the message is its last. The frames may all be of a shape that isn't known.
@@ -293,7 +297,7 @@ fn Reader.opens_properties(self, raw: Str) -> Bool {
     return scan.indent_of(raw) == @current().indent + frame_indent
   }
 
-  has_bracket_lead(line) and @unbracketed != @current().index
+  has_bracket_lead(line) and @message is not some(:not_in_brackets)
 }
 
 // Closes the errors that a line with this indent can't be inside, and returns the one that's left.
@@ -328,7 +332,7 @@ fn Reader.add_inline_causes(edit self, inline: Str, indent: Int) {
       _ = @start_cause(cause.value, key_indent + property_indent, is_member: true)
     }
 
-    @is_in_message = false
+    @message = none
   }
 }
 
@@ -343,7 +347,7 @@ fn Reader.start_cause(
   from printed
 
   @loose.clear()
-  @is_in_message = false
+  @message = none
   owner = @owner_at(indent)
   is_direct = owner.index >= @finished and (is_member or indent <= owner.indent + property_indent)
   value = without_ref(printed)
@@ -377,7 +381,8 @@ fn Reader.start_cause(
 fn Reader.start_in_brackets(edit self, line: Str, indent: Int) -> Int {
   whole = frameless.before_bracket(line[1..])
   index = @start(whole else line[1..], indent)
-  (@is_in_message, @is_in_brackets, @is_stack_closed) = (whole is none, whole is none, true)
+  @message = if whole is none { :in_brackets } else { none }
+  @is_stack_closed = true
   index
 }
 
@@ -391,7 +396,7 @@ fn Reader.add_run(edit self, take run: Run, indent: Int) {
   if not @loose.is_empty() { @open_later(error_indent, is_flat) }
   if @current().index < @finished { _ = @start(headlines.unknown_error, error_indent) }
 
-  @is_in_message = false
+  @message = none
   @draft.add_run(@current().index, run)
 }
 
