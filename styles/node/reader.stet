@@ -1,7 +1,6 @@
 // Reads what Node prints for an error, in which a cause is a property nested in its effect.
 
 import ../../model { Run, Trace }
-import ../draft { Draft }
 import ../headlines { Mark }
 import ../node { caused_by, frame_indent, property_indent, without_ref }
 import ../scan
@@ -9,11 +8,8 @@ import ./frameless
 import ./guesses
 import ./inline_properties
 import ./properties { has_bracket_lead }
-import ./restore
+import ./tree { Tree }
 import ./values { is_error, kind_of }
-
-// An error whose properties may still follow.
-data Open { index: Int, indent: Int }
 
 // What's known of the error whose message is being read, which decides what can end that message.
 type Message =
@@ -25,9 +21,7 @@ type Message =
   | unsure
 
 type Reader {
-  draft: Draft = Draft {},
-  // From the outermost to the one being read.
-  open: List<Open> = [],
+  tree: Tree = Tree.new(),
   // This is none once the latest error's message has ended.
   message: Message? = none,
   // The lines since the last frame that aren't part of a message, with their indentation.
@@ -37,18 +31,14 @@ type Reader {
   is_stack_closed: Bool = false,
   // Whether the latest line opened a list of members, of which the first would continue the chain.
   awaits_member: Bool = false,
-  // How far Node would indent the next property, going by the brackets that are open.
-  next_indent: Int = 0,
-  collapsed_room: Int = restore.max_collapsed,
-  // How many errors are above the latest closing line of a crash. Nothing can be added to those.
-  finished: Int = 0,
-  // Whether a message since then has had a line of carets, as a child's crash does.
+  // Whether a message since the last finished crash has had a line of carets, as a child's crash
+  // does.
   quotes_mark: Bool = false,
 }
 
 pub fn parse(lines: [Str], mark: Mark? = none) -> Trace {
   var reader = Reader {}, is_in_stack = false, latest_mark = mark, added_end: Int? = none
-  if mark is some(found) { reader.start_trace(lines[found.line_index]) }
+  if mark is some(found) { reader.open_trace(lines[found.line_index]) }
   for line_index in headlines.line_after(mark)..lines.size {
     if line_index < headlines.line_after(latest_mark) { continue }
 
@@ -61,15 +51,14 @@ pub fn parse(lines: [Str], mark: Mark? = none) -> Trace {
         and (follows_frame or node.is_place(location)) {
       reader.add_run(Run.of(function, location), indent)
       reader.is_stack_closed = line.ends_with(` {`) or line.ends_with(",")
-      reader.move_below(line, reader.current().indent)
+      reader.tree.move_below_error(line)
     } else if node.shared_count(line) is some(count) {
       reader.add_run(Run.missing(count), indent)
     } else if follows_frame and node.collapsed(line) is some((count, period)) {
-      edit runs = reader.draft.entries[reader.current().index].exception.runs
-      restore.add_collapsed(edit runs, count, period, edit reader.collapsed_room)
+      reader.tree.add_collapsed(count, period)
     } else if reader.is_below_trace(raw) and node.mark_at(lines, line_index) is some(later) {
       (latest_mark, is_in_stack) = (later, false)
-      reader.start_trace(lines[later.line_index])
+      reader.open_trace(lines[later.line_index])
     } else if node.is_closing(line) and not reader.is_quoted(raw, lines[line_index + 1..]) {
       is_in_stack = false
       reader.finish_crash(indent)
@@ -84,99 +73,81 @@ pub fn parse(lines: [Str], mark: Mark? = none) -> Trace {
   }
 
   reader.ensure_first()
-  restore.fill_shared(edit reader.draft)
-  (take reader.draft).finish(:node, outermost: 0)
+  (take reader.tree).into_trace()
 }
 
-fn Reader.current(self) -> Open { @open.last() else panic("an error has been started") }
-
-// A line's indent, or the one that Node gave it if a logger has stripped that.
-fn Reader.indent_of(self, raw: Str) -> Int {
-  indent = scan.indent_of(raw)
-  if indent == 0 and @open.first()?.indent == 0 { @next_indent } else { indent }
-}
-
-// Moves on from a line that ends the value with this indent, or opens its brackets.
-fn Reader.move_below(edit self, line: Str, indent: Int) {
-  @next_indent = indent + if is_opener(line) { property_indent } else { 0 }
-}
-
-fn is_opener(line: Str) -> Bool { line.bytes.last() is some('{' | '[') }
-
-fn Reader.start(edit self, first_line: Str, indent: Int) -> Int {
+// Adds an error, whose message may go on below this line.
+fn Reader.open_error(edit self, first_line: Str, indent: Int) {
   line = first_line.trim_suffix(",")
-  is_frameless = frameless.is_certain(line)
-  index = @draft.start([
-    if is_frameless {
-      inline_properties.cut(line).0[1..].trim_suffix(` {`).trim_suffix("]")
-    } else {
-      first_line
-    },
-  ])
-  @open.push(Open { index, indent })
   @is_stack_closed = false
-  @message = if is_frameless { none } else { :unsure }
-  index
+  if frameless.is_certain(line) {
+    @tree.push(inline_properties.cut(line).0[1..].trim_suffix(` {`).trim_suffix("]"), indent)
+    @message = none
+  } else {
+    @tree.push(first_line, indent)
+    @message = :unsure
+  }
 }
 
 // Whether a line is outside the errors that have been read, and their properties.
 fn Reader.is_below_trace(self, raw: Str) -> Bool {
-  @open.first() is some(outermost) and @message is none and @indent_of(raw) <= outermost.indent
+  @tree.outermost() is some(outermost)
+    and @message is none
+    and @tree.indent_of(raw) <= outermost.indent
 }
 
 // Whether a closing line is a child's, in the message of an error that goes on below it.
 fn Reader.is_quoted(self, raw: Str, below: [Str]) -> Bool {
-  scan.indent_of(raw) > (@open.first()?.indent else 0)
+  scan.indent_of(raw) > (@tree.outermost()?.indent else 0)
     or node.is_frame(below.first_where(line => not line.is_blank()) else "")
     or ((@quotes_mark or @message is not none) and node.closes_again(below))
 }
 
 fn Reader.finish_crash(edit self, indent: Int) {
-  if @open.is_empty() and not guesses.has_error(@loose) {
+  if @tree.is_empty() and not guesses.has_error(@loose) {
     @loose.clear()  // The crash itself was cut from the input.
     return
   }
 
   @ensure_first()
-  @open = [Open { index: @open[0].index, indent }]
+  @tree.finish_crash(indent)
   @loose.clear()
   (@message, @awaits_member, @quotes_mark) = (none, false, false)
-  (@finished, @next_indent) = (@draft.entries.size, indent)
 }
 
-// Starts a trace at a line that's known to be its outermost error's first.
-fn Reader.start_trace(edit self, raw: Str) {
-  @start_outermost(without_ref(raw.trim()), scan.indent_of(raw))
+// Opens a trace at a line that's known to be its outermost error's first.
+fn Reader.open_trace(edit self, raw: Str) {
+  @open_outermost(without_ref(raw.trim()), scan.indent_of(raw))
 }
 
-fn Reader.start_outermost(edit self, line: Str, indent: Int) {
-  @open.clear()
+fn Reader.open_outermost(edit self, line: Str, indent: Int) {
+  @tree.close_all()
   @loose.clear()
-  @move_below(line, indent)
+  @tree.move_below(line, indent)
   (first_part, inline) = inline_properties.cut(line)
   error = frameless.text_of(first_part) else {
-    _ = @start(line, indent)
+    @open_error(line, indent)
     if not line.starts_with("[") { @message = :not_in_brackets }
     return
   }
 
-  _ = @start(error, indent)
+  @open_error(error, indent)
   @message = none
   @add_inline_causes(inline, indent)
 }
 
-// Starts an error whose message was guessed among the loose lines.
+// Opens an error whose message was guessed among the loose lines.
 fn Reader.open_guessed(edit self, message: [Str], indent: Int) {
   from message
 
-  _ = @start(message.first() else headlines.unknown_error, indent)
+  @open_error(message.first() else headlines.unknown_error, indent)
   for line in message[min(1, message.size)..] { @add_text(line) }
   @loose.clear()
 }
 
 // Opens the input's first error, if no mark or frame has done so.
 fn Reader.ensure_first(edit self) {
-  if @open.is_empty() { @open_first(guesses.first_without_frames(@loose), 0) }
+  if @tree.is_empty() { @open_first(guesses.first_without_frames(@loose), 0) }
 }
 
 fn Reader.open_first(edit self, guess: guesses.First, indent: Int) {
@@ -187,7 +158,7 @@ fn Reader.open_first(edit self, guess: guesses.First, indent: Int) {
     :in_brackets(at) => {
       // Its properties become loose lines again.
       lines = replace(edit @loose, [])
-      @start_outermost(frameless.without_label(lines[at]), scan.indent_of(lines[at]))
+      @open_outermost(frameless.without_label(lines[at]), scan.indent_of(lines[at]))
       for raw in lines[at + 1..] { @add_text(raw) }
     }
   }
@@ -207,7 +178,7 @@ fn Reader.add_line(edit self, raw: Str, is_above_frame: Bool) {
   } else if has_bracket_lead(line)
       and @is_below_trace(raw)
       and frameless.is_possible(without_ref(line)) {
-    @start_trace(raw)
+    @open_trace(raw)
   } else if not line.is_empty() and not node.starts_like_closing(line) {
     @add_text(raw)
   }
@@ -218,14 +189,14 @@ fn Reader.end_added_cause(edit self, raw: Str) {
   from raw
 
   last = properties.without_lead(raw.trim_end())
-  if @open.is_empty() and @cause_value(last.trim(), false) is none {
+  if @tree.is_empty() and @cause_value(last.trim(), false) is none {
     @add_text(raw)  // Its wrapper has no frames, and will be known by that brace.
     return
   }
 
   @add_line(last, is_above_frame: false)
   @message = none
-  @move_below(raw.trim_end(), @current().indent)
+  @tree.move_below_error(raw.trim_end())
 }
 
 // Above a stack, the plainer keys could be a message's own words, so they need a plainer error.
@@ -235,7 +206,7 @@ fn Reader.cause_value(self, line: Str, is_above_frame: Bool) -> Str? {
   if line.strip_prefix(properties.cause_key) is some(value) { return value }
 
   value = try (line.strip_prefix("cause: ") else line.strip_prefix(caused_by))
-  is_cause = if @message is not none or @open.is_empty() {
+  is_cause = if @message is not none or @tree.is_empty() {
     is_error(value)
   } else {
     kind_of(without_ref(value), is_above_frame) is not :not_an_error
@@ -249,7 +220,7 @@ fn Reader.add_members(edit self, raw: Str) {
 
   @ensure_first()
   @message = none
-  (line, indent) = (raw.trim(), @indent_of(raw))
+  (line, indent) = (raw.trim(), @tree.indent_of(raw))
   if line == properties.members_key {
     @awaits_member = @follows_member(indent)
     @add_text(raw)
@@ -260,8 +231,8 @@ fn Reader.add_members(edit self, raw: Str) {
 
 // An AggregateError with no cause of its own is explained by its first member.
 fn Reader.follows_member(edit self, key_indent: Int) -> Bool {
-  owner = @owner_at(key_indent)
-  key_indent <= owner.indent + property_indent and @draft.entries[owner.index].cause is none
+  owner = @tree.owner_at(key_indent)
+  key_indent <= owner.indent + property_indent and not @tree.has_cause(owner)
 }
 
 // Properties stay loose, and are never shown, because they often hold requests and their secrets.
@@ -270,41 +241,30 @@ fn Reader.add_text(edit self, raw: Str) {
 
   line = raw.trim()
   if @message is none {
-    if line.get(0) is some('}' | ']') { @next_indent = max(@next_indent - property_indent, 0) }
-
-    // What's inside these brackets doesn't belong to an earlier error at their level.
-    if is_opener(line) and not @open.is_empty() { _ = @owner_at(@indent_of(raw)) }
-    @move_below(line, @next_indent)
+    @tree.move_below_loose(raw)
     @loose.push(raw)
     return
   }
 
   if @message is some(:in_brackets) and frameless.before_bracket(line) is some(last) {
-    if not last.is_blank() { @draft.add_detail(@current().index, last) }
+    if not last.is_blank() { @tree.add_detail(@tree.current(), last) }
   } else {
-    @draft.add_detail(@current().index, line)
+    @tree.add_detail(@tree.current(), line)
     if not @opens_properties(raw) { return }
   }
 
   @message = none
-  @move_below(line, @current().indent)
+  @tree.move_below_error(line)
 }
 
 // Whether a line of the message is its last. The frames may all be of a shape that isn't known.
 fn Reader.opens_properties(self, raw: Str) -> Bool {
   line = raw.trim()
   if line.starts_with("at ") and line.ends_with(` {`) {
-    return scan.indent_of(raw) == @current().indent + frame_indent
+    return scan.indent_of(raw) == @tree.current().indent + frame_indent
   }
 
   has_bracket_lead(line) and @message is not some(:not_in_brackets)
-}
-
-// Closes the errors that a line with this indent can't be inside, and returns the one that's left.
-fn Reader.owner_at(edit self, indent: Int) -> Open {
-  // A cause that isn't a property, as in "Caused by: ", belongs to the latest error.
-  while indent > 0 and @open.size > 1 and @current().indent >= indent { _ = @open.pop() }
-  @current()
 }
 
 fn Reader.add_cause(
@@ -315,21 +275,21 @@ fn Reader.add_cause(
   is_member: Bool = false,
 ) {
   @ensure_first()
-  indent = @indent_of(raw)
-  @move_below(value, indent)
-  inline = @start_cause(value, indent, is_above_frame, is_member)
+  indent = @tree.indent_of(raw)
+  @tree.move_below(value, indent)
+  inline = @open_cause(value, indent, is_above_frame, is_member)
   @add_inline_causes(inline, indent)
 }
 
 fn Reader.add_inline_causes(edit self, inline: Str, indent: Int) {
   for cause in inline_properties.causes(inline) {
-    _ = @owner_at(indent + cause.ended_depth * property_indent)
+    _ = @tree.owner_at(indent + cause.ended_depth * property_indent)
     key_indent = indent + cause.depth * property_indent
     if not cause.is_member {
-      _ = @start_cause(cause.value, key_indent)
+      _ = @open_cause(cause.value, key_indent)
     } else if @follows_member(key_indent)
         and kind_of(without_ref(cause.value), false) is :frameless {
-      _ = @start_cause(cause.value, key_indent + property_indent, is_member: true)
+      _ = @open_cause(cause.value, key_indent + property_indent, is_member: true)
     }
 
     @message = none
@@ -337,7 +297,7 @@ fn Reader.add_inline_causes(edit self, inline: Str, indent: Int) {
 }
 
 // Returns the properties that are on the cause's own line.
-fn Reader.start_cause(
+fn Reader.open_cause(
   edit self,
   printed: Str,
   indent: Int,
@@ -348,8 +308,9 @@ fn Reader.start_cause(
 
   @loose.clear()
   @message = none
-  owner = @owner_at(indent)
-  is_direct = owner.index >= @finished and (is_member or indent <= owner.indent + property_indent)
+  owner = @tree.owner_at(indent)
+  is_direct =
+    not @tree.is_finished(owner) and (is_member or indent <= owner.indent + property_indent)
   value = without_ref(printed)
   kind = kind_of(value, is_above_frame)
 
@@ -361,65 +322,49 @@ fn Reader.start_cause(
   }
 
   if kind is :not_an_error {
-    if is_direct {
-      @draft.add_detail(owner.index, properties.cause_key + first_part)
-    }
-
+    if is_direct { @tree.add_detail(owner, properties.cause_key + first_part) }
     return inline
   }
 
-  index = if kind is :frameless {
-    @start_in_brackets(first_part, indent)
+  if kind is :frameless {
+    whole = frameless.before_bracket(first_part[1..])
+    @open_error(whole else first_part[1..], indent)
+    @message = if whole is none { :in_brackets } else { none }
+    @is_stack_closed = true
   } else {
-    @start(value, indent)
+    @open_error(value, indent)
   }
 
-  if is_direct { @draft.entries[owner.index].cause = index }
+  if is_direct { @tree.make_current_cause_of(owner) }
   inline
-}
-
-fn Reader.start_in_brackets(edit self, line: Str, indent: Int) -> Int {
-  whole = frameless.before_bracket(line[1..])
-  index = @start(whole else line[1..], indent)
-  @message = if whole is none { :in_brackets } else { none }
-  @is_stack_closed = true
-  index
 }
 
 fn Reader.add_run(edit self, take run: Run, indent: Int) {
   error_indent = max(indent - frame_indent, 0)
   is_flat = indent == 0
-  if @open.is_empty() {
+  if @tree.is_empty() {
     @open_first(guesses.first_above_frame(@loose, error_indent, is_flat), error_indent)
   }
 
   if not @loose.is_empty() { @open_later(error_indent, is_flat) }
-  if @current().index < @finished { _ = @start(headlines.unknown_error, error_indent) }
+  if @tree.is_finished(@tree.current()) { @open_error(headlines.unknown_error, error_indent) }
 
   @message = none
-  @draft.add_run(@current().index, run)
+  @tree.add_run(run)
 }
 
 // Frames that follow loose lines belong to an error in some other property, or to another trace,
 // unless those were just stray log lines.
 fn Reader.open_later(edit self, indent: Int, is_flat: Bool) {
-  error_indent = if is_flat { @next_indent } else { indent }
-  place = @place_of(error_indent, is_flat)
+  error_indent = if is_flat { @tree.next_indent } else { indent }
+  place = @tree.place_of(error_indent, is_flat)
   may_go_on =
-    error_indent == @current().indent and not @is_stack_closed and place is not :below_crash
+    error_indent == @tree.current().indent and not @is_stack_closed and place is not :below_crash
   if may_go_on and guesses.find_named(@loose, indent) is none {
     @loose.clear()
     return
   }
 
-  _ = @owner_at(error_indent)
+  _ = @tree.owner_at(error_indent)
   @open_guessed(guesses.later_error(@loose, place, indent, is_flat), error_indent)
-}
-
-fn Reader.place_of(self, indent: Int, is_flat: Bool) -> guesses.Place {
-  is_level = indent == @open[0].indent
-  if is_level and @finished > 0 { return :below_crash }
-  if is_flat { return :flat }
-  if not is_level { return :in_property }
-  if indent > 0 { :indented } else { :in_log }
 }
