@@ -3,7 +3,7 @@
 //
 // Read this file first. It says how properties begin, and counts their braces to find their end.
 // The others that deal with them go by where they are:
-// - reader.stet: below the error that's being read, and nested.stet for an error among them
+// - builder.stet: below the error that's being read, and nested.stet for an error among them
 // - frameless.stet: after an error in brackets
 // - inline_properties.stet: on their owner's own line
 // - quotes.stet: in a message, whichever runtime's it is
