@@ -1,5 +1,5 @@
-// Recognizes the lines that Node prints around an error's own words: its frames, their
-// abbreviations, its mark and its closing line. node/reader.stet makes a trace of them.
+// Recognizes what Node prints, one piece at a time: frames and their abbreviations, a crash's mark
+// and closing line, an added cause and an error's name. node/reader.stet makes a trace of them.
 
 import ../model { Count }
 import ./headlines { Mark }

@@ -1,5 +1,8 @@
 // Makes errors of Node's lines. A cause is a property that's nested in its effect, so each line is
 // part of a message, opens a cause, or stays loose until a frame shows what it was.
+//
+// An `add_` method takes in a line, a `push_` method puts an error in the tree, and a `settle_`
+// method decides what the loose lines were.
 
 import ../../model { Count, Run, Trace }
 import ../headlines
@@ -35,11 +38,6 @@ pub type Builder {
 
 pub fn Builder.new() -> Builder { Builder {} }
 
-pub fn Builder.into_trace(take self) -> Trace {
-  @ensure_first()
-  (take @tree).into_trace()
-}
-
 pub fn Builder.is_in_message(self) -> Bool { @message is not none }
 
 pub fn Builder.outermost_indent(self) -> Int { @tree.outermost()?.indent else 0 }
@@ -51,11 +49,16 @@ pub fn Builder.is_below_trace(self, raw: Str) -> Bool {
     and @tree.indent_of(raw) <= outermost.indent
 }
 
+// Begins a trace at a line that's known to be its outermost error's first.
+pub fn Builder.begin_trace(edit self, raw: Str) {
+  @push_outermost(without_ref(raw.trim()), scan.indent_of(raw))
+}
+
 // Returns false if there's no crash to finish, because it was cut from the input.
 pub fn Builder.finish_crash(edit self, indent: Int) -> Bool {
   has_crash = not @tree.is_empty() or guesses.has_error(@loose)
   if has_crash {
-    @ensure_first()
+    @settle_without_frames()
     @tree.finish_crash(indent)
     (@message, @awaits_member) = (none, false)
   }
@@ -64,66 +67,33 @@ pub fn Builder.finish_crash(edit self, indent: Int) -> Bool {
   has_crash
 }
 
-// Adds an error, whose message may go on below this line.
-fn Builder.open_error(edit self, first_line: Str, indent: Int) {
-  line = first_line.trim_suffix(",")
-  @is_stack_closed = false
-  if frameless.is_certain(line) {
-    @tree.push(inline_properties.cut(line).0[1..].trim_suffix(` {`).trim_suffix("]"), indent)
-    @message = none
-  } else {
-    @tree.push(first_line, indent)
-    @message = :unsure
-  }
+pub fn Builder.into_trace(take self) -> Trace {
+  @settle_without_frames()
+  (take @tree).into_trace()
 }
 
-// Opens a trace at a line that's known to be its outermost error's first.
-pub fn Builder.open_trace(edit self, raw: Str) {
-  @open_outermost(without_ref(raw.trim()), scan.indent_of(raw))
-}
-
-fn Builder.open_outermost(edit self, line: Str, indent: Int) {
-  @tree.close_all()
-  @loose.clear()
-  @tree.move_below(line, indent)
-  (first_part, inline) = inline_properties.cut(line)
-  error = frameless.text_of(first_part) else {
-    @open_error(line, indent)
-    if not line.starts_with("[") { @message = :not_in_brackets }
-    return
+pub fn Builder.add_run(edit self, take run: Run, indent: Int) {
+  error_indent = max(indent - frame_indent, 0)
+  is_flat = indent == 0
+  if @tree.is_empty() {
+    @settle_first(guesses.first_above_frame(@loose, error_indent, is_flat), error_indent)
   }
 
-  @open_error(error, indent)
+  if not @loose.is_empty() { @settle_loose(error_indent, is_flat) }
+  if @tree.is_finished(@tree.current()) { @push_error(headlines.unknown_error, error_indent) }
+
   @message = none
-  @add_inline_causes(inline, indent)
+  @tree.add_run(run)
 }
 
-// Opens an error whose message was guessed among the loose lines.
-fn Builder.open_guessed(edit self, message: [Str], indent: Int) {
-  from message
-
-  @open_error(message.first() else headlines.unknown_error, indent)
-  for line in message[min(1, message.size)..] { @add_text(line) }
-  @loose.clear()
+// A stack's last frame may end with a brace or a comma.
+pub fn Builder.end_frame(edit self, line: Str) {
+  @is_stack_closed = line.ends_with(` {`) or line.ends_with(",")
+  @tree.move_below_error(line)
 }
 
-// Opens the input's first error, if no mark or frame has done so.
-fn Builder.ensure_first(edit self) {
-  if @tree.is_empty() { @open_first(guesses.first_without_frames(@loose), 0) }
-}
-
-fn Builder.open_first(edit self, guess: guesses.First, indent: Int) {
-  from guess
-
-  match guess {
-    :among(lines) => @open_guessed(headlines.from_headline(lines), indent)
-    :in_brackets(at) => {
-      // Its properties become loose lines again.
-      lines = replace(edit @loose, [])
-      @open_outermost(frameless.without_label(lines[at]), scan.indent_of(lines[at]))
-      for raw in lines[at + 1..] { @add_text(raw) }
-    }
-  }
+pub fn Builder.add_collapsed(edit self, count: Count, period: Count) {
+  @tree.add_collapsed(count, period)
 }
 
 pub fn Builder.add_line(edit self, raw: Str, is_above_frame: Bool) {
@@ -140,7 +110,7 @@ pub fn Builder.add_line(edit self, raw: Str, is_above_frame: Bool) {
   } else if has_bracket_lead(line)
       and @is_below_trace(raw)
       and frameless.is_possible(without_ref(line)) {
-    @open_trace(raw)
+    @begin_trace(raw)
   } else if not line.is_empty() and not node.starts_like_closing(line) {
     @add_text(raw)
   }
@@ -159,42 +129,6 @@ pub fn Builder.end_added_cause(edit self, raw: Str) {
   @add_line(last, is_above_frame: false)
   @message = none
   @tree.move_below_error(raw.trim_end())
-}
-
-// Above a stack, the plainer keys could be a message's own words, so they need a plainer error.
-fn Builder.cause_value(self, line: Str, is_above_frame: Bool) -> Str? {
-  from line
-
-  if line.strip_prefix(properties.cause_key) is some(value) { return value }
-
-  value = try (line.strip_prefix("cause: ") else line.strip_prefix(caused_by))
-  is_cause = if @is_in_message() or @tree.is_empty() {
-    is_error(value)
-  } else {
-    kind_of(without_ref(value), is_above_frame) is not :not_an_error
-  }
-
-  if is_cause { value } else { none }
-}
-
-fn Builder.add_members(edit self, raw: Str) {
-  from raw
-
-  @ensure_first()
-  @message = none
-  (line, indent) = (raw.trim(), @tree.indent_of(raw))
-  if line == properties.members_key {
-    @awaits_member = @follows_member(indent)
-    @add_text(raw)
-  } else {
-    @add_inline_causes(line, indent - property_indent)
-  }
-}
-
-// An AggregateError with no cause of its own is explained by its first member.
-fn Builder.follows_member(edit self, key_indent: Int) -> Bool {
-  owner = @tree.owner_at(key_indent)
-  key_indent <= owner.indent + property_indent and not @tree.has_cause(owner)
 }
 
 // Properties stay loose, and are never shown, because they often hold requests and their secrets.
@@ -229,6 +163,22 @@ fn Builder.opens_properties(self, raw: Str) -> Bool {
   has_bracket_lead(line) and @message is not some(:not_in_brackets)
 }
 
+// Above a stack, the plainer keys could be a message's own words, so they need a plainer error.
+fn Builder.cause_value(self, line: Str, is_above_frame: Bool) -> Str? {
+  from line
+
+  if line.strip_prefix(properties.cause_key) is some(value) { return value }
+
+  value = try (line.strip_prefix("cause: ") else line.strip_prefix(caused_by))
+  is_cause = if @is_in_message() or @tree.is_empty() {
+    is_error(value)
+  } else {
+    kind_of(without_ref(value), is_above_frame) is not :not_an_error
+  }
+
+  if is_cause { value } else { none }
+}
+
 fn Builder.add_cause(
   edit self,
   value: Str,
@@ -236,11 +186,31 @@ fn Builder.add_cause(
   is_above_frame: Bool,
   is_member: Bool = false,
 ) {
-  @ensure_first()
+  @settle_without_frames()
   indent = @tree.indent_of(raw)
   @tree.move_below(value, indent)
-  inline = @open_cause(value, indent, is_above_frame, is_member)
+  inline = @push_cause(value, indent, is_above_frame, is_member)
   @add_inline_causes(inline, indent)
+}
+
+fn Builder.add_members(edit self, raw: Str) {
+  from raw
+
+  @settle_without_frames()
+  @message = none
+  (line, indent) = (raw.trim(), @tree.indent_of(raw))
+  if line == properties.members_key {
+    @awaits_member = @follows_member(indent)
+    @add_text(raw)
+  } else {
+    @add_inline_causes(line, indent - property_indent)
+  }
+}
+
+// An AggregateError with no cause of its own is explained by its first member.
+fn Builder.follows_member(edit self, key_indent: Int) -> Bool {
+  owner = @tree.owner_at(key_indent)
+  key_indent <= owner.indent + property_indent and not @tree.has_cause(owner)
 }
 
 fn Builder.add_inline_causes(edit self, inline: Str, indent: Int) {
@@ -248,18 +218,47 @@ fn Builder.add_inline_causes(edit self, inline: Str, indent: Int) {
     _ = @tree.owner_at(indent + cause.ended_depth * property_indent)
     key_indent = indent + cause.depth * property_indent
     if not cause.is_member {
-      _ = @open_cause(cause.value, key_indent)
+      _ = @push_cause(cause.value, key_indent)
     } else if @follows_member(key_indent)
         and kind_of(without_ref(cause.value), false) is :frameless {
-      _ = @open_cause(cause.value, key_indent + property_indent, is_member: true)
+      _ = @push_cause(cause.value, key_indent + property_indent, is_member: true)
     }
 
     @message = none
   }
 }
 
+// Adds an error, whose message may go on below this line.
+fn Builder.push_error(edit self, first_line: Str, indent: Int) {
+  line = first_line.trim_suffix(",")
+  @is_stack_closed = false
+  if frameless.is_certain(line) {
+    @tree.push(inline_properties.cut(line).0[1..].trim_suffix(` {`).trim_suffix("]"), indent)
+    @message = none
+  } else {
+    @tree.push(first_line, indent)
+    @message = :unsure
+  }
+}
+
+fn Builder.push_outermost(edit self, line: Str, indent: Int) {
+  @tree.close_all()
+  @loose.clear()
+  @tree.move_below(line, indent)
+  (first_part, inline) = inline_properties.cut(line)
+  error = frameless.text_of(first_part) else {
+    @push_error(line, indent)
+    if not line.starts_with("[") { @message = :not_in_brackets }
+    return
+  }
+
+  @push_error(error, indent)
+  @message = none
+  @add_inline_causes(inline, indent)
+}
+
 // Returns the properties that are on the cause's own line.
-fn Builder.open_cause(
+fn Builder.push_cause(
   edit self,
   printed: Str,
   indent: Int,
@@ -290,44 +289,48 @@ fn Builder.open_cause(
 
   if kind is :frameless {
     whole = frameless.before_bracket(first_part[1..])
-    @open_error(whole else first_part[1..], indent)
+    @push_error(whole else first_part[1..], indent)
     @message = if whole is none { :in_brackets } else { none }
     @is_stack_closed = true
   } else {
-    @open_error(value, indent)
+    @push_error(value, indent)
   }
 
   if is_direct { @tree.make_current_cause_of(owner) }
   inline
 }
 
-pub fn Builder.add_run(edit self, take run: Run, indent: Int) {
-  error_indent = max(indent - frame_indent, 0)
-  is_flat = indent == 0
-  if @tree.is_empty() {
-    @open_first(guesses.first_above_frame(@loose, error_indent, is_flat), error_indent)
+// Adds an error whose message was guessed among the loose lines.
+fn Builder.push_guessed(edit self, message: [Str], indent: Int) {
+  from message
+
+  @push_error(message.first() else headlines.unknown_error, indent)
+  for line in message[min(1, message.size)..] { @add_text(line) }
+  @loose.clear()
+}
+
+// Finds the input's first error, if no mark or frame has done so.
+fn Builder.settle_without_frames(edit self) {
+  if @tree.is_empty() { @settle_first(guesses.first_without_frames(@loose), 0) }
+}
+
+fn Builder.settle_first(edit self, guess: guesses.First, indent: Int) {
+  from guess
+
+  match guess {
+    :among(lines) => @push_guessed(headlines.from_headline(lines), indent)
+    :in_brackets(at) => {
+      // Its properties become loose lines again.
+      lines = replace(edit @loose, [])
+      @push_outermost(frameless.without_label(lines[at]), scan.indent_of(lines[at]))
+      for raw in lines[at + 1..] { @add_text(raw) }
+    }
   }
-
-  if not @loose.is_empty() { @open_later(error_indent, is_flat) }
-  if @tree.is_finished(@tree.current()) { @open_error(headlines.unknown_error, error_indent) }
-
-  @message = none
-  @tree.add_run(run)
-}
-
-// A stack's last frame may end with a brace or a comma.
-pub fn Builder.end_frame(edit self, line: Str) {
-  @is_stack_closed = line.ends_with(` {`) or line.ends_with(",")
-  @tree.move_below_error(line)
-}
-
-pub fn Builder.add_collapsed(edit self, count: Count, period: Count) {
-  @tree.add_collapsed(count, period)
 }
 
 // Frames that follow loose lines belong to an error in some other property, or to another trace,
 // unless those were just stray log lines.
-fn Builder.open_later(edit self, indent: Int, is_flat: Bool) {
+fn Builder.settle_loose(edit self, indent: Int, is_flat: Bool) {
   error_indent = if is_flat { @tree.next_indent } else { indent }
   place = @tree.place_of(error_indent, is_flat)
   may_go_on =
@@ -338,5 +341,5 @@ fn Builder.open_later(edit self, indent: Int, is_flat: Bool) {
   }
 
   _ = @tree.owner_at(error_indent)
-  @open_guessed(guesses.later_error(@loose, place, indent, is_flat), error_indent)
+  @push_guessed(guesses.later_error(@loose, place, indent, is_flat), error_indent)
 }

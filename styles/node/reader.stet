@@ -19,7 +19,7 @@ type Reader {
 
 pub fn parse(lines: [Str], mark: Mark? = none) -> Trace {
   var reader = Reader {}, at = headlines.line_after(mark)
-  if mark is some(found) { reader.builder.open_trace(lines[found.line_index]) }
+  if mark is some(found) { reader.builder.begin_trace(lines[found.line_index]) }
   while at < lines.size { at = reader.read_line(lines, at) }
   (take reader.builder).into_trace()
 }
@@ -36,7 +36,7 @@ fn Reader.read_line(edit self, lines: [Str], at: Int) -> Int {
   if @is_in_stack { return at + 1 }
 
   if @builder.is_below_trace(raw) and node.mark_at(lines, at) is some(mark) {
-    @builder.open_trace(lines[mark.line_index])
+    @builder.begin_trace(lines[mark.line_index])
     return headlines.line_after(mark)
   }
 
