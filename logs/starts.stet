@@ -47,7 +47,7 @@ pub fn find(lines: [Str]) -> Findings {
       awaits_frame = false
     }
 
-    is_below_go_header = is_below_go_header or go.is_stack_header(line)
+    is_below_go_header = is_below_go_header or go.is_stack_header(line.trim())
   }
 
   found

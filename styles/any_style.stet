@@ -102,7 +102,7 @@ fn first_frame(styles: [Style], lines: [Str], in_panic: [Bool] = []) -> Int? {
   for at, line in lines {
     if in_panic.get(at) == true { continue }
     if styles.any(style => ends_frame(style, lines, at, is_below_go_header)) { return at }
-    is_below_go_header = is_below_go_header or go.is_stack_header(line)
+    is_below_go_header = is_below_go_header or go.is_stack_header(line.trim())
   }
 
   none

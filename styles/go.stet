@@ -13,7 +13,7 @@ const deferred_call = "a deferred call"
 const uncounted_frames = "...additional frames elided..."
 
 // Go's frames look too much like a log's words, so only the header above them tells its style.
-pub fn is_telltale(line: Str) -> Bool { is_stack_header(line) }
+pub fn is_telltale(line: Str) -> Bool { is_stack_header(line.trim()) }
 
 pub fn starts_crash(line: Str) -> Bool {
   line.starts_with("panic: ") or line.starts_with("fatal error: ")
@@ -55,8 +55,9 @@ fn names_signal(line: Str) -> Bool {
 // or a goroutine. Of each line above Go's last goroutine, this says whether it starts a panic or
 // is in such a message.
 pub fn panic_lines(lines: [Str]) -> List<Bool> {
-  end = lines.find_last_where(line => line.starts_with("goroutine ") and is_stack_header(line))
-    else 0
+  end = lines.find_last_where(
+    line => line.starts_with("goroutine ") and is_stack_header(line.trim())
+  ) else 0
   var in_panic = List<Bool>()
   for line in lines[..end] {
     goes_on = in_panic.last() == true and (line.is_empty() or scan.indent_of(line) > 0)
@@ -78,7 +79,8 @@ pub fn find_message_end(lines: [Str], in_panic: [Bool]) -> Int? {
 
 pub fn parse(lines: [Str], mark: Mark? = none, message_end: Int = 0) -> Trace {
   start = max(headlines.line_after(mark), message_end)
-  first_header = start + (lines[start..].find_where(is_stack_header) else lines.size - start)
+  first_header =
+    start + (lines[start..].find_where(raw => is_stack_header(raw.trim())) else lines.size - start)
   preamble = lines[start..first_header].map(line => line.trim()).filter(line => not line.is_empty())
   errors: List<Exception> = match mark {
     some(signal) => [Exception { headline: signal.error, details: preamble.map(line => copy line) }]
@@ -103,8 +105,7 @@ pub fn parse(lines: [Str], mark: Mark? = none, message_end: Int = 0) -> Trace {
 }
 
 // Such as "goroutine 7 [running]:".
-pub fn is_stack_header(raw: Str) -> Bool {
-  line = raw.trim()
+pub fn is_stack_header(line: Str) -> Bool {
   line == "runtime stack:"
     or (line.ends_with("]:")
       and line.strip_prefix("goroutine ") is some(rest)

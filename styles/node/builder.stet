@@ -96,15 +96,16 @@ pub fn Builder.add_collapsed(edit self, count: Count, period: Count) {
   @tree.add_collapsed(count, period)
 }
 
-pub fn Builder.add_line(edit self, raw: Str, is_above_frame: Bool) {
+// Adds a line that isn't part of a stack. `next` is the one below it.
+pub fn Builder.add_line(edit self, raw: Str, next: Str) {
   from raw
 
   line = raw.trim()
   is_member = replace(edit @awaits_member, false)
-  if is_member and kind_of(without_ref(line), is_above_frame) is not :not_an_error {
-    @add_cause(line, raw, is_above_frame, is_member)
-  } else if @cause_value(line, is_above_frame) is some(value) {
-    @add_cause(value, raw, is_above_frame)
+  if is_member and kind_of(without_ref(line), next) is not :not_an_error {
+    @add_cause(line, raw, next, is_member)
+  } else if @cause_value(line, next) is some(value) {
+    @add_cause(value, raw, next)
   } else if line.starts_with(properties.members_key) and @message is none {
     @add_members(raw)
   } else if has_bracket_lead(line)
@@ -121,12 +122,12 @@ pub fn Builder.end_added_cause(edit self, raw: Str) {
   from raw
 
   last = properties.without_lead(raw.trim_end())
-  if @tree.is_empty() and @cause_value(last.trim(), false) is none {
+  if @tree.is_empty() and @cause_value(last.trim(), next: "") is none {
     @add_text(raw)  // Its wrapper has no frames, and will be known by that brace.
     return
   }
 
-  @add_line(last, is_above_frame: false)
+  @add_line(last, next: "")
   @message = none
   @tree.move_below_error(raw.trim_end())
 }
@@ -135,13 +136,13 @@ pub fn Builder.end_added_cause(edit self, raw: Str) {
 fn Builder.add_text(edit self, raw: Str) {
   from raw
 
-  line = raw.trim()
   if @message is none {
     @tree.move_below_loose(raw)
     @loose.push(raw)
     return
   }
 
+  line = raw.trim()
   if @message is some(:in_brackets) and frameless.before_bracket(line) is some(last) {
     if not last.is_blank() { @tree.add_detail(@tree.current(), last) }
   } else {
@@ -164,7 +165,7 @@ fn Builder.opens_properties(self, raw: Str) -> Bool {
 }
 
 // Above a stack, the plainer keys could be a message's own words, so they need a plainer error.
-fn Builder.cause_value(self, line: Str, is_above_frame: Bool) -> Str? {
+fn Builder.cause_value(self, line: Str, next: Str) -> Str? {
   from line
 
   if line.strip_prefix(properties.cause_key) is some(value) { return value }
@@ -173,23 +174,17 @@ fn Builder.cause_value(self, line: Str, is_above_frame: Bool) -> Str? {
   is_cause = if @is_in_message() or @tree.is_empty() {
     is_error(value)
   } else {
-    kind_of(without_ref(value), is_above_frame) is not :not_an_error
+    kind_of(without_ref(value), next) is not :not_an_error
   }
 
   if is_cause { value } else { none }
 }
 
-fn Builder.add_cause(
-  edit self,
-  value: Str,
-  raw: Str,
-  is_above_frame: Bool,
-  is_member: Bool = false,
-) {
+fn Builder.add_cause(edit self, value: Str, raw: Str, next: Str, is_member: Bool = false) {
   @settle_without_frames()
   indent = @tree.indent_of(raw)
   @tree.move_below(value, indent)
-  inline = @push_cause(value, indent, is_above_frame, is_member)
+  inline = @push_cause(value, indent, next, is_member)
   @add_inline_causes(inline, indent)
 }
 
@@ -219,8 +214,7 @@ fn Builder.add_inline_causes(edit self, inline: Str, indent: Int) {
     key_indent = indent + cause.depth * property_indent
     if not cause.is_member {
       _ = @push_cause(cause.value, key_indent)
-    } else if @follows_member(key_indent)
-        and kind_of(without_ref(cause.value), false) is :frameless {
+    } else if @follows_member(key_indent) and kind_of(without_ref(cause.value)) is :frameless {
       _ = @push_cause(cause.value, key_indent + property_indent, is_member: true)
     }
 
@@ -262,7 +256,7 @@ fn Builder.push_cause(
   edit self,
   printed: Str,
   indent: Int,
-  is_above_frame: Bool = false,
+  next: Str = "",
   is_member: Bool = false,
 ) -> Str {
   from printed
@@ -273,7 +267,7 @@ fn Builder.push_cause(
   is_direct =
     not @tree.is_finished(owner) and (is_member or indent <= owner.indent + property_indent)
   value = without_ref(printed)
-  kind = kind_of(value, is_above_frame)
+  kind = kind_of(value, next)
 
   // An error with frames has its properties below them, so its line is all message.
   (first_part, inline) = if kind is :with_frames {

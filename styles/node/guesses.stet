@@ -76,7 +76,7 @@ pub fn later_error(loose: [Str], place: Place, indent: Int, is_flat: Bool) -> Li
 fn find_later(lines: [Str], place: Place, indent: Int, is_flat: Bool) -> Int {
   last = lines.size - 1
   match place {
-    :below_crash if values.kind_of(lines[last].trim(), false) is :with_frames => last
+    :below_crash if values.kind_of(lines[last].trim()) is :with_frames => last
     :below_crash | :in_log => find_named(lines, indent) else last
     :in_property => nested.find_error(lines, indent, is_flat)
     :indented => max(nested.find_error(lines, indent, is_flat), find_named(lines, indent) else last)

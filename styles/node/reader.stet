@@ -29,7 +29,8 @@ fn Reader.read_line(edit self, lines: [Str], at: Int) -> Int {
   from lines
 
   raw = lines[at]
-  (line, indent) = (raw.trim(), scan.indent_of(raw))
+  indent = scan.indent_of(raw)
+  line = raw[indent..].trim()
   if line.starts_with(node.caused_by) { @added_end = node.find_added_end(lines, at) }
 
   @is_in_stack = @read_stack_line(line, indent)
@@ -46,7 +47,7 @@ fn Reader.read_line(edit self, lines: [Str], at: Int) -> Int {
     @builder.end_added_cause(raw)
   } else {
     @quotes_mark = @quotes_mark or line.starts_with("^")
-    @builder.add_line(raw, is_above_frame: node.is_frame(lines.get(at + 1) else ""))
+    @builder.add_line(raw, next: lines.get(at + 1) else "")
   }
 
   at + 1

@@ -22,13 +22,14 @@ pub fn is_error(value: Str) -> Bool {
 // What a cause or a member is.
 pub type Kind = with_frames | frameless | not_an_error
 
-// An error can have any name here, since Node prints no other value as a name and a message.
-pub fn kind_of(value: Str, is_above_frame: Bool) -> Kind {
+// An error can have any name here, since Node prints no other value as a name and a message. It
+// needs no message either, if the next line is a frame.
+pub fn kind_of(value: Str, next: Str = "") -> Kind {
   first_part = inline_properties.cut(value).0
   rest = first_part.strip_prefix("[") else {
     (name, message) = value.cut_text(": ")
     has_frames =
-      is_error(value) or is_above_frame or (node.is_error_name(name) and message is not none)
+      is_error(value) or node.is_frame(next) or (node.is_error_name(name) and message is not none)
     return if has_frames { :with_frames } else { :not_an_error }
   }
 
