@@ -36,7 +36,7 @@ test "the first company frame may be one that the input abbreviates" {
 
 const python_sample: Str = embed "samples/python.txt"
 
-test "a Python page" {
+test "a Python page has the company's frames and folds their recursion" {
   expect summarize(python_sample, ["/srv/shop"], 260).text == """
     json.decoder.JSONDecodeError: Expecting property name enclosed in double quotes: line 1 column 2 (char 1)
      ... 3 frames
@@ -49,7 +49,7 @@ test "a Python page" {
 
 const node_sample: Str = embed "samples/node.txt"
 
-test "a Node page" {
+test "a Node page has the deepest cause's company frames" {
   expect summarize(node_sample, ["/srv/shop"], 160).text == """
     TypeError: Invalid URL
      ... 1 frame
@@ -61,7 +61,7 @@ test "a Node page" {
 
 const go_sample: Str = embed "samples/go.txt"
 
-test "a Go page" {
+test "a Go page starts with the first panic, which leads to the second" {
   expect summarize(go_sample, ["main"], 300).text == """
     panic: runtime error: index out of range [3] with length 0 [recovered]
      at main.(*Cart).price (./m.go:4)
@@ -359,7 +359,7 @@ test "a count that's out of range is a line of the message that it's in" {
     """
 }
 
-test "below a trace, such a count is a log line" {
+test "below a trace, a count that's out of range is a log line" {
   output = """
     java.lang.IllegalStateException: no price
     \tat com.acme.Shop.price(Shop.java:9)
@@ -660,7 +660,7 @@ test "a crash in a log has its bare text's answer, below an older one and among 
   }
 }
 
-test "README.md's limits of a log" {
+test "where a log can't settle which crash is latest, the choice is README.md's" {
   python = "Traceback (most recent call last):\n  File \"a.py\", line 1, in f\nKeyError"
   mark = "Exception in thread \"main\" a.AError"
   java = "{mark}\n\tat a.A.f(A.java:1)"
@@ -951,7 +951,7 @@ test "a Java error that's logged after a crash is another stack, and so is its c
   expect expect_page(output, wanted) == 1
 }
 
-test "so is a Node error that's logged below a crash's closing line" {
+test "a Node error that's logged below a crash's closing line is another stack" {
   output = """
     /srv/shop/cart.js:2
       throw e;

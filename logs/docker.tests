@@ -20,12 +20,12 @@ test "a record may end between a character's bytes" {
   expect sorted(record(bytes[..at]) + record("x", "b") + record(bytes[at..])) == ["a=é😀", "b=x"]
 }
 
-test "or between the halves of a surrogate pair" {
+test "a record may end between the halves of a surrogate pair" {
   expect sorted(record(`x\ud83d`) + record(`\ude00`, "b") + record("") + record(`\ude00y`))
     == ["a=x😀y", "b=\u{fffd}"]
 }
 
-test "a half with no other is one U+FFFD" {
+test "half a surrogate pair with no other half is one U+FFFD" {
   expect sorted(record(`\ud83d`) + record(`x\ud83d`) + record(`\ud83d`))
     == ["a=\u{fffd}x\u{fffd}\u{fffd}"]
 }
@@ -47,7 +47,7 @@ test "only a record's own fields count, however they're written" {
   expect sorted(line.replace("#", "[".repeat(20_000) + "]".repeat(20_000)) + "\r\n") == ["a=x"]
 }
 
-test "any other line is skipped" {
+test "a line that isn't a whole docker record is skipped" {
   line = each(
     "",
     `ime":"2027-01-09T03:14:06Z"}`,

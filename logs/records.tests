@@ -62,7 +62,7 @@ test "a byte order mark isn't part of a name, and a carriage return is part of a
   expect sorted(:journal, ["Jan 09 03:14:07 web1 a:\r"]) == ["web1 a=\r\n"]
 }
 
-test "any other line is skipped" {
+test "a line that isn't a record of the log's form is skipped" {
   (form, line) = each(
     (Form.cri, ""),
     (:cri, "09T03:14:07Z stderr F a"),

@@ -48,7 +48,7 @@ test "a crash has one start, however many of Go's other threads follow it" (gaps
   expect starts_in(crash + crash) == [0, crash.lines().size]
 }
 
-test "any other start below dashes counts" {
+test "below dashes, any start but another Go thread's counts" {
   (start, stack) = crashes[each(0..crashes.size)]
   dashes = if start.starts_with("SIGQUIT") { each("----", "------", "-----\nlog") } else { "-----" }
   above = "panic: a\n{goroutine}\n{dashes}\n\n"
@@ -129,13 +129,13 @@ test "a start that a Node error quotes doesn't count if its properties may follo
   }
 }
 
-test "nor does one in a cause with no frames, above its wrapper's properties" {
+test "a start in a cause with no frames doesn't count above its wrapper's properties" {
   error = "{node_mark}\n{node_frame}\nCaused by: Error: child failed\n{header}\n{python_stack}"
   expect starts_in("{error} \{\n  token: 'secret'\n}") == [0]
   expect starts_in(error) == [0, 7]
 }
 
-test "any other start in or below a Node error counts" {
+test "a start in or below a Node error counts if that error's properties don't follow" {
   (above, below) = each(
     ("{node_frame} \{\n  id: 7,\n  [cause]: Error: b", "  {node_frame}\n}"),
     ("{node_frame} \{\n  id: 7\n}", "  a,\n  b"),
@@ -147,6 +147,6 @@ test "any other start in or below a Node error counts" {
   expect starts_in("{first}  {java_mark}\n  {java_frame}\n{below}") == [0, first.lines().size]
 }
 
-test "so does a crash below properties that were cut short" {
+test "a crash below properties that were cut short is a start" {
   expect starts_in("Error: a\n{node_frame} \{\n  id: 7,\n{java_mark}\n  a,\n{java_frame}") == [3]
 }

@@ -27,11 +27,11 @@ test "a control character can't forge a line" {
     == "a.AError: x  ... 9 frames  [2J"
 }
 
-test "nor can one of Unicode's line breaks" {
+test "a Unicode line break can't forge a line" {
   expect parse("a.AError: x\u{2028} at forged").chain[0].headline == "a.AError: x  at forged"
 }
 
-test "errors without frames" {
+test "an error with no frames is still known by its style" {
   expect summary_of("Exception in thread \"main\" java.lang.OutOfMemoryError: Java heap space")
     == "java java.lang.OutOfMemoryError: Java heap space @"
   expect summary_of("a.AError: x\nCaused by: a.B") == "java a.B @ < a.AError: x @"
@@ -255,7 +255,7 @@ test "a marked error has its own first line, all of its message and its stack" (
   }
 }
 
-test "it has that line whole, even if it could be quoting Node's properties" {
+test "a marked error's first line is whole, even if it could be quoting Node's properties" {
   headline = "a.B: {each(`] { a: 1`, `bad order [id: 7] { total: 3 }`)}"
   expect summary_of("{java_mark}{headline}\n\tat a.A.f(A.java:1)") == "java {headline} @ a.A.f"
 }
@@ -334,7 +334,7 @@ test "no Java error that's logged below a crash changes it, whatever it's called
   expect parse(text) == wanted
 }
 
-test "any other line between two Java frames is passed over" {
+test "a line between two Java frames is passed over if it doesn't begin an error" {
   line = each(
     "INFO: served /health",
     "Declined: card 7",
@@ -572,7 +572,7 @@ test "a logged panic doesn't keep a later one from quoting" {
     == "go panic: logged / up @ main.f < panic: a / at a.A.f(A.java:1) @ main.f"
 }
 
-test "a mark that's passed over doesn't either" {
+test "a mark that's passed over doesn't keep a later panic from quoting" {
   expect summary_of("{node_mark}Error: logged\n{java_quote}\n\n{goroutines}")
     == "go panic: a / at a.A.f(A.java:1) @ main.f"
 }
@@ -715,7 +715,7 @@ test "whichever reader has a Node error, its trace is what it is without the pro
   }
 }
 
-test "a cause among those properties is still a message's lines" {
+test "a cause among the properties that a message quotes is kept as its lines" {
   cause = "  [cause]: Error: c\n      at g (a.js:2:1)"
   expect summary_of("{python_crash}{node_frame} \{\n  token: 'secret',\n{cause}\n}")
     == "python ValueError: b / at f (a.js:1:1) / [cause]: Error: c / at g (a.js:2:1) @ f"
@@ -764,7 +764,9 @@ test "whatever cause with no frames ends a stack, the trace is what it is withou
   }
 }
 
-test "that holds where another runtime's message quotes the stack" (picks: List<(u8, u8)>) {
+test "no properties change a trace that quotes a Node stack with an added cause" (
+  picks: List<(u8, u8)>,
+) {
   error = "Error: a{node_frame}\nCaused by: {each("Error: b", "Error: b\n{python_crash}")}"
   for around in around_node {
     expect parse(around.replace("#", error + braces_with(picks)))
@@ -772,7 +774,7 @@ test "that holds where another runtime's message quotes the stack" (picks: List<
   }
 }
 
-test "nor does such a cause take what follows its wrapper" {
+test "an added cause with no frames doesn't take what follows its wrapper" {
   wrapper = "Error: a{node_frame}\nCaused by: Error: b"
   frame = "\n      at g (a.js:2:1)"
   (text, wanted) = each(
@@ -823,7 +825,7 @@ test "no label changes the trace of a Node error in brackets that has properties
     == "node Error: b @ < Error: a @"
 }
 
-test "whatever its label, and whatever is around it, no property of such an error is read" (
+test "no property of an error in brackets is read, whatever its label or surroundings" (
   picks: List<(u8, u8)>,
 ) {
   other_labels: List<Text> = ["", "panic: ", "fatal error: ", "a.AError: ", "{java_mark}a.B\n"]
@@ -863,7 +865,7 @@ test "wherever among the properties the input starts, the trace is what it is be
   expect_skipped(all[place % (all.size - 2)..])
 }
 
-test "that holds at each byte of each kind of property" {
+test "an input that starts at any byte of any kind of property has the trace below them" {
   all = drawn_properties([(u8(each(0..property_keys.size)), u8(each(0..property_values.size)))])
   for at in 0..all.size { expect_skipped("{all[at..]}  lastError: 'secret',\n") }
 }
@@ -892,13 +894,13 @@ fn expect_skipped(top: Str) {
 expect summary_of("se: Error: secret',\nlastError: 'secret',\nold: Declined\nat g (a.js:2:1)\n}")
   == "node old: Declined @ g"
 
-test "that holds if the input ends among them too" {
+test "an input that both starts and ends among properties skips those at its top" {
   last = each("[cause]", "cause", "old")
   below = "  {last}: Error: b\n      at g (a.js:2:1)"
   expect parse("  lastError: 'secret',\n{below}") == parse(below)
 }
 
-test "or if it starts just above them, at a line that isn't known for an error's" {
+test "properties aren't read below a first line that isn't known for an error's" {
   top = each("Caused by: late\nagain", "failed: [declined]", "art.js:3:1)", "cart.js:3:1")
   text = "{top} \{\n  lastError: 'secret',\n  [cause]: Error: b\n      at g (a.js:2:1)\n}"
   expect summary_of(text).starts_with("node Error: b @ g < ")

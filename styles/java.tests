@@ -107,7 +107,7 @@ test "a second trace doesn't join the first" {
   expect sketches(parsed.others) == ["9:00 WARN a.BError: b @ a.B.f"]
 }
 
-test "nor does another thread's crash, whatever its name, even below a cause with no frames" {
+test "another thread's crash of any name doesn't join a chain, even below a cause with no frames" {
   (cause, deepest) = each(("", "a.AError @ a.A.f"), ("\nCaused by: a.Null", "a.Null @"))
   second = "Exception in thread \"b\" a.Declined: b\n\tat a.B.f(B.java:1)\nCaused by: a.C"
   expect chain_of("a.AError\n\tat a.A.f(A.java:1){cause}\n{second}")[0] == deepest

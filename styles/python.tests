@@ -18,7 +18,7 @@ test "a real traceback has its causes in order, with the innermost call first" {
   ]
 }
 
-test "without indentation, it reads the same" {
+test "a real traceback reads the same without indentation" {
   expect parse(sample.lines().map(line => line.trim())) == parse(sample.lines())
 }
 

@@ -15,7 +15,7 @@ test "a real error has its causes in order, with their shared frames restored" {
   ]
 }
 
-test "indented further or not at all, it reads the same" {
+test "a real error reads the same, indented further or not at all" {
   expect parse(sample.lines().map(line => line.trim())) == parse(sample.lines())
   expect parse(sample.replace("\n", "\n    ").lines()) == parse(sample.lines())
 }
@@ -78,7 +78,7 @@ test "a second trace doesn't join the first" {
   expect sketches(parsed.others) == ["Error: b @ g"]
 }
 
-test "nor does a marked one of any name, or the cause of one with no frames" {
+test "a later marked error, or the cause of a later one in brackets, doesn't join the first" {
   second = each(
     "a.js:2\nthrow e\n^\n\nDeclined: b\n    at g (a.js:2:1)",
     "[Error: b] \{\n  [cause]: Error: c\n      at g (a.js:2:1)\n}",
