@@ -1,6 +1,5 @@
 import ./logs/collector { collected, interleaved, pieces_of, source_name }
-
-const java_sample: Str = embed "samples/java.txt"
+import ./tests/fixtures { java_sample, node_sample, samples }
 
 expect parse(java_sample).chain.size == 3
 expect parse(each("", "all is well\n", "meet me at noon (or so)")) fails :no_trace
@@ -46,8 +45,6 @@ test "a Python page has the company's frames and folds their recursion" {
      ... 4 frames, 1 message line, 2 causes
     """
 }
-
-const node_sample: Str = embed "samples/node.txt"
 
 test "a Node page has the deepest cause's company frames" {
   expect summarize(node_sample, ["/srv/shop"], 160).text == """
@@ -398,8 +395,6 @@ test "a cause's count is still a count" {
     Led to: java.lang.RuntimeException: import failed
     """
 }
-
-const samples = embed "samples/"
 
 test "no bytes in a message or a frame can start a line of the page" (junk: List<u8>, place: u16) {
   (_, output) = samples[each(0..samples.size)]

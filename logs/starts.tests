@@ -1,9 +1,7 @@
-const sample_files = embed "../samples/"
+import ../tests/fixtures { java_frame, java_mark, node_frame, node_mark, samples }
 
-const java_mark = "Exception in thread \"main\" a.AError"
-const java_frame = "\tat a.A.f(A.java:1)"
-const node_mark = "a.js:1\nthrow e\n^\n\nError: a"
-const node_frame = "    at f (a.js:1:1)"
+const marked_java_error = "{java_mark}a.AError"
+const marked_node_error = "{node_mark}Error: a"
 const header = "Traceback (most recent call last):"
 const python_stack = "  File \"a.py\", line 1, in f\n    stop\nKeyError"
 const link = "During handling of the above exception, another exception occurred:"
@@ -11,9 +9,9 @@ const goroutine = "goroutine 1 [running]:\nmain.f()\n\ta.go:1"
 
 // Each way to start a crash, with a stack that could follow it.
 const crashes: List<(Text, Text)> = [
-  (java_mark, java_frame),
+  (marked_java_error, java_frame),
   ("Exception in thread \"main\"\na.AError", java_frame),
-  (node_mark, node_frame),
+  (marked_node_error, node_frame),
   ("SIGQUIT: quit\nPC=0x1 m=0", goroutine),
   ("panic: a", goroutine),
   ("fatal error: a", goroutine),
@@ -25,8 +23,8 @@ const crashes: List<(Text, Text)> = [
 fn starts_in(text: Str) -> List<Int> { find(text.lines()).starts }
 
 test "each real crash has one start, whichever crash is above it" {
-  first = sample_files[each(0..sample_files.size)].1.utf8_lossy()
-  second = sample_files[each(0..sample_files.size)].1.utf8_lossy()
+  first = samples[each(0..samples.size)].1.utf8_lossy()
+  second = samples[each(0..samples.size)].1.utf8_lossy()
   expect starts_in(first + second) == [0, first.lines().size]
 }
 
@@ -69,12 +67,12 @@ test "Go's words start a crash only unindented, and above an unindented goroutin
 }
 
 test "nothing that a panic quotes is a start, or the frame that lets another count" {
-  quote = sample_files[each(0..sample_files.size)].1.utf8_lossy().repeat(2).replace("\n", "\n\t")
+  quote = samples[each(0..samples.size)].1.utf8_lossy().repeat(2).replace("\n", "\n\t")
   expect starts_in("panic: child:\n\t{quote}\nfatal error: b\n\n{goroutine}") == [0]
 }
 
 test "a panic in a marked error's message doesn't hide that error's frames" {
-  expect starts_in("{java_mark}\npanic: a\n{java_frame}\npanic: b\n{goroutine}") == [0, 3]
+  expect starts_in("{marked_java_error}\npanic: a\n{java_frame}\npanic: b\n{goroutine}") == [0, 3]
 }
 
 test "the source line in Node's mark isn't a frame" {
@@ -82,7 +80,7 @@ test "the source line in Node's mark isn't a frame" {
 }
 
 test "a mark above only another runtime's frames is still a start" {
-  expect starts_in("{java_mark}\n{header}\n{python_stack}") == [0]
+  expect starts_in("{marked_java_error}\n{header}\n{python_stack}") == [0]
 }
 
 test "a header is chained only directly below Python's sentence" {
@@ -114,7 +112,7 @@ test "a start that a Node error quotes doesn't count if its properties may follo
   (start, stack) = crashes[each(0..crashes.size)]
   quote = "child failed\n{header}\n{python_stack}\n{start}\n{stack}"
   nested = quote.replace("\n", "\n  ")
-  top = each("{node_mark}\n{node_frame}", "a.js:1\nthrow e\n^\n\n[Error: a]")
+  top = each("{marked_node_error}\n{node_frame}", "a.js:1\nthrow e\n^\n\n[Error: a]")
   for text in [
     "{top} \{\n  [cause]: Error: {nested}\n  {node_frame} \{\n    token: 'secret'\n  }\n}",
     "{top} \{\n  old: Error: {nested}\n  {node_frame},\n  token: 'secret'\n}",
@@ -124,13 +122,14 @@ test "a start that a Node error quotes doesn't count if its properties may follo
   }
 
   // From a mark of Node's own, the properties are read as properties.
-  if start != node_mark {
-    expect starts_in("{node_mark}\n{quote}\n{node_frame} \{\n  token: 'secret'\n}") == [0]
+  if start != marked_node_error {
+    expect starts_in("{marked_node_error}\n{quote}\n{node_frame} \{\n  token: 'secret'\n}") == [0]
   }
 }
 
 test "a start in a cause with no frames doesn't count above its wrapper's properties" {
-  error = "{node_mark}\n{node_frame}\nCaused by: Error: child failed\n{header}\n{python_stack}"
+  error =
+    "{marked_node_error}\n{node_frame}\nCaused by: Error: child failed\n{header}\n{python_stack}"
   expect starts_in("{error} \{\n  token: 'secret'\n}") == [0]
   expect starts_in(error) == [0, 7]
 }
@@ -143,10 +142,12 @@ test "a start in or below a Node error counts if that error's properties don't f
     ("{java_frame}\nNode.js v22.1.0", "Error: b\n{node_frame} \{\n  id: 7\n}"),
     (java_frame, node_frame),
   )
-  first = "{node_mark}\n{above}\n"
-  expect starts_in("{first}  {java_mark}\n  {java_frame}\n{below}") == [0, first.lines().size]
+  first = "{marked_node_error}\n{above}\n"
+  expect starts_in("{first}  {marked_java_error}\n  {java_frame}\n{below}")
+    == [0, first.lines().size]
 }
 
 test "a crash below properties that were cut short is a start" {
-  expect starts_in("Error: a\n{node_frame} \{\n  id: 7,\n{java_mark}\n  a,\n{java_frame}") == [3]
+  expect starts_in("Error: a\n{node_frame} \{\n  id: 7,\n{marked_java_error}\n  a,\n{java_frame}")
+    == [3]
 }

@@ -1,9 +1,9 @@
 import ../model { Exception, OneLine, Run }
+import ../tests/fixtures {
+  flattened, goroutines, java_mark, java_sample, node_closing, node_frame, node_mark, node_sample,
+  python_crash, sample_texts, samples,
+}
 import ./helpers { sketches }
-
-const sample_files = embed "../samples/"
-
-fn samples() -> List<Text> { sample_files.map(((_, bytes)) => bytes.utf8_lossy()) }
 
 fn summary_of(text: Str) -> Text {
   parsed = parse(text)
@@ -11,12 +11,12 @@ fn summary_of(text: Str) -> Text {
 }
 
 test "each sample is known by its style" {
-  (name, bytes) = sample_files[each(0..sample_files.size)]
+  (name, bytes) = samples[each(0..samples.size)]
   expect name.starts_with(parse(bytes).style.name)
 }
 
 test "CR LF, colors and log lines above make no difference" {
-  text = samples()[each(0..sample_files.size)]
+  text = sample_texts()[each(0..samples.size)]
   expect parse(text.replace("\n", "\r\n")) == parse(text)
   expect parse(text.replace("\n", "\u{1b}[0m\n\u{1b}[1;31m")) == parse(text)
   expect parse("12:00:01 INFO starting\n[worker 1] listening at 0.0.0.0:80\n" + text) == parse(text)
@@ -50,7 +50,7 @@ test "a .NET trace is refused, and not misread" {
 }
 
 test "no jumble of a sample's lines makes its reader panic" (which: u8, picks: List<(u8, u8)>) {
-  text = samples()[which % sample_files.size]
+  text = sample_texts()[which % samples.size]
   lines = text.lines()
   var jumble = ""
   for (start, length) in picks {
@@ -104,9 +104,6 @@ fn log_of(lines: [LogLine]) -> Text {
     .join("")
 }
 
-const java_sample: Str = embed "../samples/java.txt"
-const node_sample: Str = embed "../samples/node.txt"
-
 const marked_crashes: List<Text> = [
   java_sample,
   node_sample,
@@ -136,9 +133,6 @@ test "a mark's first line doesn't make a Go frame of the log line above it" {
   expect parse("goroutine 7 [running]:\nstop()\n{node_sample}") == parse(node_sample)
 }
 
-const java_mark = "Exception in thread \"main\" "
-const node_mark = "a.js:1\nthrow e\n^\n\n"
-
 test "of several marks, the first counts" {
   expect summary_of("{java_mark}a.AError\n{java_mark}a.BError\n\tat a.B.f(B.java:1)")
     == "java a.AError / a.BError @ a.B.f"
@@ -162,7 +156,7 @@ test "a mark below a frame doesn't count" {
 test "a mark above only another runtime's frames doesn't hide them" {
   expect summary_of("a.AError: x\n{node_mark}Error: y\n\tat a.A.f(A.java:1)\nCaused by: a.B")
     == "java a.B @ < a.AError: x / a.js:1 / throw e / ^ / Error: y @ a.A.f"
-  text = samples()[each(0..sample_files.size)]
+  text = sample_texts()[each(0..samples.size)]
   if parse(text).style is not :java { expect parse("{java_mark}a.AError\n{text}") == parse(text) }
 }
 
@@ -355,22 +349,19 @@ test "a class's name in a Java message doesn't begin another error" {
     == "java a.B: b / a.Declined: c @ a.A.g < a.AError @ a.A.f"
 }
 
-const node_closing = "\n\nNode.js v22.23.2\n"
-const node_frame = "\n    at f (a.js:1:1)"
-
 // A child's crash, as its parent's message quotes it.
 const node_child = "{node_mark}Error: inner\n    at child (c.js:1:1){node_closing}"
 
 const finished_crashes: List<Text> = [
   node_sample,
-  "{node_mark}TypeError: a{node_frame}{node_closing}",
-  "TypeError: a{node_frame}{node_closing}",
+  "{node_mark}TypeError: a\n{node_frame}{node_closing}",
+  "TypeError: a\n{node_frame}{node_closing}",
   "{node_mark}[Error: a]{node_closing}",
   "[Error: a] \{\n  id: 7\n}{node_closing}",
   "{node_mark}a thrown string{node_closing}",
-  "{node_mark}Error: a{node_frame}\nCaused by: Error: no frames{node_closing}",
-  "{node_mark}Error: child failed\n{node_child}{node_frame}{node_closing}",
-  "{node_mark}Error: bad source\n{node_mark}SyntaxError: b{node_frame}{node_closing}",
+  "{node_mark}Error: a\n{node_frame}\nCaused by: Error: no frames{node_closing}",
+  "{node_mark}Error: child failed\n{node_child}\n{node_frame}{node_closing}",
+  "{node_mark}Error: bad source\n{node_mark}SyntaxError: b\n{node_frame}{node_closing}",
 ]
 
 const later_errors: List<Text> = [
@@ -387,8 +378,6 @@ const later_endings: List<Text> = [
   " \{\n  lastError: 'secret'\n}",
   " \{\n  id: 7,\n  [cause]: Error: c\n      at h (c.js:1:1)\n}",
 ]
-
-fn flattened(text: Str) -> Text { text.lines().map(line => "{line.trim()}\n").join("") }
 
 test "every Node error that's logged below a finished crash is another stack" (
   later: List<(u8, u8, Bool)>,
@@ -408,13 +397,14 @@ test "every Node error that's logged below a finished crash is another stack" (
 
 test "nothing below a finished Node crash changes it" (log: List<LogLine>, picks: List<u8>) {
   crash = finished_crashes[each(0..finished_crashes.size)]
-  lines = (later_errors + later_endings + [node_frame, "[cause]: 'late'", "[errors]: ["]).join("\n")
-    .lines()
+  lines = (
+    later_errors + later_endings + ["\n{node_frame}", "[cause]: 'late'", "[errors]: ["]
+  ).join("\n").lines()
   below = picks.map(pick => "{lines[pick % lines.size]}\n").join("")
 
   // Above the first frame, only a mark keeps another runtime's header from deciding the style.
-  first = if crash.starts_with("[") { "Declined{node_frame}" } else { "shop started" }
-  both = parse("{crash}{first}\n{log_of(log)}{below}{node_frame}")
+  first = if crash.starts_with("[") { "Declined\n{node_frame}" } else { "shop started" }
+  both = parse("{crash}{first}\n{log_of(log)}{below}\n{node_frame}")
   expect both.chain == parse(crash).chain and both.others.starts_with(parse(crash).others)
 }
 
@@ -422,12 +412,12 @@ test "a child's closing line in a message doesn't finish its parent's crash" {
   (top, after, end) =
     each(("", "", ""), (node_mark, "", node_closing), (node_mark, "exit code 1", node_closing))
   cause = " \{\n  [cause]: Error: c\n      at h (c.js:1:1)\n}"
-  text = "{top}Error: child failed\n{node_child}{after}{node_frame}{cause}{end}"
+  text = "{top}Error: child failed\n{node_child}{after}\n{node_frame}{cause}{end}"
   expect parse(text) == parse(text.replace("Node.js v22.23.2", ""))
   expect parse(text).chain.map(error => error.runs.size) == [1, 2]
 
-  nested = "Error: child failed\n{node_child}{after}{node_frame}{cause}".replace("\n", "\n  ")
-  wrapped = "{top}Error: a{node_frame} \{\n  [cause]: {nested}\n}{end}"
+  nested = "Error: child failed\n{node_child}{after}\n{node_frame}{cause}".replace("\n", "\n  ")
+  wrapped = "{top}Error: a\n{node_frame} \{\n  [cause]: {nested}\n}{end}"
   expect parse(wrapped).chain.map(error => error.runs.size) == [1, 2, 1]
 }
 
@@ -484,15 +474,12 @@ test "a signal below a panic's frames isn't a mark" {
 
 // What a panic's message may quote. A drawn quote is some of these, each from any of its lines on.
 fn quotable() -> List<Text> {
-  samples() + marked_crashes + misleading_lines + [
+  sample_texts() + marked_crashes + misleading_lines + [
     "fatal error: x\n\nruntime stack:\nf()\n\ta.go:1\n...7 frames elided...\n...additional frames elided...",
     "panic: a [recovered, repanicked]\nexit status 2",
     "panic: \nbelow an empty line",
   ]
 }
-
-const goroutines =
-  "goroutine 1 [running]:\nmain.f()\n\ta.go:1\n\ngoroutine 2 [select]:\nmain.g()\n\ta.go:2"
 
 test "whatever a Go panic quotes is its message, and it has the Go program's stacks" (
   log: List<LogLine>,
@@ -691,9 +678,6 @@ fn drawn_properties(picks: [(u8, u8)]) -> Text {
 
 fn braces_with(picks: [(u8, u8)]) -> Text { " \{\n{drawn_properties(picks)}  token: 'secret'\n}" }
 
-const python_crash =
-  "Traceback (most recent call last):\n  File \"a.py\", line 1, in f\nValueError: b"
-
 // Each reader can be given a Node error, where # is. It's in a message, or quotes the trace.
 const around_node: List<Text> = [
   "Error: Command failed\n{python_crash}\n#",
@@ -707,7 +691,13 @@ test "whichever reader has a Node error, its trace is what it is without the pro
   picks: List<(u8, u8)>,
 ) {
   for around in around_node {
-    for error in ["Error: a{node_frame}", node_frame, "[Error: a]", "[Declined: a\nb]", "]"] {
+    for error in [
+      "Error: a\n{node_frame}",
+      "\n{node_frame}",
+      "[Error: a]",
+      "[Declined: a\nb]",
+      "]",
+    ] {
       (text, wanted) = (around.replace("#", error + braces_with(picks)), around.replace("#", error))
       expect parse(text) == parse(wanted)
       expect parse(flattened(text)) == parse(flattened(wanted))
@@ -717,12 +707,12 @@ test "whichever reader has a Node error, its trace is what it is without the pro
 
 test "a cause among the properties that a message quotes is kept as its lines" {
   cause = "  [cause]: Error: c\n      at g (a.js:2:1)"
-  expect summary_of("{python_crash}{node_frame} \{\n  token: 'secret',\n{cause}\n}")
+  expect summary_of("{python_crash}\n{node_frame} \{\n  token: 'secret',\n{cause}\n}")
     == "python ValueError: b / at f (a.js:1:1) / [cause]: Error: c / at g (a.js:2:1) @ f"
 }
 
 test "no property is taken for the error that a quoted traceback lacks" {
-  text = "{python_crash.cut_last('\n').0}{node_frame} \{\n  lastError: 'secret'\n}"
+  text = "{python_crash.cut_last('\n').0}\n{node_frame} \{\n  lastError: 'secret'\n}"
   expect summary_of(flattened(text)) == "python (unknown error) @ f"
 }
 
@@ -755,8 +745,8 @@ test "whatever cause with no frames ends a stack, the trace is what it is withou
 ) {
   cause = added_causes[each(0..added_causes.size)]
   for top in ["Error: a", "{node_mark}Error: a", "Error: a\n{python_crash}"] {
-    for end in ["", "{node_closing}Declined{node_frame}"] {
-      error = "{top}{node_frame}\nCaused by: {cause}"
+    for end in ["", "{node_closing}Declined\n{node_frame}"] {
+      error = "{top}\n{node_frame}\nCaused by: {cause}"
       text = error + braces_with(picks) + end
       expect parse(text) == parse(error + end)
       expect parse(flattened(text)) == parse(flattened(error + end))
@@ -767,7 +757,7 @@ test "whatever cause with no frames ends a stack, the trace is what it is withou
 test "no properties change a trace that quotes a Node stack with an added cause" (
   picks: List<(u8, u8)>,
 ) {
-  error = "Error: a{node_frame}\nCaused by: {each("Error: b", "Error: b\n{python_crash}")}"
+  error = "Error: a\n{node_frame}\nCaused by: {each("Error: b", "Error: b\n{python_crash}")}"
   for around in around_node {
     expect parse(around.replace("#", error + braces_with(picks)))
       == parse(around.replace("#", error))
@@ -775,11 +765,11 @@ test "no properties change a trace that quotes a Node stack with an added cause"
 }
 
 test "an added cause with no frames doesn't take what follows its wrapper" {
-  wrapper = "Error: a{node_frame}\nCaused by: Error: b"
+  wrapper = "Error: a\n{node_frame}\nCaused by: Error: b"
   frame = "\n      at g (a.js:2:1)"
   (text, wanted) = each(
     ("{wrapper} \{\n  token: 'secret',\n  old: Error: c{frame}\n}", "Error: b @"),
-    ("{wrapper} \{\n  token: 'secret'\n}\nError: later{node_frame}", "Error: b @"),
+    ("{wrapper} \{\n  token: 'secret'\n}\nError: later\n{node_frame}", "Error: b @"),
     (
       "{wrapper} \{\n  token: 'secret',\n  [cause]: Error: c{frame}\n}",
       "Error: c @ g < Error: b @",
@@ -796,7 +786,7 @@ test "a cause with frames keeps the braces in its message" {
     ("\n\{\n  code: 7\n}\n", "/ \{ / code: 7 / }"),
     ("late,\nreason: none", "late, / reason: none"),
   )
-  expect summary_of("Error: a{node_frame}\nCaused by: Error: b {message}{node_frame}")
+  expect summary_of("Error: a\n{node_frame}\nCaused by: Error: b {message}\n{node_frame}")
     == "node Error: b {wanted} @ f < Error: a @ f"
 }
 
@@ -832,10 +822,10 @@ test "no property of an error in brackets is read, whatever its label or surroun
   label = (labels + other_labels)[each(0..labels.size + other_labels.size)]
   arounds = around_node + [
     "#",
-    "#\nDeclined{node_frame}",
+    "#\nDeclined\n{node_frame}",
     "#\na.Declined\n\tat a.A.f(A.java:1)",
-    "Error: a{node_frame}{node_closing}#\nit broke{node_frame}",
-    "{node_mark}Error: a\n#{node_frame}",
+    "Error: a\n{node_frame}{node_closing}#\nit broke\n{node_frame}",
+    "{node_mark}Error: a\n#\n{node_frame}",
   ]
   for error in ["[Error: a]", "[Declined]", "[error: a\nb]"] {
     for braces in [braces_with(picks), ` { lastError: 'secret' }`] {
@@ -877,7 +867,7 @@ fn expect_skipped(top: Str) {
     "  [cause]: [Error: b] \{\n    id: 7\n  }\n}",
     "  [errors]: [\n    Error: b\n        at g (a.js:2:1)\n  ]\n}",
     "  old: Declined{frame},\n  lastError: 'secret',\n  new: Declined{frame}\n}",
-    "  id: 7\n}\nDeclined{node_frame}",
+    "  id: 7\n}\nDeclined\n{node_frame}",
     "  id: 7\n}\na.Declined\n\tat a.A.f(A.java:1)",
   ] {
     expect parse(top + below) == parse(below)
@@ -908,17 +898,18 @@ test "properties aren't read below a first line that isn't known for an error's"
 }
 
 test "an error that's indented all the way isn't taken for properties" {
-  error = each("[Declined: a,\nb]", "[Error: a]", "failed: [Error: a]", "Error: a,\nb{node_frame}")
+  error =
+    each("[Declined: a,\nb]", "[Error: a]", "failed: [Error: a]", "Error: a,\nb\n{node_frame}")
   text = "{error} \{\n  id: 7\n}"
   expect parse("  {text.replace("\n", "\n  ")}") == parse(text)
 }
 
 test "a brace that closes nothing doesn't cost an error its first line" {
   (headline, rest) = each(
-    ("SyntaxError: unexpected", "\n}\n^{node_frame}"),
-    ("SyntaxError: unexpected }", node_frame),
-    ("SyntaxError: near 'a'", "\n}{node_frame}"),
-    ("ZodError: [", "\n  \{\n    a: 1,\n  },\n  'b',\n]{node_frame}"),
+    ("SyntaxError: unexpected", "\n}\n^\n{node_frame}"),
+    ("SyntaxError: unexpected }", "\n{node_frame}"),
+    ("SyntaxError: near 'a'", "\n}\n{node_frame}"),
+    ("ZodError: [", "\n  \{\n    a: 1,\n  },\n  'b',\n]\n{node_frame}"),
     ("a.AError: near 'a'", "\n}\n^\n\tat a.A.f(A.java:1)"),
     ("recovered a panic: bad reply \{", "\n  \"id\": 7\n}\n\n{goroutines}"),
     ("panic: near 'a'", "\n}\n\n{goroutines}"),

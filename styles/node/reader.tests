@@ -1,3 +1,4 @@
+import ../../tests/fixtures { flattened }
 import ../helpers { sketches }
 
 const sample: Str = embed "../../samples/node.txt"
@@ -185,8 +186,6 @@ test "properties aren't a message, even below frames of an unknown shape" {
 }
 
 fn others_of(text: Str) -> List<Text> { sketches(parse(text.lines()).others) }
-
-fn flattened(text: Str) -> Text { text.lines().map(line => line.trim()).join("\n") }
 
 test "an error in a property doesn't bring along the properties above it" {
   above = each(
