@@ -1,4 +1,5 @@
 import ./logs/collector { collected, interleaved, pieces_of, source_name }
+import ./tests/answers { as_compose, expect_page, page, shop }
 import ./tests/fixtures { java_sample, node_sample, samples }
 
 expect parse(java_sample).chain.size == 3
@@ -95,10 +96,6 @@ test "a wrapper's long message doesn't keep the only company frame off the page"
     """
   expect summarize(output, ["/srv/shop"], 999).text.contains("ConnectionError\n | {message}\n")
 }
-
-const shop: List<Prefix> = ["com.acme", "/srv/shop"]
-
-fn page(output: Str) -> Text { summarize(output, shop, 480).text }
 
 test "an error that was only logged doesn't take a Node crash's place" {
   output = """
@@ -840,8 +837,6 @@ test "with every frame hidden, each other kind of line is still shown" {
     """
 }
 
-fn as_compose(output: Str) -> Text { output.lines().map(line => "shop-1  | {line}\n").join("") }
-
 test "the other threads of a Go crash don't take its page in a log" {
   output = """
     SIGSEGV: segmentation violation
@@ -872,14 +867,6 @@ test "the other threads of a Go crash don't take its page in a log" {
 
   stopped = summarize(as_compose(output.replace("-----\n", "")), shop, 480, :compose)
   expect stopped.text.starts_with("SIGQUIT: quit\n") and stopped.starts == 2
-}
-
-// Expects this page from the bare text and from a log. Returns the log's count of starts.
-fn expect_page(output: Str, wanted: Str) -> Int {
-  logged = summarize(as_compose(output), shop, 480, :compose)
-  expect page(output) == wanted
-  expect logged.text == wanted
-  logged.starts
 }
 
 test "Java threads that die together have a page with no labels" {
