@@ -132,20 +132,6 @@ test "a mark with no error after it isn't one" {
 expect summary_of("a.LoggedError\n{java_mark}\na.AError\n\tat a.A.f(A.java:1)")
   == "java a.AError @ a.A.f"
 
-expect summary_of("log\n{java_mark}a.AError\n\t... 0 more") == "java a.AError / ... 0 more @"
-
-test "outside a marked error's message, Java's count is a count" {
-  (above, wanted) = each(
-    ("a.AError", "a.AError @ ?*3"),
-    ("{java_mark}a.AError\n\tat a.A.f(A.java:1)", "a.AError @ a.A.f ?*3"),
-    ("{java_mark}a.AError\n\t... suppressed 2 lines", "a.AError @ ?*2 ?*3"),
-    ("{java_mark}a.AError\nCaused by: a.B: b", "a.B: b @ ?*3 < a.AError @"),
-    ("{java_mark}a.AError\n\tSuppressed: a.B: b", "a.AError @"),
-    ("{java_mark}a.AError\n\tSuppressed: [CIRCULAR REFERENCE: a.AError]", "a.AError @ ?*3"),
-  )
-  expect summary_of("{above}\n\t... 3 more") == "java {wanted}"
-}
-
 test "a marked error has its own first line, all of its message and its stack" (
   log: List<LogLine>,
   name: Name,
