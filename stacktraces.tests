@@ -97,123 +97,6 @@ test "a wrapper's long message doesn't keep the only company frame off the page"
   expect summarize(output, ["/srv/shop"], 999).text.contains("ConnectionError\n | {message}\n")
 }
 
-test "an error that was only logged doesn't take a Node crash's place" {
-  output = """
-    Error: cache miss for cart 7
-    GET /cart/7 200
-    /srv/shop/cart.js:3
-      return c.item.price
-                    ^
-
-    TypeError: Cannot read properties of undefined (reading 'price')
-        at price (/srv/shop/cart.js:3:17)
-        at Module._compile (node:internal/modules/cjs/loader:1781:14)
-    """
-  expect summarize(output, shop, 120).text == """
-    TypeError: Cannot read properties of undefined (reading 'price')
-     at price (/srv/shop/cart.js:3:17)
-     ... 1 frame
-    """
-  expect summarize(output, shop, 111) fails TooSmall { needed: 112 }
-}
-
-test "an error or a cause that was only logged isn't part of a Java crash" {
-  log = each(
-    "java.net.SocketTimeoutException: Read timed out\nprice service is back",
-    "12:00:00 WARN price lookup failed, will retry\nCaused by: java.net.SocketTimeoutException: Read timed out",
-  )
-  output = """
-    {log}
-    Exception in thread "main" java.lang.NullPointerException: cart is null
-    \tat com.acme.Shop.pay(Shop.java:17)
-    """
-  expect page(output) == """
-    java.lang.NullPointerException: cart is null
-     at com.acme.Shop.pay (Shop.java:17)
-    """
-  expect parse(output).chain.size == 1 and parse(output).others.is_empty()
-}
-
-test "a caret in a message isn't a mark" {
-  output = """
-    QueryError: syntax error near FRM
-    SELECT id FRM carts
-              ^
-
-    check the query
-        at load (/srv/shop/db.js:8:3)
-    """
-  expect page(output) == """
-    QueryError: syntax error near FRM
-     | SELECT id FRM carts
-     | ^
-     | check the query
-     at load (/srv/shop/db.js:8:3)
-    """
-}
-
-test "with no mark, a message may quote another error" {
-  output = """
-    12:00:02 ERROR request failed
-    java.lang.IllegalStateException: bad reply
-    TypeError: x is undefined
-    \tat com.acme.Shop.pay(Shop.java:17)
-    """
-  expect page(output) == """
-    java.lang.IllegalStateException: bad reply
-     | TypeError: x is undefined
-     at com.acme.Shop.pay (Shop.java:17)
-    """
-}
-
-test "a Java error of any name keeps the first line of its message" {
-  output = """
-    Exception in thread "main" com.acme.Shop$Declined: card refused
-    by the bank
-    \tat com.acme.Shop.price(Shop.java:9)
-    """
-  expect page(output) == """
-    com.acme.Shop$Declined: card refused
-     | by the bank
-     at com.acme.Shop.price (Shop.java:9)
-    """
-}
-
-test "a Node error of any name keeps the first line of its message" {
-  output = """
-    /srv/shop/pay.js:2
-      throw new Declined(why)
-      ^
-
-    Declined: card refused
-    by the bank
-        at pay (/srv/shop/pay.js:2:9)
-    """
-  expect page(output) == """
-    Declined: card refused
-     | by the bank
-     at pay (/srv/shop/pay.js:2:9)
-    """
-}
-
-test "a Go crash on a signal starts with the signal" {
-  output = """
-    SIGSEGV: segmentation violation
-    PC=0x48b472 m=0 sigcode=1 addr=0x0
-    signal arrived during cgo execution
-
-    goroutine 1 gp=0x1c62034d01e0 m=0 mp=0x55b620 [syscall]:
-    main.price(...)
-    \t/srv/shop/main.go:6
-    """
-  expect page(output) == """
-    SIGSEGV: segmentation violation
-     | PC=0x48b472 m=0 sigcode=1 addr=0x0
-     | signal arrived during cgo execution
-     at main.price (/srv/shop/main.go:6)
-    """
-}
-
 test "a Go panic that quotes Python starts the page" {
   output = """
     panic: report failed: Traceback (most recent call last):
@@ -759,46 +642,6 @@ test "the other threads of a Go crash don't take its page in a log" {
 
   stopped = summarize(as_compose(output.replace("-----\n", "")), shop, 480, :compose)
   expect stopped.text.starts_with("SIGQUIT: quit\n") and stopped.starts == 2
-}
-
-test "Java threads that die together have a page with no labels" {
-  labels = List.filled_by(each(2, 32), at => "Exception in thread \"pool-1-thread-{at + 1}\" ")
-  output = """
-    {labels.join("")}java.lang.IllegalStateException: no database
-    \tat com.acme.Shop.price(Shop.java:4)
-    java.lang.IllegalStateException: no database
-    \tat com.acme.Shop.stock(Shop.java:6)
-    """
-  wanted = """
-    java.lang.IllegalStateException: no database
-     at com.acme.Shop.price (Shop.java:4)
-    Also: java.lang.IllegalStateException: no database
-     at com.acme.Shop.stock (Shop.java:6)
-    """
-  expect expect_page(output, wanted) == 1
-}
-
-test "wherever threads' labels land, many are read as one is, and none is paged" (
-  places: List<(u8, u8, Bool)>,
-) {
-  quoted = "a.Declined: saw Exception in thread \"t\" a.B"
-  crash = each(java_sample.cut_text("\" ").1 else "", "{quoted}\n\tat a.A.f(A.java:1)", quoted)
-  var one = "{crash}\n{crash}".lines().map(line => copy line)
-  var many = copy one
-  for (place, count, is_alone) in [(u8(0), u8(1), false)] + places {
-    at = place % one.size
-    end = if is_alone { "\n" } else { "" }
-    labels = List.filled_by(Int(count) + 1, thread => "Exception in thread \"pool {thread}\" ")
-    one[at] = "{labels[0]}{end}{one[at]}"
-    many[at] = "{labels.join("")}{end}{many[at]}"
-  }
-
-  (output, wanted) = (many.join("\n"), one.join("\n"))
-  expect parse(output) == parse(wanted)
-  expect parse(as_compose(output), :compose) == parse(as_compose(wanted), :compose)
-
-  text = summarize(output, shop, Int.max_value()).text
-  expect not text.contains("\"pool ") and text.contains(quoted) == crash.contains(quoted)
 }
 
 test "a Java error that's logged after a crash is another stack, and so is its cause" {

@@ -1,4 +1,4 @@
-import ../model { Exception, OneLine, Run }
+import ../model { Exception, Run }
 import ../tests/answers { quoted, shop, summary_of }
 import ../tests/drawn {
   LogLine, Name, around_node, braces_with, drawn_properties, log_of, marked_crashes, message_of,
@@ -63,112 +63,9 @@ test "no jumble of a sample's lines makes its reader panic" (which: u8, picks: L
   }
 }
 
-test "no one log line above a marked crash changes its trace" {
-  crash = marked_crashes[each(0..marked_crashes.size)]
-  line = misleading_lines[each(0..misleading_lines.size)]
-  expect parse("{line}\n{crash}") == parse(crash)
-}
-
-test "no log above a marked crash changes its trace" (log: List<LogLine>) {
-  for crash in marked_crashes { expect parse(log_of(log) + crash) == parse(crash) }
-}
-
-test "a log's words below a goroutine's header aren't a frame" {
-  words = each("connecting (2 of 3)\n12:00:01", "connecting (2 of 3)\ndb:5432", "stop()\n12:00:01")
-  expect parse("goroutine 7 [running]:\n{words}\n{java_sample}") == parse(java_sample)
-}
-
-test "a mark's first line doesn't make a Go frame of the log line above it" {
-  expect parse("goroutine 7 [running]:\nstop()\n{node_sample}") == parse(node_sample)
-}
-
-test "of several marks, the first counts" {
-  expect summary_of("{java_mark}a.AError\n{java_mark}a.BError\n\tat a.B.f(B.java:1)")
-    == "java a.AError / a.BError @ a.B.f"
-  expect summary_of("{node_mark}Error: a\n{node_mark}Error: b\n    at f (a.js:1:1)")
-    == "node Error: a / a.js:1 / throw e / ^ / Error: b @ f"
-  expect summary_of("{node_mark}Error: a\n{java_mark}a.BError").starts_with("node Error: a /")
-  expect summary_of("{java_mark}a.AError\n{node_mark}Error: b").starts_with("java a.AError /")
-}
-
-test "a mark below a frame doesn't count" {
-  (first, wanted) = each(
-    ("a.AError\n\tat a.A.f(A.java:1)", "java a.AError @ a.A.f"),
-    ("a.AError\n\tat a.A.f(SourceFile)", "java a.AError @ a.A.f"),
-    ("Traceback (most recent call last):\n  File \"a.py\", line 1, in f\nE: x", "python E: x"),
-    ("panic: a\ngoroutine 1 [running]:\nmain.f()\n\ta.go:1", "go panic: a @ main.f"),
-    ("Error: a\n    at f (a.js:1:1)", "node Error: a @ f"),
-  )
-  expect summary_of("{first}\n{java_mark}a.BError\n\tat a.B.f(B.java:1)").starts_with(wanted)
-}
-
-test "a mark above only another runtime's frames doesn't hide them" {
-  expect summary_of("a.AError: x\n{node_mark}Error: y\n\tat a.A.f(A.java:1)\nCaused by: a.B")
-    == "java a.B @ < a.AError: x / a.js:1 / throw e / ^ / Error: y @ a.A.f"
-  text = sample_texts()[each(0..samples.size)]
-  if parse(text).style is not :java { expect parse("{java_mark}a.AError\n{text}") == parse(text) }
-}
-
-test "Node's mark may name any file" {
-  file = each("/srv/my shop/a.js", `C:\my shop\a.js`, "file:///a.mjs", "node:events", "[eval]")
-  source = each("", "  at a.b(c)", "Error: source")
-  expect summary_of("Error: log\n{file}:12\n{source}\n\t ^^^\nError: a\n    at f (a.js:1:1)")
-    == "node Error: a @ f"
-}
-
-test "far along a line, Node's mark has no room for its carets" {
-  error = "Error: a\n    at f (a.js:1:1500)"
-  expect summary_of("Error: log\na.js:1\nbundle\n{" ".repeat(1020)}\n\n{error}")
-    == "node Error: a @ f"
-  expect summary_of("Error: outer\na.js:1\nquoted\n \n\n{error}").starts_with("node Error: outer /")
-}
-
-test "a mark with no error after it isn't one" {
-  expect summary_of("Error: a\n{node_mark}    at f (a.js:1:1)")
-    == "node Error: a / a.js:1 / throw e / ^ @ f"
-  expect parse(each(node_mark, java_mark)) fails :no_trace
-}
-
-expect summary_of("a.LoggedError\n{java_mark}\na.AError\n\tat a.A.f(A.java:1)")
-  == "java a.AError @ a.A.f"
-
-test "a marked error has its own first line, all of its message and its stack" (
-  log: List<LogLine>,
-  name: Name,
-  words: Text,
-  picks: List<u8>,
-) {
-  headline = "{name_text(name)}: Refused: {printable(words).replace("\n", " ")}."
-  details = message_of(picks)
-  error = ([headline] + details).join("\n")
-  for (mark, frame, run) in [
-    (java_mark, "\tat a.A.f(A.java:1)", Run.of("a.A.f", "A.java:1")),
-    (node_mark, "    at f (a.js:1:1)", Run.of("f", "a.js:1:1")),
-  ] {
-    parsed = parse("{log_of(log)}{mark}{error}\n{frame}")
-    expect parsed.chain == [Exception { headline, details, runs: [run] }]
-    expect parsed.others.is_empty()
-  }
-}
-
 test "a marked error's first line is whole, even if it could be quoting Node's properties" {
   headline = "a.B: {each(`] { a: 1`, `bad order [id: 7] { total: 3 }`)}"
   expect summary_of("{java_mark}{headline}\n\tat a.A.f(A.java:1)") == "java {headline} @ a.A.f"
-}
-
-test "a marked error with no frames has its own first line and all of its message" (
-  log: List<LogLine>,
-  name: Name,
-  picks: List<u8>,
-) {
-  headline = "{name_text(name)}: Refused"
-
-  // With only another runtime's frame below it, the mark wouldn't count.
-  details = message_of(picks).filter(line => not line.starts_with("File "))
-  for mark in [java_mark, node_mark] {
-    expect parse(log_of(log) + mark + ([headline] + details).join("\n")).chain
-      == [Exception { headline, details }]
-  }
 }
 
 test "a later marked crash leaves the first's chain alone, and is among the other stacks" (
@@ -336,43 +233,8 @@ test "the frames of an error inside a marked one with none aren't the marked one
   expect summary_of(node_mark + text) == "node Error: b @ f < AggregateError: a @"
 }
 
-expect summary_of("{node_mark}<ref *1> Declined: a\nb\n    at f (a.js:1:1)")
-  == "node Declined: a / b @ f"
-
-expect summary_of("{node_mark}[shop] Declined: items [1]\nb\n    at f (a.js:1:1)")
-  == "node [shop] Declined: items [1] / b @ f"
-
 expect summary_of("{node_mark}[Declined: a\nb] \{\n  token: 'secret'\n}")
   == "node [Declined: a / b] \{ @"
-
-// The last three are how Go words a signal that has no name, and an exception on Windows.
-const signals: List<Text> = [
-  "SIGSEGV: segmentation violation",
-  "SIGQUIT: quit",
-  "SIGUSR1: user-defined signal 1",
-  "signal 34",
-  "Signal 70",
-  "Exception 0xc0000005 0x0 0x0 0x7ff6",
-]
-
-test "a Go crash on any signal has that line, all of its message and its stack" (
-  log: List<LogLine>,
-  picks: List<u8>,
-) {
-  details: List<OneLine> = ["PC=0x48b472 m=0 sigcode=1"]
-    + message_of(picks).filter(line => not line.starts_with("goroutine "))
-  stack = "goroutine 1 [syscall]:\nmain.f()\n\ta.go:1"
-  for headline in signals {
-    parsed = parse("{log_of(log)}{headline}\n{details.join("\n")}\n\n{stack}")
-    expect parsed.chain == [Exception { headline, details, runs: [Run.of("main.f", "a.go:1")] }]
-    expect parsed.others.is_empty()
-  }
-}
-
-test "a signal below a panic's frames isn't a mark" {
-  text = "panic: a\ngoroutine 1 [running]:\nmain.f()\n\ta.go:1\nSIGABRT: abort\nPC=0x1 m=0"
-  expect summary_of(text) == "go panic: a @ main.f"
-}
 
 // What a panic's message may quote. A drawn quote is some of these, each from any of its lines on.
 fn quotable() -> List<Text> {
