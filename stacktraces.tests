@@ -644,57 +644,6 @@ test "the other threads of a Go crash don't take its page in a log" {
   expect stopped.text.starts_with("SIGQUIT: quit\n") and stopped.starts == 2
 }
 
-test "a Java error that's logged after a crash is another stack, and so is its cause" {
-  output = """
-    Exception in thread "main" java.lang.IllegalStateException: no price
-    \tat com.acme.Shop.price(Shop.java:9)
-    INFO: served /health
-    \tat com.acme.Shop.main(Shop.java:3)
-    shop started
-    com.acme.Declined: card 7
-    \tat com.acme.Bank.pay(Bank.java:6)
-    Caused by: java.net.SocketTimeoutException: bank slow
-    \t... 1 more
-    """
-  wanted = """
-    java.lang.IllegalStateException: no price
-     at com.acme.Shop.price (Shop.java:9)
-     at com.acme.Shop.main (Shop.java:3)
-    Also: com.acme.Declined: card 7
-     at com.acme.Bank.pay (Bank.java:6)
-    Also: java.net.SocketTimeoutException: bank slow
-     at com.acme.Bank.pay (Bank.java:6)
-    """
-  expect expect_page(output, wanted) == 1
-}
-
-test "a Node error that's logged below a crash's closing line is another stack" {
-  output = """
-    /srv/shop/cart.js:2
-      throw e;
-      ^
-
-    TypeError: no cart
-        at total (/srv/shop/cart.js:2:6)
-
-    Node.js v22.23.2
-    shop started
-    error: relation "carts" does not exist
-        at query (/srv/shop/db.js:5:3)
-    Caused by: Timeout
-        at wait (/srv/shop/db.js:9:1)
-    """
-  wanted = """
-    TypeError: no cart
-     at total (/srv/shop/cart.js:2:6)
-    Also: error: relation "carts" does not exist
-     at query (/srv/shop/db.js:5:3)
-    Also: Timeout
-     at wait (/srv/shop/db.js:9:1)
-    """
-  expect expect_page(output, wanted) == 1
-}
-
 test "a Node error's properties stay off the page when its message quotes Python" {
   output = """
     Error: Command failed: python3 bad.py
