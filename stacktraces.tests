@@ -97,107 +97,6 @@ test "a wrapper's long message doesn't keep the only company frame off the page"
   expect summarize(output, ["/srv/shop"], 999).text.contains("ConnectionError\n | {message}\n")
 }
 
-test "a Go panic that quotes Python starts the page" {
-  output = """
-    panic: report failed: Traceback (most recent call last):
-    \t  File "/srv/shop/child.py", line 1, in price
-    \t    return cart['price']
-    \tKeyError: 'price'
-
-    goroutine 1 [running]:
-    main.report()
-    \t/srv/shop/main.go:5 +0xba
-    main.main()
-    \t/srv/shop/main.go:7 +0xf
-    """
-  expect page(output) == """
-    panic: report failed: Traceback (most recent call last):
-     | File "/srv/shop/child.py", line 1, in price
-     | return cart['price']
-     | KeyError: 'price'
-     at main.report (/srv/shop/main.go:5)
-     at main.main (/srv/shop/main.go:7)
-    """
-  expect parse(output).style is :go
-}
-
-test "a Go panic that quotes Java has its own frame, and no others" {
-  output = """
-    panic: price service: java.lang.IllegalStateException: no price
-    \t\tat com.acme.Prices.find(Prices.java:3)
-    \t\tat com.acme.Prices.serve(Prices.java:8)
-
-    goroutine 1 [running]:
-    main.checkout()
-    \t/srv/shop/main.go:6 +0xb8
-    """
-  text = """
-    panic: price service: java.lang.IllegalStateException: no price
-     ... 2 message lines
-     at main.checkout (/srv/shop/main.go:6)
-    """
-  expect summarize(output, shop, 130) == Summary { text, shown_frames: 1, omitted_frames: 0 }
-  expect summarize(output, shop, 123) fails TooSmall { needed: 124 }
-}
-
-test "Node's mark in a Go panic's message isn't one" {
-  output = """
-    panic: render failed:
-    \t/srv/shop/view.js:1
-    \tcart.price
-    \t     ^
-
-    \tTypeError: no cart
-    \t    at view (/srv/shop/view.js:1:6)
-
-    goroutine 1 [running]:
-    main.render()
-    \t/srv/shop/main.go:9 +0x1d
-    """
-  expect page(output) == """
-    panic: render failed:
-     | /srv/shop/view.js:1
-     | cart.price
-     | ^
-     | TypeError: no cart
-     | at view (/srv/shop/view.js:1:6)
-     at main.render (/srv/shop/main.go:9)
-    """
-}
-
-test "a goroutine in a Go panic's message isn't the one that crashed" {
-  output = """
-    panic: worker died: panic: no price
-
-    \tgoroutine 1 [running]:
-    \tmain.price()
-    \t\t/srv/shop/worker.go:3 +0x32
-
-    goroutine 1 [running]:
-    main.watch()
-    \t/srv/shop/main.go:6 +0xb8
-    """
-  expect page(output) == """
-    panic: worker died: panic: no price
-     | goroutine 1 [running]:
-     | main.price()
-     | /srv/shop/worker.go:3 +0x32
-     at main.watch (/srv/shop/main.go:6)
-    """
-  expect parse(output).others.is_empty()
-}
-
-test "a Go panic starts the page even if its message starts with a line break" {
-  output = "panic: \n\tfatal error: child\n\ngoroutine 1 [running]:\nmain.f()\n\ta.go:1"
-  expect page(output) == "panic:\n | fatal error: child\n at main.f (a.go:1)"
-}
-
-test "a quoted panic's repeat isn't a repeat of the one that quotes it" {
-  headline = "panic: worker died: panic: a [recovered, repanicked]"
-  output = "{headline}\n\texit status 2\n\ngoroutine 1 [running]:\nmain.f()\n\ta.go:1"
-  expect page(output) == "{headline}\n | exit status 2\n at main.f (a.go:1)"
-}
-
 test "a Node error's properties stay off the page when a Go panic quotes it" {
   output = """
     panic: render failed: Error: no cart

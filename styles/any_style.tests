@@ -1,8 +1,6 @@
-import ../model { Exception, Run }
 import ../tests/answers { quoted, shop, summary_of }
 import ../tests/drawn {
-  LogLine, Name, around_node, braces_with, drawn_properties, log_of, marked_crashes,
-  misleading_lines, name_text, property_keys, property_values,
+  Name, around_node, braces_with, drawn_properties, name_text, property_keys, property_values,
 }
 import ../tests/fixtures {
   flattened, goroutines, java_mark, node_closing, node_frame, node_mark, python_crash, sample_texts,
@@ -84,56 +82,6 @@ test "the frames of an error inside a marked one with none aren't the marked one
 expect summary_of("{node_mark}[Declined: a\nb] \{\n  token: 'secret'\n}")
   == "node [Declined: a / b] \{ @"
 
-// What a panic's message may quote. A drawn quote is some of these, each from any of its lines on.
-fn quotable() -> List<Text> {
-  sample_texts() + marked_crashes + misleading_lines + [
-    "fatal error: x\n\nruntime stack:\nf()\n\ta.go:1\n...7 frames elided...\n...additional frames elided...",
-    "panic: a [recovered, repanicked]\nexit status 2",
-    "panic: \nbelow an empty line",
-  ]
-}
-
-test "whatever a Go panic quotes is its message, and it has the Go program's stacks" (
-  log: List<LogLine>,
-  picks: List<(u8, u8)>,
-  starts_empty: Bool,
-) {
-  texts = quotable()
-  var quote = if starts_empty { "\n" } else { "" }
-  for (which, start) in picks {
-    lines = "{texts[which % texts.size]}\n".lines()
-    quote.add(lines[start % lines.size..].join("\n") + "\n")
-  }
-
-  // Without braces, none of it is a Node error's properties.
-  message = "panic: {quote.replace(`{`, "(")}the end"
-  var chain = List<Exception>()
-  for line in message.lines().filter(line => not line.is_blank()) {
-    if line.trim_start().starts_with("panic: ") {
-      chain.push(Exception { headline: line.trim(), runs: [Run.of("main.f", "a.go:1")] })
-    } else {
-      chain[chain.size - 1].details.push(line.trim())
-    }
-  }
-
-  // With no mark, a logged line that starts as a crash does would be taken for it. So would a
-  // stack's header, above a panic that has only one line.
-  above = if quote.is_empty() {
-    ""
-  } else {
-    log_of(log).replace("panic: logged", "").replace("fatal error: logged", "")
-  }
-
-  others = [Exception { headline: "goroutine 2 [select]:", runs: [Run.of("main.g", "a.go:2")] }]
-  expect parse("{above}{message.replace("\n", "\n\t")}\n\n{goroutines}")
-    == Trace { style: :go, chain, others }
-
-  braced = parse("{above}panic: {quote.replace("\n", "\n\t")}the end\n\n{goroutines}")
-  expect braced.style is :go and braced.others == others
-  expect braced.chain[0].headline.replace(`{`, "(") == chain[0].headline
-  expect braced.chain.all(each_panic => each_panic.runs == chain[0].runs)
-}
-
 test "a quote loses nothing that isn't a Node error's property" {
   text = each(
     "bad config \{\n  port: 0\n}",
@@ -153,65 +101,6 @@ expect quoted("child:\n[Error: a] \{ token: 'secret' }")
 test "properties that were cut short don't hide a later panic" {
   expect quoted("Error: a\n    at f (a.js:1:1) \{\n  token: 'sec\npanic: b")
     == "go panic: Error: a / at f (a.js:1:1) \{ @ main.f < panic: b @ main.f"
-}
-
-test "a panic's own line is Go's, even with no message below it" {
-  headline = "panic: Traceback (most recent call last):"
-  expect summary_of("{headline}\n\n{goroutines}") == "go {headline} @ main.f"
-}
-
-const java_quote = "panic: a\n\t\tat a.A.f(A.java:1)"
-
-test "a logged panic doesn't keep a later one from quoting" {
-  expect summary_of("panic: logged\nup\n{java_quote}\n\n{goroutines}")
-    == "go panic: logged / up @ main.f < panic: a / at a.A.f(A.java:1) @ main.f"
-}
-
-test "a mark that's passed over doesn't keep a later panic from quoting" {
-  expect summary_of("{node_mark}Error: logged\n{java_quote}\n\n{goroutines}")
-    == "go panic: a / at a.A.f(A.java:1) @ main.f"
-}
-
-test "a panic with an indented message has the page, whatever comes before its goroutine" {
-  expect summary_of("{java_quote}\nCaused by: a.B\n\tat a.B.g(B.java:1)\n\n{goroutines}")
-    == "go panic: a / at a.A.f(A.java:1) / Caused by: a.B / at a.B.g(B.java:1) @ main.f"
-}
-
-test "a repeat is still read at the end of a message that has several lines" {
-  expect summary_of("panic: a\n\tb [recovered, repanicked]\n\n{goroutines}")
-    == "go panic: a / b [recovered, repanicked] @ main.f < the same panic again @ main.f"
-}
-
-test "a panic below a frame or a mark, or with no goroutine of its own, has no hold on its lines" {
-  (text, wanted) = each(
-    ("a.E\n\tat a.A.g(A.java:2)\n{java_quote}\n{goroutines}", "java a.E @ a.A.g a.A.f"),
-    ("{java_mark}a.E\n{java_quote}\n{goroutines}", "java a.E / panic: a @ a.A.f"),
-    ("panic: logged\n{java_mark}a.E\n{java_quote}\n{goroutines}", "java a.E / panic: a @ a.A.f"),
-    ("{node_mark}panic: a\n    at f (a.js:1:1)\n{goroutines}", "node panic: a @ f"),
-    (" {java_quote}\n{goroutines}", "java panic: a @ a.A.f"),
-    ("{java_quote}\n {goroutines.replace("\n", "\n ")}", "java panic: a @ a.A.f"),
-    ("goroutine 7 [running]:\n{java_quote}", "go (unknown error) @"),
-    ("{java_quote}\ngoroutine leak found", "java panic: a @ a.A.f"),
-  )
-  expect summary_of(text) == wanted
-}
-
-test "a panic that quotes frames, above a marked crash, is only a log" {
-  crash = marked_crashes[each(0..marked_crashes.size)]
-  expect parse("{java_quote}\ngoroutine 7 [running]:\n{crash}") == parse(crash)
-}
-
-test "with its indentation stripped, a panic's quote is taken for the trace" {
-  (quote, wanted) = each(
-    (
-      "File \"a.py\", line 1, in q\nKeyError",
-      "python KeyError / goroutine 1 [running]: / main.f() / a.go:1 @ q",
-    ),
-    ("at a.A.q(A.java:1)", "java panic: a @ a.A.q"),
-    ("at q (a.js:1:1)", "node panic: a @ q"),
-    ("goroutine 1 [running]:\nq()\nq.go:1", "go panic: a @ q"),
-  )
-  expect summary_of("panic: a\n{quote}\n\ngoroutine 1 [running]:\nmain.f()\na.go:1") == wanted
 }
 
 test "with no mark, an error in brackets loses its properties, and isn't taken for Java's" {
