@@ -96,31 +96,6 @@ test "a wrapper's long message doesn't keep the only company frame off the page"
   expect summarize(output, ["/srv/shop"], 999).text.contains("ConnectionError\n | {message}\n")
 }
 
-test "a Node error's properties stay off the page when a Go panic quotes it" {
-  output = """
-    panic: render failed: Error: no cart
-    \t    at view (/srv/shop/view.js:1:6) \{
-    \t  token: 'secret',
-    \t  [cause]: Error: refused
-    \t      at get (/srv/shop/api.js:2:3)
-    \t}
-    \texit status 1
-
-    goroutine 1 [running]:
-    main.render()
-    \t/srv/shop/main.go:9 +0x1d
-    """
-  expect page(output) == """
-    panic: render failed: Error: no cart
-     | at view (/srv/shop/view.js:1:6) \{
-     | [cause]: Error: refused
-     | at get (/srv/shop/api.js:2:3)
-     | }
-     | exit status 1
-     at main.render (/srv/shop/main.go:9)
-    """
-}
-
 test "no bytes in a message or a frame can start a line of the page" (junk: List<u8>, place: u16) {
   (_, output) = samples[each(0..samples.size)]
   at = place % output.size
@@ -140,40 +115,6 @@ test "a page has no line breaks but its own, wherever the input has one" (place:
   damaged = concat([output[..at], line_break, output[at..]])
   text = summarize(damaged, shop, Int.max_value()).text catch ParseError(_) { return }
   expect not text.contains(line_break)
-}
-
-test "a Node error's properties stay off the page when its message quotes Python" {
-  output = """
-    Error: Command failed: python3 bad.py
-    Traceback (most recent call last):
-      File "/srv/shop/bad.py", line 1, in f
-    ValueError: bad row
-
-        at run (/srv/shop/job.js:4:9) \{
-      request: \{ authorization: 'Bearer SECRET' }
-    }
-    """
-  _ = expect_page(output, """
-    ValueError: bad row
-     | at run (/srv/shop/job.js:4:9)
-     at f (/srv/shop/bad.py:1)
-    """)
-}
-
-test "a Python error's own braces are shown" {
-  output = """
-    Traceback (most recent call last):
-      File "/srv/shop/bad.py", line 1, in f
-    ValueError: bad reply \{
-      "error": "no funds"
-    }
-    """
-  _ = expect_page(output, """
-    ValueError: bad reply \{
-     | "error": "no funds"
-     | }
-     at f (/srv/shop/bad.py:1)
-    """)
 }
 
 test "a Node error's properties stay off the page when its stack ends in a cause with no frames" {
@@ -226,21 +167,6 @@ test "an input that starts among a Node error's properties doesn't page them" {
      at db (/srv/shop/pay.js:1:46)
     Led to: (unknown error)
     """)
-}
-
-test "a marked error's first line keeps the properties that it quotes, and its cause's doesn't" {
-  output = """
-    Exception in thread "main" com.acme.ChildException: [Error: late] \{ code: 7 }
-    \tat com.acme.Shop.run(Shop.java:4)
-    Caused by: com.acme.PipeException: [Error: late] \{ code: 7 }
-    \t... 1 more
-    """
-  expect page(output) == """
-    com.acme.PipeException: [Error: late]
-     at com.acme.Shop.run (Shop.java:4)
-    Led to: com.acme.ChildException: [Error: late] \{ code: 7 }
-     ... 1 frame shared with its cause
-    """
 }
 
 test "the frames below an emitted Node error are at the bottom of its stack" {

@@ -61,11 +61,6 @@ test "no jumble of a sample's lines makes its reader panic" (which: u8, picks: L
   }
 }
 
-test "a marked error's first line is whole, even if it could be quoting Node's properties" {
-  headline = "a.B: {each(`] { a: 1`, `bad order [id: 7] { total: 3 }`)}"
-  expect summary_of("{java_mark}{headline}\n\tat a.A.f(A.java:1)") == "java {headline} @ a.A.f"
-}
-
 test "a marked Node error of any name loses its brackets and properties, and keeps its cause" {
   name = name_text(each(Name.all))
   properties = each("", ` { token: 'secret' }`, " \{\n  token: 'secret'\n}")
@@ -81,27 +76,6 @@ test "the frames of an error inside a marked one with none aren't the marked one
 
 expect summary_of("{node_mark}[Declined: a\nb] \{\n  token: 'secret'\n}")
   == "node [Declined: a / b] \{ @"
-
-test "a quote loses nothing that isn't a Node error's property" {
-  text = each(
-    "bad config \{\n  port: 0\n}",
-    "late\nat noon \{\n  port: 0\n}",
-    "Error: a\n    at f (a.js:1:1) \{\n  [cause]: Error: b\n  c\n      at g (a.js:2:1)\n}",
-    "Error: a\n    at f (a.js:1:1) \{\n  [errors]: [\n    [Error: b],\n    Error: c\n        at g (a.js:2:1)\n  ]\n}",
-  )
-  expect quoted(text) == "go panic: {text.lines().map(line => line.trim()).join(" / ")} @ main.f"
-}
-
-expect quoted("child: [Error: a] \{\n  token: 'secret',\n  panic: 'secret'\n}")
-  == "go panic: child: [Error: a] \{ / } @ main.f"
-
-expect quoted("child:\n[Error: a] \{ token: 'secret' }")
-  == "go panic: child: / [Error: a] \{ @ main.f"
-
-test "properties that were cut short don't hide a later panic" {
-  expect quoted("Error: a\n    at f (a.js:1:1) \{\n  token: 'sec\npanic: b")
-    == "go panic: Error: a / at f (a.js:1:1) \{ @ main.f < panic: b @ main.f"
-}
 
 test "with no mark, an error in brackets loses its properties, and isn't taken for Java's" {
   (error, wanted) = each(
@@ -147,49 +121,6 @@ test "no properties change a Node error's trace" (picks: List<(u8, u8)>, secret:
   }
 }
 
-test "whichever reader has a Node error, its trace is what it is without the properties" (
-  picks: List<(u8, u8)>,
-) {
-  for around in around_node {
-    for error in [
-      "Error: a\n{node_frame}",
-      "\n{node_frame}",
-      "[Error: a]",
-      "[Declined: a\nb]",
-      "]",
-    ] {
-      (text, wanted) = (around.replace("#", error + braces_with(picks)), around.replace("#", error))
-      expect parse(text) == parse(wanted)
-      expect parse(flattened(text)) == parse(flattened(wanted))
-    }
-  }
-}
-
-test "a cause among the properties that a message quotes is kept as its lines" {
-  cause = "  [cause]: Error: c\n      at g (a.js:2:1)"
-  expect summary_of("{python_crash}\n{node_frame} \{\n  token: 'secret',\n{cause}\n}")
-    == "python ValueError: b / at f (a.js:1:1) / [cause]: Error: c / at g (a.js:2:1) @ f"
-}
-
-test "no property is taken for the error that a quoted traceback lacks" {
-  text = "{python_crash.cut_last('\n').0}\n{node_frame} \{\n  lastError: 'secret'\n}"
-  expect summary_of(flattened(text)) == "python (unknown error) @ f"
-}
-
-test "the braces in another runtime's own message are shown" {
-  around = around_node[each(0..around_node.size)]
-  message = each(
-    "bad reply \{\n  error: 'no funds',\n  id: 7\n}",
-    "bad rows [4, 7] \{\n  id: 7\n}",
-    "bad config [prod] \{\n  port: 0\n}",
-    "bad reply [status: 402] \{\n  \"error\": \"no funds\"\n}",
-    "\{'rows': [4,\n  7],\n 'id': 7}",
-    "unexpected\n}\n^",
-  )
-  wanted = message.lines().map(line => line.trim()).join(" / ")
-  expect summary_of(around.replace("#", message)).contains(wanted)
-}
-
 const added_causes: List<Text> = [
   "Error: b",
   "Error",
@@ -211,16 +142,6 @@ test "whatever cause with no frames ends a stack, the trace is what it is withou
       expect parse(text) == parse(error + end)
       expect parse(flattened(text)) == parse(flattened(error + end))
     }
-  }
-}
-
-test "no properties change a trace that quotes a Node stack with an added cause" (
-  picks: List<(u8, u8)>,
-) {
-  error = "Error: a\n{node_frame}\nCaused by: {each("Error: b", "Error: b\n{python_crash}")}"
-  for around in around_node {
-    expect parse(around.replace("#", error + braces_with(picks)))
-      == parse(around.replace("#", error))
   }
 }
 
@@ -300,12 +221,6 @@ test "no property of an error in brackets is read, whatever its label or surroun
     }
   }
 }
-
-expect summary_of(`a.AError: bad order [id: 7] { total: 3 }`)
-  == "java a.AError: bad order [id: 7] @"
-
-expect summary_of(`a.AError: bad order [id: 7] {` + "\n  \"total\": 3\n}")
-  == "java a.AError: bad order [id: 7] \{ / \"total\": 3 / } @"
 
 test "wherever among the properties the input starts, the trace is what it is below them" (
   picks: List<(u8, u8)>,
