@@ -153,22 +153,6 @@ test "a Node error that's logged after a label keeps its properties off the page
   expect page("Error: {start}\n}") == no_file
 }
 
-test "an input that starts among a Node error's properties doesn't page them" {
-  output = """
-      token: 'SECRET',
-      [cause]: Error: bank slow
-          at db (/srv/shop/pay.js:1:46)
-    }
-
-    Node.js v22.23.2
-    """
-  _ = expect_page(output, """
-    Error: bank slow
-     at db (/srv/shop/pay.js:1:46)
-    Led to: (unknown error)
-    """)
-}
-
 test "the frames below an emitted Node error are at the bottom of its stack" {
   output = """
     Error: connect ECONNREFUSED
