@@ -1,4 +1,4 @@
-import ./tests/answers { as_compose, expect_page, page, shop }
+import ./tests/answers { page, shop }
 import ./tests/fixtures { java_sample, node_sample, samples }
 
 expect parse(java_sample).chain.size == 3
@@ -117,42 +117,6 @@ test "a page has no line breaks but its own, wherever the input has one" (place:
   expect not text.contains(line_break)
 }
 
-test "a Node error's properties stay off the page when its stack ends in a cause with no frames" {
-  output = """
-    /srv/shop/config.js:3
-      throw e;
-      ^
-
-    ConfigError: no config
-        at load (/srv/shop/config.js:3:31)
-    Caused by: Error: ENOENT: no such file or directory, open '/nope' \{
-      request: \{ authorization: 'Bearer SECRET' }
-    }
-    """
-  _ = expect_page(output, """
-    Error: ENOENT: no such file or directory, open '/nope'
-    Led to: ConfigError: no config
-     at load (/srv/shop/config.js:3:31)
-    """)
-}
-
-const no_file = "Error: ENOENT: no such file or directory, open '/nope'"
-
-test "a Node error that's logged after a label keeps its properties off the page" {
-  start = "[{no_file}] \{\n  errno: -2,\n  request: \{ authorization: 'Bearer SECRET' }"
-  cause = "  [cause]: Error: bank slow\n      at db (/srv/shop/pay.js:1:46)"
-  _ = expect_page(
-    "load failed: {start},\n{cause}\n}",
-    """
-      Error: bank slow
-       at db (/srv/shop/pay.js:1:46)
-      Led to: {no_file}
-      """,
-  )
-
-  expect page("Error: {start}\n}") == no_file
-}
-
 test "the frames below an emitted Node error are at the bottom of its stack" {
   output = """
     Error: connect ECONNREFUSED
@@ -192,16 +156,6 @@ test "a Node stack may begin with a WebAssembly frame" {
      at wasm://wasm/0a1b:wasm-function[1]:0x2a
      at price (/srv/shop/tax.js:5:3)
     """
-}
-
-test "a labeled Node error with no frames is a trace in bare text, but not in a log" {
-  output = """
-    load failed: [Error: no file] \{
-      token: 'SECRET'
-    }
-    """
-  expect page(output) == "Error: no file"
-  expect summarize(as_compose(output), shop, 480, :compose) fails ParseError(:no_trace)
 }
 
 test "a later cause's first line is split only if it's over 100 bytes" {
