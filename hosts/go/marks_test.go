@@ -18,9 +18,7 @@ func TestRealCrashesStartWithTheirError(t *testing.T) {
 		{[]string{"go", "run", "testdata/quit.go"}, "SIGQUIT: quit"},
 	} {
 		t.Run(c.command[0], func(t *testing.T) {
-			if _, err := exec.LookPath(c.command[0]); err != nil {
-				t.Skip(err)
-			}
+			needRuntime(t, c.command[0])
 			output, err := exec.Command(c.command[0], c.command[1:]...).CombinedOutput()
 			if err == nil {
 				t.Fatalf("it didn't crash:\n%s", output)
@@ -35,9 +33,7 @@ func TestRealCrashesStartWithTheirError(t *testing.T) {
 }
 
 func TestNodeIsMarkedWhereverInALineItCrashes(t *testing.T) {
-	if _, err := exec.LookPath("node"); err != nil {
-		t.Skip(err)
-	}
+	needRuntime(t, "node")
 	for _, column := range []int{0, 1019, 1020, 50_000} {
 		for _, blank := range []string{" ", "\t"} {
 			script := "console.error('Error: cache miss')\n" + strings.Repeat(blank, column) + "throw new TypeError('no')"

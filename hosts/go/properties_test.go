@@ -1,6 +1,6 @@
 package stacktraces
 
-// This test has Node itself print errors, with a secret in every kind of property.
+// These tests have Node itself print errors, with a secret in every kind of property.
 
 import (
 	"encoding/json"
@@ -11,7 +11,11 @@ import (
 	"testing"
 )
 
+const nodeMark = "a.js:1\nthrow e\n^\n\n"
+
 var indentation = regexp.MustCompile(`(?m)^ +`)
+
+func flattened(output string) string { return indentation.ReplaceAllString(output, "") }
 
 type printedError struct {
 	Output    string
@@ -21,9 +25,7 @@ type printedError struct {
 
 // printedErrors passes its arguments to properties.js, where each adds a kind of error.
 func printedErrors(t *testing.T, kinds ...string) []printedError {
-	if _, err := exec.LookPath("node"); err != nil {
-		t.Skip(err)
-	}
+	needRuntime(t, "node")
 	var cases []printedError
 	printed, err := exec.Command("node", append([]string{"testdata/properties.js"}, kinds...)...).Output()
 	if err != nil || json.Unmarshal(printed, &cases) != nil || len(cases) != 5000 {
@@ -35,7 +37,7 @@ func printedErrors(t *testing.T, kinds ...string) []printedError {
 // checkNoSecret tries an output bare and in a log, with and without its indentation.
 func checkNoSecret(t *testing.T, output string) {
 	t.Helper()
-	for _, text := range []string{output, indentation.ReplaceAllString(output, "")} {
+	for _, text := range []string{output, flattened(output)} {
 		for form, input := range map[LogForm][]byte{"": []byte(text), Compose: collected(Compose, text)} {
 			summary, err := Summarize(input, 1<<20, Options{Log: form})
 			if (err != nil && err != ErrNoTrace) || strings.Contains(summary.Text, "SECRET") {
@@ -47,13 +49,8 @@ func checkNoSecret(t *testing.T, output string) {
 
 func TestRealNodePropertiesStayOffThePage(t *testing.T) {
 	for _, c := range printedErrors(t) {
-		marked := "a.js:1\nthrow e\n^\n\n" + c.Output
-		for _, output := range []string{
-			marked,
-			c.Output,
-			indentation.ReplaceAllString(marked, ""),
-			indentation.ReplaceAllString(c.Output, ""),
-		} {
+		marked := nodeMark + c.Output
+		for _, output := range []string{marked, c.Output, flattened(marked), flattened(c.Output)} {
 			summary, err := Summarize([]byte(output), 1<<20, Options{})
 
 			// With no mark and no frames, something in brackets could be only a log's label.
@@ -62,28 +59,14 @@ func TestRealNodePropertiesStayOffThePage(t *testing.T) {
 				t.Fatalf("%v\n%s\n\n%s", err, summary.Text, output)
 			}
 		}
+	}
+}
 
-		// In a log, it has the same page, and its properties don't hide the crash that follows.
-		bare, _ := Summarize([]byte(marked), 1<<20, Options{})
-		logged, err := Summarize(collected(Compose, marked+"\n"+marked), 1<<20, Options{Log: Compose})
-		if strings.Contains(marked, "properties.js") && (err != nil || logged.Text != bare.Text || logged.Starts != 2) {
-			t.Fatalf("%v\n%+v\n\n%s", err, logged, marked)
-		}
-
-		// A Go panic may quote it, and its own words and frames have to outlast that.
-		for _, quote := range []string{"\n" + marked, "\n" + c.Output, indentation.ReplaceAllString("\n"+marked, "")} {
-			output := "panic: child failed: " + strings.ReplaceAll(quote+"\nthe end", "\n", "\n\t") +
-				"\n\ngoroutine 1 [running]:\nmain.f()\n\ta.go:1"
-			summary, err := Summarize([]byte(output), 1<<20, Options{})
-			if err != nil || strings.Contains(summary.Text, "SECRET") ||
-				strings.Count(summary.Text, "properties.js") != strings.Count(quote, "properties.js") ||
-				!strings.HasSuffix(summary.Text, "\n | the end\n at main.f (a.go:1)") {
-				t.Fatalf("%v\n%s\n\n%s", err, summary.Text, output)
-			}
-		}
-
-		// Dropping too much would hide the secrets too.
-		for _, output := range []string{marked, indentation.ReplaceAllString(marked, "")} {
+// Dropping too much would hide the secrets too.
+func TestARealMarkedNodeErrorKeepsItsChain(t *testing.T) {
+	for _, c := range printedErrors(t) {
+		marked := nodeMark + c.Output
+		for _, output := range []string{marked, flattened(marked)} {
 			trace, err := Parse([]byte(output), Options{})
 			var got []string
 			for i := len(trace.Chain) - 1; i >= 0; i-- {
@@ -99,11 +82,39 @@ func TestRealNodePropertiesStayOffThePage(t *testing.T) {
 	}
 }
 
+// The log has the crash twice. With no frames, the first would keep the second from counting.
+func TestRealNodePropertiesDoNotHideALogsNextCrash(t *testing.T) {
+	for _, c := range printedErrors(t) {
+		marked := nodeMark + c.Output
+		bare, _ := Summarize([]byte(marked), 1<<20, Options{})
+		logged, err := Summarize(collected(Compose, marked+"\n"+marked), 1<<20, Options{Log: Compose})
+		if strings.Contains(marked, "properties.js") && (err != nil || logged.Text != bare.Text || logged.Starts != 2) {
+			t.Fatalf("%v\n%+v\n\n%s", err, logged, marked)
+		}
+	}
+}
+
+func TestAPanicThatQuotesARealNodeErrorLosesOnlyItsProperties(t *testing.T) {
+	for _, c := range printedErrors(t) {
+		marked := nodeMark + c.Output
+		for _, quote := range []string{"\n" + marked, "\n" + c.Output, "\n" + flattened(marked)} {
+			output := "panic: child failed: " + strings.ReplaceAll(quote+"\nthe end", "\n", "\n\t") +
+				"\n\ngoroutine 1 [running]:\nmain.f()\n\ta.go:1"
+			summary, err := Summarize([]byte(output), 1<<20, Options{})
+			if err != nil || strings.Contains(summary.Text, "SECRET") ||
+				strings.Count(summary.Text, "properties.js") != strings.Count(quote, "properties.js") ||
+				!strings.HasSuffix(summary.Text, "\n | the end\n at main.f (a.go:1)") {
+				t.Fatalf("%v\n%s\n\n%s", err, summary.Text, output)
+			}
+		}
+	}
+}
+
 func TestRealNodeErrorsThatQuoteOrWrapKeepTheirPropertiesOff(t *testing.T) {
 	for _, kinds := range [][]string{{"quoting"}, {"wrapping"}, {"quoting", "wrapping"}} {
 		for _, c := range printedErrors(t, kinds...) {
 			checkNoSecret(t, c.Output)
-			checkNoSecret(t, "a.js:1\nthrow e\n^\n\n"+c.Output)
+			checkNoSecret(t, nodeMark+c.Output)
 		}
 	}
 }
@@ -126,9 +137,7 @@ func TestNoTailOfARealNodeErrorPagesItsProperties(t *testing.T) {
 }
 
 func TestAStartThatARealNodeErrorQuotesDoesNotPageItsProperties(t *testing.T) {
-	if _, err := exec.LookPath("node"); err != nil {
-		t.Skip(err)
-	}
+	needRuntime(t, "node")
 	for _, place := range []string{"message", "cause", "property"} {
 		for _, name := range []string{"go", "java", "node", "python", "python_group"} {
 			command := exec.Command("node", "testdata/quoting.js", place)

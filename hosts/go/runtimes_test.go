@@ -19,6 +19,14 @@ var (
 	statedCount = regexp.MustCompile(`(?m)^ \.\.\. (\d+) frame`)
 )
 
+// needRuntime skips the test if this program isn't installed.
+func needRuntime(t *testing.T, name string) {
+	t.Helper()
+	if _, err := exec.LookPath(name); err != nil {
+		t.Skip(err)
+	}
+}
+
 func lineNumbers(exception Exception) []string {
 	numbers := []string{}
 	for _, run := range exception.Runs {
@@ -69,9 +77,7 @@ func TestRealRuntimes(t *testing.T) {
 		{Node, "node", "chains.js"},
 	} {
 		t.Run(c.program, func(t *testing.T) {
-			if _, err := exec.LookPath(c.runtime); err != nil {
-				t.Skip(err)
-			}
+			needRuntime(t, c.runtime)
 			printed, err := exec.Command(c.runtime, "testdata/"+c.program).Output()
 			cases := strings.Split(strings.TrimSuffix(string(printed), "=end=\n"), "=end=\n")
 			if err != nil || len(cases) != 60 {
