@@ -372,7 +372,7 @@ Those rules can't settle everything:
   which takes the remaining frames and causes. So does the last line of a later error's message, if
   it has that shape.
 - Below a marked Java error with no frames, or a cause with a message and no frames, a later error
-  is more of that message.
+  is more of that message, even if it's marked.
 - With no closing line, a later Node error of another name can run on into the one above. With one,
   it may lose the start of a message that has several lines.
 - If a message goes on below a child's closing line, and the quoting error has no mark or no closing
@@ -450,8 +450,8 @@ be paged as its message. There are three such places:
 Node prints an error's properties below its stack, and they often hold requests and their secrets.
 They're left off the page. What's kept is a cause, the first of `[errors]` if there's no cause, and
 an error with frames that's inside a property, with that property's name. A thrown value that isn't
-an error is shown as it's printed, and with no mark, so is a log line that's guessed to be part of
-the error.
+an error, such as a string or an object, is the marked error and is shown as it's printed. With no
+mark, a log line that's guessed to be part of the error is shown too.
 
 The rules below give the known ways for properties to be paged, and **that list may not be complete.**
 Random inputs have found others where several oddities meet, such as a `Caused by:` with no frames
